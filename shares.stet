@@ -1,0 +1,30 @@
+// Divides the error allowance among the nodes.
+
+import ./shape { Shape, root }
+
+pub type Allowance = Int where it >= 0
+
+// Returns each node's share. The root has nobody to hold changes back from, so it needs none.
+//
+// A node's share goes by the square root of the size of its branch. If the leaves are equally busy,
+// that's the division that has changes climb the fewest times in all.
+pub fn divide(allowance: Allowance, shape: Shape) -> List<Allowance> {
+  var weights: List<Size> = branch_sizes(shape).map(size => size.isqrt())
+  weights[root] = 0
+  in_proportion(allowance, weights)
+}
+
+fn branch_sizes(shape: Shape) -> List<Size> {
+  var sizes = List<Size>.filled(shape.size(), 1)
+  for node in reverse shape.branch(root) {
+    if shape.parent(node) is some(parent) { sizes[parent] += sizes[node] }
+  }
+
+  sizes
+}
+
+// Rounds each part down, so that the parts never add up to more than the allowance.
+fn in_proportion(allowance: Allowance, weights: [Size]) -> List<Allowance> {
+  whole = weights.sum()
+  weights.map(weight => if weight == 0 { 0 } else { Int(i128(allowance) * weight / whole) })
+}

@@ -1,0 +1,20 @@
+test "a larger branch gets a larger share" {
+  var shape = Shape.new()
+  clinic = shape.add(root)
+  for _ in 0..8 { _ = shape.add(clinic) }
+  expect divide(110, shape) == [0, 30, 10, 10, 10, 10, 10, 10, 10, 10]
+}
+
+test "a root by itself needs no share" { expect divide(100, Shape.new()) == [0] }
+
+test "the shares use up the allowance, apart from rounding" (
+  allowance: Allowance,
+  picks: List<u8>,
+) {
+  var shape = Shape.new()
+  _ = shape.add(root)
+  for pick in picks { _ = shape.add(pick % shape.size()) }
+
+  used = divide(allowance, shape).sum()
+  expect allowance - shape.size() < used <= allowance
+}
