@@ -1,0 +1,21 @@
+// A plain version of the tree, written from the spec. It shares no code with the real one.
+
+// Node 0 is the root. `counts` has what was reported at each node itself.
+pub data Model { parents: List<Int?>, counts: List<i128> }
+
+pub fn Model.new(take parents: List<Int?>) -> Model {
+  Model { counts: List.filled(parents.size, i128(0)), parents }
+}
+
+pub fn Model.is_within(self, node: Int, branch: Int) -> Bool {
+  node == branch or (@parents[node] is some(parent) and @is_within(parent, branch))
+}
+
+pub fn Model.total(self, branch: Int) -> i128 {
+  var total: i128 = 0
+  for node, count in @counts {
+    if @is_within(node, branch) { total += count }
+  }
+
+  total
+}

@@ -1,0 +1,94 @@
+import ./model { Model }
+
+locked port Gloves = Tree
+locked port Masks = Tree
+
+data City { plan: Plan, north: Node, south: Node, clinic: Node, room: Node }
+
+// The room is in the clinic, which is in the north. An allowance of 40 gives each node 10.
+fn city() -> City {
+  var plan = Plan.new()
+  north = plan.add(root)
+  south = plan.add(root)
+  clinic = plan.add(north)
+  room = plan.add(clinic)
+  City { plan, north, south, clinic, room }
+}
+
+test "a change climbs only as far as it has to" {
+  City { plan, north, clinic, room, .. } = city()
+  with Gloves = plan.start(40) {
+    report(Gloves, room, 10)
+    expect [room, clinic, north, root].map(node => quick_total(Gloves, node)) == [10, 0, 0, 0]
+
+    report(Gloves, clinic, -5)
+    report(Gloves, room, 1)
+    expect [room, clinic, north, root].map(node => quick_total(Gloves, node)) == [11, 6, 0, 0]
+
+    report(Gloves, clinic, 5)
+    expect [room, clinic, north, root].map(node => quick_total(Gloves, node)) == [11, 11, 11, 11]
+  }
+}
+
+test "a report that fits in its node's share takes only that node's lock" {
+  City { plan, room, .. } = city()
+  with Gloves = plan.start(40) {
+    report(Gloves, room, 10)
+    expect Gloves.gather.calls.size == 1 and Gloves.receive.calls.is_empty()
+
+    // The share is free again once a change has climbed.
+    report(Gloves, room, 1)
+    climbs = Gloves.receive.calls.size
+    report(Gloves, room, 10)
+    expect Gloves.receive.calls.size == climbs
+  }
+}
+
+test "one plan starts separate trees" {
+  City { plan, room, .. } = city()
+  with Gloves = plan.start(0), Masks = plan.start(0) {
+    report(Gloves, room, 2)
+    report(Masks, room, 5)
+    expect quick_total(Gloves, root) == 2 and quick_total(Masks, root) == 5
+  }
+}
+
+test "a total can outgrow an Int" {
+  City { plan, room, .. } = city()
+  amount = each(Int.min_value(), Int.max_value())
+  with Gloves = plan.start(each(0, Int.max_value())) {
+    for _ in 0..3 { report(Gloves, room, amount) }
+    expect quick_total(Gloves, root) == i128(amount) * 3
+  }
+}
+
+// A u8 picks a node, modulo the number of them.
+data Planned { parent: u8, lock: Lock? }
+type Step = report_small(u8, i8) | report_any(u8, Int)
+
+test "the tree agrees with a plain one" (planned: List<Planned>, allowance: u8, steps: List<Step>) {
+  var plan = Plan.new(), nodes: List<Node> = [root], parents: List<Int?> = [none]
+  for Planned { parent, lock } in planned {
+    parents.push(parent % nodes.size)
+    nodes.push(plan.add(nodes[parent % nodes.size], lock))
+  }
+
+  var model = Model.new(parents)
+  with Gloves = plan.start(allowance) {
+    for step in steps {
+      match step {
+        :report_small(pick, amount) => report_to_both(nodes, edit model, pick % nodes.size, amount)
+        :report_any(pick, amount) => report_to_both(nodes, edit model, pick % nodes.size, amount)
+      }
+
+      for i, node in nodes {
+        expect (quick_total(Gloves, node) - model.total(i)).abs() <= allowance
+      }
+    }
+  }
+}
+
+fn report_to_both(nodes: [Node], edit model: Model, at: Int, amount: Int) {
+  report(Gloves, nodes[at], amount)
+  model.counts[at] += amount
+}
