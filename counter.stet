@@ -27,6 +27,8 @@ pub type Counter {
   pending: Int = 0,
   is_settled: Bool = true,
   snapshot: Snapshot = Snapshot {},
+  // The part of the total that came from children.
+  received: i128 = 0,
   uplink: Uplink?,
   links: List<Link> = [],
 }
@@ -43,6 +45,9 @@ pub fn Counter.add_link(edit self) -> Size {
 
 // The branch's total, apart from what the nodes below this one are holding back.
 pub fn Counter.total(self) -> i128 { @snapshot.total + @pending }
+
+// The sum of the reports that were made at this node itself.
+pub fn Counter.own_total(self) -> i128 { @total() - @received }
 
 // Adds a change. If this returns a notice, the caller has to carry it.
 pub fn Counter.gather(edit self, amount: i128) -> Notice? {
@@ -61,7 +66,16 @@ pub fn Counter.receive(edit self, notice: Notice) -> Notice? {
 
   change = notice.snapshot.total - link.latest.total
   link.latest = notice.snapshot
+  @received += change
   @gather(change)
+}
+
+// Gives up whatever is being held back. If this returns a notice, the caller has to carry it.
+pub fn Counter.flush(edit self) -> Notice? {
+  claim @total() == (old self).total() and @pending == 0
+
+  if @pending != 0 { @take_snapshot(@pending) }
+  @notice()
 }
 
 // Records that a snapshot has been absorbed. The node stays unsettled if it has taken a newer one.

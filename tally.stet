@@ -15,6 +15,7 @@ pub module
 part stripe, climbing
 
 import ./counter { Counter, Notice, Uplink }
+import ./directory { Directory }
 import ./shape { Shape }
 import ./shares
 
@@ -66,7 +67,7 @@ pub fn Plan.start(self, allowance: Allowance) -> List<Tree> {
     counters.push(Counter.new(share, uplink))
   }
 
-  distribute(counters, @keys)
+  distribute(counters, @keys, @shape)
 }
 
 // Adds `amount`, which may be negative, to a node's total and to those of all its ancestors.
@@ -78,6 +79,23 @@ pub fn report(tree: port Tree, node: Node, amount: Int) {
 // Returns the total of a node and everything beneath it, give or take the tree's allowance.
 pub fn quick_total(tree: port Tree, node: Node) -> i128 {
   tree.total(node.key) catch _ { panic(unknown_node) }
+}
+
+// Returns the total of a node and everything beneath it, including every report that finished
+// before this call. It also flushes the branch, so quick totals in it are exact until the next
+// change.
+pub fn exact_total(tree: port Tree, node: Node) -> i128 {
+  keys = tree.branch(directory_key, node) catch _ { panic(unknown_node) }
+
+  // This adds up each node's own reports, since a flushed change could still be on its way up.
+  var total: i128 = 0
+  for key in reverse keys {
+    (own_total, held_back) = tree.flush(key)
+    total += own_total
+    if held_back is some(notice) { carry(tree, key, notice) }
+  }
+
+  total
 }
 
 const unknown_node = "the node isn't in this tree"

@@ -44,6 +44,18 @@ test "a report that fits in its node's share takes only that node's lock" {
   }
 }
 
+test "an exact read flushes its branch, and leaves the others alone" {
+  City { plan, north, south, clinic, room } = city()
+  with Gloves = plan.start(40) {
+    for node in [south, clinic, room] { report(Gloves, node, 3) }
+    expect quick_total(Gloves, north) == 0
+
+    expect exact_total(Gloves, north) == 6
+    expect [clinic, north, root].map(node => quick_total(Gloves, node)) == [6, 6, 6]
+    expect exact_total(Gloves, root) == 9
+  }
+}
+
 test "one plan starts separate trees" {
   City { plan, room, .. } = city()
   with Gloves = plan.start(0), Masks = plan.start(0) {
@@ -59,12 +71,13 @@ test "a total can outgrow an Int" {
   with Gloves = plan.start(each(0, Int.max_value())) {
     for _ in 0..3 { report(Gloves, room, amount) }
     expect quick_total(Gloves, root) == i128(amount) * 3
+    expect exact_total(Gloves, root) == i128(amount) * 3
   }
 }
 
 // A u8 picks a node, modulo the number of them.
 data Planned { parent: u8, lock: Lock? }
-type Step = report_small(u8, i8) | report_any(u8, Int)
+type Step = report_small(u8, i8) | report_any(u8, Int) | read_exactly(u8)
 
 test "the tree agrees with a plain one" (planned: List<Planned>, allowance: u8, steps: List<Step>) {
   var plan = Plan.new(), nodes: List<Node> = [root], parents: List<Int?> = [none]
@@ -79,6 +92,13 @@ test "the tree agrees with a plain one" (planned: List<Planned>, allowance: u8, 
       match step {
         :report_small(pick, amount) => report_to_both(nodes, edit model, pick % nodes.size, amount)
         :report_any(pick, amount) => report_to_both(nodes, edit model, pick % nodes.size, amount)
+        :read_exactly(pick) => {
+          top = pick % nodes.size
+          expect exact_total(Gloves, nodes[top]) == model.total(top)
+          for i, node in nodes {
+            if model.is_within(i, top) { expect quick_total(Gloves, node) == model.total(i) }
+          }
+        }
       }
 
       for i, node in nodes {
