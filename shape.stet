@@ -31,3 +31,37 @@ pub fn Shape.branch(self, top: Size) -> List<Size> {
 
   nodes
 }
+
+// Returns `node`, its parent, and so on up to the root.
+fn Shape.path_to_root(self, node: Size) -> List<Size> {
+  var path: List<Size> = [node], at = node
+  while @parents[at] is some(parent) {
+    path.push(parent)
+    at = parent
+  }
+
+  path
+}
+
+// The ancestors that a branch loses and gains in a move. Those that it keeps are in neither list.
+pub data Route { lost: List<Size>, gained: List<Size> }
+
+// Puts `branch` beneath `new_parent`. Returns none, and changes nothing, if that's in the branch.
+pub fn Shape.move(edit self, branch: Size, new_parent: Size) -> Route? {
+  require branch < @parents.size, new_parent < @parents.size
+
+  var gained = @path_to_root(new_parent)
+  if gained.has(branch) { return none }
+
+  old_parent = @parents[branch] else panic("the root is on every path")
+  var lost = @path_to_root(old_parent)
+  while not lost.is_empty() and lost.last() == gained.last() {
+    _ = lost.pop()
+    _ = gained.pop()
+  }
+
+  @children[old_parent].retain(child => child != branch)
+  @children[new_parent].push(branch)
+  @parents[branch] = new_parent
+  Route { lost, gained }
+}

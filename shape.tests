@@ -14,3 +14,28 @@ test "a branch lists parents before their children" {
 test "only the root has no parent" {
   expect sample().parent(root) is none and sample().parent(5) == 3
 }
+
+test "a move names the ancestors that the branch loses and gains" {
+  expect route(5, 2) == Route { lost: [3, 1], gained: [2] }
+  expect route(5, 4) == Route { lost: [3], gained: [4] }
+  expect route(5, root) == Route { lost: [3, 1], gained: [] }
+  expect route(4, 5) == Route { lost: [], gained: [5, 3] }
+  expect route(5, 3) == Route { lost: [], gained: [] }
+}
+
+fn route(branch: Size, new_parent: Size) -> Route? {
+  var shape = sample()
+  shape.move(branch, new_parent)
+}
+
+test "a branch takes its descendants along" {
+  var shape = sample()
+  _ = shape.move(3, 2)
+  expect shape.branch(1) == [1, 4] and shape.branch(2) == [2, 3, 5] and shape.parent(3) == 2
+}
+
+test "a branch can't be moved beneath itself" {
+  (branch, new_parent) = each((1, 1), (1, 3), (1, 5), (root, root), (root, 2))
+  var shape = sample()
+  expect shape.move(branch, new_parent) is none and shape == sample()
+}
