@@ -6,7 +6,7 @@ part of tally
 // Only then are the nodes on the way settled, so that they can hold back changes again.
 fn carry(tree: port Tree, from: Size, first: Notice) {
   var notice = first, passed = List<(Size, Size)>()
-  while tree.receive(notice.to.parent, notice) is some(next) {
+  while tree.receive(notice.to.parent, notice) is :passed_on(next) {
     passed.push((notice.to.parent, next.snapshot.version))
     notice = next
   }

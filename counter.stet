@@ -13,24 +13,36 @@ import ./shares { Allowance }
 
 pub data Snapshot { version: Size = 0, total: i128 = 0 }
 
-// Where a node's snapshots go: the parent's key, and a position among that parent's links.
-pub data Uplink { parent: Size, slot: Size }
+// Moves are numbered from 1, in the order that they're made. 0 stands for the start of the tree.
+pub type MoveNumber = Size
+
+// Where a node's snapshots go: the parent's key, and a position among that parent's links. A slot
+// may be used again, so `made_by` says which of its links is meant.
+pub data Uplink { parent: Size, slot: Size, made_by: MoveNumber = 0 }
 
 // A snapshot that's waiting to be carried to the parent.
 pub data Notice { to: Uplink, snapshot: Snapshot }
 
-// A parent's record of one child.
-type Link { latest: Snapshot }
+// A parent's record of one child. It's closed when the child moves away.
+type Link { latest: Snapshot, made_by: MoveNumber, is_open: Bool = true }
+
+// What came of delivering a notice. It's `passed_on` if the parent has its own to be carried.
+pub type Delivery = absorbed | passed_on(Notice) | link_closed
 
 pub type Counter {
   pub readonly share: Allowance,
   pending: Int = 0,
   is_settled: Bool = true,
   snapshot: Snapshot = Snapshot {},
-  // The part of the total that came from children.
+  // The part of the flow that came from children.
   received: i128 = 0,
-  uplink: Uplink?,
+  // What branches brought when they moved in, less what they took when they moved out. It's kept
+  // apart from the flow, and never climbs, so a move can't disturb the totals above it.
+  pub readonly moved_in: i128 = 0,
+  pub readonly uplink: Uplink?,
   links: List<Link> = [],
+  last_shift: MoveNumber = 0,
+  last_opening: MoveNumber = 0,
 }
   claim -@share <= @pending <= @share
 
@@ -39,15 +51,17 @@ pub fn Counter.new(share: Allowance, uplink: Uplink?) -> Counter { Counter { sha
 
 // Makes a link for a new child, and returns its slot.
 pub fn Counter.add_link(edit self) -> Size {
-  @links.push(Link { latest: Snapshot {} })
+  @links.push(Link { latest: Snapshot {}, made_by: 0 })
   @links.size - 1
 }
 
 // The branch's total, apart from what the nodes below this one are holding back.
-pub fn Counter.total(self) -> i128 { @snapshot.total + @pending }
+pub fn Counter.total(self) -> i128 { @flow() + @moved_in }
 
 // The sum of the reports that were made at this node itself.
-pub fn Counter.own_total(self) -> i128 { @total() - @received }
+pub fn Counter.own_total(self) -> i128 { @flow() - @received }
+
+fn Counter.flow(self) -> i128 { @snapshot.total + @pending }
 
 // Adds a change. If this returns a notice, the caller has to carry it.
 pub fn Counter.gather(edit self, amount: i128) -> Notice? {
@@ -58,16 +72,20 @@ pub fn Counter.gather(edit self, amount: i128) -> Notice? {
   @notice()
 }
 
-// Adds whatever is new in a child's snapshot. If this returns a notice, the caller has to carry
-// that too, even if the child's was old news.
-pub fn Counter.receive(edit self, notice: Notice) -> Notice? {
+// Adds whatever is new in a child's snapshot. Even old news is passed on while this node is
+// unsettled, since it may be part of what hasn't been absorbed yet.
+pub fn Counter.receive(edit self, notice: Notice) -> Delivery {
   edit link = @links[notice.to.slot]
-  if notice.snapshot.version <= link.latest.version { return @notice() }
+  if not link.is_open or link.made_by != notice.to.made_by { return :link_closed }
 
-  change = notice.snapshot.total - link.latest.total
-  link.latest = notice.snapshot
-  @received += change
-  @gather(change)
+  if notice.snapshot.version > link.latest.version {
+    change = notice.snapshot.total - link.latest.total
+    link.latest = notice.snapshot
+    @received += change
+    _ = @gather(change)
+  }
+
+  if @notice() is some(next) { :passed_on(next) } else { :absorbed }
 }
 
 // Gives up whatever is being held back. If this returns a notice, the caller has to carry it.
@@ -92,4 +110,48 @@ fn Counter.take_snapshot(edit self, gathered: i128) {
   @snapshot = Snapshot { version: @snapshot.version + 1, total: @snapshot.total + gathered }
   @pending = 0
   @is_settled = @uplink is none
+}
+
+// The rest are the steps of a move. Several threads may make the same step, and a slow one may make
+// it long after that move has ended, so each takes effect only the first time.
+
+// Stops taking a child's snapshots, and returns the last one that was taken. Returns none if the
+// slot has since gone to another link.
+pub fn Counter.close_link(edit self, uplink: Uplink) -> Snapshot? {
+  claim @total() == (old self).total()
+
+  edit link = @links[uplink.slot]
+  if link.made_by != uplink.made_by { return none }
+  link.is_open = false
+  link.latest
+}
+
+// Accounts for a branch that this node gains or, if `amount` is negative, loses.
+pub fn Counter.shift(edit self, move: MoveNumber, amount: i128) {
+  if move <= @last_shift { return }
+  @last_shift = move
+  @moved_in += amount
+}
+
+// Starts taking the snapshots that a new child makes after `latest`, and returns the link's slot.
+// Returns none if the slot has since gone to another link.
+pub fn Counter.open_link(edit self, move: MoveNumber, latest: Snapshot) -> Size? {
+  claim @total() == (old self).total()
+
+  if move > @last_opening {
+    @last_opening = move
+    link = Link { latest, made_by: move }
+    if @links.find_where(each => not each.is_open) is some(slot) {
+      @links[slot] = link
+    } else {
+      @links.push(link)
+    }
+  }
+
+  @links.find_where(each => each.made_by == move)
+}
+
+// Sends this node's snapshots to its new parent from now on.
+pub fn Counter.redirect(edit self, uplink: Uplink) {
+  if @uplink is some(current) and current.made_by < uplink.made_by { @uplink = uplink }
 }

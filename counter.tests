@@ -28,7 +28,7 @@ test "a snapshot that comes twice, or late, changes nothing" {
   first = spill(edit child, 11)
   second = spill(edit child, 20)
   for notice in [second, first, second] {
-    expect parent.receive(notice) is none and parent.total() == 31
+    expect parent.receive(notice) is :absorbed and parent.total() == 31
   }
 }
 
@@ -43,4 +43,37 @@ test "even a small change has to help, until the latest snapshot is settled" {
 
   child.settle(second.snapshot.version)
   expect child.gather(1) is none and child.total() == 34
+}
+
+test "a closed link takes no snapshots, even once its slot has been reused" {
+  var parent = family().0, child = family().1
+  first = spill(edit child, 11)
+  _ = parent.receive(first)
+  expect parent.close_link(first.to) == first.snapshot
+
+  late = spill(edit child, 20)
+  expect parent.receive(late) is :link_closed
+  expect parent.close_link(first.to) == first.snapshot
+
+  expect parent.open_link(2, Snapshot {}) == first.to.slot
+  expect parent.receive(late) is :link_closed and parent.close_link(first.to) is none
+  expect parent.total() == 11
+}
+
+test "a step of a move does nothing when it's repeated, or comes after a later move's" {
+  var node = family().1
+  for move in [1, 2] {
+    node.shift(move, 100)
+    _ = node.open_link(move, Snapshot {})
+    node.redirect(Uplink { parent: move, slot: 0, made_by: move })
+  }
+
+  expect node.total() == 200 and node.own_total() == 0 and node.uplink?.parent == 2
+
+  before = copy node
+  move = each(1, 2)
+  node.shift(move, 7)
+  expect node.open_link(move, Snapshot { version: 9, total: 7 }) == move - 1
+  node.redirect(Uplink { parent: 7, slot: 7, made_by: move })
+  expect node == before
 }

@@ -55,7 +55,7 @@ internal fn Tree.total(self, key: Int) -> i128 fails UnknownKey {
   @at(key).total()
 }
 
-internal fn Tree.receive(edit self, key: Int, notice: Notice) -> Notice? {
+internal fn Tree.receive(edit self, key: Int, notice: Notice) -> Delivery {
   @at(key).receive(notice)
 }
 

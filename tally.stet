@@ -14,7 +14,7 @@ pub module
 
 part stripe, climbing
 
-import ./counter { Counter, Notice, Uplink }
+import ./counter { Counter, Delivery, Notice, Uplink }
 import ./directory { Directory }
 import ./shape { Shape }
 import ./shares
