@@ -2,15 +2,32 @@
 
 part of tally
 
-// Delivers a node's snapshot, and each one that it causes, until an ancestor absorbs the change.
-// Only then are the nodes on the way settled, so that they can hold back changes again.
+// Returns once the node's snapshot, or a later one, has been absorbed.
 fn carry(tree: port Tree, from: Size, first: Notice) {
+  var notice = first
+  while not try_to_carry(tree, from, notice) {
+    finish_current_move(tree)
+    notice = tree.notice(from) else return
+  }
+}
+
+// Delivers a node's snapshot, and each one that it causes, until an ancestor absorbs the change.
+// Only then are the nodes on the way settled, so that they can hold back changes again. Returns
+// false, and settles none of them, if a move has closed a link on the way.
+fn try_to_carry(tree: port Tree, from: Size, first: Notice) -> Bool {
   var notice = first, passed = List<(Size, Size)>()
-  while tree.receive(notice.to.parent, notice) is :passed_on(next) {
-    passed.push((notice.to.parent, next.snapshot.version))
-    notice = next
+  loop {
+    match tree.receive(notice.to.parent, notice) {
+      :absorbed => break
+      :link_closed => return false
+      :passed_on(next) => {
+        passed.push((notice.to.parent, next.snapshot.version))
+        notice = next
+      }
+    }
   }
 
   for (key, version) in reverse passed { tree.settle(key, version) }
   tree.settle(from, first.snapshot.version)
+  true
 }

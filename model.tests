@@ -19,3 +19,10 @@ pub fn Model.total(self, branch: Int) -> i128 {
 
   total
 }
+
+// Returns false if the move is refused.
+pub fn Model.move(edit self, branch: Int, new_parent: Int) -> Bool {
+  if @is_within(new_parent, branch) { return false }
+  @parents[branch] = new_parent
+  true
+}

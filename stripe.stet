@@ -67,9 +67,51 @@ internal fn Tree.flush(edit self, key: Int) -> (i128, Notice?) {
   (counter.own_total(), counter.flush())
 }
 
+internal fn Tree.notice(self, key: Int) -> Notice? { @at(key).notice() }
+
+// Returns the uplink of a branch that's moving, and what earlier moves have added to its total.
+internal fn Tree.attachment(self, key: Int) -> (Uplink, i128) {
+  counter = @at(key)
+  (counter.uplink else panic("the root never moves"), counter.moved_in)
+}
+
+internal fn Tree.close_link(edit self, key: Int, uplink: Uplink) -> Snapshot? {
+  @at(key).close_link(uplink)
+}
+
+internal fn Tree.shift(edit self, key: Int, move: MoveNumber, amount: i128) {
+  @at(key).shift(move, amount)
+}
+
+internal fn Tree.open_link(edit self, key: Int, move: MoveNumber, latest: Snapshot) -> Size? {
+  @at(key).open_link(move, latest)
+}
+
+internal fn Tree.redirect(edit self, key: Int, uplink: Uplink) { @at(key).redirect(uplink) }
+
 // The steps below are the directory's, and are called with its key.
 
+fn Tree.number_of(self, node: Node) -> Size {
+  if not @the_directory().has(node.number, node.key) { fail UnknownKey {} }
+  node.number
+}
+
 internal fn Tree.branch(self, _key: Int, top: Node) -> List<Size> fails UnknownKey {
-  if not @the_directory().has(top.number, top.key) { fail UnknownKey {} }
-  @the_directory().branch(top.number)
+  @the_directory().branch(@number_of(top))
+}
+
+internal fn Tree.parent(self, _key: Int, node: Node) -> Node? fails UnknownKey {
+  (number, key) = try @the_directory().parent(@number_of(node))
+  Node { number, key }
+}
+
+internal fn Tree.begin_move(edit self, _key: Int, branch: Node, to: Node) -> Turn fails UnknownKey {
+  (moved, new_parent) = (@number_of(branch), @number_of(to))
+  @the_directory().begin_move(moved, new_parent)
+}
+
+internal fn Tree.current_move(self, _key: Int) -> Move? { @the_directory().current_move }
+
+internal fn Tree.end_move(edit self, _key: Int, number: MoveNumber) {
+  @the_directory().end_move(number)
 }

@@ -12,10 +12,10 @@
 
 pub module
 
-part stripe, climbing
+part stripe, climbing, moving
 
-import ./counter { Counter, Delivery, Notice, Uplink }
-import ./directory { Directory }
+import ./counter { Counter, Delivery, MoveNumber, Notice, Snapshot, Uplink }
+import ./directory { Directory, Move, Turn }
 import ./shape { Shape }
 import ./shares
 
@@ -87,6 +87,9 @@ pub fn quick_total(tree: port Tree, node: Node) -> i128 {
 pub fn exact_total(tree: port Tree, node: Node) -> i128 {
   keys = tree.branch(directory_key, node) catch _ { panic(unknown_node) }
 
+  // The list may reflect a move that's under way. Later quick reads have to agree with this one.
+  finish_current_move(tree)
+
   // This adds up each node's own reports, since a flushed change could still be on its way up.
   var total: i128 = 0
   for key in reverse keys {
@@ -96,6 +99,35 @@ pub fn exact_total(tree: port Tree, node: Node) -> i128 {
   }
 
   total
+}
+
+// A move was refused, because the new parent is the branch itself or one of its descendants.
+pub data BeneathItself {}
+
+BeneathItself is Shown {
+  fn text(self) -> Text { "a branch can't be moved beneath itself" }
+}
+
+// Puts `branch` and everything in it beneath `new_parent`. Its count leaves its old ancestors'
+// totals and joins its new ones'. Other threads can go on reporting, even to that branch.
+pub fn move(tree: port Tree, branch: Node, new_parent: Node) fails BeneathItself {
+  loop {
+    turn = tree.begin_move(directory_key, branch, new_parent) catch _ { panic(unknown_node) }
+    match turn {
+      :begun(ours) => return finish_move(tree, ours)
+      :behind(earlier) => finish_move(tree, earlier)
+      :refused => fail BeneathItself {}
+    }
+  }
+}
+
+// Returns the node that this one is now directly beneath, or none for the root.
+pub fn parent_of(tree: port Tree, node: Node) -> Node? {
+  parent = tree.parent(directory_key, node) catch _ { panic(unknown_node) }
+
+  // As in `exact_total`, later quick reads have to agree with the answer.
+  finish_current_move(tree)
+  parent
 }
 
 const unknown_node = "the node isn't in this tree"

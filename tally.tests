@@ -56,6 +56,28 @@ test "an exact read flushes its branch, and leaves the others alone" {
   }
 }
 
+test "a clinic takes its count to its new district, including what it's holding back" {
+  City { plan, north, south, clinic, room } = city()
+  with Gloves = plan.start(40) {
+    report(Gloves, room, 500)
+    report(Gloves, room, 7)
+    move(Gloves, clinic, south)
+    expect parent_of(Gloves, clinic) == south
+    expect [north, south, root].map(node => quick_total(Gloves, node)) == [0, 500, 500]
+
+    report(Gloves, room, 100)
+    expect [north, south, root].map(node => exact_total(Gloves, node)) == [0, 607, 607]
+  }
+}
+
+test "a branch can't be moved beneath itself" {
+  City { plan, north, clinic, room, .. } = city()
+  with Gloves = plan.start(40) {
+    expect move(Gloves, each(root, north, clinic), each(clinic, room)) fails BeneathItself {}
+    expect [room, clinic, north].map(node => parent_of(Gloves, node)) == [clinic, north, root]
+  }
+}
+
 test "one plan starts separate trees" {
   City { plan, room, .. } = city()
   with Gloves = plan.start(0), Masks = plan.start(0) {
@@ -77,7 +99,7 @@ test "a total can outgrow an Int" {
 
 // A u8 picks a node, modulo the number of them.
 data Planned { parent: u8, lock: Lock? }
-type Step = report_small(u8, i8) | report_any(u8, Int) | read_exactly(u8)
+type Step = report_small(u8, i8) | report_any(u8, Int) | read_exactly(u8) | move(u8, u8)
 
 test "the tree agrees with a plain one" (planned: List<Planned>, allowance: u8, steps: List<Step>) {
   var plan = Plan.new(), nodes: List<Node> = [root], parents: List<Int?> = [none]
@@ -92,6 +114,7 @@ test "the tree agrees with a plain one" (planned: List<Planned>, allowance: u8, 
       match step {
         :report_small(pick, amount) => report_to_both(nodes, edit model, pick % nodes.size, amount)
         :report_any(pick, amount) => report_to_both(nodes, edit model, pick % nodes.size, amount)
+        :move(a, b) => move_in_both(nodes, edit model, a % nodes.size, b % nodes.size)
         :read_exactly(pick) => {
           top = pick % nodes.size
           expect exact_total(Gloves, nodes[top]) == model.total(top)
@@ -103,6 +126,7 @@ test "the tree agrees with a plain one" (planned: List<Planned>, allowance: u8, 
 
       for i, node in nodes {
         expect (quick_total(Gloves, node) - model.total(i)).abs() <= allowance
+        expect parent_of(Gloves, node) == model.parents[i].map(parent => nodes[parent])
       }
     }
   }
@@ -111,4 +135,15 @@ test "the tree agrees with a plain one" (planned: List<Planned>, allowance: u8, 
 fn report_to_both(nodes: [Node], edit model: Model, at: Int, amount: Int) {
   report(Gloves, nodes[at], amount)
   model.counts[at] += amount
+}
+
+fn move_in_both(nodes: [Node], edit model: Model, branch: Int, new_parent: Int) {
+  grand_total = quick_total(Gloves, root)
+  if model.move(branch, new_parent) {
+    expect move(Gloves, nodes[branch], nodes[new_parent]) succeeds
+  } else {
+    expect move(Gloves, nodes[branch], nodes[new_parent]) fails BeneathItself {}
+  }
+
+  expect quick_total(Gloves, root) == grand_total
 }

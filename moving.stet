@@ -1,0 +1,36 @@
+// Moves a branch while reports go on, one lock at a time.
+//
+// A thread that finds a move in its way doesn't wait for it, but makes the remaining steps itself.
+// So a mover that's slow, or is stopped partway, holds nobody up.
+
+part of tally
+
+fn finish_current_move(tree: port Tree) {
+  if tree.current_move(directory_key) is some(move) { finish_move(tree, move) }
+}
+
+fn finish_move(tree: port Tree, move: Move) {
+  relink(tree, move)
+  tree.end_move(directory_key, move.number)
+}
+
+// Each early return here means that another thread has already made all of the steps.
+fn relink(tree: port Tree, move: Move) {
+  (old_uplink, moved_in) = tree.attachment(move.branch)
+  if old_uplink.made_by >= move.number { return }
+  latest = tree.close_link(old_uplink.parent, old_uplink) else return
+
+  // Some of what the old parent has taken from the branch may not have been absorbed yet. It has to
+  // be, or the old ancestors would lose an amount that they never got.
+  if tree.notice(old_uplink.parent) is some(notice) {
+    if not try_to_carry(tree, old_uplink.parent, notice) { return }
+  }
+
+  // Whatever the branch is still holding back goes with it, and climbs by the new link.
+  amount = latest.total + moved_in
+  for key in move.lost { tree.shift(key, move.number, -amount) }
+  for key in move.gained { tree.shift(key, move.number, amount) }
+
+  slot = tree.open_link(move.new_parent, move.number, latest) else return
+  tree.redirect(move.branch, Uplink { parent: move.new_parent, slot, made_by: move.number })
+}
