@@ -1,0 +1,140 @@
+// Runs several threads at once, which the simulator switches between at every lock.
+
+import cores
+import sim
+import ./history { History }
+import ./model { Model }
+import ./tally { Node, Plan }
+
+locked port Gloves = tally.Tree
+locked port Calls = History
+
+// Two districts, each with a clinic that has a room.
+table Place    | parent: Int? {
+  city         | none
+  north        | 0
+  south        | 0
+  north_clinic | 1
+  south_clinic | 2
+  north_room   | 3
+  south_room   | 4
+}
+
+// Each node but the city gets a share of 10.
+const allowance = 60
+
+table Amount  | value: Int {
+  one         | 1
+  share       | 10
+  minus_share | -10
+  past_share  | 11
+  large       | 1000
+  minus_large | -700
+}
+
+type Step = report(Place, Amount) | move(Place, Place) | read_exactly(Place)
+type Steps = List<Step> where it.size <= 3
+
+// Runs each list of steps on a thread of its own. Every quick total is checked after each lock that
+// any of them takes, and every exact total when it's read. If `starts_full`, each node is already
+// holding back all that it may, so that the least excess takes the city past the allowance.
+fn race(threads: [List<Step>], starts_full: Bool) {
+  var plan = Plan.new(), nodes: List<Node> = [tally.root]
+  for place in Place.all[1..] {
+    nodes.push(plan.add(nodes[place.parent else panic("no parent")]))
+  }
+
+  with Gloves = plan.start(allowance),
+      Calls = History.new(Model.new(Place.all.map(p => p.parent))) {
+    if starts_full {
+      for place in Place.all[1..] { take_step(nodes, :report(place, :share)) }
+      expect tally.quick_total(Gloves, tally.root) == 0
+    }
+
+    sim.always(
+      () => quick_totals_are_close(nodes),
+      () => simulate(only: [], () => {
+        cores.each(threads.size, thread => {
+          for step in threads[thread] { take_step(nodes, step) }
+        })
+      }),
+    )
+
+    // Nothing was lost or counted twice on the way up.
+    take_step(nodes, :read_exactly(:city))
+    for i, node in nodes {
+      expect Calls.allows(i, tally.quick_total(Gloves, node), 0, none)
+    }
+  }
+}
+
+fn quick_totals_are_close(nodes: [Node]) -> Bool {
+  for i, node in nodes {
+    if not Calls.allows(i, tally.quick_total(Gloves, node), allowance, none) { return false }
+  }
+
+  true
+}
+
+fn take_step(nodes: [Node], step: Step) {
+  match step {
+    :report(place, amount) => {
+      call = Calls.begin(:report(Int(place), amount.value))
+      tally.report(Gloves, nodes[Int(place)], amount.value)
+      Calls.end(call, true)
+    }
+    :move(branch, to) => {
+      call = Calls.begin(:move(Int(branch), Int(to)))
+      tally.move(Gloves, nodes[Int(branch)], nodes[Int(to)]) catch _ {
+        return Calls.end(call, false)
+      }
+
+      Calls.end(call, true)
+    }
+    :read_exactly(place) => {
+      since = Calls.tick()
+      total = tally.exact_total(Gloves, nodes[Int(place)])
+      expect Calls.allows(Int(place), total, 0, since)
+    }
+  }
+}
+
+test "any calls can overlap" (a: Steps, b: Steps, c: Steps, starts_full: Bool) {
+  race([a, b, c], starts_full)
+}
+
+test "small reports don't pile up behind one that's climbing" {
+  small = Step.report(:north_room, :share)
+  race([[:report(:north_room, :large)], [small, small], [small, small]], true)
+}
+
+test "a clinic moves while its reports are climbing" {
+  large = Step.report(:north_room, :large)
+  race(
+    [[large, large], [:move(:north_clinic, :south)], [:report(:north_room, :share), large]],
+    true,
+  )
+}
+
+test "a room moves while its reports are climbing" {
+  to = each(Place.south_clinic, :north, :south_room, :north_clinic)
+  large = Step.report(:north_room, :large)
+  race([[large, large], [:move(:north_room, to)], [:report(:north_clinic, :past_share)]], true)
+}
+
+test "a clinic moves away and back while a thread is helping" {
+  there = Step.move(:north_clinic, :south)
+  back = Step.move(:north_clinic, :north)
+  large = Step.report(:north_room, :large)
+  race([[large, there, back], [large, large], [there, back, large]], true)
+}
+
+test "an exact read isn't thrown by a move" {
+  top = each(Place.city, :north, :south)
+  moves: List<Step> = [:move(:north_clinic, :south), :move(:south_clinic, :north)]
+  race([[:read_exactly(top), :read_exactly(top)], moves, [:report(:north_room, :large)]], true)
+}
+
+test "of two moves that would make a cycle together, one is refused" {
+  race([[:move(:north, :south_room)], [:move(:south, :north_room)]], true)
+}
