@@ -78,6 +78,37 @@ test "a branch can't be moved beneath itself" {
   }
 }
 
+test "a reporter that's stopped after its first step holds nobody up" {
+  City { plan, room, .. } = city()
+  with Gloves = plan.start(40) {
+    expect Gloves.gather(room.key, 500) is not none
+
+    report(Gloves, room, 1)
+    expect quick_total(Gloves, root) == 500 and exact_total(Gloves, root) == 501
+  }
+}
+
+type NextCall = report | exact_total | parent_of | move
+
+test "a mover that's stopped partway has its move finished by the next call that meets it" {
+  City { plan, north, south, clinic, room } = city()
+  with Gloves = plan.start(40) {
+    report(Gloves, room, 500)
+    expect Gloves.begin_move(directory_key, clinic, south) is :begun(_)
+    (uplink, _) = Gloves.attachment(clinic.key)
+    _ = Gloves.close_link(north.key, uplink)
+
+    match each(NextCall.all) {
+      :report => for amount in [100, -100] { report(Gloves, room, amount) }
+      :exact_total => expect exact_total(Gloves, south) == 500
+      :parent_of => expect parent_of(Gloves, clinic) == south
+      :move => move(Gloves, north, south)
+    }
+
+    expect [north, south, root].map(node => quick_total(Gloves, node)) == [0, 500, 500]
+  }
+}
+
 test "one plan starts separate trees" {
   City { plan, room, .. } = city()
   with Gloves = plan.start(0), Masks = plan.start(0) {
