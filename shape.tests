@@ -37,5 +37,6 @@ test "a branch takes its descendants along" {
 test "a branch can't be moved beneath itself" {
   (branch, new_parent) = each((1, 1), (1, 3), (1, 5), (root, root), (root, 2))
   var shape = sample()
-  expect shape.move(branch, new_parent) is none and shape == sample()
+  expect shape.move(branch, new_parent) is none
+  expect shape.parents == sample().parents and shape.children == sample().children
 }

@@ -9,6 +9,8 @@ pub type Allowance = Int where it >= 0
 // A node's share goes by the square root of the size of its branch. If the leaves are equally busy,
 // that's the division that has changes climb the fewest times in all.
 pub fn divide(allowance: Allowance, shape: Shape) -> List<Allowance> {
+  claim result.sum() <= allowance
+
   var weights: List<Size> = branch_sizes(shape).map(size => size.isqrt())
   weights[root] = 0
   in_proportion(allowance, weights)
@@ -25,6 +27,16 @@ fn branch_sizes(shape: Shape) -> List<Size> {
 
 // Rounds each part down, so that the parts never add up to more than the allowance.
 fn in_proportion(allowance: Allowance, weights: [Size]) -> List<Allowance> {
+  claim result.sum() <= allowance
+
   whole = weights.sum()
-  weights.map(weight => if weight == 0 { 0 } else { Int(i128(allowance) * weight / whole) })
+  var parts = List<Allowance>()
+  for at, weight in weights {
+    invariant parts.sum() * whole <= allowance * weights[..at].sum()
+    invariant whole > 0 or parts.sum() == 0
+
+    parts.push(if whole == 0 { 0 } else { Int(i128(allowance) * weight / whole) })
+  }
+
+  parts
 }
