@@ -26,10 +26,21 @@ pub port type Tree { counters: List<Counter> = [], directory: Directory? = none 
 
 fn key_at(stripe: Size, position: Size) -> Size { position * stripe_count + stripe }
 
-// Puts each counter where its key says. Keys in the same stripe have to come in order.
-fn distribute(take counters: List<Counter>, keys: [Size], shape: Shape) -> List<Tree> {
+// Makes each node's counter, in the place that its key names.
+fn make_stripes(shape: Shape, keys: [Size], allowance: Allowance) -> List<Tree> {
   var stripes = List.filled_by(stripe_count, _ => Tree {})
-  for i, counter in take counters { stripes[keys[i] % stripe_count].counters.push(counter) }
+
+  // A plan numbers parents before their children, and gives out each stripe's keys in order.
+  for node, share in shares.divide(allowance, shape) {
+    var uplink: Uplink? = none
+    if shape.parent(node) is some(above) {
+      parent = keys[above]
+      uplink = Uplink { parent, slot: stripes[parent % stripe_count].at(parent).add_link() }
+    }
+
+    stripes[keys[node] % stripe_count].counters.push(Counter.new(share, uplink))
+  }
+
   stripes[directory_key].directory = Directory.new(shape, keys)
   stripes
 }

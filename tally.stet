@@ -57,17 +57,7 @@ pub fn Plan.add(edit self, parent: Node, lock: Lock? = none) -> Node {
 
 // Returns a new tree with every count at 0, to provide a port with. One plan can start many trees.
 pub fn Plan.start(self, allowance: Allowance) -> List<Tree> {
-  var counters = List<Counter>()
-  for number, share in shares.divide(allowance, @shape) {
-    var uplink: Uplink? = none
-    if @shape.parent(number) is some(parent) {
-      uplink = Uplink { parent: @keys[parent], slot: counters[parent].add_link() }
-    }
-
-    counters.push(Counter.new(share, uplink))
-  }
-
-  distribute(counters, @keys, @shape)
+  make_stripes(@shape, @keys, allowance)
 }
 
 // Adds `amount`, which may be negative, to a node's total and to those of all its ancestors.
