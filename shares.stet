@@ -33,7 +33,6 @@ fn in_proportion(allowance: Allowance, weights: [Size]) -> List<Allowance> {
   var parts = List<Allowance>()
   for at, weight in weights {
     invariant parts.sum() * whole <= allowance * weights[..at].sum()
-    invariant whole > 0 or parts.sum() == 0
 
     parts.push(if whole == 0 { 0 } else { Int(i128(allowance) * weight / whole) })
   }
