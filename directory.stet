@@ -15,7 +15,7 @@ pub data Move {
 }
 
 // The answer to a request for a move. One that's `behind` another has to be made again after it.
-pub type Turn = begun(Move) | behind(Move) | refused
+pub type Turn = begun(Move) | behind(Move) | already_there | refused
 
 // `keys` has the key of each node's counter. `shape` is as it will be after `current_move`.
 pub type Directory {
@@ -42,6 +42,9 @@ pub fn Directory.branch(self, top: Size) -> List<Size> { @keys_of(@shape.branch(
 
 pub fn Directory.begin_move(edit self, branch: Size, new_parent: Size) -> Turn {
   if @current_move is some(earlier) { return :behind(earlier) }
+
+  // A move's steps rely on the old parent and the new one being different nodes.
+  if @shape.parent(branch) == new_parent { return :already_there }
 
   route = @shape.move(branch, new_parent) else return :refused
   @last_move += 1

@@ -14,7 +14,8 @@ fn finish_move(tree: port Tree, move: Move) {
   tree.end_move(directory_key, move.number)
 }
 
-// Each early return here means that another thread has already made all of the steps.
+// Each early return here means that another thread has already made all of the steps, since only a
+// later move can reuse one of this move's slots, or close a link above the old parent.
 fn relink(tree: port Tree, move: Move) {
   (old_uplink, moved_in) = tree.attachment(move.branch)
   if old_uplink.made_by >= move.number { return }

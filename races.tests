@@ -129,6 +129,12 @@ test "a clinic moves away and back while a thread is helping" {
   race([[large, there, back], [large, large], [there, back, large]], true)
 }
 
+test "a move to the same parent doesn't spoil the next move" {
+  stay = Step.move(:north_clinic, :north)
+  go = Step.move(:north_clinic, :south)
+  race([[:report(:north_room, :large), stay, go], [stay, go], [stay, stay]], true)
+}
+
 test "an exact read isn't thrown by a move" {
   top = each(Place.city, :north, :south)
   moves: List<Step> = [:move(:north_clinic, :south), :move(:south_clinic, :north)]

@@ -106,6 +106,7 @@ pub fn move(tree: port Tree, branch: Node, new_parent: Node) fails BeneathItself
     match turn {
       :begun(ours) => return finish_move(tree, ours)
       :behind(earlier) => finish_move(tree, earlier)
+      :already_there => return
       :refused => fail BeneathItself {}
     }
   }

@@ -72,6 +72,16 @@ test "a clinic takes its count to its new district, including what it's holding 
   }
 }
 
+// If it closed the link and opened another in the same slot, a helper would take that for the work
+// of a later move, and end this one too soon.
+test "a move to the same parent leaves the link alone" {
+  City { plan, north, clinic, .. } = city()
+  with Gloves = plan.start(40) {
+    move(Gloves, clinic, north)
+    expect Gloves.close_link.calls.is_empty() and parent_of(Gloves, clinic) == north
+  }
+}
+
 test "a branch can't be moved beneath itself" {
   City { plan, north, clinic, room, .. } = city()
   with Gloves = plan.start(40) {

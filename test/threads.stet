@@ -47,7 +47,7 @@ fn work(thread: Int, allowance: Int, region: Node, nodes: [Node]) -> List<Int> {
       check_read("an exact total", 0, () => tally.exact_total(Gloves, top))
     }
 
-    if rng.below(5) == 0 {
+    if rng.below(2) == 0 {
       to = if rng.below(3) == 0 { region } else { nodes[rng.below(nodes.size)] }
       tally.move(Gloves, nodes[rng.below(nodes.size)], to) catch tally.BeneathItself {} {}
     }
@@ -76,10 +76,10 @@ fn check_final_totals(allowance: Int, nodes: [Node], counts: [List<Int>]) {
   }
 }
 
-fn main() {
+fn try_region(node_count: Size) {
   var plan = tally.Plan.new()
   region = plan.add(tally.root)
-  nodes = List.filled_by(12, _ => plan.add(region))
+  nodes = List.filled_by(node_count, _ => plan.add(region))
 
   for allowance in [0, 500, 10_000_000] {
     with Gloves = plan.start(allowance), Progress = Sums {} {
@@ -87,4 +87,9 @@ fn main() {
       check_final_totals(allowance, nodes, counts)
     }
   }
+}
+
+fn main() {
+  // The fewer nodes there are, the more often the threads get in each other's way.
+  for node_count in [2, 4, 12] { try_region(node_count) }
 }
