@@ -103,6 +103,24 @@ test "any calls can overlap" (a: Steps, b: Steps, c: Steps, starts_full: Bool) {
   race([a, b, c], starts_full)
 }
 
+// Steps that all touch the path from one room to the city, so that most pairs of them clash.
+table Clash     | step: Step {
+  large_report  | :report(:north_room, :large)
+  small_report  | :report(:north_room, :share)
+  refund        | :report(:north_clinic, :minus_large)
+  room_out      | :move(:north_room, :south_clinic)
+  room_back     | :move(:north_room, :north_clinic)
+  clinic_out    | :move(:north_clinic, :south)
+  clinic_back   | :move(:north_clinic, :north)
+  district_out  | :move(:north, :south_clinic)
+  district_back | :move(:north, :city)
+  read_south    | :read_exactly(:south)
+}
+
+test "calls on one path can overlap" (threads: [[Clash; 3]; 3]) {
+  race(threads.map(clashes => clashes.map(clash => clash.step)), true)
+}
+
 test "small reports don't pile up behind one that's climbing" {
   small = Step.report(:north_room, :share)
   race([[:report(:north_room, :large)], [small, small], [small, small]], true)
