@@ -30,7 +30,7 @@ type Link { latest: Snapshot, made_by: MoveNumber, is_open: Bool = true }
 pub type Delivery = absorbed | passed_on(Notice) | link_closed
 
 pub type Counter {
-  pub readonly share: Allowance,
+  share: Allowance,
   pending: Int = 0,
   is_settled: Bool = true,
   snapshot: Snapshot = Snapshot {},
