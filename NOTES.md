@@ -13,4 +13,14 @@
 2. An exact read includes every report that finished before it began, and counts none twice.
 3. Moving a branch never changes the grand total, and the branch takes all of its count with it.
 4. Moving a branch beneath itself is refused, and changes nothing, even if two moves race.
-5. A report that fits in its node's share never touches the citywide total.
+5. A report that fits in its node's share takes only that node's lock, unless an earlier change is
+   still climbing from there.
+
+## Other rules
+- One allowance covers the whole tree, in both directions. A total may be negative.
+- A change climbs when the node's gathered changes are more than its share, and not when they equal it.
+- Each node but the root gets a share in proportion to the square root of its branch's size, both
+  rounded down. Shares are set when the tree starts, and stay with their nodes through moves.
+- Moving a branch to the parent that it already has succeeds, and does nothing.
+- Moving the root is always refused, since every node is in its branch.
+- A move carries the branch's whole past count to its new ancestors, and not only later reports.
