@@ -1,6 +1,8 @@
+import random
 import sim
 import tasks
 import ./model { Model }
+import ./plain { PlainTree }
 
 locked port Gloves = Tree
 locked port Masks = Tree
@@ -165,13 +167,19 @@ test "a total can outgrow an Int" {
 data Planned { parent: u8, lock: Lock? }
 type Step = report_small(u8, i8) | report_any(u8, Int) | read_exactly(u8) | move(u8, u8)
 
-test "the tree agrees with a plain one" (planned: List<Planned>, allowance: u8, steps: List<Step>) {
+// Also returns each node, and the number of its parent.
+fn plan_of(planned: [Planned]) -> (Plan, List<Node>, List<Int?>) {
   var plan = Plan.new(), nodes: List<Node> = [root], parents: List<Int?> = [none]
   for Planned { parent, lock } in planned {
     parents.push(parent % nodes.size)
     nodes.push(plan.add(nodes[parent % nodes.size], lock))
   }
 
+  (plan, nodes, parents)
+}
+
+test "the tree agrees with a plain one" (planned: List<Planned>, allowance: u8, steps: List<Step>) {
+  (plan, nodes, parents) = plan_of(planned)
   var model = Model.new(parents)
   with Gloves = plan.start(allowance) {
     for step in steps {
@@ -210,4 +218,59 @@ fn move_in_both(nodes: [Node], edit model: Model, branch: Int, new_parent: Int) 
   }
 
   expect quick_total(Gloves, root) == grand_total
+}
+
+// Expects each quick total to be just what a plain combining tree's is, after each of the steps.
+fn compare_quick_totals(planned: [Planned], allowance: Allowance, steps: [Step]) {
+  (plan, nodes, parents) = plan_of(planned)
+  var plain = PlainTree.new(parents, allowance)
+  with Gloves = plan.start(allowance) {
+    for step in steps {
+      step_in_both(nodes, edit plain, step)
+      for i, node in nodes { expect quick_total(Gloves, node) == plain.quick_total(i) }
+    }
+  }
+}
+
+fn step_in_both(nodes: [Node], edit plain: PlainTree, step: Step) {
+  match step {
+    :report_small(pick, amount) => step_in_both(nodes, edit plain, :report_any(pick, amount))
+    :report_any(pick, amount) => {
+      report(Gloves, nodes[pick % nodes.size], amount)
+      plain.report(pick % nodes.size, amount)
+    }
+    :read_exactly(pick) => {
+      plain.flush(pick % nodes.size)
+      expect exact_total(Gloves, nodes[pick % nodes.size]) == plain.quick_total(pick % nodes.size)
+    }
+    :move(a, b) => {
+      move(Gloves, nodes[a % nodes.size], nodes[b % nodes.size]) catch _ { return }
+      plain.move(a % nodes.size, b % nodes.size)
+    }
+  }
+}
+
+test "changes climb just when a plain combining tree's do" (
+  planned: List<Planned>,
+  allowance: u16,
+  steps: List<Step>,
+) {
+  compare_quick_totals(planned, allowance, steps)
+}
+
+test "changes climb as a plain tree's do in a city of 5 districts, 25 clinics and 225 rooms" {
+  parents =
+    List.filled(5, 0) + List.filled_by(25, i => 1 + i / 5) + List.filled_by(225, i => 6 + i / 9)
+  var rng = random.new(1)
+  steps = List.filled_by(1_000, _ => match rng.below(50) {
+    0 => Step.move(u8(rng.between(6, 30)), u8(rng.between(1, 5)))
+    1 => Step.read_exactly(u8(rng.below(31)))
+    else => Step.report_any(u8(rng.between(31, 255)), rng.between(-3, 10))
+  })
+
+  compare_quick_totals(
+    parents.map(parent => Planned { parent: u8(parent), lock: none }),
+    2_500,
+    steps,
+  )
 }
