@@ -58,7 +58,7 @@ bench/main.stet has 1,000 rooms in 100 clinics and 10 districts, and reports 1 a
 
 **Choose an allowance of at least ten typical reports for each node.** It's divided among all the nodes, and a report that's larger than its node's share always climbs. With no allowance, one plain lock is faster.
 
-**For the fastest reports, give each thread its own nodes, on its own lock,** so that they stay in its core's cache. Add one beneath each room, and report to that. There are `tally.lock_count` (126) locks to choose from.
+**For the fastest reports, give each thread its own nodes, on its own lock,** so that they stay in its core's cache. Add one beneath each room, and report to that. There are `tally.lock_count` (251) locks to choose from.
 
 ```stet
 own = List.filled_by(4, thread => rooms.map(room => plan.add(room, lock: thread)))

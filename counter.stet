@@ -29,10 +29,13 @@ type Link { latest: Snapshot, made_by: MoveNumber, is_open: Bool = true }
 // What came of delivering a notice. It's `passed_on` if the parent has its own to be carried.
 pub type Delivery = absorbed | passed_on(Notice) | link_closed
 
+// The fields that every report needs come first, so that they're in one cache line. A Bool would be
+// laid out last, in another.
 pub type Counter {
   share: Allowance,
   pending: Int = 0,
-  is_settled: Bool = true,
+  // The node is settled if this is its snapshot's version.
+  settled_version: Size = 0,
   snapshot: Snapshot = Snapshot {},
   // The part of the flow that came from children.
   received: i128 = 0,
@@ -98,18 +101,18 @@ pub fn Counter.flush(edit self) -> Notice? {
 
 // Records that a snapshot has been absorbed. The node stays unsettled if it has taken a newer one.
 pub fn Counter.settle(edit self, version: Size) {
-  if version == @snapshot.version { @is_settled = true }
+  if version == @snapshot.version { @settled_version = version }
 }
 
 // Returns what has to be carried before this node is settled.
 pub fn Counter.notice(self) -> Notice? {
-  if @is_settled { none } else { Notice { to: try @uplink, snapshot: @snapshot } }
+  if @settled_version == @snapshot.version { return none }
+  Notice { to: try @uplink, snapshot: @snapshot }
 }
 
 fn Counter.take_snapshot(edit self, gathered: i128) {
   @snapshot = Snapshot { version: @snapshot.version + 1, total: @snapshot.total + gathered }
   @pending = 0
-  @is_settled = @uplink is none
 }
 
 // The rest are the steps of a move. Several threads may make the same step, and a slow one may make

@@ -6,8 +6,8 @@
 
 part of tally
 
-// In a longer list, the runtime would have stripes share their locks.
-const stripe_count = 128
+// The runtime has this many locks for a list, so in a longer one the stripes would share them.
+const stripe_count = 256
 
 // The root has a stripe to itself, so that its readers don't get in the way of reports.
 const root_key = stripe_count - 1
@@ -15,8 +15,9 @@ const root_key = stripe_count - 1
 // So does the directory, since listing a large branch takes a while.
 const directory_key = stripe_count - 2
 
-// How many locks the other nodes are spread over.
-pub const lock_count = stripe_count - 2
+// How many locks the other nodes are spread over. It's a prime, so that if every second node is
+// busy, or every tenth, those still use all of the locks.
+pub const lock_count = 251
 
 // A key that came from the caller doesn't belong to any counter here.
 internal data UnknownKey {}
