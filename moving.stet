@@ -15,11 +15,11 @@ fn finish_move(tree: port Tree, move: Move) {
 }
 
 // Each early return here means that another thread has already made all of the steps, since only a
-// later move can reuse one of this move's slots, or close a link above the old parent.
+// later move can reuse the old slot, open another link, or close one above the old parent.
 fn relink(tree: port Tree, move: Move) {
   (old_uplink, moved_in) = tree.attachment(move.branch)
   if old_uplink.made_by >= move.number { return }
-  latest = tree.close_link(old_uplink.parent, old_uplink) else return
+  latest = tree.close_link(old_uplink.parent, move.number, old_uplink) else return
 
   // Some of what the old parent has taken from the branch may not have been absorbed yet. It has to
   // be, or the old ancestors would lose an amount that they never got.

@@ -39,9 +39,11 @@ type Steps = List<Step> where it.size <= 3
 // any of them takes, and every exact total when it's read. If `starts_full`, each node is already
 // holding back all that it may, so that the least excess takes the city past the allowance.
 fn race(threads: [List<Step>], starts_full: Bool) {
+  // Nodes that share a lock also share a table of links, and reuse each other's slots.
+  lock: tally.Lock? = if each(false, true) { 0 } else { none }
   var plan = Plan.new(), nodes: List<Node> = [tally.root]
   for place in Place.all[1..] {
-    nodes.push(plan.add(nodes[place.parent else panic("no parent")]))
+    nodes.push(plan.add(nodes[place.parent else panic("no parent")], lock))
   }
 
   with Gloves = plan.start(allowance),

@@ -23,33 +23,51 @@ pub const lock_count = 251
 internal data UnknownKey {}
 
 // Make a locked port from this type, and provide it with the list of stripes from `Plan.start`.
-pub port type Tree { counters: List<Counter> = [], directory: Directory? = none }
+pub port type Tree { counters: List<Counter>, links: Links, directory: Box<Directory>? = none }
+
+// What came of delivering a notice. It's `passed_on` if the parent has its own to be carried.
+internal type Delivery = absorbed | passed_on(Notice) | link_closed
 
 fn key_at(stripe: Size, position: Size) -> Size { position * stripe_count + stripe }
 
 // Makes each node's counter, in the place that its key names.
 fn make_stripes(shape: Shape, keys: [Size], allowance: Allowance) -> List<Tree> {
-  var stripes = List.filled_by(stripe_count, _ => Tree {})
+  var stripes = empty_stripes(shape, keys)
 
   // A plan numbers parents before their children, and gives out each stripe's keys in order.
   for node, share in shares.divide(allowance, shape) {
     var uplink: Uplink? = none
     if shape.parent(node) is some(above) {
       parent = keys[above]
-      uplink = Uplink { parent, slot: stripes[parent % stripe_count].at(parent).add_link() }
+      uplink = Uplink { parent, slot: stripes[parent % stripe_count].links.add() }
     }
 
     stripes[keys[node] % stripe_count].counters.push(Counter.new(share, uplink))
   }
 
-  stripes[directory_key].directory = Directory.new(shape, keys)
+  stripes[directory_key].directory = Box.of(Directory.new(shape, keys))
   stripes
+}
+
+// Gives each stripe just the room that it will need.
+fn empty_stripes(shape: Shape, keys: [Size]) -> List<Tree> {
+  var counter_counts = [Size(0); stripe_count], link_counts = [Size(0); stripe_count]
+  for node, key in keys {
+    counter_counts[key % stripe_count] += 1
+    if shape.parent(node) is some(parent) { link_counts[keys[parent] % stripe_count] += 1 }
+  }
+
+  List.filled_by(stripe_count, stripe => {
+    var counters = List<Counter>()
+    counters.reserve(counter_counts[stripe])
+    Tree { counters, links: Links.new(link_counts[stripe]) }
+  })
 }
 
 fn Tree.at(self, key: Int) -> edit Counter { @counters[key / stripe_count] }
 
 fn Tree.the_directory(self) -> edit Directory {
-  @directory else panic("the stripes are as Plan.start made them")
+  (@directory else panic("the stripes are as Plan.start made them")).value
 }
 
 // A panic under a lock would end the whole process, so a caller's mistake is a failure here.
@@ -68,7 +86,8 @@ internal fn Tree.total(self, key: Int) -> i128 fails UnknownKey {
 }
 
 internal fn Tree.receive(edit self, key: Int, notice: Notice) -> Delivery {
-  @at(key).receive(notice)
+  change = @links.accept(notice) else return :link_closed
+  if @at(key).receive(change) is some(next) { :passed_on(next) } else { :absorbed }
 }
 
 internal fn Tree.settle(edit self, key: Int, version: Size) { @at(key).settle(version) }
@@ -87,16 +106,16 @@ internal fn Tree.attachment(self, key: Int) -> (Uplink, i128) {
   (counter.uplink else panic("the root never moves"), counter.moved_in)
 }
 
-internal fn Tree.close_link(edit self, key: Int, uplink: Uplink) -> Snapshot? {
-  @at(key).close_link(uplink)
+internal fn Tree.close_link(edit self, _key: Int, move: MoveNumber, uplink: Uplink) -> Snapshot? {
+  @links.close(move, uplink)
 }
 
 internal fn Tree.shift(edit self, key: Int, move: MoveNumber, amount: i128) {
   @at(key).shift(move, amount)
 }
 
-internal fn Tree.open_link(edit self, key: Int, move: MoveNumber, latest: Snapshot) -> Size? {
-  @at(key).open_link(move, latest)
+internal fn Tree.open_link(edit self, _key: Int, move: MoveNumber, latest: Snapshot) -> Size? {
+  @links.open(move, latest)
 }
 
 internal fn Tree.redirect(edit self, key: Int, uplink: Uplink) { @at(key).redirect(uplink) }

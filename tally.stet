@@ -14,8 +14,9 @@ pub module
 
 part stripe, climbing, moving
 
-import ./counter { Counter, Delivery, MoveNumber, Notice, Snapshot, Uplink }
+import ./counter { Counter, MoveNumber, Notice, Snapshot, Uplink }
 import ./directory { Directory, Move, Turn }
+import ./links { Links }
 import ./shape { Shape }
 import ./shares
 

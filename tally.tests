@@ -110,7 +110,7 @@ test "a mover that's stopped partway has its move finished by the next call that
     report(Gloves, room, 500)
     expect Gloves.begin_move(directory_key, clinic, south) is :begun(_)
     (uplink, _) = Gloves.attachment(clinic.key)
-    _ = Gloves.close_link(north.key, uplink)
+    _ = Gloves.close_link(north.key, 1, uplink)
 
     match each(NextCall.all) {
       :report => for amount in [100, -100] { report(Gloves, room, amount) }
