@@ -4,14 +4,19 @@
 import ./counter { MoveNumber }
 import ./shape { Shape }
 
-// All that a thread needs to finish a move. Nodes are given by their keys. `lost` and `gained` are
-// the ancestors that the branch loses and gains.
+// A node's number in the shape, and the key of its counter.
+pub type Node { internal number: Size, internal key: Size }
+
+pub Node is Equal
+
+// All that a thread needs to finish a move. `lost` and `gained` are the ancestors that the branch
+// loses and gains.
 pub data Move {
   number: MoveNumber,
-  branch: Size,
-  new_parent: Size,
-  lost: List<Size>,
-  gained: List<Size>,
+  branch: Node,
+  new_parent: Node,
+  lost: List<Node>,
+  gained: List<Node>,
 }
 
 // The answer to a request for a move. One that's `behind` another has to be made again after it.
@@ -29,31 +34,27 @@ pub fn Directory.new(take shape: Shape, take keys: List<Size>) -> Directory {
   Directory { shape, keys }
 }
 
-pub fn Directory.has(self, node: Size, key: Size) -> Bool { @keys.get(node) == key }
+pub fn Directory.has(self, node: Node) -> Bool { @keys.get(node.number) == node.key }
 
-// Returns the number and the key of a node's parent.
-pub fn Directory.parent(self, node: Size) -> (Size, Size)? {
-  parent = try @shape.parent(node)
-  (parent, @keys[parent])
-}
+pub fn Directory.parent(self, node: Node) -> Node? { @node(try @shape.parent(node.number)) }
 
-// Returns the keys of `top` and every node beneath it, with each parent before its children.
-pub fn Directory.branch(self, top: Size) -> List<Size> { @keys_of(@shape.branch(top)) }
+// Returns `top` and every node beneath it, with each parent before its children.
+pub fn Directory.branch(self, top: Node) -> List<Node> { @nodes(@shape.branch(top.number)) }
 
-pub fn Directory.begin_move(edit self, branch: Size, new_parent: Size) -> Turn {
+pub fn Directory.begin_move(edit self, branch: Node, new_parent: Node) -> Turn {
   if @current_move is some(earlier) { return :behind(earlier) }
 
   // A move's steps rely on the old parent and the new one being different nodes.
-  if @shape.parent(branch) == new_parent { return :already_there }
+  if @parent(branch) == new_parent { return :already_there }
 
-  route = @shape.move(branch, new_parent) else return :refused
+  route = @shape.move(branch.number, new_parent.number) else return :refused
   @last_move += 1
   move = Move {
     number: @last_move,
-    branch: @keys[branch],
-    new_parent: @keys[new_parent],
-    lost: @keys_of(route.lost),
-    gained: @keys_of(route.gained),
+    branch,
+    new_parent,
+    lost: @nodes(route.lost),
+    gained: @nodes(route.gained),
   }
 
   @current_move = move
@@ -65,4 +66,6 @@ pub fn Directory.end_move(edit self, number: MoveNumber) {
   if number == @last_move { @current_move = none }
 }
 
-fn Directory.keys_of(self, nodes: [Size]) -> List<Size> { nodes.map(node => @keys[node]) }
+fn Directory.node(self, number: Size) -> Node { Node { number, key: @keys[number] } }
+
+fn Directory.nodes(self, numbers: [Size]) -> List<Node> { numbers.map(number => @node(number)) }

@@ -17,7 +17,7 @@ fn finish_move(tree: port Tree, move: Move) {
 // Each early return here means that another thread has already made all of the steps, since only a
 // later move can reuse the old slot, open another link, or close one above the old parent.
 fn relink(tree: port Tree, move: Move) {
-  (old_uplink, moved_in) = tree.attachment(move.branch)
+  (old_uplink, moved_in) = tree.attachment(move.branch.key)
   if old_uplink.made_by >= move.number { return }
   latest = tree.close_link(old_uplink.parent, move.number, old_uplink) else return
 
@@ -29,9 +29,9 @@ fn relink(tree: port Tree, move: Move) {
 
   // Whatever the branch is still holding back goes with it, and climbs by the new link.
   amount = latest.total + moved_in
-  for key in move.lost { tree.shift(key, move.number, -amount) }
-  for key in move.gained { tree.shift(key, move.number, amount) }
+  for node in move.lost { tree.shift(node.key, move.number, -amount) }
+  for node in move.gained { tree.shift(node.key, move.number, amount) }
 
-  slot = tree.open_link(move.new_parent, move.number, latest) else return
-  tree.redirect(move.branch, Uplink { parent: move.new_parent, slot, made_by: move.number })
+  slot = tree.open_link(move.new_parent.key, move.number, latest) else return
+  tree.redirect(move.branch.key, Uplink { parent: move.new_parent.key, slot, made_by: move.number })
 }

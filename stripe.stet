@@ -122,23 +122,24 @@ internal fn Tree.redirect(edit self, key: Int, uplink: Uplink) { @at(key).redire
 
 // The steps below are the directory's, and are called with its key.
 
-fn Tree.number_of(self, node: Node) -> Size {
-  if not @the_directory().has(node.number, node.key) { fail UnknownKey {} }
-  node.number
+fn Tree.check_listed(self, node: Node) {
+  if not @the_directory().has(node) { fail UnknownKey {} }
 }
 
-internal fn Tree.branch(self, _key: Int, top: Node) -> List<Size> fails UnknownKey {
-  @the_directory().branch(@number_of(top))
+internal fn Tree.branch(self, _key: Int, top: Node) -> List<Node> fails UnknownKey {
+  @check_listed(top)
+  @the_directory().branch(top)
 }
 
 internal fn Tree.parent(self, _key: Int, node: Node) -> Node? fails UnknownKey {
-  (number, key) = try @the_directory().parent(@number_of(node))
-  Node { number, key }
+  @check_listed(node)
+  @the_directory().parent(node)
 }
 
 internal fn Tree.begin_move(edit self, _key: Int, branch: Node, to: Node) -> Turn fails UnknownKey {
-  (moved, new_parent) = (@number_of(branch), @number_of(to))
-  @the_directory().begin_move(moved, new_parent)
+  @check_listed(branch)
+  @check_listed(to)
+  @the_directory().begin_move(branch, to)
 }
 
 internal fn Tree.current_move(self, _key: Int) -> Move? { @the_directory().current_move }

@@ -28,9 +28,7 @@ pub type Lock = Int where 0 <= it < lock_count
 
 // Refers to a node in any tree that's started from its plan. Nothing ties it to that plan, so in
 // another plan's tree it either causes a panic or means some other node.
-pub type Node { number: Size, key: Size }
-
-pub Node is Equal
+pub type Node = directory.Node
 
 // The top of every tree. Its total is the grand total.
 pub const root: Node = Node { number: shape.root, key: root_key }
@@ -76,14 +74,14 @@ pub fn quick_total(tree: port Tree, node: Node) -> i128 {
 // before this call. It also flushes the branch, so quick totals in it are exact until the next
 // change.
 pub fn exact_total(tree: port Tree, node: Node) -> i128 {
-  keys = tree.branch(directory_key, node) catch _ { panic(unknown_node) }
+  nodes = tree.branch(directory_key, node) catch _ { panic(unknown_node) }
 
   // The list may reflect a move that's under way. Later quick reads have to agree with this one.
   finish_current_move(tree)
 
   // This adds up each node's own reports, since a flushed change could still be on its way up.
   var total: i128 = 0
-  for key in reverse keys {
+  for Node { key, .. } in reverse nodes {
     (own_total, held_back) = tree.flush(key)
     total += own_total
     if held_back is some(notice) { carry(tree, key, notice) }
