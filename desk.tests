@@ -1,0 +1,79 @@
+const clinic = 1
+const other_clinic = 2
+const room = 3
+
+// The desk has a slack of 5, and each node but the root has a share of 10.
+fn new_desk() -> Desk {
+  var shape = Shape.new()
+  for parent in [root, root, clinic] { _ = shape.add(parent) }
+  Desk.new(shape, 40)
+}
+
+// Returns how much has climbed out of each node that's in the log.
+fn Desk.passed(self) -> List<(Int, i128)> { @log.entries.map(entry => (entry.node, entry.passed)) }
+
+test "a change climbs only as far as it has to" {
+  sign = each(1, -1)
+  var desk = new_desk()
+  desk.report(room, 10 * sign)
+  desk.report(clinic, -5 * sign)
+  expect not desk.has_news()
+
+  desk.report(room, sign)
+  expect desk.passed() == [(room, 11 * sign)]
+
+  desk.report(clinic, 5 * sign)
+  expect desk.passed() == [(room, 11 * sign), (clinic, 11 * sign), (root, 11 * sign)]
+}
+
+test "what has climbed is only logged once it exceeds the slack" {
+  sign = each(1, -1)
+  var desk = new_desk()
+  desk.report(root, 5 * sign)
+  expect not desk.has_news()
+
+  desk.report(root, sign)
+  expect desk.passed() == [(root, 6 * sign)]
+}
+
+test "a flush logs a node's own reports apart from its children's" {
+  var desk = new_desk()
+  desk.report(room, 3)
+  desk.report(clinic, 4)
+  for node in [room, other_clinic, clinic, root] { desk.flush(node) }
+  expect desk.passed() == [(room, 3), (clinic, 7), (root, 7)]
+  expect desk.log.entries.map(entry => entry.own) == [3, 4, 0]
+}
+
+test "a cell holds back no more than it has room for, whatever the allowance" {
+  var shape = Shape.new()
+  node = shape.add(root)
+  var desk = Desk.new(shape, Int.max_value())
+  desk.report(node, i32.max_value())
+  expect not desk.has_news()
+
+  desk.report(node, 1)
+  expect desk.log.entries.sum(entry => entry.own) == 1 << 31
+  expect desk.passed().has((root, 1 << 31))
+}
+
+test "settling drops only the entries that were posted, however late it comes" {
+  var desk = new_desk()
+  for amount in [6, 7, 8] { desk.report(root, amount) }
+  for end in [2, 1, 2] { desk.settle(end) }
+  expect desk.log.first == 2 and desk.passed() == [(root, 8)]
+
+  desk.settle(3)
+  expect not desk.has_news()
+}
+
+test "a relink does nothing when it's repeated, or comes after a later move's" {
+  var desk = new_desk()
+  desk.relink(1, room, root)
+  desk.relink(2, room, other_clinic)
+  desk.settle(desk.log.end())
+  for move in [1, 2] { desk.relink(move, room, clinic) }
+
+  desk.report(room, 11)
+  expect desk.passed() == [(room, 11), (other_clinic, 11), (root, 11)]
+}
