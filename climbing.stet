@@ -31,3 +31,16 @@ fn try_to_carry(tree: port Tree, from: Size, first: Notice) -> Bool {
   tree.settle(from, first.snapshot.version)
   true
 }
+
+// Flushes a branch, whose parents are listed before their children, and returns its total.
+fn flush_counters(tree: port Tree, nodes: [Node]) -> i128 {
+  // This adds up each node's own reports, since a flushed change could still be on its way up.
+  var total: i128 = 0
+  for Node { key, .. } in reverse nodes {
+    (own_total, held_back) = tree.flush(key)
+    total += own_total
+    if held_back is some(notice) { carry(tree, key, notice) }
+  }
+
+  total
+}

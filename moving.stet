@@ -10,7 +10,8 @@ fn finish_current_move(tree: port Tree) {
 }
 
 fn finish_move(tree: port Tree, move: Move) {
-  relink(tree, move)
+  desk_count = tree.desk_count(directory_key)
+  if desk_count > 0 { relink_desks(tree, desk_count, move) } else { relink(tree, move) }
   tree.end_move(directory_key, move.number)
 }
 

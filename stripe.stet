@@ -19,11 +19,17 @@ const directory_key = stripe_count - 2
 // busy, or every tenth, those still use all of the locks.
 pub const lock_count = 251
 
-// A key that came from the caller doesn't belong to any counter here.
+// This stripe has nothing for the node or the thread that the caller named.
 internal data UnknownKey {}
 
 // Make a locked port from this type, and provide it with the list of stripes from `Plan.start`.
-pub port type Tree { counters: List<Counter>, links: Links, directory: Box<Directory>? = none }
+pub port type Tree {
+  counters: List<Counter> = [],
+  links: Links = Links.new(0),
+  desk: Desk? = none,
+  directory: Box<Directory>? = none,
+  board: Box<Board>? = none,
+}
 
 // What came of delivering a notice. It's `passed_on` if the parent has its own to be carried.
 internal type Delivery = absorbed | passed_on(Notice) | link_closed
@@ -31,7 +37,7 @@ internal type Delivery = absorbed | passed_on(Notice) | link_closed
 fn key_at(stripe: Size, position: Size) -> Size { position * stripe_count + stripe }
 
 // Makes each node's counter, in the place that its key names.
-fn make_stripes(shape: Shape, keys: [Size], allowance: Allowance) -> List<Tree> {
+fn make_counters(shape: Shape, keys: [Size], allowance: Allowance) -> List<Tree> {
   var stripes = empty_stripes(shape, keys)
 
   // A plan numbers parents before their children, and gives out each stripe's keys in order.
@@ -45,7 +51,6 @@ fn make_stripes(shape: Shape, keys: [Size], allowance: Allowance) -> List<Tree> 
     stripes[keys[node] % stripe_count].counters.push(Counter.new(share, uplink))
   }
 
-  stripes[directory_key].directory = Box.of(Directory.new(shape, keys))
   stripes
 }
 
@@ -139,7 +144,9 @@ internal fn Tree.parent(self, _key: Int, node: Node) -> Node? fails UnknownKey {
 internal fn Tree.begin_move(edit self, _key: Int, branch: Node, to: Node) -> Turn fails UnknownKey {
   @check_listed(branch)
   @check_listed(to)
-  @the_directory().begin_move(branch, to)
+  turn = @the_directory().begin_move(branch, to)
+  if turn is :begun(move) and @board is not none { @the_board().begin_move(move) }
+  turn
 }
 
 internal fn Tree.current_move(self, _key: Int) -> Move? { @the_directory().current_move }

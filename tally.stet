@@ -12,9 +12,11 @@
 
 pub module
 
-part stripe, climbing, moving
+part stripe, climbing, moving, posting
 
+import ./board { Board }
 import ./counter { Counter, MoveNumber, Notice, Snapshot, Uplink }
+import ./desk { Desk, Posting }
 import ./directory { Directory, Move, Turn }
 import ./links { Links }
 import ./shape { Shape }
@@ -55,19 +57,40 @@ pub fn Plan.add(edit self, parent: Node, lock: Lock? = none) -> Node {
 }
 
 // Returns a new tree with every count at 0, to provide a port with. One plan can start many trees.
-pub fn Plan.start(self, allowance: Allowance) -> List<Tree> {
-  make_stripes(@shape, @keys, allowance)
+//
+// If you pass the number of `threads` that will report, each gets its own part of every node's
+// count, and of the allowance. Their reports then don't get in each other's way.
+pub fn Plan.start(self, allowance: Allowance, threads: Size = 0) -> List<Tree> {
+  var stripes = if threads > 0 {
+    make_desks(@shape, allowance, min(threads, lock_count))
+  } else {
+    make_counters(@shape, @keys, allowance)
+  }
+
+  stripes[directory_key].directory = Box.of(Directory.new(@shape, @keys))
+  stripes
 }
 
 // Adds `amount`, which may be negative, to a node's total and to those of all its ancestors.
-pub fn report(tree: port Tree, node: Node, amount: Int) {
-  overflow = tree.gather(node.key, amount) catch _ { panic(unknown_node) }
+//
+// If the tree was started with `threads`, pass the caller's number among them, from 0. A wrong or
+// missing `thread` only makes the report slower.
+pub fn report(tree: port Tree, node: Node, amount: Int, thread: Size? = none) {
+  if thread is some(own) and try_to_report_at(tree, own % lock_count, node, amount) { return }
+
+  overflow = tree.gather(node.key, amount) catch _ {
+    if try_to_report_at(tree, 0, node, amount) { return }
+    panic(unknown_node)
+  }
+
   if overflow is some(notice) { carry(tree, node.key, notice) }
 }
 
 // Returns the total of a node and everything beneath it, give or take the tree's allowance.
 pub fn quick_total(tree: port Tree, node: Node) -> i128 {
-  tree.total(node.key) catch _ { panic(unknown_node) }
+  tree.total(node.key) catch _ {
+    tree.posted_total(directory_key, node) catch _ { panic(unknown_node) }
+  }
 }
 
 // Returns the total of a node and everything beneath it, including every report that finished
@@ -79,15 +102,8 @@ pub fn exact_total(tree: port Tree, node: Node) -> i128 {
   // The list may reflect a move that's under way. Later quick reads have to agree with this one.
   finish_current_move(tree)
 
-  // This adds up each node's own reports, since a flushed change could still be on its way up.
-  var total: i128 = 0
-  for Node { key, .. } in reverse nodes {
-    (own_total, held_back) = tree.flush(key)
-    total += own_total
-    if held_back is some(notice) { carry(tree, key, notice) }
-  }
-
-  total
+  desk_count = tree.desk_count(directory_key)
+  if desk_count > 0 { flush_desks(tree, desk_count, nodes) } else { flush_counters(tree, nodes) }
 }
 
 // A move was refused, because the new parent is the branch itself or one of its descendants.

@@ -48,6 +48,23 @@ test "a report that fits in its node's share takes only that node's lock" {
   }
 }
 
+test "a thread's report that fits in its share takes only that thread's lock" {
+  City { plan, room, .. } = city()
+  with Gloves = plan.start(400, threads: 2) {
+    for thread in 0..2 { report(Gloves, room, 10, thread) }
+    expect Gloves.report_at_desk.calls.map(call => call.args._key) == [desk_key(0), desk_key(1)]
+    expect Gloves.gather.calls.is_empty() and Gloves.post.calls.is_empty()
+  }
+}
+
+test "there can be more threads than locks" {
+  City { plan, room, .. } = city()
+  with Gloves = plan.start(1_000_000, threads: 300) {
+    for thread in 0..300 { report(Gloves, room, 1, thread) }
+    expect Gloves.gather.calls.is_empty() and exact_total(Gloves, root) == 300
+  }
+}
+
 test "an exact read flushes its branch, and leaves the others alone" {
   City { plan, north, south, clinic, room } = city()
   with Gloves = plan.start(40) {
@@ -102,6 +119,30 @@ test "a reporter that's stopped after its first step holds nobody up" {
   }
 }
 
+test "a thread that's stopped before it posts holds nobody up" {
+  City { plan, room, .. } = city()
+  with Gloves = plan.start(400, threads: 1) {
+    expect Gloves.report_at_desk(desk_key(0), room, 500)
+
+    report(Gloves, room, 1, thread: 0)
+    expect quick_total(Gloves, root) == 500 and exact_total(Gloves, root) == 501
+  }
+}
+
+test "a mover that's stopped before the threads have heard of its move holds nobody up" {
+  City { plan, north, south, clinic, room } = city()
+  with Gloves = plan.start(40, threads: 2) {
+    report(Gloves, room, 500, thread: 0)
+    expect Gloves.begin_move(directory_key, clinic, south) is :begun(_)
+    report(Gloves, room, 100, thread: 1)
+    expect [north, south, root].map(node => quick_total(Gloves, node)) == [0, 600, 600]
+
+    move(Gloves, room, north)
+    report(Gloves, clinic, 1, thread: 1)
+    expect [north, south, root].map(node => exact_total(Gloves, node)) == [600, 1, 601]
+  }
+}
+
 type NextCall = report | exact_total | parent_of | move
 
 test "a mover that's stopped partway has its move finished by the next call that meets it" {
@@ -126,16 +167,17 @@ test "a mover that's stopped partway has its move finished by the next call that
 test "a node that isn't in the tree stops only its caller" {
   var plan = Plan.new()
   known = plan.add(root)
-  with Gloves = plan.start(0) {
+  with Gloves = plan.start(0, threads: each(0, 2)) {
     unknown = plan.add(root)
     sim.allow_panics(1)
-    call = each(0..6)
+    call = each(0..7)
     expect tasks.isolated(() => match call {
       0 => report(Gloves, unknown, 1)
       1 => _ = quick_total(Gloves, unknown)
       2 => _ = exact_total(Gloves, unknown)
       3 => _ = parent_of(Gloves, unknown)
       4 => move(Gloves, unknown, known)
+      5 => report(Gloves, unknown, 1, thread: 1)
       else => move(Gloves, known, unknown)
     }) fails tasks.StopReport { .. }
 
@@ -156,7 +198,7 @@ test "one plan starts separate trees" {
 test "a total can outgrow an Int" {
   City { plan, room, .. } = city()
   amount = each(Int.min_value(), Int.max_value())
-  with Gloves = plan.start(each(0, Int.max_value())) {
+  with Gloves = plan.start(each(0, Int.max_value()), threads: each(0, 1)) {
     for _ in 0..3 { report(Gloves, room, amount) }
     expect quick_total(Gloves, root) == i128(amount) * 3
     expect exact_total(Gloves, root) == i128(amount) * 3
@@ -179,13 +221,29 @@ fn plan_of(planned: [Planned]) -> (Plan, List<Node>, List<Int?>) {
 }
 
 test "the tree agrees with a plain one" (planned: List<Planned>, allowance: u8, steps: List<Step>) {
+  compare_with_model(planned, allowance, 0, steps)
+}
+
+test "a tree with threads agrees with a plain one" (
+  planned: List<Planned>,
+  allowance: u8,
+  steps: List<Step>,
+) {
+  compare_with_model(planned, Int(allowance) * 4, each(1, 3), steps)
+}
+
+// The reports name four threads and none in turn, however many the tree was started with.
+fn compare_with_model(planned: [Planned], allowance: Allowance, threads: Size, steps: [Step]) {
   (plan, nodes, parents) = plan_of(planned)
   var model = Model.new(parents)
-  with Gloves = plan.start(allowance) {
-    for step in steps {
+  with Gloves = plan.start(allowance, threads) {
+    for turn, step in steps {
+      thread: Size? = if turn % 5 == 4 { none } else { turn % 5 }
       match step {
-        :report_small(pick, amount) => report_to_both(nodes, edit model, pick % nodes.size, amount)
-        :report_any(pick, amount) => report_to_both(nodes, edit model, pick % nodes.size, amount)
+        :report_small(pick, amount) =>
+          report_to_both(nodes, edit model, pick % nodes.size, amount, thread)
+        :report_any(pick, amount) =>
+          report_to_both(nodes, edit model, pick % nodes.size, amount, thread)
         :move(a, b) => move_in_both(nodes, edit model, a % nodes.size, b % nodes.size)
         :read_exactly(pick) => {
           top = pick % nodes.size
@@ -204,8 +262,8 @@ test "the tree agrees with a plain one" (planned: List<Planned>, allowance: u8, 
   }
 }
 
-fn report_to_both(nodes: [Node], edit model: Model, at: Int, amount: Int) {
-  report(Gloves, nodes[at], amount)
+fn report_to_both(nodes: [Node], edit model: Model, at: Int, amount: Int, thread: Size?) {
+  report(Gloves, nodes[at], amount, thread)
   model.counts[at] += amount
 }
 

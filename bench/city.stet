@@ -1,5 +1,7 @@
 // Times a city of 20 districts, 400 clinics and 10,000 rooms, while four threads make 100 million
 // reports to any of its rooms, and read totals and move clinics as they go.
+//
+// With the argument `unnumbered`, the tree isn't told about the threads.
 
 import cores
 import random { Rng }
@@ -40,12 +42,12 @@ fn pick_amount(edit rng: Rng) -> Int {
 
 fn pick(edit rng: Rng, nodes: [Node]) -> Node { nodes[rng.below(nodes.size)] }
 
-fn work(city: City, thread: Int) -> Sums {
+fn work(city: City, thread: Size, number: Size?) -> Sums {
   var rng = random.stream(1, thread), sums = Sums {}
   for done in 100..=reports_per_thread by 100 {
     for _ in 0..100 {
       amount = pick_amount(edit rng)
-      tally.report(Gloves, city.rooms[pick_room(edit rng)], amount)
+      tally.report(Gloves, city.rooms[pick_room(edit rng)], amount, number)
       sums.reported += amount
     }
 
@@ -81,14 +83,18 @@ fn move_a_clinic(city: City, edit rng: Rng) {
 }
 
 fn main() {
+  is_numbered = not Env.args().any(arg => arg == "unnumbered")
   start = Clock.monotonic()
   var plan = tally.Plan.new()
   districts = add_level(edit plan, [tally.root], district_count)
   clinics = add_level(edit plan, districts, clinic_count)
   city = City { rooms: add_level(edit plan, clinics, room_count), districts, clinics }
 
-  with Gloves = plan.start(allowance) {
-    sums = cores.map(List.filled_by(threads, i => i), thread => work(city, thread))
+  with Gloves = plan.start(allowance, threads: if is_numbered { threads } else { 0 }) {
+    sums = cores.map(
+      List.filled_by(threads, i => i),
+      thread => work(city, thread, if is_numbered { thread } else { none }),
+    )
     total = tally.exact_total(Gloves, tally.root)
     if total != sums.sum(each => each.reported) { panic("the city's total is wrong") }
     Console.print("{total} items")

@@ -1,0 +1,104 @@
+// Runs a tree that was started with `threads`, one lock at a time.
+//
+// Such a tree has no counters. Some stripes hold a desk, and the directory's holds the board.
+
+part of tally
+
+// Neighboring locks, and neighboring stripes, are fetched into a core's cache together.
+const desk_spacing = 4
+
+// Gives each number below `lock_count` its own stripe, since that's a prime. It counts down, to
+// stay clear of the keys of a plan's first nodes, whose totals are read the most.
+fn desk_key(desk: Size) -> Size { lock_count - 1 - desk * desk_spacing % lock_count }
+
+fn make_desks(shape: Shape, allowance: Allowance, count: Size) -> List<Tree> {
+  require count > 0
+
+  var stripes = List.filled_by(stripe_count, _ => Tree {})
+  for desk in 0..count {
+    stripes[desk_key(desk)].desk = Desk.new(shape, allowance / count)
+  }
+
+  stripes[directory_key].board = Box.of(Board.new(shape.size(), count))
+  stripes
+}
+
+// Returns false, and does nothing, if the tree has no such desk or no such node.
+inline fn try_to_report_at(tree: port Tree, desk: Size, node: Node, amount: Int) -> Bool {
+  has_news = tree.report_at_desk(desk_key(desk), node, amount) catch _ { return false }
+  if has_news { post(tree, desk, tree.log(desk_key(desk))) }
+  true
+}
+
+fn post(tree: port Tree, desk: Size, log: Posting) {
+  if log.entries.is_empty() { return }
+  tree.post(directory_key, desk, log)
+  tree.settle_desk(desk_key(desk), log.end())
+}
+
+// A large branch is flushed in parts, so that the log stays small, and the desk's thread can go on.
+const nodes_per_flush = 1024
+
+// Flushes a branch, whose parents are listed before their children, and returns its total.
+fn flush_desks(tree: port Tree, desk_count: Size, nodes: [Node]) -> i128 {
+  for desk in 0..desk_count {
+    var end = nodes.size
+    while end > 0 {
+      start = max(end - nodes_per_flush, 0)
+      post(tree, desk, tree.flush_desk(desk_key(desk), nodes[start..end]))
+      end = start
+    }
+  }
+
+  // This adds up each node's own reports, since the branch may have changed since it was listed.
+  tree.own_total(directory_key, nodes)
+}
+
+fn relink_desks(tree: port Tree, desk_count: Size, move: Move) {
+  for desk in 0..desk_count { post(tree, desk, tree.relink_desk(desk_key(desk), move)) }
+}
+
+// Each method below is one step under one lock. These are a desk's, and are called with its key.
+
+fn Tree.the_desk(self) -> edit Desk { @desk else panic("the board counts the desks") }
+
+// Returns whether the log has to be posted.
+internal fn Tree.report_at_desk(edit self, _key: Int, node: Node, amount: Int) -> Bool
+    fails UnknownKey {
+  edit desk = @desk else fail UnknownKey {}
+  if node.number >= desk.size() { fail UnknownKey {} }
+  desk.report(node.number, amount)
+  desk.has_news()
+}
+
+internal fn Tree.log(self, _key: Int) -> Posting { @the_desk().log }
+
+internal fn Tree.flush_desk(edit self, _key: Int, nodes: [Node]) -> Posting {
+  edit desk = @the_desk()
+  for node in reverse nodes { desk.flush(node.number) }
+  desk.log
+}
+
+internal fn Tree.relink_desk(edit self, _key: Int, move: Move) -> Posting {
+  @the_desk().relink(move.number, move.branch.number, move.new_parent.number)
+  @the_desk().log
+}
+
+internal fn Tree.settle_desk(edit self, _key: Int, end: Size) { @the_desk().settle(end) }
+
+// These are the board's, and are called with the directory's key.
+
+fn Tree.the_board(self) -> edit Board { (@board else panic("a tree with desks has a board")).value }
+
+internal fn Tree.desk_count(self, _key: Int) -> Size { @board?.value.desk_count() else 0 }
+
+internal fn Tree.posted_total(self, _key: Int, node: Node) -> i128 fails UnknownKey {
+  @check_listed(node)
+  (@board else fail UnknownKey {}).value.total(node)
+}
+
+internal fn Tree.own_total(self, _key: Int, nodes: [Node]) -> i128 { @the_board().own_total(nodes) }
+
+internal fn Tree.post(edit self, _key: Int, desk: Size, log: Posting) {
+  @the_board().post(desk, log)
+}
