@@ -20,8 +20,19 @@ table Place    | parent: Int? {
   south_room   | 4
 }
 
-// Each node but the city gets a share of 10.
-const allowance = 60
+// In each of these, every node but the city gets a share of 10 at each desk, or at its one counter.
+// Nodes on one lock share a table of links, and reuse each other's slots. The three threads share
+// the desks, which a caller may also have them do.
+table Layout | allowance: tally.Allowance | desks: Size | lock: tally.Lock? {
+  own_locks  | 60                         | 0           | none
+  one_lock   | 60                         | 0           | 0
+  one_desk   | 80                         | 1           | none
+  two_desks  | 160                        | 2           | none
+}
+
+fn Layout.thread(self, number: Size) -> Size? {
+  if @desks > 0 { number } else { none }
+}
 
 table Amount  | value: Int {
   one         | 1
@@ -39,38 +50,46 @@ type Steps = List<Step> where it.size <= 3
 // any of them takes, and every exact total when it's read. If `starts_full`, each node is already
 // holding back all that it may, so that the least excess takes the city past the allowance.
 fn race(threads: [List<Step>], starts_full: Bool) {
-  // Nodes that share a lock also share a table of links, and reuse each other's slots.
-  lock: tally.Lock? = if each(false, true) { 0 } else { none }
+  layout = each(Layout.all)
   var plan = Plan.new(), nodes: List<Node> = [tally.root]
   for place in Place.all[1..] {
-    nodes.push(plan.add(nodes[place.parent else panic("no parent")], lock))
+    nodes.push(plan.add(nodes[place.parent else panic("no parent")], layout.lock))
   }
 
-  with Gloves = plan.start(allowance),
+  with Gloves = plan.start(layout.allowance, layout.desks),
       Calls = History.new(Model.new(Place.all.map(p => p.parent))) {
-    if starts_full {
-      for place in Place.all[1..] { take_step(nodes, :report(place, :share)) }
-      expect tally.quick_total(Gloves, tally.root) == 0
-    }
+    if starts_full { fill(nodes, layout) }
 
     sim.always(
-      () => quick_totals_are_close(nodes),
+      () => quick_totals_are_close(nodes, layout.allowance),
       () => simulate(only: [], () => {
         cores.each(threads.size, thread => {
-          for step in threads[thread] { take_step(nodes, step) }
+          for step in threads[thread] { take_step(nodes, step, layout.thread(thread)) }
         })
       }),
     )
 
     // Nothing was lost or counted twice on the way up.
-    take_step(nodes, :read_exactly(:city))
+    take_step(nodes, :read_exactly(:city), none)
     for i, node in nodes {
       expect Calls.allows(i, tally.quick_total(Gloves, node), 0, none)
     }
   }
 }
 
-fn quick_totals_are_close(nodes: [Node]) -> Bool {
+fn fill(nodes: [Node], layout: Layout) {
+  for desk in 0..max(layout.desks, 1) {
+    for place in Place.all[1..] {
+      take_step(nodes, :report(place, :share), layout.thread(desk))
+    }
+
+    if layout.desks > 0 { take_step(nodes, :report(:city, :share), desk) }
+  }
+
+  expect tally.quick_total(Gloves, tally.root) == 0
+}
+
+fn quick_totals_are_close(nodes: [Node], allowance: Int) -> Bool {
   for i, node in nodes {
     if not Calls.allows(i, tally.quick_total(Gloves, node), allowance, none) { return false }
   }
@@ -78,11 +97,11 @@ fn quick_totals_are_close(nodes: [Node]) -> Bool {
   true
 }
 
-fn take_step(nodes: [Node], step: Step) {
+fn take_step(nodes: [Node], step: Step, thread: Size?) {
   match step {
     :report(place, amount) => {
       call = Calls.begin(:report(Int(place), amount.value))
-      tally.report(Gloves, nodes[Int(place)], amount.value)
+      tally.report(Gloves, nodes[Int(place)], amount.value, thread)
       Calls.end(call, true)
     }
     :move(branch, to) => {

@@ -8,25 +8,25 @@ fn check(is_right: Bool, problem: Str) {
   if not is_right { panic("{problem}") }
 }
 
-fn try_a_million_rooms() {
+fn try_a_million_rooms(threads: Size) {
   var plan = tally.Plan.new()
   clinics = List.filled_by(2, _ => plan.add(tally.root))
   rooms = List.filled_by(1_000_000, _ => plan.add(clinics[0]))
 
-  with Gloves = plan.start(10_000_000) {
-    for room in rooms { tally.report(Gloves, room, 3) }
+  with Gloves = plan.start(10_000_000, threads) {
+    for room in rooms { tally.report(Gloves, room, 3, thread: 1) }
     tally.move(Gloves, rooms[0], clinics[1])
     check(tally.exact_total(Gloves, tally.root) == 3_000_000, "the wide tree's total is wrong")
     check(tally.quick_total(Gloves, clinics[1]) == 3, "the room's count didn't move")
   }
 }
 
-fn try_a_long_chain() {
+fn try_a_long_chain(threads: Size) {
   var plan = tally.Plan.new(), chain: List<Node> = [tally.root]
   for i in 0..200_000 { chain.push(plan.add(chain[i])) }
 
-  with Gloves = plan.start(1_000) {
-    tally.report(Gloves, chain[200_000], 5_000)
+  with Gloves = plan.start(1_000, threads) {
+    tally.report(Gloves, chain[200_000], 5_000, thread: 1)
     tally.move(Gloves, chain[100_000], tally.root)
     check(tally.exact_total(Gloves, tally.root) == 5_000, "the deep tree's total is wrong")
     check(tally.quick_total(Gloves, chain[1]) == 0, "the branch's count didn't move")
@@ -34,6 +34,8 @@ fn try_a_long_chain() {
 }
 
 fn main() {
-  try_a_million_rooms()
-  try_a_long_chain()
+  for threads in [0, 2] {
+    try_a_million_rooms(threads)
+    try_a_long_chain(threads)
+  }
 }

@@ -31,13 +31,13 @@ fn check_read(what: Str, slack: Int, read: fn() -> i128) {
 
 // Every node stays somewhere in `region`, so its total is always the same as the root's. Returns
 // how much this thread reported at each node.
-fn work(thread: Int, allowance: Int, region: Node, nodes: [Node]) -> List<Int> {
+fn work(thread: Size, allowance: Int, region: Node, nodes: [Node]) -> List<Int> {
   var rng = random.new(u64(thread)), counts = List.filled(nodes.size, 0)
   for _ in 0..rounds {
     at = rng.below(nodes.size)
     amount = if rng.below(20) == 0 { 100_000 } else { rng.below(30) }
     Progress.begin(amount)
-    tally.report(Gloves, nodes[at], amount)
+    tally.report(Gloves, nodes[at], amount, thread)
     Progress.finish(amount)
     counts[at] += amount
 
@@ -76,13 +76,13 @@ fn check_final_totals(allowance: Int, nodes: [Node], counts: [List<Int>]) {
   }
 }
 
-fn try_region(node_count: Size) {
+fn try_region(node_count: Size, numbered_threads: Size) {
   var plan = tally.Plan.new()
   region = plan.add(tally.root)
   nodes = List.filled_by(node_count, _ => plan.add(region))
 
   for allowance in [0, 500, 10_000_000] {
-    with Gloves = plan.start(allowance), Progress = Sums {} {
+    with Gloves = plan.start(allowance, numbered_threads), Progress = Sums {} {
       counts = cores.map(List.filled_by(threads, i => i), i => work(i, allowance, region, nodes))
       check_final_totals(allowance, nodes, counts)
     }
@@ -91,5 +91,7 @@ fn try_region(node_count: Size) {
 
 fn main() {
   // The fewer nodes there are, the more often the threads get in each other's way.
-  for node_count in [2, 4, 12] { try_region(node_count) }
+  for node_count in [2, 4, 12] {
+    for numbered_threads in [0, threads] { try_region(node_count, numbered_threads) }
+  }
 }
