@@ -9,6 +9,7 @@
 // finished reports from piling up behind a slow thread.
 
 import ./counter { MoveNumber }
+import ./directory { Node }
 import ./shape { Shape, root }
 import ./shares { Allowance }
 
@@ -18,7 +19,7 @@ type Limit = i32 where it >= 0
 // The desk's part of a node's total is what the board has been sent, plus `unposted`, plus what's
 // `pending` in the node's branch. `own` is the unsent part of the reports made at the node itself.
 //
-// These are narrow, since an exact read takes each cell that it flushes out of its thread's cache.
+// These are narrow, so that more of them stay in the cache.
 type Cell { share: Limit, pending: i32 = 0, unposted: i32 = 0, own: i32 = 0 }
   claim -@share <= @pending <= @share
 
@@ -35,7 +36,9 @@ pub type Desk {
   // The root's is never used.
   parents: List<Size>,
   slack: Limit,
-  pub readonly log: Posting = Posting {},
+  // The nodes that exact reads are waiting to have flushed, in order.
+  requested: List<Size> = [],
+  log: Posting = Posting {},
   last_move: MoveNumber = 0,
 }
 
@@ -55,8 +58,22 @@ fn limit(allowed: Allowance) -> Limit { i32.of(allowed) else i32.max_value() }
 
 pub fn Desk.size(self) -> Size { @cells.size }
 
-// Whether the caller has to post the log before it returns.
-pub fn Desk.has_news(self) -> Bool { not @log.entries.is_empty() }
+// Whether the caller has to post the news before it returns.
+pub fn Desk.has_news(self) -> Bool { not (@log.entries.is_empty() and @requested.is_empty()) }
+
+// Makes the flushes that were requested, and returns all that may not have reached the board.
+pub fn Desk.news(edit self) -> Posting {
+  @log.entries.reserve(@requested.size)
+  for node in replace(edit @requested, []) { @flush(node) }
+  @log
+}
+
+// Asks for nodes to be flushed, last one first, by whoever next takes the news. If the desk's
+// thread is busy, that will be it, and the cells never have to leave its cache.
+pub fn Desk.request_flush(edit self, nodes: [Node]) {
+  @requested.reserve(nodes.size)
+  for node in reverse nodes { @requested.push(node.number) }
+}
 
 pub fn Desk.report(edit self, node: Size, amount: Int) {
   own = i128(@cells[node].own) + amount
@@ -96,7 +113,7 @@ fn Desk.gather(edit self, node: Size, amount: i128) {
 }
 
 // Logs all that the board lacks of a node, and passes up what the node was holding back.
-pub fn Desk.flush(edit self, node: Size) {
+fn Desk.flush(edit self, node: Size) {
   Cell { share, pending, unposted, own } = @cells[node]
   if pending == 0 and unposted == 0 and own == 0 { return }
 

@@ -26,11 +26,12 @@ fn make_desks(shape: Shape, allowance: Allowance, count: Size) -> List<Tree> {
 // Returns false, and does nothing, if the tree has no such desk or no such node.
 inline fn try_to_report_at(tree: port Tree, desk: Size, node: Node, amount: Int) -> Bool {
   has_news = tree.report_at_desk(desk_key(desk), node, amount) catch _ { return false }
-  if has_news { post(tree, desk, tree.log(desk_key(desk))) }
+  if has_news { post_news(tree, desk) }
   true
 }
 
-fn post(tree: port Tree, desk: Size, log: Posting) {
+fn post_news(tree: port Tree, desk: Size) {
+  log = tree.news(desk_key(desk))
   if log.entries.is_empty() { return }
   tree.post(directory_key, desk, log)
   tree.settle_desk(desk_key(desk), log.end())
@@ -41,13 +42,12 @@ const nodes_per_flush = 1024
 
 // Flushes a branch, whose parents are listed before their children, and returns its total.
 fn flush_desks(tree: port Tree, desk_count: Size, nodes: [Node]) -> i128 {
-  for desk in 0..desk_count {
-    var end = nodes.size
-    while end > 0 {
-      start = max(end - nodes_per_flush, 0)
-      post(tree, desk, tree.flush_desk(desk_key(desk), nodes[start..end]))
-      end = start
-    }
+  var end = nodes.size
+  while end > 0 {
+    start = max(end - nodes_per_flush, 0)
+    for desk in 0..desk_count { tree.request_flush(desk_key(desk), nodes[start..end]) }
+    for desk in 0..desk_count { post_news(tree, desk) }
+    end = start
   }
 
   // This adds up each node's own reports, since the branch may have changed since it was listed.
@@ -55,7 +55,10 @@ fn flush_desks(tree: port Tree, desk_count: Size, nodes: [Node]) -> i128 {
 }
 
 fn relink_desks(tree: port Tree, desk_count: Size, move: Move) {
-  for desk in 0..desk_count { post(tree, desk, tree.relink_desk(desk_key(desk), move)) }
+  for desk in 0..desk_count {
+    tree.relink_desk(desk_key(desk), move)
+    post_news(tree, desk)
+  }
 }
 
 // Each method below is one step under one lock. These are a desk's, and are called with its key.
@@ -71,17 +74,14 @@ internal fn Tree.report_at_desk(edit self, _key: Int, node: Node, amount: Int) -
   desk.has_news()
 }
 
-internal fn Tree.log(self, _key: Int) -> Posting { @the_desk().log }
+internal fn Tree.news(edit self, _key: Int) -> Posting { @the_desk().news() }
 
-internal fn Tree.flush_desk(edit self, _key: Int, nodes: [Node]) -> Posting {
-  edit desk = @the_desk()
-  for node in reverse nodes { desk.flush(node.number) }
-  desk.log
+internal fn Tree.request_flush(edit self, _key: Int, nodes: [Node]) {
+  @the_desk().request_flush(nodes)
 }
 
-internal fn Tree.relink_desk(edit self, _key: Int, move: Move) -> Posting {
+internal fn Tree.relink_desk(edit self, _key: Int, move: Move) {
   @the_desk().relink(move.number, move.branch.number, move.new_parent.number)
-  @the_desk().log
 }
 
 internal fn Tree.settle_desk(edit self, _key: Int, end: Size) { @the_desk().settle(end) }
