@@ -8,6 +8,7 @@
 // spoken for, so whoever reports here has to help post them before returning. That's what keeps
 // finished reports from piling up behind a slow thread.
 
+import hint
 import ./counter { MoveNumber }
 import ./directory { Node }
 import ./shape { Shape, root }
@@ -63,19 +64,21 @@ pub fn Desk.has_news(self) -> Bool { not (@log.entries.is_empty() and @requested
 
 // Makes the flushes that were requested, and returns all that may not have reached the board.
 pub fn Desk.news(edit self) -> Posting {
-  @log.entries.reserve(@requested.size)
-  for node in replace(edit @requested, []) { @flush(node) }
+  for at in 0..@requested.size { @flush(@requested[at]) }
+  @requested.clear()
   @log
 }
 
 // Asks for nodes to be flushed, last one first, by whoever next takes the news. If the desk's
 // thread is busy, that will be it, and the cells never have to leave its cache.
 pub fn Desk.request_flush(edit self, nodes: [Node]) {
-  @requested.reserve(nodes.size)
   for node in reverse nodes { @requested.push(node.number) }
 }
 
-pub fn Desk.report(edit self, node: Size, amount: Int) {
+pub inline fn Desk.report(edit self, node: Size, amount: Int) {
+  // Whether the change climbs can't be predicted, so this would otherwise be fetched too late.
+  @parents.prefetch(node)
+
   own = i128(@cells[node].own) + amount
   if i32.of(own) is some(small) {
     @cells[node].own = small
@@ -88,7 +91,7 @@ pub fn Desk.report(edit self, node: Size, amount: Int) {
 }
 
 // Adds a change to a node, and passes it up for as long as it exceeds the shares on its way.
-fn Desk.gather(edit self, node: Size, amount: i128) {
+inline fn Desk.gather(edit self, node: Size, amount: i128) {
   var at = node, change = amount
   loop {
     edit cell = @cells[at]
@@ -134,9 +137,14 @@ pub fn Desk.relink(edit self, move: MoveNumber, branch: Size, new_parent: Size) 
 // Records that the board has every entry that's numbered below `end`.
 pub fn Desk.settle(edit self, end: Size) {
   if end <= @log.first { return }
-  @log = Posting { first: end, entries: copy @log.entries[end - @log.first..] }
+
+  // The log keeps its buffer, as `requested` does. New ones of many sizes doubled the memory used.
+  @log.entries.remove_range(0, end - @log.first)
+  @log.first = end
 }
 
+// This is rare, and is kept out of the loop in `gather`.
 fn Desk.write(edit self, node: Size, passed: i128, own: i128) {
+  hint.no_inline()
   @log.entries.push(Entry { node, passed, own, after_move: @last_move })
 }
