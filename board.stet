@@ -21,7 +21,7 @@ pub fn Board.desk_count(self) -> Size { @entry_counts.size }
 pub fn Board.total(self, node: Node) -> i128 { @sums[node.number].total }
 
 // The sum of the reports that were made at these nodes themselves.
-pub fn Board.own_total(self, nodes: [Node]) -> i128 { nodes.sum(node => @sums[node.number].own) }
+pub fn Board.own_total(self, nodes: [Size]) -> i128 { nodes.sum(node => @sums[node].own) }
 
 // Adds the entries that are new, so it does no harm if a posting comes twice, or late.
 pub fn Board.post(edit self, desk: Size, posting: Posting) {

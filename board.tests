@@ -22,7 +22,7 @@ test "each entry is added once, however the postings overlap" {
     board.post(0, Posting { first, entries: copy entries[first..end] })
   }
 
-  expect board.totals() == [12, 12, 0, 12] and board.own_total([north, clinic]) == 12
+  expect board.totals() == [12, 12, 0, 12] and board.own_total([north.number, clinic.number]) == 12
 }
 
 test "a move takes along what a desk posts before it has heard of the move" {

@@ -33,10 +33,10 @@ fn try_to_carry(tree: port Tree, from: Size, first: Notice) -> Bool {
 }
 
 // Flushes a branch, whose parents are listed before their children, and returns its total.
-fn flush_counters(tree: port Tree, nodes: [Node]) -> i128 {
+fn flush_counters(tree: port Tree, keys: [Size]) -> i128 {
   // This adds up each node's own reports, since a flushed change could still be on its way up.
   var total: i128 = 0
-  for Node { key, .. } in reverse nodes {
+  for key in reverse keys {
     (own_total, held_back) = tree.flush(key)
     total += own_total
     if held_back is some(notice) { carry(tree, key, notice) }

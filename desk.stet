@@ -10,7 +10,6 @@
 
 import hint
 import ./counter { MoveNumber }
-import ./directory { Node }
 import ./shape { Shape, root }
 import ./shares { Allowance }
 
@@ -71,8 +70,8 @@ pub fn Desk.news(edit self) -> Posting {
 
 // Asks for nodes to be flushed, last one first, by whoever next takes the news. If the desk's
 // thread is busy, that will be it, and the cells never have to leave its cache.
-pub fn Desk.request_flush(edit self, nodes: [Node]) {
-  for node in reverse nodes { @requested.push(node.number) }
+pub fn Desk.request_flush(edit self, nodes: [Size]) {
+  for node in reverse nodes { @requested.push(node) }
 }
 
 pub inline fn Desk.report(edit self, node: Size, amount: Int) {

@@ -22,15 +22,16 @@ pub data Move {
 // The answer to a request for a move. One that's `behind` another has to be made again after it.
 pub type Turn = begun(Move) | behind(Move) | already_there | refused
 
-// `keys` has the key of each node's counter. `shape` is as it will be after `current_move`.
+// `keys` has the key of each node's counter, and is shared with the plan. `shape` is as it will be
+// after `current_move`.
 pub type Directory {
   shape: Shape,
-  keys: List<Size>,
+  keys: Frozen<List<Size>>,
   last_move: MoveNumber = 0,
   pub readonly current_move: Move? = none,
 }
 
-pub fn Directory.new(take shape: Shape, take keys: List<Size>) -> Directory {
+pub fn Directory.new(take shape: Shape, take keys: Frozen<List<Size>>) -> Directory {
   Directory { shape, keys }
 }
 
@@ -38,8 +39,15 @@ pub fn Directory.has(self, node: Node) -> Bool { @keys.get(node.number) == node.
 
 pub fn Directory.parent(self, node: Node) -> Node? { @node(try @shape.parent(node.number)) }
 
-// Returns `top` and every node beneath it, with each parent before its children.
-pub fn Directory.branch(self, top: Node) -> List<Node> { @nodes(@shape.branch(top.number)) }
+// Returns the numbers of `top` and every node beneath it, with each parent before its children.
+pub fn Directory.branch(self, top: Node) -> List<Size> { @shape.branch(top.number) }
+
+// Returns their keys instead.
+pub fn Directory.branch_keys(self, top: Node) -> List<Size> {
+  var nodes = @branch(top)
+  for edit node in nodes { node = @keys[node] }
+  nodes
+}
 
 pub fn Directory.begin_move(edit self, branch: Node, new_parent: Node) -> Turn {
   if @current_move is some(earlier) { return :behind(earlier) }

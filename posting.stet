@@ -41,7 +41,8 @@ fn post_news(tree: port Tree, desk: Size) {
 const nodes_per_flush = 1024
 
 // Flushes a branch, whose parents are listed before their children, and returns its total.
-fn flush_desks(tree: port Tree, desk_count: Size, nodes: [Node]) -> i128 {
+fn flush_desks(tree: port Tree, nodes: [Size]) -> i128 {
+  desk_count = tree.desk_count(directory_key)
   var end = nodes.size
   while end > 0 {
     start = max(end - nodes_per_flush, 0)
@@ -76,7 +77,7 @@ internal fn Tree.report_at_desk(edit self, _key: Int, node: Node, amount: Int) -
 
 internal fn Tree.news(edit self, _key: Int) -> Posting { @the_desk().news() }
 
-internal fn Tree.request_flush(edit self, _key: Int, nodes: [Node]) {
+internal fn Tree.request_flush(edit self, _key: Int, nodes: [Size]) {
   @the_desk().request_flush(nodes)
 }
 
@@ -97,7 +98,7 @@ internal fn Tree.posted_total(self, _key: Int, node: Node) -> i128 fails Unknown
   (@board else fail UnknownKey {}).value.total(node)
 }
 
-internal fn Tree.own_total(self, _key: Int, nodes: [Node]) -> i128 { @the_board().own_total(nodes) }
+internal fn Tree.own_total(self, _key: Int, nodes: [Size]) -> i128 { @the_board().own_total(nodes) }
 
 internal fn Tree.post(edit self, _key: Int, desk: Size, log: Posting) {
   @the_board().post(desk, log)

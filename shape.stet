@@ -5,7 +5,11 @@ pub const root = 0
 // A node's rank is above its parent's, which is how the proofs know that there's no cycle.
 spec data Ranks { of: List<Int> }
 
-pub type Shape { parents: List<Size?>, children: List<List<Size>>, ranks: ProofOnly<Ranks> }
+// A node's children are chained from the one that joined last. The root, which is nobody's child,
+// stands for the end of a chain.
+type Kin { youngest_child: Size = root, older_sibling: Size = root }
+
+pub type Shape { parents: List<Size?>, kin: List<Kin>, ranks: ProofOnly<Ranks> }
   // Following parents from any node leads to the root.
   claim @parents.size > 0 and @ranks.of.size == @parents.size and @parents[root] is none
   claim every node in 0..@parents.size {
@@ -24,7 +28,7 @@ spec fn Shape.is_within(self, node: Int, branch: Int) -> Bool {
 }
 
 pub fn Shape.new() -> Shape {
-  Shape { parents: [none], children: [[]], ranks: proof_only(Ranks { of: [0] }) }
+  Shape { parents: [none], kin: [Kin {}], ranks: proof_only(Ranks { of: [0] }) }
 }
 
 pub fn Shape.size(self) -> Size { @parents.size }
@@ -38,8 +42,8 @@ pub fn Shape.add(edit self, parent: Size) -> Size {
   node = @parents.size
   @parents.push(parent)
   @ranks = proof_only(Ranks { of: @ranks.of + [@ranks.of[parent] + 1] })
-  @children.push([])
-  @children[parent].push(node)
+  @kin.push(Kin {})
+  adopt(edit @kin, parent, node)
   node
 }
 
@@ -47,7 +51,14 @@ pub fn Shape.add(edit self, parent: Size) -> Size {
 pub fn Shape.branch(self, top: Size) -> List<Size> {
   var nodes: List<Size> = [top], at = 0
   while at < nodes.size {
-    nodes.extend(@children[nodes[at]])
+    start = nodes.size
+    var child = @kin[nodes[at]].youngest_child
+    while child != root {
+      nodes.push(child)
+      child = @kin[child].older_sibling
+    }
+
+    nodes[start..].reverse()
     at += 1
   }
 
@@ -110,9 +121,26 @@ pub fn Shape.move(edit self, branch: Size, new_parent: Size) -> Route? {
     _ = gained.pop()
   }
 
-  @children[old_parent].retain(child => child != branch)
-  @children[new_parent].push(branch)
+  disown(edit @kin, old_parent, branch)
+  adopt(edit @kin, new_parent, branch)
   @parents[branch] = new_parent
   @ranks = proof_only(Ranks { of: new_ranks })
   Route { lost, gained }
+}
+
+fn adopt(edit kin: [Kin], parent: Size, child: Size) {
+  kin[child].older_sibling = kin[parent].youngest_child
+  kin[parent].youngest_child = child
+}
+
+fn disown(edit kin: [Kin], parent: Size, child: Size) {
+  older = kin[child].older_sibling
+  var younger = kin[parent].youngest_child
+  if younger == child {
+    kin[parent].youngest_child = older
+    return
+  }
+
+  while kin[younger].older_sibling != child { younger = kin[younger].older_sibling }
+  kin[younger].older_sibling = older
 }

@@ -34,9 +34,17 @@ test "a branch takes its descendants along" {
   expect shape.branch(1) == [1, 4] and shape.branch(2) == [2, 3, 5] and shape.parent(3) == 2
 }
 
+test "any one of several children can leave, and the rest keep their order" {
+  var shape = Shape.new()
+  children = List.filled_by(4, _ => shape.add(root))
+  leaver = each(1, 3, 4)
+  _ = shape.move(leaver, 2)
+  expect shape.branch(root)[1..] == children.filter(child => child != leaver) + [leaver]
+}
+
 test "a branch can't be moved beneath itself" {
   (branch, new_parent) = each((1, 1), (1, 3), (1, 5), (root, root), (root, 2))
   var shape = sample()
   expect shape.move(branch, new_parent) is none
-  expect shape.parents == sample().parents and shape.children == sample().children
+  expect shape.parents == sample().parents and shape.kin == sample().kin
 }

@@ -131,9 +131,13 @@ fn Tree.check_listed(self, node: Node) {
   if not @the_directory().has(node) { fail UnknownKey {} }
 }
 
-internal fn Tree.branch(self, _key: Int, top: Node) -> List<Node> fails UnknownKey {
+// A branch's nodes, as they're known to whatever keeps this tree's counts.
+internal type Listing = counter_keys(List<Size>) | desk_numbers(List<Size>)
+
+internal fn Tree.branch(self, _key: Int, top: Node) -> Listing fails UnknownKey {
   @check_listed(top)
-  @the_directory().branch(top)
+  if @board is none { return :counter_keys(@the_directory().branch_keys(top)) }
+  :desk_numbers(@the_directory().branch(top))
 }
 
 internal fn Tree.parent(self, _key: Int, node: Node) -> Node? fails UnknownKey {

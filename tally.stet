@@ -36,11 +36,11 @@ pub type Node = directory.Node
 pub const root: Node = Node { number: shape.root, key: root_key }
 
 // The nodes of a tree, and where each of them starts out.
-pub type Plan { shape: Shape, keys: List<Size>, nodes_per_lock: [Size; lock_count] }
+pub type Plan { shape: Shape, keys: Frozen<List<Size>>, nodes_per_lock: [Size; lock_count] }
 
 // Returns a plan that has only the root.
 pub fn Plan.new() -> Plan {
-  Plan { shape: Shape.new(), keys: [root.key], nodes_per_lock: [0; lock_count] }
+  Plan { shape: Shape.new(), keys: Frozen.of([root.key]), nodes_per_lock: [0; lock_count] }
 }
 
 // Adds a node beneath `parent`. Nodes are dealt out to the locks in turn, unless you choose one.
@@ -52,7 +52,7 @@ pub fn Plan.add(edit self, parent: Node, lock: Lock? = none) -> Node {
   chosen = lock else (number % lock_count)
   key = key_at(chosen, @nodes_per_lock[chosen])
   @nodes_per_lock[chosen] += 1
-  @keys.push(key)
+  @keys.edit_value(keys => keys.push(key))
   Node { number, key }
 }
 
@@ -64,7 +64,7 @@ pub fn Plan.start(self, allowance: Allowance, threads: Size = 0) -> List<Tree> {
   var stripes = if threads > 0 {
     make_desks(@shape, allowance, min(threads, lock_count))
   } else {
-    make_counters(@shape, @keys, allowance)
+    make_counters(@shape, @keys.value, allowance)
   }
 
   stripes[directory_key].directory = Box.of(Directory.new(@shape, @keys))
@@ -97,13 +97,15 @@ pub fn quick_total(tree: port Tree, node: Node) -> i128 {
 // before this call. It also flushes the branch, so quick totals in it are exact until the next
 // change.
 pub fn exact_total(tree: port Tree, node: Node) -> i128 {
-  nodes = tree.branch(directory_key, node) catch _ { panic(unknown_node) }
+  listing = tree.branch(directory_key, node) catch _ { panic(unknown_node) }
 
   // The list may reflect a move that's under way. Later quick reads have to agree with this one.
   finish_current_move(tree)
 
-  desk_count = tree.desk_count(directory_key)
-  if desk_count > 0 { flush_desks(tree, desk_count, nodes) } else { flush_counters(tree, nodes) }
+  match listing {
+    :counter_keys(keys) => flush_counters(tree, keys)
+    :desk_numbers(nodes) => flush_desks(tree, nodes)
+  }
 }
 
 // A move was refused, because the new parent is the branch itself or one of its descendants.
