@@ -63,24 +63,34 @@ fn main() {
         tally.report(Gloves, rooms[pick(t, i)], 1)
       })
     }
+
+    with Gloves = plan.start(tried, threads) {
+      time("  with the thread's number", threads, 3_000_000, (t, i) => {
+        tally.report(Gloves, rooms[pick(t, i)], 1, t)
+      })
+    }
   }
 
-  with Gloves = plan.start(allowance) {
-    time("quick total of the city", threads, 10_000_000, (_, _) => {
-      _ = tally.quick_total(Gloves, tally.root)
-    })
+  for numbered in [0, threads] {
+    Console.print("with {numbered} numbered threads:")
+    with Gloves = plan.start(allowance, numbered) {
+      thread: Size? = if numbered > 0 { 0 } else { none }
+      time("quick total of the city", threads, 10_000_000, (_, _) => {
+        _ = tally.quick_total(Gloves, tally.root)
+      })
 
-    time("exact total of the city, after 100 reports", 1, 2_000, (_, i) => {
-      for k in 0..100 { tally.report(Gloves, rooms[pick(k, i)], 1) }
-      _ = tally.exact_total(Gloves, tally.root)
-    })
+      time("exact total of the city, after 100 reports", 1, 2_000, (_, i) => {
+        for k in 0..100 { tally.report(Gloves, rooms[pick(k, i)], 1, thread) }
+        _ = tally.exact_total(Gloves, tally.root)
+      })
 
-    time("move a clinic", threads, 100_000, (t, i) => {
-      choice = pick(t, i)
-      tally.move(Gloves, clinics[choice / fan_out], districts[choice % fan_out]) catch e {
-        panic("{e}")
-      }
-    })
+      time("move a clinic", threads, 100_000, (t, i) => {
+        choice = pick(t, i)
+        tally.move(Gloves, clinics[choice / fan_out], districts[choice % fan_out]) catch e {
+          panic("{e}")
+        }
+      })
+    }
   }
 
   own = List.filled_by(threads, thread => rooms.map(room => plan.add(room, lock: thread)))
