@@ -7,7 +7,7 @@ spec data Ranks { of: List<Int> }
 
 // A node's children are chained from the one that joined last. The root, which is nobody's child,
 // stands for the end of a chain.
-type Kin { youngest_child: Size = root, older_sibling: Size = root }
+type Kin { youngest_child: Size = root, older_sibling: Size = root, younger_sibling: Size = root }
 
 pub type Shape { parents: List<Size?>, kin: List<Kin>, ranks: ProofOnly<Ranks> }
   // Following parents from any node leads to the root.
@@ -129,18 +129,18 @@ pub fn Shape.move(edit self, branch: Size, new_parent: Size) -> Route? {
 }
 
 fn adopt(edit kin: [Kin], parent: Size, child: Size) {
-  kin[child].older_sibling = kin[parent].youngest_child
-  kin[parent].youngest_child = child
+  older = replace(edit kin[parent].youngest_child, child)
+  kin[child].older_sibling = older
+  kin[child].younger_sibling = root
+  if older != root { kin[older].younger_sibling = child }
 }
 
 fn disown(edit kin: [Kin], parent: Size, child: Size) {
-  older = kin[child].older_sibling
-  var younger = kin[parent].youngest_child
-  if younger == child {
+  Kin { older_sibling: older, younger_sibling: younger, .. } = kin[child]
+  if older != root { kin[older].younger_sibling = younger }
+  if younger != root {
+    kin[younger].older_sibling = older
+  } else {
     kin[parent].youngest_child = older
-    return
   }
-
-  while kin[younger].older_sibling != child { younger = kin[younger].older_sibling }
-  kin[younger].older_sibling = older
 }
