@@ -8,7 +8,6 @@
 // spoken for, so whoever reports here has to help post them before returning. That's what keeps
 // finished reports from piling up behind a slow thread.
 
-import hint
 import ./counter { MoveNumber }
 import ./shape { Shape, root }
 import ./shares { Allowance }
@@ -142,8 +141,6 @@ pub fn Desk.settle(edit self, end: Size) {
   @log.first = end
 }
 
-// This is rare, and is kept out of the loop in `gather`.
 fn Desk.write(edit self, node: Size, passed: i128, own: i128) {
-  hint.no_inline()
   @log.entries.push(Entry { node, passed, own, after_move: @last_move })
 }
