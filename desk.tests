@@ -78,3 +78,11 @@ test "a relink does nothing when it's repeated, or comes after a later move's" {
   desk.report(room, 11)
   expect desk.passed() == [(room, 11), (other_clinic, 11), (root, 11)]
 }
+
+test "the shares and twice the slack fit in the allowance" (allowance: Allowance, picks: List<u8>) {
+  var shape = Shape.new()
+  for pick in picks { _ = shape.add(pick % shape.size()) }
+
+  desk = Desk.new(shape, allowance)
+  expect desk.cells.sum(cell => Int(cell.share)) + 2 * Int(desk.slack) <= allowance
+}
