@@ -7,6 +7,9 @@
 - **Can nodes be added or removed while the tree is in use?** The spec only has branches move, so
   the nodes are fixed when the tree starts. A spare room can be planned ahead, and moved when it
   opens.
+- **May each thread have its own part of a node?** The spec has changes gather at each node, and
+  climb past that node's share. A tree that's started with `threads` does that for each thread
+  apart, since sharing a node's count between cores takes most of a report's time.
 
 ## Rules that must always hold
 1. A quick total, of any node, never differs from the true one by more than the allowance.
@@ -14,7 +17,8 @@
 3. Moving a branch never changes the grand total, and the branch takes all of its count with it.
 4. Moving a branch beneath itself is refused, and changes nothing, even if two moves race.
 5. A report that fits in its node's share takes only that node's lock, unless an earlier change is
-   still climbing from there.
+   still climbing from there. With `threads`, it takes only its thread's lock, unless changes or an
+   exact read are waiting there.
 
 ## Other rules
 - One allowance covers the whole tree, in both directions. A total may be negative.
@@ -24,3 +28,8 @@
 - Moving a branch to the parent that it already has succeeds, and does nothing.
 - Moving the root is always refused, since every node is in its branch.
 - A move carries the branch's whole past count to its new ancestors, and not only later reports.
+- With `threads`, the allowance is split equally among them. A thread's nodes share three quarters
+  of its part. What climbs out of a node shows in its quick total once it's more than an eighth of
+  that part, so even a room's quick total lags. No share or lag is more than 2^31 - 1.
+- Thread numbers wrap around at 251, so more threads than that share their parts. A number that the
+  tree wasn't started with counts as thread 0.

@@ -16,9 +16,9 @@ fn main() {
   clinic = plan.add(north)
   rooms = List.filled_by(4, _ => plan.add(clinic))
 
-  with Gloves = plan.start(allowance: 100) {
+  with Gloves = plan.start(allowance: 100, threads: 4) {
     cores.each(4, thread => {
-      for _ in 0..1000 { tally.report(Gloves, rooms[thread], 2) }
+      for _ in 0..1000 { tally.report(Gloves, rooms[thread], 2, thread) }
     })
 
     Console.print("{tally.quick_total(Gloves, tally.root)}")  // From 7900 to 8100.
@@ -28,57 +28,63 @@ fn main() {
 }
 ```
 
-Put the `with` around the call that starts the threads. To count something else too, declare a second port, and start it from the same plan. demo/main.stet moves a clinic in the middle of reporting. Build it with `stet build demo/main.stet -o tmp/demo`.
+Put the `with` around the call that starts the threads. Any thread may report to any node. `threads` and `thread` are optional, but they make reports several times faster, and a wrong number only makes one slower. To count something else too, declare a second port, and start it from the same plan. demo/main.stet moves a clinic in the middle of reporting. Build it with `stet build demo/main.stet -o tmp/demo`.
 
 | Call | What it does | Its work grows with |
 |-|-|-|
 | `plan.add(parent)` | Plans a node, and returns it. | |
-| `plan.start(allowance)` | Makes a tree with every count at 0. Its nodes are fixed from then on. | The tree's size |
-| `report(tree, node, amount)` | Adds any Int, at any node. | How far the change climbs, which is usually not at all |
+| `plan.start(allowance, threads)` | Makes a tree with every count at 0. Its nodes are fixed from then on. | The tree's size, times `threads` |
+| `report(tree, node, amount, thread)` | Adds any Int, at any node. | How far the change climbs, which is usually not at all |
 | `quick_total(tree, node)` | Returns the branch's total, give or take the allowance. | |
-| `exact_total(tree, node)` | Returns the branch's total, with every report that finished before the call, and flushes the branch. | The branch's size |
-| `move(tree, branch, new_parent)` | Moves a branch with its count. It fails with `BeneathItself` if the new parent is in the branch. | The depth, and the two parents' children |
+| `exact_total(tree, node)` | Returns the branch's total, with every report that finished before the call, and flushes the branch. | The branch's size, times `threads` |
+| `move(tree, branch, new_parent)` | Moves a branch with its count. It fails with `BeneathItself` if the new parent is in the branch. | The depth, and `threads` |
 | `parent_of(tree, node)` | Returns the node's parent now, or none for the root. | |
 
 Totals are i128s. A report or a move that's still running may or may not be counted by a read. No call holds two locks, or waits for another call to finish. Use a Node only with trees from its own plan, since in another it either panics or means some other node.
 
 ## Speed
-bench/main.stet has 1,000 rooms in 100 clinics and 10 districts, and reports 1 at a time to scattered rooms. These are its typical times on four cores, as elapsed time over all four threads' calls.
+bench/city.stet has 10,000 rooms in 400 clinics and 20 districts, and an allowance of 1,000,000. Four threads make 100 million reports to any of the rooms, while they read totals and move clinics. On four cores:
 
-| Call | Time |
-|-|-:|
-| A report to a plain tree with one lock, for comparison | 70 ns |
-| A report, with an allowance of 1,000,000 | 35 ns |
-| The same, to a node that's the thread's own (below) | 11 ns |
-| A report, with an allowance of 10,000 | 50 ns |
-| A report, with an allowance of 0 | 500 ns |
-| A quick total | 7 ns |
-| Moving a clinic | 1.6 µs |
-| An exact total of the city, on one thread, with 100 reports before it | 27 µs |
+| The reports | Time | Memory |
+|-|-:|-:|
+| Pass their thread's number | 1.1 s | 6 MB |
+| Don't (run it with `unnumbered`) | 5 s | 5.4 MB |
+
+Without its number, a report usually needs a lock and a count that another core had last, and fetching those is most of its time. The package can't find the number by itself without a grant.
+
+bench/main.stet times each call, on 1,000 rooms with reports of 1. These are typical, as elapsed time over all four threads' calls.
+
+| Call | With `threads` | Without |
+|-|-:|-:|
+| A report to a plain tree with one lock, for comparison | | 55 ns |
+| A report, with an allowance of 1,000,000 | 6 ns | 35 ns |
+| A report, with an allowance of 10,000 | 9 ns | 45 ns |
+| A report, with an allowance of 0 | 340 ns | 480 ns |
+| A quick total | 8 ns | 4 ns |
+| Moving a clinic | 3.5 µs | 1.5 µs |
+| An exact total of the city, on one thread, with 100 reports before it | 9 µs | 13 µs |
 
 **Choose an allowance of at least ten typical reports for each node.** It's divided among all the nodes, and a report that's larger than its node's share always climbs. With no allowance, one plain lock is faster.
 
-**For the fastest reports, give each thread its own nodes, on its own lock,** so that they stay in its core's cache. Add one beneath each room, and report to that. There are `tally.lock_count` (251) locks to choose from.
+**Pass `threads` only if the reports will pass `thread`.** Those that don't all take the first thread's lock. Without `threads`, nodes are spread over `tally.lock_count` (251) locks, and `plan.add(parent, lock: n)` chooses one, which helps for a node that only one thread reports to.
 
-```stet
-own = List.filled_by(4, thread => rooms.map(room => plan.add(room, lock: thread)))
-```
-
-A tree of a million nodes peaks at about 330 MB, with its plan.
+A tree of a million nodes peaks at about 270 MB with its plan, or 200 MB with four threads. Each further thread adds 24 bytes a node.
 
 ## How it works
-counter.stet explains how a change climbs without finished reports piling up behind a slow thread, and moving.stet how any thread can finish a move. shares.stet divides the allowance.
+shares.stet divides the allowance, and directory.stet puts moves in order.
+- **With `threads`,** each thread has a combining tree of its own (desk.stet). board.stet adds up what climbs in those, and posting.stet takes it there.
+- **Without,** each node has one counter. counter.stet explains how a change climbs without finished reports piling up behind a slow thread, and moving.stet how any thread can finish a move.
 
 ## What's proved, and what's tested
 These are proved, each of one step under one lock:
-- The shares that are worked out for a tree add up to no more than its allowance.
-- The amount that a node holds back is never more than its share, in either direction.
-- Adding to a node changes its total by just that amount, and flushing it doesn't change its total.
-- The record of each node's parent never has a cycle. Its step that moves a branch refuses exactly when the new parent is in the branch, and then changes nothing. Otherwise it changes only that branch's parent.
+- The shares that are worked out for a tree add up to no more than the allowance that's being divided. Splitting a tree's allowance among its threads first is only tested.
+- The amount that a node holds back from its parent is never more than its share, in either direction. With `threads`, that's for each thread, and the limit on what it has yet to post for quick reads is only tested.
+- Without `threads`, adding to a node changes its total by just that amount, and flushing it doesn't change its total. With them, that's only tested.
+- The record of each node's parent never has a cycle. Its step that moves a branch refuses exactly when the new parent is in the branch, and then changes nothing. Otherwise it changes only that branch's parent. Listing a branch's nodes is only tested.
 
 **How those steps fit together is only tested.** That includes the promises that a quick total is within the allowance, that an exact read misses no finished report, and that a move keeps the grand total.
-- tally.tests compares generated trees and calls with a plain model, and stops a reporter and a mover partway.
-- races.tests runs three threads in many orders. It checks every node's quick total after each lock that's taken, and each exact total and refusal.
+- tally.tests compares generated trees and calls with a plain model, and stops a reporter and a mover partway. Without `threads`, it also expects each quick total to be just what a plain combining tree's is.
+- races.tests runs three threads in many orders, on both kinds of tree. It checks every node's quick total after each lock that's taken, and each exact total and refusal.
 - test/ has real threads report, move and read at once, and tries a million rooms and a tree that's 200,000 deep.
 
 Indexes and sums are checked at run time. It would take about 2^64 of the largest reports to overflow a total.

@@ -1,5 +1,5 @@
 // The one record of where each node is. It puts moves in order, and lets one go ahead at a time.
-// Quick reads never need it, and a report only does if it runs into a move.
+// Quick reads of counters never need it, and a report only does if it runs into a move.
 
 import ./counter { MoveNumber }
 import ./shape { Shape }

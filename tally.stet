@@ -5,8 +5,8 @@
 //
 //     var plan = tally.Plan.new()
 //     room = plan.add(plan.add(tally.root))
-//     with Gloves = plan.start(allowance: 100) {
-//       cores.each(4, _ => tally.report(Gloves, room, 3))
+//     with Gloves = plan.start(allowance: 100, threads: 4) {
+//       cores.each(4, thread => tally.report(Gloves, room, 3, thread))
 //       Console.print("about {tally.quick_total(Gloves, tally.root)}")
 //     }
 
@@ -44,7 +44,7 @@ pub fn Plan.new() -> Plan {
 }
 
 // Adds a node beneath `parent`. Nodes are dealt out to the locks in turn, unless you choose one.
-// Reports are fastest if each thread has a lock of its own, for nodes that only it reports to.
+// That has no effect on a tree that's started with `threads`.
 pub fn Plan.add(edit self, parent: Node, lock: Lock? = none) -> Node {
   require @keys.get(parent.number) == parent.key, "the parent is from another plan"
 

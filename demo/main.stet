@@ -21,10 +21,10 @@ fn main() {
     for _ in 0..5 { rooms.push(plan.add(clinic)) }
   }
 
-  with Gloves = plan.start(allowance) {
+  with Gloves = plan.start(allowance, threads) {
     cores.each(threads, thread => {
       for shift in 0..shifts {
-        for room in rooms { tally.report(Gloves, room, 2) }
+        for room in rooms { tally.report(Gloves, room, 2, thread) }
         if thread == 0 and shift == shifts / 2 { tally.move(Gloves, harbor, south) }
       }
     })
