@@ -22,12 +22,13 @@ table Place    | parent: Int? {
 
 // In each of these, every node but the city gets a share of 10 at each desk, or at its one counter.
 // Nodes on one lock share a table of links, and reuse each other's slots. The three threads share
-// the desks, which a caller may also have them do.
-table Layout | allowance: tally.Allowance | desks: Size | lock: tally.Lock? {
-  own_locks  | 60                         | 0           | none
-  one_lock   | 60                         | 0           | 0
-  one_desk   | 80                         | 1           | none
-  two_desks  | 160                        | 2           | none
+// one or two desks, which a caller may also have them do. Of six, they use the last three.
+table Layout | allowance: tally.Allowance | desks: Size | first_thread: Size | lock: tally.Lock? {
+  own_locks  | 60                         | 0           | 0                  | none
+  one_lock   | 60                         | 0           | 0                  | 0
+  one_desk   | 80                         | 1           | 0                  | none
+  two_desks  | 160                        | 2           | 0                  | none
+  six_desks  | 480                        | 6           | 3                  | none
 }
 
 fn Layout.thread(self, number: Size) -> Size? {
@@ -64,7 +65,8 @@ fn race(threads: [List<Step>], starts_full: Bool) {
       () => quick_totals_are_close(nodes, layout.allowance),
       () => simulate(only: [], () => {
         cores.each(threads.size, thread => {
-          for step in threads[thread] { take_step(nodes, step, layout.thread(thread)) }
+          number = layout.thread(layout.first_thread + thread)
+          for step in threads[thread] { take_step(nodes, step, number) }
         })
       }),
     )

@@ -65,6 +65,40 @@ test "there can be more threads than locks" {
   }
 }
 
+test "a move and an exact read reach every thread" {
+  City { plan, north, south, clinic, room } = city()
+  threads = each(1, 5, 64, lock_count, 300)
+  with Gloves = plan.start(40 * threads, threads) {
+    for to in [south, north, south] {
+      for thread in 0..threads { report(Gloves, room, 1_001, thread) }
+      move(Gloves, clinic, to)
+    }
+
+    for thread in 0..threads {
+      for amount in [1_000, 1] { report(Gloves, room, amount, thread) }
+    }
+
+    expect exact_total(Gloves, root) == 4_004 * threads
+    expect [north, south].map(node => quick_total(Gloves, node)) == [0, 4_004 * threads]
+  }
+}
+
+test "a quick total stays within the allowance while all threads fill every node together" {
+  City { plan, north, south, clinic, room } = city()
+  threads = each(0, 1, 5, lock_count, 300)
+  reporters = max(threads, 1)
+  sign = each(1, -1)
+  with Gloves = plan.start(80 * reporters, threads) {
+    for round in 1..=30 {
+      for thread in 0..reporters {
+        for node in [room, clinic, north, south, root] { report(Gloves, node, sign, thread) }
+      }
+
+      expect (quick_total(Gloves, root) - 5 * sign * round * reporters).abs() <= 80 * reporters
+    }
+  }
+}
+
 test "an exact read flushes its branch, and leaves the others alone" {
   City { plan, north, south, clinic, room } = city()
   with Gloves = plan.start(40) {
@@ -229,16 +263,16 @@ test "a tree with threads agrees with a plain one" (
   allowance: u8,
   steps: List<Step>,
 ) {
-  compare_with_model(planned, Int(allowance) * 4, each(1, 3), steps)
+  compare_with_model(planned, Int(allowance) * 4, each(1, 3, 7), steps)
 }
 
-// The reports name four threads and none in turn, however many the tree was started with.
+// The reports name eight threads, and sometimes none, however many the tree was started with.
 fn compare_with_model(planned: [Planned], allowance: Allowance, threads: Size, steps: [Step]) {
   (plan, nodes, parents) = plan_of(planned)
   var model = Model.new(parents)
   with Gloves = plan.start(allowance, threads) {
     for turn, step in steps {
-      thread: Size? = if turn % 5 == 4 { none } else { turn % 5 }
+      thread: Size? = if turn % 5 == 4 { none } else { turn * 3 % 8 }
       match step {
         :report_small(pick, amount) =>
           report_to_both(nodes, edit model, pick % nodes.size, amount, thread)

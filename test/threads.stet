@@ -83,7 +83,9 @@ fn try_region(node_count: Size, numbered_threads: Size) {
 
   for allowance in [0, 500, 10_000_000] {
     with Gloves = plan.start(allowance, numbered_threads), Progress = Sums {} {
-      counts = cores.map(List.filled_by(threads, i => i), i => work(i, allowance, region, nodes))
+      // If the tree has more numbers than there are threads, they take the last ones.
+      numbers = List.filled_by(threads, i => max(numbered_threads - threads, 0) + i)
+      counts = cores.map(numbers, number => work(number, allowance, region, nodes))
       check_final_totals(allowance, nodes, counts)
     }
   }
@@ -92,6 +94,6 @@ fn try_region(node_count: Size, numbered_threads: Size) {
 fn main() {
   // The fewer nodes there are, the more often the threads get in each other's way.
   for node_count in [2, 4, 12] {
-    for numbered_threads in [0, threads] { try_region(node_count, numbered_threads) }
+    for numbered_threads in [0, threads, 9] { try_region(node_count, numbered_threads) }
   }
 }
