@@ -26,37 +26,69 @@ pub data Notice { to: Uplink, snapshot: Snapshot }
 // The fields that every report needs come first, so that they're in one cache line. A Bool would be
 // laid out last, in another.
 pub type Counter {
-  share: Allowance,
-  pending: Int = 0,
+  pub readonly share: Allowance,
+  pub readonly pending: Int = 0,
   // The node is settled if this is its snapshot's version.
-  settled_version: Size = 0,
-  snapshot: Snapshot = Snapshot {},
+  pub readonly settled_version: Size = 0,
+  pub readonly snapshot: Snapshot = Snapshot {},
   // The part of the flow that came from children.
-  received: i128 = 0,
+  pub readonly received: i128 = 0,
   // What branches brought when they moved in, less what they took when they moved out. It's kept
   // apart from the flow, and never climbs, so a move can't disturb the totals above it.
   pub readonly moved_in: i128 = 0,
   pub readonly uplink: Uplink?,
-  last_shift: MoveNumber = 0,
+  pub readonly last_shift: MoveNumber = 0,
   // Brings a counter to 128 bytes, or two whole cache lines, which makes reports 4% faster.
   padding: Int = 0,
 }
   claim -@share <= @pending <= @share
+  claim @settled_version <= @snapshot.version
+  claim every method { @share == old @share }
+  // A version stands for one total, so a parent can tell from it alone whether a snapshot is new.
+  claim every method {
+    @snapshot == old @snapshot or @snapshot.version > old @snapshot.version
+  }
+  claim every method except [settle] { @settled_version == old @settled_version }
+  claim every method except [redirect] { @uplink == old @uplink }
+
+// What `total` and `own_total` return, in arithmetic that can't overflow.
+pub spec fn Counter.count(self) -> Int { @snapshot.total + @pending + @moved_in }
+pub spec fn Counter.own_count(self) -> Int { @snapshot.total + @pending - @received }
+
+// A node that has a parent owes it a snapshot, until that has been settled.
+spec fn Counter.owes(self, notice: Notice?) -> Bool {
+  match notice {
+    some(owed) => @uplink == owed.to and @snapshot == owed.snapshot and not @is_settled()
+    none => @uplink is none or @is_settled()
+  }
+}
+
+pub spec fn Counter.is_settled(self) -> Bool { @settled_version == @snapshot.version }
 
 // Returns a counter at 0. The root is the one that has no uplink.
 pub fn Counter.new(share: Allowance, uplink: Uplink?) -> Counter { Counter { share, uplink } }
 
 // The branch's total, apart from what the nodes below this one are holding back.
-pub fn Counter.total(self) -> i128 { @flow() + @moved_in }
+pub fn Counter.total(self) -> i128 {
+  claim result == @count()
+
+  @flow() + @moved_in
+}
 
 // The sum of the reports that were made at this node itself.
-pub fn Counter.own_total(self) -> i128 { @flow() - @received }
+pub fn Counter.own_total(self) -> i128 {
+  claim result == @own_count()
+
+  @flow() - @received
+}
 
 fn Counter.flow(self) -> i128 { @snapshot.total + @pending }
 
 // Adds a change. If this returns a notice, the caller has to carry it.
 pub fn Counter.gather(edit self, amount: i128) -> Notice? {
-  claim @total() == (old self).total() + amount
+  claim @count() == (old self).count() + amount and @own_count() == (old self).own_count() + amount
+  claim @owes(result)
+  claim (@snapshot == old @snapshot) == (-@share <= old @pending + amount <= @share)
 
   sum = @pending + amount
   if -@share <= sum <= @share { @pending = Int(sum) } else { @take_snapshot(sum) }
@@ -66,13 +98,17 @@ pub fn Counter.gather(edit self, amount: i128) -> Notice? {
 // Adds what was new in a child's snapshot. Even if that's nothing, an unsettled node returns its
 // notice, since the child's change may be part of what hasn't been absorbed yet.
 pub fn Counter.receive(edit self, change: i128) -> Notice? {
+  claim @count() == (old self).count() + change and @own_count() == (old self).own_count()
+  claim @owes(result)
+
   @received += change
   @gather(change)
 }
 
 // Gives up whatever is being held back. If this returns a notice, the caller has to carry it.
 pub fn Counter.flush(edit self) -> Notice? {
-  claim @total() == (old self).total() and @pending == 0
+  claim @count() == (old self).count() and @own_count() == (old self).own_count()
+  claim @pending == 0 and @owes(result)
 
   if @pending != 0 { @take_snapshot(@pending) }
   @notice()
@@ -80,11 +116,16 @@ pub fn Counter.flush(edit self) -> Notice? {
 
 // Records that a snapshot has been absorbed. The node stays unsettled if it has taken a newer one.
 pub fn Counter.settle(edit self, version: Size) {
+  claim self == Counter { ..old self, settled_version: @settled_version }
+  claim @is_settled() == ((old self).is_settled() or version == @snapshot.version)
+
   if version == @snapshot.version { @settled_version = version }
 }
 
 // Returns what has to be carried before this node is settled.
 pub fn Counter.notice(self) -> Notice? {
+  claim @owes(result)
+
   if @settled_version == @snapshot.version { return none }
   Notice { to: try @uplink, snapshot: @snapshot }
 }
@@ -99,6 +140,10 @@ fn Counter.take_snapshot(edit self, gathered: i128) {
 
 // Accounts for a branch that this node gains or, if `amount` is negative, loses.
 pub fn Counter.shift(edit self, move: MoveNumber, amount: i128) {
+  claim @count() == (old self).count() + if move > old @last_shift { amount } else { 0 }
+  claim @last_shift == max(move, old @last_shift)
+  claim self == Counter { ..old self, moved_in: @moved_in, last_shift: @last_shift }
+
   if move <= @last_shift { return }
   @last_shift = move
   @moved_in += amount
@@ -106,5 +151,9 @@ pub fn Counter.shift(edit self, move: MoveNumber, amount: i128) {
 
 // Sends this node's snapshots to its new parent from now on.
 pub fn Counter.redirect(edit self, uplink: Uplink) {
+  spec is_newer = old @uplink is some(current) and current.made_by < uplink.made_by
+
+  claim self == if is_newer { Counter { ..old self, uplink } } else { old self }
+
   if @uplink is some(current) and current.made_by < uplink.made_by { @uplink = uplink }
 }

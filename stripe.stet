@@ -30,6 +30,16 @@ pub port type Tree {
   directory: Box<Directory>? = none,
   board: Box<Board>? = none,
 }
+  // Only a report changes what an exact read adds up.
+  claim every method except [gather, at, the_directory, the_desk, the_board] {
+    @counters.size == old @counters.size
+      and every at, counter in @counters { counter.own_count() == (old @counters)[at].own_count() }
+  }
+  // Flushing, settling, and closing or opening a link leave every total as it was.
+  claim every method except [gather, receive, shift, at, the_directory, the_desk, the_board] {
+    @counters.size == old @counters.size
+      and every at, counter in @counters { counter.count() == (old @counters)[at].count() }
+  }
 
 // What came of delivering a notice. It's `passed_on` if the parent has its own to be carried.
 internal type Delivery = absorbed | passed_on(Notice) | link_closed
