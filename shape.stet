@@ -1,5 +1,7 @@
 // Says which node is beneath which. Nodes are numbered from 0, which is the root.
 
+part proofs/shape
+
 import ./outline { Outline, within_is_transitive }
 
 pub const root = outline.root
@@ -8,15 +10,28 @@ pub const root = outline.root
 // stands for the end of a chain.
 type Kin { youngest_child: Size = root, older_sibling: Size = root, younger_sibling: Size = root }
 
-pub type Shape { parents: List<Size?>, kin: List<Kin>, pub readonly outline: ProofOnly<Outline> }
+pub type Shape {
+  parents: List<Size?>,
+  kin: List<Kin>,
+  pub readonly outline: ProofOnly<Outline>,
+  arrivals: ProofOnly<Arrivals>,
+}
   // The parents are an outline's, so following them from any node leads to the root.
   claim @parents.size == @outline.size() and @parents[root] is none
   claim every node in 1..@parents.size {
     @parents[node] is some(parent) and parent == @outline.parents[node]
   }
+  // The chains of children agree with the parents.
+  claim are_chained(@kin, @outline.parents, @arrivals.times)
+  claim every time in @arrivals.times { time < @arrivals.now }
 
 pub fn Shape.new() -> Shape {
-  Shape { parents: [none], kin: [Kin {}], outline: proof_only(Outline.only_root()) }
+  Shape {
+    parents: [none],
+    kin: [Kin {}],
+    outline: proof_only(Outline.only_root()),
+    arrivals: proof_only(Arrivals { times: [0], now: 1 }),
+  }
 }
 
 pub fn Shape.size(self) -> Size { @parents.size }
@@ -30,35 +45,100 @@ pub fn Shape.add(edit self, parent: Size) -> Size {
 
   node = @parents.size
   @parents.push(parent)
-  @outline = proof_only(@outline.with_child(parent))
   @kin.push(Kin {})
   adopt(edit @kin, parent, node)
+  @outline = proof_only(@outline.with_child(parent))
+  @arrivals = proof_only(@arrivals.after(node))
   node
+}
+
+// Whether `nodes` has each node of a branch once, and no others.
+pub spec fn lists_branch(tree: Outline, nodes: [Size], top: Int) -> Bool {
+  nodes.all_distinct(node => node)
+    and every node: Size { nodes.has(node) == tree.is_within(node, top) }
+}
+
+// Whether each node but the first comes after its parent.
+pub spec fn has_parents_first(tree: Outline, nodes: [Size]) -> Bool {
+  every at in 1..nodes.size {
+    any earlier in 0..at { tree.parents.get(nodes[at]) == Int(nodes[earlier]) }
+  }
 }
 
 // Returns `top` and every node beneath it, with each parent before its children.
 pub fn Shape.branch(self, top: Size) -> List<Size> {
+  require top < @parents.size
+  claim lists_branch(@outline, result, top)
+  claim result.first() == top and has_parents_first(@outline, result)
+
   var nodes: List<Size> = [top], at = 0
   while at < nodes.size {
-    start = nodes.size
-    var child = @kin[nodes[at]].youngest_child
-    while child != root {
-      nodes.push(child)
-      child = @kin[child].older_sibling
+    invariant 0 <= at <= nodes.size and nodes.first() == top and nodes.all_distinct(node => node)
+    invariant every node in nodes { @outline.is_within(node, top) }
+    invariant every i in 1..nodes.size {
+      any earlier in 0..min(i, at) { @outline.parents[nodes[i]] == nodes[earlier] }
     }
 
-    nodes[start..].reverse()
+    invariant every node in 1..@parents.size {
+      if any i in 0..at { nodes[i] == @outline.parents[node] } { nodes.has(node) }
+    }
+
+    @add_children(nodes[at], edit nodes)
     at += 1
+  }
+
+  prove every node: Size {
+    if @outline.is_within(node, top) { nodes.has(node) }
+  } by {
+    reaches_all(@outline, nodes, top, node)
   }
 
   nodes
 }
 
-// Whether each node in a list is strictly beneath all of those that come after it.
-spec fn leads_up(tree: Outline, path: [Size]) -> Bool {
-  every j in 0..path.size {
-    every i in 0..j { path[i] != path[j] and tree.is_within(path[i], path[j]) }
+// Adds a node's children to a list, in the order that they joined.
+inline fn Shape.add_children(self, parent: Size, edit nodes: List<Size>) {
+  spec before = old nodes
+
+  proved require parent < @parents.size
+  claim before.is_prefix_of(nodes)
+  claim every j in before.size..nodes.size {
+    0 < nodes[j] < @parents.size
+      and @outline.parents[nodes[j]] == parent
+      and every i in before.size..j { nodes[i] != nodes[j] }
   }
+
+  claim every child in 1..@parents.size {
+    if @outline.parents[child] == parent {
+      any i in before.size..nodes.size { nodes[i] == child }
+    }
+  }
+
+  start = nodes.size
+  var child = @kin[parent].youngest_child
+  while child != root {
+    spec times = @arrivals.times
+
+    invariant before.is_prefix_of(nodes)
+    invariant child == root or (child < @parents.size and @outline.parents[child] == parent)
+    invariant every j in start..nodes.size {
+      0 < nodes[j] < @parents.size
+        and @outline.parents[nodes[j]] == parent
+        and (child == root or times[child] < times[nodes[j]])
+        and every i in start..j { nodes[i] != nodes[j] }
+    }
+
+    invariant every other in 1..@parents.size {
+      if @outline.parents[other] == parent and (child == root or times[child] < times[other]) {
+        any i in start..nodes.size { nodes[i] == other }
+      }
+    }
+
+    nodes.push(child)
+    child = @kin[child].older_sibling
+  }
+
+  nodes[start..].reverse()
 }
 
 // Returns `node`, its parent, and so on up to the root.
@@ -137,7 +217,9 @@ pub fn Shape.move(edit self, branch: Size, new_parent: Size) -> Route? {
   }
 
   disown(edit @kin, old_parent, branch)
+  prove are_chained(@kin, was.parents.with_item_at(branch, -1), @arrivals.times)
   adopt(edit @kin, new_parent, branch)
+  @arrivals = proof_only(@arrivals.after(branch))
   @parents[branch] = new_parent
   @outline = proof_only(@outline.moved(branch, new_parent))
   route
