@@ -2,7 +2,8 @@
 // Quick reads of counters never need it, and a report only does if it runs into a move.
 
 import ./counter { MoveNumber }
-import ./shape { Shape }
+import ./outline { Outline }
+import ./shape { Shape, has_parents_first, lists_branch, lists_only_above }
 
 // A node's number in the shape, and the key of its counter.
 pub type Node { internal number: Size, internal key: Size }
@@ -19,17 +20,33 @@ pub data Move {
   gained: List<Node>,
 }
 
+// Whether this move changes `tree`, and names the right ancestors for it.
+pub spec fn Move.suits(self, tree: Outline) -> Bool {
+  (branch, new_parent) = (@branch.number, @new_parent.number)
+  tree.can_move(branch, new_parent)
+    and tree.parents[branch] != new_parent
+    and lists_only_above(tree, numbers_of(@lost), tree.parents[branch], new_parent)
+    and lists_only_above(tree, numbers_of(@gained), new_parent, tree.parents[branch])
+}
+
+pub spec fn numbers_of(nodes: [Node]) -> List<Size> { nodes.map(node => node.number) }
+
 // The answer to a request for a move. One that's `behind` another has to be made again after it.
 pub type Turn = begun(Move) | behind(Move) | already_there | refused
 
 // `keys` has the key of each node's counter, and is shared with the plan. `shape` is as it will be
 // after `current_move`.
 pub type Directory {
-  shape: Shape,
-  keys: Frozen<List<Size>>,
-  last_move: MoveNumber = 0,
+  pub readonly shape: Shape,
+  pub readonly keys: Frozen<List<Size>>,
+  pub readonly last_move: MoveNumber = 0,
   pub readonly current_move: Move? = none,
 }
+  claim if @current_move is some(move) { move.number == @last_move }
+  // Nothing but a new move changes the tree, and nothing but its end lets another begin.
+  claim every method except [begin_move] {
+    identical(self, Directory { ..old self, current_move: @current_move })
+  }
 
 pub fn Directory.new(take shape: Shape, take keys: Frozen<List<Size>>) -> Directory {
   Directory { shape, keys }
@@ -40,16 +57,40 @@ pub fn Directory.has(self, node: Node) -> Bool { @keys.get(node.number) == node.
 pub fn Directory.parent(self, node: Node) -> Node? { @node(try @shape.parent(node.number)) }
 
 // Returns the numbers of `top` and every node beneath it, with each parent before its children.
-pub fn Directory.branch(self, top: Node) -> List<Size> { @shape.branch(top.number) }
+pub fn Directory.branch(self, top: Node) -> List<Size> {
+  claim lists_branch(@shape.outline, result, top.number)
+    and has_parents_first(@shape.outline, result)
+
+  @shape.branch(top.number)
+}
 
 // Returns their keys instead.
 pub fn Directory.branch_keys(self, top: Node) -> List<Size> {
+  claim result == @branch(top).map(node => @keys[node])
+
   var nodes = @branch(top)
   for edit node in nodes { node = @keys[node] }
   nodes
 }
 
 pub fn Directory.begin_move(edit self, branch: Node, new_parent: Node) -> Turn {
+  spec was = (old self).shape.outline
+
+  proved require @has(branch), @has(new_parent)
+  claim match result {
+    :behind(earlier) => old @current_move == earlier
+    :refused => old @current_move is none and was.is_within(new_parent.number, branch.number)
+    :already_there => old @current_move is none and (old self).parent(branch) == new_parent
+    :begun(move) => old @current_move is none
+      and move.suits(was)
+      and (move.branch, move.new_parent, move.number) == (branch, new_parent, old @last_move + 1)
+      and (@current_move == move and @keys == old @keys)
+      and @shape.outline == was.moved(branch.number, new_parent.number)
+  }
+
+  claim result is :begun(_) or identical(self, old self)
+  claim if result is :begun(move) { (move.lost + move.gained).all(node => @has(node)) }
+
   if @current_move is some(earlier) { return :behind(earlier) }
 
   // A move's steps rely on the old parent and the new one being different nodes.
@@ -71,6 +112,8 @@ pub fn Directory.begin_move(edit self, branch: Node, new_parent: Node) -> Turn {
 
 // Each thread that helped with a move calls this, perhaps after the next one has begun.
 pub fn Directory.end_move(edit self, number: MoveNumber) {
+  claim @current_move == if number == @last_move { none } else { old @current_move }
+
   if number == @last_move { @current_move = none }
 }
 
