@@ -10,6 +10,7 @@ pub type Allowance = Int where it >= 0
 // that's the division that has changes climb the fewest times in all.
 pub fn divide(allowance: Allowance, shape: Shape) -> List<Allowance> {
   claim result.sum() <= allowance
+  claim result.size == shape.size() and result[root] == 0
 
   var weights: List<Size> = branch_sizes(shape).map(size => size.isqrt())
   weights[root] = 0
@@ -17,6 +18,8 @@ pub fn divide(allowance: Allowance, shape: Shape) -> List<Allowance> {
 }
 
 fn branch_sizes(shape: Shape) -> List<Size> {
+  claim result.size == shape.size()
+
   var sizes = List<Size>.filled(shape.size(), 1)
   for node in reverse shape.branch(root) {
     if shape.parent(node) is some(parent) { sizes[parent] += sizes[node] }
@@ -28,6 +31,10 @@ fn branch_sizes(shape: Shape) -> List<Size> {
 // Rounds each part down, so that the parts never add up to more than the allowance.
 fn in_proportion(allowance: Allowance, weights: [Size]) -> List<Allowance> {
   claim result.sum() <= allowance
+  claim result.size == weights.size
+  claim every at, weight in weights {
+    if weight == 0 { result[at] == 0 }
+  }
 
   whole = weights.sum()
   var parts = List<Allowance>()

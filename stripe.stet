@@ -48,10 +48,22 @@ fn key_at(stripe: Size, position: Size) -> Size { position * stripe_count + stri
 
 // Makes each node's counter, in the place that its key names.
 fn make_counters(shape: Shape, keys: [Size], allowance: Allowance) -> List<Tree> {
-  var stripes = empty_stripes(shape, keys)
+  proved require keys.size == shape.size() and are_dealt_out(keys)
+  claim every node, share in shares.divide(allowance, shape) {
+    is_new_counter(result, keys[node], share)
+  }
 
-  // A plan numbers parents before their children, and gives out each stripe's keys in order.
-  for node, share in shares.divide(allowance, shape) {
+  claim are_linked(result, keys, shape.outline, keys.size)
+  claim result.size == stripe_count and every stripe in result { stripe.is_unused() }
+
+  var stripes = empty_stripes(shape, keys)
+  divided = shares.divide(allowance, shape)
+  for node, share in divided {
+    invariant stripes.size == stripe_count and every stripe in stripes { stripe.is_unused() }
+    invariant every at, stripe in stripes { stripe.counters.size == count_in(keys[..node], at) }
+    invariant every done in 0..node { is_new_counter(stripes, keys[done], divided[done]) }
+    invariant are_linked(stripes, keys, shape.outline, node)
+
     var uplink: Uplink? = none
     if shape.parent(node) is some(above) {
       parent = keys[above]
@@ -66,6 +78,9 @@ fn make_counters(shape: Shape, keys: [Size], allowance: Allowance) -> List<Tree>
 
 // Gives each stripe just the room that it will need.
 fn empty_stripes(shape: Shape, keys: [Size]) -> List<Tree> {
+  claim result.size == stripe_count
+  claim every stripe in result { stripe.counters.is_empty() and stripe.is_unused() }
+
   var counter_counts = [Size(0); stripe_count], link_counts = [Size(0); stripe_count]
   for node, key in keys {
     counter_counts[key % stripe_count] += 1

@@ -12,13 +12,14 @@
 
 pub module
 
-part stripe, climbing, moving, posting
+part stripe, climbing, moving, posting, proofs/stripes
 
 import ./board { Board }
 import ./counter { Counter, MoveNumber, Notice, Snapshot, Uplink }
 import ./desk { Desk, Posting }
 import ./directory { Directory, Move, Turn }
-import ./links { Links }
+import ./links { Link, Links }
+import ./outline { Outline }
 import ./shape { Shape }
 import ./shares
 
@@ -36,7 +37,20 @@ pub type Node = directory.Node
 pub const root: Node = Node { number: shape.root, key: root_key }
 
 // The nodes of a tree, and where each of them starts out.
-pub type Plan { shape: Shape, keys: Frozen<List<Size>>, nodes_per_lock: [Size; lock_count] }
+pub type Plan {
+  internal readonly shape: Shape,
+  internal readonly keys: Frozen<List<Size>>,
+  nodes_per_lock: [Size; lock_count],
+}
+  claim @keys.size == @shape.size() and are_dealt_out(@keys)
+  claim every lock in 0..lock_count { @nodes_per_lock[lock] == count_in(@keys, lock) }
+  claim every node, key in @keys {
+    if node == 0 {
+      key == root_key
+    } else {
+      key % stripe_count < lock_count and key / stripe_count < @nodes_per_lock[key % stripe_count]
+    }
+  }
 
 // Returns a plan that has only the root.
 pub fn Plan.new() -> Plan {
