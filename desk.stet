@@ -19,7 +19,12 @@ type Limit = i32 where it >= 0
 // `pending` in the node's branch. `own` is the unsent part of the reports made at the node itself.
 //
 // These are narrow, so that more of them stay in the cache.
-type Cell { share: Limit, pending: i32 = 0, unposted: i32 = 0, own: i32 = 0 }
+pub type Cell {
+  pub readonly share: Limit,
+  pub readonly pending: i32 = 0,
+  pub readonly unposted: i32 = 0,
+  pub readonly own: i32 = 0,
+}
   claim -@share <= @pending <= @share
 
 // A change to what the board has for a node. `after_move` is the last move that the desk had made.
@@ -31,24 +36,40 @@ pub data Posting { first: Size = 0, entries: List<Entry> = [] }
 pub fn Posting.end(self) -> Size { @first + @entries.size }
 
 pub type Desk {
-  cells: List<Cell>,
+  pub readonly cells: List<Cell>,
   // The root's is never used.
   parents: List<Size>,
-  slack: Limit,
+  pub readonly slack: Limit,
   // The nodes that exact reads are waiting to have flushed, in order.
-  requested: List<Size> = [],
-  log: Posting = Posting {},
-  last_move: MoveNumber = 0,
+  pub readonly requested: List<Size> = [],
+  pub readonly log: Posting = Posting {},
+  pub readonly last_move: MoveNumber = 0,
+  // This desk's part of the tree's allowance.
+  pub readonly allowance: ProofOnly<Allowance>,
 }
+  claim every cell in @cells { -@slack <= cell.unposted <= @slack }
+  claim @cells.map(cell => Int(cell.share)).sum() + 2 * @slack <= @allowance
+  claim every method { @allowance == old @allowance and @slack == old @slack }
+  claim every method {
+    @cells.size == old @cells.size
+      and every node, cell in @cells { cell.share == (old @cells)[node].share }
+  }
 
 // Returns a desk that never keeps more than `allowance` from any total on the board.
 pub fn Desk.new(shape: Shape, allowance: Allowance) -> Desk {
+  claim result.allowance == allowance and result.slack == min(allowance / 8, i32.max_value())
+  claim result.cells.size == shape.size()
+  claim every node, share in shares.divide(allowance - 2 * (allowance / 8), shape) {
+    result.cells[node] == Cell { share: i32(min(share, i32.max_value())) }
+  }
+
   // The slack counts twice, since during a move a total may lack the branch's as well as its own.
   slack = allowance / 8
   Desk {
     cells: shares.divide(allowance - 2 * slack, shape).map(share => Cell { share: limit(share) }),
     parents: List.filled_by(shape.size(), node => shape.parent(node) else root),
     slack: limit(slack),
+    allowance: proof_only(allowance),
   }
 }
 

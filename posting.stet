@@ -9,10 +9,27 @@ const desk_spacing = 4
 
 // Gives each number below `lock_count` its own stripe, since that's a prime. It counts down, to
 // stay clear of the keys of a plan's first nodes, whose totals are read the most.
-fn desk_key(desk: Size) -> Size { lock_count - 1 - desk * desk_spacing % lock_count }
+internal fn desk_key(desk: Size) -> Size { lock_count - 1 - desk * desk_spacing % lock_count }
+
+internal proof fn desks_have_their_own_stripes(a: Size, b: Size) {
+  require a < lock_count, b < lock_count, a != b
+  claim desk_key(a) != desk_key(b)
+}
 
 fn make_desks(shape: Shape, allowance: Allowance, count: Size) -> List<Tree> {
   require count > 0
+  proved require count <= lock_count
+  claim result.size == stripe_count and every stripe in result { stripe.counters.is_empty() }
+  claim every desk in 0..count {
+    result[desk_key(desk)].desk == Desk.new(shape, allowance / count)
+  }
+
+  claim result[directory_key].board is some(board) and board.value == Board.new(shape.size(), count)
+
+  // The threads' parts fit in the allowance.
+  claim every desk in 0..count {
+    result[desk_key(desk)].desk is some(made) and made.allowance * count <= allowance
+  }
 
   var stripes = List.filled_by(stripe_count, _ => Tree {})
   for desk in 0..count {
