@@ -9,6 +9,7 @@
 // finished reports from piling up behind a slow thread.
 
 import ./counter { MoveNumber }
+import ./outline { Outline, total_after_change }
 import ./shape { Shape, root }
 import ./shares { Allowance }
 
@@ -35,6 +36,15 @@ pub data Posting { first: Size = 0, entries: List<Entry> = [] }
 
 pub fn Posting.end(self) -> Size { @first + @entries.size }
 
+// What some entries add to a node's total, and to the sum of its own reports.
+pub spec fn passed_in(entries: [Entry], node: Int) -> Int {
+  entries.sum(entry => if entry.node == node { entry.passed } else { 0 })
+}
+
+pub spec fn own_in(entries: [Entry], node: Int) -> Int {
+  entries.sum(entry => if entry.node == node { entry.own } else { 0 })
+}
+
 pub type Desk {
   pub readonly cells: List<Cell>,
   // The root's is never used.
@@ -46,7 +56,9 @@ pub type Desk {
   pub readonly last_move: MoveNumber = 0,
   // This desk's part of the tree's allowance.
   pub readonly allowance: ProofOnly<Allowance>,
+  pub readonly outline: ProofOnly<Outline>,
 }
+  claim @cells.size == @outline.size() and @parents.size == @outline.size()
   claim every cell in @cells { -@slack <= cell.unposted <= @slack }
   claim @cells.map(cell => Int(cell.share)).sum() + 2 * @slack <= @allowance
   claim every method { @allowance == old @allowance and @slack == old @slack }
@@ -54,11 +66,62 @@ pub type Desk {
     @cells.size == old @cells.size
       and every node, cell in @cells { cell.share == (old @cells)[node].share }
   }
+  claim every method except [relink] {
+    @outline == old @outline and @parents == old @parents and @last_move == old @last_move
+  }
+  claim every method except [settle] { @has_only_logged_since(old self) }
+
+// Whether the log has only grown, by entries that are marked with the move that came before them.
+pub spec fn Desk.has_only_logged_since(self, was: Desk) -> Bool {
+  @log.first == was.log.first
+    and was.log.entries.is_prefix_of(@log.entries)
+    and every at in was.log.entries.size..@log.entries.size {
+      @log.entries[at].after_move == was.last_move
+    }
+}
+
+// Whether changes climb by the outline's parents. Only a relink that made a cycle could end that.
+pub spec fn Desk.follows_outline(self) -> Bool {
+  every node in 1..@parents.size { @parents[node] == @outline.parents[node] }
+}
+
+pub spec fn pending_in(cells: [Cell]) -> List<Int> { cells.map(cell => Int(cell.pending)) }
+
+// What the cells are keeping from a node's total.
+pub spec fn Desk.held(self, top: Int) -> Int {
+  require 0 <= top < @cells.size
+
+  @cells[top].unposted + @outline.total(pending_in(@cells), top)
+}
+
+// All that the desk has of a node's total, and of its own reports, in the cells and the log.
+pub spec fn Desk.count(self, top: Int) -> Int {
+  require 0 <= top < @cells.size
+
+  passed_in(@log.entries, top) + @held(top)
+}
+
+pub spec fn Desk.own_count(self, node: Int) -> Int {
+  require 0 <= node < @cells.size
+
+  own_in(@log.entries, node) + @cells[node].own
+}
+
+// Whether the node's total and its ancestors' have grown by just this amount, and no others
+// changed.
+pub spec fn Desk.has_gained(self, was: Desk, node: Int, amount: Int) -> Bool {
+  require @cells.size == was.cells.size
+
+  not was.follows_outline() or every top in 0..@cells.size {
+    @count(top) == was.count(top) + was.outline.part_of(top, node, amount)
+  }
+}
 
 // Returns a desk that never keeps more than `allowance` from any total on the board.
 pub fn Desk.new(shape: Shape, allowance: Allowance) -> Desk {
   claim result.allowance == allowance and result.slack == min(allowance / 8, i32.max_value())
-  claim result.cells.size == shape.size()
+  claim result.outline == shape.outline and result.follows_outline()
+  claim result.log == Posting {} and result.requested.is_empty() and result.last_move == 0
   claim every node, share in shares.divide(allowance - 2 * (allowance / 8), shape) {
     result.cells[node] == Cell { share: i32(min(share, i32.max_value())) }
   }
@@ -70,6 +133,7 @@ pub fn Desk.new(shape: Shape, allowance: Allowance) -> Desk {
     parents: List.filled_by(shape.size(), node => shape.parent(node) else root),
     slack: limit(slack),
     allowance: proof_only(allowance),
+    outline: shape.outline,
   }
 }
 
@@ -83,7 +147,26 @@ pub fn Desk.has_news(self) -> Bool { not (@log.entries.is_empty() and @requested
 
 // Makes the flushes that were requested, and returns all that may not have reached the board.
 pub fn Desk.news(edit self) -> Posting {
-  for at in 0..@requested.size { @flush(@requested[at]) }
+  spec was = old self
+
+  claim result == @log and @requested.is_empty() and @has_gained(was, root, 0)
+  claim every node in 0..@cells.size { @own_count(node) == was.own_count(node) }
+  claim every node, cell in @cells {
+    if was.requested.has(node) { cell.own == 0 } else { cell.own == was.cells[node].own }
+  }
+
+  for at in 0..@requested.size {
+    invariant @requested == was.requested
+      and @cells.size == was.cells.size
+      and @has_gained(was, root, 0)
+    invariant every node in 0..@cells.size { @own_count(node) == was.own_count(node) }
+    invariant every node, cell in @cells {
+      if was.requested[..at].has(node) { cell.own == 0 } else { cell.own == was.cells[node].own }
+    }
+
+    @flush(@requested[at])
+  }
+
   @requested.clear()
   @log
 }
@@ -91,10 +174,25 @@ pub fn Desk.news(edit self) -> Posting {
 // Asks for nodes to be flushed, last one first, by whoever next takes the news. If the desk's
 // thread is busy, that will be it, and the cells never have to leave its cache.
 pub fn Desk.request_flush(edit self, nodes: [Size]) {
+  claim @requested == old @requested + nodes.reversed()
+  claim self == Desk { ..old self, requested: @requested }
+
   for node in reverse nodes { @requested.push(node) }
 }
 
 pub inline fn Desk.report(edit self, node: Size, amount: Int) {
+  spec was = old self
+
+  claim @has_gained(was, node, amount) and @requested == was.requested
+  claim every other in 0..@cells.size {
+    @own_count(other) == was.own_count(other) + if other == node { amount } else { 0 }
+  }
+
+  // A node's own reports are logged all together, or not at all.
+  claim every other, cell in @cells {
+    cell.own == 0 or own_in(@log.entries, other) == own_in(was.log.entries, other)
+  }
+
   // Whether the change climbs can't be predicted, so this would otherwise be fetched too late.
   @parents.prefetch(node)
 
@@ -106,17 +204,40 @@ pub inline fn Desk.report(edit self, node: Size, amount: Int) {
     @write(node, 0, own)
   }
 
+  prove pending_in(@cells) == pending_in(was.cells)
   @gather(node, amount)
 }
 
 // Adds a change to a node, and passes it up for as long as it exceeds the shares on its way.
 inline fn Desk.gather(edit self, node: Size, amount: i128) {
+  spec was = old self
+
+  claim @has_gained(was, node, amount) and @requested == was.requested
+  claim every other, cell in @cells {
+    cell.own == was.cells[other].own
+      and own_in(@log.entries, other) == own_in(was.log.entries, other)
+  }
+
   var at = node, change = amount
   loop {
+    invariant @cells.size == was.cells.size and @has_only_logged_since(was)
+    invariant every other, cell in @cells {
+      cell.share == was.cells[other].share
+        and cell.own == was.cells[other].own
+        and own_in(@log.entries, other) == own_in(was.log.entries, other)
+    }
+
+    invariant not was.follows_outline() or every top in 0..@cells.size {
+      @count(top) + @outline.part_of(top, at, change)
+        == was.count(top) + @outline.part_of(top, node, amount)
+    }
+
+    spec before = pending_in(@cells)
     edit cell = @cells[at]
     change += cell.pending
     if -cell.share <= change <= cell.share {
       cell.pending = i32(change)
+      proof total_after_change(@outline, before, pending_in(@cells), at)
       return
     }
 
@@ -129,6 +250,7 @@ inline fn Desk.gather(edit self, node: Size, amount: i128) {
       @write(at, unposted, 0)
     }
 
+    proof total_after_change(@outline, before, pending_in(@cells), at)
     if at == root { return }
     at = @parents[at]
   }
@@ -136,25 +258,56 @@ inline fn Desk.gather(edit self, node: Size, amount: i128) {
 
 // Logs all that the board lacks of a node, and passes up what the node was holding back.
 fn Desk.flush(edit self, node: Size) {
+  spec was = old self
+
+  claim @has_gained(was, root, 0) and @requested == was.requested
+  claim every other, cell in @cells {
+    @own_count(other) == was.own_count(other)
+      and cell.own == if other == node { 0 } else { was.cells[other].own }
+  }
+
   Cell { share, pending, unposted, own } = @cells[node]
   if pending == 0 and unposted == 0 and own == 0 { return }
 
   @cells[node] = Cell { share }
   @write(node, i128(pending) + unposted, own)
+  proof total_after_change(@outline, pending_in(was.cells), pending_in(@cells), node)
   if node != root { @gather(@parents[node], pending) }
 }
 
 // Has a branch's changes climb to its new parent from now on. All that has climbed out of it is
 // logged first, for the board to move. Several threads may make this step, but only one has effect.
 pub fn Desk.relink(edit self, move: MoveNumber, branch: Size, new_parent: Size) {
+  spec was = old self
+
+  claim if move <= was.last_move {
+    identical(self, was)
+  } else {
+    spec cell = was.cells[branch]
+    @last_move == move
+      and @outline == was.outline.moved(branch, new_parent)
+      and @cells == was.cells.with_item_at(branch, Cell { ..cell, unposted: 0 })
+      and @log.entries
+        == was.log.entries
+          + [Entry { node: branch, passed: cell.unposted, own: 0, after_move: was.last_move }]
+      and @requested == was.requested
+  }
+
+  claim if was.follows_outline() and was.outline.can_move(branch, new_parent) { @follows_outline() }
+
   if move <= @last_move { return }
   @write(branch, replace(edit @cells[branch].unposted, 0), 0)
   @parents[branch] = new_parent
+  @outline = proof_only(@outline.moved(branch, new_parent))
   @last_move = move
 }
 
 // Records that the board has every entry that's numbered below `end`.
 pub fn Desk.settle(edit self, end: Size) {
+  claim @log.first == max(end, old @log.first)
+  claim @log.entries == (old @log.entries)[@log.first - old @log.first..]
+  claim self == Desk { ..old self, log: @log }
+
   if end <= @log.first { return }
 
   // The log keeps its buffer, as `requested` does. New ones of many sizes doubled the memory used.

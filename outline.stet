@@ -74,3 +74,33 @@ pub proof fn within_is_transitive(outline: Outline, node: Int, middle: Int, top:
     within_is_transitive(outline, outline.parents[node], middle, top)
   }
 }
+
+// Adds up a branch. `counts` has a number for each node.
+pub spec fn Outline.total(self, counts: [Int], top: Int) -> Int {
+  opaque
+
+  range_list(0, counts.size).sum(node => @part_of(top, node, counts[node]))
+}
+
+// What an amount at `node` adds to the total of `top`.
+pub spec fn Outline.part_of(self, top: Int, node: Int, amount: Int) -> Int {
+  if @is_within(node, top) { amount } else { 0 }
+}
+
+pub proof fn total_after_change(tree: Outline, before: [Int], after: [Int], node: Int) {
+  require 0 <= node < before.size, after.size == before.size
+  require every other in 0..before.size { other == node or after[other] == before[other] }
+  claim every top in 0..tree.size() {
+    tree.total(after, top)
+      == tree.total(before, top) + tree.part_of(top, node, after[node] - before[node])
+  } by {
+    unfold tree.total(after, top)
+    unfold tree.total(before, top)
+    sum_differs_at(
+      range_list(0, before.size),
+      node,
+      at => tree.part_of(top, at, after[at]),
+      at => tree.part_of(top, at, before[at]),
+    )
+  }
+}
