@@ -3,14 +3,36 @@
 // A move takes effect here as it begins, all at once. The desks learn of it one at a time, and
 // until one has, its changes climb the old way. So the board moves those too, as they're posted.
 
-import ./desk { Entry, Posting }
+import ./desk { Entry, Posting, own_in, passed_in }
 import ./directory { Move, Node }
+import ./outline { root }
 
 // `own` is the part of `total` that was reported at the node itself.
-type Sums { total: i128 = 0, own: i128 = 0 }
+pub data Sums { total: i128 = 0, own: i128 = 0 }
 
 // `entry_counts` has the number of each desk's entries that have been added.
-pub type Board { sums: List<Sums>, entry_counts: List<Size>, last_move: Move? = none }
+pub type Board {
+  pub readonly sums: List<Sums>,
+  pub readonly entry_counts: List<Size>,
+  pub readonly last_move: Move? = none,
+}
+  claim if @last_move is some(move) { move.is_well_formed() }
+  claim every method { @sums.size == old @sums.size }
+
+// What some entries add to a node's total, if `last_move` was the last to begin.
+pub spec fn credit(entries: [Entry], node: Int, last_move: Move?) -> Int {
+  passed_in(entries, node)
+    + if last_move is some(move) { move.change_at(node, left_behind(entries, move)) } else { 0 }
+}
+
+// What climbed out of a branch at a desk that hadn't yet heard of its move.
+pub spec fn left_behind(entries: [Entry], move: Move) -> Int {
+  entries.sum(entry => if entry.after_move < move.number and entry.node == move.branch.number {
+    entry.passed
+  } else {
+    0
+  })
+}
 
 pub fn Board.new(nodes: Size, desks: Size) -> Board {
   Board { sums: List.filled(nodes, Sums {}), entry_counts: List.filled(desks, Size(0)) }
@@ -25,18 +47,53 @@ pub fn Board.own_total(self, nodes: [Size]) -> i128 { nodes.sum(node => @sums[no
 
 // Adds the entries that are new, so it does no harm if a posting comes twice, or late.
 pub fn Board.post(edit self, desk: Size, posting: Posting) {
+  spec was = old self
+  spec count = was.entry_counts[desk]
+  spec end = posting.first + posting.entries.size
+
+  claim @last_move == was.last_move
+  claim if end <= count {
+    identical(self, was)
+  } else {
+    @entry_counts[desk] == end
+      and @entry_counts == was.entry_counts.with_item_at(desk, @entry_counts[desk])
+      and @has_added(was, posting.entries[count - posting.first..])
+  }
+
   if posting.end() <= @entry_counts[desk] { return }
-  for entry in posting.entries[@entry_counts[desk] - posting.first..] { @add(entry) }
+  news = posting.entries[@entry_counts[desk] - posting.first..]
+  for at, entry in news {
+    invariant @last_move == was.last_move and @has_added(was, news[..at])
+
+    @add(entry)
+  }
+
   @entry_counts[desk] = posting.end()
+}
+
+pub spec fn Board.has_added(self, was: Board, entries: [Entry]) -> Bool {
+  @sums.size == was.sums.size and every node, sums in @sums {
+    sums.total == was.sums[node].total + credit(entries, node, was.last_move)
+      and sums.own == was.sums[node].own + own_in(entries, node)
+  }
 }
 
 // Every desk has to have made the move before this one, and posted what it had logged by then.
 pub fn Board.begin_move(edit self, take move: Move) {
+  proved require move.is_well_formed()
+  claim is_shifted(old @sums, @sums, move, (old @sums)[move.branch.number].total)
+  claim @last_move == move and @entry_counts == old @entry_counts
+
+  // The grand total is kept.
+  claim @sums.get(root) == (old @sums).get(root)
+
   shift(edit @sums, move, @total(move.branch))
   @last_move = move
 }
 
 fn Board.add(edit self, entry: Entry) {
+  claim @has_added(old self, [entry])
+
   @sums[entry.node].total += entry.passed
   @sums[entry.node].own += entry.own
   if @last_move is some(move)
@@ -48,6 +105,15 @@ fn Board.add(edit self, entry: Entry) {
 
 // Takes an amount from the ancestors that a branch loses, and gives it to those that it gains.
 fn shift(edit sums: [Sums], move: Move, amount: i128) {
+  proved require move.is_well_formed()
+  claim is_shifted(old sums, sums, move, amount)
+
   for node in move.lost { sums[node.number].total -= amount }
   for node in move.gained { sums[node.number].total += amount }
+}
+
+pub spec fn is_shifted(before: [Sums], after: [Sums], move: Move, amount: Int) -> Bool {
+  after.size == before.size and every node, sums in after {
+    sums.total == before[node].total + move.change_at(node, amount) and sums.own == before[node].own
+  }
 }

@@ -2,7 +2,7 @@
 // Quick reads of counters never need it, and a report only does if it runs into a move.
 
 import ./counter { MoveNumber }
-import ./outline { Outline }
+import ./outline { Outline, root }
 import ./shape { Shape, has_parents_first, lists_branch, lists_only_above }
 
 // A node's number in the shape, and the key of its counter.
@@ -27,6 +27,23 @@ pub spec fn Move.suits(self, tree: Outline) -> Bool {
     and tree.parents[branch] != new_parent
     and lists_only_above(tree, numbers_of(@lost), tree.parents[branch], new_parent)
     and lists_only_above(tree, numbers_of(@gained), new_parent, tree.parents[branch])
+}
+
+// Whether neither list has the root, or any node twice.
+pub spec fn Move.is_well_formed(self) -> Bool {
+  numbers_of(@lost).all_distinct(node => node)
+    and numbers_of(@gained).all_distinct(node => node)
+    and not lists(@lost, root)
+    and not lists(@gained, root)
+}
+
+// How the move changes a node's total, if the branch's is `amount`.
+pub spec fn Move.change_at(self, node: Int, amount: Int) -> Int {
+  (if lists(@gained, node) { amount } else { 0 }) - (if lists(@lost, node) { amount } else { 0 })
+}
+
+pub spec fn lists(nodes: [Node], number: Int) -> Bool {
+  any node in nodes { node.number == number }
 }
 
 pub spec fn numbers_of(nodes: [Node]) -> List<Size> { nodes.map(node => node.number) }
@@ -89,7 +106,9 @@ pub fn Directory.begin_move(edit self, branch: Node, new_parent: Node) -> Turn {
   }
 
   claim result is :begun(_) or identical(self, old self)
-  claim if result is :begun(move) { (move.lost + move.gained).all(node => @has(node)) }
+  claim if result is :begun(move) {
+    move.is_well_formed() and (move.lost + move.gained).all(node => @has(node))
+  }
 
   if @current_move is some(earlier) { return :behind(earlier) }
 
