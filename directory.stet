@@ -2,7 +2,7 @@
 // Quick reads of counters never need it, and a report only does if it runs into a move.
 
 import ./counter { MoveNumber }
-import ./outline { Outline, root }
+import ./outline { Outline, root, total_after_move }
 import ./shape { Shape, has_parents_first, lists_branch, lists_only_above }
 
 // A node's number in the shape, and the key of its counter.
@@ -40,6 +40,19 @@ pub spec fn Move.is_well_formed(self) -> Bool {
 // How the move changes a node's total, if the branch's is `amount`.
 pub spec fn Move.change_at(self, node: Int, amount: Int) -> Int {
   (if lists(@gained, node) { amount } else { 0 }) - (if lists(@lost, node) { amount } else { 0 })
+}
+
+// Shifting a branch's total along a move's route gives every node its total in the new tree.
+pub proof fn route_gives_new_totals(move: Move, tree: Outline, counts: [Int]) {
+  require move.suits(tree), counts.size == tree.size(), tree.size() <= 1 << 48
+  claim every top in 0..tree.size() {
+    tree.moved(move.branch.number, move.new_parent.number).total(counts, top)
+      == tree.total(counts, top) + move.change_at(top, tree.total(counts, move.branch.number))
+  } by {
+    total_after_move(tree, counts, move.branch.number, move.new_parent.number, top)
+    prove lists(move.lost, top) == numbers_of(move.lost).has(top)
+    prove lists(move.gained, top) == numbers_of(move.gained).has(top)
+  }
 }
 
 pub spec fn lists(nodes: [Node], number: Int) -> Bool {

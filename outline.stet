@@ -104,3 +104,93 @@ pub proof fn total_after_change(tree: Outline, before: [Int], after: [Int], node
     )
   }
 }
+
+pub proof fn total_is_bounded(tree: Outline, counts: [Int], limits: [Int], top: Int) {
+  require limits.size == counts.size
+  require every node in 0..counts.size { -limits[node] <= counts[node] <= limits[node] }
+  claim -limits.sum() <= tree.total(counts, top) <= limits.sum()
+
+  unfold tree.total(counts, top)
+  prove every end in 0..=counts.size {
+    -limits[..end].sum()
+      <= range_list(0, end).sum(node => tree.part_of(top, node, counts[node]))
+      <= limits[..end].sum()
+  }
+}
+
+// The root's total has every count, however the tree is arranged. So no move changes it.
+pub proof fn grand_total_has_everything(tree: Outline, counts: [Int]) {
+  require counts.size == tree.size()
+  claim tree.total(counts, root) == counts.sum()
+
+  unfold tree.total(counts, root)
+  prove every end in 0..=counts.size {
+    range_list(0, end).sum(node => tree.part_of(root, node, counts[node])) == counts[..end].sum()
+  }
+}
+
+// How a move changes the total of `top`, if the branch's is `amount`.
+pub spec fn Outline.change_by_move(
+  self,
+  branch: Int,
+  new_parent: Int,
+  top: Int,
+  amount: Int,
+) -> Int {
+  require @has(branch)
+
+  @part_of(top, new_parent, amount) - @part_of(top, @parents[branch], amount)
+}
+
+proof fn within_after_move(tree: Outline, branch: Int, new_parent: Int, node: Int, top: Int) {
+  require tree.can_move(branch, new_parent), tree.has(node)
+  decreases tree.moved(branch, new_parent).ranks[node]
+  claim Int(tree.moved(branch, new_parent).is_within(node, top))
+    == Int(tree.is_within(node, top))
+      + tree.change_by_move(branch, new_parent, top, Int(tree.is_within(node, branch)))
+
+  if node != root {
+    within_after_move(tree, branch, new_parent, tree.moved(branch, new_parent).parents[node], top)
+  }
+
+  if tree.is_within(new_parent, node) and tree.is_within(node, branch) {
+    within_is_transitive(tree, new_parent, node, branch)
+  }
+}
+
+// A branch takes all of its count with it.
+pub proof fn total_after_move(
+  tree: Outline,
+  counts: [Int],
+  branch: Int,
+  new_parent: Int,
+  top: Int,
+) {
+  require tree.can_move(branch, new_parent), counts.size == tree.size()
+  claim tree.moved(branch, new_parent).total(counts, top)
+    == tree.total(counts, top)
+      + tree.change_by_move(branch, new_parent, top, tree.total(counts, branch))
+
+  after = tree.moved(branch, new_parent)
+  unfold after.total(counts, top)
+  unfold tree.total(counts, top)
+  unfold tree.total(counts, branch)
+  prove every node in 0..counts.size {
+    after.part_of(top, node, counts[node])
+      == tree.part_of(top, node, counts[node])
+        + tree.change_by_move(branch, new_parent, top, tree.part_of(branch, node, counts[node]))
+  } by {
+    within_after_move(tree, branch, new_parent, node, top)
+  }
+
+  prove every end in 0..=counts.size {
+    range_list(0, end).sum(node => after.part_of(top, node, counts[node]))
+      == range_list(0, end).sum(node => tree.part_of(top, node, counts[node]))
+        + tree.change_by_move(
+          branch,
+          new_parent,
+          top,
+          range_list(0, end).sum(node => tree.part_of(branch, node, counts[node])),
+        )
+  }
+}
