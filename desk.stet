@@ -283,14 +283,7 @@ pub fn Desk.relink(edit self, move: MoveNumber, branch: Size, new_parent: Size) 
   claim if move <= was.last_move {
     identical(self, was)
   } else {
-    spec cell = was.cells[branch]
-    @last_move == move
-      and @outline == was.outline.moved(branch, new_parent)
-      and @cells == was.cells.with_item_at(branch, Cell { ..cell, unposted: 0 })
-      and @log.entries
-        == was.log.entries
-          + [Entry { node: branch, passed: cell.unposted, own: 0, after_move: was.last_move }]
-      and @requested == was.requested
+    @is_relinked(was, move, branch, new_parent)
   }
 
   claim if was.follows_outline() and was.outline.can_move(branch, new_parent) { @follows_outline() }
@@ -300,6 +293,23 @@ pub fn Desk.relink(edit self, move: MoveNumber, branch: Size, new_parent: Size) 
   @parents[branch] = new_parent
   @outline = proof_only(@outline.moved(branch, new_parent))
   @last_move = move
+}
+
+// Whether the branch has its new parent, and what was unposted there has gone into the log.
+pub spec fn Desk.is_relinked(
+  self,
+  was: Desk,
+  move: MoveNumber,
+  branch: Size,
+  new_parent: Size,
+) -> Bool {
+  cell = was.cells.get(branch) else return false
+  entry = Entry { node: branch, passed: cell.unposted, own: 0, after_move: was.last_move }
+  @last_move == move
+    and @outline == was.outline.moved(branch, new_parent)
+    and @cells == was.cells.with_item_at(branch, Cell { ..cell, unposted: 0 })
+    and @log.entries == was.log.entries + [entry]
+    and @requested == was.requested
 }
 
 // Records that the board has every entry that's numbered below `end`.

@@ -1,0 +1,175 @@
+// One desk at one time, beside the reports that it has been given. This shows that its steps
+// account for every report, and that it keeps no more than its allowance from the board.
+
+import ../desk { Desk, Entry, own_in, passed_in, pending_in }
+import ../directory { Move, route_gives_new_totals }
+import ../outline { Outline, total_after_change, total_is_bounded }
+
+// The tree as the directory has it, and as it was before the last move that began.
+pub spec data Stage { before: Outline, now: Outline, move: Move? }
+
+pub spec fn Stage.number(self) -> Int { @move?.number else 0 }
+
+pub spec fn Stage.is_sound(self) -> Bool {
+  @now.size() <= 1 << 48
+    and @before.size() == @now.size()
+    and if @move is some(move) {
+      move.suits(@before) and @now == @before.moved(move.branch.number, move.new_parent.number)
+    }
+}
+
+pub spec fn Stage.after(self, move: Move) -> Stage {
+  Stage { before: @now, now: @now.moved(move.branch.number, move.new_parent.number), move }
+}
+
+// A desk as it was after one of its steps.
+pub spec data Mark {
+  desk: Desk,
+  // The sum of the reports that had been made at each node. The true totals come from this.
+  reported: List<Int>,
+  // Every entry that it had logged.
+  written: List<Entry>,
+  // What the moves that it had made add to each node's total.
+  moved_in: List<Int>,
+}
+
+pub spec fn Mark.size(self) -> Int { @desk.cells.size }
+
+// What has left the cells for a node's total, in the tree as the desk has it.
+pub spec fn Mark.sent(self, node: Int) -> Int {
+  passed_in(@written, node) + (@moved_in.get(node) else 0)
+}
+
+// Whether every report is accounted for, in the cells or in what has been sent.
+pub spec fn Mark.is_sound(self) -> Bool {
+  opaque
+
+  @desk.follows_outline()
+    and @reported.size == @size()
+    and @moved_in.size == @size()
+    and @desk.log.first <= @written.size
+    and @written[@desk.log.first..] == @desk.log.entries
+    and (every entry in @written { entry.after_move <= @desk.last_move })
+    and (every node in 0..@size() {
+      own_in(@written, node) + @desk.cells[node].own == @reported[node]
+    })
+    and every top in 0..@size() {
+      @sent(top) + @desk.held(top) == @desk.outline.total(@reported, top)
+    }
+}
+
+// Whether the desk has the stage's tree, or is just one move behind.
+pub spec fn Mark.is_at(self, stage: Stage) -> Bool {
+  if @desk.last_move == stage.number() {
+    @desk.outline == stage.now
+  } else {
+    @desk.last_move == stage.number() - 1 and @desk.outline == stage.before
+  }
+}
+
+// This desk's part of a quick total, when the board has just the entries in this mark.
+pub spec fn Mark.shown(self, stage: Stage, node: Int) -> Int {
+  @sent(node)
+    + if stage.move is some(move) and @desk.last_move < move.number {
+      move.change_at(node, @sent(move.branch.number))
+    } else {
+      0
+    }
+}
+
+pub spec fn Mark.first(desk: Desk) -> Mark {
+  zeros = range_list(0, desk.cells.size).map(_ => 0)
+  Mark { desk, reported: zeros, written: [], moved_in: zeros }
+}
+
+// The mark after a step that left the desk like this.
+pub spec fn Mark.next(self, desk: Desk) -> Mark {
+  added = if @desk.log.entries.is_prefix_of(desk.log.entries)
+      and desk.log.first == @desk.log.first {
+    desk.log.entries[@desk.log.entries.size..]
+  } else {
+    []
+  }
+
+  Mark { ..self, desk, written: @written + added }
+}
+
+pub spec fn Mark.with_report(self, node: Int, amount: Int) -> Mark {
+  require 0 <= node < @reported.size
+
+  Mark { ..self, reported: @reported.with_item_at(node, @reported[node] + amount) }
+}
+
+pub spec fn Mark.with_move(self, move: Move) -> Mark {
+  amount = @sent(move.branch.number)
+  moved_in =
+    range_list(0, @moved_in.size).map(node => @moved_in[node] + move.change_at(node, amount))
+  Mark { ..self, moved_in }
+}
+
+pub proof fn first_mark_is_sound(desk: Desk) {
+  require desk.follows_outline(), desk.log.first == 0, desk.log.entries.is_empty()
+  require every cell in desk.cells { cell.pending == 0 and cell.unposted == 0 and cell.own == 0 }
+  claim Mark.first(desk).is_sound()
+
+  zeros = Mark.first(desk).reported
+  prove pending_in(desk.cells) == zeros
+  unfold Mark.first(desk).is_sound()
+}
+
+// What a report does, or a step that changes no total.
+pub proof fn step_is_sound(mark: Mark, desk: Desk, node: Int, amount: Int) {
+  spec was = mark.desk
+
+  require mark.is_sound(), 0 <= node < mark.reported.size
+  require desk.cells.size == was.cells.size,
+    desk.outline == was.outline,
+    desk.last_move == was.last_move
+  require desk.follows_outline(),
+    desk.has_only_logged_since(was),
+    desk.has_gained(was, node, amount)
+  require every other in 0..desk.cells.size {
+    desk.own_count(other) == was.own_count(other) + if other == node { amount } else { 0 }
+  }
+
+  claim mark.next(desk).with_report(node, amount).is_sound()
+
+  next = mark.next(desk).with_report(node, amount)
+  added = desk.log.entries[was.log.entries.size..]
+  unfold mark.is_sound()
+  unfold next.is_sound()
+  prove desk.log.entries == was.log.entries + added
+  total_after_change(was.outline, mark.reported, next.reported, node)
+}
+
+pub proof fn relink_is_sound(mark: Mark, desk: Desk, stage: Stage, move: Move) {
+  require mark.is_sound(), stage.is_sound(), stage.move == move, mark.is_at(stage)
+  require mark.desk.last_move < move.number,
+    desk.follows_outline(),
+    desk.has_only_logged_since(mark.desk)
+  require desk.is_relinked(mark.desk, move.number, move.branch.number, move.new_parent.number)
+  claim mark.next(desk).with_move(move).is_sound()
+
+  next = mark.next(desk).with_move(move)
+  unfold mark.is_sound()
+  unfold next.is_sound()
+  prove pending_in(desk.cells) == pending_in(mark.desk.cells)
+  route_gives_new_totals(move, stage.before, mark.reported)
+  route_gives_new_totals(move, stage.before, pending_in(desk.cells))
+}
+
+// A desk keeps no more than its allowance from any total, even while it's a move behind.
+pub proof fn shown_is_close(mark: Mark, stage: Stage, top: Int) {
+  require mark.is_sound(), stage.is_sound(), mark.is_at(stage), stage.now.has(top)
+  claim -mark.desk.allowance
+    <= mark.shown(stage, top) - stage.now.total(mark.reported, top)
+    <= mark.desk.allowance
+
+  pending = pending_in(mark.desk.cells)
+  unfold mark.is_sound()
+  total_is_bounded(stage.now, pending, mark.desk.cells.map(cell => Int(cell.share)), top)
+  if stage.move is some(move) {
+    route_gives_new_totals(move, stage.before, mark.reported)
+    route_gives_new_totals(move, stage.before, pending)
+  }
+}
