@@ -314,15 +314,20 @@ pub spec fn Desk.is_relinked(
 
 // Records that the board has every entry that's numbered below `end`.
 pub fn Desk.settle(edit self, end: Size) {
-  claim @log.first == max(end, old @log.first)
-  claim @log.entries == (old @log.entries)[@log.first - old @log.first..]
-  claim self == Desk { ..old self, log: @log }
+  claim @is_settled_to(old self, end)
 
   if end <= @log.first { return }
 
   // The log keeps its buffer, as `requested` does. New ones of many sizes doubled the memory used.
   @log.entries.remove_range(0, end - @log.first)
   @log.first = end
+}
+
+pub spec fn Desk.is_settled_to(self, was: Desk, end: Int) -> Bool {
+  @log.first == max(end, was.log.first)
+    and @log.first - was.log.first <= was.log.entries.size
+    and @log.entries == was.log.entries[@log.first - was.log.first..]
+    and self == Desk { ..was, log: @log }
 }
 
 fn Desk.write(edit self, node: Size, passed: i128, own: i128) {

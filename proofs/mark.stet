@@ -117,20 +117,24 @@ pub proof fn first_mark_is_sound(desk: Desk) {
   unfold Mark.first(desk).is_sound()
 }
 
-// What a report does, or a step that changes no total.
+// Whether the desk has just taken a report. A flush is like a report of 0.
+pub spec fn Mark.leads_to(self, desk: Desk, node: Int, amount: Int) -> Bool {
+  was = @desk
+  desk.cells.size == was.cells.size
+    and (desk.outline, desk.last_move, desk.allowance)
+      == (was.outline, was.last_move, was.allowance)
+    and desk.follows_outline()
+    and desk.has_only_logged_since(was)
+    and desk.has_gained(was, node, amount)
+    and every other in 0..desk.cells.size {
+      desk.own_count(other) == was.own_count(other) + if other == node { amount } else { 0 }
+    }
+}
+
 pub proof fn step_is_sound(mark: Mark, desk: Desk, node: Int, amount: Int) {
   spec was = mark.desk
 
-  require mark.is_sound(), 0 <= node < mark.reported.size
-  require desk.cells.size == was.cells.size,
-    desk.outline == was.outline,
-    desk.last_move == was.last_move
-  require desk.follows_outline(),
-    desk.has_only_logged_since(was),
-    desk.has_gained(was, node, amount)
-  require every other in 0..desk.cells.size {
-    desk.own_count(other) == was.own_count(other) + if other == node { amount } else { 0 }
-  }
+  require mark.is_sound(), 0 <= node < mark.reported.size, mark.leads_to(desk, node, amount)
 
   claim mark.next(desk).with_report(node, amount).is_sound()
 

@@ -1,0 +1,203 @@
+// All that one desk has been, and how much of that the board has counted. A slow thread may post
+// news that it took long ago, so every mark after the counted one has to stay fit to be posted.
+
+import ../board { credit, left_behind }
+import ../desk { Desk, own_in, passed_in }
+import ../directory { Move }
+import ./mark { Mark, Stage, first_mark_is_sound, relink_is_sound, step_is_sound }
+
+// The board has just the entries that `marks[counted]` had written.
+pub spec type History { pub readonly marks: List<Mark>, pub readonly counted: Int }
+  claim 0 <= @counted < @marks.size
+
+pub spec fn History.new(desk: Desk) -> History { History { marks: [Mark.first(desk)], counted: 0 } }
+
+pub spec fn History.latest(self) -> Mark { @marks[@marks.size - 1] }
+
+pub spec fn History.on_board(self) -> Mark { @marks[@counted] }
+
+pub spec fn History.then(self, mark: Mark) -> History { History { ..self, marks: @marks + [mark] } }
+
+pub spec fn History.counting(self, at: Int) -> History {
+  require at < @marks.size
+
+  History { ..self, counted: max(@counted, at) }
+}
+
+pub spec fn History.is_sound(self, stage: Stage) -> Bool {
+  opaque
+
+  (every mark in @marks {
+    mark.is_sound()
+      and mark.size() == stage.now.size()
+      and mark.desk.allowance == @marks[0].desk.allowance
+      and mark.desk.log.first <= @on_board().written.size
+  })
+    and (every later in 0..@marks.size {
+      every earlier in 0..later { precedes(@marks[earlier], @marks[later]) }
+    })
+    and (every at in @counted..@marks.size { is_postable(@marks[at], @on_board(), stage) })
+}
+
+spec fn precedes(earlier: Mark, later: Mark) -> Bool {
+  earlier.written.is_prefix_of(later.written)
+    and earlier.desk.last_move <= later.desk.last_move
+    and (earlier.desk.last_move < later.desk.last_move or earlier.moved_in == later.moved_in)
+}
+
+// Whether adding the mark's newer entries to the board would leave it showing that mark.
+spec fn is_postable(mark: Mark, on_board: Mark, stage: Stage) -> Bool {
+  mark.is_at(stage) and every node in 0..stage.now.size() {
+    mark.shown(stage, node) - credit(mark.written, node, stage.move)
+      == on_board.shown(stage, node) - credit(on_board.written, node, stage.move)
+  }
+}
+
+pub proof fn new_history_is_sound(desk: Desk, stage: Stage) {
+  require desk.follows_outline(), desk.log.first == 0, desk.log.entries.is_empty()
+  require every cell in desk.cells { cell.pending == 0 and cell.unposted == 0 and cell.own == 0 }
+  require desk.last_move == 0, desk.outline == stage.now, stage.move is none
+  claim History.new(desk).is_sound(stage)
+
+  first_mark_is_sound(desk)
+  unfold History.new(desk).is_sound(stage)
+}
+
+// What the proofs outside this module need to know of a sound history.
+pub proof fn ends_are_sound(history: History, stage: Stage) {
+  spec (latest, on_board) = (history.latest(), history.on_board())
+
+  require history.is_sound(stage)
+
+  claim latest.is_sound() and latest.is_at(stage) and latest.size() == stage.now.size()
+  claim on_board.is_sound() and on_board.is_at(stage) and on_board.size() == stage.now.size()
+  claim latest.desk.follows_outline() and latest.reported.size == latest.size()
+  claim on_board.desk.last_move <= latest.desk.last_move
+  claim latest.desk.allowance == on_board.desk.allowance
+
+  unfold history.is_sound(stage)
+  unfold latest.is_sound()
+}
+
+proof fn longer_history_is_sound(history: History, stage: Stage, mark: Mark) {
+  spec latest = history.latest()
+
+  require history.is_sound(stage), mark.is_sound(), mark.size() == latest.size()
+  require mark.desk.allowance == latest.desk.allowance
+  require mark.desk.log.first <= history.on_board().written.size
+  require precedes(latest, mark), is_postable(mark, latest, stage)
+
+  claim history.then(mark).is_sound(stage)
+
+  unfold history.is_sound(stage)
+  unfold history.then(mark).is_sound(stage)
+  prove every earlier in history.marks { precedes(earlier, mark) }
+}
+
+pub proof fn step_keeps_history(
+  history: History,
+  stage: Stage,
+  desk: Desk,
+  node: Int,
+  amount: Int,
+) {
+  spec latest = history.latest()
+
+  require history.is_sound(stage), 0 <= node < latest.reported.size
+  require latest.leads_to(desk, node, amount)
+
+  claim history.then(latest.next(desk).with_report(node, amount)).is_sound(stage)
+
+  next = latest.next(desk).with_report(node, amount)
+  added = desk.log.entries[latest.desk.log.entries.size..]
+  unfold history.is_sound(stage)
+  step_is_sound(latest, desk, node, amount)
+  prove next.written == latest.written + added
+  if stage.move is some(move) {
+    prove every entry in added { entry.after_move == desk.last_move }
+    prove left_behind(added, move)
+      == if desk.last_move < move.number { passed_in(added, move.branch.number) } else { 0 }
+  }
+
+  longer_history_is_sound(history, stage, next)
+}
+
+pub proof fn relink_keeps_history(history: History, stage: Stage, desk: Desk, move: Move) {
+  spec latest = history.latest()
+
+  require history.is_sound(stage), stage.is_sound(), stage.move == move
+  require latest.desk.last_move < move.number, desk.follows_outline()
+  require desk.has_only_logged_since(latest.desk), desk.allowance == latest.desk.allowance
+  require desk.is_relinked(latest.desk, move.number, move.branch.number, move.new_parent.number)
+
+  claim history.then(latest.next(desk).with_move(move)).is_sound(stage)
+
+  unfold history.is_sound(stage)
+  unfold latest.is_sound()
+  relink_is_sound(latest, desk, stage, move)
+  longer_history_is_sound(history, stage, latest.next(desk).with_move(move))
+}
+
+pub proof fn settling_keeps_history(history: History, stage: Stage, desk: Desk, end: Int) {
+  spec latest = history.latest()
+
+  require history.is_sound(stage), end <= history.on_board().written.size
+  require desk.is_settled_to(latest.desk, end)
+
+  claim history.then(Mark { ..latest, desk }).is_sound(stage)
+
+  next = Mark { ..latest, desk }
+  unfold history.is_sound(stage)
+  unfold latest.is_sound()
+  prove next.is_sound() by { unfold next.is_sound() }
+  longer_history_is_sound(history, stage, next)
+}
+
+// The board adds just the entries that take it from the counted mark to the posted one.
+pub proof fn posting_keeps_history(history: History, stage: Stage, at: Int) {
+  spec (was, now) = (history.on_board(), history.counting(at).on_board())
+  spec log = history.marks[at].desk.log
+  spec end = log.first + log.entries.size
+
+  require history.is_sound(stage), 0 <= at < history.marks.size
+
+  claim history.counting(at).is_sound(stage)
+  claim log.first <= was.written.size and now.written.size == max(was.written.size, end)
+  claim every node in 0..stage.now.size() {
+    news = if end > was.written.size { log.entries[was.written.size - log.first..] } else { [] }
+    now.shown(stage, node) == was.shown(stage, node) + credit(news, node, stage.move)
+      and own_in(now.written, node) == own_in(was.written, node) + own_in(news, node)
+  }
+
+  unfold history.is_sound(stage)
+  unfold history.counting(at).is_sound(stage)
+  unfold history.marks[at].is_sound()
+  if end > was.written.size {
+    prove now.written == was.written + log.entries[was.written.size - log.first..]
+  } else {
+    prove now.written == was.written
+  }
+}
+
+// A move may begin once the board has all that the desk logged before it made the last one.
+pub proof fn new_move_keeps_history(history: History, stage: Stage, move: Move) {
+  spec on_board = history.on_board()
+
+  require history.is_sound(stage), on_board.desk.last_move == stage.number()
+  require move.number == stage.number() + 1
+
+  claim history.is_sound(stage.after(move))
+
+  unfold history.is_sound(stage)
+  unfold history.is_sound(stage.after(move))
+  prove every at in history.counted..history.marks.size {
+    is_postable(history.marks[at], on_board, stage.after(move))
+  } by {
+    mark = history.marks[at]
+    unfold mark.is_sound()
+    unfold on_board.is_sound()
+    prove mark.desk.last_move == stage.number() and mark.moved_in == on_board.moved_in
+    prove left_behind(mark.written, move) == passed_in(mark.written, move.branch.number)
+    prove left_behind(on_board.written, move) == passed_in(on_board.written, move.branch.number)
+  }
+}
