@@ -119,9 +119,8 @@ pub spec fn Desk.has_gained(self, was: Desk, node: Int, amount: Int) -> Bool {
 
 // Returns a desk that never keeps more than `allowance` from any total on the board.
 pub fn Desk.new(shape: Shape, allowance: Allowance) -> Desk {
-  claim result.allowance == allowance and result.slack == min(allowance / 8, i32.max_value())
-  claim result.outline == shape.outline and result.follows_outline()
-  claim result.log == Posting {} and result.requested.is_empty() and result.last_move == 0
+  claim result.is_new(shape.outline, allowance)
+  claim result.slack == min(allowance / 8, i32.max_value())
   claim every node, share in shares.divide(allowance - 2 * (allowance / 8), shape) {
     result.cells[node] == Cell { share: i32(min(share, i32.max_value())) }
   }
@@ -135,6 +134,13 @@ pub fn Desk.new(shape: Shape, allowance: Allowance) -> Desk {
     allowance: proof_only(allowance),
     outline: shape.outline,
   }
+}
+
+pub spec fn Desk.is_new(self, tree: Outline, allowance: Int) -> Bool {
+  @allowance == allowance
+    and (@outline == tree and @follows_outline() and @last_move == 0)
+    and (@log == Posting {} and @requested.is_empty())
+    and every cell in @cells { cell.pending == 0 and cell.unposted == 0 and cell.own == 0 }
 }
 
 // It's always safe to hold back less than is allowed.

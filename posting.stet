@@ -21,7 +21,7 @@ fn make_desks(shape: Shape, allowance: Allowance, count: Size) -> List<Tree> {
   proved require count <= lock_count
   claim result.size == stripe_count and every stripe in result { stripe.counters.is_empty() }
   claim every desk in 0..count {
-    result[desk_key(desk)].desk == Desk.new(shape, allowance / count)
+    result[desk_key(desk)].desk is some(made) and made.is_new(shape.outline, allowance / count)
   }
 
   claim result[directory_key].board is some(board) and board.value == Board.new(shape.size(), count)

@@ -7,13 +7,13 @@
 part of tally
 
 // The runtime has this many locks for a list, so in a longer one the stripes would share them.
-const stripe_count = 256
+internal const stripe_count = 256
 
 // The root has a stripe to itself, so that its readers don't get in the way of reports.
 const root_key = stripe_count - 1
 
 // So does the directory, since listing a large branch takes a while.
-const directory_key = stripe_count - 2
+internal const directory_key = stripe_count - 2
 
 // How many locks the other nodes are spread over. It's a prime, so that if every second node is
 // busy, or every tenth, those still use all of the locks.
@@ -24,11 +24,11 @@ internal data UnknownKey {}
 
 // Make a locked port from this type, and provide it with the list of stripes from `Plan.start`.
 pub port type Tree {
-  counters: List<Counter> = [],
-  links: Links = Links.new(0),
-  desk: Desk? = none,
-  directory: Box<Directory>? = none,
-  board: Box<Board>? = none,
+  internal readonly counters: List<Counter> = [],
+  internal readonly links: Links = Links.new(0),
+  internal readonly desk: Desk? = none,
+  internal readonly directory: Box<Directory>? = none,
+  internal readonly board: Box<Board>? = none,
 }
   // Only a report changes what an exact read adds up.
   claim every method except [gather, at, the_directory, the_desk, the_board] {

@@ -54,9 +54,7 @@ spec fn is_postable(mark: Mark, on_board: Mark, stage: Stage) -> Bool {
 }
 
 pub proof fn new_history_is_sound(desk: Desk, stage: Stage) {
-  require desk.follows_outline(), desk.log.first == 0, desk.log.entries.is_empty()
-  require every cell in desk.cells { cell.pending == 0 and cell.unposted == 0 and cell.own == 0 }
-  require desk.last_move == 0, desk.outline == stage.now, stage.move is none
+  require desk.is_new(stage.now, desk.allowance), stage.move is none
   claim History.new(desk).is_sound(stage)
 
   first_mark_is_sound(desk)

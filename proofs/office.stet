@@ -1,0 +1,319 @@
+// A tree with `threads`, whose locked steps are taken in any order, by any number of threads.
+//
+// An Office holds the real stripes from `Plan.start`, and each of its methods takes one real step.
+// Each keeps the type's claims, so those hold after any sequence of steps. The `proved require`
+// lines are all that's asked of that sequence.
+
+import ../board { Board }
+import ../desk { Posting, own_in }
+import ../directory { Directory, Move, Turn }
+import ../tally {
+  Allowance, Node, Plan, Tree, UnknownKey, desk_key, desks_have_their_own_stripes, directory_key,
+  lock_count, stripe_count,
+}
+import ./desk_history {
+  History, ends_are_sound, new_history_is_sound, new_move_keeps_history, posting_keeps_history,
+  relink_keeps_history, settling_keeps_history, step_keeps_history,
+}
+import ./mark { Mark, Stage, shown_is_close }
+
+// `part` is each desk's part of the allowance.
+pub spec data Past { allowance: Int, part: Int, stage: Stage, desks: List<History> }
+
+pub spec fn Past.with_desk(self, desk: Int, history: History) -> Past {
+  require 0 <= desk < @desks.size
+
+  Past { ..self, desks: @desks.with_item_at(desk, history) }
+}
+
+pub spec fn Past.with_mark(self, desk: Int, mark: Mark) -> Past {
+  require 0 <= desk < @desks.size
+
+  @with_desk(desk, @desks[desk].then(mark))
+}
+
+// Whether one desk has taken a step that was neither a report nor a move, and nothing else changed.
+pub spec fn Past.has_one_more_mark(self, was: Past, desk: Int) -> Bool {
+  require 0 <= desk < was.desks.size
+
+  before = was.desks[desk].latest()
+  mark = @desks.get(desk)?.latest() else return false
+  self == was.with_mark(desk, mark)
+    and mark.reported == before.reported
+    and mark.desk.last_move == before.desk.last_move
+}
+
+pub type Office { stripes: List<Tree>, pub readonly past: ProofOnly<Past> }
+  claim @stripes.size == stripe_count and every stripe in @stripes { stripe.counters.is_empty() }
+  claim 0 < @past.desks.size <= lock_count and @past.part * @past.desks.size <= @past.allowance
+  claim @past.stage.is_sound()
+  claim every desk, history in @past.desks {
+    history.is_sound(@past.stage)
+      and @stripes[desk_key(desk)].desk == history.latest().desk
+      and history.latest().desk.allowance == @past.part
+  }
+  claim @stripes[directory_key].directory is some(directory)
+    and is_directory_of(directory.value, @past)
+  claim @stripes[directory_key].board is some(board) and is_board_of(board.value, @past)
+  claim every method {
+    @past.allowance == old @past.allowance and @past.desks.size == old @past.desks.size
+  }
+
+spec fn is_directory_of(directory: Directory, past: Past) -> Bool {
+  directory.shape.outline == past.stage.now
+    and directory.keys.size == past.stage.now.size()
+    and directory.last_move == past.stage.number()
+    and if directory.current_move is none {
+      past.has_heard_of_last_move()
+    } else {
+      directory.current_move == past.stage.move
+    }
+}
+
+// Whether every desk has made the last move, and the board has all that it logged before that.
+pub spec fn Past.has_heard_of_last_move(self) -> Bool {
+  every history in @desks { history.on_board().desk.last_move == @stage.number() }
+}
+
+spec fn is_board_of(board: Board, past: Past) -> Bool {
+  board.last_move == past.stage.move
+    and board.sums.size == past.stage.now.size()
+    and board.entry_counts.size == past.desks.size
+    and (every desk, history in past.desks {
+      board.entry_counts[desk] == history.on_board().written.size
+    })
+    and every node, sums in board.sums {
+      sums.total == shown(past.desks, past.stage, node) and sums.own == posted_own(past.desks, node)
+    }
+}
+
+spec fn shown(desks: [History], stage: Stage, node: Int) -> Int {
+  desks.sum(history => history.on_board().shown(stage, node))
+}
+
+spec fn posted_own(desks: [History], node: Int) -> Int {
+  desks.sum(history => own_in(history.on_board().written, node))
+}
+
+proof fn sums_after_step(past: Past, desk: Int, history: History) {
+  spec (was, now) = (past.desks[desk].on_board(), history.on_board())
+  spec desks = past.with_desk(desk, history).desks
+
+  require 0 <= desk < past.desks.size
+
+  claim every node in 0..past.stage.now.size() {
+    shown(desks, past.stage, node)
+        == shown(past.desks, past.stage, node)
+          + now.shown(past.stage, node)
+          - was.shown(past.stage, node)
+      and posted_own(desks, node)
+        == posted_own(past.desks, node) + own_in(now.written, node) - own_in(was.written, node)
+  } by {
+    sum_with(past.desks, desk, history, each => each.on_board().shown(past.stage, node))
+    sum_with(past.desks, desk, history, each => own_in(each.on_board().written, node))
+  }
+}
+
+proof fn sums_after_move(desks: [History], stage: Stage, move: Move, node: Int) {
+  require move.number == stage.number() + 1
+  require every history in desks { history.on_board().desk.last_move == stage.number() }
+  claim shown(desks, stage.after(move), node)
+    == shown(desks, stage, node) + move.change_at(node, shown(desks, stage, move.branch.number))
+
+  if not desks.is_empty() { sums_after_move(desks[..desks.size - 1], stage, move, node) }
+}
+
+pub fn Office.start(plan: Plan, allowance: Allowance, threads: Size) -> Office {
+  proved require threads > 0
+  claim result.past.allowance == allowance and result.past.stage.now == plan.shape.outline
+  claim result.past.desks.size == min(threads, lock_count)
+  claim every history in result.past.desks {
+    history.marks.size == 1 and history.latest().reported.all(count => count == 0)
+  }
+
+  stripes = plan.start(allowance, threads)
+  spec count = min(threads, lock_count)
+  spec stage = Stage { before: plan.shape.outline, now: plan.shape.outline, move: none }
+  spec desks =
+    range_list(0, count).map(desk => History.new(stripes[desk_key(desk)].desk else never))
+  prove every history in desks { history.is_sound(stage) } by {
+    new_history_is_sound(history.latest().desk, stage)
+  }
+
+  Office { stripes, past: proof_only(Past { allowance, part: allowance / count, stage, desks }) }
+}
+
+// Returns whether there's news to post.
+pub fn Office.report_at_desk(edit self, desk: Size, node: Node, amount: Int) -> Bool
+    fails UnknownKey {
+  spec was = old @past
+  spec latest = was.desks[desk].latest()
+
+  proved require desk < @past.desks.size
+  claim succeeds == was.stage.now.has(node.number)
+  claim if fails { @past == was }
+  claim if succeeds {
+    spec mark = @past.desks[desk].latest()
+    @past == was.with_mark(desk, mark)
+      and latest.reported.size == was.stage.now.size()
+      and mark.reported
+        == latest.reported.with_item_at(node.number, latest.reported[node.number] + amount)
+      and mark.desk.last_move == latest.desk.last_move
+      and (result or mark.desk.log.entries.is_empty())
+  }
+
+  proof ends_are_sound(was.desks[desk], was.stage)
+  has_news = @stripes[desk_key(desk)].report_at_desk(desk_key(desk), node, amount)
+  spec after = @stripes[desk_key(desk)].desk else never
+  spec mark = latest.next(after).with_report(node.number, amount)
+  proof step_keeps_history(was.desks[desk], was.stage, after, node.number, amount)
+  proof sums_after_step(was, desk, was.desks[desk].then(mark))
+  @past = proof_only(was.with_mark(desk, mark))
+  has_news
+}
+
+pub fn Office.request_flush(edit self, desk: Size, nodes: [Size]) {
+  spec was = old @past
+  spec latest = was.desks[desk].latest()
+
+  proved require desk < @past.desks.size
+  claim @past.has_one_more_mark(was, desk)
+  claim every node in nodes { @past.desks[desk].latest().desk.requested.has(node) }
+
+  proof ends_are_sound(was.desks[desk], was.stage)
+  @stripes[desk_key(desk)].request_flush(desk_key(desk), nodes)
+  spec after = @stripes[desk_key(desk)].desk else never
+  spec mark = latest.next(after).with_report(0, 0)
+  proof step_keeps_history(was.desks[desk], was.stage, after, 0, 0)
+  proof sums_after_step(was, desk, was.desks[desk].then(mark))
+  @past = proof_only(was.with_mark(desk, mark))
+}
+
+pub fn Office.news(edit self, desk: Size) -> Posting {
+  spec was = old @past
+  spec latest = was.desks[desk].latest()
+
+  proved require desk < @past.desks.size
+  claim @past.has_one_more_mark(was, desk)
+  claim result == @past.desks[desk].latest().desk.log
+    and @past.desks[desk].latest().desk.requested.is_empty()
+
+  proof ends_are_sound(was.desks[desk], was.stage)
+  log = @stripes[desk_key(desk)].news(desk_key(desk))
+  spec after = @stripes[desk_key(desk)].desk else never
+  spec mark = latest.next(after).with_report(0, 0)
+  proof step_keeps_history(was.desks[desk], was.stage, after, 0, 0)
+  proof sums_after_step(was, desk, was.desks[desk].then(mark))
+  @past = proof_only(was.with_mark(desk, mark))
+  log
+}
+
+// The place of a mark in its desk's history.
+pub spec data When { at: Int }
+
+// The log can be any that the desk has had, however old.
+pub fn Office.post(edit self, desk: Size, log: Posting, taken: ProofOnly<When>) {
+  spec was = old @past
+
+  proved require desk < @past.desks.size, @past.desks[desk].marks.get(taken.at)?.desk.log == log
+  claim @past == was.with_desk(desk, was.desks[desk].counting(taken.at))
+  claim log.first + log.entries.size <= @past.desks[desk].on_board().written.size
+
+  proof posting_keeps_history(was.desks[desk], was.stage, taken.at)
+  proof sums_after_step(was, desk, was.desks[desk].counting(taken.at))
+  @stripes[directory_key].post(directory_key, desk, log)
+  @past = proof_only(was.with_desk(desk, was.desks[desk].counting(taken.at)))
+}
+
+// An empty log needn't be posted, since the board has counted everything before it.
+pub fn Office.skip_post(edit self, desk: Size, taken: ProofOnly<When>) {
+  spec was = old @past
+
+  proved require desk < @past.desks.size
+  proved require @past.desks[desk].marks.get(taken.at) is some(mark)
+    and mark.desk.log.entries.is_empty()
+  claim @past == was.with_desk(desk, was.desks[desk].counting(taken.at))
+
+  proof posting_keeps_history(was.desks[desk], was.stage, taken.at)
+  proof sums_after_step(was, desk, was.desks[desk].counting(taken.at))
+  @past = proof_only(was.with_desk(desk, was.desks[desk].counting(taken.at)))
+}
+
+// Only entries that have been posted may be settled.
+pub fn Office.settle_desk(edit self, desk: Size, end: Size) {
+  spec was = old @past
+
+  proved require desk < @past.desks.size, end <= @past.desks[desk].on_board().written.size
+  claim @past.has_one_more_mark(was, desk)
+
+  @stripes[desk_key(desk)].settle_desk(desk_key(desk), end)
+  spec after = @stripes[desk_key(desk)].desk else never
+  spec mark = Mark { ..was.desks[desk].latest(), desk: after }
+  proof settling_keeps_history(was.desks[desk], was.stage, after, end)
+  proof sums_after_step(was, desk, was.desks[desk].then(mark))
+  @past = proof_only(was.with_mark(desk, mark))
+}
+
+pub fn Office.begin_move(edit self, branch: Node, to: Node) -> Turn fails UnknownKey {
+  spec was = old @past
+
+  claim if succeeds and result is :begun(move) {
+    @past == Past { ..was, stage: was.stage.after(move) }
+      and (move.branch, move.new_parent) == (branch, to)
+      and was.stage.now.can_move(branch.number, to.number)
+  } else {
+    @past == was
+  }
+
+  turn = @stripes[directory_key].begin_move(directory_key, branch, to)
+  if turn is :begun(move) {
+    prove every history in was.desks { history.is_sound(was.stage.after(move)) } by {
+      new_move_keeps_history(history, was.stage, move)
+    }
+
+    prove every node in 0..was.stage.now.size() {
+      shown(was.desks, was.stage.after(move), node)
+        == shown(was.desks, was.stage, node)
+          + move.change_at(node, shown(was.desks, was.stage, move.branch.number))
+    } by {
+      sums_after_move(was.desks, was.stage, move, node)
+    }
+
+    @past = proof_only(Past { ..was, stage: was.stage.after(move) })
+  }
+
+  turn
+}
+
+// The move can be the last one that began, or any before it.
+pub fn Office.relink_desk(edit self, desk: Size, move: Move) {
+  spec was = old @past
+  spec latest = was.desks[desk].latest()
+
+  proved require desk < @past.desks.size
+  proved require move.number < @past.stage.number() or @past.stage.move == move
+  claim @past.desks[desk].latest().desk.last_move >= move.number
+  claim @past == was
+    or (@past == was.with_mark(desk, @past.desks[desk].latest())
+      and @past.desks[desk].latest().reported == latest.reported)
+
+  proof ends_are_sound(was.desks[desk], was.stage)
+  @stripes[desk_key(desk)].relink_desk(desk_key(desk), move)
+  spec after = @stripes[desk_key(desk)].desk else never
+  spec mark = latest.next(after).with_move(move)
+  spec is_news = move.number > latest.desk.last_move
+  proof if is_news {
+    relink_keeps_history(was.desks[desk], was.stage, after, move)
+  }
+
+  proof sums_after_step(was, desk, was.desks[desk].then(mark))
+  @past = proof_only(if is_news { was.with_mark(desk, mark) } else { was })
+}
+
+// A move may only end once every desk has made it, and posted what it had logged by then.
+pub fn Office.end_move(edit self, number: Size) {
+  proved require number != @past.stage.number() or @past.has_heard_of_last_move()
+  claim @past == old @past
+
+  @stripes[directory_key].end_move(directory_key, number)
+}
