@@ -194,3 +194,29 @@ pub proof fn total_after_move(
         )
   }
 }
+
+// Adds up several lists of counts, node by node.
+pub spec fn Outline.merged(self, lists: [List<Int>]) -> List<Int> {
+  range_list(0, @size()).map(node => lists.sum(counts => counts.get(node) else 0))
+}
+
+pub proof fn total_of_merged(tree: Outline, lists: [List<Int>], top: Int) {
+  require every counts in lists { counts.size == tree.size() }
+  claim tree.total(tree.merged(lists), top) == lists.sum(counts => tree.total(counts, top))
+
+  merged = tree.merged(lists)
+  unfold tree.total(merged, top)
+  if lists.last() is some(last) {
+    rest = lists[..lists.size - 1]
+    total_of_merged(tree, rest, top)
+    before = tree.merged(rest)
+    unfold tree.total(before, top)
+    unfold tree.total(last, top)
+    prove every node in 0..tree.size() { merged[node] == before[node] + last[node] }
+    prove every end in 0..=tree.size() {
+      range_list(0, end).sum(node => tree.part_of(top, node, merged[node]))
+        == range_list(0, end).sum(node => tree.part_of(top, node, before[node]))
+          + range_list(0, end).sum(node => tree.part_of(top, node, last[node]))
+    }
+  }
+}

@@ -70,11 +70,13 @@ pub proof fn ends_are_sound(history: History, stage: Stage) {
   claim latest.is_sound() and latest.is_at(stage) and latest.size() == stage.now.size()
   claim on_board.is_sound() and on_board.is_at(stage) and on_board.size() == stage.now.size()
   claim latest.desk.follows_outline() and latest.reported.size == latest.size()
+  claim on_board.reported.size == on_board.size()
   claim on_board.desk.last_move <= latest.desk.last_move
   claim latest.desk.allowance == on_board.desk.allowance
 
   unfold history.is_sound(stage)
   unfold latest.is_sound()
+  unfold on_board.is_sound()
 }
 
 proof fn longer_history_is_sound(history: History, stage: Stage, mark: Mark) {

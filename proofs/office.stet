@@ -7,6 +7,7 @@
 import ../board { Board }
 import ../desk { Posting, own_in }
 import ../directory { Directory, Move, Turn }
+import ../outline { root, total_of_merged }
 import ../tally {
   Allowance, Node, Plan, Tree, UnknownKey, desk_key, desks_have_their_own_stripes, directory_key,
   lock_count, stripe_count,
@@ -16,6 +17,8 @@ import ./desk_history {
   relink_keeps_history, settling_keeps_history, step_keeps_history,
 }
 import ./mark { Mark, Stage, shown_is_close }
+
+port Steps = Tree
 
 // `part` is each desk's part of the allowance.
 pub spec data Past { allowance: Int, part: Int, stage: Stage, desks: List<History> }
@@ -43,6 +46,12 @@ pub spec fn Past.has_one_more_mark(self, was: Past, desk: Int) -> Bool {
     and mark.desk.last_move == before.desk.last_move
 }
 
+// The sum of the reports at each node that the board has counted. From each desk, those are all the
+// reports up to some time. That time never goes back, and `post` and `skip_post` advance it.
+pub spec fn Past.counted(self) -> List<Int> {
+  @stage.now.merged(@desks.map(history => history.on_board().reported))
+}
+
 pub type Office { stripes: List<Tree>, pub readonly past: ProofOnly<Past> }
   claim @stripes.size == stripe_count and every stripe in @stripes { stripe.counters.is_empty() }
   claim 0 < @past.desks.size <= lock_count and @past.part * @past.desks.size <= @past.allowance
@@ -57,6 +66,12 @@ pub type Office { stripes: List<Tree>, pub readonly past: ProofOnly<Past> }
   claim @stripes[directory_key].board is some(board) and is_board_of(board.value, @past)
   claim every method {
     @past.allowance == old @past.allowance and @past.desks.size == old @past.desks.size
+  }
+  claim every method {
+    every desk, history in old @past.desks {
+      history.marks.is_prefix_of(@past.desks[desk].marks)
+        and history.counted <= @past.desks[desk].counted
+    }
   }
 
 spec fn is_directory_of(directory: Directory, past: Past) -> Bool {
@@ -265,6 +280,9 @@ pub fn Office.begin_move(edit self, branch: Node, to: Node) -> Turn fails Unknow
     @past == was
   }
 
+  // The grand total doesn't change, even for a quick read.
+  claim @quick_grand_total() == (old self).quick_grand_total()
+
   turn = @stripes[directory_key].begin_move(directory_key, branch, to)
   if turn is :begun(move) {
     prove every history in was.desks { history.is_sound(was.stage.after(move)) } by {
@@ -316,4 +334,56 @@ pub fn Office.end_move(edit self, number: Size) {
   claim @past == old @past
 
   @stripes[directory_key].end_move(directory_key, number)
+}
+
+spec fn Office.quick_grand_total(self) -> Int? {
+  @stripes.get(directory_key)?.board?.value.sums.get(root)?.total
+}
+
+// A quick total is within the allowance of the true total of the counted reports, at any time.
+pub fn Office.quick_total(self, node: Node) -> i128 {
+  claim -@past.allowance
+    <= result - @past.stage.now.total(@past.counted(), node.number)
+    <= @past.allowance
+
+  total = read_quickly(@stripes, node)
+  proof shown_adds_up_close(@past.desks, @past.stage, @past.part, node.number)
+  prove every history in @past.desks {
+    history.on_board().reported.size == @past.stage.now.size()
+  } by {
+    ends_are_sound(history, @past.stage)
+  }
+
+  proof total_of_merged(
+    @past.stage.now,
+    @past.desks.map(history => history.on_board().reported),
+    node.number,
+  )
+  total
+}
+
+fn read_quickly(stripes: List<Tree>, node: Node) -> i128 {
+  proved require stripes.size == stripe_count,
+    every stripe in stripes { stripe.counters.is_empty() }
+  claim stripes[directory_key].board?.value.sums.get(node.number)?.total == result
+
+  with Steps = copy stripes { tally.quick_total(Steps, node) }
+}
+
+proof fn shown_adds_up_close(desks: [History], stage: Stage, part: Int, top: Int) {
+  require stage.is_sound(), stage.now.has(top)
+  require every history in desks {
+    history.is_sound(stage) and history.latest().desk.allowance == part
+  }
+
+  claim -part * desks.size
+    <= shown(desks, stage, top)
+      - desks.sum(history => stage.now.total(history.on_board().reported, top))
+    <= part * desks.size
+
+  if desks.last() is some(last) {
+    ends_are_sound(last, stage)
+    shown_is_close(last.on_board(), stage, top)
+    shown_adds_up_close(desks[..desks.size - 1], stage, part, top)
+  }
 }
