@@ -58,6 +58,20 @@ pub spec fn lists_branch(tree: Outline, nodes: [Size], top: Int) -> Bool {
     and every node: Size { nodes.has(node) == tree.is_within(node, top) }
 }
 
+// Adding up such a list gives the branch's total.
+pub proof fn listing_gives_total(tree: Outline, nodes: [Size], top: Int, counts: [Int]) {
+  require lists_branch(tree, nodes, top), counts.size == tree.size(), tree.size() <= 1 << 48
+  claim nodes.sum(node => counts.get(node) else 0) == tree.total(counts, top)
+
+  sum_by_members(nodes, counts)
+  unfold tree.total(counts, top)
+  sum_same(
+    range_list(0, counts.size),
+    node => if is_among(nodes, node) { counts[node] } else { 0 },
+    node => tree.part_of(top, node, counts[node]),
+  )
+}
+
 // Whether each node but the first comes after its parent.
 pub spec fn has_parents_first(tree: Outline, nodes: [Size]) -> Bool {
   every at in 1..nodes.size {

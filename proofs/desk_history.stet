@@ -37,6 +37,18 @@ pub spec fn History.is_sound(self, stage: Stage) -> Bool {
       every earlier in 0..later { precedes(@marks[earlier], @marks[later]) }
     })
     and (every at in @counted..@marks.size { is_postable(@marks[at], @on_board(), stage) })
+    and (every cell in @marks[0].desk.cells { cell.own == 0 })
+    and every at in 1..@marks.size { keeps_own_reports(@marks[at - 1], @marks[at]) }
+}
+
+// Whether a step either logged all of a node's own reports, or else logged none of them and left
+// any request for them waiting.
+pub spec fn keeps_own_reports(before: Mark, after: Mark) -> Bool {
+  every node, cell in after.desk.cells {
+    cell.own == 0
+      or (own_in(after.written, node) == own_in(before.written, node)
+        and (after.is_requested(node) or not before.is_requested(node)))
+  }
 }
 
 spec fn precedes(earlier: Mark, later: Mark) -> Bool {
@@ -85,7 +97,7 @@ proof fn longer_history_is_sound(history: History, stage: Stage, mark: Mark) {
   require history.is_sound(stage), mark.is_sound(), mark.size() == latest.size()
   require mark.desk.allowance == latest.desk.allowance
   require mark.desk.log.first <= history.on_board().written.size
-  require precedes(latest, mark), is_postable(mark, latest, stage)
+  require precedes(latest, mark), is_postable(mark, latest, stage), keeps_own_reports(latest, mark)
 
   claim history.then(mark).is_sound(stage)
 
@@ -104,7 +116,7 @@ pub proof fn step_keeps_history(
   spec latest = history.latest()
 
   require history.is_sound(stage), 0 <= node < latest.reported.size
-  require latest.leads_to(desk, node, amount)
+  require latest.leads_to(desk, node, amount), keeps_own_reports(latest, latest.next(desk))
 
   claim history.then(latest.next(desk).with_report(node, amount)).is_sound(stage)
 
@@ -200,4 +212,59 @@ pub proof fn new_move_keeps_history(history: History, stage: Stage, move: Move) 
     prove left_behind(mark.written, move) == passed_in(mark.written, move.branch.number)
     prove left_behind(on_board.written, move) == passed_in(on_board.written, move.branch.number)
   }
+}
+
+// The last time, up to `at`, that the desk had logged all of a node's own reports.
+spec fn History.last_flush(self, node: Int, at: Int) -> Int {
+  require 0 <= at < @marks.size
+  claim 0 <= result <= at
+
+  if at == 0 or @marks[at].desk.cells.get(node)?.own == 0 { at } else { @last_flush(node, at - 1) }
+}
+
+// An exact read counts the reports that the desk had been given for a node by this time.
+pub spec fn History.read_up_to(self, node: Int) -> Int { @last_flush(node, @counted) }
+
+// What those add up to, for each node.
+pub spec fn History.read(self) -> List<Int> {
+  range_list(0, @on_board().size()).map(node => @marks[@read_up_to(node)].reported.get(node) else 0)
+}
+
+pub proof fn board_has_what_is_read(history: History, stage: Stage, node: Int) {
+  require history.is_sound(stage), stage.now.has(node)
+  claim history.read().get(node) == own_in(history.on_board().written, node)
+
+  unfold history.is_sound(stage)
+  logged_up_to_last_flush(history, stage, node, history.counted)
+}
+
+proof fn logged_up_to_last_flush(history: History, stage: Stage, node: Int, at: Int) {
+  require history.is_sound(stage), stage.now.has(node), 0 <= at < history.marks.size
+  claim history.marks[history.last_flush(node, at)].reported.get(node)
+    == own_in(history.marks[at].written, node)
+
+  unfold history.is_sound(stage)
+  unfold history.marks[at].is_sound()
+  if at > 0 { logged_up_to_last_flush(history, stage, node, at - 1) }
+}
+
+// An exact read misses no report that came before its request, once it has posted news that it took
+// after that request.
+pub proof fn read_has_all_before_request(
+  history: History,
+  stage: Stage,
+  node: Int,
+  asked: Int,
+  taken: Int,
+) {
+  require history.is_sound(stage), stage.now.has(node), 0 <= asked <= taken <= history.counted
+  require history.marks[asked].is_requested(node), history.marks[taken].desk.requested.is_empty()
+  claim history.read_up_to(node) >= asked
+
+  unfold history.is_sound(stage)
+  prove every at in asked..=taken {
+    history.marks[at].is_requested(node) or history.last_flush(node, at) >= asked
+  }
+
+  prove every at in taken..=history.counted { history.last_flush(node, at) >= asked }
 }

@@ -35,6 +35,10 @@ pub spec data Mark {
 
 pub spec fn Mark.size(self) -> Int { @desk.cells.size }
 
+pub spec fn Mark.is_requested(self, node: Int) -> Bool {
+  any each in @desk.requested { each == node }
+}
+
 // What has left the cells for a node's total, in the tree as the desk has it.
 pub spec fn Mark.sent(self, node: Int) -> Int {
   passed_in(@written, node) + (@moved_in.get(node) else 0)

@@ -7,14 +7,15 @@
 import ../board { Board }
 import ../desk { Posting, own_in }
 import ../directory { Directory, Move, Turn }
-import ../outline { root, total_of_merged }
+import ../outline { Outline, root, total_of_merged }
+import ../shape { listing_gives_total, lists_branch }
 import ../tally {
   Allowance, Node, Plan, Tree, UnknownKey, desk_key, desks_have_their_own_stripes, directory_key,
   lock_count, stripe_count,
 }
 import ./desk_history {
-  History, ends_are_sound, new_history_is_sound, new_move_keeps_history, posting_keeps_history,
-  relink_keeps_history, settling_keeps_history, step_keeps_history,
+  History, board_has_what_is_read, ends_are_sound, new_history_is_sound, new_move_keeps_history,
+  posting_keeps_history, relink_keeps_history, settling_keeps_history, step_keeps_history,
 }
 import ./mark { Mark, Stage, shown_is_close }
 
@@ -50,6 +51,11 @@ pub spec fn Past.has_one_more_mark(self, was: Past, desk: Int) -> Bool {
 // reports up to some time. That time never goes back, and `post` and `skip_post` advance it.
 pub spec fn Past.counted(self) -> List<Int> {
   @stage.now.merged(@desks.map(history => history.on_board().reported))
+}
+
+// The sum of the reports at each node that an exact read would count. desk_history.stet says which.
+pub spec fn Past.read(self) -> List<Int> {
+  @stage.now.merged(@desks.map(history => history.read()))
 }
 
 pub type Office { stripes: List<Tree>, pub readonly past: ProofOnly<Past> }
@@ -193,7 +199,7 @@ pub fn Office.request_flush(edit self, desk: Size, nodes: [Size]) {
 
   proved require desk < @past.desks.size
   claim @past.has_one_more_mark(was, desk)
-  claim every node in nodes { @past.desks[desk].latest().desk.requested.has(node) }
+  claim every node in nodes { @past.desks[desk].latest().is_requested(node) }
 
   proof ends_are_sound(was.desks[desk], was.stage)
   @stripes[desk_key(desk)].request_flush(desk_key(desk), nodes)
@@ -386,4 +392,31 @@ proof fn shown_adds_up_close(desks: [History], stage: Stage, part: Int, top: Int
     shown_is_close(last.on_board(), stage, top)
     shown_adds_up_close(desks[..desks.size - 1], stage, part, top)
   }
+}
+
+pub fn Office.branch(self, top: Node) -> List<Size> fails UnknownKey {
+  claim if succeeds { lists_branch(@past.stage.now, result, top.number) }
+
+  match @stripes[directory_key].branch(directory_key, top) {
+    :desk_numbers(nodes) => nodes
+    :counter_keys(_) => panic("an office has desks")
+  }
+}
+
+// An exact read's last step gives the total of the branch as it was listed, whatever has moved
+// since.
+pub fn Office.own_total(self, nodes: [Size], top: Node, listed: ProofOnly<Outline>) -> i128 {
+  proved require lists_branch(listed, nodes, top.number), listed.size() == @past.stage.now.size()
+  claim result == listed.total(@past.read(), top.number)
+
+  prove every node in 0..listed.size() { @past.read()[node] == posted_own(@past.desks, node) } by {
+    prove every history in @past.desks {
+      history.read().get(node) == own_in(history.on_board().written, node)
+    } by {
+      board_has_what_is_read(history, @past.stage, node)
+    }
+  }
+
+  proof listing_gives_total(listed, nodes, top.number, @past.read())
+  @stripes[directory_key].own_total(directory_key, nodes)
 }

@@ -70,3 +70,24 @@ spec fn leads_up(tree: Outline, path: [Size]) -> Bool {
     every i in 0..j { path[i] != path[j] and tree.is_within(path[i], path[j]) }
   }
 }
+
+spec fn is_among(nodes: [Size], node: Int) -> Bool {
+  any each in nodes { each == node }
+}
+
+proof fn sum_by_members(nodes: [Size], counts: [Int]) {
+  require nodes.all_distinct(node => node), every node in nodes { 0 <= node < counts.size }
+  claim nodes.sum(node => counts.get(node) else 0)
+    == range_list(0, counts.size).sum(node => if is_among(nodes, node) { counts[node] } else { 0 })
+
+  if nodes.last() is some(last) {
+    rest = nodes[..nodes.size - 1]
+    sum_by_members(rest, counts)
+    sum_differs_at(
+      range_list(0, counts.size),
+      last,
+      node => if is_among(nodes, node) { counts[node] } else { 0 },
+      node => if is_among(rest, node) { counts[node] } else { 0 },
+    )
+  }
+}
