@@ -54,6 +54,10 @@ fn post_news(tree: port Tree, desk: Size) {
   tree.settle_desk(desk_key(desk), log.end())
 }
 
+internal fn post_all_news(tree: port Tree, desk_count: Size) {
+  for desk in 0..desk_count { post_news(tree, desk) }
+}
+
 // A large branch is flushed in parts, so that the log stays small, and the desk's thread can go on.
 const nodes_per_flush = 1024
 
@@ -64,7 +68,7 @@ fn flush_desks(tree: port Tree, nodes: [Size]) -> i128 {
   while end > 0 {
     start = max(end - nodes_per_flush, 0)
     for desk in 0..desk_count { tree.request_flush(desk_key(desk), nodes[start..end]) }
-    for desk in 0..desk_count { post_news(tree, desk) }
+    post_all_news(tree, desk_count)
     end = start
   }
 

@@ -394,6 +394,12 @@ proof fn shown_adds_up_close(desks: [History], stage: Stage, part: Int, top: Int
   }
 }
 
+pub fn Office.desk_count(self) -> Size {
+  claim result == @past.desks.size
+
+  @stripes[directory_key].desk_count(directory_key)
+}
+
 pub fn Office.branch(self, top: Node) -> List<Size> fails UnknownKey {
   claim if succeeds { lists_branch(@past.stage.now, result, top.number) }
 

@@ -59,13 +59,14 @@ pub fn report(edit office: Office, desk: Size, node: Node, amount: Int) fails Un
 }
 
 // A move can be ended once each desk has been told of it, and it changes no report.
-pub fn finish_move(edit office: Office, desk_count: Size, move: Move) {
+pub fn finish_move(edit office: Office, move: Move) {
   spec was = old office.past
 
-  proved require desk_count == office.past.desks.size, office.past.stage.move == move
+  proved require office.past.stage.move == move
   claim office.past.stage == was.stage and office.past.has_heard_of_last_move()
   claim reported(office.past) == reported(was)
 
+  desk_count = office.desk_count()
   for desk in 0..desk_count {
     invariant office.past.stage == was.stage and office.past.desks.size == desk_count
     invariant every at, history in office.past.desks {
@@ -87,13 +88,13 @@ pub fn finish_move(edit office: Office, desk_count: Size, move: Move) {
 }
 
 // An exact total is the sum of all the reports in the branch.
-pub fn exact_total(edit office: Office, desk_count: Size, top: Node) -> i128 fails UnknownKey {
+pub fn exact_total(edit office: Office, top: Node) -> i128 fails UnknownKey {
   spec was = old office.past
 
-  proved require desk_count == office.past.desks.size
   claim if succeeds { result == was.stage.now.total(reported(was), top.number) }
 
   nodes = office.branch(top)
+  desk_count = office.desk_count()
   for desk in 0..desk_count {
     invariant office.past.stage == was.stage and office.past.desks.size == desk_count
     invariant every at, history in office.past.desks {
