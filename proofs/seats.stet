@@ -1,0 +1,156 @@
+// A tree without `threads`, as a list of each node's counter and its link to its parent. This shows
+// that their steps account for every report. counters.stet ties that list to the real stripes.
+
+import ../counter { Counter, Snapshot }
+import ../directory { Move, route_gives_new_totals }
+import ../outline { Outline, root, total_after_change, total_is_bounded }
+
+// `latest` is the last snapshot that the parent took. The root's is never used.
+pub spec data Seat { counter: Counter, latest: Snapshot }
+
+// Whether the parent has all that the node has sent it.
+pub spec fn Seat.is_delivered(self) -> Bool { @latest == @counter.snapshot }
+
+// What has reached each node and not yet its parent.
+pub spec fn lags(seats: [Seat]) -> List<Int> {
+  range_list(0, seats.size).map(node => if node == root {
+    0
+  } else {
+    seats[node].counter.snapshot.total + seats[node].counter.pending - seats[node].latest.total
+  })
+}
+
+pub spec fn shares_of(seats: [Seat]) -> List<Int> { seats.map(seat => Int(seat.counter.share)) }
+
+// Whether each quick total lacks just what hasn't yet come up from the nodes beneath it. `reported`
+// has the sum of the reports that have been made at each node.
+pub spec fn add_up(seats: [Seat], tree: Outline, reported: [Int]) -> Bool {
+  opaque
+
+  seats.size == tree.size() and reported.size == tree.size() and every top, seat in seats {
+    seat.counter.count() + tree.total(lags(seats), top) - lags(seats)[top]
+      == tree.total(reported, top)
+  }
+}
+
+pub proof fn new_seats_add_up(seats: [Seat], tree: Outline, reported: [Int]) {
+  require seats.size == tree.size(),
+    reported.size == tree.size(),
+    every count in reported { count == 0 }
+  require every seat in seats {
+    seat.counter.count() == 0 and seat.counter.moved_in == 0 and seat.latest.total == 0
+  }
+
+  claim add_up(seats, tree, reported)
+
+  prove lags(seats) == reported
+
+  unfold add_up(seats, tree, reported)
+}
+
+// A report, or a step such as a flush that's like a report of 0.
+pub proof fn report_adds_up(
+  seats: [Seat],
+  tree: Outline,
+  reported: [Int],
+  node: Int,
+  counter: Counter,
+  amount: Int,
+) {
+  spec was = seats[node].counter
+  spec after = seats.with_item_at(node, Seat { ..seats[node], counter })
+
+  require add_up(seats, tree, reported), 0 <= node < seats.size, reported.size == seats.size
+  require counter.count() == was.count() + amount, counter.moved_in == was.moved_in
+
+  claim add_up(after, tree, reported.with_item_at(node, reported[node] + amount))
+
+  now = reported.with_item_at(node, reported[node] + amount)
+  unfold add_up(seats, tree, reported)
+  unfold add_up(after, tree, now)
+  total_after_change(tree, lags(seats), lags(after), node)
+  total_after_change(tree, reported, now, node)
+}
+
+// The parent takes a child's snapshot, and adds what's new in it.
+pub spec fn after_delivery(
+  seats: [Seat],
+  child: Int,
+  latest: Snapshot,
+  parent: Int,
+  counter: Counter,
+) -> List<Seat> {
+  require 0 <= child < seats.size, 0 <= parent < seats.size
+
+  seats
+    .with_item_at(child, Seat { ..seats[child], latest })
+    .with_item_at(parent, Seat { ..seats[parent], counter })
+}
+
+pub proof fn delivery_adds_up(
+  seats: [Seat],
+  tree: Outline,
+  reported: [Int],
+  child: Int,
+  latest: Snapshot,
+  counter: Counter,
+) {
+  spec parent = tree.parents[child]
+  spec was = seats[parent].counter
+  spec after = after_delivery(seats, child, latest, parent, counter)
+
+  require add_up(seats, tree, reported), seats.size == tree.size(), root < child < seats.size
+  require counter.count() == was.count() + latest.total - seats[child].latest.total,
+    counter.moved_in == was.moved_in
+
+  claim add_up(after, tree, reported)
+
+  between = lags(seats).with_item_at(child, lags(after)[child])
+  unfold add_up(seats, tree, reported)
+  unfold add_up(after, tree, reported)
+  total_after_change(tree, lags(seats), between, child)
+  total_after_change(tree, between, lags(after), parent)
+}
+
+// A move shifts what the old parent had from the branch. The rest goes along in the branch's nodes.
+pub proof fn move_adds_up(
+  seats: [Seat],
+  after: [Seat],
+  tree: Outline,
+  reported: [Int],
+  move: Move,
+) {
+  spec branch = seats[move.branch.number]
+  spec amount = branch.latest.total + branch.counter.moved_in
+
+  require add_up(seats, tree, reported),
+    move.suits(tree),
+    seats.size == tree.size(),
+    tree.size() <= 1 << 48
+  require after.size == seats.size, lags(after) == lags(seats)
+  require every node, seat in after {
+    seat.counter.count() == seats[node].counter.count() + move.change_at(node, amount)
+  }
+
+  claim add_up(after, tree.moved(move.branch.number, move.new_parent.number), reported)
+
+  unfold add_up(seats, tree, reported)
+  unfold add_up(after, tree.moved(move.branch.number, move.new_parent.number), reported)
+  route_gives_new_totals(move, tree, reported)
+  route_gives_new_totals(move, tree, lags(seats))
+}
+
+// Once every snapshot has been delivered, a quick total lacks no more than the shares.
+pub proof fn count_is_close(seats: [Seat], tree: Outline, reported: [Int], top: Int) {
+  spec limit = shares_of(seats).sum()
+
+  require add_up(seats, tree, reported), 0 <= top < seats.size
+  require every node in 1..seats.size { seats[node].is_delivered() }
+
+  claim -limit <= seats[top].counter.count() - tree.total(reported, top) <= limit
+
+  beneath = lags(seats).with_item_at(top, 0)
+  unfold add_up(seats, tree, reported)
+  total_after_change(tree, lags(seats), beneath, top)
+  total_is_bounded(tree, beneath, shares_of(seats), top)
+}
