@@ -56,7 +56,7 @@ pub spec fn Counter.count(self) -> Int { @snapshot.total + @pending + @moved_in 
 pub spec fn Counter.own_count(self) -> Int { @snapshot.total + @pending - @received }
 
 // A node that has a parent owes it a snapshot, until that has been settled.
-spec fn Counter.owes(self, notice: Notice?) -> Bool {
+pub spec fn Counter.owes(self, notice: Notice?) -> Bool {
   match notice {
     some(owed) => @uplink == owed.to and @snapshot == owed.snapshot and not @is_settled()
     none => @uplink is none or @is_settled()
