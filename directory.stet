@@ -29,12 +29,13 @@ pub spec fn Move.suits(self, tree: Outline) -> Bool {
     and lists_only_above(tree, numbers_of(@gained), new_parent, tree.parents[branch])
 }
 
-// Whether neither list has the root, or any node twice.
+// Whether neither list has the root, and no node is listed twice.
 pub spec fn Move.is_well_formed(self) -> Bool {
   numbers_of(@lost).all_distinct(node => node)
     and numbers_of(@gained).all_distinct(node => node)
     and not lists(@lost, root)
     and not lists(@gained, root)
+    and every node in @lost { not lists(@gained, node.number) }
 }
 
 // How the move changes a node's total, if the branch's is `amount`.
@@ -129,6 +130,7 @@ pub fn Directory.begin_move(edit self, branch: Node, new_parent: Node) -> Turn {
   if @parent(branch) == new_parent { return :already_there }
 
   route = @shape.move(branch.number, new_parent.number) else return :refused
+  prove every node in route.lost { not route.gained.has(node) }
   @last_move += 1
   move = Move {
     number: @last_move,

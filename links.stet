@@ -111,6 +111,10 @@ pub fn Links.open(edit self, move: MoveNumber, latest: Snapshot) -> Size? {
   }
 
   // It never takes over a link that's in use.
+  claim if move > (old self).last_move() and result is some(slot) {
+    (old @slots).get(slot)?.is_open != true
+  }
+
   claim every slot, link in old @slots {
     if link.is_open { @slots.get(slot) == link }
   }

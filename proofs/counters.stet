@@ -2,15 +2,17 @@
 // methods but `move` takes one real step. Each keeps the type's claims.
 
 import ../counter { Counter, Notice, Snapshot, Uplink }
-import ../directory { Directory, Move }
+import ../directory { Directory }
 import ../outline { Outline, root }
+import ../shape { lists_branch }
 import ../tally {
   Allowance, Delivery, Node, Plan, Tree, UnknownKey, are_linked, counter_at, directory_key,
   has_counter, link_at, stripe_count,
 }
+import ./relinking { relink }
 import ./seats {
-  Seat, add_up, after_delivery, count_is_close, delivery_adds_up, new_seats_add_up, report_adds_up,
-  shares_of,
+  lags, move_adds_up, Seat, add_up, after_delivery, count_is_close, delivery_adds_up,
+  new_seats_add_up, report_adds_up, shares_of,
 }
 
 // `reported` has the sum of the reports that have been made at each node.
@@ -53,6 +55,13 @@ pub spec fn Past.is_sound(self) -> Bool {
     }
 }
 
+pub spec fn Past.has(self, node: Node) -> Bool { @keys.get(node.number) == node.key }
+
+// Whether no change is still climbing. That's so between one caller's calls.
+pub spec fn Past.is_at_rest(self) -> Bool {
+  every node in 1..@seats.size { @seats[node].counter.is_settled() }
+}
+
 pub spec fn Past.with_counter(self, node: Int, counter: Counter) -> Past {
   require 0 <= node < @seats.size
 
@@ -65,7 +74,7 @@ pub spec fn Past.with_report(self, node: Int, amount: Int) -> Past {
   Past { ..self, reported: @reported.with_item_at(node, @reported[node] + amount) }
 }
 
-pub type Counters { stripes: List<Tree>, pub readonly past: ProofOnly<Past> }
+pub type Counters { pub readonly stripes: List<Tree>, pub readonly past: ProofOnly<Past> }
   claim @past.is_kept_in(@stripes)
   claim @past.is_sound()
   claim every stripe in @stripes {
@@ -84,10 +93,12 @@ spec fn is_directory_of(directory: Directory, past: Past) -> Bool {
 // The number of a node, where the real step is only told its key.
 pub spec data Number { of: Int }
 
+port Steps = Tree
+
 pub fn Counters.start(plan: Plan, allowance: Allowance) -> Counters {
   claim result.past.allowance == allowance and result.past.tree == plan.shape.outline
   claim result.past.keys == plan.keys and result.past.reported.all(count => count == 0)
-  claim every seat in result.past.seats { seat.counter.is_settled() }
+  claim result.past.is_at_rest()
 
   stripes = plan.start(allowance)
   spec seats = plan.keys.map(key => Seat { counter: counter_at(stripes, key), latest: Snapshot {} })
@@ -137,6 +148,8 @@ pub fn Counters.settle(edit self, key: Size, version: Size, node: ProofOnly<Numb
 
   proved require @past.keys.get(node.of) == key, version <= @past.seats[node.of].latest.version
   claim @past == was.with_counter(node.of, @past.seats[node.of].counter)
+  claim @past.seats[node.of].counter.snapshot == was.seats[node.of].counter.snapshot
+  claim @past.seats[node.of].counter.is_settled() or not was.seats[node.of].counter.is_settled()
   claim @past.seats[node.of].counter.is_settled()
     or version != was.seats[node.of].counter.snapshot.version
 
@@ -176,4 +189,106 @@ pub fn Counters.receive(edit self, notice: Notice, child: ProofOnly<Number>) -> 
     Past { ..was, seats: after_delivery(was.seats, child.of, notice.snapshot, parent, counter) }
   )
   delivery
+}
+
+// Takes all the steps of a move, with no other thread's in between. Returns false if it's refused.
+pub fn Counters.move(edit self, branch: Node, new_parent: Node) -> Bool fails UnknownKey {
+  spec was = old @past
+
+  proved require @past.is_at_rest()
+  claim succeeds == (was.has(branch) and was.has(new_parent))
+  claim if succeeds {
+    result == not was.tree.is_within(new_parent.number, branch.number)
+  }
+
+  claim @past.is_at_rest()
+    and (@past.allowance, @past.keys, @past.reported) == (was.allowance, was.keys, was.reported)
+  claim @past.tree.parents
+    == if succeeds and result {
+      was.tree.parents.with_item_at(branch.number, new_parent.number)
+    } else {
+      was.tree.parents
+    }
+
+  // The grand total doesn't change, even for a quick read.
+  claim @past.seats[root].counter.count() == was.seats[root].counter.count()
+
+  move = match @stripes[directory_key].begin_move(directory_key, branch, new_parent) {
+    :begun(ours) => ours
+    :behind(_) => never
+    :already_there => return true
+    :refused => return false
+  }
+
+  spec tree = was.tree.moved(branch.number, new_parent.number)
+  spec directory = (@stripes[directory_key].directory else never).value
+  prove directory.shape.outline == tree
+    and directory.keys == was.keys
+    and directory.last_move == move.number
+  relink(edit @stripes, move, proof_only(was))
+  prove @stripes[directory_key].directory?.value == directory
+  spec relinked = @stripes
+  end_move(edit @stripes[directory_key], move.number)
+  prove every at, stripe in @stripes {
+    stripe.counters == relinked[at].counters and identical(stripe.links, relinked[at].links)
+  }
+
+  spec seats = range_list(0, tree.size())
+    .map(node => Seat { ..was.seats[node], counter: counter_at(@stripes, was.keys[node]) })
+  prove lags(seats) == lags(was.seats) and shares_of(seats) == shares_of(was.seats)
+  proof move_adds_up(was.seats, seats, was.tree, was.reported, move)
+  spec past = Past { ..was, tree, seats, last_move: move.number }
+  prove @stripes[directory_key].directory is some(ended) and is_directory_of(ended.value, past)
+  prove past.is_kept_in(@stripes)
+  prove past.is_sound()
+  @past = proof_only(past)
+  true
+}
+
+fn end_move(edit stripe: Tree, number: Size) {
+  spec was = old stripe
+
+  claim stripe.counters == was.counters
+    and identical(stripe.links, was.links)
+    and stripe.board == was.board
+  claim was.directory is some(before)
+    and stripe.directory is some(after)
+    and after.value.shape.outline == before.value.shape.outline
+    and after.value.keys == before.value.keys
+    and after.value.last_move == before.value.last_move
+    and (number != before.value.last_move or after.value.current_move is none)
+
+  stripe.end_move(directory_key, number)
+}
+
+// Returns the keys of a branch's nodes, and their numbers.
+pub fn Counters.branch(self, top: Node) -> (List<Size>, List<Size>) fails UnknownKey {
+  claim succeeds == @past.has(top)
+  claim if succeeds {
+    (keys, nodes) = result
+    lists_branch(@past.tree, nodes, top.number)
+      and keys.size == nodes.size
+      and every at, node in nodes { @past.keys.get(node) == keys[at] }
+  }
+
+  :counter_keys(keys) = @stripes[directory_key].branch(directory_key, top) else never
+  (keys, (@stripes[directory_key].directory else never).value.branch(top))
+}
+
+// Between calls, a quick total is within the allowance of the true one.
+pub fn Counters.quick_total(self, node: Node) -> i128 {
+  proved require @past.is_at_rest(), @past.has(node)
+  claim -@past.allowance
+    <= result - @past.tree.total(@past.reported, node.number)
+    <= @past.allowance
+
+  proof count_is_close(@past.seats, @past.tree, @past.reported, node.number)
+  read_quickly(@stripes, node)
+}
+
+fn read_quickly(stripes: List<Tree>, node: Node) -> i128 {
+  proved require has_counter(stripes, node.key)
+  claim result == counter_at(stripes, node.key).count()
+
+  with Steps = copy stripes { tally.quick_total(Steps, node) }
 }

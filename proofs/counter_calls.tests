@@ -1,0 +1,51 @@
+import ../tally { Plan }
+
+port Real = tally.Tree
+
+// A u8 picks a node, modulo the number of them. Nodes share three locks, so slots get reused.
+type Step = report(u8, i8) | read_exactly(u8) | move(u8, u8)
+
+test "the proved calls do just what the real ones do" (
+  parents: List<u8>,
+  allowance: u8,
+  steps: List<Step>,
+) {
+  var plan = Plan.new(), nodes: List<Node> = [tally.root]
+  for parent in parents {
+    nodes.push(plan.add(nodes[parent % nodes.size], lock: parent % 3))
+  }
+
+  var proved = Counters.start(plan, allowance)
+  with Real = plan.start(allowance) {
+    for step in steps {
+      step_in_both(edit proved, nodes, step)
+      for node in nodes {
+        stripe = proved.stripes[node.key % tally.stripe_count]
+        expect tally.quick_total(Real, node) == stripe.total(node.key)
+        expect Real.notice(node.key) is none and stripe.notice(node.key) is none
+        expect node == tally.root or Real.attachment(node.key) == stripe.attachment(node.key)
+      }
+    }
+  }
+}
+
+fn step_in_both(edit proved: Counters, nodes: [Node], step: Step) {
+  match step {
+    :report(pick, amount) => {
+      tally.report(Real, nodes[pick % nodes.size], amount)
+      report(edit proved, nodes[pick % nodes.size], amount)
+    }
+    :read_exactly(pick) => {
+      top = nodes[pick % nodes.size]
+      expect tally.exact_total(Real, top) == exact_total(edit proved, top)
+    }
+    :move(a, b) => {
+      (branch, new_parent) = (nodes[a % nodes.size], nodes[b % nodes.size])
+      if proved.move(branch, new_parent) {
+        expect tally.move(Real, branch, new_parent) succeeds
+      } else {
+        expect tally.move(Real, branch, new_parent) fails tally.BeneathItself {}
+      }
+    }
+  }
+}
