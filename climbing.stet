@@ -3,7 +3,7 @@
 part of tally
 
 // Returns once the node's snapshot, or a later one, has been absorbed.
-fn carry(tree: port Tree, from: Size, first: Notice) {
+internal fn carry(tree: port Tree, from: Size, first: Notice) {
   var notice = first
   while not try_to_carry(tree, from, notice) {
     finish_current_move(tree)
@@ -14,7 +14,7 @@ fn carry(tree: port Tree, from: Size, first: Notice) {
 // Delivers a node's snapshot, and each one that it causes, until an ancestor absorbs the change.
 // Only then are the nodes on the way settled, so that they can hold back changes again. Returns
 // false, and settles none of them, if a move has closed a link on the way.
-fn try_to_carry(tree: port Tree, from: Size, first: Notice) -> Bool {
+internal fn try_to_carry(tree: port Tree, from: Size, first: Notice) -> Bool {
   var notice = first, passed = List<(Size, Size)>()
   loop {
     match tree.receive(notice.to.parent, notice) {
@@ -33,7 +33,7 @@ fn try_to_carry(tree: port Tree, from: Size, first: Notice) -> Bool {
 }
 
 // Flushes a branch, whose parents are listed before their children, and returns its total.
-fn flush_counters(tree: port Tree, keys: [Size]) -> i128 {
+internal fn flush_counters(tree: port Tree, keys: [Size]) -> i128 {
   // This adds up each node's own reports, since a flushed change could still be on its way up.
   var total: i128 = 0
   for key in reverse keys {

@@ -17,7 +17,7 @@ fn finish_move(tree: port Tree, move: Move) {
 
 // Each early return here means that another thread has already made all of the steps, since only a
 // later move can reuse the old slot, open another link, or close one above the old parent.
-fn relink(tree: port Tree, move: Move) {
+internal fn relink(tree: port Tree, move: Move) {
   (old_uplink, moved_in) = tree.attachment(move.branch.key)
   if old_uplink.made_by >= move.number { return }
   latest = tree.close_link(old_uplink.parent, move.number, old_uplink) else return

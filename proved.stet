@@ -1,6 +1,8 @@
 // What the package's real calls ask of a tree, and in what order. The port is locked, so these hold
 // whatever other threads do meanwhile. Nothing imports this file, which is only here to be proved.
 
+import ./counter { Notice, Uplink }
+import ./directory { Move }
 import ./tally { Node, desk_key, directory_key }
 
 locked port Steps = tally.Tree
@@ -23,7 +25,7 @@ spec fn has_posted_all_news() -> Bool {
 }
 
 // On a tree with threads, every call keeps to the order that proofs/office.stet asks for.
-pub fn call_with_threads(call: Call) {
+pub fn any_call(call: Call) {
   claim before Steps.post(key, desk, log) {
     key == directory_key
       and last Steps.news(from) returned news
@@ -58,6 +60,95 @@ pub fn call_with_threads(call: Call) {
   make(call)
 }
 
+// Without threads, a snapshot climbs until it's absorbed or a link is closed. Nodes are only
+// settled once it has been absorbed.
+pub fn try_to_carry(from: Size, first: Notice) -> Bool {
+  claim before Steps.receive(key, notice) {
+    key == notice.to.parent
+      and ((not Steps.receive called and notice == first)
+        or (last Steps.receive returned :passed_on(next) and notice == next))
+  }
+
+  claim before Steps.settle(_, _) { last Steps.receive returned :absorbed }
+  claim if result {
+    Steps.settle(from, first.snapshot.version) called
+  } else {
+    last Steps.receive returned :link_closed
+  }
+
+  tally.try_to_carry(Steps, from, first)
+}
+
+// If a move is in the way, the caller tries again, unless another thread has settled the node.
+pub fn carry(from: Size, first: Notice) {
+  claim last tally.try_to_carry returned true or last Steps.notice returned none
+
+  tally.carry(Steps, from, first)
+}
+
+// Whoever helps with a move shifts the branch's count at just the ancestors on its route, and only
+// then links the branch to its new parent.
+pub fn relink(move: Move) {
+  claim before Steps.close_link(key, number, uplink) {
+    last Steps.attachment(branch) returned (attached, _)
+      and (branch, key, number, uplink) == (move.branch.key, attached.parent, move.number, attached)
+  }
+
+  claim before Steps.shift(key, number, amount) {
+    last Steps.attachment returned (_, moved_in)
+      and last Steps.close_link returned some(latest)
+      and number == move.number
+      and ((amount == -(latest.total + moved_in) and move.lost.any(node => node.key == key))
+        or (amount == latest.total + moved_in and move.gained.any(node => node.key == key)))
+  }
+
+  claim before Steps.shift(_, _, _) {
+    last Steps.notice returned none or last Steps.receive returned :absorbed
+  }
+
+  claim before Steps.open_link(key, number, latest) {
+    last Steps.close_link returned some(closed)
+      and (key, number, latest) == (move.new_parent.key, move.number, closed)
+      and (every node in move.lost { Steps.shift(node.key) called })
+      and every node in move.gained { Steps.shift(node.key) called }
+  }
+
+  claim after Steps.open_link returned some(slot) {
+    Steps.redirect(move.branch.key, Uplink {
+      parent: move.new_parent.key,
+      slot,
+      made_by: move.number,
+    }) called
+  }
+
+  tally.relink(Steps, move)
+}
+
+// A move is refused just when the directory says so, and one that it begins is seen to its end.
+pub fn move(branch: Node, new_parent: Node) fails tally.BeneathItself {
+  claim before Steps.begin_move(_, moved, to) { moved == branch and to == new_parent }
+  claim fails == (last Steps.begin_move returned :refused)
+  claim not last Steps.begin_move returned :behind(_)
+  claim after Steps.begin_move returned :begun(ours) {
+    Steps.end_move(directory_key, ours.number) called
+  }
+
+  claim before Steps.end_move(_, number) {
+    last Steps.desk_count returned count
+      and (count > 0 or (last tally.relink(_, done) returned _ and done.number == number))
+  }
+
+  tally.move(Steps, branch, new_parent)
+}
+
+// Without threads, an exact read flushes each listed node once, and adds up their own reports.
+pub fn flush_counters(keys: [Size]) -> i128 {
+  claim Steps.flush.calls.map(call => Int(call.args.key)) == keys.reversed().map(key => Int(key))
+  claim result == Steps.flush.calls.sum(call => call.result?.0 else 0)
+
+  tally.flush_counters(Steps, keys)
+}
+
 // A report is made once, with the caller's node and amount.
 pub fn report(node: Node, amount: Int, thread: Size?) {
   claim before Steps.gather(key, change) {
@@ -75,6 +166,13 @@ pub fn report(node: Node, amount: Int, thread: Size?) {
   }
 
   claim Steps.gather returned _ or Steps.report_at_desk returned _
+  claim after Steps.gather returned some(notice) {
+    tally.carry(from: node.key, first: notice) returned _
+  }
+
+  // One that's held back goes no further.
+  claim not (Steps.gather returned none or Steps.report_at_desk returned false)
+    or (Steps.receive never called and Steps.news never called)
 
   tally.report(Steps, node, amount, thread)
 }
@@ -104,7 +202,14 @@ pub fn exact_total(top: Node) -> i128 {
 
   claim before Steps.own_total(_, _) { has_posted_all_news() }
 
-  claim if last Steps.own_total returned total { result == total }
+  claim before tally.flush_counters(_, keys) {
+    last Steps.branch(_, listed) returned :counter_keys(listing)
+      and listed == top
+      and listing == keys
+  }
+
+  claim (last Steps.own_total returned total and result == total)
+    or (last tally.flush_counters returned sum and result == sum)
 
   tally.exact_total(Steps, top)
 }

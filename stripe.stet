@@ -106,6 +106,11 @@ fn Tree.check(self, key: Int) {
 }
 
 internal fn Tree.gather(edit self, key: Int, amount: Int) -> Notice? fails UnknownKey {
+  claim @counters.size == old @counters.size and every at, counter in @counters {
+    counter.own_count()
+      == (old @counters)[at].own_count() + if at == key / stripe_count { amount } else { 0 }
+  }
+
   @check(key)
   @at(key).gather(amount)
 }
@@ -124,6 +129,8 @@ internal fn Tree.settle(edit self, key: Int, version: Size) { @at(key).settle(ve
 
 // Also returns the sum of the node's own reports.
 internal fn Tree.flush(edit self, key: Int) -> (i128, Notice?) {
+  claim result.0 == @counters[key / stripe_count].own_count()
+
   edit counter = @at(key)
   (counter.own_total(), counter.flush())
 }
