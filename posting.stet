@@ -24,6 +24,7 @@ fn make_desks(shape: Shape, allowance: Allowance, count: Size) -> List<Tree> {
     result[desk_key(desk)].desk is some(made) and made.is_new(shape.outline, allowance / count)
   }
 
+  claim every desk in count..lock_count { result[desk_key(desk)].desk is none }
   claim result[directory_key].board is some(board) and board.value == Board.new(shape.size(), count)
 
   // The threads' parts fit in the allowance.

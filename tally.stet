@@ -54,6 +54,8 @@ pub type Plan {
 
 // Returns a plan that has only the root.
 pub fn Plan.new() -> Plan {
+  claim result.shape.outline == Outline.only_root() and result.keys.get(root.number) == root.key
+
   Plan { shape: Shape.new(), keys: Frozen.of([root.key]), nodes_per_lock: [0; lock_count] }
 }
 
@@ -61,6 +63,8 @@ pub fn Plan.new() -> Plan {
 // That has no effect on a tree that's started with `threads`.
 pub fn Plan.add(edit self, parent: Node, lock: Lock? = none) -> Node {
   require @keys.get(parent.number) == parent.key, "the parent is from another plan"
+  claim result.number == old @keys.size and @keys == old @keys + [result.key]
+  claim @shape.outline == (old @shape.outline).with_child(parent.number)
 
   number = @shape.add(parent.number)
   chosen = lock else (number % lock_count)

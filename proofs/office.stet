@@ -74,6 +74,9 @@ pub type Office { stripes: List<Tree>, pub readonly past: ProofOnly<Past> }
     @past.allowance == old @past.allowance and @past.desks.size == old @past.desks.size
   }
   claim every method {
+    every node: Node { @has(node) == (old self).has(node) }
+  }
+  claim every method {
     every desk, history in old @past.desks {
       history.marks.is_prefix_of(@past.desks[desk].marks)
         and history.counted <= @past.desks[desk].counted
@@ -148,6 +151,7 @@ pub fn Office.start(plan: Plan, allowance: Allowance, threads: Size) -> Office {
   proved require threads > 0
   claim result.past.allowance == allowance and result.past.stage.now == plan.shape.outline
   claim result.past.desks.size == min(threads, lock_count)
+  claim every node: Node { result.has(node) == (plan.keys.get(node.number) == node.key) }
   claim every history in result.past.desks {
     history.marks.size == 1 and history.latest().reported.all(count => count == 0)
   }
@@ -286,6 +290,17 @@ pub fn Office.begin_move(edit self, branch: Node, to: Node) -> Turn fails Unknow
     @past == was
   }
 
+  claim succeeds == ((old self).has(branch) and (old self).has(to))
+  claim if succeeds {
+    match result {
+      :refused => was.stage.now.is_within(to.number, branch.number)
+      :already_there =>
+        branch.number != root and was.stage.now.parents.get(branch.number) == to.number
+      :behind(earlier) => was.stage.move == earlier
+      :begun(_) => true
+    }
+  }
+
   // The grand total doesn't change, even for a quick read.
   claim @quick_grand_total() == (old self).quick_grand_total()
 
@@ -340,6 +355,11 @@ pub fn Office.end_move(edit self, number: Size) {
   claim @past == old @past
 
   @stripes[directory_key].end_move(directory_key, number)
+}
+
+// Whether the node is from this tree's plan.
+pub spec fn Office.has(self, node: Node) -> Bool {
+  @stripes.get(directory_key)?.directory?.value.keys.get(node.number) == node.key
 }
 
 spec fn Office.quick_grand_total(self) -> Int? {
@@ -401,6 +421,7 @@ pub fn Office.desk_count(self) -> Size {
 }
 
 pub fn Office.branch(self, top: Node) -> List<Size> fails UnknownKey {
+  claim succeeds == @has(top)
   claim if succeeds { lists_branch(@past.stage.now, result, top.number) }
 
   match @stripes[directory_key].branch(directory_key, top) {
