@@ -61,13 +61,7 @@ pub fn Board.post(edit self, desk: Size, posting: Posting) {
   }
 
   if posting.end() <= @entry_counts[desk] { return }
-  news = posting.entries[@entry_counts[desk] - posting.first..]
-  for at, entry in news {
-    invariant @last_move == was.last_move and @has_added(was, news[..at])
-
-    @add(entry)
-  }
-
+  for entry in posting.entries[@entry_counts[desk] - posting.first..] { @add(entry) }
   @entry_counts[desk] = posting.end()
 }
 

@@ -166,9 +166,6 @@ pub fn Desk.news(edit self) -> Posting {
       and @cells.size == was.cells.size
       and @has_gained(was, root, 0)
     invariant every node in 0..@cells.size { @own_count(node) == was.own_count(node) }
-    invariant every node, cell in @cells {
-      if was.requested[..at].has(node) { cell.own == 0 } else { cell.own == was.cells[node].own }
-    }
 
     @flush(@requested[at])
   }

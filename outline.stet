@@ -94,8 +94,6 @@ pub proof fn total_after_change(tree: Outline, before: [Int], after: [Int], node
     tree.total(after, top)
       == tree.total(before, top) + tree.part_of(top, node, after[node] - before[node])
   } by {
-    unfold tree.total(after, top)
-    unfold tree.total(before, top)
     sum_differs_at(
       range_list(0, before.size),
       node,
@@ -109,24 +107,12 @@ pub proof fn total_is_bounded(tree: Outline, counts: [Int], limits: [Int], top: 
   require limits.size == counts.size
   require every node in 0..counts.size { -limits[node] <= counts[node] <= limits[node] }
   claim -limits.sum() <= tree.total(counts, top) <= limits.sum()
-
-  unfold tree.total(counts, top)
-  prove every end in 0..=counts.size {
-    -limits[..end].sum()
-      <= range_list(0, end).sum(node => tree.part_of(top, node, counts[node]))
-      <= limits[..end].sum()
-  }
 }
 
 // The root's total has every count, however the tree is arranged. So no move changes it.
 pub proof fn grand_total_has_everything(tree: Outline, counts: [Int]) {
   require counts.size == tree.size()
   claim tree.total(counts, root) == counts.sum()
-
-  unfold tree.total(counts, root)
-  prove every end in 0..=counts.size {
-    range_list(0, end).sum(node => tree.part_of(root, node, counts[node])) == counts[..end].sum()
-  }
 }
 
 // How a move changes the total of `top`, if the branch's is `amount`.
@@ -151,10 +137,6 @@ proof fn within_after_move(tree: Outline, branch: Int, new_parent: Int, node: In
 
   if node != root {
     within_after_move(tree, branch, new_parent, tree.moved(branch, new_parent).parents[node], top)
-  }
-
-  if tree.is_within(new_parent, node) and tree.is_within(node, branch) {
-    within_is_transitive(tree, new_parent, node, branch)
   }
 }
 
@@ -212,7 +194,6 @@ pub proof fn total_of_merged(tree: Outline, lists: [List<Int>], top: Int) {
     before = tree.merged(rest)
     unfold tree.total(before, top)
     unfold tree.total(last, top)
-    prove every node in 0..tree.size() { merged[node] == before[node] + last[node] }
     prove every end in 0..=tree.size() {
       range_list(0, end).sum(node => tree.part_of(top, node, merged[node]))
         == range_list(0, end).sum(node => tree.part_of(top, node, before[node]))

@@ -64,7 +64,6 @@ pub proof fn listing_gives_total(tree: Outline, nodes: [Size], top: Int, counts:
   claim nodes.sum(node => counts.get(node) else 0) == tree.total(counts, top)
 
   sum_by_members(nodes, counts)
-  unfold tree.total(counts, top)
   sum_same(
     range_list(0, counts.size),
     node => if is_among(nodes, node) { counts[node] } else { 0 },
@@ -93,6 +92,7 @@ pub fn Shape.branch(self, top: Size) -> List<Size> {
       any earlier in 0..min(i, at) { @outline.parents[nodes[i]] == nodes[earlier] }
     }
 
+    // The nodes before `at` have had all of their children listed.
     invariant every node in 1..@parents.size {
       if any i in 0..at { nodes[i] == @outline.parents[node] } { nodes.has(node) }
     }
@@ -133,7 +133,6 @@ inline fn Shape.add_children(self, parent: Size, edit nodes: List<Size>) {
   while child != root {
     spec times = @arrivals.times
 
-    invariant before.is_prefix_of(nodes)
     invariant child == root or (child < @parents.size and @outline.parents[child] == parent)
     invariant every j in start..nodes.size {
       0 < nodes[j] < @parents.size

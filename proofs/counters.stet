@@ -227,18 +227,13 @@ pub fn Counters.move(edit self, branch: Node, new_parent: Node) -> Bool fails Un
     and directory.last_move == move.number
   relink(edit @stripes, move, proof_only(was))
   prove @stripes[directory_key].directory?.value == directory
-  spec relinked = @stripes
   end_move(edit @stripes[directory_key], move.number)
-  prove every at, stripe in @stripes {
-    stripe.counters == relinked[at].counters and identical(stripe.links, relinked[at].links)
-  }
 
   spec seats = range_list(0, tree.size())
     .map(node => Seat { ..was.seats[node], counter: counter_at(@stripes, was.keys[node]) })
   prove lags(seats) == lags(was.seats) and shares_of(seats) == shares_of(was.seats)
   proof move_adds_up(was.seats, seats, was.tree, was.reported, move)
   spec past = Past { ..was, tree, seats, last_move: move.number }
-  prove @stripes[directory_key].directory is some(ended) and is_directory_of(ended.value, past)
   prove past.is_kept_in(@stripes)
   prove past.is_sound()
   @past = proof_only(past)

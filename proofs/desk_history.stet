@@ -70,7 +70,6 @@ pub proof fn new_history_is_sound(desk: Desk, stage: Stage) {
   claim History.new(desk).is_sound(stage)
 
   first_mark_is_sound(desk)
-  unfold History.new(desk).is_sound(stage)
 }
 
 // What the proofs outside this module need to know of a sound history.
@@ -85,10 +84,6 @@ pub proof fn ends_are_sound(history: History, stage: Stage) {
   claim on_board.reported.size == on_board.size()
   claim on_board.desk.last_move <= latest.desk.last_move
   claim latest.desk.allowance == on_board.desk.allowance
-
-  unfold history.is_sound(stage)
-  unfold latest.is_sound()
-  unfold on_board.is_sound()
 }
 
 proof fn longer_history_is_sound(history: History, stage: Stage, mark: Mark) {
@@ -101,8 +96,6 @@ proof fn longer_history_is_sound(history: History, stage: Stage, mark: Mark) {
 
   claim history.then(mark).is_sound(stage)
 
-  unfold history.is_sound(stage)
-  unfold history.then(mark).is_sound(stage)
   prove every earlier in history.marks { precedes(earlier, mark) }
 }
 
@@ -122,9 +115,7 @@ pub proof fn step_keeps_history(
 
   next = latest.next(desk).with_report(node, amount)
   added = desk.log.entries[latest.desk.log.entries.size..]
-  unfold history.is_sound(stage)
   step_is_sound(latest, desk, node, amount)
-  prove next.written == latest.written + added
   if stage.move is some(move) {
     prove every entry in added { entry.after_move == desk.last_move }
     prove left_behind(added, move)
@@ -159,9 +150,7 @@ pub proof fn settling_keeps_history(history: History, stage: Stage, desk: Desk, 
   claim history.then(Mark { ..latest, desk }).is_sound(stage)
 
   next = Mark { ..latest, desk }
-  unfold history.is_sound(stage)
   unfold latest.is_sound()
-  prove next.is_sound() by { unfold next.is_sound() }
   longer_history_is_sound(history, stage, next)
 }
 
@@ -200,17 +189,9 @@ pub proof fn new_move_keeps_history(history: History, stage: Stage, move: Move) 
 
   claim history.is_sound(stage.after(move))
 
-  unfold history.is_sound(stage)
-  unfold history.is_sound(stage.after(move))
+  // Whatever can still be posted is now just one move behind.
   prove every at in history.counted..history.marks.size {
-    is_postable(history.marks[at], on_board, stage.after(move))
-  } by {
-    mark = history.marks[at]
-    unfold mark.is_sound()
-    unfold on_board.is_sound()
-    prove mark.desk.last_move == stage.number() and mark.moved_in == on_board.moved_in
-    prove left_behind(mark.written, move) == passed_in(mark.written, move.branch.number)
-    prove left_behind(on_board.written, move) == passed_in(on_board.written, move.branch.number)
+    history.marks[at].desk.last_move == stage.number()
   }
 }
 
@@ -234,7 +215,6 @@ pub proof fn board_has_what_is_read(history: History, stage: Stage, node: Int) {
   require history.is_sound(stage), stage.now.has(node)
   claim history.read().get(node) == own_in(history.on_board().written, node)
 
-  unfold history.is_sound(stage)
   logged_up_to_last_flush(history, stage, node, history.counted)
 }
 
@@ -244,7 +224,6 @@ proof fn logged_up_to_last_flush(history: History, stage: Stage, node: Int, at: 
     == own_in(history.marks[at].written, node)
 
   unfold history.is_sound(stage)
-  unfold history.marks[at].is_sound()
   if at > 0 { logged_up_to_last_flush(history, stage, node, at - 1) }
 }
 
@@ -261,7 +240,6 @@ pub proof fn read_has_all_before_request(
   require history.marks[asked].is_requested(node), history.marks[taken].desk.requested.is_empty()
   claim history.read_up_to(node) >= asked
 
-  unfold history.is_sound(stage)
   prove every at in asked..=taken {
     history.marks[at].is_requested(node) or history.last_flush(node, at) >= asked
   }

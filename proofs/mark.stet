@@ -115,10 +115,6 @@ pub proof fn first_mark_is_sound(desk: Desk) {
   require desk.follows_outline(), desk.log.first == 0, desk.log.entries.is_empty()
   require every cell in desk.cells { cell.pending == 0 and cell.unposted == 0 and cell.own == 0 }
   claim Mark.first(desk).is_sound()
-
-  zeros = Mark.first(desk).reported
-  prove pending_in(desk.cells) == zeros
-  unfold Mark.first(desk).is_sound()
 }
 
 // Whether the desk has just taken a report. A flush is like a report of 0.
@@ -145,7 +141,6 @@ pub proof fn step_is_sound(mark: Mark, desk: Desk, node: Int, amount: Int) {
   next = mark.next(desk).with_report(node, amount)
   added = desk.log.entries[was.log.entries.size..]
   unfold mark.is_sound()
-  unfold next.is_sound()
   prove desk.log.entries == was.log.entries + added
   total_after_change(was.outline, mark.reported, next.reported, node)
 }
@@ -174,7 +169,6 @@ pub proof fn shown_is_close(mark: Mark, stage: Stage, top: Int) {
     <= mark.desk.allowance
 
   pending = pending_in(mark.desk.cells)
-  unfold mark.is_sound()
   total_is_bounded(stage.now, pending, mark.desk.cells.map(cell => Int(cell.share)), top)
   if stage.move is some(move) {
     route_gives_new_totals(move, stage.before, mark.reported)

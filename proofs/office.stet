@@ -132,9 +132,6 @@ proof fn sums_after_step(past: Past, desk: Int, history: History) {
           - was.shown(past.stage, node)
       and posted_own(desks, node)
         == posted_own(past.desks, node) + own_in(now.written, node) - own_in(was.written, node)
-  } by {
-    sum_with(past.desks, desk, history, each => each.on_board().shown(past.stage, node))
-    sum_with(past.desks, desk, history, each => own_in(each.on_board().written, node))
   }
 }
 
@@ -408,7 +405,6 @@ proof fn shown_adds_up_close(desks: [History], stage: Stage, part: Int, top: Int
     <= part * desks.size
 
   if desks.last() is some(last) {
-    ends_are_sound(last, stage)
     shown_is_close(last.on_board(), stage, top)
     shown_adds_up_close(desks[..desks.size - 1], stage, part, top)
   }

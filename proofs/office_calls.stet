@@ -69,9 +69,6 @@ pub fn finish_move(edit office: Office, move: Move) {
   desk_count = office.desk_count()
   for desk in 0..desk_count {
     invariant office.past.stage == was.stage and office.past.desks.size == desk_count
-    invariant every at, history in office.past.desks {
-      history.latest().reported == was.desks[at].latest().reported
-    }
 
     invariant every done in 0..desk {
       office.past.desks[done].on_board().desk.last_move == move.number
@@ -110,10 +107,7 @@ pub fn exact_total(edit office: Office, top: Node) -> i128 fails UnknownKey {
     flush(edit office, desk, nodes)
   }
 
-  prove every node in nodes { office.past.read().get(node) == reported(was).get(node) } by {
-    prove office.past.desks.map(history => history.read().get(node) else 0)
-      == was.desks.map(history => history.latest().reported.get(node) else 0)
-  }
+  prove every node in nodes { office.past.read().get(node) == reported(was).get(node) }
 
   proof listing_gives_total(was.stage.now, nodes, top.number, office.past.read())
   proof listing_gives_total(was.stage.now, nodes, top.number, reported(was))

@@ -54,9 +54,13 @@ pub fn relink(edit stripes: List<Tree>, move: Move, past: ProofOnly<Past>) {
   }
 
   (old_uplink, moved_in) = stripes[move.branch.key % stripe_count].attachment(move.branch.key)
+
+  // This step and those like it show that the real function's early returns aren't taken.
   prove old_uplink.made_by < move.number
   old_parent = old_uplink.parent
   closed = stripes[old_parent % stripe_count].close_link(old_parent, move.number, old_uplink)
+
+  // The old link is still there.
   prove closed == branch.latest
   latest = closed else never
 
@@ -119,6 +123,8 @@ fn attach(edit stripes: List<Tree>, move: Move, latest: Snapshot, past: ProofOnl
 
   new_parent = move.new_parent.key
   opened = stripes[new_parent % stripe_count].open_link(new_parent, move.number, latest)
+
+  // No later move has opened a link here.
   prove opened is not none
   uplink = Uplink { parent: new_parent, slot: opened else never, made_by: move.number }
   stripes[move.branch.key % stripe_count].redirect(move.branch.key, uplink)

@@ -44,8 +44,6 @@ pub proof fn new_seats_add_up(seats: [Seat], tree: Outline, reported: [Int]) {
   claim add_up(seats, tree, reported)
 
   prove lags(seats) == reported
-
-  unfold add_up(seats, tree, reported)
 }
 
 // A report, or a step such as a flush that's like a report of 0.
@@ -66,7 +64,6 @@ pub proof fn report_adds_up(
   claim add_up(after, tree, reported.with_item_at(node, reported[node] + amount))
 
   now = reported.with_item_at(node, reported[node] + amount)
-  unfold add_up(seats, tree, reported)
   unfold add_up(after, tree, now)
   total_after_change(tree, lags(seats), lags(after), node)
   total_after_change(tree, reported, now, node)
@@ -134,8 +131,6 @@ pub proof fn move_adds_up(
 
   claim add_up(after, tree.moved(move.branch.number, move.new_parent.number), reported)
 
-  unfold add_up(seats, tree, reported)
-  unfold add_up(after, tree.moved(move.branch.number, move.new_parent.number), reported)
   route_gives_new_totals(move, tree, reported)
   route_gives_new_totals(move, tree, lags(seats))
 }
@@ -150,7 +145,6 @@ pub proof fn count_is_close(seats: [Seat], tree: Outline, reported: [Int], top: 
   claim -limit <= seats[top].counter.count() - tree.total(reported, top) <= limit
 
   beneath = lags(seats).with_item_at(top, 0)
-  unfold add_up(seats, tree, reported)
   total_after_change(tree, lags(seats), beneath, top)
   total_is_bounded(tree, beneath, shares_of(seats), top)
 }
