@@ -1,5 +1,7 @@
-// One caller at a time, on a tree with `threads`. These take the steps that posting.stet does, and
-// so show that its order meets all that an Office asks, and what a finished call has achieved.
+// One caller at a time, on a tree with `threads`. These take the steps that posting.stet does,
+// apart from flushing a branch in parts. They show that its order meets all that an Office asks,
+// and what a finished call has achieved. office_calls.tests checks that they give the real calls'
+// totals.
 
 import ../directory { Move }
 import ../shape { listing_gives_total }
