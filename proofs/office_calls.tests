@@ -5,13 +5,13 @@ port Real = tally.Tree
 // A u8 picks a node or a desk, modulo the number of them.
 type Step = report(u8, u8, i8) | read_exactly(u8) | move(u8, u8)
 
+// An Office copies its stripes for each quick total, so larger trees and longer runs are too slow.
+type Parents = List<u8> where it.size <= 16
+type Steps = List<Step> where it.size <= 40
+
 const desks = 5
 
-test "the proved calls give the real ones' totals" (
-  parents: List<u8>,
-  allowance: u8,
-  steps: List<Step>,
-) {
+test "the proved calls give the real ones' totals" (parents: Parents, allowance: u8, steps: Steps) {
   var plan = Plan.new(), nodes: List<Node> = [tally.root]
   for parent in parents { nodes.push(plan.add(nodes[parent % nodes.size])) }
 
