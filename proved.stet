@@ -91,6 +91,7 @@ pub fn carry(from: Size, first: Notice) {
 pub fn relink(move: Move) {
   claim before Steps.close_link(key, number, uplink) {
     last Steps.attachment(branch) returned (attached, _)
+      and attached.made_by < move.number
       and (branch, key, number, uplink) == (move.branch.key, attached.parent, move.number, attached)
   }
 
@@ -121,6 +122,13 @@ pub fn relink(move: Move) {
     }) called
   }
 
+  // It only stops short at one of the signs that another thread has finished the move.
+  claim Steps.redirect called
+    or (last Steps.attachment returned (attached, _) and attached.made_by >= move.number)
+    or last Steps.close_link returned none
+    or last Steps.receive returned :link_closed
+    or last Steps.open_link returned none
+
   tally.relink(Steps, move)
 }
 
@@ -145,6 +153,7 @@ pub fn move(branch: Node, new_parent: Node) fails tally.BeneathItself {
 pub fn flush_counters(keys: [Size]) -> i128 {
   claim Steps.flush.calls.map(call => Int(call.args.key)) == keys.reversed().map(key => Int(key))
   claim result == Steps.flush.calls.sum(call => call.result?.0 else 0)
+  claim tally.carry.calls.size == Steps.flush.calls.count(call => call.result?.1 is not none)
 
   tally.flush_counters(Steps, keys)
 }

@@ -220,6 +220,28 @@ test "a node that isn't in the tree stops only its caller" {
   }
 }
 
+test "an exact read flushes all of a tree that has many nodes to each lock" {
+  var plan = Plan.new()
+  clinics = List.filled_by(100, _ => plan.add(root))
+  rooms = List.filled_by(12_000, i => plan.add(clinics[i % 100]))
+  with Gloves = plan.start(1_000_000, threads: each(0, 2)) {
+    for room in rooms { report(Gloves, room, 1) }
+    expect exact_total(Gloves, root) == 12_000 and quick_total(Gloves, root) == 12_000
+  }
+}
+
+test "a change that has climbed a long way leaves each node on it free to hold others back" {
+  var plan = Plan.new(), chain: List<Node> = [root]
+  for i in 0..100 { chain.push(plan.add(chain[i])) }
+
+  with Gloves = plan.start(100_000) {
+    report(Gloves, chain[100], 1_000_000)
+    climbs = Gloves.receive.calls.size
+    for node in chain { report(Gloves, node, 1) }
+    expect climbs == 100 and Gloves.receive.calls.size == climbs
+  }
+}
+
 test "one plan starts separate trees" {
   City { plan, room, .. } = city()
   with Gloves = plan.start(0), Masks = plan.start(0) {
