@@ -75,16 +75,35 @@ shares.stet divides the allowance, and directory.stet puts moves in order.
 - **With `threads`,** each thread has a combining tree of its own (desk.stet). board.stet adds up what climbs in those, and posting.stet takes it there.
 - **Without,** each node has one counter. counter.stet explains how a change climbs without finished reports piling up behind a slow thread, and moving.stet how any thread can finish a move.
 
-## What's proved, and what's tested
-These are proved, each of one step under one lock:
-- The shares that are worked out for a tree add up to no more than the allowance that's being divided. Splitting a tree's allowance among its threads first is only tested.
-- The amount that a node holds back from its parent is never more than its share, in either direction. With `threads`, that's for each thread, and the limit on what it has yet to post for quick reads is only tested.
-- Without `threads`, adding to a node changes its total by just that amount, and flushing it doesn't change its total. With them, that's only tested.
-- The record of each node's parent never has a cycle. Its step that moves a branch refuses exactly when the new parent is in the branch, and then changes nothing. Otherwise it changes only that branch's parent. Listing a branch's nodes is only tested.
+outline.stet, proved.stet and proofs/ are only there for the proofs, and add nothing to a program.
 
-**How those steps fit together is only tested.** That includes the promises that a quick total is within the allowance, that an exact read misses no finished report, and that a move keeps the grand total.
-- tally.tests compares generated trees and calls with a plain model, and stops a reporter and a mover partway. Without `threads`, it also expects each quick total to be just what a plain combining tree's is.
-- races.tests runs three threads in many orders, on both kinds of tree. It checks every node's quick total after each lock that's taken, and each exact total and refusal.
+## What's proved, and what's tested
+The prover can't look at a tree through its locks. So the promises are proved of the real locked steps, taken on a real tree by the code in proofs/. Apart from that, proved.stet proves which steps the real calls take, and in what order, whatever other threads do. **That those two halves fit together is checked by reading and by tests, and isn't proved.** Every proof is about calls that return, and none says that a call ends or doesn't panic.
+
+**With `threads`, these are proved for any number of threads, however their steps interleave** (proofs/office.stet):
+- A quick total is within the allowance of the true total, even in the middle of a move. That counts each thread's reports up to some point, which includes every one that has finished.
+- An exact total counts every report to the branch that finished before it began, and none twice. The branch is as it was when the read listed it.
+- A move doesn't change the grand total, and the branch takes all of its count with it.
+
+**Without `threads`, the same three are proved only for calls that are made one after another** (proofs/counters.stet). That proof repeats the loops of climbing.stet and moving.stet, and a test compares it with the real calls. For calls that overlap, only these parts are proved:
+- An exact read adds up each listed node's own reports once, and only a report changes those.
+- A move never shifts the root's total, and closing or opening a link changes no total.
+- A snapshot or a shift that comes twice, or late, has no effect, and a new link never takes the slot of an open one.
+
+**For both kinds of tree,** it's proved that:
+- A move is refused exactly when the new parent is in the branch, and that step then changes nothing. The tree never has a cycle.
+- A branch is listed with each of its nodes once, and a move names just the ancestors that it loses and gains.
+- Each node is given the share that was worked out for it, and never holds back more. The shares, with the threads' parts and lags, fit in the allowance.
+
+**These are only tested:**
+- Without `threads`, that quick totals stay within the allowance while calls overlap, and that a move is finished correctly by several threads, or while changes are climbing.
+- That an exact read leaves its branch's quick totals exact, and what `parent_of` returns.
+- That shares go by the size of a branch, that a report goes to its own thread's lock, and that a report which fits takes no other. These only affect speed.
+- That a thread which stops partway holds nobody up.
+
+The tests are these:
+- tally.tests compares generated trees and calls with a plain model, stops a reporter and a mover partway, and tries up to 300 thread numbers. Without `threads`, it also expects each quick total to be just what a plain combining tree's is.
+- races.tests runs three threads in many orders, on trees without `threads` and with 1, 2 and 6. It checks every node's quick total after each lock that's taken, and each exact total and refusal.
 - test/ has real threads report, move and read at once, and tries a million rooms and a tree that's 200,000 deep.
 
 Indexes and sums are checked at run time. It would take about 2^64 of the largest reports to overflow a total.
