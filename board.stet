@@ -73,7 +73,7 @@ pub spec fn Board.has_added(self, was: Board, entries: [Entry]) -> Bool {
 }
 
 // Every desk has to have made the move before this one, and posted what it had logged by then.
-pub fn Board.begin_move(edit self, take move: Move) {
+internal fn Board.begin_move(edit self, take move: Move) {
   proved require move.is_well_formed()
   claim is_shifted(old @sums, @sums, move, (old @sums)[move.branch.number].total)
   claim @last_move == move and @entry_counts == old @entry_counts

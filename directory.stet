@@ -104,7 +104,7 @@ pub fn Directory.branch_keys(self, top: Node) -> List<Size> {
   nodes
 }
 
-pub fn Directory.begin_move(edit self, branch: Node, new_parent: Node) -> Turn {
+internal fn Directory.begin_move(edit self, branch: Node, new_parent: Node) -> Turn {
   spec was = (old self).shape.outline
 
   proved require @has(branch), @has(new_parent)
