@@ -57,6 +57,15 @@ test "a thread's report that fits in its share takes only that thread's lock" {
   }
 }
 
+test "a report of ten billion takes only its thread's lock too, if it fits in its share" {
+  City { plan, room, .. } = city()
+  with Gloves = plan.start(400_000_000_000, threads: 2) {
+    report(Gloves, room, 10_000_000_000, thread: 1)
+    expect Gloves.post.calls.is_empty()
+    expect exact_total(Gloves, root) == 10_000_000_000
+  }
+}
+
 test "there can be more threads than locks" {
   City { plan, room, .. } = city()
   with Gloves = plan.start(1_000_000, threads: 300) {
