@@ -120,9 +120,9 @@ pub spec fn Desk.has_gained(self, was: Desk, node: Int, amount: Int) -> Bool {
 // Returns a desk that never keeps more than `allowance` from any total on the board.
 pub fn Desk.new(shape: Shape, allowance: Allowance) -> Desk {
   claim result.is_new(shape.outline, allowance)
-  claim result.slack == min(allowance / 8, i32.max_value())
+  claim result.slack == allowance / 8
   claim every node, share in shares.divide(allowance - 2 * (allowance / 8), shape) {
-    result.cells[node] == Cell { share: i32(min(share, i32.max_value())) }
+    result.cells[node].share == share
   }
 
   // The slack counts twice, since during a move a total may lack the branch's as well as its own.

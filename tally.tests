@@ -343,6 +343,34 @@ fn move_in_both(nodes: [Node], edit model: Model, branch: Int, new_parent: Int) 
   expect quick_total(Gloves, root) == grand_total
 }
 
+// The largest of these still leaves the allowance below within an Int.
+type Unit = Int where 1 <= it <= 1 << 40
+
+test "changes climb just as often whatever unit they're counted in" (
+  planned: List<Planned>,
+  eighths: u8,
+  reports: List<(u8, i8)>,
+  unit: Unit,
+) {
+  (plan, nodes, _) = plan_of(planned)
+  threads = each(0, 1, 3)
+
+  // Each thread's part and lag are then whole numbers, so they round the same way in any unit.
+  allowance = Int(eighths) * 8 * max(threads, 1)
+  with Gloves = plan.start(allowance, threads), Masks = plan.start(allowance * unit, threads) {
+    for turn, (pick, amount) in reports {
+      report(Gloves, nodes[pick % nodes.size], amount, turn % 3)
+      report(Masks, nodes[pick % nodes.size], amount * unit, turn % 3)
+    }
+
+    expect Masks.post.calls.size == Gloves.post.calls.size
+    expect Masks.receive.calls.size == Gloves.receive.calls.size
+    for node in nodes {
+      expect quick_total(Masks, node) == quick_total(Gloves, node) * unit
+    }
+  }
+}
+
 // Expects each quick total to be just what a plain combining tree's is, after each of the steps.
 fn compare_quick_totals(planned: [Planned], allowance: Allowance, steps: [Step]) {
   (plan, nodes, parents) = plan_of(planned)
