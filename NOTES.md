@@ -30,6 +30,6 @@
 - A move carries the branch's whole past count to its new ancestors, and not only later reports.
 - With `threads`, the allowance is split equally among them. A thread's nodes share three quarters
   of its part. What climbs out of a node shows in its quick total once it's more than an eighth of
-  that part, so even a room's quick total lags. No share or lag is more than 2^31 - 1.
+  that part, so even a room's quick total lags.
 - Thread numbers wrap around at 251, so more threads than that share their parts. A number that the
   tree wasn't started with counts as thread 0.

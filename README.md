@@ -47,7 +47,7 @@ bench/city.stet has 10,000 rooms in 400 clinics and 20 districts, and an allowan
 
 | The reports | Time | Memory |
 |-|-:|-:|
-| Pass their thread's number | 1.1 s | 6 MB |
+| Pass their thread's number | 1.1 s | 7 MB |
 | Don't (run it with `unnumbered`) | 5 s | 5.4 MB |
 
 Without its number, a report usually needs a lock and a count that another core had last, and fetching those is most of its time. The package can't find the number by itself without a grant.
@@ -68,7 +68,7 @@ bench/main.stet times each call, on 1,000 rooms with reports of 1. These are typ
 
 **Pass `threads` only if the reports will pass `thread`.** Those that don't all take the first thread's lock. Without `threads`, nodes are spread over `tally.lock_count` (251) locks, and `plan.add(parent, lock: n)` chooses one, which helps for a node that only one thread reports to.
 
-A tree of a million nodes peaks at about 270 MB with its plan, or 200 MB with four threads. Each further thread adds 24 bytes a node.
+A tree of a million nodes peaks at about 270 MB with its plan, with four threads or with none. Each further thread adds 40 bytes a node.
 
 ## How it works
 shares.stet divides the allowance, and directory.stet puts moves in order.

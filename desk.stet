@@ -13,18 +13,13 @@ import ./outline { Outline, total_after_change }
 import ./shape { Shape, root }
 import ./shares { Allowance }
 
-// How much a cell may hold back.
-type Limit = i32 where it >= 0
-
 // The desk's part of a node's total is what the board has been sent, plus `unposted`, plus what's
 // `pending` in the node's branch. `own` is the unsent part of the reports made at the node itself.
-//
-// These are narrow, so that more of them stay in the cache.
 pub type Cell {
-  pub readonly share: Limit,
-  pub readonly pending: i32 = 0,
-  pub readonly unposted: i32 = 0,
-  pub readonly own: i32 = 0,
+  pub readonly share: Allowance,
+  pub readonly pending: Int = 0,
+  pub readonly unposted: Int = 0,
+  pub readonly own: Int = 0,
 }
   claim -@share <= @pending <= @share
 
@@ -49,7 +44,7 @@ pub type Desk {
   pub readonly cells: List<Cell>,
   // The root's is never used.
   parents: List<Size>,
-  pub readonly slack: Limit,
+  pub readonly slack: Allowance,
   // The nodes that exact reads are waiting to have flushed, in order.
   pub readonly requested: List<Size> = [],
   pub readonly log: Posting = Posting {},
@@ -60,7 +55,7 @@ pub type Desk {
 }
   claim @cells.size == @outline.size() and @parents.size == @outline.size()
   claim every cell in @cells { -@slack <= cell.unposted <= @slack }
-  claim @cells.map(cell => Int(cell.share)).sum() + 2 * @slack <= @allowance
+  claim @cells.map(cell => cell.share).sum() + 2 * @slack <= @allowance
   claim every method { @allowance == old @allowance and @slack == old @slack }
   claim every method {
     @cells.size == old @cells.size
@@ -85,7 +80,7 @@ pub spec fn Desk.follows_outline(self) -> Bool {
   every node in 1..@parents.size { @parents[node] == @outline.parents[node] }
 }
 
-pub spec fn pending_in(cells: [Cell]) -> List<Int> { cells.map(cell => Int(cell.pending)) }
+pub spec fn pending_in(cells: [Cell]) -> List<Int> { cells.map(cell => cell.pending) }
 
 // What the cells are keeping from a node's total.
 pub spec fn Desk.held(self, top: Int) -> Int {
@@ -122,15 +117,15 @@ pub fn Desk.new(shape: Shape, allowance: Allowance) -> Desk {
   claim result.is_new(shape.outline, allowance)
   claim result.slack == allowance / 8
   claim every node, share in shares.divide(allowance - 2 * (allowance / 8), shape) {
-    result.cells[node].share == share
+    result.cells[node] == Cell { share }
   }
 
   // The slack counts twice, since during a move a total may lack the branch's as well as its own.
   slack = allowance / 8
   Desk {
-    cells: shares.divide(allowance - 2 * slack, shape).map(share => Cell { share: limit(share) }),
+    cells: shares.divide(allowance - 2 * slack, shape).map(share => Cell { share }),
     parents: List.filled_by(shape.size(), node => shape.parent(node) else root),
-    slack: limit(slack),
+    slack,
     allowance: proof_only(allowance),
     outline: shape.outline,
   }
@@ -142,9 +137,6 @@ pub spec fn Desk.is_new(self, tree: Outline, allowance: Int) -> Bool {
     and (@log == Posting {} and @requested.is_empty())
     and every cell in @cells { cell.pending == 0 and cell.unposted == 0 and cell.own == 0 }
 }
-
-// It's always safe to hold back less than is allowed.
-fn limit(allowed: Allowance) -> Limit { i32.of(allowed) else i32.max_value() }
 
 pub fn Desk.size(self) -> Size { @cells.size }
 
@@ -200,7 +192,7 @@ pub inline fn Desk.report(edit self, node: Size, amount: Int) {
   @parents.prefetch(node)
 
   own = i128(@cells[node].own) + amount
-  if i32.of(own) is some(small) {
+  if Int.of(own) is some(small) {
     @cells[node].own = small
   } else {
     @cells[node].own = 0
@@ -239,7 +231,7 @@ inline fn Desk.gather(edit self, node: Size, amount: i128) {
     edit cell = @cells[at]
     change += cell.pending
     if -cell.share <= change <= cell.share {
-      cell.pending = i32(change)
+      cell.pending = Int(change)
       proof total_after_change(@outline, before, pending_in(@cells), at)
       return
     }
@@ -247,7 +239,7 @@ inline fn Desk.gather(edit self, node: Size, amount: i128) {
     cell.pending = 0
     unposted = change + cell.unposted
     if -@slack <= unposted <= @slack {
-      cell.unposted = i32(unposted)
+      cell.unposted = Int(unposted)
     } else {
       cell.unposted = 0
       @write(at, unposted, 0)

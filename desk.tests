@@ -46,16 +46,17 @@ test "a flush logs a node's own reports apart from its children's" {
   expect desk.log.entries.map(entry => entry.own) == [3, 4, 0]
 }
 
-test "a cell holds back no more than it has room for, whatever the allowance" {
+test "a cell holds back its whole share, and logs its own reports when they outgrow an Int" {
   var shape = Shape.new()
   node = shape.add(root)
   var desk = Desk.new(shape, Int.max_value())
-  desk.report(node, i32.max_value())
+  share = Int.max_value() - 2 * (Int.max_value() / 8)
+  desk.report(node, share)
   expect not desk.has_news()
 
-  desk.report(node, 1)
-  expect desk.log.entries.sum(entry => entry.own) == 1 << 31
-  expect desk.passed().has((root, 1 << 31))
+  desk.report(node, Int.max_value() - share + 1)
+  expect desk.log.entries.sum(entry => entry.own) == i128(1) << 63
+  expect desk.passed().has((root, i128(1) << 63))
 }
 
 test "settling drops only the entries that were posted, however late it comes" {
@@ -84,5 +85,5 @@ test "the shares and twice the slack fit in the allowance" (allowance: Allowance
   for pick in picks { _ = shape.add(pick % shape.size()) }
 
   desk = Desk.new(shape, allowance)
-  expect desk.cells.sum(cell => Int(cell.share)) + 2 * Int(desk.slack) <= allowance
+  expect desk.cells.sum(cell => cell.share) + 2 * desk.slack <= allowance
 }

@@ -169,7 +169,7 @@ pub proof fn shown_is_close(mark: Mark, stage: Stage, top: Int) {
     <= mark.desk.allowance
 
   pending = pending_in(mark.desk.cells)
-  total_is_bounded(stage.now, pending, mark.desk.cells.map(cell => Int(cell.share)), top)
+  total_is_bounded(stage.now, pending, mark.desk.cells.map(cell => cell.share), top)
   if stage.move is some(move) {
     route_gives_new_totals(move, stage.before, mark.reported)
     route_gives_new_totals(move, stage.before, pending)
