@@ -132,11 +132,15 @@ pub fn relink(move: Move) {
   tally.relink(Steps, move)
 }
 
-// A move is refused just when the directory says so, and one that it begins is seen to its end.
+// A move is refused just when the directory says so. Otherwise it's made once, and seen to its end,
+// unless the directory says that the branch is already there.
 pub fn move(branch: Node, new_parent: Node) fails tally.BeneathItself {
   claim before Steps.begin_move(_, moved, to) { moved == branch and to == new_parent }
   claim fails == (last Steps.begin_move returned :refused)
-  claim not last Steps.begin_move returned :behind(_)
+  claim fails
+    or last Steps.begin_move returned :begun(_)
+    or last Steps.begin_move returned :already_there
+  claim before Steps.begin_move(_, _, _) { not Steps.begin_move returned :begun(_) }
   claim after Steps.begin_move returned :begun(ours) {
     Steps.end_move(directory_key, ours.number) called
   }
