@@ -24,8 +24,17 @@ spec fn has_posted_all_news() -> Bool {
     }
 }
 
+spec fn is_from_directory(move: Move) -> Bool {
+  (last Steps.current_move returned some(current) and current == move)
+    or (last Steps.begin_move returned :begun(ours) and ours == move)
+    or (last Steps.begin_move returned :behind(earlier) and earlier == move)
+}
+
 // On a tree with threads, every call keeps to the order that proofs/office.stet asks for.
 pub fn any_call(call: Call) {
+  // Any other stripe would answer 0, and every desk would then be skipped.
+  claim before Steps.desk_count(key) { key == directory_key }
+
   claim before Steps.post(key, desk, log) {
     key == directory_key
       and last Steps.news(from) returned news
@@ -39,11 +48,7 @@ pub fn any_call(call: Call) {
       and end == log.first + log.entries.size
   }
 
-  claim before Steps.relink_desk(_, move) {
-    (last Steps.current_move returned some(current) and current == move)
-      or (last Steps.begin_move returned :begun(ours) and ours == move)
-      or (last Steps.begin_move returned :behind(earlier) and earlier == move)
-  }
+  claim before Steps.relink_desk(_, move) { is_from_directory(move) }
 
   claim before Steps.end_move(_, number) {
     last Steps.desk_count returned count and every desk in 0..count {
@@ -56,6 +61,21 @@ pub fn any_call(call: Call) {
   claim before Steps.end_move(_, _) { has_posted_all_news() }
   claim has_posted_all_news()
   claim after Steps.report_at_desk(key, _, _) returned true { Steps.news(key) called }
+
+  make(call)
+}
+
+// On either kind of tree, no call changes a count or a parent that its caller didn't ask it to.
+pub fn changes_only_what_is_asked(call: Call) {
+  claim before Steps.gather(_, _) { call is :report(_, _, _) }
+  claim before Steps.report_at_desk(_, _, _) { call is :report(_, _, _) }
+  claim before Steps.begin_move(_, _, _) { call is :move(_, _) }
+
+  // A count is only shifted as part of a move that the directory has handed out.
+  claim before tally.relink(_, move) { is_from_directory(move) }
+  claim before Steps.shift(_, number, _) {
+    last Steps.close_link(_, closer, _) returned some(_) and closer == number
+  }
 
   make(call)
 }
