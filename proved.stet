@@ -123,6 +123,11 @@ pub fn relink(move: Move) {
         or (amount == latest.total + moved_in and move.gained.any(node => node.key == key)))
   }
 
+  // The old parent's change has to be absorbed first, and it's looked for once the link is closed.
+  claim before Steps.notice(key) {
+    last Steps.close_link(old_parent) returned some(_) and key == old_parent
+  }
+
   claim before Steps.shift(_, _, _) {
     last Steps.notice returned none or last Steps.receive returned :absorbed
   }
@@ -178,6 +183,9 @@ pub fn flush_counters(keys: [Size]) -> i128 {
   claim Steps.flush.calls.map(call => Int(call.args.key)) == keys.reversed().map(key => Int(key))
   claim result == Steps.flush.calls.sum(call => call.result?.0 else 0)
   claim tally.carry.calls.size == Steps.flush.calls.count(call => call.result?.1 is not none)
+  claim before tally.carry(_, from, first) {
+    last Steps.flush(key) returned (_, some(held_back)) and (from, first) == (key, held_back)
+  }
 
   tally.flush_counters(Steps, keys)
 }
