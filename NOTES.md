@@ -2,8 +2,15 @@
 
 ## Open questions about the spec
 - **What is the true total while a call is still running?** A report or a move that overlaps a read
-  may be counted or not. One that returned before the read began is always counted. An exact read
-  doesn't stop the reporters, so of two reports that both overlap it, it may count only the later.
+  may be counted or not. One that returned before the read began is always counted.
+- **Should an exact read be a snapshot?** It isn't, since it doesn't stop reporters or movers, so it
+  can give a total that its branch never had. If a thread reports 1000 in one district and then
+  -1000 in another, a read of the city that overlaps both may give -1000. If a clinic leaves the
+  north during a read of it, the read may count what the clinic reports afterward. A snapshot would
+  have to hold reports up, or keep their old counts, for as long as the read takes.
+- **Should a node from another plan always be refused?** It's often taken for the node that has the
+  same place in this plan, and its reports are then counted there with no warning. To refuse it,
+  each plan would need a name from its caller, or a random one, which takes a grant.
 - **Can nodes be added or removed while the tree is in use?** The spec only has branches move, so
   the nodes are fixed when the tree starts. A spare room can be planned ahead, and moved when it
   opens.
@@ -33,3 +40,5 @@
   that part, so even a room's quick total lags.
 - Thread numbers wrap around at 251, so more threads than that share their parts. A number that the
   tree wasn't started with counts as thread 0.
+- Rule 5 is for a report whose `thread` suits its tree. A missing or wrong one, or any on a tree
+  without `threads`, costs it up to two more locks.

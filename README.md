@@ -36,11 +36,11 @@ Put the `with` around the call that starts the threads. Any thread may report to
 | `plan.start(allowance, threads)` | Makes a tree with every count at 0. Its nodes are fixed from then on. | The tree's size, times `threads` |
 | `report(tree, node, amount, thread)` | Adds any Int, at any node. | How far the change climbs, which is usually not at all |
 | `quick_total(tree, node)` | Returns the branch's total, give or take the allowance. | |
-| `exact_total(tree, node)` | Returns the branch's total, with every report that finished before the call, and flushes the branch. | The branch's size, times `threads` |
+| `exact_total(tree, node)` | Returns the branch's total, with every report that finished before the call, and flushes the branch. | The branch's size, times `threads`, and at worst times the depth |
 | `move(tree, branch, new_parent)` | Moves a branch with its count. It fails with `BeneathItself` if the new parent is in the branch. | The depth, and `threads` |
 | `parent_of(tree, node)` | Returns the node's parent now, or none for the root. | |
 
-Totals are i128s. A report or a move that's still running may or may not be counted by a read. No call holds two locks, or waits for another call to finish. Use a Node only with trees from its own plan, since in another it either panics or means some other node.
+Totals are i128s. A report or a move that's still running may or may not be counted by a read. So an exact total that's read while others report or move isn't a snapshot, and may be one that the branch never had at any one time. No call holds two locks, or waits for another call to finish. Use a Node only with trees from its own plan, since in another it either panics or silently means some other node.
 
 ## Speed
 bench/city.stet has 10,000 rooms in 400 clinics and 20 districts, and an allowance of 1,000,000. Four threads make 100 million reports to any of the rooms, while they read totals and move clinics. On four cores:
@@ -92,6 +92,7 @@ The prover can't look at a tree through its locks. So the promises are proved of
 
 **For both kinds of tree,** it's proved that:
 - A move is refused exactly when the new parent is in the branch, and that step then changes nothing. The tree never has a cycle.
+- Only `report` makes a report, and only `move` begins a move. Each does so at most once.
 - A branch is listed with each of its nodes once, and a move names just the ancestors that it loses and gains.
 - Each node is given the share that was worked out for it, and never holds back more. The shares, with the threads' parts and lags, fit in the allowance.
 
@@ -102,7 +103,7 @@ The prover can't look at a tree through its locks. So the promises are proved of
 - That a thread which stops partway holds nobody up.
 
 The tests are these:
-- tally.tests compares generated trees and calls with a plain model, stops a reporter and a mover partway, and tries up to 300 thread numbers. Without `threads`, it also expects each quick total to be just what a plain combining tree's is.
+- tally.tests compares generated trees and calls with a plain model, stops a reporter and a mover partway, and tries up to 300 thread numbers. It expects changes to climb just as often in any unit. Without `threads`, it also expects each quick total to be just what a plain combining tree's is.
 - races.tests runs three threads in many orders, on trees without `threads` and with 1, 2 and 6. It checks every node's quick total after each lock that's taken, and each exact total and refusal.
 - test/ has real threads report, move and read at once, and tries a million rooms and a tree that's 200,000 deep.
 
