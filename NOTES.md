@@ -1,22 +1,7 @@
 # Notes
 
 ## Open questions about the spec
-- **What is the true total while a call is still running?** A report or a move that overlaps a read
-  may be counted or not. One that returned before the read began is always counted.
-- **Should an exact read be a snapshot?** It isn't, since it doesn't stop reporters or movers, so it
-  can give a total that its branch never had. If a thread reports 1000 in one district and then
-  -1000 in another, a read of the city that overlaps both may give -1000. If a clinic leaves the
-  north during a read of it, the read may count what the clinic reports afterward. A snapshot would
-  have to hold reports up, or keep their old counts, for as long as the read takes.
-- **Should a node from another plan always be refused?** It's often taken for the node that has the
-  same place in this plan, and its reports are then counted there with no warning. To refuse it,
-  each plan would need a name from its caller, or a random one, which takes a grant.
-- **Can nodes be added or removed while the tree is in use?** The spec only has branches move, so
-  the nodes are fixed when the tree starts. A spare room can be planned ahead, and moved when it
-  opens.
-- **May each thread have its own part of a node?** The spec has changes gather at each node, and
-  climb past that node's share. A tree that's started with `threads` does that for each thread
-  apart, since sharing a node's count between cores takes most of a report's time.
+None.
 
 ## Rules that must always hold
 1. A quick total, of any node, never differs from the true one by more than the allowance.
@@ -25,15 +10,29 @@
 4. Moving a branch beneath itself is refused, and changes nothing, even if two moves race.
 5. A report that fits in its node's share takes only that node's lock, unless an earlier change is
    still climbing from there. With `threads`, it takes only its thread's lock, unless changes or an
-   exact read are waiting there.
+   exact read are waiting there. A closed node has no share.
+6. Opening or closing never changes the total of a node that stays open, and no report is lost or
+   counted twice, even one to a closed node.
+7. No open node is ever beneath a closed one, however calls race.
+8. Rule 1 holds during openings and closings too, however many there are.
 
 ## Other rules
+- A call that overlaps a read may be counted or not, and so may an opening or a closing. One that
+  returned before the read began is always counted.
 - One allowance covers the whole tree, in both directions. A total may be negative.
 - A change climbs when the node's gathered changes are more than its share, and not when they equal it.
 - Each node but the root gets a share in proportion to the square root of its branch's size, both
-  rounded down. Shares are set when the tree starts, and stay with their nodes through moves.
-- Moving a branch to the parent that it already has succeeds, and does nothing.
+  rounded down. Shares stay with their nodes through moves.
+- The allowance is divided again at the first opening or closing, and from then on whenever about an
+  eighth of the tree has opened or closed. Each such division sets aside a room's share for every
+  eight nodes, and one more, and an opened node has one of those until the next. A closed node's
+  share goes back to the others at the next division.
+- Moving an open branch to the parent that it already has succeeds, and does nothing.
 - Moving the root is always refused, since every node is in its branch.
+- A move that's both beneath itself and of or to a closed node is refused as closed.
+- When a closing races with a move, an opening or another closing, the outcome is as if one came
+  first. A report that overlaps a closing may be in the total that it returns, or not.
+- A refused opening doesn't affect which node the next one returns, and nor does a move.
 - A move carries the branch's whole past count to its new ancestors, and not only later reports.
 - With `threads`, the allowance is split equally among them. A thread's nodes share three quarters
   of its part. What climbs out of a node shows in its quick total once it's more than an eighth of
