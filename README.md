@@ -73,7 +73,7 @@ A tree of a million nodes peaks at about 270 MB with its plan, with four threads
 ## How it works
 shares.stet divides the allowance, and directory.stet puts moves in order.
 - **With `threads`,** each thread has a combining tree of its own (desk.stet). board.stet adds up what climbs in those, and posting.stet takes it there.
-- **Without,** each node has one counter. counter.stet explains how a change climbs without finished reports piling up behind a slow thread, and moving.stet how any thread can finish a move.
+- **Without,** each node has one counter. counter.stet explains how a change climbs without finished reports piling up behind a slow thread, and revising.stet how any thread can finish a move.
 
 outline.stet, proved.stet and proofs/ are only there for the proofs, and add nothing to a program.
 
@@ -85,7 +85,7 @@ The prover can't look at a tree through its locks. So the promises are proved of
 - An exact total counts every report to the branch that finished before it began, and none twice. The branch is as it was when the read listed it.
 - A move doesn't change the grand total, and the branch takes all of its count with it.
 
-**Without `threads`, the same three are proved only for calls that are made one after another** (proofs/counters.stet). That proof repeats the loops of climbing.stet and moving.stet, and a test compares it with the real calls. For calls that overlap, only these parts are proved:
+**Without `threads`, the same three are proved only for calls that are made one after another** (proofs/counters.stet). That proof repeats the loops of climbing.stet and revising.stet, and a test compares it with the real calls. For calls that overlap, only these parts are proved:
 - An exact read adds up each listed node's own reports once, and only a report changes those.
 - A move never shifts the root's total, and closing or opening a link changes no total.
 - A snapshot or a shift that comes twice, or late, has no effect, and a new link never takes the slot of an open one.

@@ -27,7 +27,7 @@ pub spec fn credit(entries: [Entry], node: Int, last_move: Move?) -> Int {
 
 // What climbed out of a branch at a desk that hadn't yet heard of its move.
 pub spec fn left_behind(entries: [Entry], move: Move) -> Int {
-  entries.sum(entry => if entry.after_move < move.number and entry.node == move.branch.number {
+  entries.sum(entry => if entry.after_revision < move.number and entry.node == move.branch.number {
     entry.passed
   } else {
     0
@@ -91,7 +91,7 @@ fn Board.add(edit self, entry: Entry) {
   @sums[entry.node].total += entry.passed
   @sums[entry.node].own += entry.own
   if @last_move is some(move)
-      and entry.after_move < move.number
+      and entry.after_revision < move.number
       and entry.node == move.branch.number {
     shift(edit @sums, move, entry.passed)
   }

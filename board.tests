@@ -4,12 +4,12 @@ const south = Node { number: 2, key: 2 }
 const clinic = Node { number: 3, key: 3 }
 
 // What a desk logs for a report that climbs from the clinic, through a district, to the city.
-fn climb(district: Node, amount: Int, after_move: Size) -> List<Entry> {
+fn climb(district: Node, amount: Int, after_revision: Size) -> List<Entry> {
   [clinic, district, city].map(node => Entry {
     node: node.number,
     passed: amount,
     own: if node == clinic { amount } else { 0 },
-    after_move,
+    after_revision,
   })
 }
 

@@ -6,7 +6,7 @@ part of tally
 internal fn carry(tree: port Tree, from: Size, first: Notice) {
   var notice = first
   while not try_to_carry(tree, from, notice) {
-    finish_current_move(tree)
+    finish_current_revision(tree)
     notice = tree.notice(from) else return
   }
 }

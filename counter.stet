@@ -13,12 +13,13 @@ import ./shares { Allowance }
 
 pub data Snapshot { version: Size = 0, total: i128 = 0 }
 
-// Moves are numbered from 1, in the order that they're made. 0 stands for the start of the tree.
-pub type MoveNumber = Size
+// Revisions of the tree, such as moves, are numbered from 1, in the order that they're made. 0
+// stands for the start of the tree.
+pub type RevisionNumber = Size
 
 // Where a node's snapshots go: the parent's key, and a position among its stripe's links. A slot
 // may be used again, so `made_by` says which link is meant.
-pub data Uplink { parent: Size, slot: Size, made_by: MoveNumber = 0 }
+pub data Uplink { parent: Size, slot: Size, made_by: RevisionNumber = 0 }
 
 // A snapshot that's waiting to be carried to the parent.
 pub data Notice { to: Uplink, snapshot: Snapshot }
@@ -37,7 +38,7 @@ pub type Counter {
   // apart from the flow, and never climbs, so a move can't disturb the totals above it.
   pub readonly moved_in: i128 = 0,
   pub readonly uplink: Uplink?,
-  pub readonly last_shift: MoveNumber = 0,
+  pub readonly last_shift: RevisionNumber = 0,
   // Brings a counter to 128 bytes, or two whole cache lines, which makes reports 4% faster.
   padding: Int = 0,
 }
@@ -139,7 +140,7 @@ fn Counter.take_snapshot(edit self, gathered: i128) {
 // long after that move has ended, so each takes effect only the first time.
 
 // Accounts for a branch that this node gains or, if `amount` is negative, loses.
-pub fn Counter.shift(edit self, move: MoveNumber, amount: i128) {
+pub fn Counter.shift(edit self, move: RevisionNumber, amount: i128) {
   claim @count() == (old self).count() + if move > old @last_shift { amount } else { 0 }
   claim @last_shift == max(move, old @last_shift)
   claim self == Counter { ..old self, moved_in: @moved_in, last_shift: @last_shift }

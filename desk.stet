@@ -8,7 +8,7 @@
 // spoken for, so whoever reports here has to help post them before returning. That's what keeps
 // finished reports from piling up behind a slow thread.
 
-import ./counter { MoveNumber }
+import ./counter { RevisionNumber }
 import ./outline { Outline, total_after_change }
 import ./shape { Shape, root }
 import ./shares { Allowance }
@@ -23,8 +23,9 @@ pub type Cell {
 }
   claim -@share <= @pending <= @share
 
-// A change to what the board has for a node. `after_move` is the last move that the desk had made.
-pub data Entry { node: Size, passed: i128, own: i128, after_move: MoveNumber }
+// A change to what the board has for a node. `after_revision` is the last one that the desk had
+// made.
+pub data Entry { node: Size, passed: i128, own: i128, after_revision: RevisionNumber }
 
 // A desk's entries are numbered from 0, and `first` is the number of the first of these.
 pub data Posting { first: Size = 0, entries: List<Entry> = [] }
@@ -48,7 +49,7 @@ pub type Desk {
   // The nodes that exact reads are waiting to have flushed, in order.
   pub readonly requested: List<Size> = [],
   pub readonly log: Posting = Posting {},
-  pub readonly last_move: MoveNumber = 0,
+  pub readonly last_revision: RevisionNumber = 0,
   // This desk's part of the tree's allowance.
   pub readonly allowance: ProofOnly<Allowance>,
   pub readonly outline: ProofOnly<Outline>,
@@ -62,16 +63,17 @@ pub type Desk {
       and every node, cell in @cells { cell.share == (old @cells)[node].share }
   }
   claim every method except [relink] {
-    @outline == old @outline and @parents == old @parents and @last_move == old @last_move
+    @outline == old @outline and @parents == old @parents and @last_revision == old @last_revision
   }
   claim every method except [settle] { @has_only_logged_since(old self) }
 
-// Whether the log has only grown, by entries that are marked with the move that came before them.
+// Whether the log has only grown, by entries that are marked with the revision that came before
+// them.
 pub spec fn Desk.has_only_logged_since(self, was: Desk) -> Bool {
   @log.first == was.log.first
     and was.log.entries.is_prefix_of(@log.entries)
     and every at in was.log.entries.size..@log.entries.size {
-      @log.entries[at].after_move == was.last_move
+      @log.entries[at].after_revision == was.last_revision
     }
 }
 
@@ -133,7 +135,7 @@ pub fn Desk.new(shape: Shape, allowance: Allowance) -> Desk {
 
 pub spec fn Desk.is_new(self, tree: Outline, allowance: Int) -> Bool {
   @allowance == allowance
-    and (@outline == tree and @follows_outline() and @last_move == 0)
+    and (@outline == tree and @follows_outline() and @last_revision == 0)
     and (@log == Posting {} and @requested.is_empty())
     and every cell in @cells { cell.pending == 0 and cell.unposted == 0 and cell.own == 0 }
 }
@@ -272,10 +274,10 @@ fn Desk.flush(edit self, node: Size) {
 
 // Has a branch's changes climb to its new parent from now on. All that has climbed out of it is
 // logged first, for the board to move. Several threads may make this step, but only one has effect.
-pub fn Desk.relink(edit self, move: MoveNumber, branch: Size, new_parent: Size) {
+pub fn Desk.relink(edit self, move: RevisionNumber, branch: Size, new_parent: Size) {
   spec was = old self
 
-  claim if move <= was.last_move {
+  claim if move <= was.last_revision {
     identical(self, was)
   } else {
     @is_relinked(was, move, branch, new_parent)
@@ -283,24 +285,24 @@ pub fn Desk.relink(edit self, move: MoveNumber, branch: Size, new_parent: Size) 
 
   claim if was.follows_outline() and was.outline.can_move(branch, new_parent) { @follows_outline() }
 
-  if move <= @last_move { return }
+  if move <= @last_revision { return }
   @write(branch, replace(edit @cells[branch].unposted, 0), 0)
   @parents[branch] = new_parent
   @outline = proof_only(@outline.moved(branch, new_parent))
-  @last_move = move
+  @last_revision = move
 }
 
 // Whether the branch has its new parent, and what was unposted there has gone into the log.
 pub spec fn Desk.is_relinked(
   self,
   was: Desk,
-  move: MoveNumber,
+  move: RevisionNumber,
   branch: Size,
   new_parent: Size,
 ) -> Bool {
   cell = was.cells.get(branch) else return false
-  entry = Entry { node: branch, passed: cell.unposted, own: 0, after_move: was.last_move }
-  @last_move == move
+  entry = Entry { node: branch, passed: cell.unposted, own: 0, after_revision: was.last_revision }
+  @last_revision == move
     and @outline == was.outline.moved(branch, new_parent)
     and @cells == was.cells.with_item_at(branch, Cell { ..cell, unposted: 0 })
     and @log.entries == was.log.entries + [entry]
@@ -326,5 +328,5 @@ pub spec fn Desk.is_settled_to(self, was: Desk, end: Int) -> Bool {
 }
 
 fn Desk.write(edit self, node: Size, passed: i128, own: i128) {
-  @log.entries.push(Entry { node, passed, own, after_move: @last_move })
+  @log.entries.push(Entry { node, passed, own, after_revision: @last_revision })
 }

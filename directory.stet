@@ -1,7 +1,7 @@
-// The one record of where each node is. It puts moves in order, and lets one go ahead at a time.
-// Quick reads of counters never need it, and a report only does if it runs into a move.
+// The one record of where each node is. It puts revisions in order, and lets one go ahead at a
+// time. Quick reads of counters never need it, and a report only does if it runs into a move.
 
-import ./counter { MoveNumber }
+import ./counter { RevisionNumber }
 import ./outline { Outline, root, total_after_move }
 import ./shape { Shape, has_parents_first, lists_branch, lists_only_above }
 
@@ -13,7 +13,7 @@ pub Node is Equal
 // All that a thread needs to finish a move. `lost` and `gained` are the ancestors that the branch
 // loses and gains.
 pub data Move {
-  number: MoveNumber,
+  number: RevisionNumber,
   branch: Node,
   new_parent: Node,
   lost: List<Node>,
@@ -62,21 +62,30 @@ pub spec fn lists(nodes: [Node], number: Int) -> Bool {
 
 pub spec fn numbers_of(nodes: [Node]) -> List<Size> { nodes.map(node => node.number) }
 
-// The answer to a request for a move. One that's `behind` another has to be made again after it.
-pub type Turn = begun(Move) | behind(Move) | already_there | refused
+// A change to the tree itself, which takes many steps. Any thread can make those.
+pub type Revision = move(Move)
+
+pub fn Revision.number(self) -> RevisionNumber {
+  match self {
+    :move(move) => move.number
+  }
+}
+
+// The answer to a request for a move. One that's `behind` a revision has to be made again after it.
+pub type Turn = begun(Move) | behind(Revision) | already_there | refused
 
 // `keys` has the key of each node's counter, and is shared with the plan. `shape` is as it will be
-// after `current_move`.
+// after `current_revision`.
 pub type Directory {
   pub readonly shape: Shape,
   pub readonly keys: Frozen<List<Size>>,
-  pub readonly last_move: MoveNumber = 0,
-  pub readonly current_move: Move? = none,
+  pub readonly last_revision: RevisionNumber = 0,
+  pub readonly current_revision: Revision? = none,
 }
-  claim if @current_move is some(move) { move.number == @last_move }
+  claim if @current_revision is some(revision) { revision.number() == @last_revision }
   // Nothing but a new move changes the tree, and nothing but its end lets another begin.
   claim every method except [begin_move] {
-    identical(self, Directory { ..old self, current_move: @current_move })
+    identical(self, Directory { ..old self, current_revision: @current_revision })
   }
 
 pub fn Directory.new(take shape: Shape, take keys: Frozen<List<Size>>) -> Directory {
@@ -109,13 +118,14 @@ internal fn Directory.begin_move(edit self, branch: Node, new_parent: Node) -> T
 
   proved require @has(branch), @has(new_parent)
   claim match result {
-    :behind(earlier) => old @current_move == earlier
-    :refused => old @current_move is none and was.is_within(new_parent.number, branch.number)
-    :already_there => old @current_move is none and (old self).parent(branch) == new_parent
-    :begun(move) => old @current_move is none
+    :behind(earlier) => old @current_revision == earlier
+    :refused => old @current_revision is none and was.is_within(new_parent.number, branch.number)
+    :already_there => old @current_revision is none and (old self).parent(branch) == new_parent
+    :begun(move) => old @current_revision is none
       and move.suits(was)
-      and (move.branch, move.new_parent, move.number) == (branch, new_parent, old @last_move + 1)
-      and (@current_move == move and @keys == old @keys)
+      and (move.branch, move.new_parent, move.number)
+        == (branch, new_parent, old @last_revision + 1)
+      and (@current_revision == Revision.move(move) and @keys == old @keys)
       and @shape.outline == was.moved(branch.number, new_parent.number)
   }
 
@@ -124,31 +134,31 @@ internal fn Directory.begin_move(edit self, branch: Node, new_parent: Node) -> T
     move.is_well_formed() and (move.lost + move.gained).all(node => @has(node))
   }
 
-  if @current_move is some(earlier) { return :behind(earlier) }
+  if @current_revision is some(earlier) { return :behind(earlier) }
 
   // A move's steps rely on the old parent and the new one being different nodes.
   if @parent(branch) == new_parent { return :already_there }
 
   route = @shape.move(branch.number, new_parent.number) else return :refused
   prove every node in route.lost { not route.gained.has(node) }
-  @last_move += 1
+  @last_revision += 1
   move = Move {
-    number: @last_move,
+    number: @last_revision,
     branch,
     new_parent,
     lost: @nodes(route.lost),
     gained: @nodes(route.gained),
   }
 
-  @current_move = move
+  @current_revision = Revision.move(move)
   :begun(move)
 }
 
-// Each thread that helped with a move calls this, perhaps after the next one has begun.
-pub fn Directory.end_move(edit self, number: MoveNumber) {
-  claim @current_move == if number == @last_move { none } else { old @current_move }
+// Each thread that helped with a revision calls this, perhaps after the next one has begun.
+pub fn Directory.end_revision(edit self, number: RevisionNumber) {
+  claim @current_revision == if number == @last_revision { none } else { old @current_revision }
 
-  if number == @last_move { @current_move = none }
+  if number == @last_revision { @current_revision = none }
 }
 
 fn Directory.node(self, number: Size) -> Node { Node { number, key: @keys[number] } }

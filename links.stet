@@ -3,13 +3,13 @@
 // One table serves all the parents under a lock. So a notice alone says where its link is, and the
 // processor can fetch that and the parent's counter together.
 
-import ./counter { MoveNumber, Notice, Snapshot, Uplink }
+import ./counter { RevisionNumber, Notice, Snapshot, Uplink }
 
 // A link is closed when its child moves away.
-pub data Link { latest: Snapshot, made_by: MoveNumber, is_open: Bool = true }
+pub data Link { latest: Snapshot, made_by: RevisionNumber, is_open: Bool = true }
 
 // The slot of a link that a move opened or closed.
-data Touched { slot: Size, move: MoveNumber }
+data Touched { slot: Size, move: RevisionNumber }
 
 pub type Links {
   pub readonly slots: List<Link> = [],
@@ -23,8 +23,8 @@ pub type Links {
   }
   claim @closed.items().all_distinct(waiting => waiting.slot)
 
-// The last move that opened a link here.
-pub spec fn Links.last_move(self) -> Int { @last_opened.move }
+// The last revision that opened a link here.
+pub spec fn Links.last_revision(self) -> Int { @last_opened.move }
 
 // Whether snapshots that are sent by this uplink will be taken.
 pub spec fn Links.is_open(self, uplink: Uplink) -> Bool {
@@ -33,7 +33,7 @@ pub spec fn Links.is_open(self, uplink: Uplink) -> Bool {
 
 // Returns an empty table with room for `count` links.
 pub fn Links.new(count: Size) -> Links {
-  claim result.slots.is_empty() and result.last_move() == 0
+  claim result.slots.is_empty() and result.last_revision() == 0
 
   var links = Links {}
   links.slots.reserve(count)
@@ -42,7 +42,7 @@ pub fn Links.new(count: Size) -> Links {
 
 // Makes a link for a child that starts out here, and returns its slot.
 pub fn Links.add(edit self) -> Size {
-  claim result == old @slots.size and @last_move() == (old self).last_move()
+  claim result == old @slots.size and @last_revision() == (old self).last_revision()
   claim @slots == old @slots + [Link { latest: Snapshot {}, made_by: 0 }]
 
   @slots.push(Link { latest: Snapshot {}, made_by: 0 })
@@ -64,7 +64,7 @@ pub fn Links.accept(edit self, notice: Notice) -> i128? {
 
   // So what a parent is given adds up to the latest snapshot, in whatever order they come.
   claim (result else 0) == @slots[notice.to.slot].latest.total - was.latest.total
-  claim @last_move() == (old self).last_move()
+  claim @last_revision() == (old self).last_revision()
 
   edit link = @slots[notice.to.slot]
   if not link.is_open or link.made_by != notice.to.made_by { return none }
@@ -78,10 +78,10 @@ pub fn Links.accept(edit self, notice: Notice) -> i128? {
 
 // Stops taking a child's snapshots, and returns the last one that was taken. Returns none if the
 // slot has since gone to another link.
-pub fn Links.close(edit self, move: MoveNumber, uplink: Uplink) -> Snapshot? {
+pub fn Links.close(edit self, move: RevisionNumber, uplink: Uplink) -> Snapshot? {
   spec was = (old @slots)[uplink.slot]
 
-  claim not @is_open(uplink) and @last_move() == (old self).last_move()
+  claim not @is_open(uplink) and @last_revision() == (old self).last_revision()
   claim if was.made_by == uplink.made_by {
     result == was.latest
       and @slots == (old @slots).with_item_at(uplink.slot, Link { ..was, is_open: false })
@@ -101,17 +101,17 @@ pub fn Links.close(edit self, move: MoveNumber, uplink: Uplink) -> Snapshot? {
 
 // Starts taking the snapshots that a new child makes after `latest`, and returns the link's slot.
 // Returns none if a later move has opened a link here.
-pub fn Links.open(edit self, move: MoveNumber, latest: Snapshot) -> Size? {
-  claim (result is none) == (move < (old self).last_move())
-  claim @last_move() == max(move, (old self).last_move())
-  claim if move > (old self).last_move() {
+pub fn Links.open(edit self, move: RevisionNumber, latest: Snapshot) -> Size? {
+  claim (result is none) == (move < (old self).last_revision())
+  claim @last_revision() == max(move, (old self).last_revision())
+  claim if move > (old self).last_revision() {
     result is some(slot) and @slots.get(slot) == Link { latest, made_by: move }
   } else {
     identical(self, old self)
   }
 
   // It never takes over a link that's in use.
-  claim if move > (old self).last_move() and result is some(slot) {
+  claim if move > (old self).last_revision() and result is some(slot) {
     (old @slots).get(slot)?.is_open != true
   }
 
@@ -130,7 +130,7 @@ pub fn Links.open(edit self, move: MoveNumber, latest: Snapshot) -> Size? {
 
 // A move never reuses the slot that it closed itself. A helper would take that for the work of a
 // later move, and end this one too soon.
-fn Links.free_slot(edit self, move: MoveNumber) -> Size {
+fn Links.free_slot(edit self, move: RevisionNumber) -> Size {
   claim result < @slots.size and not (result < old @slots.size and (old @slots)[result].is_open)
   claim every waiting in @closed.items() { waiting.slot != result }
   claim (old @slots).is_prefix_of(@slots)

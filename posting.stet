@@ -77,9 +77,9 @@ fn flush_desks(tree: port Tree, nodes: [Size]) -> i128 {
   tree.own_total(directory_key, nodes)
 }
 
-fn relink_desks(tree: port Tree, desk_count: Size, move: Move) {
+fn revise_desks(tree: port Tree, desk_count: Size, revision: Revision) {
   for desk in 0..desk_count {
-    tree.relink_desk(desk_key(desk), move)
+    tree.revise_desk(desk_key(desk), revision)
     post_news(tree, desk)
   }
 }
@@ -103,8 +103,11 @@ internal fn Tree.request_flush(edit self, _key: Int, nodes: [Size]) {
   @the_desk().request_flush(nodes)
 }
 
-internal fn Tree.relink_desk(edit self, _key: Int, move: Move) {
-  @the_desk().relink(move.number, move.branch.number, move.new_parent.number)
+internal fn Tree.revise_desk(edit self, _key: Int, revision: Revision) {
+  edit desk = @the_desk()
+  match revision {
+    :move(move) => desk.relink(move.number, move.branch.number, move.new_parent.number)
+  }
 }
 
 internal fn Tree.settle_desk(edit self, _key: Int, end: Size) { @the_desk().settle(end) }

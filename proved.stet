@@ -2,7 +2,7 @@
 // whatever other threads do meanwhile. Nothing imports this file, which is only here to be proved.
 
 import ./counter { Notice, Uplink }
-import ./directory { Move }
+import ./directory { Move, Revision }
 import ./tally { Node, desk_key, directory_key }
 
 locked port Steps = tally.Tree
@@ -14,20 +14,20 @@ pub type Call =
   | move(Node, Node)
   | parent_of(Node)
 
-// Whether each desk's news has been taken since it was last told of a move, and all that was taken
-// has been posted.
+// Whether each desk's news has been taken since it was last told of a revision, and all that was
+// taken has been posted.
 spec fn has_posted_all_news() -> Bool {
-  (after Steps.relink_desk(key, _) returned _ { Steps.news(key) called })
+  (after Steps.revise_desk(key, _) returned _ { Steps.news(key) called })
     and after Steps.news(key) returned log {
       log.entries.is_empty()
         or any Steps.post(_, desk, posted) returned _ { desk_key(desk) == key and posted == log }
     }
 }
 
-spec fn is_from_directory(move: Move) -> Bool {
-  (last Steps.current_move returned some(current) and current == move)
-    or (last Steps.begin_move returned :begun(ours) and ours == move)
-    or (last Steps.begin_move returned :behind(earlier) and earlier == move)
+spec fn is_from_directory(revision: Revision) -> Bool {
+  (last Steps.current_revision returned some(current) and current == revision)
+    or (last Steps.begin_move returned :begun(ours) and revision == :move(ours))
+    or (last Steps.begin_move returned :behind(earlier) and earlier == revision)
 }
 
 // On a tree with threads, every call keeps to the order that proofs/office.stet asks for.
@@ -48,17 +48,17 @@ pub fn any_call(call: Call) {
       and end == log.first + log.entries.size
   }
 
-  claim before Steps.relink_desk(_, move) { is_from_directory(move) }
+  claim before Steps.revise_desk(_, revision) { is_from_directory(revision) }
 
-  claim before Steps.end_move(_, number) {
+  claim before Steps.end_revision(_, number) {
     last Steps.desk_count returned count and every desk in 0..count {
-      any Steps.relink_desk(key, told) returned _ {
-        key == desk_key(desk) and told.number == number
+      any Steps.revise_desk(key, told) returned _ {
+        key == desk_key(desk) and told.number() == number
       }
     }
   }
 
-  claim before Steps.end_move(_, _) { has_posted_all_news() }
+  claim before Steps.end_revision(_, _) { has_posted_all_news() }
   claim has_posted_all_news()
   claim after Steps.report_at_desk(key, _, _) returned true { Steps.news(key) called }
 
@@ -72,7 +72,7 @@ pub fn changes_only_what_is_asked(call: Call) {
   claim before Steps.begin_move(_, _, _) { call is :move(_, _) }
 
   // A count is only shifted as part of a move that the directory has handed out.
-  claim before tally.relink(_, move) { is_from_directory(move) }
+  claim before tally.relink(_, move) { is_from_directory(:move(move)) }
   claim before Steps.shift(_, number, _) {
     last Steps.close_link(_, closer, _) returned some(_) and closer == number
   }
@@ -167,10 +167,10 @@ pub fn move(branch: Node, new_parent: Node) fails tally.BeneathItself {
     or last Steps.begin_move returned :already_there
   claim before Steps.begin_move(_, _, _) { not Steps.begin_move returned :begun(_) }
   claim after Steps.begin_move returned :begun(ours) {
-    Steps.end_move(directory_key, ours.number) called
+    Steps.end_revision(directory_key, ours.number) called
   }
 
-  claim before Steps.end_move(_, number) {
+  claim before Steps.end_revision(_, number) {
     last Steps.desk_count returned count
       and (count > 0 or (last tally.relink(_, done) returned _ and done.number == number))
   }

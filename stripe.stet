@@ -143,15 +143,20 @@ internal fn Tree.attachment(self, key: Int) -> (Uplink, i128) {
   (counter.uplink else panic("the root never moves"), counter.moved_in)
 }
 
-internal fn Tree.close_link(edit self, _key: Int, move: MoveNumber, uplink: Uplink) -> Snapshot? {
+internal fn Tree.close_link(
+  edit self,
+  _key: Int,
+  move: RevisionNumber,
+  uplink: Uplink,
+) -> Snapshot? {
   @links.close(move, uplink)
 }
 
-internal fn Tree.shift(edit self, key: Int, move: MoveNumber, amount: i128) {
+internal fn Tree.shift(edit self, key: Int, move: RevisionNumber, amount: i128) {
   @at(key).shift(move, amount)
 }
 
-internal fn Tree.open_link(edit self, _key: Int, move: MoveNumber, latest: Snapshot) -> Size? {
+internal fn Tree.open_link(edit self, _key: Int, move: RevisionNumber, latest: Snapshot) -> Size? {
   @links.open(move, latest)
 }
 
@@ -185,8 +190,10 @@ internal fn Tree.begin_move(edit self, _key: Int, branch: Node, to: Node) -> Tur
   turn
 }
 
-internal fn Tree.current_move(self, _key: Int) -> Move? { @the_directory().current_move }
+internal fn Tree.current_revision(self, _key: Int) -> Revision? {
+  @the_directory().current_revision
+}
 
-internal fn Tree.end_move(edit self, _key: Int, number: MoveNumber) {
-  @the_directory().end_move(number)
+internal fn Tree.end_revision(edit self, _key: Int, number: RevisionNumber) {
+  @the_directory().end_revision(number)
 }

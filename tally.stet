@@ -12,12 +12,12 @@
 
 pub module
 
-part stripe, climbing, moving, posting, proofs/stripes
+part stripe, climbing, revising, posting, proofs/stripes
 
 import ./board { Board }
-import ./counter { Counter, MoveNumber, Notice, Snapshot, Uplink }
+import ./counter { Counter, RevisionNumber, Notice, Snapshot, Uplink }
 import ./desk { Desk, Posting }
-import ./directory { Directory, Move, Turn }
+import ./directory { Directory, Move, Revision, Turn }
 import ./links { Link, Links }
 import ./outline { Outline }
 import ./shape { Shape }
@@ -118,7 +118,7 @@ pub fn exact_total(tree: port Tree, node: Node) -> i128 {
   listing = tree.branch(directory_key, node) catch _ { panic(unknown_node) }
 
   // The list may reflect a move that's under way. Later quick reads have to agree with this one.
-  finish_current_move(tree)
+  finish_current_revision(tree)
 
   match listing {
     :counter_keys(keys) => flush_counters(tree, keys)
@@ -139,8 +139,8 @@ pub fn move(tree: port Tree, branch: Node, new_parent: Node) fails BeneathItself
   loop {
     turn = tree.begin_move(directory_key, branch, new_parent) catch _ { panic(unknown_node) }
     match turn {
-      :begun(ours) => return finish_move(tree, ours)
-      :behind(earlier) => finish_move(tree, earlier)
+      :begun(ours) => return finish_revision(tree, :move(ours))
+      :behind(earlier) => finish_revision(tree, earlier)
       :already_there => return
       :refused => fail BeneathItself {}
     }
@@ -152,7 +152,7 @@ pub fn parent_of(tree: port Tree, node: Node) -> Node? {
   parent = tree.parent(directory_key, node) catch _ { panic(unknown_node) }
 
   // As in `exact_total`, later quick reads have to agree with the answer.
-  finish_current_move(tree)
+  finish_current_revision(tree)
   parent
 }
 

@@ -22,7 +22,7 @@ pub spec data Past {
   keys: List<Size>,
   reported: List<Int>,
   seats: List<Seat>,
-  last_move: Int,
+  last_revision: Int,
 }
 
 // Whether the stripes hold just these seats, linked as the tree says.
@@ -47,8 +47,8 @@ pub spec fn Past.is_sound(self) -> Bool {
     and shares_of(@seats).sum() <= @allowance
     and every node, seat in @seats {
       seat.counter.own_count() == @reported[node]
-        and seat.counter.last_shift <= @last_move
-        and (seat.counter.uplink?.made_by else 0) <= @last_move
+        and seat.counter.last_shift <= @last_revision
+        and (seat.counter.uplink?.made_by else 0) <= @last_revision
         and (seat.is_delivered()
           or (seat.latest.version < seat.counter.snapshot.version
             and not seat.counter.is_settled()))
@@ -78,7 +78,7 @@ pub type Counters { pub readonly stripes: List<Tree>, pub readonly past: ProofOn
   claim @past.is_kept_in(@stripes)
   claim @past.is_sound()
   claim every stripe in @stripes {
-    stripe.board is none and stripe.links.last_move() <= @past.last_move
+    stripe.board is none and stripe.links.last_revision() <= @past.last_revision
   }
   claim @stripes[directory_key].directory is some(directory)
     and is_directory_of(directory.value, @past)
@@ -86,8 +86,8 @@ pub type Counters { pub readonly stripes: List<Tree>, pub readonly past: ProofOn
 spec fn is_directory_of(directory: Directory, past: Past) -> Bool {
   directory.shape.outline == past.tree
     and directory.keys == past.keys
-    and directory.last_move == past.last_move
-    and directory.current_move is none
+    and directory.last_revision == past.last_revision
+    and directory.current_revision is none
 }
 
 // The number of a node, where the real step is only told its key.
@@ -107,7 +107,14 @@ pub fn Counters.start(plan: Plan, allowance: Allowance) -> Counters {
   Counters {
     stripes,
     past: proof_only(
-      Past { allowance, tree: plan.shape.outline, keys: plan.keys, reported, seats, last_move: 0 }
+      Past {
+        allowance,
+        tree: plan.shape.outline,
+        keys: plan.keys,
+        reported,
+        seats,
+        last_revision: 0,
+      }
     ),
   }
 }
@@ -224,23 +231,23 @@ pub fn Counters.move(edit self, branch: Node, new_parent: Node) -> Bool fails Un
   spec directory = (@stripes[directory_key].directory else never).value
   prove directory.shape.outline == tree
     and directory.keys == was.keys
-    and directory.last_move == move.number
+    and directory.last_revision == move.number
   relink(edit @stripes, move, proof_only(was))
   prove @stripes[directory_key].directory?.value == directory
-  end_move(edit @stripes[directory_key], move.number)
+  end_revision(edit @stripes[directory_key], move.number)
 
   spec seats = range_list(0, tree.size())
     .map(node => Seat { ..was.seats[node], counter: counter_at(@stripes, was.keys[node]) })
   prove lags(seats) == lags(was.seats) and shares_of(seats) == shares_of(was.seats)
   proof move_adds_up(was.seats, seats, was.tree, was.reported, move)
-  spec past = Past { ..was, tree, seats, last_move: move.number }
+  spec past = Past { ..was, tree, seats, last_revision: move.number }
   prove past.is_kept_in(@stripes)
   prove past.is_sound()
   @past = proof_only(past)
   true
 }
 
-fn end_move(edit stripe: Tree, number: Size) {
+fn end_revision(edit stripe: Tree, number: Size) {
   spec was = old stripe
 
   claim stripe.counters == was.counters
@@ -250,10 +257,10 @@ fn end_move(edit stripe: Tree, number: Size) {
     and stripe.directory is some(after)
     and after.value.shape.outline == before.value.shape.outline
     and after.value.keys == before.value.keys
-    and after.value.last_move == before.value.last_move
-    and (number != before.value.last_move or after.value.current_move is none)
+    and after.value.last_revision == before.value.last_revision
+    and (number != before.value.last_revision or after.value.current_revision is none)
 
-  stripe.end_move(directory_key, number)
+  stripe.end_revision(directory_key, number)
 }
 
 // Returns the keys of a branch's nodes, and their numbers.

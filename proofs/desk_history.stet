@@ -53,8 +53,9 @@ pub spec fn keeps_own_reports(before: Mark, after: Mark) -> Bool {
 
 spec fn precedes(earlier: Mark, later: Mark) -> Bool {
   earlier.written.is_prefix_of(later.written)
-    and earlier.desk.last_move <= later.desk.last_move
-    and (earlier.desk.last_move < later.desk.last_move or earlier.moved_in == later.moved_in)
+    and earlier.desk.last_revision <= later.desk.last_revision
+    and (earlier.desk.last_revision < later.desk.last_revision
+      or earlier.moved_in == later.moved_in)
 }
 
 // Whether adding the mark's newer entries to the board would leave it showing that mark.
@@ -82,7 +83,7 @@ pub proof fn ends_are_sound(history: History, stage: Stage) {
   claim on_board.is_sound() and on_board.is_at(stage) and on_board.size() == stage.now.size()
   claim latest.desk.follows_outline() and latest.reported.size == latest.size()
   claim on_board.reported.size == on_board.size()
-  claim on_board.desk.last_move <= latest.desk.last_move
+  claim on_board.desk.last_revision <= latest.desk.last_revision
   claim latest.desk.allowance == on_board.desk.allowance
 }
 
@@ -117,9 +118,9 @@ pub proof fn step_keeps_history(
   added = desk.log.entries[latest.desk.log.entries.size..]
   step_is_sound(latest, desk, node, amount)
   if stage.move is some(move) {
-    prove every entry in added { entry.after_move == desk.last_move }
+    prove every entry in added { entry.after_revision == desk.last_revision }
     prove left_behind(added, move)
-      == if desk.last_move < move.number { passed_in(added, move.branch.number) } else { 0 }
+      == if desk.last_revision < move.number { passed_in(added, move.branch.number) } else { 0 }
   }
 
   longer_history_is_sound(history, stage, next)
@@ -129,7 +130,7 @@ pub proof fn relink_keeps_history(history: History, stage: Stage, desk: Desk, mo
   spec latest = history.latest()
 
   require history.is_sound(stage), stage.is_sound(), stage.move == move
-  require latest.desk.last_move < move.number, desk.follows_outline()
+  require latest.desk.last_revision < move.number, desk.follows_outline()
   require desk.has_only_logged_since(latest.desk), desk.allowance == latest.desk.allowance
   require desk.is_relinked(latest.desk, move.number, move.branch.number, move.new_parent.number)
 
@@ -184,14 +185,14 @@ pub proof fn posting_keeps_history(history: History, stage: Stage, at: Int) {
 pub proof fn new_move_keeps_history(history: History, stage: Stage, move: Move) {
   spec on_board = history.on_board()
 
-  require history.is_sound(stage), on_board.desk.last_move == stage.number()
+  require history.is_sound(stage), on_board.desk.last_revision == stage.number()
   require move.number == stage.number() + 1
 
   claim history.is_sound(stage.after(move))
 
   // Whatever can still be posted is now just one move behind.
   prove every at in history.counted..history.marks.size {
-    history.marks[at].desk.last_move == stage.number()
+    history.marks[at].desk.last_revision == stage.number()
   }
 }
 

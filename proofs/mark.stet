@@ -53,7 +53,7 @@ pub spec fn Mark.is_sound(self) -> Bool {
     and @moved_in.size == @size()
     and @desk.log.first <= @written.size
     and @written[@desk.log.first..] == @desk.log.entries
-    and (every entry in @written { entry.after_move <= @desk.last_move })
+    and (every entry in @written { entry.after_revision <= @desk.last_revision })
     and (every node in 0..@size() {
       own_in(@written, node) + @desk.cells[node].own == @reported[node]
     })
@@ -64,17 +64,17 @@ pub spec fn Mark.is_sound(self) -> Bool {
 
 // Whether the desk has the stage's tree, or is just one move behind.
 pub spec fn Mark.is_at(self, stage: Stage) -> Bool {
-  if @desk.last_move == stage.number() {
+  if @desk.last_revision == stage.number() {
     @desk.outline == stage.now
   } else {
-    @desk.last_move == stage.number() - 1 and @desk.outline == stage.before
+    @desk.last_revision == stage.number() - 1 and @desk.outline == stage.before
   }
 }
 
 // This desk's part of a quick total, when the board has just the entries in this mark.
 pub spec fn Mark.shown(self, stage: Stage, node: Int) -> Int {
   @sent(node)
-    + if stage.move is some(move) and @desk.last_move < move.number {
+    + if stage.move is some(move) and @desk.last_revision < move.number {
       move.change_at(node, @sent(move.branch.number))
     } else {
       0
@@ -121,8 +121,8 @@ pub proof fn first_mark_is_sound(desk: Desk) {
 pub spec fn Mark.leads_to(self, desk: Desk, node: Int, amount: Int) -> Bool {
   was = @desk
   desk.cells.size == was.cells.size
-    and (desk.outline, desk.last_move, desk.allowance)
-      == (was.outline, was.last_move, was.allowance)
+    and (desk.outline, desk.last_revision, desk.allowance)
+      == (was.outline, was.last_revision, was.allowance)
     and desk.follows_outline()
     and desk.has_only_logged_since(was)
     and desk.has_gained(was, node, amount)
@@ -147,7 +147,7 @@ pub proof fn step_is_sound(mark: Mark, desk: Desk, node: Int, amount: Int) {
 
 pub proof fn relink_is_sound(mark: Mark, desk: Desk, stage: Stage, move: Move) {
   require mark.is_sound(), stage.is_sound(), stage.move == move, mark.is_at(stage)
-  require mark.desk.last_move < move.number,
+  require mark.desk.last_revision < move.number,
     desk.follows_outline(),
     desk.has_only_logged_since(mark.desk)
   require desk.is_relinked(mark.desk, move.number, move.branch.number, move.new_parent.number)

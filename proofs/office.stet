@@ -44,7 +44,7 @@ pub spec fn Past.has_one_more_mark(self, was: Past, desk: Int) -> Bool {
   mark = @desks.get(desk)?.latest() else return false
   self == was.with_mark(desk, mark)
     and mark.reported == before.reported
-    and mark.desk.last_move == before.desk.last_move
+    and mark.desk.last_revision == before.desk.last_revision
 }
 
 // The sum of the reports at each node that the board has counted. From each desk, those are all the
@@ -86,17 +86,17 @@ pub type Office { stripes: List<Tree>, pub readonly past: ProofOnly<Past> }
 spec fn is_directory_of(directory: Directory, past: Past) -> Bool {
   directory.shape.outline == past.stage.now
     and directory.keys.size == past.stage.now.size()
-    and directory.last_move == past.stage.number()
-    and if directory.current_move is none {
-      past.has_heard_of_last_move()
+    and directory.last_revision == past.stage.number()
+    and if directory.current_revision is none {
+      past.has_heard_of_last_revision()
     } else {
-      directory.current_move == past.stage.move
+      directory.current_revision is some(:move(move)) and past.stage.move == move
     }
 }
 
 // Whether every desk has made the last move, and the board has all that it logged before that.
-pub spec fn Past.has_heard_of_last_move(self) -> Bool {
-  every history in @desks { history.on_board().desk.last_move == @stage.number() }
+pub spec fn Past.has_heard_of_last_revision(self) -> Bool {
+  every history in @desks { history.on_board().desk.last_revision == @stage.number() }
 }
 
 spec fn is_board_of(board: Board, past: Past) -> Bool {
@@ -137,7 +137,7 @@ proof fn sums_after_step(past: Past, desk: Int, history: History) {
 
 proof fn sums_after_move(desks: [History], stage: Stage, move: Move, node: Int) {
   require move.number == stage.number() + 1
-  require every history in desks { history.on_board().desk.last_move == stage.number() }
+  require every history in desks { history.on_board().desk.last_revision == stage.number() }
   claim shown(desks, stage.after(move), node)
     == shown(desks, stage, node) + move.change_at(node, shown(desks, stage, move.branch.number))
 
@@ -180,7 +180,7 @@ pub fn Office.report_at_desk(edit self, desk: Size, node: Node, amount: Int) -> 
       and latest.reported.size == was.stage.now.size()
       and mark.reported
         == latest.reported.with_item_at(node.number, latest.reported[node.number] + amount)
-      and mark.desk.last_move == latest.desk.last_move
+      and mark.desk.last_revision == latest.desk.last_revision
       and (result or mark.desk.log.entries.is_empty())
   }
 
@@ -293,7 +293,7 @@ pub fn Office.begin_move(edit self, branch: Node, to: Node) -> Turn fails Unknow
       :refused => was.stage.now.is_within(to.number, branch.number)
       :already_there =>
         branch.number != root and was.stage.now.parents.get(branch.number) == to.number
-      :behind(earlier) => was.stage.move == earlier
+      :behind(:move(earlier)) => was.stage.move == earlier
       :begun(_) => true
     }
   }
@@ -322,22 +322,22 @@ pub fn Office.begin_move(edit self, branch: Node, to: Node) -> Turn fails Unknow
 }
 
 // The move can be the last one that began, or any before it.
-pub fn Office.relink_desk(edit self, desk: Size, move: Move) {
+pub fn Office.revise_desk(edit self, desk: Size, move: Move) {
   spec was = old @past
   spec latest = was.desks[desk].latest()
 
   proved require desk < @past.desks.size
   proved require move.number < @past.stage.number() or @past.stage.move == move
-  claim @past.desks[desk].latest().desk.last_move >= move.number
+  claim @past.desks[desk].latest().desk.last_revision >= move.number
   claim @past == was
     or (@past == was.with_mark(desk, @past.desks[desk].latest())
       and @past.desks[desk].latest().reported == latest.reported)
 
   proof ends_are_sound(was.desks[desk], was.stage)
-  @stripes[desk_key(desk)].relink_desk(desk_key(desk), move)
+  @stripes[desk_key(desk)].revise_desk(desk_key(desk), :move(move))
   spec after = @stripes[desk_key(desk)].desk else never
   spec mark = latest.next(after).with_move(move)
-  spec is_news = move.number > latest.desk.last_move
+  spec is_news = move.number > latest.desk.last_revision
   proof if is_news {
     relink_keeps_history(was.desks[desk], was.stage, after, move)
   }
@@ -347,11 +347,11 @@ pub fn Office.relink_desk(edit self, desk: Size, move: Move) {
 }
 
 // A move may only end once every desk has made it, and posted what it had logged by then.
-pub fn Office.end_move(edit self, number: Size) {
-  proved require number != @past.stage.number() or @past.has_heard_of_last_move()
+pub fn Office.end_revision(edit self, number: Size) {
+  proved require number != @past.stage.number() or @past.has_heard_of_last_revision()
   claim @past == old @past
 
-  @stripes[directory_key].end_move(directory_key, number)
+  @stripes[directory_key].end_revision(directory_key, number)
 }
 
 // Whether the node is from this tree's plan.

@@ -31,7 +31,7 @@ fn post_news(edit office: Office, desk: Size) {
   claim before.marks.is_prefix_of(office.past.desks[desk].marks)
     and office.past.desks[desk].counted == before.marks.size
   claim office.past.desks[desk].on_board().reported == before.latest().reported
-  claim office.past.desks[desk].on_board().desk.last_move == before.latest().desk.last_move
+  claim office.past.desks[desk].on_board().desk.last_revision == before.latest().desk.last_revision
   claim office.past.desks[desk].on_board().desk.requested.is_empty()
 
   log = office.news(desk)
@@ -61,11 +61,11 @@ pub fn report(edit office: Office, desk: Size, node: Node, amount: Int) fails Un
 }
 
 // A move can be ended once each desk has been told of it, and it changes no report.
-pub fn finish_move(edit office: Office, move: Move) {
+pub fn finish_revision(edit office: Office, move: Move) {
   spec was = old office.past
 
   proved require office.past.stage.move == move
-  claim office.past.stage == was.stage and office.past.has_heard_of_last_move()
+  claim office.past.stage == was.stage and office.past.has_heard_of_last_revision()
   claim reported(office.past) == reported(was)
 
   desk_count = office.desk_count()
@@ -73,17 +73,17 @@ pub fn finish_move(edit office: Office, move: Move) {
     invariant office.past.stage == was.stage and office.past.desks.size == desk_count
 
     invariant every done in 0..desk {
-      office.past.desks[done].on_board().desk.last_move == move.number
+      office.past.desks[done].on_board().desk.last_revision == move.number
     }
 
-    office.relink_desk(desk, move)
+    office.revise_desk(desk, move)
     proof ends_are_sound(office.past.desks[desk], was.stage)
     post_news(edit office, desk)
   }
 
   prove office.past.desks.map(history => history.latest().reported)
     == was.desks.map(history => history.latest().reported)
-  office.end_move(move.number)
+  office.end_revision(move.number)
 }
 
 // An exact total is the sum of all the reports in the branch.

@@ -39,7 +39,7 @@ fn step_in_both(edit office: Office, nodes: [Node], step: Step) {
     :move(a, b) => {
       (branch, new_parent) = (nodes[a % nodes.size], nodes[b % nodes.size])
       turn = office.begin_move(branch, new_parent)
-      if turn is :begun(move) { finish_move(edit office, move) }
+      if turn is :begun(move) { finish_revision(edit office, move) }
       if turn is :refused {
         expect tally.move(Real, branch, new_parent) fails tally.BeneathItself {}
       } else {

@@ -1,7 +1,7 @@
-// The steps of `relink` in moving.stet, taken on the real stripes with no other thread's in
+// The steps of `relink` in revising.stet, taken on the real stripes with no other thread's in
 // between.
 
-import ../counter { Counter, MoveNumber, Snapshot, Uplink }
+import ../counter { Counter, RevisionNumber, Snapshot, Uplink }
 import ../directory { Move, lists }
 import ../outline { root }
 import ../tally {
@@ -28,13 +28,13 @@ pub fn relink(edit stripes: List<Tree>, move: Move, past: ProofOnly<Past>) {
   spec branch = past.seats[move.branch.number]
 
   proved require past.is_kept_in(stripes), past.is_sound(), past.is_at_rest()
-  proved require move.suits(past.tree), move.is_well_formed(), move.number > past.last_move
+  proved require move.suits(past.tree), move.is_well_formed(), move.number > past.last_revision
   proved require past.has(move.branch), past.has(move.new_parent)
   proved require every node in move.lost { past.has(node) },
     every node in move.gained { past.has(node) }
-  proved require every stripe in stripes { stripe.links.last_move() <= past.last_move }
+  proved require every stripe in stripes { stripe.links.last_revision() <= past.last_revision }
   claim has_same_directory(stripes, old stripes)
-  claim every stripe in stripes { stripe.links.last_move() <= move.number }
+  claim every stripe in stripes { stripe.links.last_revision() <= move.number }
   claim are_linked(
     stripes,
     past.keys,
@@ -101,9 +101,9 @@ fn attach(edit stripes: List<Tree>, move: Move, latest: Snapshot, past: ProofOnl
   proved require past.has(move.branch), past.has(move.new_parent)
   proved require counter_at(stripes, move.branch.key).uplink is some(to)
     and to.made_by < move.number
-  proved require every stripe in stripes { stripe.links.last_move() < move.number }
+  proved require every stripe in stripes { stripe.links.last_revision() < move.number }
   claim has_same_directory(stripes, was)
-    and every stripe in stripes { stripe.links.last_move() <= move.number }
+    and every stripe in stripes { stripe.links.last_revision() <= move.number }
   claim every node, key in past.keys {
     (after, before) = (counter_at(stripes, key), counter_at(was, key))
     if node == move.branch.number {
@@ -136,7 +136,7 @@ spec fn are_shifted(
   was: [Tree],
   keys: [Size],
   nodes: [Node],
-  move: MoveNumber,
+  move: RevisionNumber,
   amount: Int,
 ) -> Bool {
   has_same_directory(now, was)
@@ -158,7 +158,7 @@ spec fn are_shifted(
 fn shift_all(
   edit stripes: List<Tree>,
   nodes: [Node],
-  move: MoveNumber,
+  move: RevisionNumber,
   amount: i128,
   past: ProofOnly<Past>,
 ) {

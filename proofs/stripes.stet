@@ -70,5 +70,5 @@ internal spec fn is_new_counter(stripes: [Tree], key: Int, share: Allowance) -> 
 
 // Whether a stripe has nothing but counters and links, and no move has opened one of those.
 spec fn Tree.is_unused(self) -> Bool {
-  @desk is none and @board is none and @links.last_move() == 0
+  @desk is none and @board is none and @links.last_revision() == 0
 }

@@ -1,18 +1,29 @@
-// Moves a branch while reports go on, one lock at a time.
+// Revises the tree while reports go on, one lock at a time.
 //
-// A thread that finds a move in its way doesn't wait for it, but makes the remaining steps itself.
-// So a mover that's slow, or is stopped partway, holds nobody up.
+// A thread that finds a revision in its way doesn't wait for it, but makes the remaining steps
+// itself. So a caller that's slow, or is stopped partway, holds nobody up.
 
 part of tally
 
-fn finish_current_move(tree: port Tree) {
-  if tree.current_move(directory_key) is some(move) { finish_move(tree, move) }
+fn finish_current_revision(tree: port Tree) {
+  if tree.current_revision(directory_key) is some(revision) { finish_revision(tree, revision) }
 }
 
-fn finish_move(tree: port Tree, move: Move) {
+fn finish_revision(tree: port Tree, revision: Revision) {
   desk_count = tree.desk_count(directory_key)
-  if desk_count > 0 { relink_desks(tree, desk_count, move) } else { relink(tree, move) }
-  tree.end_move(directory_key, move.number)
+  if desk_count > 0 {
+    revise_desks(tree, desk_count, revision)
+  } else {
+    revise_counters(tree, revision)
+  }
+
+  tree.end_revision(directory_key, revision.number())
+}
+
+fn revise_counters(tree: port Tree, revision: Revision) {
+  match revision {
+    :move(move) => relink(tree, move)
+  }
 }
 
 // Each early return here means that another thread has already made all of the steps, since only a
