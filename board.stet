@@ -17,7 +17,7 @@ pub type Board {
   pub readonly last_move: Move? = none,
 }
   claim if @last_move is some(move) { move.is_well_formed() }
-  claim every method { @sums.size == old @sums.size }
+  claim every method except [add_node] { @sums.size == old @sums.size }
 
 // What some entries add to a node's total, if `last_move` was the last to begin.
 pub spec fn credit(entries: [Entry], node: Int, last_move: Move?) -> Int {
@@ -83,6 +83,12 @@ internal fn Board.begin_move(edit self, take move: Move) {
 
   shift(edit @sums, move, @total(move.branch))
   @last_move = move
+}
+
+pub fn Board.add_node(edit self) {
+  claim self == Board { ..old self, sums: old @sums + [Sums {}] }
+
+  @sums.push(Sums {})
 }
 
 fn Board.add(edit self, entry: Entry) {

@@ -58,11 +58,11 @@ pub type Desk {
   claim every cell in @cells { -@slack <= cell.unposted <= @slack }
   claim @cells.map(cell => cell.share).sum() + 2 * @slack <= @allowance
   claim every method { @allowance == old @allowance and @slack == old @slack }
-  claim every method {
+  claim every method except [add_cell] {
     @cells.size == old @cells.size
       and every node, cell in @cells { cell.share == (old @cells)[node].share }
   }
-  claim every method except [relink] {
+  claim every method except [relink, add_cell] {
     @outline == old @outline and @parents == old @parents and @last_revision == old @last_revision
   }
   claim every method except [settle] { @has_only_logged_since(old self) }
@@ -307,6 +307,17 @@ pub spec fn Desk.is_relinked(
     and @cells == was.cells.with_item_at(branch, Cell { ..cell, unposted: 0 })
     and @log.entries == was.log.entries + [entry]
     and @requested == was.requested
+}
+
+// Makes the cell of a node that's opening. As in `relink`, only the first call has any effect.
+pub fn Desk.add_cell(edit self, revision: RevisionNumber, parent: Size, share: Allowance) {
+  require parent < @cells.size
+
+  if revision <= @last_revision { return }
+  @cells.push(Cell { share })
+  @parents.push(parent)
+  @outline = proof_only(@outline.with_child(parent))
+  @last_revision = revision
 }
 
 // Records that the board has every entry that's numbered below `end`.

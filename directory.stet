@@ -4,6 +4,8 @@
 import ./counter { RevisionNumber }
 import ./outline { Outline, root, total_after_move }
 import ./shape { Shape, has_parents_first, lists_branch, lists_only_above }
+import ./shares { Allowance }
+import ./tally { deal_key, lock_count }
 
 // A node's number in the shape, and the key of its counter.
 pub type Node { internal number: Size, internal key: Size }
@@ -62,39 +64,54 @@ pub spec fn lists(nodes: [Node], number: Int) -> Bool {
 
 pub spec fn numbers_of(nodes: [Node]) -> List<Size> { nodes.map(node => node.number) }
 
+// All that a thread needs to finish opening a node.
+pub data Opening { number: RevisionNumber, node: Node, parent: Node, share: Allowance }
+
 // A change to the tree itself, which takes many steps. Any thread can make those.
-pub type Revision = move(Move)
+pub type Revision = move(Move) | opening(Opening)
 
 pub fn Revision.number(self) -> RevisionNumber {
   match self {
     :move(move) => move.number
+    :opening(opening) => opening.number
   }
 }
 
-// The answer to a request for a move. One that's `behind` a revision has to be made again after it.
+// The answers to requests. One that's `behind` a revision has to be made again after it.
 pub type Turn = begun(Move) | behind(Revision) | already_there | refused
+pub type OpeningTurn = begun(Opening) | behind(Revision)
 
-// `keys` has the key of each node's counter, and is shared with the plan. `shape` is as it will be
-// after `current_revision`.
+// `keys` has the key of each node's counter, and is shared with the plan until a node opens.
+// `shape` is as it will be after `current_revision`.
 pub type Directory {
   pub readonly shape: Shape,
   pub readonly keys: Frozen<List<Size>>,
+  nodes_per_lock: [Size; lock_count],
   pub readonly last_revision: RevisionNumber = 0,
   pub readonly current_revision: Revision? = none,
 }
   claim if @current_revision is some(revision) { revision.number() == @last_revision }
-  // Nothing but a new move changes the tree, and nothing but its end lets another begin.
-  claim every method except [begin_move] {
+  // Nothing but a new revision changes the tree, and nothing but its end lets another begin.
+  claim every method except [begin_move, begin_opening] {
     identical(self, Directory { ..old self, current_revision: @current_revision })
   }
 
-pub fn Directory.new(take shape: Shape, take keys: Frozen<List<Size>>) -> Directory {
-  Directory { shape, keys }
+pub fn Directory.new(
+  take shape: Shape,
+  take keys: Frozen<List<Size>>,
+  nodes_per_lock: [Size; lock_count],
+) -> Directory {
+  Directory { shape, keys, nodes_per_lock }
 }
 
 pub fn Directory.has(self, node: Node) -> Bool { @keys.get(node.number) == node.key }
 
 pub fn Directory.parent(self, node: Node) -> Node? { @node(try @shape.parent(node.number)) }
+
+// Returns them in the order that they were planned or opened.
+pub fn Directory.children(self, node: Node) -> List<Node> {
+  @nodes(@shape.children(node.number).sorted())
+}
 
 // Returns the numbers of `top` and every node beneath it, with each parent before its children.
 pub fn Directory.branch(self, top: Node) -> List<Size> {
@@ -152,6 +169,21 @@ internal fn Directory.begin_move(edit self, branch: Node, new_parent: Node) -> T
 
   @current_revision = Revision.move(move)
   :begun(move)
+}
+
+// The new node depends only on how many came before it, so it's the same in each of a plan's trees.
+internal fn Directory.begin_opening(edit self, parent: Node) -> OpeningTurn {
+  proved require @has(parent)
+
+  if @current_revision is some(earlier) { return :behind(earlier) }
+
+  number = @shape.add(parent.number)
+  key = deal_key(edit @nodes_per_lock, number % lock_count)
+  @keys.edit_value(keys => keys.push(key))
+  @last_revision += 1
+  opening = Opening { number: @last_revision, node: Node { number, key }, parent, share: 0 }
+  @current_revision = Revision.opening(opening)
+  :begun(opening)
 }
 
 // Each thread that helped with a revision calls this, perhaps after the next one has begun.

@@ -73,8 +73,8 @@ pub fn Links.accept(edit self, notice: Notice) -> i128? {
   notice.snapshot.total - replace(edit link.latest, notice.snapshot).total
 }
 
-// The rest are steps of a move. Several threads may make the same step, and a slow one may make it
-// long after that move has ended, so each takes effect only the first time.
+// The rest are steps of a revision. Several threads may make the same step, and a slow one may make
+// it long after that revision has ended, so each takes effect only the first time.
 
 // Stops taking a child's snapshots, and returns the last one that was taken. Returns none if the
 // slot has since gone to another link.
@@ -100,7 +100,7 @@ pub fn Links.close(edit self, move: RevisionNumber, uplink: Uplink) -> Snapshot?
 }
 
 // Starts taking the snapshots that a new child makes after `latest`, and returns the link's slot.
-// Returns none if a later move has opened a link here.
+// Returns none if a later revision has opened a link here.
 pub fn Links.open(edit self, move: RevisionNumber, latest: Snapshot) -> Size? {
   claim (result is none) == (move < (old self).last_revision())
   claim @last_revision() == max(move, (old self).last_revision())

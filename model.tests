@@ -20,6 +20,15 @@ pub fn Model.total(self, branch: Int) -> i128 {
   total
 }
 
+pub fn Model.children(self, node: Int) -> List<Int> {
+  List.filled_by(@parents.size, other => Int(other)).filter(other => @parents[other] == node)
+}
+
+pub fn Model.open(edit self, parent: Int) {
+  @parents.push(parent)
+  @counts.push(0)
+}
+
 // Returns false if the move is refused.
 pub fn Model.move(edit self, branch: Int, new_parent: Int) -> Bool {
   if @is_within(new_parent, branch) { return false }

@@ -23,6 +23,7 @@ fn finish_revision(tree: port Tree, revision: Revision) {
 fn revise_counters(tree: port Tree, revision: Revision) {
   match revision {
     :move(move) => relink(tree, move)
+    :opening(opening) => attach(tree, opening)
   }
 }
 
@@ -46,4 +47,11 @@ internal fn relink(tree: port Tree, move: Move) {
 
   slot = tree.open_link(move.new_parent.key, move.number, latest) else return
   tree.redirect(move.branch.key, Uplink { parent: move.new_parent.key, slot, made_by: move.number })
+}
+
+// Gives a new node its link and its counter, unless a later revision shows that it has them.
+internal fn attach(tree: port Tree, opening: Opening) {
+  Opening { number, node, parent, share } = opening
+  slot = tree.open_link(parent.key, number, Snapshot {}) else return
+  tree.add_counter(node.key, share, Uplink { parent: parent.key, slot, made_by: number })
 }

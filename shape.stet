@@ -110,6 +110,15 @@ pub fn Shape.branch(self, top: Size) -> List<Size> {
   nodes
 }
 
+// Returns a node's children, in the order that they joined.
+pub fn Shape.children(self, parent: Size) -> List<Size> {
+  require parent < @parents.size
+
+  var nodes = List<Size>()
+  @add_children(parent, edit nodes)
+  nodes
+}
+
 // Adds a node's children to a list, in the order that they joined.
 inline fn Shape.add_children(self, parent: Size, edit nodes: List<Size>) {
   spec before = old nodes

@@ -31,12 +31,21 @@ pub port type Tree {
   internal readonly board: Box<Board>? = none,
 }
   // Only a report changes what an exact read adds up.
-  claim every method except [gather, at, the_directory, the_desk, the_board] {
+  claim every method except [gather, add_counter, at, the_directory, the_desk, the_board] {
     @counters.size == old @counters.size
       and every at, counter in @counters { counter.own_count() == (old @counters)[at].own_count() }
   }
   // Flushing, settling, and closing or opening a link leave every total as it was.
-  claim every method except [gather, receive, shift, at, the_directory, the_desk, the_board] {
+  claim every method except [
+    gather,
+    receive,
+    shift,
+    add_counter,
+    at,
+    the_directory,
+    the_desk,
+    the_board,
+  ] {
     @counters.size == old @counters.size
       and every at, counter in @counters { counter.count() == (old @counters)[at].count() }
   }
@@ -44,7 +53,12 @@ pub port type Tree {
 // What came of delivering a notice. It's `passed_on` if the parent has its own to be carried.
 internal type Delivery = absorbed | passed_on(Notice) | link_closed
 
-fn key_at(stripe: Size, position: Size) -> Size { position * stripe_count + stripe }
+// Returns the key of the next free position under a lock.
+internal fn deal_key(edit nodes_per_lock: [Size; lock_count], lock: Lock) -> Size {
+  key = nodes_per_lock[lock] * stripe_count + lock
+  nodes_per_lock[lock] += 1
+  key
+}
 
 // Makes each node's counter, in the place that its key names.
 fn make_counters(shape: Shape, keys: [Size], allowance: Allowance) -> List<Tree> {
@@ -162,6 +176,18 @@ internal fn Tree.open_link(edit self, _key: Int, move: RevisionNumber, latest: S
 
 internal fn Tree.redirect(edit self, key: Int, uplink: Uplink) { @at(key).redirect(uplink) }
 
+// Several threads may make this step, but only the first has any effect.
+internal fn Tree.add_counter(edit self, key: Int, share: Allowance, uplink: Uplink) {
+  claim @counters
+    == if key / stripe_count == old @counters.size {
+      old @counters + [Counter.new(share, uplink)]
+    } else {
+      old @counters
+    }
+
+  if key / stripe_count == @counters.size { @counters.push(Counter.new(share, uplink)) }
+}
+
 // The steps below are the directory's, and are called with its key.
 
 fn Tree.check_listed(self, node: Node) {
@@ -182,11 +208,23 @@ internal fn Tree.parent(self, _key: Int, node: Node) -> Node? fails UnknownKey {
   @the_directory().parent(node)
 }
 
+internal fn Tree.children(self, _key: Int, node: Node) -> List<Node> fails UnknownKey {
+  @check_listed(node)
+  @the_directory().children(node)
+}
+
 internal fn Tree.begin_move(edit self, _key: Int, branch: Node, to: Node) -> Turn fails UnknownKey {
   @check_listed(branch)
   @check_listed(to)
   turn = @the_directory().begin_move(branch, to)
   if turn is :begun(move) and @board is not none { @the_board().begin_move(move) }
+  turn
+}
+
+internal fn Tree.begin_opening(edit self, _key: Int, parent: Node) -> OpeningTurn fails UnknownKey {
+  @check_listed(parent)
+  turn = @the_directory().begin_opening(parent)
+  if turn is :begun(_) and @board is not none { @the_board().add_node() }
   turn
 }
 

@@ -17,7 +17,7 @@ part stripe, climbing, revising, posting, proofs/stripes
 import ./board { Board }
 import ./counter { Counter, RevisionNumber, Notice, Snapshot, Uplink }
 import ./desk { Desk, Posting }
-import ./directory { Directory, Move, Revision, Turn }
+import ./directory { Directory, Move, Opening, OpeningTurn, Revision, Turn }
 import ./links { Link, Links }
 import ./outline { Outline }
 import ./shape { Shape }
@@ -29,8 +29,9 @@ pub type Allowance = shares.Allowance
 // The number of one of a tree's locks.
 pub type Lock = Int where 0 <= it < lock_count
 
-// Refers to a node in any tree that's started from its plan. Nothing ties it to that plan, so in
-// another plan's tree it either causes a panic or means some other node.
+// Refers to a node in any tree that's started from its plan or, if it was opened, that has had the
+// same openings. Nothing ties it to those, so in another tree it either causes a panic or means
+// some other node.
 pub type Node = directory.Node
 
 // The top of every tree. Its total is the grand total.
@@ -67,9 +68,7 @@ pub fn Plan.add(edit self, parent: Node, lock: Lock? = none) -> Node {
   claim @shape.outline == (old @shape.outline).with_child(parent.number)
 
   number = @shape.add(parent.number)
-  chosen = lock else (number % lock_count)
-  key = key_at(chosen, @nodes_per_lock[chosen])
-  @nodes_per_lock[chosen] += 1
+  key = deal_key(edit @nodes_per_lock, lock else (number % lock_count))
   @keys.edit_value(keys => keys.push(key))
   Node { number, key }
 }
@@ -85,7 +84,7 @@ pub fn Plan.start(self, allowance: Allowance, threads: Size = 0) -> List<Tree> {
     make_counters(@shape, @keys.value, allowance)
   }
 
-  stripes[directory_key].directory = Box.of(Directory.new(@shape, @keys))
+  stripes[directory_key].directory = Box.of(Directory.new(@shape, @keys, @nodes_per_lock))
   stripes
 }
 
@@ -117,7 +116,8 @@ pub fn quick_total(tree: port Tree, node: Node) -> i128 {
 pub fn exact_total(tree: port Tree, node: Node) -> i128 {
   listing = tree.branch(directory_key, node) catch _ { panic(unknown_node) }
 
-  // The list may reflect a move that's under way. Later quick reads have to agree with this one.
+  // The list may reflect a revision that's under way. Later quick reads have to agree with this
+  // one.
   finish_current_revision(tree)
 
   match listing {
@@ -147,6 +147,21 @@ pub fn move(tree: port Tree, branch: Node, new_parent: Node) fails BeneathItself
   }
 }
 
+// Adds a node beneath `parent`, with a count of 0, and returns it. Trees from one plan that are
+// given the same openings and closings, in the same order, return equal nodes.
+pub fn open(tree: port Tree, parent: Node) -> Node {
+  loop {
+    turn = tree.begin_opening(directory_key, parent) catch _ { panic(unknown_node) }
+    match turn {
+      :begun(ours) => {
+        finish_revision(tree, :opening(ours))
+        return ours.node
+      }
+      :behind(earlier) => finish_revision(tree, earlier)
+    }
+  }
+}
+
 // Returns the node that this one is now directly beneath, or none for the root.
 pub fn parent_of(tree: port Tree, node: Node) -> Node? {
   parent = tree.parent(directory_key, node) catch _ { panic(unknown_node) }
@@ -154,6 +169,16 @@ pub fn parent_of(tree: port Tree, node: Node) -> Node? {
   // As in `exact_total`, later quick reads have to agree with the answer.
   finish_current_revision(tree)
   parent
+}
+
+// Returns the nodes that are now directly beneath this one, in the order that they were planned or
+// opened.
+pub fn children_of(tree: port Tree, node: Node) -> List<Node> {
+  children = tree.children(directory_key, node) catch _ { panic(unknown_node) }
+
+  // One of them may still be opening, and the caller can't use it until that's done.
+  finish_current_revision(tree)
+  children
 }
 
 const unknown_node = "the node isn't in this tree"

@@ -293,7 +293,7 @@ pub fn Office.begin_move(edit self, branch: Node, to: Node) -> Turn fails Unknow
       :refused => was.stage.now.is_within(to.number, branch.number)
       :already_there =>
         branch.number != root and was.stage.now.parents.get(branch.number) == to.number
-      :behind(:move(earlier)) => was.stage.move == earlier
+      :behind(earlier) => earlier is :move(move) and was.stage.move == move
       :begun(_) => true
     }
   }

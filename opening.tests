@@ -1,0 +1,120 @@
+// Opens and closes nodes, one call at a time.
+
+import ./model { Model }
+import ./tally {
+  Allowance, BeneathItself, Node, Plan, children_of, directory_key, exact_total, move, open,
+  parent_of, quick_total, report, root,
+}
+
+locked port Gloves = tally.Tree
+
+data City { plan: Plan, north: Node, south: Node, a: Node, room_1: Node, room_2: Node }
+
+// Clinic A is in the north, and has both rooms.
+fn city() -> City {
+  var plan = Plan.new()
+  north = plan.add(root)
+  south = plan.add(root)
+  a = plan.add(north)
+  room_1 = plan.add(a)
+  room_2 = plan.add(a)
+  City { plan, north, south, a, room_1, room_2 }
+}
+
+fn totals(nodes: [Node]) -> List<i128> { nodes.map(node => exact_total(Gloves, node)) }
+
+test "an opened clinic counts and moves like a planned one" {
+  City { plan, north, south, a, room_1, .. } = city()
+  with Gloves = plan.start(100, threads: each(0, 4)) {
+    report(Gloves, room_1, 30, thread: 1)
+    b = open(Gloves, south)
+    room_3 = open(Gloves, b)
+    expect totals([b]) == [0]
+
+    report(Gloves, room_3, 500, thread: 2)
+    expect totals([room_3, b, south, root]) == [500, 500, 500, 530]
+
+    move(Gloves, b, north)
+    expect totals([north, south]) == [530, 0] and children_of(Gloves, north) == [a, b]
+    expect move(Gloves, north, room_3) fails BeneathItself {}
+
+    for to in [south, north] { move(Gloves, a, to) }
+    expect children_of(Gloves, north) == [a, b]
+  }
+}
+
+test "an opener that's stopped holds nobody up, and its node is ready for whoever finds it" {
+  City { plan, south, .. } = city()
+  with Gloves = plan.start(100, threads: each(0, 4)) {
+    first = open(Gloves, south)
+    expect Gloves.begin_opening(directory_key, south) is :begun(_)
+
+    rooms = children_of(Gloves, south)
+    for room in rooms { report(Gloves, room, 500, thread: 3) }
+    expect rooms.size == 2 and rooms[0] == first and quick_total(Gloves, south) == 1000
+  }
+}
+
+// A u8 picks a node, modulo the number of them.
+type Step = report_small(u8, i8) | report_any(u8, Int) | read_exactly(u8) | move(u8, u8) | open(u8)
+
+// The model looks at every pair of nodes after each step, so more than these would be too slow.
+type Planned = List<u8> where it.size <= 24
+type Steps = List<Step> where it.size <= 80
+
+test "a tree that grows agrees with a plain one" (planned: Planned, allowance: u8, steps: Steps) {
+  var plan = Plan.new(), nodes: List<Node> = [root], model = Model.new([none])
+  for pick in planned {
+    model.open(pick % nodes.size)
+    nodes.push(plan.add(nodes[pick % nodes.size], lock: pick % 3))
+  }
+
+  threads = each(0, 3)
+  whole = Int(allowance) * (threads + 1)
+  with Gloves = plan.start(whole, threads) {
+    for turn, step in steps {
+      step_in_both(edit nodes, edit model, step, if turn % 5 == 4 { none } else { turn % 4 })
+      expect_agreement(nodes, model, whole)
+    }
+  }
+}
+
+fn step_in_both(edit nodes: List<Node>, edit model: Model, step: Step, thread: Size?) {
+  match step {
+    :report_small(pick, amount) =>
+      step_in_both(edit nodes, edit model, :report_any(pick, amount), thread)
+    :report_any(pick, amount) => {
+      report(Gloves, nodes[pick % nodes.size], amount, thread)
+      model.counts[pick % nodes.size] += amount
+    }
+    :read_exactly(pick) => {
+      top = pick % nodes.size
+      expect exact_total(Gloves, nodes[top]) == model.total(top)
+      for i, node in nodes {
+        if model.is_within(i, top) { expect quick_total(Gloves, node) == model.total(i) }
+      }
+    }
+    :move(a, b) => {
+      (branch, to) = (a % nodes.size, b % nodes.size)
+      if model.move(branch, to) {
+        expect move(Gloves, nodes[branch], nodes[to]) succeeds
+      } else {
+        expect move(Gloves, nodes[branch], nodes[to]) fails BeneathItself {}
+      }
+    }
+    :open(pick) => {
+      model.open(pick % nodes.size)
+      node = open(Gloves, nodes[pick % nodes.size])
+      expect not nodes.has(node)
+      nodes.push(node)
+    }
+  }
+}
+
+fn expect_agreement(nodes: [Node], model: Model, allowance: Allowance) {
+  for i, node in nodes {
+    expect (quick_total(Gloves, node) - model.total(i)).abs() <= allowance
+    expect parent_of(Gloves, node) == model.parents[i].map(parent => nodes[parent])
+    expect children_of(Gloves, node) == model.children(i).map(child => nodes[child])
+  }
+}
