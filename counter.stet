@@ -38,13 +38,13 @@ pub type Counter {
   // apart from the flow, and never climbs, so a move can't disturb the totals above it.
   pub readonly moved_in: i128 = 0,
   pub readonly uplink: Uplink?,
-  pub readonly last_shift: RevisionNumber = 0,
+  pub readonly last_revision: RevisionNumber = 0,
   // Brings a counter to 128 bytes, or two whole cache lines, which makes reports 4% faster.
   padding: Int = 0,
 }
   claim -@share <= @pending <= @share
   claim @settled_version <= @snapshot.version
-  claim every method { @share == old @share }
+  claim every method except [lower_share, raise_share] { @share == old @share }
   // A version stands for one total, so a parent can tell from it alone whether a snapshot is new.
   claim every method {
     @snapshot == old @snapshot or @snapshot.version > old @snapshot.version
@@ -136,17 +136,17 @@ fn Counter.take_snapshot(edit self, gathered: i128) {
   @pending = 0
 }
 
-// The rest are steps of a move. Several threads may make the same step, and a slow one may make it
-// long after that move has ended, so each takes effect only the first time.
+// The rest are steps of a revision. Several threads may make the same step, and a slow one may make
+// it long after that revision has ended, so each takes effect only the first time.
 
 // Accounts for a branch that this node gains or, if `amount` is negative, loses.
 pub fn Counter.shift(edit self, move: RevisionNumber, amount: i128) {
-  claim @count() == (old self).count() + if move > old @last_shift { amount } else { 0 }
-  claim @last_shift == max(move, old @last_shift)
-  claim self == Counter { ..old self, moved_in: @moved_in, last_shift: @last_shift }
+  claim @count() == (old self).count() + if move > old @last_revision { amount } else { 0 }
+  claim @last_revision == max(move, old @last_revision)
+  claim self == Counter { ..old self, moved_in: @moved_in, last_revision: @last_revision }
 
-  if move <= @last_shift { return }
-  @last_shift = move
+  if move <= @last_revision { return }
+  @last_revision = move
   @moved_in += amount
 }
 
@@ -157,4 +157,28 @@ pub fn Counter.redirect(edit self, uplink: Uplink) {
   claim self == if is_newer { Counter { ..old self, uplink } } else { old self }
 
   if @uplink is some(current) and current.made_by < uplink.made_by { @uplink = uplink }
+}
+
+// Cuts the share to this one, if it's larger. Others may only be given the difference once the
+// notice has been carried, since the node may have held back that much until now.
+pub fn Counter.lower_share(edit self, revision: RevisionNumber, share: Allowance) -> Notice? {
+  claim @count() == (old self).count() and @own_count() == (old self).own_count()
+  claim @share == if revision < old @last_revision { old @share } else { min(share, old @share) }
+  claim @last_revision == max(revision, old @last_revision) and @owes(result)
+
+  if revision >= @last_revision {
+    if not (-share <= @pending <= share) { @take_snapshot(@pending) }
+    @share = min(share, @share)
+    @last_revision = revision
+  }
+
+  @notice()
+}
+
+// Follows the same revision's `lower_share`.
+pub fn Counter.raise_share(edit self, revision: RevisionNumber, share: Allowance) {
+  claim self == Counter { ..old self, share: @share }
+  claim @share == if revision == @last_revision { max(share, old @share) } else { old @share }
+
+  if revision == @last_revision { @share = max(share, @share) }
 }

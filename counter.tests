@@ -53,3 +53,13 @@ test "a step of a move does nothing when it's repeated, or comes after a later m
   node.redirect(Uplink { parent: 7, slot: 7, made_by: move })
   expect node == before
 }
+
+test "a smaller share passes up what no longer fits, and a late division does nothing" {
+  var child = new_child()
+  expect child.gather(7) is none and child.lower_share(1, 7) is none
+  expect child.lower_share(2, 6)?.snapshot.total == 7
+
+  child.raise_share(1, 50)
+  _ = child.lower_share(1, 0)
+  expect child.share == 6 and child.total() == 7
+}

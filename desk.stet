@@ -9,6 +9,7 @@
 // finished reports from piling up behind a slow thread.
 
 import ./counter { RevisionNumber }
+import ./directory { Division }
 import ./outline { Outline, total_after_change }
 import ./shape { Shape, root }
 import ./shares { Allowance }
@@ -46,6 +47,8 @@ pub type Desk {
   // The root's is never used.
   parents: List<Size>,
   pub readonly slack: Allowance,
+  // The part of the allowance that's neither slack nor any cell's share.
+  pub readonly unshared: Allowance,
   // The nodes that exact reads are waiting to have flushed, in order.
   pub readonly requested: List<Size> = [],
   pub readonly log: Posting = Posting {},
@@ -56,13 +59,13 @@ pub type Desk {
 }
   claim @cells.size == @outline.size() and @parents.size == @outline.size()
   claim every cell in @cells { -@slack <= cell.unposted <= @slack }
-  claim @cells.map(cell => cell.share).sum() + 2 * @slack <= @allowance
+  claim @cells.map(cell => cell.share).sum() + @unshared + 2 * @slack <= @allowance
   claim every method { @allowance == old @allowance and @slack == old @slack }
-  claim every method except [add_cell] {
+  claim every method except [add_cell, redivide, set_share] {
     @cells.size == old @cells.size
       and every node, cell in @cells { cell.share == (old @cells)[node].share }
   }
-  claim every method except [relink, add_cell] {
+  claim every method except [relink, add_cell, redivide] {
     @outline == old @outline and @parents == old @parents and @last_revision == old @last_revision
   }
   claim every method except [settle] { @has_only_logged_since(old self) }
@@ -114,6 +117,12 @@ pub spec fn Desk.has_gained(self, was: Desk, node: Int, amount: Int) -> Bool {
   }
 }
 
+// Returns how much of a desk's allowance its cells have to share. The slack counts twice, since
+// during a move a total may lack the branch's as well as its own.
+pub fn for_cells(allowance: Allowance) -> Allowance { allowance - 2 * slack_of(allowance) }
+
+fn slack_of(allowance: Allowance) -> Allowance { allowance / 8 }
+
 // Returns a desk that never keeps more than `allowance` from any total on the board.
 pub fn Desk.new(shape: Shape, allowance: Allowance) -> Desk {
   claim result.is_new(shape.outline, allowance)
@@ -122,12 +131,12 @@ pub fn Desk.new(shape: Shape, allowance: Allowance) -> Desk {
     result.cells[node] == Cell { share }
   }
 
-  // The slack counts twice, since during a move a total may lack the branch's as well as its own.
-  slack = allowance / 8
+  divided = shares.divide(for_cells(allowance), shape)
   Desk {
-    cells: shares.divide(allowance - 2 * slack, shape).map(share => Cell { share }),
+    cells: divided.map(share => Cell { share }),
     parents: List.filled_by(shape.size(), node => shape.parent(node) else root),
-    slack,
+    slack: slack_of(allowance),
+    unshared: for_cells(allowance) - divided.sum(),
     allowance: proof_only(allowance),
     outline: shape.outline,
   }
@@ -314,10 +323,35 @@ pub fn Desk.add_cell(edit self, revision: RevisionNumber, parent: Size, share: A
   require parent < @cells.size
 
   if revision <= @last_revision { return }
+  @unshared -= share
   @cells.push(Cell { share })
   @parents.push(parent)
   @outline = proof_only(@outline.with_child(parent))
   @last_revision = revision
+}
+
+// Gives each cell its new share. As in `relink`, only the first call has any effect.
+pub fn Desk.redivide(edit self, division: Division) {
+  Division { number, nodes, shares: new_shares } = division
+  if number <= @last_revision { return }
+
+  for at, node in reverse nodes {
+    if new_shares[at] < @cells[node.number].share { @set_share(node.number, new_shares[at]) }
+  }
+
+  for at, node in nodes {
+    if new_shares[at] > @cells[node.number].share { @set_share(node.number, new_shares[at]) }
+  }
+
+  @last_revision = number
+}
+
+// Passes up what the cell is holding back, if that no longer fits.
+fn Desk.set_share(edit self, node: Size, share: Allowance) {
+  cell = @cells[node]
+  @unshared += cell.share - share
+  @cells[node] = Cell { ..cell, share, pending: 0 }
+  @gather(node, cell.pending)
 }
 
 // Records that the board has every entry that's numbered below `end`.

@@ -4,7 +4,7 @@
 import ./counter { RevisionNumber }
 import ./outline { Outline, root, total_after_move }
 import ./shape { Shape, has_parents_first, lists_branch, lists_only_above }
-import ./shares { Allowance }
+import ./shares { Allowance, Budget }
 import ./tally { deal_key, lock_count }
 
 // A node's number in the shape, and the key of its counter.
@@ -67,13 +67,17 @@ pub spec fn numbers_of(nodes: [Node]) -> List<Size> { nodes.map(node => node.num
 // All that a thread needs to finish opening a node.
 pub data Opening { number: RevisionNumber, node: Node, parent: Node, share: Allowance }
 
+// A new share for each node. Parents are listed before their children.
+pub data Division { number: RevisionNumber, nodes: List<Node>, shares: List<Allowance> }
+
 // A change to the tree itself, which takes many steps. Any thread can make those.
-pub type Revision = move(Move) | opening(Opening)
+pub type Revision = move(Move) | opening(Opening) | division(Division)
 
 pub fn Revision.number(self) -> RevisionNumber {
   match self {
     :move(move) => move.number
     :opening(opening) => opening.number
+    :division(division) => division.number
   }
 }
 
@@ -87,21 +91,24 @@ pub type Directory {
   pub readonly shape: Shape,
   pub readonly keys: Frozen<List<Size>>,
   nodes_per_lock: [Size; lock_count],
+  pub readonly budget: Budget,
   pub readonly last_revision: RevisionNumber = 0,
   pub readonly current_revision: Revision? = none,
 }
   claim if @current_revision is some(revision) { revision.number() == @last_revision }
   // Nothing but a new revision changes the tree, and nothing but its end lets another begin.
-  claim every method except [begin_move, begin_opening] {
+  claim every method except [begin_move, begin_opening, begin_division] {
     identical(self, Directory { ..old self, current_revision: @current_revision })
   }
 
+// `allowance` is what the nodes have to share, at each desk if there are any.
 pub fn Directory.new(
   take shape: Shape,
   take keys: Frozen<List<Size>>,
   nodes_per_lock: [Size; lock_count],
+  allowance: Allowance,
 ) -> Directory {
-  Directory { shape, keys, nodes_per_lock }
+  Directory { shape, keys, nodes_per_lock, budget: Budget.new(allowance) }
 }
 
 pub fn Directory.has(self, node: Node) -> Bool { @keys.get(node.number) == node.key }
@@ -177,13 +184,24 @@ internal fn Directory.begin_opening(edit self, parent: Node) -> OpeningTurn {
 
   if @current_revision is some(earlier) { return :behind(earlier) }
 
+  share = @budget.take_spare() else return :behind(@begin_division())
   number = @shape.add(parent.number)
   key = deal_key(edit @nodes_per_lock, number % lock_count)
   @keys.edit_value(keys => keys.push(key))
   @last_revision += 1
-  opening = Opening { number: @last_revision, node: Node { number, key }, parent, share: 0 }
+  opening = Opening { number: @last_revision, node: Node { number, key }, parent, share }
   @current_revision = Revision.opening(opening)
   :begun(opening)
+}
+
+fn Directory.begin_division(edit self) -> Revision {
+  nodes = @shape.branch(root)
+  shares = @budget.divide(@shape, nodes)
+  division =
+    Revision.division(Division { number: @last_revision + 1, nodes: @nodes(nodes), shares })
+  @last_revision += 1
+  @current_revision = division
+  division
 }
 
 // Each thread that helped with a revision calls this, perhaps after the next one has begun.

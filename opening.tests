@@ -44,7 +44,12 @@ test "an opened clinic counts and moves like a planned one" {
 }
 
 test "an opener that's stopped holds nobody up, and its node is ready for whoever finds it" {
-  City { plan, south, .. } = city()
+  var plan = Plan.new()
+  south = plan.add(root)
+
+  // With this many nodes, the second opening needs no new division.
+  for _ in 0..8 { _ = plan.add(root) }
+
   with Gloves = plan.start(100, threads: each(0, 4)) {
     first = open(Gloves, south)
     expect Gloves.begin_opening(directory_key, south) is :begun(_)
@@ -52,6 +57,37 @@ test "an opener that's stopped holds nobody up, and its node is ready for whoeve
     rooms = children_of(Gloves, south)
     for room in rooms { report(Gloves, room, 500, thread: 3) }
     expect rooms.size == 2 and rooms[0] == first and quick_total(Gloves, south) == 1000
+  }
+}
+
+// Counts the steps that take a change out of its node, or out of its thread.
+fn climbs() -> Size { Gloves.receive.calls.size + Gloves.post.calls.size }
+
+test "each room holds back a fair part of the allowance as soon as it opens" {
+  threads = each(0, 4)
+  with Gloves = Plan.new().start(1_000_000 * max(threads, 1), threads) {
+    for count in 1..=200 {
+      room = open(Gloves, root)
+      before = climbs()
+      report(Gloves, room, 600_000 / (count + 1), thread: 1)
+      expect climbs() == before
+    }
+  }
+}
+
+test "openings don't take a quick total past the allowance, however full the rooms are" {
+  threads = each(0, 4)
+  sign = each(1, -1)
+  with Gloves = Plan.new().start(400, threads) {
+    var rooms = List<Node>(), sum = 0
+    for _ in 0..20 {
+      rooms.push(open(Gloves, root))
+      for turn in 0..200 {
+        expect (quick_total(Gloves, root) - sum).abs() <= 400
+        report(Gloves, rooms[turn / 4 % rooms.size], sign, turn % 4)
+        sum += sign
+      }
+    }
   }
 }
 

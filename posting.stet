@@ -108,6 +108,7 @@ internal fn Tree.revise_desk(edit self, _key: Int, revision: Revision) {
   match revision {
     :move(move) => desk.relink(move.number, move.branch.number, move.new_parent.number)
     :opening(opening) => desk.add_cell(opening.number, opening.parent.number, opening.share)
+    :division(division) => desk.redivide(division)
   }
 }
 

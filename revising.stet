@@ -24,6 +24,7 @@ fn revise_counters(tree: port Tree, revision: Revision) {
   match revision {
     :move(move) => relink(tree, move)
     :opening(opening) => attach(tree, opening)
+    :division(division) => redivide(tree, division)
   }
 }
 
@@ -54,4 +55,17 @@ internal fn attach(tree: port Tree, opening: Opening) {
   Opening { number, node, parent, share } = opening
   slot = tree.open_link(parent.key, number, Snapshot {}) else return
   tree.add_counter(node.key, share, Uplink { parent: parent.key, slot, made_by: number })
+}
+
+// No share grows until all of the others have shrunk, and what they held back has been absorbed. A
+// closed link means that a later move has begun, so another thread has made all of the steps.
+internal fn redivide(tree: port Tree, division: Division) {
+  Division { number, nodes, shares } = division
+  for at, node in reverse nodes {
+    if tree.lower_share(node.key, number, shares[at]) is some(notice) {
+      if not try_to_carry(tree, node.key, notice) { return }
+    }
+  }
+
+  for at, node in nodes { tree.raise_share(node.key, number, shares[at]) }
 }

@@ -12,20 +12,61 @@ pub fn divide(allowance: Allowance, shape: Shape) -> List<Allowance> {
   claim result.sum() <= allowance
   claim result.size == shape.size() and result[root] == 0
 
-  var weights: List<Size> = branch_sizes(shape).map(size => size.isqrt())
-  weights[root] = 0
+  var weights = List<Size>()
+  weigh(edit weights, shape, shape.branch(root))
   in_proportion(allowance, weights)
 }
 
-fn branch_sizes(shape: Shape) -> List<Size> {
-  claim result.size == shape.size()
+// Gives a weight to each of `nodes`, which are listed with parents first. Takes no time for others.
+fn weigh(edit weights: List<Size>, shape: Shape, nodes: [Size]) {
+  claim weights.size == max(old weights.size, shape.size()) and weights[root] == 0
 
-  var sizes = List<Size>.filled(shape.size(), 1)
-  for node in reverse shape.branch(root) {
-    if shape.parent(node) is some(parent) { sizes[parent] += sizes[node] }
+  weights.grow_to(shape.size(), 1)
+  for node in nodes { weights[node] = 1 }
+  for node in reverse nodes {
+    // By now its children have all added the sizes of their branches to it.
+    if shape.parent(node) is some(parent) { weights[parent] += weights[node] }
+    weights[node] = weights[node].isqrt()
   }
 
-  sizes
+  weights[root] = 0
+}
+
+// Keeps the shares fair as a tree grows and shrinks.
+//
+// Dividing the allowance again takes a step for each node. So each division sets aside some spare
+// shares for the nodes that will open, and the next is only due when those have run out. A tree
+// starts with none, so one that never changes uses its whole allowance.
+pub type Budget {
+  pub readonly allowance: Allowance,
+  pub readonly spares: List<Allowance> = [],
+  // Each node's weight at the last division.
+  weights: List<Size> = [],
+}
+
+// More spares would take more from the shares in use, and fewer would make divisions more frequent.
+const nodes_per_spare = 8
+
+pub fn Budget.new(allowance: Allowance) -> Budget { Budget { allowance } }
+
+// Returns a new share for each of `nodes`, which are the whole tree, with parents first.
+pub fn Budget.divide(edit self, shape: Shape, nodes: [Size]) -> List<Allowance> {
+  claim result.sum() + @spares.sum() <= @allowance and @allowance == old @allowance
+  claim result.size == nodes.size and not @spares.is_empty()
+
+  weigh(edit @weights, shape, nodes)
+  var weights = nodes.map(node => @weights[node])
+  weights.grow_by(nodes.size / nodes_per_spare + 1, 1)
+  var parts = in_proportion(@allowance, weights)
+  @spares = parts.split_off(nodes.size)
+  parts
+}
+
+// Returns the share of a node that's opening, or none if a division is due first.
+pub fn Budget.take_spare(edit self) -> Allowance? {
+  claim (result else 0) + @spares.sum() == (old @spares).sum() and @allowance == old @allowance
+
+  @spares.pop()
 }
 
 // Rounds each part down, so that the parts never add up to more than the allowance.

@@ -18,3 +18,13 @@ test "the shares use up the allowance, apart from rounding" (
   used = divide(allowance, shape).sum()
   expect allowance - shape.size() < used <= allowance
 }
+
+test "a division leaves a room's share for every eight nodes, and one more" {
+  var shape = Shape.new(), budget = Budget.new(130)
+  clinic = shape.add(root)
+  for _ in 0..8 { _ = shape.add(clinic) }
+  expect budget.take_spare() is none
+
+  expect budget.divide(shape, shape.branch(root)) == [0, 30, 10, 10, 10, 10, 10, 10, 10, 10]
+  expect List.filled_by(3, _ => budget.take_spare()) == [10, 10, none]
+}

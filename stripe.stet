@@ -176,6 +176,19 @@ internal fn Tree.open_link(edit self, _key: Int, move: RevisionNumber, latest: S
 
 internal fn Tree.redirect(edit self, key: Int, uplink: Uplink) { @at(key).redirect(uplink) }
 
+internal fn Tree.lower_share(
+  edit self,
+  key: Int,
+  revision: RevisionNumber,
+  share: Allowance,
+) -> Notice? {
+  @at(key).lower_share(revision, share)
+}
+
+internal fn Tree.raise_share(edit self, key: Int, revision: RevisionNumber, share: Allowance) {
+  @at(key).raise_share(revision, share)
+}
+
 // Several threads may make this step, but only the first has any effect.
 internal fn Tree.add_counter(edit self, key: Int, share: Allowance, uplink: Uplink) {
   claim @counters

@@ -16,8 +16,8 @@ part stripe, climbing, revising, posting, proofs/stripes
 
 import ./board { Board }
 import ./counter { Counter, RevisionNumber, Notice, Snapshot, Uplink }
-import ./desk { Desk, Posting }
-import ./directory { Directory, Move, Opening, OpeningTurn, Revision, Turn }
+import ./desk { Desk, Posting, for_cells }
+import ./directory { Directory, Division, Move, Opening, OpeningTurn, Revision, Turn }
 import ./links { Link, Links }
 import ./outline { Outline }
 import ./shape { Shape }
@@ -78,13 +78,16 @@ pub fn Plan.add(edit self, parent: Node, lock: Lock? = none) -> Node {
 // If you pass the number of `threads` that will report, each gets its own part of every node's
 // count, and of the allowance. Their reports then don't get in each other's way.
 pub fn Plan.start(self, allowance: Allowance, threads: Size = 0) -> List<Tree> {
-  var stripes = if threads > 0 {
-    make_desks(@shape, allowance, min(threads, lock_count))
+  desk_count = min(threads, lock_count)
+  var stripes = if desk_count > 0 {
+    make_desks(@shape, allowance, desk_count)
   } else {
     make_counters(@shape, @keys.value, allowance)
   }
 
-  stripes[directory_key].directory = Box.of(Directory.new(@shape, @keys, @nodes_per_lock))
+  for_nodes = if desk_count > 0 { for_cells(allowance / desk_count) } else { allowance }
+  stripes[directory_key].directory =
+    Box.of(Directory.new(@shape, @keys, @nodes_per_lock, for_nodes))
   stripes
 }
 

@@ -47,7 +47,7 @@ pub spec fn Past.is_sound(self) -> Bool {
     and shares_of(@seats).sum() <= @allowance
     and every node, seat in @seats {
       seat.counter.own_count() == @reported[node]
-        and seat.counter.last_shift <= @last_revision
+        and seat.counter.last_revision <= @last_revision
         and (seat.counter.uplink?.made_by else 0) <= @last_revision
         and (seat.is_delivered()
           or (seat.latest.version < seat.counter.snapshot.version

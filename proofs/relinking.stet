@@ -48,7 +48,7 @@ pub fn relink(edit stripes: List<Tree>, move: Move, past: ProofOnly<Past>) {
       seat.counter,
       move.change_at(node, branch.latest.total + branch.counter.moved_in),
     )
-      and counter.last_shift <= move.number
+      and counter.last_revision <= move.number
       and (counter.uplink?.made_by else 0) <= move.number
       and (node == root or link_at(stripes, counter.uplink)?.latest == seat.latest)
   }
@@ -81,7 +81,7 @@ pub fn relink(edit stripes: List<Tree>, move: Move, past: ProofOnly<Past>) {
     counter = counter_at(stripes, past.keys[node])
     is_shifted(counter, seat.counter, move.change_at(node, amount))
       and counter.uplink == seat.counter.uplink
-      and counter.last_shift <= move.number
+      and counter.last_revision <= move.number
   }
 
   prove every node, seat in past.seats {
@@ -108,7 +108,7 @@ fn attach(edit stripes: List<Tree>, move: Move, latest: Snapshot, past: ProofOnl
     (after, before) = (counter_at(stripes, key), counter_at(was, key))
     if node == move.branch.number {
       is_shifted(after, before, 0)
-        and after.last_shift == before.last_shift
+        and after.last_revision == before.last_revision
         and after.uplink?.parent == move.new_parent.key
         and after.uplink?.made_by == move.number
         and link_at(stripes, after.uplink)?.latest == latest
@@ -144,10 +144,10 @@ spec fn are_shifted(
     and every node, key in keys {
       has_counter(was, key) and has_counter(now, key) and {
         (after, before) = (counter_at(now, key), counter_at(was, key))
-        if lists(nodes, node) and before.last_shift < move {
+        if lists(nodes, node) and before.last_revision < move {
           is_shifted(after, before, amount)
             and after.uplink == before.uplink
-            and after.last_shift == move
+            and after.last_revision == move
         } else {
           after == before
         }
