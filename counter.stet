@@ -25,12 +25,14 @@ pub data Uplink { parent: Size, slot: Size, made_by: RevisionNumber = 0 }
 pub data Notice { to: Uplink, snapshot: Snapshot }
 
 // The fields that every report needs come first, so that they're in one cache line. A Bool would be
-// laid out last, in another.
+// laid out last, in another. A counter is just two whole lines, which makes reports 4% faster.
 pub type Counter {
   pub readonly share: Allowance,
   pub readonly pending: Int = 0,
   // The node is settled if this is its snapshot's version.
   pub readonly settled_version: Size = 0,
+  // The closing that stopped this node from taking reports, or 0.
+  pub readonly sealed_by: RevisionNumber = 0,
   pub readonly snapshot: Snapshot = Snapshot {},
   // The part of the flow that came from children.
   pub readonly received: i128 = 0,
@@ -39,12 +41,10 @@ pub type Counter {
   pub readonly moved_in: i128 = 0,
   pub readonly uplink: Uplink?,
   pub readonly last_revision: RevisionNumber = 0,
-  // Brings a counter to 128 bytes, or two whole cache lines, which makes reports 4% faster.
-  padding: Int = 0,
 }
   claim -@share <= @pending <= @share
   claim @settled_version <= @snapshot.version
-  claim every method except [lower_share, raise_share] { @share == old @share }
+  claim every method except [lower_share, raise_share, seal] { @share == old @share }
   // A version stands for one total, so a parent can tell from it alone whether a snapshot is new.
   claim every method {
     @snapshot == old @snapshot or @snapshot.version > old @snapshot.version
@@ -65,6 +65,8 @@ pub spec fn Counter.owes(self, notice: Notice?) -> Bool {
 }
 
 pub spec fn Counter.is_settled(self) -> Bool { @settled_version == @snapshot.version }
+
+pub fn Counter.is_sealed(self) -> Bool { @sealed_by != 0 }
 
 // Returns a counter at 0. The root is the one that has no uplink.
 pub fn Counter.new(share: Allowance, uplink: Uplink?) -> Counter { Counter { share, uplink } }
@@ -181,4 +183,13 @@ pub fn Counter.raise_share(edit self, revision: RevisionNumber, share: Allowance
   claim @share == if revision == @last_revision { max(share, old @share) } else { old @share }
 
   if revision == @last_revision { @share = max(share, @share) }
+}
+
+// Marks a node that's closing, and gives up its share. The caller has to carry any notice.
+pub fn Counter.seal(edit self, revision: RevisionNumber) -> Notice? {
+  claim @count() == (old self).count() and @own_count() == (old self).own_count()
+  claim @sealed_by == revision and @owes(result)
+
+  @sealed_by = revision
+  @lower_share(revision, 0)
 }

@@ -49,6 +49,8 @@ pub type Desk {
   pub readonly slack: Allowance,
   // The part of the allowance that's neither slack nor any cell's share.
   pub readonly unshared: Allowance,
+  // Marks the nodes that take no more reports. It's only as long as closings have needed.
+  sealed: List<Bool> = [],
   // The nodes that exact reads are waiting to have flushed, in order.
   pub readonly requested: List<Size> = [],
   pub readonly log: Posting = Posting {},
@@ -61,11 +63,11 @@ pub type Desk {
   claim every cell in @cells { -@slack <= cell.unposted <= @slack }
   claim @cells.map(cell => cell.share).sum() + @unshared + 2 * @slack <= @allowance
   claim every method { @allowance == old @allowance and @slack == old @slack }
-  claim every method except [add_cell, redivide, set_share] {
+  claim every method except [add_cell, seal, redivide, set_share] {
     @cells.size == old @cells.size
       and every node, cell in @cells { cell.share == (old @cells)[node].share }
   }
-  claim every method except [relink, add_cell, redivide] {
+  claim every method except [relink, add_cell, seal, redivide] {
     @outline == old @outline and @parents == old @parents and @last_revision == old @last_revision
   }
   claim every method except [settle] { @has_only_logged_since(old self) }
@@ -150,6 +152,8 @@ pub spec fn Desk.is_new(self, tree: Outline, allowance: Int) -> Bool {
 }
 
 pub fn Desk.size(self) -> Size { @cells.size }
+
+pub fn Desk.is_sealed(self, node: Size) -> Bool { @sealed.get(node) == true }
 
 // Whether the caller has to post the news before it returns.
 pub fn Desk.has_news(self) -> Bool { not (@log.entries.is_empty() and @requested.is_empty()) }
@@ -327,6 +331,20 @@ pub fn Desk.add_cell(edit self, revision: RevisionNumber, parent: Size, share: A
   @cells.push(Cell { share })
   @parents.push(parent)
   @outline = proof_only(@outline.with_child(parent))
+  @last_revision = revision
+}
+
+// Marks the nodes of a branch that's closing, and takes their shares back. As in `relink`, only the
+// first call has any effect.
+pub fn Desk.seal(edit self, revision: RevisionNumber, nodes: [Size]) {
+  if revision <= @last_revision { return }
+
+  @sealed.grow_to(@cells.size, false)
+  for node in reverse nodes {
+    @sealed[node] = true
+    @set_share(node, 0)
+  }
+
   @last_revision = revision
 }
 

@@ -67,37 +67,55 @@ pub spec fn numbers_of(nodes: [Node]) -> List<Size> { nodes.map(node => node.num
 // All that a thread needs to finish opening a node.
 pub data Opening { number: RevisionNumber, node: Node, parent: Node, share: Allowance }
 
-// A new share for each node. Parents are listed before their children.
+// A branch's open nodes, with parents before their children, and what they've inherited.
+pub data Branch { nodes: List<Size>, inherited: i128 }
+
+// All that a thread needs to finish closing a branch. `keys` has the keys of its nodes.
+pub data Closing { number: RevisionNumber, branch: Branch, keys: List<Size> }
+
+// A new share for each open node. Parents are listed before their children.
 pub data Division { number: RevisionNumber, nodes: List<Node>, shares: List<Allowance> }
 
 // A change to the tree itself, which takes many steps. Any thread can make those.
-pub type Revision = move(Move) | opening(Opening) | division(Division)
+pub type Revision = move(Move) | opening(Opening) | closing(Closing) | division(Division)
 
 pub fn Revision.number(self) -> RevisionNumber {
   match self {
     :move(move) => move.number
     :opening(opening) => opening.number
+    :closing(closing) => closing.number
     :division(division) => division.number
   }
 }
 
 // The answers to requests. One that's `behind` a revision has to be made again after it.
-pub type Turn = begun(Move) | behind(Revision) | already_there | refused
-pub type OpeningTurn = begun(Opening) | behind(Revision)
+pub type Turn = begun(Move) | behind(Revision) | already_there | refused | closed
+pub type OpeningTurn = begun(Opening) | behind(Revision) | closed
+pub type ClosingTurn = begun(Closing) | behind(Revision) | closed
 
 // `keys` has the key of each node's counter, and is shared with the plan until a node opens.
-// `shape` is as it will be after `current_revision`.
+// `shape` is as it will be after `current_revision`, unless that's a closing. Those take effect as
+// they end.
 pub type Directory {
   pub readonly shape: Shape,
   pub readonly keys: Frozen<List<Size>>,
   nodes_per_lock: [Size; lock_count],
+  // What each node has been left by the branches that closed directly beneath it. An exact read
+  // adds this up, so that it needn't visit them. It's only as long as closings have needed.
+  pub readonly inherited: List<i128> = [],
   pub readonly budget: Budget,
   pub readonly last_revision: RevisionNumber = 0,
   pub readonly current_revision: Revision? = none,
 }
   claim if @current_revision is some(revision) { revision.number() == @last_revision }
   // Nothing but a new revision changes the tree, and nothing but its end lets another begin.
-  claim every method except [begin_move, begin_opening, begin_division] {
+  claim every method except [
+    begin_move,
+    begin_opening,
+    begin_closing,
+    end_closing,
+    begin_division,
+  ] {
     identical(self, Directory { ..old self, current_revision: @current_revision })
   }
 
@@ -113,26 +131,31 @@ pub fn Directory.new(
 
 pub fn Directory.has(self, node: Node) -> Bool { @keys.get(node.number) == node.key }
 
-pub fn Directory.parent(self, node: Node) -> Node? { @node(try @shape.parent(node.number)) }
+pub fn Directory.is_open(self, node: Node) -> Bool { not @shape.is_closed[node.number] }
+
+// Returns the nearest open node above this one.
+pub fn Directory.parent(self, node: Node) -> Node? {
+  @node(@shape.heir(try @shape.parent(node.number)))
+}
 
 // Returns them in the order that they were planned or opened.
 pub fn Directory.children(self, node: Node) -> List<Node> {
   @nodes(@shape.children(node.number).sorted())
 }
 
-// Returns the numbers of `top` and every node beneath it, with each parent before its children.
-pub fn Directory.branch(self, top: Node) -> List<Size> {
-  claim lists_branch(@shape.outline, result, top.number)
-    and has_parents_first(@shape.outline, result)
+// A closed node's branch is empty.
+pub fn Directory.branch(self, top: Node) -> Branch {
+  claim lists_branch(@shape.outline, result.nodes, top.number)
+    and has_parents_first(@shape.outline, result.nodes)
 
-  @shape.branch(top.number)
+  nodes = @shape.branch(top.number)
+  Branch { inherited: nodes.sum(node => @inherited.get(node) else 0), nodes }
 }
 
-// Returns their keys instead.
-pub fn Directory.branch_keys(self, top: Node) -> List<Size> {
-  claim result == @branch(top).map(node => @keys[node])
+pub fn Directory.keys_of(self, take numbers: List<Size>) -> List<Size> {
+  claim result == numbers.map(node => @keys[node])
 
-  var nodes = @branch(top)
+  var nodes = numbers
   for edit node in nodes { node = @keys[node] }
   nodes
 }
@@ -143,6 +166,7 @@ internal fn Directory.begin_move(edit self, branch: Node, new_parent: Node) -> T
   proved require @has(branch), @has(new_parent)
   claim match result {
     :behind(earlier) => old @current_revision == earlier
+    :closed => not ((old self).is_open(branch) and (old self).is_open(new_parent))
     :refused => old @current_revision is none and was.is_within(new_parent.number, branch.number)
     :already_there => old @current_revision is none and (old self).parent(branch) == new_parent
     :begun(move) => old @current_revision is none
@@ -159,6 +183,7 @@ internal fn Directory.begin_move(edit self, branch: Node, new_parent: Node) -> T
   }
 
   if @current_revision is some(earlier) { return :behind(earlier) }
+  if not (@is_open(branch) and @is_open(new_parent)) { return :closed }
 
   // A move's steps rely on the old parent and the new one being different nodes.
   if @parent(branch) == new_parent { return :already_there }
@@ -183,6 +208,7 @@ internal fn Directory.begin_opening(edit self, parent: Node) -> OpeningTurn {
   proved require @has(parent)
 
   if @current_revision is some(earlier) { return :behind(earlier) }
+  if not @is_open(parent) { return :closed }
 
   share = @budget.take_spare() else return :behind(@begin_division())
   number = @shape.add(parent.number)
@@ -192,6 +218,35 @@ internal fn Directory.begin_opening(edit self, parent: Node) -> OpeningTurn {
   opening = Opening { number: @last_revision, node: Node { number, key }, parent, share }
   @current_revision = Revision.opening(opening)
   :begun(opening)
+}
+
+// `top` mustn't be the root.
+internal fn Directory.begin_closing(edit self, top: Node) -> ClosingTurn {
+  proved require @has(top)
+
+  if @current_revision is some(earlier) { return :behind(earlier) }
+  if not @is_open(top) { return :closed }
+
+  branch = @branch(top)
+  closing = Closing { number: @last_revision + 1, keys: @keys_of(branch.nodes), branch }
+  @last_revision += 1
+  @current_revision = Revision.closing(closing)
+  :begun(closing)
+}
+
+// Closes the branch, and leaves its last total to its parent. That may begin a division. Each
+// thread that helped with the closing calls this, but only the first has any effect.
+pub fn Directory.end_closing(edit self, number: RevisionNumber, total: i128) {
+  if number != @last_revision { return }
+  some(:closing(closing)) = @current_revision.take() else return
+
+  top = closing.branch.nodes[0]
+  heir = @shape.parent(top) else panic("the root never closes")
+  @shape.close(top)
+  @inherited.grow_to(heir + 1, 0)
+  @inherited[heir] += total
+  @budget.give_back(closing.branch.nodes)
+  if @budget.spares.is_empty() { _ = @begin_division() }
 }
 
 fn Directory.begin_division(edit self) -> Revision {
@@ -204,7 +259,7 @@ fn Directory.begin_division(edit self) -> Revision {
   division
 }
 
-// Each thread that helped with a revision calls this, perhaps after the next one has begun.
+// Each thread that helped with any other revision calls this, perhaps after the next one has begun.
 pub fn Directory.end_revision(edit self, number: RevisionNumber) {
   claim @current_revision == if number == @last_revision { none } else { old @current_revision }
 

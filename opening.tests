@@ -2,8 +2,8 @@
 
 import ./model { Model }
 import ./tally {
-  Allowance, BeneathItself, Node, Plan, children_of, directory_key, exact_total, move, open,
-  parent_of, quick_total, report, root,
+  Allowance, BeneathItself, Closed, IsRoot, close, is_open, Node, Plan, children_of, directory_key,
+  exact_total, move, open, parent_of, quick_total, report, root,
 }
 
 locked port Gloves = tally.Tree
@@ -40,6 +40,53 @@ test "an opened clinic counts and moves like a planned one" {
 
     for to in [south, north] { move(Gloves, a, to) }
     expect children_of(Gloves, north) == [a, b]
+  }
+}
+
+test "a closed branch leaves its count to its heir, which takes its late reports" {
+  City { plan, north, south, a, room_1, room_2 } = city()
+  with Gloves = plan.start(100, threads: each(0, 4)) {
+    for thread, (node, amount) in [(room_1, 30), (room_2, 12), (a, 5), (north, 7)] {
+      report(Gloves, node, amount, thread)
+    }
+
+    expect close(Gloves, room_1) == 30
+    expect not is_open(Gloves, room_1) and quick_total(Gloves, room_1) == 0
+    expect children_of(Gloves, a) == [room_2]
+    expect totals([room_1, a, north, root]) == [0, 47, 54, 54]
+
+    room_3 = open(Gloves, a)
+    report(Gloves, room_1, 4, thread: 3)
+    expect totals([room_1, room_3, a, root]) == [0, 0, 51, 58]
+
+    // When an heir closes, its own heir takes over.
+    move(Gloves, a, south)
+    expect close(Gloves, a) == 51
+    expect not is_open(Gloves, room_2) and not is_open(Gloves, room_3)
+    expect children_of(Gloves, south).is_empty() and parent_of(Gloves, room_1) == south
+    report(Gloves, room_1, 10)
+    expect totals([south, north, root]) == [61, 7, 68]
+
+    move(Gloves, south, north)
+    report(Gloves, room_2, -1, thread: 1)
+    expect totals([south, north, root]) == [60, 67, 67]
+
+    // Refusals change nothing.
+    for node in [a, room_2] { expect close(Gloves, node) fails Closed {} }
+    expect open(Gloves, room_2) fails Closed {}
+    for (branch, to) in [
+      (room_2, north),
+      (north, a),
+      (a, room_1),
+      (room_2, a),
+      (a, south),
+      (root, a),
+    ] {
+      expect move(Gloves, branch, to) fails Closed {}
+    }
+
+    expect close(Gloves, root) fails IsRoot {}
+    expect totals([south, north, root]) == [60, 67, 67]
   }
 }
 
@@ -92,13 +139,23 @@ test "openings don't take a quick total past the allowance, however full the roo
 }
 
 // A u8 picks a node, modulo the number of them.
-type Step = report_small(u8, i8) | report_any(u8, Int) | read_exactly(u8) | move(u8, u8) | open(u8)
+type Step =
+  | report_small(u8, i8)
+  | report_any(u8, Int)
+  | read_exactly(u8)
+  | move(u8, u8)
+  | open(u8)
+  | close(u8)
 
 // The model looks at every pair of nodes after each step, so more than these would be too slow.
 type Planned = List<u8> where it.size <= 24
 type Steps = List<Step> where it.size <= 80
 
-test "a tree that grows agrees with a plain one" (planned: Planned, allowance: u8, steps: Steps) {
+test "a tree that grows and shrinks agrees with a plain one" (
+  planned: Planned,
+  allowance: u8,
+  steps: Steps,
+) {
   var plan = Plan.new(), nodes: List<Node> = [root], model = Model.new([none])
   for pick in planned {
     model.open(pick % nodes.size)
@@ -121,7 +178,7 @@ fn step_in_both(edit nodes: List<Node>, edit model: Model, step: Step, thread: S
       step_in_both(edit nodes, edit model, :report_any(pick, amount), thread)
     :report_any(pick, amount) => {
       report(Gloves, nodes[pick % nodes.size], amount, thread)
-      model.counts[pick % nodes.size] += amount
+      model.report(pick % nodes.size, amount)
     }
     :read_exactly(pick) => {
       top = pick % nodes.size
@@ -132,12 +189,20 @@ fn step_in_both(edit nodes: List<Node>, edit model: Model, step: Step, thread: S
     }
     :move(a, b) => {
       (branch, to) = (a % nodes.size, b % nodes.size)
-      if model.move(branch, to) {
+      if not (model.is_open(branch) and model.is_open(to)) {
+        expect move(Gloves, nodes[branch], nodes[to]) fails Closed {}
+      } else if model.move(branch, to) {
         expect move(Gloves, nodes[branch], nodes[to]) succeeds
       } else {
         expect move(Gloves, nodes[branch], nodes[to]) fails BeneathItself {}
       }
     }
+    :open(pick) | :close(pick) if not model.is_open(pick % nodes.size) => {
+      expect open(Gloves, nodes[pick % nodes.size]) fails Closed {}
+      expect close(Gloves, nodes[pick % nodes.size]) fails Closed {}
+    }
+    :close(pick) if pick % nodes.size == 0 => expect close(Gloves, root) fails IsRoot {}
+    :close(pick) => expect close(Gloves, nodes[pick % nodes.size]) == model.close(pick % nodes.size)
     :open(pick) => {
       model.open(pick % nodes.size)
       node = open(Gloves, nodes[pick % nodes.size])
@@ -149,8 +214,10 @@ fn step_in_both(edit nodes: List<Node>, edit model: Model, step: Step, thread: S
 
 fn expect_agreement(nodes: [Node], model: Model, allowance: Allowance) {
   for i, node in nodes {
+    expect is_open(Gloves, node) == model.is_open(i)
     expect (quick_total(Gloves, node) - model.total(i)).abs() <= allowance
-    expect parent_of(Gloves, node) == model.parents[i].map(parent => nodes[parent])
+    expect model.is_open(i) or quick_total(Gloves, node) == 0
+    expect parent_of(Gloves, node) == model.parent(i).map(parent => nodes[parent])
     expect children_of(Gloves, node) == model.children(i).map(child => nodes[child])
   }
 }

@@ -42,8 +42,9 @@ fn make_desks(shape: Shape, allowance: Allowance, count: Size) -> List<Tree> {
 }
 
 // Returns false, and does nothing, if the tree has no such desk or no such node.
-inline fn try_to_report_at(tree: port Tree, desk: Size, node: Node, amount: Int) -> Bool {
-  has_news = tree.report_at_desk(desk_key(desk), node, amount) catch _ { return false }
+inline fn try_to_report_at(tree: port Tree, desk: Size, node: Node, amount: Int) -> Bool
+    fails Sealed {
+  has_news = tree.report_at_desk(desk_key(desk), node, amount) catch UnknownKey {} { return false }
   if has_news { post_news(tree, desk) }
   true
 }
@@ -90,9 +91,10 @@ fn Tree.the_desk(self) -> edit Desk { @desk else panic("the board counts the des
 
 // Returns whether the log has to be posted.
 internal fn Tree.report_at_desk(edit self, _key: Int, node: Node, amount: Int) -> Bool
-    fails UnknownKey {
+    fails UnknownKey | Sealed {
   edit desk = @desk else fail UnknownKey {}
   if node.number >= desk.size() { fail UnknownKey {} }
+  if desk.is_sealed(node.number) { fail Sealed {} }
   desk.report(node.number, amount)
   desk.has_news()
 }
@@ -108,6 +110,7 @@ internal fn Tree.revise_desk(edit self, _key: Int, revision: Revision) {
   match revision {
     :move(move) => desk.relink(move.number, move.branch.number, move.new_parent.number)
     :opening(opening) => desk.add_cell(opening.number, opening.parent.number, opening.share)
+    :closing(closing) => desk.seal(closing.number, closing.branch.nodes)
     :division(division) => desk.redivide(division)
   }
 }
@@ -122,7 +125,8 @@ internal fn Tree.desk_count(self, _key: Int) -> Size { @board?.value.desk_count(
 
 internal fn Tree.posted_total(self, _key: Int, node: Node) -> i128 fails UnknownKey {
   @check_listed(node)
-  (@board else fail UnknownKey {}).value.total(node)
+  board = @board else fail UnknownKey {}
+  if @the_directory().is_open(node) { board.value.total(node) } else { 0 }
 }
 
 internal fn Tree.own_total(self, _key: Int, nodes: [Size]) -> i128 { @the_board().own_total(nodes) }

@@ -159,7 +159,7 @@ pub fn relink(move: Move) {
 
 // A move is refused just when the directory says so. Otherwise it's made once, and seen to its end,
 // unless the directory says that the branch is already there.
-pub fn move(branch: Node, new_parent: Node) fails tally.BeneathItself {
+pub fn move(branch: Node, new_parent: Node) fails tally.BeneathItself | tally.Closed {
   claim before Steps.begin_move(_, moved, to) { moved == branch and to == new_parent }
   claim fails == (last Steps.begin_move returned :refused)
   claim fails
@@ -221,7 +221,7 @@ pub fn report(node: Node, amount: Int, thread: Size?) {
 // An exact read has every desk flush every node that was listed, and posts that before it adds up.
 pub fn exact_total(top: Node) -> i128 {
   claim before Steps.own_total(_, nodes) {
-    last Steps.branch(_, listed) returned :desk_numbers(listing)
+    last Steps.branch(_, listed) returned (:desk_numbers(listing), _)
       and listed == top
       and listing == nodes
   }
@@ -244,7 +244,7 @@ pub fn exact_total(top: Node) -> i128 {
   claim before Steps.own_total(_, _) { has_posted_all_news() }
 
   claim before tally.flush_counters(_, keys) {
-    last Steps.branch(_, listed) returned :counter_keys(listing)
+    last Steps.branch(_, listed) returned (:counter_keys(listing), _)
       and listed == top
       and listing == keys
   }

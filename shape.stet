@@ -1,4 +1,6 @@
 // Says which node is beneath which. Nodes are numbered from 0, which is the root.
+//
+// A closed node keeps its number and its parent, but isn't listed among that parent's children.
 
 part proofs/shape
 
@@ -13,6 +15,7 @@ type Kin { youngest_child: Size = root, older_sibling: Size = root, younger_sibl
 pub type Shape {
   parents: List<Size?>,
   kin: List<Kin>,
+  pub readonly is_closed: List<Bool>,
   pub readonly outline: ProofOnly<Outline>,
   arrivals: ProofOnly<Arrivals>,
 }
@@ -29,6 +32,7 @@ pub fn Shape.new() -> Shape {
   Shape {
     parents: [none],
     kin: [Kin {}],
+    is_closed: [false],
     outline: proof_only(Outline.only_root()),
     arrivals: proof_only(Arrivals { times: [0], now: 1 }),
   }
@@ -38,6 +42,13 @@ pub fn Shape.size(self) -> Size { @parents.size }
 
 pub fn Shape.parent(self, node: Size) -> Size? { @parents[node] }
 
+// Returns the node itself if it's open, and otherwise the nearest open one above it.
+pub fn Shape.heir(self, node: Size) -> Size {
+  var at = node
+  while @is_closed[at] { at = @parents[at] else panic("the root never closes") }
+  at
+}
+
 // Adds a node beneath `parent`, and returns its number.
 pub fn Shape.add(edit self, parent: Size) -> Size {
   require parent < @parents.size
@@ -46,6 +57,7 @@ pub fn Shape.add(edit self, parent: Size) -> Size {
   node = @parents.size
   @parents.push(parent)
   @kin.push(Kin {})
+  @is_closed.push(false)
   adopt(edit @kin, parent, node)
   @outline = proof_only(@outline.with_child(parent))
   @arrivals = proof_only(@arrivals.after(node))
@@ -78,11 +90,13 @@ pub spec fn has_parents_first(tree: Outline, nodes: [Size]) -> Bool {
   }
 }
 
-// Returns `top` and every node beneath it, with each parent before its children.
+// Returns the open nodes of a branch, with each parent before its children.
 pub fn Shape.branch(self, top: Size) -> List<Size> {
   require top < @parents.size
   claim lists_branch(@outline, result, top)
   claim result.first() == top and has_parents_first(@outline, result)
+
+  if @is_closed[top] { return [] }
 
   var nodes: List<Size> = [top], at = 0
   while at < nodes.size {
@@ -110,12 +124,12 @@ pub fn Shape.branch(self, top: Size) -> List<Size> {
   nodes
 }
 
-// Returns a node's children, in the order that they joined.
+// Returns a node's open children, in the order that they joined.
 pub fn Shape.children(self, parent: Size) -> List<Size> {
   require parent < @parents.size
 
   var nodes = List<Size>()
-  @add_children(parent, edit nodes)
+  if not @is_closed[parent] { @add_children(parent, edit nodes) }
   nodes
 }
 
@@ -245,6 +259,13 @@ pub fn Shape.move(edit self, branch: Size, new_parent: Size) -> Route? {
   @parents[branch] = new_parent
   @outline = proof_only(@outline.moved(branch, new_parent))
   route
+}
+
+// Closes an open node and everything beneath it.
+pub fn Shape.close(edit self, top: Size) {
+  parent = @parents[top] else panic("the root never closes")
+  for node in @branch(top) { @is_closed[node] = true }
+  disown(edit @kin, parent, top)
 }
 
 fn without_common_end(take old_path: List<Size>, take new_path: List<Size>) -> Route {

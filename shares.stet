@@ -49,7 +49,7 @@ const nodes_per_spare = 8
 
 pub fn Budget.new(allowance: Allowance) -> Budget { Budget { allowance } }
 
-// Returns a new share for each of `nodes`, which are the whole tree, with parents first.
+// Returns a new share for each of `nodes`, which are all the open ones, with parents first.
 pub fn Budget.divide(edit self, shape: Shape, nodes: [Size]) -> List<Allowance> {
   claim result.sum() + @spares.sum() <= @allowance and @allowance == old @allowance
   claim result.size == nodes.size and not @spares.is_empty()
@@ -67,6 +67,15 @@ pub fn Budget.take_spare(edit self) -> Allowance? {
   claim (result else 0) + @spares.sum() == (old @spares).sum() and @allowance == old @allowance
 
   @spares.pop()
+}
+
+// Brings the next division nearer, by one spare for each room's share that these nodes give back.
+pub fn Budget.give_back(edit self, nodes: [Size]) {
+  claim @spares.is_prefix_of(old @spares) and @allowance == old @allowance
+
+  // A node that has opened since the last division has a room's share.
+  weight = nodes.sum(node => @weights.get(node) else 1)
+  @spares.truncate(max(@spares.size - weight, 0))
 }
 
 // Rounds each part down, so that the parts never add up to more than the allowance.

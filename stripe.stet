@@ -22,6 +22,9 @@ pub const lock_count = 251
 // This stripe has nothing for the node or the thread that the caller named.
 internal data UnknownKey {}
 
+// The node has closed, or is closing, and takes no more reports.
+internal data Sealed {}
+
 // Make a locked port from this type, and provide it with the list of stripes from `Plan.start`.
 pub port type Tree {
   internal readonly counters: List<Counter> = [],
@@ -119,19 +122,24 @@ fn Tree.check(self, key: Int) {
   if key / stripe_count >= @counters.size { fail UnknownKey {} }
 }
 
-internal fn Tree.gather(edit self, key: Int, amount: Int) -> Notice? fails UnknownKey {
+internal fn Tree.gather(edit self, key: Int, amount: Int) -> Notice? fails UnknownKey | Sealed {
   claim @counters.size == old @counters.size and every at, counter in @counters {
     counter.own_count()
-      == (old @counters)[at].own_count() + if at == key / stripe_count { amount } else { 0 }
+      == (old @counters)[at].own_count()
+        + if succeeds and at == key / stripe_count { amount } else { 0 }
   }
 
   @check(key)
-  @at(key).gather(amount)
+  edit counter = @at(key)
+  if counter.is_sealed() { fail Sealed {} }
+  counter.gather(amount)
 }
 
-internal fn Tree.total(self, key: Int) -> i128 fails UnknownKey {
+// Also returns whether the node is sealed.
+internal fn Tree.total(self, key: Int) -> (i128, Bool) fails UnknownKey {
   @check(key)
-  @at(key).total()
+  counter = @at(key)
+  (counter.total(), counter.is_sealed())
 }
 
 internal fn Tree.receive(edit self, key: Int, notice: Notice) -> Delivery {
@@ -189,6 +197,10 @@ internal fn Tree.raise_share(edit self, key: Int, revision: RevisionNumber, shar
   @at(key).raise_share(revision, share)
 }
 
+internal fn Tree.seal(edit self, key: Int, revision: RevisionNumber) -> Notice? {
+  @at(key).seal(revision)
+}
+
 // Several threads may make this step, but only the first has any effect.
 internal fn Tree.add_counter(edit self, key: Int, share: Allowance, uplink: Uplink) {
   claim @counters
@@ -210,10 +222,20 @@ fn Tree.check_listed(self, node: Node) {
 // A branch's nodes, as they're known to whatever keeps this tree's counts.
 internal type Listing = counter_keys(List<Size>) | desk_numbers(List<Size>)
 
-internal fn Tree.branch(self, _key: Int, top: Node) -> Listing fails UnknownKey {
+// Also returns what those nodes have inherited from closed ones.
+internal fn Tree.branch(self, _key: Int, top: Node) -> (Listing, i128) fails UnknownKey {
   @check_listed(top)
-  if @board is none { return :counter_keys(@the_directory().branch_keys(top)) }
-  :desk_numbers(@the_directory().branch(top))
+  Branch { nodes, inherited } = take @the_directory().branch(top)
+  if @board is none {
+    return (:counter_keys(@the_directory().keys_of(nodes)), inherited)
+  }
+
+  (:desk_numbers(nodes), inherited)
+}
+
+internal fn Tree.is_open(self, _key: Int, node: Node) -> Bool fails UnknownKey {
+  @check_listed(node)
+  @the_directory().is_open(node)
 }
 
 internal fn Tree.parent(self, _key: Int, node: Node) -> Node? fails UnknownKey {
@@ -239,6 +261,15 @@ internal fn Tree.begin_opening(edit self, _key: Int, parent: Node) -> OpeningTur
   turn = @the_directory().begin_opening(parent)
   if turn is :begun(_) and @board is not none { @the_board().add_node() }
   turn
+}
+
+internal fn Tree.begin_closing(edit self, _key: Int, top: Node) -> ClosingTurn fails UnknownKey {
+  @check_listed(top)
+  @the_directory().begin_closing(top)
+}
+
+internal fn Tree.end_closing(edit self, _key: Int, number: RevisionNumber, total: i128) {
+  @the_directory().end_closing(number, total)
 }
 
 internal fn Tree.current_revision(self, _key: Int) -> Revision? {

@@ -17,7 +17,9 @@ part stripe, climbing, revising, posting, proofs/stripes
 import ./board { Board }
 import ./counter { Counter, RevisionNumber, Notice, Snapshot, Uplink }
 import ./desk { Desk, Posting, for_cells }
-import ./directory { Directory, Division, Move, Opening, OpeningTurn, Revision, Turn }
+import ./directory {
+  Branch, Closing, ClosingTurn, Directory, Division, Move, Opening, OpeningTurn, Revision, Turn,
+}
 import ./links { Link, Links }
 import ./outline { Outline }
 import ./shape { Shape }
@@ -95,10 +97,29 @@ pub fn Plan.start(self, allowance: Allowance, threads: Size = 0) -> List<Tree> {
 //
 // If the tree was started with `threads`, pass the caller's number among them, from 0. A wrong or
 // missing `thread` only makes the report slower.
+//
+// A report to a closed node counts at its heir, which is the nearest open node above it.
 pub fn report(tree: port Tree, node: Node, amount: Int, thread: Size? = none) {
+  report_at(tree, node, amount, thread) catch _ { report_late(tree, node, amount, thread) }
+}
+
+fn report_late(tree: port Tree, node: Node, amount: Int, thread: Size?) {
+  var sealed = node
+  loop {
+    // Until the closing has ended, an exact read of the node would miss what its heir was given.
+    if is_open(tree, sealed) { finish_current_revision(tree) }
+
+    heir = tree.parent(directory_key, sealed) catch _ { panic(unknown_node) }
+    sealed = heir else panic("the root never closes")
+    report_at(tree, sealed, amount, thread) catch _ { continue }
+    return
+  }
+}
+
+inline fn report_at(tree: port Tree, node: Node, amount: Int, thread: Size?) fails Sealed {
   if thread is some(own) and try_to_report_at(tree, own % lock_count, node, amount) { return }
 
-  overflow = tree.gather(node.key, amount) catch _ {
+  overflow = tree.gather(node.key, amount) catch UnknownKey {} {
     if try_to_report_at(tree, 0, node, amount) { return }
     panic(unknown_node)
   }
@@ -106,24 +127,27 @@ pub fn report(tree: port Tree, node: Node, amount: Int, thread: Size? = none) {
   if overflow is some(notice) { carry(tree, node.key, notice) }
 }
 
-// Returns the total of a node and everything beneath it, give or take the tree's allowance.
+// Returns the total of a node and everything beneath it, give or take the tree's allowance. A
+// closed node's is 0.
 pub fn quick_total(tree: port Tree, node: Node) -> i128 {
-  tree.total(node.key) catch _ {
-    tree.posted_total(directory_key, node) catch _ { panic(unknown_node) }
+  (total, is_sealed) = tree.total(node.key) catch _ {
+    return tree.posted_total(directory_key, node) catch _ { panic(unknown_node) }
   }
+
+  if is_sealed and not is_open(tree, node) { 0 } else { total }
 }
 
 // Returns the total of a node and everything beneath it, including every report that finished
 // before this call. It also flushes the branch, so quick totals in it are exact until the next
-// change.
+// change. A closed node's total is 0.
 pub fn exact_total(tree: port Tree, node: Node) -> i128 {
-  listing = tree.branch(directory_key, node) catch _ { panic(unknown_node) }
+  (listing, inherited) = tree.branch(directory_key, node) catch _ { panic(unknown_node) }
 
   // The list may reflect a revision that's under way. Later quick reads have to agree with this
   // one.
   finish_current_revision(tree)
 
-  match listing {
+  inherited + match listing {
     :counter_keys(keys) => flush_counters(tree, keys)
     :desk_numbers(nodes) => flush_desks(tree, nodes)
   }
@@ -136,9 +160,25 @@ BeneathItself is Shown {
   fn text(self) -> Text { "a branch can't be moved beneath itself" }
 }
 
+// A call was refused, because it named a node that has closed.
+pub data Closed {}
+
+Closed is Shown {
+  fn text(self) -> Text { "the node is closed" }
+}
+
+// A closing was refused, because the node is the root.
+pub data IsRoot {}
+
+IsRoot is Shown {
+  fn text(self) -> Text { "the root can't be closed" }
+}
+
 // Puts `branch` and everything in it beneath `new_parent`. Its count leaves its old ancestors'
 // totals and joins its new ones'. Other threads can go on reporting, even to that branch.
-pub fn move(tree: port Tree, branch: Node, new_parent: Node) fails BeneathItself {
+//
+// If either node is closed, the move fails with `Closed`, even if it's also beneath itself.
+pub fn move(tree: port Tree, branch: Node, new_parent: Node) fails BeneathItself | Closed {
   loop {
     turn = tree.begin_move(directory_key, branch, new_parent) catch _ { panic(unknown_node) }
     match turn {
@@ -146,13 +186,14 @@ pub fn move(tree: port Tree, branch: Node, new_parent: Node) fails BeneathItself
       :behind(earlier) => finish_revision(tree, earlier)
       :already_there => return
       :refused => fail BeneathItself {}
+      :closed => fail Closed {}
     }
   }
 }
 
 // Adds a node beneath `parent`, with a count of 0, and returns it. Trees from one plan that are
 // given the same openings and closings, in the same order, return equal nodes.
-pub fn open(tree: port Tree, parent: Node) -> Node {
+pub fn open(tree: port Tree, parent: Node) -> Node fails Closed {
   loop {
     turn = tree.begin_opening(directory_key, parent) catch _ { panic(unknown_node) }
     match turn {
@@ -161,11 +202,38 @@ pub fn open(tree: port Tree, parent: Node) -> Node {
         return ours.node
       }
       :behind(earlier) => finish_revision(tree, earlier)
+      :closed => fail Closed {}
     }
   }
 }
 
-// Returns the node that this one is now directly beneath, or none for the root.
+// Closes a node and everything beneath it for good, and returns that branch's last exact total. The
+// count stays with the branch's parent, as if it had been reported there.
+pub fn close(tree: port Tree, branch: Node) -> i128 fails Closed | IsRoot {
+  if branch == root { fail IsRoot {} }
+
+  loop {
+    turn = tree.begin_closing(directory_key, branch) catch _ { panic(unknown_node) }
+    match turn {
+      :begun(ours) => {
+        total = finish_closing(tree, ours)
+
+        // The closing may have begun a division, which gives the branch's shares to other nodes.
+        finish_current_revision(tree)
+        return total
+      }
+      :behind(earlier) => finish_revision(tree, earlier)
+      :closed => fail Closed {}
+    }
+  }
+}
+
+pub fn is_open(tree: port Tree, node: Node) -> Bool {
+  tree.is_open(directory_key, node) catch _ { panic(unknown_node) }
+}
+
+// Returns the node that this one is now directly beneath, or none for the root. For a closed node,
+// it returns the heir.
 pub fn parent_of(tree: port Tree, node: Node) -> Node? {
   parent = tree.parent(directory_key, node) catch _ { panic(unknown_node) }
 
@@ -174,8 +242,8 @@ pub fn parent_of(tree: port Tree, node: Node) -> Node? {
   parent
 }
 
-// Returns the nodes that are now directly beneath this one, in the order that they were planned or
-// opened.
+// Returns the open nodes that are now directly beneath this one, in the order that they were
+// planned or opened.
 pub fn children_of(tree: port Tree, node: Node) -> List<Node> {
   children = tree.children(directory_key, node) catch _ { panic(unknown_node) }
 

@@ -21,7 +21,7 @@ test "the proved calls do just what the real ones do" (
       step_in_both(edit proved, nodes, step)
       for node in nodes {
         stripe = proved.stripes[node.key % tally.stripe_count]
-        expect tally.quick_total(Real, node) == stripe.total(node.key)
+        expect tally.quick_total(Real, node) == stripe.total(node.key).0
         expect Real.notice(node.key) is none and stripe.notice(node.key) is none
         expect node == tally.root or Real.attachment(node.key) == stripe.attachment(node.key)
       }

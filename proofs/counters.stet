@@ -222,7 +222,7 @@ pub fn Counters.move(edit self, branch: Node, new_parent: Node) -> Bool fails Un
 
   move = match @stripes[directory_key].begin_move(directory_key, branch, new_parent) {
     :begun(ours) => ours
-    :behind(_) => never
+    :behind(_) | :closed => never
     :already_there => return true
     :refused => return false
   }
@@ -273,8 +273,8 @@ pub fn Counters.branch(self, top: Node) -> (List<Size>, List<Size>) fails Unknow
       and every at, node in nodes { @past.keys.get(node) == keys[at] }
   }
 
-  :counter_keys(keys) = @stripes[directory_key].branch(directory_key, top) else never
-  (keys, (@stripes[directory_key].directory else never).value.branch(top))
+  :counter_keys(keys) = @stripes[directory_key].branch(directory_key, top).0 else never
+  (keys, (@stripes[directory_key].directory else never).value.branch(top).nodes)
 }
 
 // Between calls, a quick total is within the allowance of the true one.

@@ -10,8 +10,8 @@ import ../directory { Directory, Move, Turn }
 import ../outline { Outline, root, total_of_merged }
 import ../shape { listing_gives_total, lists_branch }
 import ../tally {
-  Allowance, Node, Plan, Tree, UnknownKey, desk_key, desks_have_their_own_stripes, directory_key,
-  lock_count, stripe_count,
+  Allowance, Node, Plan, Sealed, Tree, UnknownKey, desk_key, desks_have_their_own_stripes,
+  directory_key, lock_count, stripe_count,
 }
 import ./desk_history {
   History, board_has_what_is_read, ends_are_sound, new_history_is_sound, new_move_keeps_history,
@@ -167,7 +167,7 @@ pub fn Office.start(plan: Plan, allowance: Allowance, threads: Size) -> Office {
 
 // Returns whether there's news to post.
 pub fn Office.report_at_desk(edit self, desk: Size, node: Node, amount: Int) -> Bool
-    fails UnknownKey {
+    fails UnknownKey | Sealed {
   spec was = old @past
   spec latest = was.desks[desk].latest()
 
@@ -294,6 +294,7 @@ pub fn Office.begin_move(edit self, branch: Node, to: Node) -> Turn fails Unknow
       :already_there =>
         branch.number != root and was.stage.now.parents.get(branch.number) == to.number
       :behind(earlier) => earlier is :move(move) and was.stage.move == move
+      :closed => false
       :begun(_) => true
     }
   }
@@ -420,7 +421,7 @@ pub fn Office.branch(self, top: Node) -> List<Size> fails UnknownKey {
   claim succeeds == @has(top)
   claim if succeeds { lists_branch(@past.stage.now, result, top.number) }
 
-  match @stripes[directory_key].branch(directory_key, top) {
+  match @stripes[directory_key].branch(directory_key, top).0 {
     :desk_numbers(nodes) => nodes
     :counter_keys(_) => panic("an office has desks")
   }

@@ -5,7 +5,7 @@
 
 import ../directory { Move }
 import ../shape { listing_gives_total }
-import ../tally { Node, UnknownKey }
+import ../tally { Node, Sealed, UnknownKey }
 import ./desk_history { ends_are_sound, read_has_all_before_request }
 import ./office { Office, Past, When }
 
@@ -42,7 +42,7 @@ fn post_news(edit office: Office, desk: Size) {
 }
 
 // By the time a report returns, quick totals count it, and all that came before it at its desk.
-pub fn report(edit office: Office, desk: Size, node: Node, amount: Int) fails UnknownKey {
+pub fn report(edit office: Office, desk: Size, node: Node, amount: Int) fails UnknownKey | Sealed {
   spec counts = (old office.past).desks[desk].latest().reported
 
   proved require desk < office.past.desks.size
