@@ -1,5 +1,7 @@
 // Opens and closes nodes, one call at a time.
 
+import sim
+import tasks
 import ./model { Model }
 import ./tally {
   Allowance, BeneathItself, Closed, IsRoot, close, is_open, Node, Plan, children_of, directory_key,
@@ -7,6 +9,7 @@ import ./tally {
 }
 
 locked port Gloves = tally.Tree
+locked port Masks = tally.Tree
 
 data City { plan: Plan, north: Node, south: Node, a: Node, room_1: Node, room_2: Node }
 
@@ -90,6 +93,107 @@ test "a closed branch leaves its count to its heir, which takes its late reports
   }
 }
 
+test "a thousand rooms open and close, and the city's quick total stays within the allowance" {
+  var plan = Plan.new(), rooms = List<Node>(), sum = 60
+  rooms.push(plan.add(root))
+  allowance = each(100, 0)
+  with Gloves = plan.start(allowance, threads: each(0, 4)) {
+    report(Gloves, rooms[0], 60)
+    for turn in 0..2_001 {
+      expect (quick_total(Gloves, root) - sum).abs() <= allowance
+      if turn < 1_000 {
+        rooms.push(open(Gloves, root))
+      } else {
+        _ = close(Gloves, rooms[turn - 1_000])
+      }
+
+      expect (quick_total(Gloves, root) - sum).abs() <= allowance
+      report(Gloves, rooms[if turn < 1_000 { turn + 1 } else { turn - 1_000 }], 1, turn % 4)
+      sum += 1
+    }
+
+    expect (quick_total(Gloves, root) - 2_061).abs() <= allowance and totals([root]) == [2_061]
+  }
+}
+
+test "trees from one plan open equal nodes, and leave the plan and its other trees alone" {
+  City { plan, south, a, room_1, room_2, .. } = city()
+  threads = each(0, 4)
+  with Gloves = plan.start(100, threads), Masks = plan.start(100, threads: each(0, 4)) {
+    first = open(Gloves, a)
+    _ = close(Gloves, room_1)
+    second = open(Gloves, south)
+
+    expect open(Masks, a) == first
+    _ = close(Masks, room_1)
+    expect open(Masks, room_1) fails Closed {}
+    move(Masks, room_2, first)
+    expect open(Masks, south) == second
+
+    report(Gloves, second, 9, thread: 1)
+    report(Masks, second, 2, thread: 2)
+    expect exact_total(Gloves, south) == 9 and exact_total(Masks, south) == 2
+  }
+
+  with Gloves = plan.start(100, threads) {
+    expect children_of(Gloves, a) == [room_1, room_2] and children_of(Gloves, south).is_empty()
+  }
+}
+
+test "an exact read doesn't visit closed nodes" {
+  City { plan, north, a, room_1, .. } = city()
+  with Gloves = plan.start(100) {
+    report(Gloves, room_1, 30)
+    _ = close(Gloves, a)
+    before = Gloves.flush.calls.size
+    expect totals([north]) == [30] and Gloves.flush.calls.size == before + 1
+  }
+}
+
+type NextCall = report | move | open | close
+
+test "a closer that's stopped partway has its closing finished by the next call that meets it" {
+  City { plan, north, south, a, room_1, .. } = city()
+  threads = each(0, 4)
+  with Gloves = plan.start(100, threads) {
+    report(Gloves, room_1, 500, thread: 2)
+    :begun(closing) = Gloves.begin_closing(directory_key, a) else panic("nothing is in its way")
+    if threads > 0 {
+      Gloves.revise_desk(tally.desk_key(0), :closing(closing))
+    } else {
+      _ = Gloves.seal(room_1.key, closing.number)
+    }
+
+    expect is_open(Gloves, room_1) and quick_total(Gloves, room_1) == 500
+    match each(NextCall.all) {
+      :report => report(Gloves, room_1, 0, thread: 0)
+      :move => expect move(Gloves, room_1, south) fails Closed {}
+      :open => expect open(Gloves, a) fails Closed {}
+      :close => expect close(Gloves, room_1) fails Closed {}
+    }
+
+    expect not is_open(Gloves, room_1) and quick_total(Gloves, room_1) == 0
+    expect totals([a, north, root]) == [0, 500, 500]
+  }
+}
+
+test "a node that isn't in the tree stops only the caller who opens, closes or looks at it" {
+  var plan = Plan.new()
+  with Gloves = plan.start(0, threads: each(0, 4)) {
+    unknown = plan.add(root)
+    sim.allow_panics(1)
+    call = each(0..4)
+    expect tasks.isolated(() => match call {
+      0 => _ = open(Gloves, unknown)
+      1 => _ = close(Gloves, unknown)
+      2 => _ = is_open(Gloves, unknown)
+      else => _ = children_of(Gloves, unknown)
+    }) fails tasks.StopReport { .. }
+
+    expect close(Gloves, open(Gloves, root)) == 0
+  }
+}
+
 test "an opener that's stopped holds nobody up, and its node is ready for whoever finds it" {
   var plan = Plan.new()
   south = plan.add(root)
@@ -117,6 +221,21 @@ test "each room holds back a fair part of the allowance as soon as it opens" {
       room = open(Gloves, root)
       before = climbs()
       report(Gloves, room, 600_000 / (count + 1), thread: 1)
+      expect climbs() == before
+    }
+  }
+}
+
+test "closed rooms give their part of the allowance back" {
+  var plan = Plan.new()
+  rooms = List.filled_by(200, _ => plan.add(root))
+  threads = each(0, 4)
+  with Gloves = plan.start(1_000_000 * max(threads, 1), threads) {
+    for count in reverse 1..200 {
+      _ = close(Gloves, rooms[count])
+      _ = totals([root])
+      before = climbs()
+      report(Gloves, rooms[0], 500_000 / (count + 1), thread: 1)
       expect climbs() == before
     }
   }

@@ -48,3 +48,14 @@ test "a branch can't be moved beneath itself" {
   expect shape.move(branch, new_parent) is none
   expect shape.parents == sample().parents and shape.kin == sample().kin
 }
+
+test "a closed branch is no longer listed, and its nodes have the nearest open one as their heir" {
+  var shape = sample()
+  shape.close(3)
+  expect shape.branch(root) == [0, 1, 2, 4] and shape.children(1) == [4]
+  expect shape.branch(3).is_empty() and shape.children(3).is_empty()
+  expect [4, 5].map(node => shape.heir(node)) == [4, 1]
+
+  shape.close(1)
+  expect [4, 5].map(node => shape.heir(node)) == [root, root]
+}

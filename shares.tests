@@ -28,3 +28,15 @@ test "a division leaves a room's share for every eight nodes, and one more" {
   expect budget.divide(shape, shape.branch(root)) == [0, 30, 10, 10, 10, 10, 10, 10, 10, 10]
   expect List.filled_by(3, _ => budget.take_spare()) == [10, 10, none]
 }
+
+test "a node that gives back a larger share brings the next division nearer" {
+  var shape = Shape.new(), budget = Budget.new(1_000)
+  clinic = shape.add(root)
+  rooms = List.filled_by(62, _ => shape.add(clinic))
+  _ = budget.divide(shape, shape.branch(root))
+
+  budget.give_back([rooms[0]])
+  expect budget.spares.size == 8
+  budget.give_back([clinic])
+  expect budget.spares.size == 1
+}
