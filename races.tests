@@ -37,6 +37,7 @@ fn Layout.thread(self, number: Size) -> Size? {
 
 table Amount  | value: Int {
   one         | 1
+  new_share   | 8
   share       | 10
   minus_share | -10
   past_share  | 11
@@ -44,7 +45,14 @@ table Amount  | value: Int {
   minus_large | -700
 }
 
-type Step = report(Place, Amount) | move(Place, Place) | read_exactly(Place)
+// An opening is followed by a report to the new node.
+type Step =
+  | report(Place, Amount)
+  | move(Place, Place)
+  | read_exactly(Place)
+  | open(Place, Amount)
+  | close(Place)
+
 type Steps = List<Step> where it.size <= 3
 
 // Runs each list of steps on a thread of its own. Every quick total is checked after each lock that
@@ -76,6 +84,15 @@ fn race(threads: [List<Step>], starts_full: Bool) {
     for i, node in nodes {
       expect Calls.allows(i, tally.quick_total(Gloves, node), 0, none)
     }
+
+    // Every open node is reached from the city through open ones.
+    var reached: List<Node> = [tally.root], at = 0
+    while at < reached.size {
+      reached.append(tally.children_of(Gloves, reached[at]))
+      at += 1
+    }
+
+    for node in nodes { expect reached.has(node) == tally.is_open(Gloves, node) }
   }
 }
 
@@ -101,18 +118,28 @@ fn quick_totals_are_close(nodes: [Node], allowance: Int) -> Bool {
 
 fn take_step(nodes: [Node], step: Step, thread: Size?) {
   match step {
-    :report(place, amount) => {
-      call = Calls.begin(:report(Int(place), amount.value))
-      tally.report(Gloves, nodes[Int(place)], amount.value, thread)
-      Calls.end(call, true)
-    }
+    :report(place, amount) => report(nodes[Int(place)], amount, thread)
     :move(branch, to) => {
       call = Calls.begin(:move(Int(branch), Int(to)))
-      tally.move(Gloves, nodes[Int(branch)], nodes[Int(to)]) catch _ {
-        return Calls.end(call, false)
+      tally.move(Gloves, nodes[Int(branch)], nodes[Int(to)]) catch e {
+        return Calls.end(call, if e is tally.Closed(_) { :was_closed } else { :beneath_itself })
       }
 
-      Calls.end(call, true)
+      Calls.end(call, :done)
+    }
+    :open(parent, amount) => {
+      call = Calls.begin(:open(Int(parent)))
+      node = tally.open(Gloves, nodes[Int(parent)]) catch _ { return Calls.end(call, :was_closed) }
+      Calls.end(call, :opened(node.number))
+      report(node, amount, thread)
+    }
+    :close(branch) => {
+      call = Calls.begin(:close(Int(branch)))
+      total = tally.close(Gloves, nodes[Int(branch)]) catch e {
+        return Calls.end(call, if e is tally.Closed(_) { :was_closed } else { :is_root })
+      }
+
+      Calls.end(call, :closed(total))
     }
     :read_exactly(place) => {
       since = Calls.tick()
@@ -120,6 +147,12 @@ fn take_step(nodes: [Node], step: Step, thread: Size?) {
       expect Calls.allows(Int(place), total, 0, since)
     }
   }
+}
+
+fn report(node: Node, amount: Amount, thread: Size?) {
+  call = Calls.begin(:report(node.number, amount.value))
+  tally.report(Gloves, node, amount.value, thread)
+  Calls.end(call, :done)
 }
 
 test "any calls can overlap" (a: Steps, b: Steps, c: Steps, starts_full: Bool) {
@@ -184,4 +217,91 @@ test "an exact read isn't thrown by a move" {
 
 test "of two moves that would make a cycle together, one is refused" {
   race([[:move(:north, :south_room)], [:move(:south, :north_room)]], true)
+}
+
+// Steps that open and close nodes on that path, or clash with those that do.
+table Upheaval | step: Step {
+  large_report | :report(:north_room, :large)
+  small_report | :report(:north_room, :share)
+  top_up       | :report(:south, :one)
+  room_out     | :move(:north_room, :south_clinic)
+  clinic_out   | :move(:north_clinic, :south)
+  clinic_in    | :move(:south_clinic, :north_clinic)
+  new_room     | :open(:north_clinic, :new_share)
+  busy_room    | :open(:north_room, :large)
+  close_room   | :close(:north_room)
+  close_clinic | :close(:north_clinic)
+  close_north  | :close(:north)
+  read_clinic  | :read_exactly(:north_clinic)
+  read_city    | :read_exactly(:city)
+}
+
+test "openings and closings on one path can overlap other calls" (threads: [[Upheaval; 3]; 3]) {
+  race(threads.map(upheavals => upheavals.map(upheaval => upheaval.step)), true)
+}
+
+test "a closing races with a move, an opening or another closing" {
+  other = each(
+    Step.move(:north_room, :south),
+    :move(:south_clinic, :north_room),
+    :open(:north_room, :large),
+    :close(:north_room),
+    :close(:north_clinic),
+    :close(:north),
+  )
+
+  race([[:close(:north_clinic)], [other], [:read_exactly(:city), :read_exactly(:north)]], true)
+}
+
+test "reports go on while their room closes, and then its heir" {
+  amount = each(Amount.share, :large)
+  reports = List.filled(2, Step.report(:north_room, amount))
+  race(
+    [[:close(:north_room), :close(:north_clinic)], reports, reports + [:read_exactly(:north_room)]],
+    true,
+  )
+}
+
+test "a share isn't used by one node until another has given it up" {
+  // The move makes the north's branch large enough for a larger share at the next division.
+  top_up = List.filled(3, Step.report(:north, :one))
+  race(
+    [[:move(:south_room, :north), :open(:south, :new_share)], top_up, [:open(:city, :one)]],
+    true,
+  )
+}
+
+test "a clinic closes while its room moves out, and the city's total never changes" {
+  var plan = Plan.new()
+  north = plan.add(tally.root)
+  south = plan.add(tally.root)
+  clinic = plan.add(north)
+  rooms = List.filled_by(2, _ => plan.add(clinic))
+  allowance = each(0, 10, 100)
+  with Gloves = plan.start(allowance, threads: each(0, 4)) {
+    for thread, (node, amount) in [(rooms[0], 30), (rooms[1], 12), (clinic, 5)] {
+      tally.report(Gloves, node, amount, thread)
+    }
+
+    answers = sim.always(
+      () => (tally.quick_total(Gloves, tally.root) - 47).abs() <= allowance,
+      () => simulate(only: [], () => cores.map([0, 1, 2], thread => match thread {
+        0 => tally.close(Gloves, clinic)
+        1 => i128(was_moved(rooms[1], south))
+        else => tally.exact_total(Gloves, tally.root)
+      })),
+    )
+
+    districts = [north, south].map(node => tally.exact_total(Gloves, node))
+    if tally.is_open(Gloves, rooms[1]) {
+      expect answers == [35, 1, 47] and districts == [35, 12]
+    } else {
+      expect answers == [47, 0, 47] and districts == [47, 0]
+    }
+  }
+}
+
+fn was_moved(branch: Node, to: Node) -> Bool {
+  tally.move(Gloves, branch, to) catch tally.Closed {} { return false }
+  true
 }
