@@ -241,6 +241,35 @@ test "closed rooms give their part of the allowance back" {
   }
 }
 
+test "changes climb about as seldom in a city that grew as in one that was planned" {
+  threads = each(0, 4)
+  var plan = Plan.new()
+  planned = rooms_of_city(parent => plan.add(parent))
+  limit = with Gloves = plan.start(20_000, threads) { climbs_of_reports(planned) * 3 / 2 }
+
+  with Gloves = Plan.new().start(20_000, threads) {
+    rooms = rooms_of_city(parent => open(Gloves, parent))
+    for turn in 0..1_000 { _ = close(Gloves, open(Gloves, rooms[turn % rooms.size])) }
+    expect 0 < climbs_of_reports(rooms) <= limit
+  }
+}
+
+// Adds 5 districts, each with 5 clinics of 8 rooms.
+fn rooms_of_city<E>(add: fn(Node) -> Node fails E) -> List<Node> fails E {
+  var level: List<Node> = [root]
+  for count in [5, 5, 8] {
+    level = level.flat_map(parent => List.filled_by(count, _ => add(parent)))
+  }
+
+  level
+}
+
+fn climbs_of_reports(rooms: [Node]) -> Int {
+  before = climbs()
+  for turn in 0..20_000 { report(Gloves, rooms[turn / 4 % rooms.size], 5, turn % 4) }
+  climbs() - before
+}
+
 test "openings don't take a quick total past the allowance, however full the rooms are" {
   threads = each(0, 4)
   sign = each(1, -1)

@@ -1,4 +1,4 @@
-// Tries a very wide tree and a very deep one.
+// Tries a very wide tree and a very deep one, both planned and opened.
 
 import tally { Node }
 
@@ -18,6 +18,7 @@ fn try_a_million_rooms(threads: Size) {
     tally.move(Gloves, rooms[0], clinics[1])
     check(tally.exact_total(Gloves, tally.root) == 3_000_000, "the wide tree's total is wrong")
     check(tally.quick_total(Gloves, clinics[1]) == 3, "the room's count didn't move")
+    check(tally.close(Gloves, clinics[0]) == 2_999_997, "the wide clinic's last total is wrong")
   }
 }
 
@@ -30,6 +31,29 @@ fn try_a_long_chain(threads: Size) {
     tally.move(Gloves, chain[100_000], tally.root)
     check(tally.exact_total(Gloves, tally.root) == 5_000, "the deep tree's total is wrong")
     check(tally.quick_total(Gloves, chain[1]) == 0, "the branch's count didn't move")
+    check(tally.close(Gloves, chain[100_000]) == 5_000, "the deep branch's last total is wrong")
+  }
+}
+
+// Each room is opened beneath the city, or beneath the last room, and then they close one by one.
+fn try_openings(threads: Size, count: Size, is_chain: Bool) {
+  with Gloves = tally.Plan.new().start(1_000_000_000, threads) {
+    var rooms: List<Node> = [tally.root]
+    for i in 0..count {
+      rooms.push(tally.open(Gloves, rooms[if is_chain { i } else { 0 }]))
+    }
+
+    tally.report(Gloves, rooms[count], 7, thread: 1)
+    for i in reverse 1..=count {
+      total = tally.close(Gloves, rooms[i])
+      check(total == if is_chain or i == count { 7 } else { 0 }, "a room's last total is wrong")
+    }
+
+    // These would take minutes if they visited the closed rooms.
+    for late in 1..=100_000 {
+      tally.report(Gloves, rooms[1], 1, thread: 1)
+      check(tally.exact_total(Gloves, tally.root) == 7 + late, "a late report was lost")
+    }
   }
 }
 
@@ -37,5 +61,7 @@ fn main() {
   for threads in [0, 2] {
     try_a_million_rooms(threads)
     try_a_long_chain(threads)
+    try_openings(threads, 1_000_000, is_chain: false)
+    try_openings(threads, 100_000, is_chain: true)
   }
 }
