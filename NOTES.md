@@ -23,10 +23,10 @@ None.
 - A change climbs when the node's gathered changes are more than its share, and not when they equal it.
 - Each node but the root gets a share in proportion to the square root of its branch's size, both
   rounded down. Shares stay with their nodes through moves.
-- The allowance is divided again at the first opening or closing, and from then on whenever about an
-  eighth of the tree has opened or closed. Each such division sets aside a room's share for every
-  eight nodes, and one more, and an opened node has one of those until the next. A closed node's
-  share goes back to the others at the next division.
+- The allowance is divided again at the first opening or closing, and from then on whenever the spare
+  shares run out, or closed nodes have given back over an eighth of it. Each such division sets
+  aside a room's share as a spare for every eight nodes, and one more. An opened node has one of
+  those until the next division.
 - Moving an open branch to the parent that it already has succeeds, and does nothing.
 - Moving the root is always refused, since every node is in its branch.
 - A move that's both beneath itself and of or to a closed node is refused as closed.

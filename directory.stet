@@ -245,8 +245,7 @@ pub fn Directory.end_closing(edit self, number: RevisionNumber, total: i128) {
   @shape.close(top)
   @inherited.grow_to(heir + 1, 0)
   @inherited[heir] += total
-  @budget.give_back(closing.branch.nodes)
-  if @budget.spares.is_empty() { _ = @begin_division() }
+  if @budget.give_back(closing.branch.nodes) { _ = @begin_division() }
 }
 
 fn Directory.begin_division(edit self) -> Revision {

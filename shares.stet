@@ -35,13 +35,15 @@ fn weigh(edit weights: List<Size>, shape: Shape, nodes: [Size]) {
 // Keeps the shares fair as a tree grows and shrinks.
 //
 // Dividing the allowance again takes a step for each node. So each division sets aside some spare
-// shares for the nodes that will open, and the next is only due when those have run out. A tree
-// starts with none, so one that never changes uses its whole allowance.
+// shares for the nodes that will open, and the next is only due when those have run out, or about
+// as much has closed. A tree starts with none, so one that never changes uses its whole allowance.
 pub type Budget {
   pub readonly allowance: Allowance,
   pub readonly spares: List<Allowance> = [],
   // Each node's weight at the last division.
   weights: List<Size> = [],
+  // How much more weight may close before its shares have to go to the other nodes.
+  leeway: Int = 0,
 }
 
 // More spares would take more from the shares in use, and fewer would make divisions more frequent.
@@ -56,6 +58,7 @@ pub fn Budget.divide(edit self, shape: Shape, nodes: [Size]) -> List<Allowance> 
 
   weigh(edit @weights, shape, nodes)
   var weights = nodes.map(node => @weights[node])
+  @leeway = weights.sum() / nodes_per_spare
   weights.grow_by(nodes.size / nodes_per_spare + 1, 1)
   var parts = in_proportion(@allowance, weights)
   @spares = parts.split_off(nodes.size)
@@ -69,13 +72,13 @@ pub fn Budget.take_spare(edit self) -> Allowance? {
   @spares.pop()
 }
 
-// Brings the next division nearer, by one spare for each room's share that these nodes give back.
-pub fn Budget.give_back(edit self, nodes: [Size]) {
-  claim @spares.is_prefix_of(old @spares) and @allowance == old @allowance
+// Notes that these nodes have closed. Returns whether a division is due.
+pub fn Budget.give_back(edit self, nodes: [Size]) -> Bool {
+  claim @spares == old @spares and @allowance == old @allowance
 
   // A node that has opened since the last division has a room's share.
-  weight = nodes.sum(node => @weights.get(node) else 1)
-  @spares.truncate(max(@spares.size - weight, 0))
+  @leeway -= nodes.sum(node => @weights.get(node) else 1)
+  @leeway < 0
 }
 
 // Rounds each part down, so that the parts never add up to more than the allowance.

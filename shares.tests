@@ -29,14 +29,14 @@ test "a division leaves a room's share for every eight nodes, and one more" {
   expect List.filled_by(3, _ => budget.take_spare()) == [10, 10, none]
 }
 
-test "a node that gives back a larger share brings the next division nearer" {
+test "a division is due once an eighth of the shares have been given back" {
   var shape = Shape.new(), budget = Budget.new(1_000)
   clinic = shape.add(root)
   rooms = List.filled_by(62, _ => shape.add(clinic))
   _ = budget.divide(shape, shape.branch(root))
 
-  budget.give_back([rooms[0]])
-  expect budget.spares.size == 8
-  budget.give_back([clinic])
-  expect budget.spares.size == 1
+  // The weights add up to 69, and the clinic's is 7.
+  (closed, is_due) =
+    each((rooms[..8], false), (rooms[..9], true), ([clinic, rooms[0], rooms[1]][..], true))
+  expect budget.give_back(closed) == is_due
 }

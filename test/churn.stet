@@ -99,7 +99,8 @@ fn main() {
 
   for numbered_threads in [0, threads] {
     for allowance in [0, 50_000, 10_000_000] {
-      with Gloves = plan.start(allowance, numbered_threads), Progress = Shared { nodes } {
+      with Gloves = plan.start(allowance, numbered_threads),
+          Progress = Shared { nodes: copy nodes } {
         numbers = List.filled_by(threads, i => i)
         check_final_totals(allowance, cores.map(numbers, number => work(number, allowance, region)))
       }
