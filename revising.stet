@@ -10,45 +10,34 @@ fn finish_current_revision(tree: port Tree) {
 }
 
 fn finish_revision(tree: port Tree, revision: Revision) {
-  if revision is :closing(closing) {
-    _ = finish_closing(tree, closing)
-  } else {
-    revise_counts(tree, revision)
-    tree.end_revision(directory_key, revision.number())
+  desk_count = tree.desk_count(directory_key)
+  match revision {
+    :closing(closing) => {
+      _ = finish_closing(tree, closing)
+      return
+    }
+    _ if desk_count > 0 => revise_desks(tree, desk_count, revision)
+    :move(move) => relink(tree, move)
+    :opening(opening) => attach(tree, opening)
+    :division(division) => redivide(tree, division)
   }
+
+  tree.end_revision(directory_key, revision.number())
 }
 
-// Returns the branch's last total. Sealed nodes take no more reports, so every thread gets the
-// same.
-fn finish_closing(tree: port Tree, closing: Closing) -> i128 {
-  revise_counts(tree, :closing(closing))
-  own_total = if tree.desk_count(directory_key) > 0 {
+// Returns the branch's last total. Sealed nodes take no more reports, so all threads get the same.
+internal fn finish_closing(tree: port Tree, closing: Closing) -> i128 {
+  desk_count = tree.desk_count(directory_key)
+  own_total = if desk_count > 0 {
+    revise_desks(tree, desk_count, :closing(closing))
     flush_desks(tree, closing.branch.nodes)
   } else {
-    flush_counters(tree, closing.keys)
+    seal(tree, closing)
   }
 
   total = own_total + closing.branch.inherited
   tree.end_closing(directory_key, closing.number, total)
   total
-}
-
-fn revise_counts(tree: port Tree, revision: Revision) {
-  desk_count = tree.desk_count(directory_key)
-  if desk_count > 0 {
-    revise_desks(tree, desk_count, revision)
-  } else {
-    revise_counters(tree, revision)
-  }
-}
-
-fn revise_counters(tree: port Tree, revision: Revision) {
-  match revision {
-    :move(move) => relink(tree, move)
-    :opening(opening) => attach(tree, opening)
-    :closing(closing) => seal(tree, closing)
-    :division(division) => redivide(tree, division)
-  }
 }
 
 // Each early return here means that another thread has already made all of the steps, since only a
@@ -80,17 +69,22 @@ internal fn attach(tree: port Tree, opening: Opening) {
   tree.add_counter(node.key, share, Uplink { parent: parent.key, slot, made_by: number })
 }
 
-// A closed link means that a later move has begun, so another thread has made all of the steps.
-internal fn seal(tree: port Tree, closing: Closing) {
+// Seals a branch's counters, and returns the sum of their own reports.
+internal fn seal(tree: port Tree, closing: Closing) -> i128 {
+  var total: i128 = 0
   for key in reverse closing.keys {
-    if tree.seal(key, closing.number) is some(notice) {
-      if not try_to_carry(tree, key, notice) { return }
-    }
+    (own_total, held_back) = tree.seal(key, closing.number)
+    total += own_total
+
+    // A closed link means that a later move has begun, so another thread has carried this.
+    if held_back is some(notice) { _ = try_to_carry(tree, key, notice) }
   }
+
+  total
 }
 
-// No share grows until all of the others have shrunk, and what they held back has been absorbed. It
-// stops at a closed link, as `seal` does.
+// No share grows until all of the others have shrunk, and what they held back has been absorbed. A
+// closed link means that another thread has made all of the steps.
 internal fn redivide(tree: port Tree, division: Division) {
   Division { number, nodes, shares } = division
   for at, node in reverse nodes {

@@ -197,8 +197,12 @@ internal fn Tree.raise_share(edit self, key: Int, revision: RevisionNumber, shar
   @at(key).raise_share(revision, share)
 }
 
-internal fn Tree.seal(edit self, key: Int, revision: RevisionNumber) -> Notice? {
-  @at(key).seal(revision)
+// Also returns the sum of the node's own reports, which is now final.
+internal fn Tree.seal(edit self, key: Int, revision: RevisionNumber) -> (i128, Notice?) {
+  claim result.0 == @counters[key / stripe_count].own_count()
+
+  edit counter = @at(key)
+  (counter.own_total(), counter.seal(revision))
 }
 
 // Several threads may make this step, but only the first has any effect.
