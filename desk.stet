@@ -50,7 +50,7 @@ pub type Desk {
   // The part of the allowance that's neither slack nor any cell's share.
   pub readonly unshared: Allowance,
   // Marks the nodes that take no more reports. It's only as long as closings have needed.
-  sealed: List<Bool> = [],
+  pub readonly sealed: List<Bool> = [],
   // The nodes that exact reads are waiting to have flushed, in order.
   pub readonly requested: List<Size> = [],
   pub readonly log: Posting = Posting {},
@@ -70,6 +70,9 @@ pub type Desk {
   claim every method except [relink, add_cell, seal, redivide] {
     @outline == old @outline and @parents == old @parents and @last_revision == old @last_revision
   }
+  claim every method except [seal] { @sealed == old @sealed }
+  claim every entry in @log.entries { entry.node < @cells.size }
+  claim @sealed.size <= @cells.size
   claim every method except [settle] { @has_only_logged_since(old self) }
 
 // Whether the log has only grown, by entries that are marked with the revision that came before
@@ -147,13 +150,15 @@ pub fn Desk.new(shape: Shape, allowance: Allowance) -> Desk {
 pub spec fn Desk.is_new(self, tree: Outline, allowance: Int) -> Bool {
   @allowance == allowance
     and (@outline == tree and @follows_outline() and @last_revision == 0)
-    and (@log == Posting {} and @requested.is_empty())
+    and (@log == Posting {} and @requested.is_empty() and @sealed.is_empty())
     and every cell in @cells { cell.pending == 0 and cell.unposted == 0 and cell.own == 0 }
 }
 
 pub fn Desk.size(self) -> Size { @cells.size }
 
 pub fn Desk.is_sealed(self, node: Size) -> Bool { @sealed.get(node) == true }
+
+pub spec fn Desk.has_sealed(self, node: Int) -> Bool { @sealed.get(node) == true }
 
 // Whether the caller has to post the news before it returns.
 pub fn Desk.has_news(self) -> Bool { not (@log.entries.is_empty() and @requested.is_empty()) }
@@ -197,6 +202,8 @@ pub inline fn Desk.report(edit self, node: Size, amount: Int) {
   claim every other in 0..@cells.size {
     @own_count(other) == was.own_count(other) + if other == node { amount } else { 0 }
   }
+
+  claim every other, cell in @cells { other == node or cell.own == was.cells[other].own }
 
   // A node's own reports are logged all together, or not at all.
   claim every other, cell in @cells {
@@ -325,6 +332,11 @@ pub spec fn Desk.is_relinked(
 // Makes the cell of a node that's opening. As in `relink`, only the first call has any effect.
 pub fn Desk.add_cell(edit self, revision: RevisionNumber, parent: Size, share: Allowance) {
   require parent < @cells.size
+  claim if revision <= old @last_revision {
+    identical(self, old self)
+  } else {
+    @has_added_cell(old self, revision, parent, share)
+  }
 
   if revision <= @last_revision { return }
   @unshared -= share
@@ -334,13 +346,56 @@ pub fn Desk.add_cell(edit self, revision: RevisionNumber, parent: Size, share: A
   @last_revision = revision
 }
 
+pub spec fn Desk.has_added_cell(
+  self,
+  was: Desk,
+  revision: RevisionNumber,
+  parent: Size,
+  share: Allowance,
+) -> Bool {
+  was.outline.has(parent)
+    and @last_revision == revision
+    and @outline == was.outline.with_child(parent)
+    and (@follows_outline() or not was.follows_outline())
+    and @cells == was.cells + [Cell { share }]
+    and (@log == was.log and @requested == was.requested)
+}
+
+// Whether changes have climbed, at most, and no report has been made or logged.
+pub spec fn Desk.has_only_climbed(self, was: Desk) -> Bool {
+  @cells.size == was.cells.size
+    and @has_gained(was, root, 0)
+    and (@requested == was.requested and @outline == was.outline and @parents == was.parents)
+    and every node, cell in @cells {
+      cell.own == was.cells[node].own
+        and own_in(@log.entries, node) == own_in(was.log.entries, node)
+    }
+}
+
 // Marks the nodes of a branch that's closing, and takes their shares back. As in `relink`, only the
 // first call has any effect.
 pub fn Desk.seal(edit self, revision: RevisionNumber, nodes: [Size]) {
+  spec was = old self
+
+  claim if revision <= was.last_revision {
+    identical(self, was)
+  } else {
+    @last_revision == revision and @has_only_climbed(was) and every node: Size {
+      @has_sealed(node) == (was.has_sealed(node) or nodes.has(node))
+    }
+  }
+
   if revision <= @last_revision { return }
 
   @sealed.grow_to(@cells.size, false)
-  for node in reverse nodes {
+  for at, node in reverse nodes {
+    invariant @has_only_climbed(was)
+      and @has_only_logged_since(was)
+      and @last_revision == was.last_revision
+    invariant @sealed.size == @cells.size and every other: Size {
+      @has_sealed(other) == (was.has_sealed(other) or any i in at..nodes.size { nodes[i] == other })
+    }
+
     @sealed[node] = true
     @set_share(node, 0)
   }
@@ -350,14 +405,30 @@ pub fn Desk.seal(edit self, revision: RevisionNumber, nodes: [Size]) {
 
 // Gives each cell its new share. As in `relink`, only the first call has any effect.
 pub fn Desk.redivide(edit self, division: Division) {
+  spec was = old self
+
+  claim if division.number <= was.last_revision {
+    identical(self, was)
+  } else {
+    @last_revision == division.number and @has_only_climbed(was)
+  }
+
   Division { number, nodes, shares: new_shares } = division
   if number <= @last_revision { return }
 
   for at, node in reverse nodes {
+    invariant @has_only_climbed(was)
+      and @has_only_logged_since(was)
+      and @last_revision == was.last_revision
+
     if new_shares[at] < @cells[node.number].share { @set_share(node.number, new_shares[at]) }
   }
 
   for at, node in nodes {
+    invariant @has_only_climbed(was)
+      and @has_only_logged_since(was)
+      and @last_revision == was.last_revision
+
     if new_shares[at] > @cells[node.number].share { @set_share(node.number, new_shares[at]) }
   }
 
@@ -366,9 +437,17 @@ pub fn Desk.redivide(edit self, division: Division) {
 
 // Passes up what the cell is holding back, if that no longer fits.
 fn Desk.set_share(edit self, node: Size, share: Allowance) {
+  spec was = old self
+
+  claim @has_only_climbed(was)
+  claim every other, cell in @cells {
+    cell.share == if other == node { share } else { was.cells[other].share }
+  }
+
   cell = @cells[node]
   @unshared += cell.share - share
   @cells[node] = Cell { ..cell, share, pending: 0 }
+  proof total_after_change(@outline, pending_in(was.cells), pending_in(@cells), node)
   @gather(node, cell.pending)
 }
 
@@ -391,5 +470,7 @@ pub spec fn Desk.is_settled_to(self, was: Desk, end: Int) -> Bool {
 }
 
 fn Desk.write(edit self, node: Size, passed: i128, own: i128) {
+  proved require node < @cells.size
+
   @log.entries.push(Entry { node, passed, own, after_revision: @last_revision })
 }

@@ -3,7 +3,7 @@
 
 import ./counter { RevisionNumber }
 import ./outline { Outline, root, total_after_move }
-import ./shape { Shape, has_parents_first, lists_branch, lists_only_above }
+import ./shape { Shape, has_parents_first, lists_open, lists_only_above }
 import ./shares { Allowance, Budget }
 import ./tally { deal_key, lock_count }
 
@@ -70,6 +70,11 @@ pub data Opening { number: RevisionNumber, node: Node, parent: Node, share: Allo
 // A branch's open nodes, with parents before their children, and what they've inherited.
 pub data Branch { nodes: List<Size>, inherited: i128 }
 
+pub spec fn Branch.is_of(self, top: Int, shape: Shape, inherited: [i128]) -> Bool {
+  lists_open(shape.outline, shape.is_closed, @nodes, top)
+    and @inherited == @nodes.sum(node => inherited.get(node) else 0)
+}
+
 // All that a thread needs to finish closing a branch. `keys` has the keys of its nodes.
 pub data Closing { number: RevisionNumber, branch: Branch, keys: List<Size> }
 
@@ -108,6 +113,11 @@ pub type Directory {
   pub readonly current_revision: Revision? = none,
 }
   claim if @current_revision is some(revision) { revision.number() == @last_revision }
+  claim @keys.size == @shape.size() and @inherited.size <= @shape.size()
+  // A branch stays just as it was listed until its closing ends.
+  claim if @current_revision is some(:closing(closing)) {
+    closing.branch.nodes.first() is some(top) and closing.branch.is_of(top, @shape, @inherited)
+  }
   // Nothing but a new revision changes the tree, and nothing but its end lets another begin.
   claim every method except [
     begin_move,
@@ -126,6 +136,8 @@ pub fn Directory.new(
   nodes_per_lock: [Size; lock_count],
   allowance: Allowance,
 ) -> Directory {
+  require keys.size == shape.size()
+
   Directory { shape, keys, nodes_per_lock, budget: Budget.new(allowance) }
 }
 
@@ -145,7 +157,8 @@ pub fn Directory.children(self, node: Node) -> List<Node> {
 
 // A closed node's branch is empty.
 pub fn Directory.branch(self, top: Node) -> Branch {
-  claim lists_branch(@shape.outline, result.nodes, top.number)
+  claim result.is_of(top.number, @shape, @inherited)
+    and (result.nodes.first() == top.number or not @is_open(top))
     and has_parents_first(@shape.outline, result.nodes)
 
   nodes = @shape.branch(top.number)
@@ -164,9 +177,13 @@ internal fn Directory.begin_move(edit self, branch: Node, new_parent: Node) -> T
   spec was = (old self).shape.outline
 
   proved require @has(branch), @has(new_parent)
+  claim (result is :closed)
+    == (old @current_revision is none
+      and not ((old self).is_open(branch) and (old self).is_open(new_parent)))
+  claim @shape.is_closed == old @shape.is_closed and @inherited == old @inherited
   claim match result {
     :behind(earlier) => old @current_revision == earlier
-    :closed => not ((old self).is_open(branch) and (old self).is_open(new_parent))
+    :closed => true
     :refused => old @current_revision is none and was.is_within(new_parent.number, branch.number)
     :already_there => old @current_revision is none and (old self).parent(branch) == new_parent
     :begun(move) => old @current_revision is none
@@ -205,7 +222,22 @@ internal fn Directory.begin_move(edit self, branch: Node, new_parent: Node) -> T
 
 // The new node depends only on how many came before it, so it's the same in each of a plan's trees.
 internal fn Directory.begin_opening(edit self, parent: Node) -> OpeningTurn {
+  spec was = old self
+
   proved require @has(parent)
+  claim (result is :closed) == (was.current_revision is none and not was.is_open(parent))
+  claim match result {
+    :behind(earlier) =>
+      @current_revision == earlier and (identical(self, was) or @has_begun_division(was))
+    :closed => identical(self, was)
+    :begun(opening) => was.current_revision is none
+      and (opening.parent, opening.number, opening.node.number)
+        == (parent, was.last_revision + 1, was.shape.size())
+      and @current_revision == Revision.opening(opening)
+      and (@keys == was.keys + [opening.node.key] and @inherited == was.inherited)
+      and @shape.outline == was.shape.outline.with_child(parent.number)
+      and @shape.is_closed == was.shape.is_closed + [false]
+  }
 
   if @current_revision is some(earlier) { return :behind(earlier) }
   if not @is_open(parent) { return :closed }
@@ -222,7 +254,23 @@ internal fn Directory.begin_opening(edit self, parent: Node) -> OpeningTurn {
 
 // `top` mustn't be the root.
 internal fn Directory.begin_closing(edit self, top: Node) -> ClosingTurn {
+  spec was = old self
+
   proved require @has(top)
+  claim (result is :closed) == (was.current_revision is none and not was.is_open(top))
+  claim if result is :behind(earlier) { was.current_revision == earlier }
+  claim if result is :begun(closing) {
+    was.current_revision is none
+      and (closing.number == was.last_revision + 1 and closing.branch.nodes.first() == top.number)
+      and closing.keys == closing.branch.nodes.map(node => @keys[node])
+      and identical(self, Directory {
+        ..was,
+        last_revision: closing.number,
+        current_revision: Revision.closing(closing),
+      })
+  } else {
+    identical(self, was)
+  }
 
   if @current_revision is some(earlier) { return :behind(earlier) }
   if not @is_open(top) { return :closed }
@@ -237,18 +285,59 @@ internal fn Directory.begin_closing(edit self, top: Node) -> ClosingTurn {
 // Closes the branch, and leaves its last total to its parent. That may begin a division. Each
 // thread that helped with the closing calls this, but only the first has any effect.
 pub fn Directory.end_closing(edit self, number: RevisionNumber, total: i128) {
+  spec was = old self
+
+  claim @shape.outline == was.shape.outline and @keys == was.keys
+  claim if was.current_revision is some(:closing(closing)) and closing.number == number {
+    @has_closed(was, closing.branch.nodes.first() else root, total) and match @current_revision {
+      none => @last_revision == number
+      some(next) => next is :division(_) and @last_revision == number + 1
+    }
+  } else {
+    identical(self, was)
+  }
+
   if number != @last_revision { return }
-  some(:closing(closing)) = @current_revision.take() else return
+  some(:closing(closing)) = @current_revision else return
 
   top = closing.branch.nodes[0]
   heir = @shape.parent(top) else panic("the root never closes")
   @shape.close(top)
   @inherited.grow_to(heir + 1, 0)
   @inherited[heir] += total
-  if @budget.give_back(closing.branch.nodes) { _ = @begin_division() }
+  is_due = @budget.give_back(closing.branch.nodes)
+  @current_revision = none
+  if is_due { _ = @begin_division() }
+}
+
+// Whether just this branch has closed, and its parent has inherited just this total.
+pub spec fn Directory.has_closed(self, was: Directory, top: Int, total: Int) -> Bool {
+  tree = was.shape.outline
+  root < top < tree.size()
+    and @shape.is_closed.size == tree.size()
+    and not was.shape.is_closed[top]
+    and every node in 0..tree.size() {
+      @shape.is_closed[node] == (was.shape.is_closed[node] or tree.is_within(node, top))
+        and (@inherited.get(node) else 0)
+          == (was.inherited.get(node) else 0) + if node == tree.parents[top] { total } else { 0 }
+    }
+}
+
+pub spec fn Directory.has_begun_division(self, was: Directory) -> Bool {
+  was.current_revision is none
+    and (@current_revision is some(:division(_)) and @last_revision == was.last_revision + 1)
+    and (identical(@shape, was.shape) and @keys == was.keys and @inherited == was.inherited)
 }
 
 fn Directory.begin_division(edit self) -> Revision {
+  proved require @current_revision is none
+  claim @has_begun_division(old self) and @current_revision == result
+
+  // The new shares, and those of the nodes that open before the next division, fit in the
+  // allowance.
+  claim result is :division(division)
+    and division.shares.sum() + @budget.spares.sum() <= old @budget.allowance
+
   nodes = @shape.branch(root)
   shares = @budget.divide(@shape, nodes)
   division =

@@ -75,6 +75,24 @@ pub proof fn within_is_transitive(outline: Outline, node: Int, middle: Int, top:
   }
 }
 
+// Whether the root is open, and each closed node's children are closed.
+pub spec fn is_closed_downward(tree: Outline, is_closed: [Bool]) -> Bool {
+  is_closed.size == tree.size() and not is_closed[root] and every node in 1..tree.size() {
+    if is_closed[tree.parents[node]] { is_closed[node] }
+  }
+}
+
+// Then no open node is anywhere beneath a closed one.
+pub proof fn closed_reaches_down(tree: Outline, is_closed: [Bool], node: Int, top: Int) {
+  require is_closed_downward(tree, is_closed), tree.is_within(node, top), is_closed[top]
+  decreases tree.ranks[node]
+  claim is_closed[node]
+
+  if node != top {
+    closed_reaches_down(tree, is_closed, tree.parents[node], top)
+  }
+}
+
 // Adds up a branch. `counts` has a number for each node.
 pub spec fn Outline.total(self, counts: [Int], top: Int) -> Int {
   opaque

@@ -4,7 +4,7 @@
 
 part proofs/shape
 
-import ./outline { Outline, within_is_transitive }
+import ./outline { Outline, closed_reaches_down, is_closed_downward, within_is_transitive }
 
 pub const root = outline.root
 
@@ -24,8 +24,18 @@ pub type Shape {
   claim every node in 1..@parents.size {
     @parents[node] is some(parent) and parent == @outline.parents[node]
   }
-  // The chains of children agree with the parents.
-  claim are_chained(@kin, @outline.parents, @arrivals.times)
+  // The root is open, and no open node is beneath a closed one.
+  claim is_closed_downward(@outline, @is_closed)
+  // The chains of children agree with the parents, and an open node's has no closed ones.
+  claim are_chained(@kin, @arrivals.parents, @arrivals.times)
+  claim @kin.size == @parents.size and every node in 1..@parents.size {
+    parent = @outline.parents[node]
+    if @arrivals.parents[node] == -1 {
+      @is_closed[node]
+    } else {
+      @arrivals.parents[node] == parent and @is_closed[node] == @is_closed[parent]
+    }
+  }
   claim every time in @arrivals.times { time < @arrivals.now }
 
 pub fn Shape.new() -> Shape {
@@ -34,7 +44,7 @@ pub fn Shape.new() -> Shape {
     kin: [Kin {}],
     is_closed: [false],
     outline: proof_only(Outline.only_root()),
-    arrivals: proof_only(Arrivals { times: [0], now: 1 }),
+    arrivals: proof_only(Arrivals { parents: [root], times: [0], now: 1 }),
   }
 }
 
@@ -44,15 +54,32 @@ pub fn Shape.parent(self, node: Size) -> Size? { @parents[node] }
 
 // Returns the node itself if it's open, and otherwise the nearest open one above it.
 pub fn Shape.heir(self, node: Size) -> Size {
+  require node < @parents.size
+  claim result < @parents.size and not @is_closed[result] and (result == node or @is_closed[node])
+
+  // So a report counts in just the same open nodes' totals, whichever of the two it's made at.
+  claim every top in 0..@parents.size {
+    @is_closed[top] or @outline.is_within(result, top) == @outline.is_within(node, top)
+  }
+
   var at = node
-  while @is_closed[at] { at = @parents[at] else panic("the root never closes") }
+  while @is_closed[at] {
+    invariant at < @parents.size and (at == node or @is_closed[node])
+    invariant every top in 0..@parents.size {
+      @is_closed[top] or @outline.is_within(at, top) == @outline.is_within(node, top)
+    }
+
+    at = @parents[at] else panic("the root never closes")
+  }
+
   at
 }
 
 // Adds a node beneath `parent`, and returns its number.
 pub fn Shape.add(edit self, parent: Size) -> Size {
-  require parent < @parents.size
+  require parent < @parents.size, not @is_closed[parent]
   claim result == old @parents.size and @outline == (old @outline).with_child(parent)
+  claim @is_closed == old @is_closed + [false]
 
   node = @parents.size
   @parents.push(parent)
@@ -60,7 +87,7 @@ pub fn Shape.add(edit self, parent: Size) -> Size {
   @is_closed.push(false)
   adopt(edit @kin, parent, node)
   @outline = proof_only(@outline.with_child(parent))
-  @arrivals = proof_only(@arrivals.after(node))
+  @arrivals = proof_only(@arrivals.after(node, parent))
   node
 }
 
@@ -70,7 +97,37 @@ pub spec fn lists_branch(tree: Outline, nodes: [Size], top: Int) -> Bool {
     and every node: Size { nodes.has(node) == tree.is_within(node, top) }
 }
 
-// Adding up such a list gives the branch's total.
+// Whether it has just the open ones.
+pub spec fn lists_open(tree: Outline, is_closed: [Bool], nodes: [Size], top: Int) -> Bool {
+  nodes.all_distinct(node => node) and every node: Size {
+    nodes.has(node) == (tree.is_within(node, top) and is_closed.get(node) == false)
+  }
+}
+
+// Adding up such a list gives the branch's total, if the closed nodes have no counts.
+pub proof fn open_listing_gives_total(
+  tree: Outline,
+  is_closed: [Bool],
+  nodes: [Size],
+  top: Int,
+  counts: [Int],
+) {
+  require lists_open(tree, is_closed, nodes, top),
+    counts.size == tree.size(),
+    tree.size() <= 1 << 48
+  require is_closed.size == tree.size(),
+    every node, count in counts { count == 0 or not is_closed[node] }
+  claim nodes.sum(node => counts.get(node) else 0) == tree.total(counts, top)
+
+  sum_by_members(nodes, counts)
+  sum_same(
+    range_list(0, counts.size),
+    node => if is_among(nodes, node) { counts[node] } else { 0 },
+    node => tree.part_of(top, node, counts[node]),
+  )
+}
+
+// Adding up a whole branch's list gives its total.
 pub proof fn listing_gives_total(tree: Outline, nodes: [Size], top: Int, counts: [Int]) {
   require lists_branch(tree, nodes, top), counts.size == tree.size(), tree.size() <= 1 << 48
   claim nodes.sum(node => counts.get(node) else 0) == tree.total(counts, top)
@@ -93,22 +150,32 @@ pub spec fn has_parents_first(tree: Outline, nodes: [Size]) -> Bool {
 // Returns the open nodes of a branch, with each parent before its children.
 pub fn Shape.branch(self, top: Size) -> List<Size> {
   require top < @parents.size
-  claim lists_branch(@outline, result, top)
-  claim result.first() == top and has_parents_first(@outline, result)
+  claim lists_open(@outline, @is_closed, result, top)
+  claim (@is_closed[top] or result.first() == top) and has_parents_first(@outline, result)
 
-  if @is_closed[top] { return [] }
+  if @is_closed[top] {
+    prove every node: Size {
+      if @outline.is_within(node, top) { @is_closed[node] }
+    } by {
+      closed_reaches_down(@outline, @is_closed, node, top)
+    }
+
+    return []
+  }
 
   var nodes: List<Size> = [top], at = 0
   while at < nodes.size {
     invariant 0 <= at <= nodes.size and nodes.first() == top and nodes.all_distinct(node => node)
-    invariant every node in nodes { @outline.is_within(node, top) }
+    invariant every node in nodes { @outline.is_within(node, top) and not @is_closed[node] }
     invariant every i in 1..nodes.size {
       any earlier in 0..min(i, at) { @outline.parents[nodes[i]] == nodes[earlier] }
     }
 
     // The nodes before `at` have had all of their children listed.
     invariant every node in 1..@parents.size {
-      if any i in 0..at { nodes[i] == @outline.parents[node] } { nodes.has(node) }
+      if any i in 0..at { nodes[i] == @outline.parents[node] } {
+        nodes.has(node) or @is_closed[node]
+      }
     }
 
     @add_children(nodes[at], edit nodes)
@@ -116,9 +183,9 @@ pub fn Shape.branch(self, top: Size) -> List<Size> {
   }
 
   prove every node: Size {
-    if @outline.is_within(node, top) { nodes.has(node) }
+    if @outline.is_within(node, top) and not @is_closed[node] { nodes.has(node) }
   } by {
-    reaches_all(@outline, nodes, top, node)
+    reaches_all(@outline, @is_closed, nodes, top, node)
   }
 
   nodes
@@ -127,26 +194,31 @@ pub fn Shape.branch(self, top: Size) -> List<Size> {
 // Returns a node's open children, in the order that they joined.
 pub fn Shape.children(self, parent: Size) -> List<Size> {
   require parent < @parents.size
+  claim result.all_distinct(node => node) and every node: Size {
+    result.has(node)
+      == (@parents.get(node) is some(some(above)) and above == parent and not @is_closed[node])
+  }
 
   var nodes = List<Size>()
   if not @is_closed[parent] { @add_children(parent, edit nodes) }
   nodes
 }
 
-// Adds a node's children to a list, in the order that they joined.
+// Adds an open node's open children to a list, in the order that they joined.
 inline fn Shape.add_children(self, parent: Size, edit nodes: List<Size>) {
   spec before = old nodes
 
-  proved require parent < @parents.size
+  proved require parent < @parents.size, not @is_closed[parent]
   claim before.is_prefix_of(nodes)
   claim every j in before.size..nodes.size {
     0 < nodes[j] < @parents.size
       and @outline.parents[nodes[j]] == parent
+      and not @is_closed[nodes[j]]
       and every i in before.size..j { nodes[i] != nodes[j] }
   }
 
   claim every child in 1..@parents.size {
-    if @outline.parents[child] == parent {
+    if @outline.parents[child] == parent and not @is_closed[child] {
       any i in before.size..nodes.size { nodes[i] == child }
     }
   }
@@ -154,18 +226,19 @@ inline fn Shape.add_children(self, parent: Size, edit nodes: List<Size>) {
   start = nodes.size
   var child = @kin[parent].youngest_child
   while child != root {
+    spec chained = @arrivals.parents
     spec times = @arrivals.times
 
-    invariant child == root or (child < @parents.size and @outline.parents[child] == parent)
+    invariant child == root or (child < @parents.size and chained[child] == parent)
     invariant every j in start..nodes.size {
       0 < nodes[j] < @parents.size
-        and @outline.parents[nodes[j]] == parent
+        and chained[nodes[j]] == parent
         and (child == root or times[child] < times[nodes[j]])
         and every i in start..j { nodes[i] != nodes[j] }
     }
 
     invariant every other in 1..@parents.size {
-      if @outline.parents[other] == parent and (child == root or times[child] < times[other]) {
+      if chained[other] == parent and (child == root or times[child] < times[other]) {
         any i in start..nodes.size { nodes[i] == other }
       }
     }
@@ -217,6 +290,7 @@ pub fn Shape.move(edit self, branch: Size, new_parent: Size) -> Route? {
   spec was = old @outline
 
   require branch < @parents.size, new_parent < @parents.size
+  require not @is_closed[branch], not @is_closed[new_parent]
   claim (result is none) == was.is_within(new_parent, branch)
   claim if result is none {
     identical(self, old self)
@@ -224,7 +298,7 @@ pub fn Shape.move(edit self, branch: Size, new_parent: Size) -> Route? {
     @parents == (old @parents).with_item_at(branch, new_parent)
   }
 
-  claim @outline == was.moved(branch, new_parent)
+  claim @outline == was.moved(branch, new_parent) and @is_closed == old @is_closed
   claim if result is some(route) {
     lists_only_above(was, route.lost, was.parents[branch], new_parent)
       and lists_only_above(was, route.gained, new_parent, was.parents[branch])
@@ -253,9 +327,9 @@ pub fn Shape.move(edit self, branch: Size, new_parent: Size) -> Route? {
   }
 
   disown(edit @kin, old_parent, branch)
-  prove are_chained(@kin, was.parents.with_item_at(branch, -1), @arrivals.times)
+  prove are_chained(@kin, @arrivals.parents.with_item_at(branch, -1), @arrivals.times)
   adopt(edit @kin, new_parent, branch)
-  @arrivals = proof_only(@arrivals.after(branch))
+  @arrivals = proof_only(@arrivals.after(branch, new_parent))
   @parents[branch] = new_parent
   @outline = proof_only(@outline.moved(branch, new_parent))
   route
@@ -263,9 +337,32 @@ pub fn Shape.move(edit self, branch: Size, new_parent: Size) -> Route? {
 
 // Closes an open node and everything beneath it.
 pub fn Shape.close(edit self, top: Size) {
+  spec was_closed = old @is_closed
+
+  require top < @parents.size, not @is_closed[top]
+  claim @outline == old @outline and top != root
+  claim every node, is_closed in @is_closed {
+    is_closed == (was_closed[node] or @outline.is_within(node, top))
+  }
+
   parent = @parents[top] else panic("the root never closes")
-  for node in @branch(top) { @is_closed[node] = true }
+  nodes = @branch(top)
+  for at, node in nodes {
+    invariant @is_closed.size == was_closed.size and every other, is_closed in @is_closed {
+      is_closed == (was_closed[other] or any i in 0..at { nodes[i] == other })
+    }
+
+    @is_closed[node] = true
+  }
+
+  prove every node, is_closed in @is_closed {
+    is_closed == (was_closed[node] or @outline.is_within(node, top))
+  } by {
+    prove nodes.has(node) == any i in 0..nodes.size { nodes[i] == node }
+  }
+
   disown(edit @kin, parent, top)
+  @arrivals = proof_only(Arrivals { ..@arrivals, parents: @arrivals.parents.with_item_at(top, -1) })
 }
 
 fn without_common_end(take old_path: List<Size>, take new_path: List<Size>) -> Route {

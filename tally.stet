@@ -46,6 +46,7 @@ pub type Plan {
   nodes_per_lock: [Size; lock_count],
 }
   claim @keys.size == @shape.size() and are_dealt_out(@keys)
+  claim every is_closed in @shape.is_closed { not is_closed }
   claim every lock in 0..lock_count { @nodes_per_lock[lock] == count_in(@keys, lock) }
   claim every node, key in @keys {
     if node == 0 {

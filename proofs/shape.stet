@@ -2,14 +2,21 @@
 
 part of shape
 
-// When each node joined its parent, by a clock that ticks at each add and move.
-spec data Arrivals { times: List<Int>, now: Int }
+// When each node joined its parent, by a clock that ticks at each add and move. The top of a
+// closed branch has left its parent's chain, so here its parent is -1.
+spec data Arrivals { parents: List<Int>, times: List<Int>, now: Int }
 
-spec fn Arrivals.after(self, node: Int) -> Arrivals {
-  require 0 <= node <= @times.size
+spec fn Arrivals.after(self, node: Int, parent: Int) -> Arrivals {
+  require 0 <= node <= @times.size, @parents.size == @times.size
 
   times = if node < @times.size { @times.with_item_at(node, @now) } else { @times + [@now] }
-  Arrivals { times, now: @now + 1 }
+  parents = if node < @times.size {
+    @parents.with_item_at(node, parent)
+  } else {
+    @parents + [parent]
+  }
+
+  Arrivals { parents, times, now: @now + 1 }
 }
 
 // Whether each node's chain has just its children, in the order that they joined. A child whose
@@ -51,17 +58,20 @@ inline spec fn is_in_place(kin: [Kin], parents: [Int], times: [Int], child: Int)
     }
 }
 
-// A list that has `top`, and the children of all that it has, has the whole branch.
-proof fn reaches_all(tree: Outline, nodes: [Int], top: Int, node: Int) {
-  require nodes.has(top), tree.is_within(node, top)
+// A list that has `top`, and the open children of all that it has, has the branch's open nodes.
+proof fn reaches_all(tree: Outline, is_closed: [Bool], nodes: [Int], top: Int, node: Int) {
+  require is_closed_downward(tree, is_closed)
+  require nodes.has(top), tree.is_within(node, top), not is_closed[node]
   require every child in 1..tree.size() {
-    if any parent in nodes { parent == tree.parents[child] } { nodes.has(child) }
+    if any parent in nodes { parent == tree.parents[child] } {
+      nodes.has(child) or is_closed[child]
+    }
   }
 
   decreases tree.ranks[node]
   claim nodes.has(node)
 
-  if node != top { reaches_all(tree, nodes, top, tree.parents[node]) }
+  if node != top { reaches_all(tree, is_closed, nodes, top, tree.parents[node]) }
 }
 
 // Whether each node in a list is strictly beneath all of those that come after it.
