@@ -49,7 +49,7 @@ inline fn try_to_report_at(tree: port Tree, desk: Size, node: Node, amount: Int)
   true
 }
 
-fn post_news(tree: port Tree, desk: Size) {
+internal fn post_news(tree: port Tree, desk: Size) {
   log = tree.news(desk_key(desk))
   if log.entries.is_empty() { return }
   tree.post(directory_key, desk, log)
@@ -64,7 +64,7 @@ internal fn post_all_news(tree: port Tree, desk_count: Size) {
 const nodes_per_flush = 1024
 
 // Flushes a branch, whose parents are listed before their children, and returns its total.
-fn flush_desks(tree: port Tree, nodes: [Size]) -> i128 {
+internal fn flush_desks(tree: port Tree, nodes: [Size]) -> i128 {
   desk_count = tree.desk_count(directory_key)
   var end = nodes.size
   while end > 0 {
@@ -78,7 +78,7 @@ fn flush_desks(tree: port Tree, nodes: [Size]) -> i128 {
   tree.own_total(directory_key, nodes)
 }
 
-fn revise_desks(tree: port Tree, desk_count: Size, revision: Revision) {
+internal fn revise_desks(tree: port Tree, desk_count: Size, revision: Revision) {
   for desk in 0..desk_count {
     tree.revise_desk(desk_key(desk), revision)
     post_news(tree, desk)

@@ -1,9 +1,9 @@
 // What the package's real calls ask of a tree, and in what order. The port is locked, so these hold
 // whatever other threads do meanwhile. Nothing imports this file, which is only here to be proved.
 
-import ./counter { Notice, Uplink }
-import ./directory { Move, Revision }
-import ./tally { Node, desk_key, directory_key }
+import ./counter { Notice, Snapshot, Uplink }
+import ./directory { Closing, Division, Move, Opening, Revision }
+import ./tally { Node, Sealed, desk_key, directory_key }
 
 locked port Steps = tally.Tree
 
@@ -12,22 +12,33 @@ pub type Call =
   | quick_total(Node)
   | exact_total(Node)
   | move(Node, Node)
+  | open(Node)
+  | close(Node)
+  | is_open(Node)
   | parent_of(Node)
+  | children_of(Node)
 
 // Whether each desk's news has been taken since it was last told of a revision, and all that was
 // taken has been posted.
 spec fn has_posted_all_news() -> Bool {
-  (after Steps.revise_desk(key, _) returned _ { Steps.news(key) called })
-    and after Steps.news(key) returned log {
-      log.entries.is_empty()
-        or any Steps.post(_, desk, posted) returned _ { desk_key(desk) == key and posted == log }
-    }
+  (after Steps.revise_desk(key, _) returned _ { Steps.news(key) called }) and has_posted_all_taken()
+}
+
+spec fn has_posted_all_taken() -> Bool {
+  after Steps.news(key) returned log {
+    log.entries.is_empty()
+      or any Steps.post(_, desk, posted) returned _ { desk_key(desk) == key and posted == log }
+  }
 }
 
 spec fn is_from_directory(revision: Revision) -> Bool {
   (last Steps.current_revision returned some(current) and current == revision)
     or (last Steps.begin_move returned :begun(ours) and revision == :move(ours))
     or (last Steps.begin_move returned :behind(earlier) and earlier == revision)
+    or (last Steps.begin_opening returned :begun(ours) and revision == :opening(ours))
+    or (last Steps.begin_opening returned :behind(earlier) and earlier == revision)
+    or (last Steps.begin_closing returned :begun(ours) and revision == :closing(ours))
+    or (last Steps.begin_closing returned :behind(earlier) and earlier == revision)
 }
 
 // On a tree with threads, every call keeps to the order that proofs/office.stet asks for.
@@ -50,19 +61,68 @@ pub fn any_call(call: Call) {
 
   claim before Steps.revise_desk(_, revision) { is_from_directory(revision) }
 
+  claim after Steps.report_at_desk(key, _, _) returned true { Steps.news(key) called }
+
+  // The claims on `revise_desks`, below, say that it reaches every desk and posts its news.
   claim before Steps.end_revision(_, number) {
-    last Steps.desk_count returned count and every desk in 0..count {
-      any Steps.revise_desk(key, told) returned _ {
-        key == desk_key(desk) and told.number() == number
-      }
+    last Steps.desk_count returned count
+      and (count == 0
+        or (last tally.revise_desks(_, desks, told) returned _
+          and desks == count
+          and told.number() == number))
+  }
+
+  make(call)
+}
+
+// News that's taken is always posted. proofs/routes.stet shows that no call takes it anywhere else.
+pub fn post_news(desk: Size) {
+  claim Steps.news(desk_key(desk)) called and has_posted_all_taken()
+
+  tally.post_news(Steps, desk)
+}
+
+// Each desk is told of a revision, and what it had logged by then is posted.
+pub fn revise_desks(desk_count: Size, revision: Revision) {
+  claim every desk in 0..desk_count {
+    any Steps.revise_desk(key, told) returned _ {
+      key == desk_key(desk) and identical(told, revision)
     }
   }
 
-  claim before Steps.end_revision(_, _) { has_posted_all_news() }
   claim has_posted_all_news()
-  claim after Steps.report_at_desk(key, _, _) returned true { Steps.news(key) called }
 
-  make(call)
+  tally.revise_desks(Steps, desk_count, revision)
+}
+
+// A revision is only ended once its steps have been made, at every desk or on the counters. Only a
+// closing's own last step ends one of those.
+pub fn finish_revision(revision: Revision) {
+  claim before Steps.end_revision(_, number) {
+    number == revision.number()
+      and revision is not :closing(_)
+      and last Steps.desk_count returned count
+      and if count > 0 {
+        last tally.revise_desks(_, desks, told) returned _
+          and desks == count
+          and identical(told, revision)
+      } else {
+        match revision {
+          :move(ours) => last tally.relink(_, done) returned _ and done == ours
+          :opening(ours) => last tally.attach(_, done) returned _ and done == ours
+          :division(ours) => last tally.redivide(_, done) returned _ and done == ours
+          :closing(_) => false
+        }
+      }
+  }
+
+  claim if revision is :closing(ours) {
+    tally.finish_closing(closing: ours) returned _
+  } else {
+    Steps.end_revision(directory_key, revision.number()) called
+  }
+
+  tally.finish_revision(Steps, revision)
 }
 
 // On either kind of tree, no call changes a count or a parent that its caller didn't ask it to.
@@ -70,6 +130,13 @@ pub fn changes_only_what_is_asked(call: Call) {
   claim before Steps.gather(_, _) { call is :report(_, _, _) }
   claim before Steps.report_at_desk(_, _, _) { call is :report(_, _, _) }
   claim before Steps.begin_move(_, _, _) { call is :move(_, _) }
+  claim before Steps.begin_opening(_, _) { call is :open(_) }
+  claim before Steps.begin_closing(_, _) { call is :close(_) }
+
+  // So it is with each other revision.
+  claim before tally.attach(_, opening) { is_from_directory(:opening(opening)) }
+  claim before tally.redivide(_, division) { is_from_directory(:division(division)) }
+  claim before tally.finish_closing(_, closing) { is_from_directory(:closing(closing)) }
 
   // A count is only shifted as part of a move that the directory has handed out.
   claim before tally.relink(_, move) { is_from_directory(:move(move)) }
@@ -161,7 +228,8 @@ pub fn relink(move: Move) {
 // unless the directory says that the branch is already there.
 pub fn move(branch: Node, new_parent: Node) fails tally.BeneathItself | tally.Closed {
   claim before Steps.begin_move(_, moved, to) { moved == branch and to == new_parent }
-  claim fails == (last Steps.begin_move returned :refused)
+  claim (fails tally.BeneathItself) == (last Steps.begin_move returned :refused)
+  claim (fails tally.Closed) == (last Steps.begin_move returned :closed)
   claim fails
     or last Steps.begin_move returned :begun(_)
     or last Steps.begin_move returned :already_there
@@ -170,12 +238,125 @@ pub fn move(branch: Node, new_parent: Node) fails tally.BeneathItself | tally.Cl
     Steps.end_revision(directory_key, ours.number) called
   }
 
-  claim before Steps.end_revision(_, number) {
-    last Steps.desk_count returned count
-      and (count > 0 or (last tally.relink(_, done) returned _ and done.number == number))
+  tally.move(Steps, branch, new_parent)
+}
+
+// An opening is refused just when the directory says so. Otherwise it's made once, and seen to its
+// end.
+pub fn open(parent: Node) -> Node fails tally.Closed {
+  claim before Steps.begin_opening(_, beneath) {
+    beneath == parent and not Steps.begin_opening returned :begun(_)
   }
 
-  tally.move(Steps, branch, new_parent)
+  claim fails == (last Steps.begin_opening returned :closed)
+  claim if succeeds {
+    last Steps.begin_opening returned :begun(ours) and result == ours.node
+  }
+
+  claim after Steps.begin_opening returned :begun(ours) {
+    Steps.end_revision(directory_key, ours.number) called
+  }
+
+  tally.open(Steps, parent)
+}
+
+// Without threads, a new node gets its share and a link of its own, unless it already has them.
+pub fn attach(opening: Opening) {
+  claim before Steps.open_link(key, number, latest) {
+    (key, number, latest) == (opening.parent.key, opening.number, Snapshot {})
+  }
+
+  claim last Steps.open_link returned opened and match opened {
+    some(slot) => Steps.add_counter(opening.node.key, opening.share, Uplink {
+      parent: opening.parent.key,
+      slot,
+      made_by: opening.number,
+    }) called
+    none => Steps.add_counter never called
+  }
+
+  tally.attach(Steps, opening)
+}
+
+// Without threads, no share is raised until each has been lowered, and its excess absorbed.
+pub fn redivide(division: Division) {
+  claim before Steps.raise_share(key, number, share) {
+    number == division.number
+      and any at, node in division.nodes { node.key == key and division.shares.get(at) == share }
+  }
+
+  claim before Steps.raise_share(_, _, _) {
+    every at, node in division.nodes {
+      any Steps.lower_share(key, number, share) returned _ {
+        key == node.key and number == division.number and division.shares.get(at) == share
+      }
+    }
+  }
+
+  claim before Steps.raise_share(_, _, _) {
+    after Steps.lower_share(key, _, _) returned some(notice) {
+      tally.try_to_carry(from: key, first: notice) returned true
+    }
+  }
+
+  tally.redivide(Steps, division)
+}
+
+// A closing is refused just for the root, or when the directory says so. Otherwise it's made once,
+// and returns the total that it ended with.
+pub fn close(branch: Node) -> i128 fails tally.Closed | tally.IsRoot {
+  claim before Steps.begin_closing(_, top) {
+    top == branch and top != tally.root and not Steps.begin_closing returned :begun(_)
+  }
+
+  claim (fails tally.IsRoot) == (branch == tally.root)
+  claim (fails tally.Closed) == (last Steps.begin_closing returned :closed)
+  claim if succeeds {
+    last Steps.begin_closing returned :begun(ours)
+      and any tally.finish_closing(_, closing) returned total {
+        closing == ours and total == result
+      }
+  }
+
+  tally.close(Steps, branch)
+}
+
+// A closing ends once every node is sealed, with the sum of their own reports and what they had
+// inherited. With threads, those reports are flushed after every desk has sealed them.
+pub fn finish_closing(closing: Closing) -> i128 {
+  claim Steps.end_closing(directory_key, closing.number, result) called
+  claim before Steps.end_closing(_, _, total) {
+    (last tally.flush_desks(_, nodes) returned own
+        and nodes == closing.branch.nodes
+        and total == own + closing.branch.inherited)
+      or (last Steps.desk_count returned 0
+        and last tally.seal(_, sealed) returned sum
+        and sealed == closing
+        and total == sum + closing.branch.inherited)
+  }
+
+  claim before tally.flush_desks(_, _) {
+    last Steps.desk_count returned count and every desk in 0..count {
+      any Steps.revise_desk(key, told) returned _ {
+        key == desk_key(desk) and told == :closing(closing)
+      }
+    }
+  }
+
+  tally.finish_closing(Steps, closing)
+}
+
+// Without threads, a closing seals each of its nodes once, and adds up their own reports.
+pub fn seal(closing: Closing) -> i128 {
+  claim Steps.seal.calls.map(call => Int(call.args.key))
+    == closing.keys.reversed().map(key => Int(key))
+  claim result == Steps.seal.calls.sum(call => call.result?.0 else 0)
+  claim before Steps.seal(_, number) { number == closing.number }
+  claim after Steps.seal(key, _) returned (_, some(held_back)) {
+    tally.try_to_carry(from: key, first: held_back) called
+  }
+
+  tally.seal(Steps, closing)
 }
 
 // Without threads, an exact read flushes each listed node once, and adds up their own reports.
@@ -190,43 +371,64 @@ pub fn flush_counters(keys: [Size]) -> i128 {
   tally.flush_counters(Steps, keys)
 }
 
-// A report is made once, with the caller's node and amount.
+// Whether a report's node is the caller's or, once that has refused it, the heir that was last
+// named.
+spec fn is_next_to_try(key: Int, node: Node) -> Bool {
+  (Steps.parent never called and key == node.key)
+    or (last Steps.parent returned some(heir) and key == heir.key)
+}
+
+// A report is made once, with the caller's amount, at the caller's node or else at its heir.
 pub fn report(node: Node, amount: Int, thread: Size?) {
   claim before Steps.gather(key, change) {
-    key == node.key
-      and change == amount
-      and not Steps.report_at_desk returned _
-      and not Steps.gather called
-  }
-
-  claim before Steps.report_at_desk(_, at, change) {
-    at == node
+    is_next_to_try(key, node)
       and change == amount
       and not Steps.report_at_desk returned _
       and not Steps.gather returned _
   }
 
-  claim Steps.gather returned _ or Steps.report_at_desk returned _
-  claim after Steps.gather returned some(notice) {
-    tally.carry(from: node.key, first: notice) returned _
+  claim before Steps.report_at_desk(_, at, change) {
+    ((Steps.parent never called and at == node) or last Steps.parent returned some(at))
+      and change == amount
+      and not Steps.report_at_desk returned _
+      and not Steps.gather returned _
   }
 
-  // One that's held back goes no further.
+  // An heir is only looked for when a node is sealed, and once its closing has been seen to its
+  // end.
+  claim before Steps.parent(_, sealed) {
+    ((Steps.parent never called and sealed == node)
+        or (last Steps.parent returned some(heir) and sealed == heir))
+      and (Steps.gather failed Sealed or Steps.report_at_desk failed Sealed)
+  }
+
+  claim before Steps.is_open(_, _) {
+    Steps.gather failed Sealed or Steps.report_at_desk failed Sealed
+  }
+
+  claim before Steps.parent(_, _) {
+    after Steps.is_open returned true { tally.finish_current_revision returned _ }
+  }
+
+  claim Steps.gather returned _ or Steps.report_at_desk returned _
+  claim after Steps.gather(key, _) returned some(notice) {
+    tally.carry(from: key, first: notice) returned _
+  }
+
+  // One that's held back at the caller's node goes no further.
   claim not (Steps.gather returned none or Steps.report_at_desk returned false)
+    or Steps.is_open called
     or (Steps.receive never called and Steps.news never called)
 
   tally.report(Steps, node, amount, thread)
 }
 
-// An exact read has every desk flush every node that was listed, and posts that before it adds up.
-pub fn exact_total(top: Node) -> i128 {
-  claim before Steps.own_total(_, nodes) {
-    last Steps.branch(_, listed) returned (:desk_numbers(listing), _)
-      and listed == top
-      and listing == nodes
-  }
+// Every desk is made to flush every node that was listed, and that's posted before they're added
+// up.
+pub fn flush_desks(nodes: [Size]) -> i128 {
+  claim last Steps.own_total(_, added) returned total and added == nodes and result == total
 
-  claim before Steps.own_total(_, nodes) {
+  claim before Steps.own_total(_, _) {
     last Steps.desk_count returned count and every desk in 0..count {
       every node in nodes {
         any Steps.request_flush(key, part) returned _ { key == desk_key(desk) and part.has(node) }
@@ -241,7 +443,14 @@ pub fn exact_total(top: Node) -> i128 {
       }
   }
 
-  claim before Steps.own_total(_, _) { has_posted_all_news() }
+  claim before Steps.own_total(_, _) { has_posted_all_taken() }
+
+  tally.flush_desks(Steps, nodes)
+}
+
+// An exact read adds up the nodes that were listed, and what they had inherited by then.
+pub fn exact_total(top: Node) -> i128 {
+  claim before Steps.branch(_, listed) { listed == top and Steps.branch never called }
 
   claim before tally.flush_counters(_, keys) {
     last Steps.branch(_, listed) returned (:counter_keys(listing), _)
@@ -249,8 +458,14 @@ pub fn exact_total(top: Node) -> i128 {
       and listing == keys
   }
 
-  claim (last Steps.own_total returned total and result == total)
-    or (last tally.flush_counters returned sum and result == sum)
+  claim last Steps.branch returned (listing, inherited) and match listing {
+    :desk_numbers(nodes) => last tally.flush_desks(_, added) returned total
+      and added == nodes
+      and result == inherited + total
+    :counter_keys(keys) => last tally.flush_counters(_, added) returned total
+      and added == keys
+      and result == inherited + total
+  }
 
   tally.exact_total(Steps, top)
 }
@@ -267,6 +482,10 @@ fn make(call: Call) {
     :quick_total(node) => _ = tally.quick_total(Steps, node)
     :exact_total(node) => _ = tally.exact_total(Steps, node)
     :move(branch, new_parent) => tally.move(Steps, branch, new_parent) catch _ {}
+    :open(parent) => _ = tally.open(Steps, parent) catch _ { return }
+    :close(branch) => _ = tally.close(Steps, branch) catch _ { return }
+    :is_open(node) => _ = tally.is_open(Steps, node)
     :parent_of(node) => _ = tally.parent_of(Steps, node)
+    :children_of(node) => _ = tally.children_of(Steps, node)
   }
 }

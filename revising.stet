@@ -9,7 +9,7 @@ fn finish_current_revision(tree: port Tree) {
   if tree.current_revision(directory_key) is some(revision) { finish_revision(tree, revision) }
 }
 
-fn finish_revision(tree: port Tree, revision: Revision) {
+internal fn finish_revision(tree: port Tree, revision: Revision) {
   desk_count = tree.desk_count(directory_key)
   match revision {
     :closing(closing) => {
