@@ -50,6 +50,7 @@ pub type Counter {
     @snapshot == old @snapshot or @snapshot.version > old @snapshot.version
   }
   claim every method except [settle] { @settled_version == old @settled_version }
+  claim every method except [seal] { @sealed_by == old @sealed_by }
   claim every method except [redirect] { @uplink == old @uplink }
 
 // What `total` and `own_total` return, in arithmetic that can't overflow.

@@ -195,27 +195,87 @@ pub proof fn total_after_move(
   }
 }
 
+// Whether `larger` is this tree, with any number of nodes added.
+pub spec fn Outline.grows_into(self, larger: Outline) -> Bool {
+  @parents.is_prefix_of(larger.parents)
+}
+
+proof fn within_after_growth(tree: Outline, larger: Outline, node: Int, top: Int) {
+  require tree.grows_into(larger), tree.has(node)
+  decreases tree.ranks[node]
+  claim larger.is_within(node, top) == tree.is_within(node, top)
+
+  if node != root { within_after_growth(tree, larger, tree.parents[node], top) }
+}
+
+// Adding nodes changes no total, and a new node's is 0.
+pub proof fn total_after_growth(tree: Outline, larger: Outline, counts: [Int], top: Int) {
+  require tree.grows_into(larger), counts.size <= tree.size()
+  claim larger.total(counts, top) == tree.total(counts, top)
+  claim tree.has(top) or larger.total(counts, top) == 0
+
+  prove every node in 0..counts.size {
+    larger.is_within(node, top) == tree.is_within(node, top)
+  } by {
+    within_after_growth(tree, larger, node, top)
+  }
+
+  unfold larger.total(counts, top)
+  unfold tree.total(counts, top)
+}
+
+// A node that has no count is like one that has a count of 0.
+pub proof fn total_with_zeros(tree: Outline, counts: [Int], longer: [Int], top: Int) {
+  require counts.size <= longer.size,
+    every node, count in longer { count == (counts.get(node) else 0) }
+  claim tree.total(longer, top) == tree.total(counts, top)
+
+  unfold tree.total(longer, top)
+  unfold tree.total(counts, top)
+  sum_same(
+    range_list(0, counts.size),
+    node => tree.part_of(top, node, longer[node]),
+    node => tree.part_of(top, node, counts[node]),
+  )
+  prove every end in counts.size..=longer.size {
+    range_list(0, end).sum(node => tree.part_of(top, node, longer[node]))
+      == range_list(0, counts.size).sum(node => tree.part_of(top, node, longer[node]))
+  }
+}
+
+pub proof fn total_of_sum(tree: Outline, a: [Int], b: [Int], both: [Int], top: Int) {
+  require a.size == both.size,
+    b.size == both.size,
+    every node, count in both { count == a[node] + b[node] }
+  claim tree.total(both, top) == tree.total(a, top) + tree.total(b, top)
+
+  unfold tree.total(both, top)
+  unfold tree.total(a, top)
+  unfold tree.total(b, top)
+  prove every end in 0..=both.size {
+    range_list(0, end).sum(node => tree.part_of(top, node, both[node]))
+      == range_list(0, end).sum(node => tree.part_of(top, node, a[node]))
+        + range_list(0, end).sum(node => tree.part_of(top, node, b[node]))
+  }
+}
+
 // Adds up several lists of counts, node by node.
 pub spec fn Outline.merged(self, lists: [List<Int>]) -> List<Int> {
   range_list(0, @size()).map(node => lists.sum(counts => counts.get(node) else 0))
 }
 
 pub proof fn total_of_merged(tree: Outline, lists: [List<Int>], top: Int) {
-  require every counts in lists { counts.size == tree.size() }
+  require every counts in lists { counts.size <= tree.size() }
   claim tree.total(tree.merged(lists), top) == lists.sum(counts => tree.total(counts, top))
 
   merged = tree.merged(lists)
-  unfold tree.total(merged, top)
   if lists.last() is some(last) {
     rest = lists[..lists.size - 1]
+    padded = range_list(0, tree.size()).map(node => last.get(node) else 0)
     total_of_merged(tree, rest, top)
-    before = tree.merged(rest)
-    unfold tree.total(before, top)
-    unfold tree.total(last, top)
-    prove every end in 0..=tree.size() {
-      range_list(0, end).sum(node => tree.part_of(top, node, merged[node]))
-        == range_list(0, end).sum(node => tree.part_of(top, node, before[node]))
-          + range_list(0, end).sum(node => tree.part_of(top, node, last[node]))
-    }
+    total_with_zeros(tree, last, padded, top)
+    total_of_sum(tree, tree.merged(rest), padded, merged, top)
+  } else {
+    unfold tree.total(merged, top)
   }
 }

@@ -47,6 +47,7 @@ pub spec fn Past.is_sound(self) -> Bool {
     and shares_of(@seats).sum() <= @allowance
     and every node, seat in @seats {
       seat.counter.own_count() == @reported[node]
+        and seat.counter.sealed_by == 0
         and seat.counter.last_revision <= @last_revision
         and (seat.counter.uplink?.made_by else 0) <= @last_revision
         and (seat.is_delivered()
@@ -88,6 +89,8 @@ spec fn is_directory_of(directory: Directory, past: Past) -> Bool {
     and directory.keys == past.keys
     and directory.last_revision == past.last_revision
     and directory.current_revision is none
+    and directory.inherited.is_empty()
+    and every is_closed in directory.shape.is_closed { not is_closed }
 }
 
 // The number of a node, where the real step is only told its key.
@@ -257,6 +260,8 @@ fn end_revision(edit stripe: Tree, number: Size) {
     and stripe.directory is some(after)
     and after.value.shape.outline == before.value.shape.outline
     and after.value.keys == before.value.keys
+    and after.value.inherited == before.value.inherited
+    and after.value.shape.is_closed == before.value.shape.is_closed
     and after.value.last_revision == before.value.last_revision
     and (number != before.value.last_revision or after.value.current_revision is none)
 
@@ -289,7 +294,7 @@ pub fn Counters.quick_total(self, node: Node) -> i128 {
 }
 
 fn read_quickly(stripes: List<Tree>, node: Node) -> i128 {
-  proved require has_counter(stripes, node.key)
+  proved require has_counter(stripes, node.key), counter_at(stripes, node.key).sealed_by == 0
   claim result == counter_at(stripes, node.key).count()
 
   with Steps = copy stripes { tally.quick_total(Steps, node) }

@@ -4,7 +4,12 @@
 import ../board { credit, left_behind }
 import ../desk { Desk, own_in, passed_in }
 import ../directory { Move }
-import ./mark { Mark, Stage, first_mark_is_sound, relink_is_sound, step_is_sound }
+import ../outline { Outline }
+import ../shares { Allowance }
+import ./mark {
+  Mark, Stage, first_mark_is_sound, missing_has_nothing, new_cell_is_sound, relink_is_sound,
+  step_is_sound,
+}
 
 // The board has just the entries that `marks[counted]` had written.
 pub spec type History { pub readonly marks: List<Mark>, pub readonly counted: Int }
@@ -29,7 +34,7 @@ pub spec fn History.is_sound(self, stage: Stage) -> Bool {
 
   (every mark in @marks {
     mark.is_sound()
-      and mark.size() == stage.now.size()
+      and mark.size() <= stage.now.size()
       and mark.desk.allowance == @marks[0].desk.allowance
       and mark.desk.log.first <= @on_board().written.size
   })
@@ -56,6 +61,36 @@ spec fn precedes(earlier: Mark, later: Mark) -> Bool {
     and earlier.desk.last_revision <= later.desk.last_revision
     and (earlier.desk.last_revision < later.desk.last_revision
       or earlier.moved_in == later.moved_in)
+    and stays_sealed(earlier, later)
+}
+
+// Whether each sealed node is still sealed, has had no more reports, and has no more to be logged.
+pub spec fn stays_sealed(earlier: Mark, later: Mark) -> Bool {
+  every node in 0..earlier.desk.sealed.size {
+    if earlier.desk.has_sealed(node) {
+      later.desk.has_sealed(node)
+        and later.reported.get(node) == earlier.reported.get(node)
+        and (earlier.unlogged(node) != 0 or later.unlogged(node) == 0)
+    }
+  }
+}
+
+// Whether the board has all of the reports that this desk will ever take for a node.
+pub spec fn History.is_done_with(self, node: Int) -> Bool {
+  @on_board().desk.has_sealed(node) and @on_board().unlogged(node) == 0
+}
+
+pub proof fn done_is_final(history: History, stage: Stage, node: Int, at: Int) {
+  require history.is_sound(stage),
+    history.is_done_with(node),
+    history.counted <= at < history.marks.size
+  claim history.counting(at).is_done_with(node)
+  claim own_in(history.marks[at].written, node) == own_in(history.on_board().written, node)
+  claim history.marks[at].reported.get(node) == own_in(history.on_board().written, node)
+
+  unfold history.is_sound(stage)
+  unfold history.marks[at].is_sound()
+  unfold history.on_board().is_sound()
 }
 
 // Whether adding the mark's newer entries to the board would leave it showing that mark.
@@ -67,7 +102,7 @@ spec fn is_postable(mark: Mark, on_board: Mark, stage: Stage) -> Bool {
 }
 
 pub proof fn new_history_is_sound(desk: Desk, stage: Stage) {
-  require desk.is_new(stage.now, desk.allowance), stage.move is none
+  require desk.is_new(stage.now, desk.allowance), stage.move is none, stage.number == 0
   claim History.new(desk).is_sound(stage)
 
   first_mark_is_sound(desk)
@@ -79,8 +114,8 @@ pub proof fn ends_are_sound(history: History, stage: Stage) {
 
   require history.is_sound(stage)
 
-  claim latest.is_sound() and latest.is_at(stage) and latest.size() == stage.now.size()
-  claim on_board.is_sound() and on_board.is_at(stage) and on_board.size() == stage.now.size()
+  claim latest.is_sound() and latest.is_at(stage) and latest.size() <= stage.now.size()
+  claim on_board.is_sound() and on_board.is_at(stage) and on_board.size() <= stage.now.size()
   claim latest.desk.follows_outline() and latest.reported.size == latest.size()
   claim on_board.reported.size == on_board.size()
   claim on_board.desk.last_revision <= latest.desk.last_revision
@@ -90,7 +125,7 @@ pub proof fn ends_are_sound(history: History, stage: Stage) {
 proof fn longer_history_is_sound(history: History, stage: Stage, mark: Mark) {
   spec latest = history.latest()
 
-  require history.is_sound(stage), mark.is_sound(), mark.size() == latest.size()
+  require history.is_sound(stage), mark.is_sound(), mark.size() <= stage.now.size()
   require mark.desk.allowance == latest.desk.allowance
   require mark.desk.log.first <= history.on_board().written.size
   require precedes(latest, mark), is_postable(mark, latest, stage), keeps_own_reports(latest, mark)
@@ -111,6 +146,9 @@ pub proof fn step_keeps_history(
 
   require history.is_sound(stage), 0 <= node < latest.reported.size
   require latest.leads_to(desk, node, amount), keeps_own_reports(latest, latest.next(desk))
+  require stage.is_sound(), stays_sealed(latest, latest.next(desk).with_report(node, amount))
+  require desk.last_revision == latest.desk.last_revision
+    or (desk.last_revision == stage.number and not stage.is_at_move() and desk.outline == stage.now)
 
   claim history.then(latest.next(desk).with_report(node, amount)).is_sound(stage)
 
@@ -118,7 +156,7 @@ pub proof fn step_keeps_history(
   added = desk.log.entries[latest.desk.log.entries.size..]
   step_is_sound(latest, desk, node, amount)
   if stage.move is some(move) {
-    prove every entry in added { entry.after_revision == desk.last_revision }
+    prove every entry in added { entry.after_revision == latest.desk.last_revision }
     prove left_behind(added, move)
       == if desk.last_revision < move.number { passed_in(added, move.branch.number) } else { 0 }
   }
@@ -132,6 +170,7 @@ pub proof fn relink_keeps_history(history: History, stage: Stage, desk: Desk, mo
   require history.is_sound(stage), stage.is_sound(), stage.move == move
   require latest.desk.last_revision < move.number, desk.follows_outline()
   require desk.has_only_logged_since(latest.desk), desk.allowance == latest.desk.allowance
+  require desk.sealed == latest.desk.sealed
   require desk.is_relinked(latest.desk, move.number, move.branch.number, move.new_parent.number)
 
   claim history.then(latest.next(desk).with_move(move)).is_sound(stage)
@@ -140,6 +179,29 @@ pub proof fn relink_keeps_history(history: History, stage: Stage, desk: Desk, mo
   unfold latest.is_sound()
   relink_is_sound(latest, desk, stage, move)
   longer_history_is_sound(history, stage, latest.next(desk).with_move(move))
+}
+
+pub proof fn new_cell_keeps_history(
+  history: History,
+  stage: Stage,
+  desk: Desk,
+  revision: Size,
+  parent: Size,
+  share: Allowance,
+) {
+  spec latest = history.latest()
+
+  require history.is_sound(stage), stage.is_sound(), not stage.is_at_move()
+  require revision == stage.number, latest.desk.last_revision < revision, desk.outline == stage.now
+  require desk.has_added_cell(latest.desk, revision, parent, share)
+  require desk.allowance == latest.desk.allowance, desk.sealed == latest.desk.sealed
+
+  claim history.then(latest.with_node(desk)).is_sound(stage)
+
+  unfold history.is_sound(stage)
+  unfold latest.is_sound()
+  new_cell_is_sound(latest, desk, revision, parent, share)
+  longer_history_is_sound(history, stage, latest.with_node(desk))
 }
 
 pub proof fn settling_keeps_history(history: History, stage: Stage, desk: Desk, end: Int) {
@@ -185,14 +247,37 @@ pub proof fn posting_keeps_history(history: History, stage: Stage, at: Int) {
 pub proof fn new_move_keeps_history(history: History, stage: Stage, move: Move) {
   spec on_board = history.on_board()
 
-  require history.is_sound(stage), on_board.desk.last_revision == stage.number()
-  require move.number == stage.number() + 1
+  require history.is_sound(stage), on_board.desk.last_revision == stage.number
+  require move.number == stage.number + 1, stage.is_sound()
 
   claim history.is_sound(stage.after(move))
 
   // Whatever can still be posted is now just one move behind.
   prove every at in history.counted..history.marks.size {
-    history.marks[at].desk.last_revision == stage.number()
+    history.marks[at].desk.last_revision == stage.number
+  }
+}
+
+// So may any other revision.
+pub proof fn new_revision_keeps_history(history: History, stage: Stage, now: Outline) {
+  require history.is_sound(stage), history.on_board().desk.last_revision == stage.number
+  require stage.is_sound(), stage.now.grows_into(now)
+
+  claim history.is_sound(stage.then(now))
+
+  unfold history.is_sound(stage)
+  unfold history.is_sound(stage.then(now))
+  prove every at in history.counted..history.marks.size {
+    mark = history.marks[at]
+    mark.desk.last_revision == stage.number and every node in stage.now.size()..now.size() {
+      mark.shown(stage, node) == 0 and credit(mark.written, node, stage.move) == 0
+    }
+  } by {
+    prove every node in stage.now.size()..now.size() {
+      history.marks[at].sent(node) == 0 and passed_in(history.marks[at].written, node) == 0
+    } by {
+      missing_has_nothing(history.marks[at], node)
+    }
   }
 }
 
@@ -201,7 +286,7 @@ spec fn History.last_flush(self, node: Int, at: Int) -> Int {
   require 0 <= at < @marks.size
   claim 0 <= result <= at
 
-  if at == 0 or @marks[at].desk.cells.get(node)?.own == 0 { at } else { @last_flush(node, at - 1) }
+  if at == 0 or @marks[at].unlogged(node) == 0 { at } else { @last_flush(node, at - 1) }
 }
 
 // An exact read counts the reports that the desk had been given for a node by this time.
@@ -214,17 +299,19 @@ pub spec fn History.read(self) -> List<Int> {
 
 pub proof fn board_has_what_is_read(history: History, stage: Stage, node: Int) {
   require history.is_sound(stage), stage.now.has(node)
-  claim history.read().get(node) == own_in(history.on_board().written, node)
+  claim (history.read().get(node) else 0) == own_in(history.on_board().written, node)
 
+  if node >= history.on_board().size() { missing_has_nothing(history.on_board(), node) }
   logged_up_to_last_flush(history, stage, node, history.counted)
 }
 
 proof fn logged_up_to_last_flush(history: History, stage: Stage, node: Int, at: Int) {
   require history.is_sound(stage), stage.now.has(node), 0 <= at < history.marks.size
-  claim history.marks[history.last_flush(node, at)].reported.get(node)
+  claim (history.marks[history.last_flush(node, at)].reported.get(node) else 0)
     == own_in(history.marks[at].written, node)
 
   unfold history.is_sound(stage)
+  if node >= history.marks[at].size() { missing_has_nothing(history.marks[at], node) }
   if at > 0 { logged_up_to_last_flush(history, stage, node, at - 1) }
 }
 

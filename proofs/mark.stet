@@ -3,23 +3,43 @@
 
 import ../desk { Desk, Entry, own_in, passed_in, pending_in }
 import ../directory { Move, route_gives_new_totals }
-import ../outline { Outline, total_after_change, total_is_bounded }
+import ../shares { Allowance }
+import ../outline {
+  Outline, total_after_change, total_after_growth, total_is_bounded, total_with_zeros,
+}
 
-// The tree as the directory has it, and as it was before the last move that began.
-pub spec data Stage { before: Outline, now: Outline, move: Move? }
+// The tree as the directory has it, and as it was before the last revision that began. `number` is
+// that revision's, and `move` is the last one that was a move.
+pub spec data Stage { before: Outline, now: Outline, number: Int, move: Move? }
 
-pub spec fn Stage.number(self) -> Int { @move?.number else 0 }
+pub spec fn Stage.is_at_move(self) -> Bool { @move?.number == @number }
 
 pub spec fn Stage.is_sound(self) -> Bool {
   @now.size() <= 1 << 48
-    and @before.size() == @now.size()
+    and @before.size() <= @now.size()
+    and (@is_at_move() or @before.grows_into(@now))
     and if @move is some(move) {
-      move.suits(@before) and @now == @before.moved(move.branch.number, move.new_parent.number)
+      move.number <= @number
+        and (every node in move.lost { @now.has(node.number) })
+        and (every node in move.gained { @now.has(node.number) })
+        and if @is_at_move() {
+          move.suits(@before) and @now == @before.moved(move.branch.number, move.new_parent.number)
+        }
     }
 }
 
 pub spec fn Stage.after(self, move: Move) -> Stage {
-  Stage { before: @now, now: @now.moved(move.branch.number, move.new_parent.number), move }
+  Stage {
+    before: @now,
+    now: @now.moved(move.branch.number, move.new_parent.number),
+    number: move.number,
+    move,
+  }
+}
+
+// The stage after any other revision, which leaves the tree like this.
+pub spec fn Stage.then(self, now: Outline) -> Stage {
+  Stage { ..self, before: @now, now, number: @number + 1 }
 }
 
 // A desk as it was after one of its steps.
@@ -39,6 +59,9 @@ pub spec fn Mark.is_requested(self, node: Int) -> Bool {
   any each in @desk.requested { each == node }
 }
 
+// The part of a node's own reports that hasn't been logged.
+pub spec fn Mark.unlogged(self, node: Int) -> Int { @desk.cells.get(node)?.own else 0 }
+
 // What has left the cells for a node's total, in the tree as the desk has it.
 pub spec fn Mark.sent(self, node: Int) -> Int {
   passed_in(@written, node) + (@moved_in.get(node) else 0)
@@ -53,7 +76,9 @@ pub spec fn Mark.is_sound(self) -> Bool {
     and @moved_in.size == @size()
     and @desk.log.first <= @written.size
     and @written[@desk.log.first..] == @desk.log.entries
-    and (every entry in @written { entry.after_revision <= @desk.last_revision })
+    and (every entry in @written {
+      entry.after_revision <= @desk.last_revision and entry.node < @size()
+    })
     and (every node in 0..@size() {
       own_in(@written, node) + @desk.cells[node].own == @reported[node]
     })
@@ -62,12 +87,12 @@ pub spec fn Mark.is_sound(self) -> Bool {
     }
 }
 
-// Whether the desk has the stage's tree, or is just one move behind.
+// Whether the desk has the stage's tree, or is just one revision behind.
 pub spec fn Mark.is_at(self, stage: Stage) -> Bool {
-  if @desk.last_revision == stage.number() {
+  if @desk.last_revision == stage.number {
     @desk.outline == stage.now
   } else {
-    @desk.last_revision == stage.number() - 1 and @desk.outline == stage.before
+    @desk.last_revision == stage.number - 1 and @desk.outline == stage.before
   }
 }
 
@@ -111,18 +136,59 @@ pub spec fn Mark.with_move(self, move: Move) -> Mark {
   Mark { ..self, moved_in }
 }
 
+// The mark after the desk has made a new node's cell.
+pub spec fn Mark.with_node(self, desk: Desk) -> Mark {
+  Mark { ..self, desk, reported: @reported + [0], moved_in: @moved_in + [0] }
+}
+
+// Nothing has been sent for a node that the desk doesn't have yet.
+pub proof fn missing_has_nothing(mark: Mark, node: Int) {
+  require mark.is_sound(), node >= mark.size()
+  claim mark.sent(node) == 0
+    and passed_in(mark.written, node) == 0
+    and own_in(mark.written, node) == 0
+
+  unfold mark.is_sound()
+}
+
+pub proof fn new_cell_is_sound(
+  mark: Mark,
+  desk: Desk,
+  revision: Size,
+  parent: Size,
+  share: Allowance,
+) {
+  require mark.is_sound(),
+    desk.has_added_cell(mark.desk, revision, parent, share),
+    revision > mark.desk.last_revision
+  claim mark.with_node(desk).is_sound()
+
+  (was, next) = (mark.desk, mark.with_node(desk))
+  unfold mark.is_sound()
+  unfold next.is_sound()
+  missing_has_nothing(mark, mark.size())
+  prove every top in 0..next.size() {
+    next.sent(top) + desk.held(top) == desk.outline.total(next.reported, top)
+  } by {
+    total_with_zeros(desk.outline, mark.reported, next.reported, top)
+    total_with_zeros(desk.outline, pending_in(was.cells), pending_in(desk.cells), top)
+    total_after_growth(was.outline, desk.outline, mark.reported, top)
+    total_after_growth(was.outline, desk.outline, pending_in(was.cells), top)
+  }
+}
+
 pub proof fn first_mark_is_sound(desk: Desk) {
   require desk.follows_outline(), desk.log.first == 0, desk.log.entries.is_empty()
   require every cell in desk.cells { cell.pending == 0 and cell.unposted == 0 and cell.own == 0 }
   claim Mark.first(desk).is_sound()
 }
 
-// Whether the desk has just taken a report. A flush is like a report of 0.
+// Whether the desk has just taken a report. A flush, a sealing or a division is like a report of 0.
 pub spec fn Mark.leads_to(self, desk: Desk, node: Int, amount: Int) -> Bool {
   was = @desk
   desk.cells.size == was.cells.size
-    and (desk.outline, desk.last_revision, desk.allowance)
-      == (was.outline, was.last_revision, was.allowance)
+    and (desk.outline == was.outline and desk.allowance == was.allowance)
+    and desk.last_revision >= was.last_revision
     and desk.follows_outline()
     and desk.has_only_logged_since(was)
     and desk.has_gained(was, node, amount)
@@ -161,7 +227,7 @@ pub proof fn relink_is_sound(mark: Mark, desk: Desk, stage: Stage, move: Move) {
   route_gives_new_totals(move, stage.before, pending_in(desk.cells))
 }
 
-// A desk keeps no more than its allowance from any total, even while it's a move behind.
+// A desk keeps no more than its allowance from any total, even while it's a revision behind.
 pub proof fn shown_is_close(mark: Mark, stage: Stage, top: Int) {
   require mark.is_sound(), stage.is_sound(), mark.is_at(stage), stage.now.has(top)
   claim -mark.desk.allowance
@@ -170,7 +236,11 @@ pub proof fn shown_is_close(mark: Mark, stage: Stage, top: Int) {
 
   pending = pending_in(mark.desk.cells)
   total_is_bounded(stage.now, pending, mark.desk.cells.map(cell => cell.share), top)
-  if stage.move is some(move) {
+  if not stage.is_at_move() {
+    total_after_growth(mark.desk.outline, stage.now, mark.reported, top)
+    total_after_growth(mark.desk.outline, stage.now, pending, top)
+    if top >= mark.size() { missing_has_nothing(mark, top) }
+  } else if stage.move is some(move) {
     route_gives_new_totals(move, stage.before, mark.reported)
     route_gives_new_totals(move, stage.before, pending)
   }

@@ -86,7 +86,7 @@ pub type Office { stripes: List<Tree>, pub readonly past: ProofOnly<Past> }
 spec fn is_directory_of(directory: Directory, past: Past) -> Bool {
   directory.shape.outline == past.stage.now
     and directory.keys.size == past.stage.now.size()
-    and directory.last_revision == past.stage.number()
+    and directory.last_revision == past.stage.number
     and if directory.current_revision is none {
       past.has_heard_of_last_revision()
     } else {
@@ -96,7 +96,7 @@ spec fn is_directory_of(directory: Directory, past: Past) -> Bool {
 
 // Whether every desk has made the last move, and the board has all that it logged before that.
 pub spec fn Past.has_heard_of_last_revision(self) -> Bool {
-  every history in @desks { history.on_board().desk.last_revision == @stage.number() }
+  every history in @desks { history.on_board().desk.last_revision == @stage.number }
 }
 
 spec fn is_board_of(board: Board, past: Past) -> Bool {
@@ -136,8 +136,8 @@ proof fn sums_after_step(past: Past, desk: Int, history: History) {
 }
 
 proof fn sums_after_move(desks: [History], stage: Stage, move: Move, node: Int) {
-  require move.number == stage.number() + 1
-  require every history in desks { history.on_board().desk.last_revision == stage.number() }
+  require move.number == stage.number + 1
+  require every history in desks { history.on_board().desk.last_revision == stage.number }
   claim shown(desks, stage.after(move), node)
     == shown(desks, stage, node) + move.change_at(node, shown(desks, stage, move.branch.number))
 
@@ -155,7 +155,7 @@ pub fn Office.start(plan: Plan, allowance: Allowance, threads: Size) -> Office {
 
   stripes = plan.start(allowance, threads)
   spec count = min(threads, lock_count)
-  spec stage = Stage { before: plan.shape.outline, now: plan.shape.outline, move: none }
+  spec stage = Stage { before: plan.shape.outline, now: plan.shape.outline, number: 0, move: none }
   spec desks =
     range_list(0, count).map(desk => History.new(stripes[desk_key(desk)].desk else never))
   prove every history in desks { history.is_sound(stage) } by {
@@ -328,7 +328,7 @@ pub fn Office.revise_desk(edit self, desk: Size, move: Move) {
   spec latest = was.desks[desk].latest()
 
   proved require desk < @past.desks.size
-  proved require move.number < @past.stage.number() or @past.stage.move == move
+  proved require move.number < @past.stage.number or @past.stage.move == move
   claim @past.desks[desk].latest().desk.last_revision >= move.number
   claim @past == was
     or (@past == was.with_mark(desk, @past.desks[desk].latest())
@@ -349,7 +349,7 @@ pub fn Office.revise_desk(edit self, desk: Size, move: Move) {
 
 // A move may only end once every desk has made it, and posted what it had logged by then.
 pub fn Office.end_revision(edit self, number: Size) {
-  proved require number != @past.stage.number() or @past.has_heard_of_last_revision()
+  proved require number != @past.stage.number or @past.has_heard_of_last_revision()
   claim @past == old @past
 
   @stripes[directory_key].end_revision(directory_key, number)

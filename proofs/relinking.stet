@@ -13,7 +13,8 @@ import ./counters { Past }
 spec fn is_shifted(now: Counter, was: Counter, amount: Int) -> Bool {
   now.moved_in == was.moved_in + amount
     and (now.share, now.pending, now.received) == (was.share, was.pending, was.received)
-    and (now.snapshot, now.settled_version) == (was.snapshot, was.settled_version)
+    and (now.snapshot, now.settled_version, now.sealed_by)
+      == (was.snapshot, was.settled_version, was.sealed_by)
 }
 
 spec fn has_same_directory(now: [Tree], was: [Tree]) -> Bool {
