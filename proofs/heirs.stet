@@ -1,0 +1,176 @@
+// An exact read doesn't visit closed nodes. This shows that what the open ones have inherited makes
+// up for that, in every open branch, however the tree has been moved, opened and closed.
+
+import ../outline {
+  Outline, root, total_after_change, total_after_growth, total_after_move, total_of_sum,
+  total_with_zeros,
+}
+import ../shape { lists_open, open_listing_gives_total }
+
+// An open node is `owed` what it has inherited. A closed one owes the sum of its own reports, so
+// its entry is minus that.
+pub spec data Estate { is_closed: List<Bool>, owed: List<Int> }
+
+pub spec fn Estate.is_open(self, node: Int) -> Bool { @is_closed.get(node) == false }
+
+// Whether each open branch has inherited just the reports of the closed nodes that are in it.
+pub spec fn Estate.is_balanced(self, tree: Outline) -> Bool {
+  opaque
+
+  @is_closed.size == tree.size()
+    and @owed.size == tree.size()
+    and every top in 0..tree.size() { @is_closed[top] or tree.total(@owed, top) == 0 }
+}
+
+// Whether `counts` has what the closed nodes owe.
+pub spec fn Estate.agrees_with(self, counts: [Int]) -> Bool {
+  counts.size == @is_closed.size and counts.size == @owed.size and every node, count in counts {
+    if @is_closed[node] { count == -@owed[node] }
+  }
+}
+
+// Whether each node that had closed still is closed, with the same count.
+pub spec fn Estate.follows(self, earlier: Estate) -> Bool {
+  earlier.is_closed.size <= @is_closed.size and every node, is_closed in earlier.is_closed {
+    if is_closed {
+      @is_closed[node] and @owed.get(node) == earlier.owed.get(node)
+    }
+  }
+}
+
+pub spec fn Estate.new(tree: Outline) -> Estate {
+  claim result.is_balanced(tree)
+
+  nodes = range_list(0, tree.size())
+  Estate { is_closed: nodes.map(_ => false), owed: nodes.map(_ => 0) }
+}
+
+pub spec fn Estate.with_node(self) -> Estate {
+  Estate { is_closed: @is_closed + [false], owed: @owed + [0] }
+}
+
+// `counts` has the sum of the reports at each node.
+pub spec fn Estate.closing(self, tree: Outline, top: Int, counts: [Int]) -> Estate {
+  require tree.has(top),
+    counts.size == tree.size(),
+    @is_closed.size == tree.size(),
+    @owed.size == tree.size()
+
+  nodes = range_list(0, tree.size())
+  Estate {
+    is_closed: nodes.map(node => @is_closed[node] or tree.is_within(node, top)),
+    owed: nodes.map(node => if tree.is_within(node, top) {
+      -counts[node]
+    } else {
+      @owed[node] + if node == tree.parents[top] { tree.total(counts, top) } else { 0 }
+    }),
+  }
+}
+
+// An open branch's listed reports, and what those nodes have inherited, add up to its total.
+pub proof fn heirs_give_total(
+  estate: Estate,
+  tree: Outline,
+  nodes: [Size],
+  top: Int,
+  counts: [Int],
+) {
+  require estate.is_balanced(tree),
+    estate.agrees_with(counts),
+    estate.is_open(top),
+    tree.size() <= 1 << 48
+  require lists_open(tree, estate.is_closed, nodes, top)
+  claim nodes.sum(node => counts.get(node) else 0) + nodes.sum(node => estate.owed.get(node) else 0)
+    == tree.total(counts, top)
+
+  unfold estate.is_balanced(tree)
+  both = range_list(0, counts.size).map(node => counts[node] + estate.owed[node])
+  open_listing_gives_total(tree, estate.is_closed, nodes, top, both)
+  total_of_sum(tree, counts, estate.owed, both, top)
+  prove every end in 0..=nodes.size {
+    nodes[..end].sum(node => both.get(node) else 0)
+      == nodes[..end].sum(node => counts.get(node) else 0)
+        + nodes[..end].sum(node => estate.owed.get(node) else 0)
+  }
+}
+
+pub proof fn move_keeps_balance(estate: Estate, tree: Outline, branch: Int, new_parent: Int) {
+  require estate.is_balanced(tree), estate.is_open(branch), tree.can_move(branch, new_parent)
+  claim estate.is_balanced(tree.moved(branch, new_parent))
+
+  unfold estate.is_balanced(tree)
+  prove every top in 0..tree.size() {
+    tree.moved(branch, new_parent).total(estate.owed, top) == tree.total(estate.owed, top)
+  } by {
+    total_after_move(tree, estate.owed, branch, new_parent, top)
+  }
+}
+
+pub proof fn opening_keeps_balance(estate: Estate, tree: Outline, parent: Int) {
+  require estate.is_balanced(tree), tree.has(parent)
+  claim estate.with_node().is_balanced(tree.with_child(parent))
+
+  (larger, owed) = (tree.with_child(parent), estate.with_node().owed)
+  unfold estate.is_balanced(tree)
+  prove every top in 0..larger.size() {
+    estate.with_node().is_closed[top] or larger.total(owed, top) == 0
+  } by {
+    total_with_zeros(larger, estate.owed, owed, top)
+    total_after_growth(tree, larger, estate.owed, top)
+  }
+}
+
+pub proof fn closing_keeps_balance(estate: Estate, tree: Outline, branch: Int, counts: [Int]) {
+  require estate.is_balanced(tree),
+    estate.agrees_with(counts),
+    estate.is_open(branch),
+    branch != root
+  require counts.size == tree.size()
+  claim estate.closing(tree, branch, counts).is_balanced(tree)
+
+  after = estate.closing(tree, branch, counts)
+  nodes = range_list(0, tree.size())
+  both = nodes.map(node => counts[node] + estate.owed[node])
+  given = nodes.map(node => tree.part_of(branch, node, both[node]))
+  left = nodes.map(node => estate.owed[node] - given[node])
+  unfold estate.is_balanced(tree)
+  total_of_sum(tree, counts, estate.owed, both, branch)
+  total_after_change(tree, left, after.owed, tree.parents[branch])
+  prove every top in 0..tree.size() {
+    if not after.is_closed[top] { tree.total(after.owed, top) == 0 }
+  } by {
+    total_of_sum(tree, left, given, estate.owed, top)
+    total_of_one_branch(tree, both, given, branch, top)
+  }
+}
+
+// To a node outside a branch, the branch's counts are all in its total, or none of them is.
+proof fn total_of_one_branch(tree: Outline, counts: [Int], inside: [Int], branch: Int, top: Int) {
+  require not tree.is_within(top, branch), inside.size == counts.size
+  require every node, count in inside { count == tree.part_of(branch, node, counts[node]) }
+  claim tree.total(inside, top) == tree.part_of(top, branch, tree.total(counts, branch))
+
+  unfold tree.total(inside, top)
+  unfold tree.total(counts, branch)
+  prove every node in 0..counts.size {
+    if tree.is_within(node, branch) { tree.is_within(node, top) == tree.is_within(branch, top) }
+  } by {
+    goes_with_branch(tree, node, branch, top)
+  }
+
+  if tree.is_within(branch, top) {
+    sum_same(
+      range_list(0, counts.size),
+      node => tree.part_of(top, node, inside[node]),
+      node => tree.part_of(branch, node, counts[node]),
+    )
+  }
+}
+
+proof fn goes_with_branch(tree: Outline, node: Int, branch: Int, top: Int) {
+  require tree.is_within(node, branch), not tree.is_within(top, branch)
+  decreases tree.ranks[node]
+  claim tree.is_within(node, top) == tree.is_within(branch, top)
+
+  if node != branch { goes_with_branch(tree, tree.parents[node], branch, top) }
+}
