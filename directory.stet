@@ -158,7 +158,7 @@ pub fn Directory.children(self, node: Node) -> List<Node> {
 // A closed node's branch is empty.
 pub fn Directory.branch(self, top: Node) -> Branch {
   claim result.is_of(top.number, @shape, @inherited)
-    and (result.nodes.first() == top.number or not @is_open(top))
+    and (if @is_open(top) { result.nodes.first() == top.number } else { result.nodes.is_empty() })
     and has_parents_first(@shape.outline, result.nodes)
 
   nodes = @shape.branch(top.number)

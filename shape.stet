@@ -151,7 +151,8 @@ pub spec fn has_parents_first(tree: Outline, nodes: [Size]) -> Bool {
 pub fn Shape.branch(self, top: Size) -> List<Size> {
   require top < @parents.size
   claim lists_open(@outline, @is_closed, result, top)
-  claim (@is_closed[top] or result.first() == top) and has_parents_first(@outline, result)
+  claim (if @is_closed[top] { result.is_empty() } else { result.first() == top })
+    and has_parents_first(@outline, result)
 
   if @is_closed[top] {
     prove every node: Size {

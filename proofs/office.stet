@@ -5,24 +5,74 @@
 // lines are all that's asked of that sequence.
 
 import ../board { Board }
-import ../desk { Posting, own_in }
-import ../directory { Directory, Move, Turn }
+import ../desk { Desk, Posting, own_in }
+import ../directory { Closing, ClosingTurn, Directory, Move, OpeningTurn, Revision, Turn }
 import ../outline { Outline, root, total_of_merged }
-import ../shape { listing_gives_total, lists_branch }
+import ../shape { lists_open }
 import ../tally {
   Allowance, Node, Plan, Sealed, Tree, UnknownKey, desk_key, desks_have_their_own_stripes,
   directory_key, lock_count, stripe_count,
 }
 import ./desk_history {
-  History, board_has_what_is_read, ends_are_sound, new_history_is_sound, new_move_keeps_history,
+  done_is_final, new_cell_keeps_history, new_revision_keeps_history, History,
+  board_has_what_is_read, ends_are_sound, new_history_is_sound, new_move_keeps_history,
   posting_keeps_history, relink_keeps_history, settling_keeps_history, step_keeps_history,
 }
-import ./mark { Mark, Stage, shown_is_close }
+import ./heirs {
+  Estate, closing_keeps_balance, heirs_give_total, move_keeps_balance, opening_keeps_balance,
+}
+import ./mark { Mark, Stage, missing_has_nothing, shown_is_close }
 
 port Steps = Tree
 
-// `part` is each desk's part of the allowance.
-pub spec data Past { allowance: Int, part: Int, stage: Stage, desks: List<History> }
+// `part` is each desk's part of the allowance, and `current` is the revision that's under way.
+pub spec data Past {
+  allowance: Int,
+  part: Int,
+  stage: Stage,
+  current: Revision?,
+  estate: Estate,
+  desks: List<History>,
+}
+
+pub spec fn Past.has_ended(self, revision: Int) -> Bool {
+  revision < @stage.number or (revision == @stage.number and @current is none)
+}
+
+pub spec fn Past.is_closing(self, node: Size) -> Bool {
+  @current is some(:closing(closing)) and closing.branch.nodes.has(node)
+}
+
+// Whether the stage is the one that the current revision leads to.
+spec fn Past.is_staged(self) -> Bool {
+  revision = @current else return @has_heard_of_last_revision()
+  revision.number() == @stage.number and match revision {
+    :move(move) => @stage.move == move
+    :opening(opening) => not @stage.is_at_move()
+      and @stage.before.has(opening.parent.number)
+      and @stage.now == @stage.before.with_child(opening.parent.number)
+    :closing(_) | :division(_) => not @stage.is_at_move() and @stage.now == @stage.before
+  }
+}
+
+// Whether a desk has sealed just the nodes that have closed, and those that it knows to be closing.
+pub spec fn Past.has_right_seals(self, mark: Mark) -> Bool {
+  every node: Size {
+    mark.desk.has_sealed(node)
+      == (@estate.is_closed.get(node) == true
+        or (@is_closing(node) and mark.desk.last_revision == @stage.number))
+  }
+}
+
+// Whether the board has every report that the node will ever be given.
+pub spec fn Past.is_done_with(self, node: Int) -> Bool {
+  every history in @desks { history.is_done_with(node) }
+}
+
+// The sum of the reports at each node that the board has.
+pub spec fn Past.posted(self) -> List<Int> {
+  range_list(0, @stage.now.size()).map(node => posted_own(@desks, node))
+}
 
 pub spec fn Past.with_desk(self, desk: Int, history: History) -> Past {
   require 0 <= desk < @desks.size
@@ -36,7 +86,8 @@ pub spec fn Past.with_mark(self, desk: Int, mark: Mark) -> Past {
   @with_desk(desk, @desks[desk].then(mark))
 }
 
-// Whether one desk has taken a step that was neither a report nor a move, and nothing else changed.
+// Whether one desk has taken a step that was neither a report nor a revision, and nothing else
+// changed.
 pub spec fn Past.has_one_more_mark(self, was: Past, desk: Int) -> Bool {
   require 0 <= desk < was.desks.size
 
@@ -45,6 +96,7 @@ pub spec fn Past.has_one_more_mark(self, was: Past, desk: Int) -> Bool {
   self == was.with_mark(desk, mark)
     and mark.reported == before.reported
     and mark.desk.last_revision == before.desk.last_revision
+    and mark.desk.sealed == before.desk.sealed
 }
 
 // The sum of the reports at each node that the board has counted. From each desk, those are all the
@@ -61,7 +113,16 @@ pub spec fn Past.read(self) -> List<Int> {
 pub type Office { stripes: List<Tree>, pub readonly past: ProofOnly<Past> }
   claim @stripes.size == stripe_count and every stripe in @stripes { stripe.counters.is_empty() }
   claim 0 < @past.desks.size <= lock_count and @past.part * @past.desks.size <= @past.allowance
-  claim @past.stage.is_sound()
+  claim @past.stage.is_sound() and @past.is_staged()
+  claim @past.estate.is_balanced(@past.stage.now)
+  claim @past.estate.is_closed.size == @past.stage.now.size()
+    and @past.estate.owed.size == @past.stage.now.size()
+  claim every node, is_closed in @past.estate.is_closed {
+    if is_closed {
+      @past.is_done_with(node) and posted_own(@past.desks, node) == -@past.estate.owed[node]
+    }
+  }
+  claim every history in @past.desks { @past.has_right_seals(history.latest()) }
   claim every desk, history in @past.desks {
     history.is_sound(@past.stage)
       and @stripes[desk_key(desk)].desk == history.latest().desk
@@ -73,9 +134,10 @@ pub type Office { stripes: List<Tree>, pub readonly past: ProofOnly<Past> }
   claim every method {
     @past.allowance == old @past.allowance and @past.desks.size == old @past.desks.size
   }
-  claim every method {
+  claim every method except [begin_opening] {
     every node: Node { @has(node) == (old self).has(node) }
   }
+  claim every method { @past.estate.follows(old @past.estate) }
   claim every method {
     every desk, history in old @past.desks {
       history.marks.is_prefix_of(@past.desks[desk].marks)
@@ -87,14 +149,14 @@ spec fn is_directory_of(directory: Directory, past: Past) -> Bool {
   directory.shape.outline == past.stage.now
     and directory.keys.size == past.stage.now.size()
     and directory.last_revision == past.stage.number
-    and if directory.current_revision is none {
-      past.has_heard_of_last_revision()
-    } else {
-      directory.current_revision is some(:move(move)) and past.stage.move == move
+    and directory.current_revision == past.current
+    and directory.shape.is_closed == past.estate.is_closed
+    and every node, is_closed in past.estate.is_closed {
+      is_closed or past.estate.owed.get(node) == (directory.inherited.get(node) else 0)
     }
 }
 
-// Whether every desk has made the last move, and the board has all that it logged before that.
+// Whether every desk has made the last revision, and the board has all that it logged before that.
 pub spec fn Past.has_heard_of_last_revision(self) -> Bool {
   every history in @desks { history.on_board().desk.last_revision == @stage.number }
 }
@@ -115,7 +177,7 @@ spec fn shown(desks: [History], stage: Stage, node: Int) -> Int {
   desks.sum(history => history.on_board().shown(stage, node))
 }
 
-spec fn posted_own(desks: [History], node: Int) -> Int {
+pub spec fn posted_own(desks: [History], node: Int) -> Int {
   desks.sum(history => own_in(history.on_board().written, node))
 }
 
@@ -136,7 +198,7 @@ proof fn sums_after_step(past: Past, desk: Int, history: History) {
 }
 
 proof fn sums_after_move(desks: [History], stage: Stage, move: Move, node: Int) {
-  require move.number == stage.number + 1
+  require move.number == stage.number + 1, stage.is_sound()
   require every history in desks { history.on_board().desk.last_revision == stage.number }
   claim shown(desks, stage.after(move), node)
     == shown(desks, stage, node) + move.change_at(node, shown(desks, stage, move.branch.number))
@@ -144,9 +206,63 @@ proof fn sums_after_move(desks: [History], stage: Stage, move: Move, node: Int) 
   if not desks.is_empty() { sums_after_move(desks[..desks.size - 1], stage, move, node) }
 }
 
+// Any other revision leaves every total on the board as it was, and a new node's is 0.
+proof fn sums_after_revision(desks: [History], stage: Stage, now: Outline, node: Int) {
+  require every history in desks { history.is_sound(stage) }
+  claim shown(desks, stage.then(now), node) == shown(desks, stage, node)
+  claim if node >= stage.now.size()
+      and every history in desks { history.on_board().desk.last_revision == stage.number }
+      and stage.is_sound() {
+    shown(desks, stage, node) == 0 and posted_own(desks, node) == 0
+  }
+
+  if desks.last() is some(last) {
+    ends_are_sound(last, stage)
+    if node >= stage.now.size() { missing_has_nothing(last.on_board(), node) }
+    sums_after_revision(desks[..desks.size - 1], stage, now, node)
+  }
+}
+
+proof fn board_is_ready(past: Past, now: Outline) {
+  require past.stage.is_sound(), past.has_heard_of_last_revision(), past.stage.now.grows_into(now)
+  require every history in past.desks { history.is_sound(past.stage) }
+  claim every history in past.desks {
+    history.is_sound(past.stage.then(now))
+      and history.latest().desk.last_revision == past.stage.number
+  } by {
+    ends_are_sound(history, past.stage)
+    new_revision_keeps_history(history, past.stage, now)
+  }
+
+  claim every node in 0..now.size() {
+    shown(past.desks, past.stage.then(now), node) == shown(past.desks, past.stage, node)
+      and (past.stage.now.has(node)
+        or (shown(past.desks, past.stage, node) == 0 and posted_own(past.desks, node) == 0))
+  } by {
+    sums_after_revision(past.desks, past.stage, now, node)
+  }
+}
+
+proof fn posting_keeps_closed_nodes(past: Past, desk: Int, at: Int) {
+  spec history = past.desks[desk]
+
+  require 0 <= desk < past.desks.size, history.is_sound(past.stage), 0 <= at < history.marks.size
+
+  claim every node in 0..past.stage.now.size() {
+    if history.is_done_with(node) {
+      history.counting(at).is_done_with(node)
+        and own_in(history.counting(at).on_board().written, node)
+          == own_in(history.on_board().written, node)
+    }
+  } by {
+    done_is_final(history, past.stage, node, max(at, history.counted))
+  }
+}
+
 pub fn Office.start(plan: Plan, allowance: Allowance, threads: Size) -> Office {
   proved require threads > 0
   claim result.past.allowance == allowance and result.past.stage.now == plan.shape.outline
+  claim result.past.current is none and result.past.estate.is_closed.all(is_closed => not is_closed)
   claim result.past.desks.size == min(threads, lock_count)
   claim every node: Node { result.has(node) == (plan.keys.get(node.number) == node.key) }
   claim every history in result.past.desks {
@@ -162,7 +278,19 @@ pub fn Office.start(plan: Plan, allowance: Allowance, threads: Size) -> Office {
     new_history_is_sound(history.latest().desk, stage)
   }
 
-  Office { stripes, past: proof_only(Past { allowance, part: allowance / count, stage, desks }) }
+  Office {
+    stripes,
+    past: proof_only(
+      Past {
+        allowance,
+        part: allowance / count,
+        stage,
+        current: none,
+        estate: Estate.new(stage.now),
+        desks,
+      }
+    ),
+  }
 }
 
 // Returns whether there's news to post.
@@ -172,12 +300,15 @@ pub fn Office.report_at_desk(edit self, desk: Size, node: Node, amount: Int) -> 
   spec latest = was.desks[desk].latest()
 
   proved require desk < @past.desks.size
-  claim succeeds == was.stage.now.has(node.number)
+
+  // So it's only refused for a node that's closed or closing, or isn't there yet.
+  claim (fails UnknownKey) == (node.number >= latest.size())
+  claim (fails Sealed) == latest.desk.has_sealed(node.number)
   claim if fails { @past == was }
   claim if succeeds {
     spec mark = @past.desks[desk].latest()
     @past == was.with_mark(desk, mark)
-      and latest.reported.size == was.stage.now.size()
+      and latest.reported.size == latest.size()
       and mark.reported
         == latest.reported.with_item_at(node.number, latest.reported[node.number] + amount)
       and mark.desk.last_revision == latest.desk.last_revision
@@ -219,6 +350,9 @@ pub fn Office.news(edit self, desk: Size) -> Posting {
   claim @past.has_one_more_mark(was, desk)
   claim result == @past.desks[desk].latest().desk.log
     and @past.desks[desk].latest().desk.requested.is_empty()
+  claim every node: Size {
+    if latest.is_requested(node) { @past.desks[desk].latest().unlogged(node) == 0 }
+  }
 
   proof ends_are_sound(was.desks[desk], was.stage)
   log = @stripes[desk_key(desk)].news(desk_key(desk))
@@ -243,6 +377,7 @@ pub fn Office.post(edit self, desk: Size, log: Posting, taken: ProofOnly<When>) 
 
   proof posting_keeps_history(was.desks[desk], was.stage, taken.at)
   proof sums_after_step(was, desk, was.desks[desk].counting(taken.at))
+  proof posting_keeps_closed_nodes(was, desk, taken.at)
   @stripes[directory_key].post(directory_key, desk, log)
   @past = proof_only(was.with_desk(desk, was.desks[desk].counting(taken.at)))
 }
@@ -258,6 +393,7 @@ pub fn Office.skip_post(edit self, desk: Size, taken: ProofOnly<When>) {
 
   proof posting_keeps_history(was.desks[desk], was.stage, taken.at)
   proof sums_after_step(was, desk, was.desks[desk].counting(taken.at))
+  proof posting_keeps_closed_nodes(was, desk, taken.at)
   @past = proof_only(was.with_desk(desk, was.desks[desk].counting(taken.at)))
 }
 
@@ -280,9 +416,10 @@ pub fn Office.begin_move(edit self, branch: Node, to: Node) -> Turn fails Unknow
   spec was = old @past
 
   claim if succeeds and result is :begun(move) {
-    @past == Past { ..was, stage: was.stage.after(move) }
+    @past == Past { ..was, stage: was.stage.after(move), current: Revision.move(move) }
       and (move.branch, move.new_parent) == (branch, to)
       and was.stage.now.can_move(branch.number, to.number)
+      and (was.estate.is_open(branch.number) and was.estate.is_open(to.number))
   } else {
     @past == was
   }
@@ -293,8 +430,8 @@ pub fn Office.begin_move(edit self, branch: Node, to: Node) -> Turn fails Unknow
       :refused => was.stage.now.is_within(to.number, branch.number)
       :already_there =>
         branch.number != root and was.stage.now.parents.get(branch.number) == to.number
-      :behind(earlier) => earlier is :move(move) and was.stage.move == move
-      :closed => false
+      :behind(earlier) => was.current == earlier
+      :closed => not (was.estate.is_open(branch.number) and was.estate.is_open(to.number))
       :begun(_) => true
     }
   }
@@ -316,46 +453,250 @@ pub fn Office.begin_move(edit self, branch: Node, to: Node) -> Turn fails Unknow
       sums_after_move(was.desks, was.stage, move, node)
     }
 
-    @past = proof_only(Past { ..was, stage: was.stage.after(move) })
+    proof move_keeps_balance(was.estate, was.stage.now, branch.number, to.number)
+    @past = proof_only(Past { ..was, stage: was.stage.after(move), current: Revision.move(move) })
   }
 
   turn
 }
 
-// The move can be the last one that began, or any before it.
-pub fn Office.revise_desk(edit self, desk: Size, move: Move) {
+// An opening adds one node, with no reports, or else begins a division that has to come first.
+pub fn Office.begin_opening(edit self, parent: Node) -> OpeningTurn fails UnknownKey {
+  spec was = old @past
+
+  claim succeeds == (old self).has(parent)
+  claim every node: Node {
+    if (old self).has(node) { @has(node) }
+  }
+
+  claim if fails { @past == was }
+  claim if succeeds {
+    match result {
+      :begun(opening) => was.estate.is_open(parent.number)
+        and (@has(opening.node) and opening.node.number == was.stage.now.size())
+        and @past == Past {
+          ..was,
+          stage: was.stage.then(was.stage.now.with_child(parent.number)),
+          current: Revision.opening(opening),
+          estate: was.estate.with_node(),
+        }
+      :behind(earlier) => @past.current == earlier
+        and (@past == was or (earlier is :division(_) and @past == was.beginning(earlier)))
+      :closed => not was.estate.is_open(parent.number) and @past == was
+    }
+  }
+
+  turn = @stripes[directory_key].begin_opening(directory_key, parent)
+  if turn is :begun(opening) {
+    spec now = was.stage.now.with_child(parent.number)
+    proof board_is_ready(was, now)
+    proof opening_keeps_balance(was.estate, was.stage.now, parent.number)
+    @past = proof_only(
+      Past {
+        ..was,
+        stage: was.stage.then(now),
+        current: Revision.opening(opening),
+        estate: was.estate.with_node(),
+      }
+    )
+  } else if turn is :behind(earlier) {
+    proof if was.current is none { board_is_ready(was, was.stage.now) }
+    @past = proof_only(if was.current is none { was.beginning(earlier) } else { was })
+  }
+
+  turn
+}
+
+// The past once a closing or a division has begun. Neither changes the outline.
+pub spec fn Past.beginning(self, revision: Revision) -> Past {
+  Past { ..self, stage: @stage.then(@stage.now), current: revision }
+}
+
+pub fn Office.begin_closing(edit self, top: Node) -> ClosingTurn fails UnknownKey {
+  spec was = old @past
+
+  claim succeeds == (old self).has(top)
+  claim if succeeds and result is :begun(closing) {
+    @past == was.beginning(:closing(closing)) and closing.branch.nodes.first() == top.number
+  } else {
+    @past == was
+  }
+
+  claim if succeeds {
+    match result {
+      :behind(earlier) => was.current == earlier
+      :closed => not was.estate.is_open(top.number)
+      :begun(_) => was.estate.is_open(top.number)
+    }
+  }
+
+  turn = @stripes[directory_key].begin_closing(directory_key, top)
+  if turn is :begun(closing) {
+    proof board_is_ready(was, was.stage.now)
+    @past = proof_only(was.beginning(:closing(closing)))
+  }
+
+  turn
+}
+
+// The revision can be the current one, or any that has ended.
+pub fn Office.revise_desk(edit self, desk: Size, revision: Revision) {
   spec was = old @past
   spec latest = was.desks[desk].latest()
 
   proved require desk < @past.desks.size
-  proved require move.number < @past.stage.number or @past.stage.move == move
-  claim @past.desks[desk].latest().desk.last_revision >= move.number
+  proved require @past.has_ended(revision.number()) or @past.current == revision
+  claim @past.desks[desk].latest().desk.last_revision >= revision.number()
   claim @past == was
     or (@past == was.with_mark(desk, @past.desks[desk].latest())
-      and @past.desks[desk].latest().reported == latest.reported)
+      and @past.desks[desk].latest().reported
+        == if revision is :opening(_) { latest.reported + [0] } else { latest.reported })
 
   proof ends_are_sound(was.desks[desk], was.stage)
-  @stripes[desk_key(desk)].revise_desk(desk_key(desk), :move(move))
+  @stripes[desk_key(desk)].revise_desk(desk_key(desk), revision)
   spec after = @stripes[desk_key(desk)].desk else never
-  spec mark = latest.next(after).with_move(move)
-  spec is_news = move.number > latest.desk.last_revision
+  spec is_news = revision.number() > latest.desk.last_revision
+  spec mark = revised(latest, after, revision)
   proof if is_news {
-    relink_keeps_history(was.desks[desk], was.stage, after, move)
+    revision_keeps_history(was, was.desks[desk], after, revision)
   }
 
   proof sums_after_step(was, desk, was.desks[desk].then(mark))
   @past = proof_only(if is_news { was.with_mark(desk, mark) } else { was })
 }
 
-// A move may only end once every desk has made it, and posted what it had logged by then.
-pub fn Office.end_revision(edit self, number: Size) {
-  proved require number != @past.stage.number or @past.has_heard_of_last_revision()
-  claim @past == old @past
+spec fn revised(mark: Mark, desk: Desk, revision: Revision) -> Mark {
+  require mark.reported.size > 0
 
-  @stripes[directory_key].end_revision(directory_key, number)
+  match revision {
+    :move(move) => mark.next(desk).with_move(move)
+    :opening(_) => mark.with_node(desk)
+    :closing(_) | :division(_) => mark.next(desk).with_report(0, 0)
+  }
 }
 
-// Whether the node is from this tree's plan.
+proof fn revision_keeps_history(past: Past, history: History, desk: Desk, revision: Revision) {
+  spec latest = history.latest()
+
+  require history.is_sound(past.stage),
+    past.stage.is_sound(),
+    past.is_staged(),
+    past.current == revision
+  require latest.desk.last_revision < past.stage.number,
+    latest.reported.size > 0,
+    is_revised(desk, latest.desk, revision)
+
+  claim history.then(revised(latest, desk, revision)).is_sound(past.stage)
+
+  ends_are_sound(history, past.stage)
+  match revision {
+    :move(move) => relink_keeps_history(history, past.stage, desk, move)
+    :opening(opening) => new_cell_keeps_history(
+      history, past.stage, desk, opening.number, opening.parent.number, opening.share,
+    )
+    :closing(_) | :division(_) => step_keeps_history(history, past.stage, desk, 0, 0)
+  }
+}
+
+// Whether a desk has just made its part of a revision.
+spec fn is_revised(desk: Desk, was: Desk, revision: Revision) -> Bool {
+  desk.allowance == was.allowance
+    and desk.has_only_logged_since(was)
+    and desk.last_revision == revision.number()
+    and match revision {
+      :move(move) => desk.is_relinked(was, move.number, move.branch.number, move.new_parent.number)
+        and desk.follows_outline()
+        and desk.sealed == was.sealed
+      :opening(opening) => desk.has_added_cell(
+        was, opening.number, opening.parent.number, opening.share,
+      ) and desk.sealed == was.sealed
+      :closing(_) | :division(_) => desk.has_only_climbed(was)
+        and every node: Size { desk.has_sealed(node) or not was.has_sealed(node) }
+    }
+}
+
+// A revision may only end once every desk has made it, and posted what it had logged by then.
+pub fn Office.end_revision(edit self, number: Size) {
+  spec was = old @past
+
+  proved require number != @past.stage.number
+    or (@past.has_heard_of_last_revision() and @past.current is not some(:closing(_)))
+  claim @past == if number == was.stage.number { Past { ..was, current: none } } else { was }
+
+  @stripes[directory_key].end_revision(directory_key, number)
+  @past = proof_only(if number == was.stage.number { Past { ..was, current: none } } else { was })
+}
+
+// Whether the board has all of a closing branch's reports, and this is their sum with what those
+// nodes have inherited.
+pub spec fn Past.can_close(self, closing: Closing, total: Int) -> Bool {
+  @has_heard_of_last_revision()
+    and (every node in closing.branch.nodes { @is_done_with(node) })
+    and total
+      == closing.branch.nodes.sum(node => @posted().get(node) else 0) + closing.branch.inherited
+}
+
+// A closing changes no report and no parent, so each node that stays open keeps its total. Just the
+// branch closes, and `total` is the sum of all its reports.
+pub fn Office.end_closing(edit self, closing: Closing, total: i128) {
+  spec was = old @past
+  spec top = closing.branch.nodes.first() else root
+
+  proved require @past.has_ended(closing.number)
+    or (@past.current == Revision.closing(closing) and @past.can_close(closing, total))
+  claim @past.desks == was.desks and @past.stage.now == was.stage.now
+  claim if was.has_ended(closing.number) {
+    @past == was
+  } else {
+    total == was.stage.now.total(was.posted(), top)
+      and @past.has_ended(closing.number)
+      and every node, is_closed in @past.estate.is_closed {
+        is_closed == (was.estate.is_closed[node] or was.stage.now.is_within(node, top))
+      }
+  }
+
+  spec before = (@stripes[directory_key].directory else never).value
+  @stripes[directory_key].end_closing(directory_key, closing.number, total)
+  spec next = (@stripes[directory_key].directory else never).value.current_revision
+  spec is_news = not was.has_ended(closing.number)
+  spec ended = if is_news {
+    Past { ..was, current: none, estate: was.estate.closing(was.stage.now, top, was.posted()) }
+  } else {
+    was
+  }
+
+  proof if is_news {
+    inherited_is_owed(before, was, closing.branch.nodes, top)
+    heirs_give_total(was.estate, was.stage.now, closing.branch.nodes, top, was.posted())
+    closing_keeps_balance(was.estate, was.stage.now, top, was.posted())
+    board_is_ready(ended, was.stage.now)
+    prove every node in 0..was.stage.now.size() {
+      if was.stage.now.is_within(node, top) and not was.estate.is_closed[node] {
+        closing.branch.nodes.has(node)
+      }
+    }
+  }
+
+  @past =
+    proof_only(if is_news and next is some(division) { ended.beginning(division) } else { ended })
+}
+
+proof fn inherited_is_owed(directory: Directory, past: Past, nodes: [Size], top: Int) {
+  require is_directory_of(directory, past),
+    lists_open(past.stage.now, past.estate.is_closed, nodes, top)
+  claim nodes.sum(node => directory.inherited.get(node) else 0)
+    == nodes.sum(node => past.estate.owed.get(node) else 0)
+
+  prove every node in nodes { past.estate.is_open(node) }
+
+  sum_same(
+    nodes,
+    node => Int(directory.inherited.get(node) else 0),
+    node => past.estate.owed.get(node) else 0,
+  )
+}
+
+// Whether the node is from this tree's plan, or was opened in this tree.
 pub spec fn Office.has(self, node: Node) -> Bool {
   @stripes.get(directory_key)?.directory?.value.keys.get(node.number) == node.key
 }
@@ -364,16 +705,21 @@ spec fn Office.quick_grand_total(self) -> Int? {
   @stripes.get(directory_key)?.board?.value.sums.get(root)?.total
 }
 
-// A quick total is within the allowance of the true total of the counted reports, at any time.
+// A quick total is within the allowance of the true total of the counted reports, at any time. The
+// outline keeps each closed node beneath its heir, so that includes their reports.
 pub fn Office.quick_total(self, node: Node) -> i128 {
-  claim -@past.allowance
-    <= result - @past.stage.now.total(@past.counted(), node.number)
-    <= @past.allowance
+  claim if @past.estate.is_open(node.number) {
+    -@past.allowance
+      <= result - @past.stage.now.total(@past.counted(), node.number)
+      <= @past.allowance
+  } else {
+    result == 0
+  }
 
   total = read_quickly(@stripes, node)
   proof shown_adds_up_close(@past.desks, @past.stage, @past.part, node.number)
   prove every history in @past.desks {
-    history.on_board().reported.size == @past.stage.now.size()
+    history.on_board().reported.size <= @past.stage.now.size()
   } by {
     ends_are_sound(history, @past.stage)
   }
@@ -389,7 +735,12 @@ pub fn Office.quick_total(self, node: Node) -> i128 {
 fn read_quickly(stripes: List<Tree>, node: Node) -> i128 {
   proved require stripes.size == stripe_count,
     every stripe in stripes { stripe.counters.is_empty() }
-  claim stripes[directory_key].board?.value.sums.get(node.number)?.total == result
+  claim stripes[directory_key].directory?.value.shape.is_closed.get(node.number) is some(is_closed)
+    and if is_closed {
+      result == 0
+    } else {
+      stripes[directory_key].board?.value.sums.get(node.number)?.total == result
+    }
 
   with Steps = copy stripes { tally.quick_total(Steps, node) }
 }
@@ -411,36 +762,89 @@ proof fn shown_adds_up_close(desks: [History], stage: Stage, part: Int, top: Int
   }
 }
 
+pub fn Office.current_revision(self) -> Revision? {
+  claim result == @past.current
+
+  @stripes[directory_key].current_revision(directory_key)
+}
+
 pub fn Office.desk_count(self) -> Size {
   claim result == @past.desks.size
 
   @stripes[directory_key].desk_count(directory_key)
 }
 
-pub fn Office.branch(self, top: Node) -> List<Size> fails UnknownKey {
-  claim succeeds == @has(top)
-  claim if succeeds { lists_branch(@past.stage.now, result, top.number) }
+// Whether these are a branch's open nodes, and what they have inherited.
+pub spec fn Past.lists(self, top: Int, nodes: [Size], inherited: Int) -> Bool {
+  lists_open(@stage.now, @estate.is_closed, nodes, top)
+    and inherited == nodes.sum(node => @estate.owed.get(node) else 0)
+    and @estate.is_balanced(@stage.now)
+    and (@estate.is_open(top) or nodes.is_empty())
+}
 
-  match @stripes[directory_key].branch(directory_key, top).0 {
-    :desk_numbers(nodes) => nodes
-    :counter_keys(_) => panic("an office has desks")
+pub fn Office.branch(self, top: Node) -> (List<Size>, i128) fails UnknownKey {
+  claim succeeds == @has(top)
+  claim if succeeds { @past.lists(top.number, result.0, result.1) }
+
+  (listing, inherited) = @stripes[directory_key].branch(directory_key, top)
+  :desk_numbers(nodes) = listing else panic("an office has desks")
+  proof inherited_is_owed(
+    (@stripes[directory_key].directory else never).value,
+    @past,
+    nodes,
+    top.number,
+  )
+  (nodes, inherited)
+}
+
+// What an exact read counts at each node is just what the board has.
+pub proof fn read_is_posted(past: Past) {
+  require every history in past.desks { history.is_sound(past.stage) }
+  claim past.read() == past.posted()
+
+  prove every node in 0..past.stage.now.size() {
+    past.read()[node] == posted_own(past.desks, node)
+  } by {
+    prove every history in past.desks {
+      (history.read().get(node) else 0) == own_in(history.on_board().written, node)
+    } by {
+      board_has_what_is_read(history, past.stage, node)
+    }
   }
 }
 
-// An exact read's last step gives the total of the branch as it was listed, whatever has moved
-// since.
-pub fn Office.own_total(self, nodes: [Size], top: Node, listed: ProofOnly<Outline>) -> i128 {
-  proved require lists_branch(listed, nodes, top.number), listed.size() == @past.stage.now.size()
-  claim result == listed.total(@past.read(), top.number)
+// An exact read's last step gives the total of the branch as it was listed, closed nodes and all,
+// whatever has moved, opened or closed since.
+pub fn Office.exact_total(
+  self,
+  nodes: [Size],
+  inherited: i128,
+  top: Node,
+  listed: ProofOnly<Past>,
+) -> i128 {
+  spec tree = listed.stage.now
 
-  prove every node in 0..listed.size() { @past.read()[node] == posted_own(@past.desks, node) } by {
-    prove every history in @past.desks {
-      history.read().get(node) == own_in(history.on_board().written, node)
-    } by {
-      board_has_what_is_read(history, @past.stage, node)
+  proved require listed.lists(top.number, nodes, inherited), @past.estate.follows(listed.estate)
+  proved require listed.estate.is_closed.size == tree.size(), listed.estate.owed.size == tree.size()
+  claim result
+    == if listed.estate.is_open(top.number) {
+      tree.total(@past.read()[..tree.size()], top.number)
+    } else {
+      0
     }
+
+  spec counts = @past.posted()[..tree.size()]
+  proof read_is_posted(@past)
+  proof if listed.estate.is_open(top.number) {
+    heirs_give_total(listed.estate, tree, nodes, top.number, counts)
   }
 
-  proof listing_gives_total(listed, nodes, top.number, @past.read())
+  prove every node in nodes { counts.get(node) == @past.posted().get(node) }
+  inherited + @own_total(nodes)
+}
+
+pub fn Office.own_total(self, nodes: [Size]) -> i128 {
+  claim result == nodes.sum(node => @past.posted().get(node) else 0)
+
   @stripes[directory_key].own_total(directory_key, nodes)
 }

@@ -3,11 +3,14 @@
 // and what a finished call has achieved. office_calls.tests checks that they give the real calls'
 // totals.
 
-import ../directory { Move }
-import ../shape { listing_gives_total }
+import ../desk { own_in }
+import ../directory { Closing, Revision }
+import ../outline { root }
+import ../shape { lists_open }
 import ../tally { Node, Sealed, UnknownKey }
-import ./desk_history { ends_are_sound, read_has_all_before_request }
-import ./office { Office, Past, When }
+import ./desk_history { History, ends_are_sound }
+import ./mark { missing_has_nothing }
+import ./office { Office, Past, When, read_is_posted }
 
 // The sum of all the reports that have been made at each node.
 spec fn reported(past: Past) -> List<Int> {
@@ -20,6 +23,29 @@ spec fn is_only_tidied(past: Past, was: Past, desk: Int) -> Bool {
     and past.desks.size == was.desks.size
     and past == was.with_desk(desk, past.desks[desk])
     and past.desks[desk].latest().reported == was.desks[desk].latest().reported
+    and past.desks[desk].latest().desk.last_revision == was.desks[desk].latest().desk.last_revision
+}
+
+// Whether only the desks have done anything, and none has taken a report.
+spec fn has_same_truth(past: Past, was: Past) -> Bool {
+  past == Past { ..was, desks: past.desks }
+    and past.desks.size == was.desks.size
+    and every desk, history in past.desks {
+      every node in 0..was.stage.now.size() {
+        (history.latest().reported.get(node) else 0)
+          == (was.desks[desk].latest().reported.get(node) else 0)
+      }
+    }
+}
+
+proof fn same_reports(past: Past, was: Past) {
+  require has_same_truth(past, was)
+  claim reported(past) == reported(was)
+
+  prove every node in 0..was.stage.now.size() { reported(past)[node] == reported(was)[node] } by {
+    prove past.desks.map(history => history.latest().reported.get(node) else 0)
+      == was.desks.map(history => history.latest().reported.get(node) else 0)
+  }
 }
 
 fn post_news(edit office: Office, desk: Size) {
@@ -33,6 +59,11 @@ fn post_news(edit office: Office, desk: Size) {
   claim office.past.desks[desk].on_board().reported == before.latest().reported
   claim office.past.desks[desk].on_board().desk.last_revision == before.latest().desk.last_revision
   claim office.past.desks[desk].on_board().desk.requested.is_empty()
+  claim office.past.desks[desk].on_board().desk.sealed == before.latest().desk.sealed
+    and office.past.desks[desk].latest().desk.sealed == before.latest().desk.sealed
+  claim every node: Size {
+    if before.latest().is_requested(node) { office.past.desks[desk].on_board().unlogged(node) == 0 }
+  }
 
   log = office.news(desk)
   taken: ProofOnly<When> = proof_only(When { at: before.marks.size })
@@ -46,13 +77,17 @@ pub fn report(edit office: Office, desk: Size, node: Node, amount: Int) fails Un
   spec counts = (old office.past).desks[desk].latest().reported
 
   proved require desk < office.past.desks.size
-  claim succeeds == (old office.past).stage.now.has(node.number)
+  claim if (old office.past).current is none {
+    succeeds == (old office.past).estate.is_open(node.number)
+  }
+
   claim if succeeds {
     node.number < counts.size
       and office.past.desks[desk].on_board().reported
         == counts.with_item_at(node.number, counts[node.number] + amount)
   }
 
+  proof ends_are_sound(office.past.desks[desk], office.past.stage)
   if office.report_at_desk(desk, node, amount) {
     post_news(edit office, desk)
   } else {
@@ -60,78 +95,166 @@ pub fn report(edit office: Office, desk: Size, node: Node, amount: Int) fails Un
   }
 }
 
-// A move can be ended once each desk has been told of it, and it changes no report.
-pub fn finish_revision(edit office: Office, move: Move) {
+fn revise_desks(edit office: Office, revision: Revision) {
   spec was = old office.past
 
-  proved require office.past.stage.move == move
-  claim office.past.stage == was.stage and office.past.has_heard_of_last_revision()
-  claim reported(office.past) == reported(was)
+  proved require office.past.current == revision
+  claim has_same_truth(office.past, was) and office.past.has_heard_of_last_revision()
 
   desk_count = office.desk_count()
   for desk in 0..desk_count {
-    invariant office.past.stage == was.stage and office.past.desks.size == desk_count
-
+    invariant has_same_truth(office.past, was)
     invariant every done in 0..desk {
-      office.past.desks[done].on_board().desk.last_revision == move.number
+      office.past.desks[done].on_board().desk.last_revision == was.stage.number
     }
 
-    office.revise_desk(desk, move)
+    office.revise_desk(desk, revision)
     proof ends_are_sound(office.past.desks[desk], was.stage)
     post_news(edit office, desk)
   }
-
-  prove office.past.desks.map(history => history.latest().reported)
-    == was.desks.map(history => history.latest().reported)
-  office.end_revision(move.number)
 }
 
-// An exact total is the sum of all the reports in the branch.
+// A move, an opening or a division can be ended once each desk has been told of it, and it changes
+// no report.
+pub fn finish_revision(edit office: Office, revision: Revision) {
+  spec was = old office.past
+
+  proved require office.past.current == revision, revision is not :closing(_)
+  claim office.past.stage == was.stage
+    and office.past.estate == was.estate
+    and office.past.current is none
+  claim reported(office.past) == reported(was)
+
+  revise_desks(edit office, revision)
+  proof same_reports(office.past, was)
+  office.end_revision(revision.number())
+}
+
+// A closing returns the sum of all the reports in the branch, and changes no report and no parent.
+pub fn finish_closing(edit office: Office, closing: Closing) -> i128 {
+  spec was = old office.past
+  spec top = closing.branch.nodes.first() else root
+
+  proved require office.past.current == Revision.closing(closing)
+  claim result == was.stage.now.total(reported(was), top)
+  claim office.past.stage.now == was.stage.now and reported(office.past) == reported(was)
+  claim every node, is_closed in office.past.estate.is_closed {
+    is_closed == (was.estate.is_closed[node] or was.stage.now.is_within(node, top))
+  }
+
+  revise_desks(edit office, :closing(closing))
+  proof same_reports(office.past, was)
+  spec sealed = office.past
+  prove every history in sealed.desks {
+    history.latest().desk.last_revision == was.stage.number
+  } by {
+    ends_are_sound(history, was.stage)
+  }
+
+  flush_desks(edit office, closing.branch.nodes)
+  proof same_reports(office.past, sealed)
+  total = office.own_total(closing.branch.nodes) + closing.branch.inherited
+  proof branch_is_posted(office.past, closing.branch.nodes, top)
+  office.end_closing(closing, total)
+  total
+}
+
+// An exact total is the sum of all the reports in the branch, even those to nodes that have closed.
 pub fn exact_total(edit office: Office, top: Node) -> i128 fails UnknownKey {
   spec was = old office.past
 
-  claim if succeeds { result == was.stage.now.total(reported(was), top.number) }
+  claim if succeeds {
+    result
+      == if was.estate.is_open(top.number) {
+        was.stage.now.total(reported(was), top.number)
+      } else {
+        0
+      }
+  }
 
-  nodes = office.branch(top)
+  (nodes, inherited) = office.branch(top)
+  flush_desks(edit office, nodes)
+  proof same_reports(office.past, was)
+  proof branch_is_posted(office.past, nodes, top.number)
+  proof read_is_posted(office.past)
+  office.exact_total(nodes, inherited, top, proof_only(was))
+}
+
+// Whether the board has all the reports that this desk has taken for these nodes.
+spec fn has_flushed(history: History, nodes: [Size]) -> Bool {
+  history.on_board().reported == history.latest().reported
+    and history.on_board().desk.last_revision == history.latest().desk.last_revision
+    and history.on_board().desk.sealed == history.latest().desk.sealed
+    and every node in nodes { history.on_board().unlogged(node) == 0 }
+}
+
+// With its open nodes flushed, a branch has all of its reports on the board.
+proof fn branch_is_posted(past: Past, nodes: [Size], top: Int) {
+  spec tree = past.stage.now
+
+  require lists_open(tree, past.estate.is_closed, nodes, top),
+    past.estate.is_closed.size == tree.size(),
+    tree.size() <= 1 << 48
+  require every history in past.desks {
+    history.is_sound(past.stage) and has_flushed(history, nodes)
+  }
+
+  require every node, is_closed in past.estate.is_closed {
+    if is_closed { past.is_done_with(node) }
+  }
+
+  claim tree.total(past.posted(), top) == tree.total(reported(past), top)
+
+  prove every node in 0..tree.size() {
+    if tree.is_within(node, top) { past.posted()[node] == reported(past)[node] }
+  } by {
+    prove past.estate.is_closed[node] or nodes.has(node)
+    prove every history in past.desks {
+      own_in(history.on_board().written, node) == (history.latest().reported.get(node) else 0)
+    } by {
+      ends_are_sound(history, past.stage)
+      unfold history.on_board().is_sound()
+      if node >= history.on_board().size() { missing_has_nothing(history.on_board(), node) }
+    }
+  }
+
+  unfold tree.total(past.posted(), top)
+  unfold tree.total(reported(past), top)
+  sum_same(
+    range_list(0, tree.size()),
+    node => tree.part_of(top, node, past.posted()[node]),
+    node => tree.part_of(top, node, reported(past)[node]),
+  )
+}
+
+fn flush_desks(edit office: Office, nodes: [Size]) {
+  spec was = old office.past
+
+  claim has_same_truth(office.past, was)
+  claim every desk, history in office.past.desks {
+    has_flushed(history, nodes)
+      and history.latest().desk.last_revision == was.desks[desk].latest().desk.last_revision
+  }
+
   desk_count = office.desk_count()
   for desk in 0..desk_count {
-    invariant office.past.stage == was.stage and office.past.desks.size == desk_count
+    invariant has_same_truth(office.past, was)
     invariant every at, history in office.past.desks {
-      history.latest().reported == was.desks[at].latest().reported
+      history.latest().desk.last_revision == was.desks[at].latest().desk.last_revision
     }
 
-    invariant every done in 0..desk {
-      every node in nodes {
-        office.past.desks[done].read().get(node) == was.desks[done].latest().reported.get(node)
-      }
-    }
+    invariant every done in 0..desk { has_flushed(office.past.desks[done], nodes) }
 
     flush(edit office, desk, nodes)
   }
-
-  prove every node in nodes { office.past.read().get(node) == reported(was).get(node) }
-
-  proof listing_gives_total(was.stage.now, nodes, top.number, office.past.read())
-  proof listing_gives_total(was.stage.now, nodes, top.number, reported(was))
-  office.own_total(nodes, top, proof_only(was.stage.now))
 }
 
 fn flush(edit office: Office, desk: Size, nodes: [Size]) {
   spec was = old office.past
 
-  proved require desk < office.past.desks.size,
-    every node in nodes { office.past.stage.now.has(node) }
-  claim is_only_tidied(office.past, was, desk)
-  claim every node in nodes {
-    office.past.desks[desk].read().get(node) == was.desks[desk].latest().reported.get(node)
-  }
+  proved require desk < office.past.desks.size
+  claim is_only_tidied(office.past, was, desk) and has_flushed(office.past.desks[desk], nodes)
 
   office.request_flush(desk, nodes)
   post_news(edit office, desk)
-
-  spec (history, asked) = (office.past.desks[desk], was.desks[desk].marks.size)
-  proof ends_are_sound(history, was.stage)
-  prove every node in nodes { history.read_up_to(node) >= asked } by {
-    read_has_all_before_request(history, was.stage, node, asked, history.counted)
-  }
 }

@@ -3,7 +3,7 @@ import ../tally { Plan }
 port Real = tally.Tree
 
 // A u8 picks a node or a desk, modulo the number of them.
-type Step = report(u8, u8, i8) | read_exactly(u8) | move(u8, u8)
+type Step = report(u8, u8, i8) | read_exactly(u8) | move(u8, u8) | open(u8) | close(u8)
 
 // An Office copies its stripes for each quick total, so larger trees and longer runs are too slow.
 type Parents = List<u8> where it.size <= 16
@@ -18,7 +18,7 @@ test "the proved calls give the real ones' totals" (parents: Parents, allowance:
   var office = Office.start(plan, Int(allowance) * desks, desks)
   with Real = plan.start(Int(allowance) * desks, desks) {
     for step in steps {
-      step_in_both(edit office, nodes, step)
+      step_in_both(edit office, edit nodes, step)
       for node in nodes {
         expect tally.quick_total(Real, node) == office.quick_total(node)
       }
@@ -26,11 +26,14 @@ test "the proved calls give the real ones' totals" (parents: Parents, allowance:
   }
 }
 
-fn step_in_both(edit office: Office, nodes: [Node], step: Step) {
+fn step_in_both(edit office: Office, edit nodes: List<Node>, step: Step) {
   match step {
     :report(desk, pick, amount) => {
-      tally.report(Real, nodes[pick % nodes.size], amount, desk % desks)
-      report(edit office, desk % desks, nodes[pick % nodes.size], amount)
+      node = nodes[pick % nodes.size]
+      tally.report(Real, node, amount, desk % desks)
+      report(edit office, desk % desks, node, amount) catch Sealed {} {
+        report(edit office, desk % desks, tally.parent_of(Real, node) else panic("no heir"), amount)
+      }
     }
     :read_exactly(pick) => {
       top = nodes[pick % nodes.size]
@@ -39,12 +42,38 @@ fn step_in_both(edit office: Office, nodes: [Node], step: Step) {
     :move(a, b) => {
       (branch, new_parent) = (nodes[a % nodes.size], nodes[b % nodes.size])
       turn = office.begin_move(branch, new_parent)
-      if turn is :begun(move) { finish_revision(edit office, move) }
-      if turn is :refused {
-        expect tally.move(Real, branch, new_parent) fails tally.BeneathItself {}
-      } else {
-        expect tally.move(Real, branch, new_parent) succeeds
+      if turn is :begun(move) { finish_revision(edit office, :move(move)) }
+      match turn {
+        :refused => expect tally.move(Real, branch, new_parent) fails tally.BeneathItself {}
+        :closed => expect tally.move(Real, branch, new_parent) fails tally.Closed {}
+        else => expect tally.move(Real, branch, new_parent) succeeds
       }
+    }
+    :open(pick) => {
+      parent = nodes[pick % nodes.size]
+      match office.begin_opening(parent) {
+        :closed => expect tally.open(Real, parent) fails tally.Closed {}
+        :behind(division) => {
+          finish_revision(edit office, division)
+          step_in_both(edit office, edit nodes, step)
+        }
+        :begun(opening) => {
+          finish_revision(edit office, :opening(opening))
+          expect tally.open(Real, parent) == opening.node
+          nodes.push(opening.node)
+        }
+      }
+    }
+    :close(pick) => {
+      top = nodes[pick % nodes.size]
+      if top == tally.root { return }
+      :begun(closing) = office.begin_closing(top) else {
+        expect tally.close(Real, top) fails tally.Closed {}
+        return
+      }
+
+      expect tally.close(Real, top) == finish_closing(edit office, closing)
+      if office.current_revision() is some(division) { finish_revision(edit office, division) }
     }
   }
 }
