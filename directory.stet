@@ -5,7 +5,7 @@ import ./counter { RevisionNumber }
 import ./outline { Outline, root, total_after_move }
 import ./shape { Shape, has_parents_first, lists_open, lists_only_above }
 import ./shares { Allowance, Budget }
-import ./tally { deal_key, lock_count }
+import ./tally { deal_key, lock_count, stripe_count }
 
 // A node's number in the shape, and the key of its counter.
 pub type Node { internal number: Size, internal key: Size }
@@ -81,6 +81,12 @@ pub data Closing { number: RevisionNumber, branch: Branch, keys: List<Size> }
 // A new share for each open node. Parents are listed before their children.
 pub data Division { number: RevisionNumber, nodes: List<Node>, shares: List<Allowance> }
 
+pub spec fn Division.is_of(self, tree: Outline, is_closed: [Bool], keys: [Size]) -> Bool {
+  lists_open(tree, is_closed, numbers_of(@nodes), root)
+    and @shares.size == @nodes.size
+    and every node in @nodes { keys.get(node.number) == node.key }
+}
+
 // A change to the tree itself, which takes many steps. Any thread can make those.
 pub type Revision = move(Move) | opening(Opening) | closing(Closing) | division(Division)
 
@@ -104,7 +110,7 @@ pub type ClosingTurn = begun(Closing) | behind(Revision) | closed
 pub type Directory {
   pub readonly shape: Shape,
   pub readonly keys: Frozen<List<Size>>,
-  nodes_per_lock: [Size; lock_count],
+  pub readonly nodes_per_lock: [Size; lock_count],
   // What each node has been left by the branches that closed directly beneath it. An exact read
   // adds this up, so that it needn't visit them. It's only as long as closings have needed.
   pub readonly inherited: List<i128> = [],
@@ -118,6 +124,14 @@ pub type Directory {
   claim if @current_revision is some(:closing(closing)) {
     closing.branch.nodes.first() is some(top) and closing.branch.is_of(top, @shape, @inherited)
   }
+  // A division gives a share to each open node. Those, and the shares of the nodes that open before
+  // the next division, fit in the allowance.
+  claim if @current_revision is some(:division(division)) {
+    division.is_of(@shape.outline, @shape.is_closed, @keys.value)
+      and division.shares.sum() + @budget.spares.sum() <= @budget.allowance
+  }
+  claim every method { @budget.allowance == old @budget.allowance }
+  claim every method except [begin_opening] { @nodes_per_lock == old @nodes_per_lock }
   // Nothing but a new revision changes the tree, and nothing but its end lets another begin.
   claim every method except [
     begin_move,
@@ -180,7 +194,9 @@ internal fn Directory.begin_move(edit self, branch: Node, new_parent: Node) -> T
   claim (result is :closed)
     == (old @current_revision is none
       and not ((old self).is_open(branch) and (old self).is_open(new_parent)))
-  claim @shape.is_closed == old @shape.is_closed and @inherited == old @inherited
+  claim @shape.is_closed == old @shape.is_closed
+    and @inherited == old @inherited
+    and @budget == old @budget
   claim match result {
     :behind(earlier) => old @current_revision == earlier
     :closed => true
@@ -237,6 +253,17 @@ internal fn Directory.begin_opening(edit self, parent: Node) -> OpeningTurn {
       and (@keys == was.keys + [opening.node.key] and @inherited == was.inherited)
       and @shape.outline == was.shape.outline.with_child(parent.number)
       and @shape.is_closed == was.shape.is_closed + [false]
+      and opening.share + @budget.spares.sum() == was.budget.spares.sum()
+  }
+
+  claim if result is :begun(opening) {
+    lock = opening.node.number % lock_count
+    opening.node.key == was.nodes_per_lock[lock] * stripe_count + lock
+      and every other, count in @nodes_per_lock {
+        count == was.nodes_per_lock[other] + Int(other == lock)
+      }
+  } else {
+    @nodes_per_lock == was.nodes_per_lock
   }
 
   if @current_revision is some(earlier) { return :behind(earlier) }
@@ -290,7 +317,7 @@ pub fn Directory.end_closing(edit self, number: RevisionNumber, total: i128) {
   claim @shape.outline == was.shape.outline and @keys == was.keys
   claim if was.current_revision is some(:closing(closing)) and closing.number == number {
     @has_closed(was, closing.branch.nodes.first() else root, total) and match @current_revision {
-      none => @last_revision == number
+      none => @last_revision == number and @budget.spares == was.budget.spares
       some(next) => next is :division(_) and @last_revision == number + 1
     }
   } else {
@@ -333,15 +360,11 @@ fn Directory.begin_division(edit self) -> Revision {
   proved require @current_revision is none
   claim @has_begun_division(old self) and @current_revision == result
 
-  // The new shares, and those of the nodes that open before the next division, fit in the
-  // allowance.
-  claim result is :division(division)
-    and division.shares.sum() + @budget.spares.sum() <= old @budget.allowance
-
-  nodes = @shape.branch(root)
-  shares = @budget.divide(@shape, nodes)
-  division =
-    Revision.division(Division { number: @last_revision + 1, nodes: @nodes(nodes), shares })
+  numbers = @shape.branch(root)
+  nodes = @nodes(numbers)
+  prove numbers_of(nodes) == numbers
+  shares = @budget.divide(@shape, numbers)
+  division = Revision.division(Division { number: @last_revision + 1, nodes, shares })
   @last_revision += 1
   @current_revision = division
   division

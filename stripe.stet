@@ -70,6 +70,7 @@ fn make_counters(shape: Shape, keys: [Size], allowance: Allowance) -> List<Tree>
     is_new_counter(result, keys[node], share)
   }
 
+  claim every at, stripe in result { stripe.counters.size == count_in(keys, at) }
   claim are_linked(result, keys, shape.outline, keys.size)
   claim result.size == stripe_count and every stripe in result { stripe.is_unused() }
 

@@ -3,7 +3,7 @@ import ../tally { Plan }
 port Real = tally.Tree
 
 // A u8 picks a node, modulo the number of them. Nodes share three locks, so slots get reused.
-type Step = report(u8, i8) | read_exactly(u8) | move(u8, u8)
+type Step = report(u8, i8) | read_exactly(u8) | move(u8, u8) | open(u8) | close(u8)
 
 test "the proved calls do just what the real ones do" (
   parents: List<u8>,
@@ -18,10 +18,10 @@ test "the proved calls do just what the real ones do" (
   var proved = Counters.start(plan, allowance)
   with Real = plan.start(allowance) {
     for step in steps {
-      step_in_both(edit proved, nodes, step)
+      step_in_both(edit proved, edit nodes, step)
       for node in nodes {
         stripe = proved.stripes[node.key % tally.stripe_count]
-        expect tally.quick_total(Real, node) == stripe.total(node.key).0
+        expect Real.total(node.key) == stripe.total(node.key)
         expect Real.notice(node.key) is none and stripe.notice(node.key) is none
         expect node == tally.root or Real.attachment(node.key) == stripe.attachment(node.key)
       }
@@ -29,11 +29,13 @@ test "the proved calls do just what the real ones do" (
   }
 }
 
-fn step_in_both(edit proved: Counters, nodes: [Node], step: Step) {
+fn step_in_both(edit proved: Counters, edit nodes: List<Node>, step: Step) {
   match step {
     :report(pick, amount) => {
       tally.report(Real, nodes[pick % nodes.size], amount)
-      report(edit proved, nodes[pick % nodes.size], amount)
+      var node = nodes[pick % nodes.size]
+      if not tally.is_open(Real, node) { node = tally.parent_of(Real, node) else panic("no heir") }
+      report(edit proved, node, amount)
     }
     :read_exactly(pick) => {
       top = nodes[pick % nodes.size]
@@ -43,8 +45,28 @@ fn step_in_both(edit proved: Counters, nodes: [Node], step: Step) {
       (branch, new_parent) = (nodes[a % nodes.size], nodes[b % nodes.size])
       if proved.move(branch, new_parent) {
         expect tally.move(Real, branch, new_parent) succeeds
-      } else {
+      } else if tally.is_open(Real, branch) and tally.is_open(Real, new_parent) {
         expect tally.move(Real, branch, new_parent) fails tally.BeneathItself {}
+      } else {
+        expect tally.move(Real, branch, new_parent) fails tally.Closed {}
+      }
+    }
+    :open(pick) => {
+      parent = nodes[pick % nodes.size]
+      if open(edit proved, parent) is some(node) {
+        expect tally.open(Real, parent) == node
+        nodes.push(node)
+      } else {
+        expect tally.open(Real, parent) fails tally.Closed {}
+      }
+    }
+    :close(pick) => {
+      top = nodes[pick % nodes.size]
+      if top == tally.root { return }
+      if close(edit proved, top) is some(total) {
+        expect tally.close(Real, top) == total
+      } else {
+        expect tally.close(Real, top) fails tally.Closed {}
       }
     }
   }

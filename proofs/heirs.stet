@@ -1,6 +1,7 @@
 // An exact read doesn't visit closed nodes. This shows that what the open ones have inherited makes
 // up for that, in every open branch, however the tree has been moved, opened and closed.
 
+import ../directory { Directory }
 import ../outline {
   Outline, root, total_after_change, total_after_growth, total_after_move, total_of_sum,
   total_with_zeros,
@@ -27,6 +28,28 @@ pub spec fn Estate.agrees_with(self, counts: [Int]) -> Bool {
   counts.size == @is_closed.size and counts.size == @owed.size and every node, count in counts {
     if @is_closed[node] { count == -@owed[node] }
   }
+}
+
+// Whether the directory has these nodes closed, and has what the open ones are owed.
+pub spec fn Estate.is_kept_in(self, directory: Directory) -> Bool {
+  directory.shape.is_closed == @is_closed and every node, is_closed in @is_closed {
+    is_closed or @owed.get(node) == (directory.inherited.get(node) else 0)
+  }
+}
+
+pub proof fn inherited_is_owed(estate: Estate, directory: Directory, nodes: [Size], top: Int) {
+  require estate.is_kept_in(directory),
+    lists_open(directory.shape.outline, estate.is_closed, nodes, top)
+  claim nodes.sum(node => directory.inherited.get(node) else 0)
+    == nodes.sum(node => estate.owed.get(node) else 0)
+
+  prove every node in nodes { estate.is_open(node) }
+
+  sum_same(
+    nodes,
+    node => Int(directory.inherited.get(node) else 0),
+    node => estate.owed.get(node) else 0,
+  )
 }
 
 // Whether each node that had closed still is closed, with the same count.

@@ -19,7 +19,8 @@ import ./desk_history {
   posting_keeps_history, relink_keeps_history, settling_keeps_history, step_keeps_history,
 }
 import ./heirs {
-  Estate, closing_keeps_balance, heirs_give_total, move_keeps_balance, opening_keeps_balance,
+  Estate, closing_keeps_balance, heirs_give_total, inherited_is_owed, move_keeps_balance,
+  opening_keeps_balance,
 }
 import ./mark { Mark, Stage, missing_has_nothing, shown_is_close }
 
@@ -150,10 +151,7 @@ spec fn is_directory_of(directory: Directory, past: Past) -> Bool {
     and directory.keys.size == past.stage.now.size()
     and directory.last_revision == past.stage.number
     and directory.current_revision == past.current
-    and directory.shape.is_closed == past.estate.is_closed
-    and every node, is_closed in past.estate.is_closed {
-      is_closed or past.estate.owed.get(node) == (directory.inherited.get(node) else 0)
-    }
+    and past.estate.is_kept_in(directory)
 }
 
 // Whether every desk has made the last revision, and the board has all that it logged before that.
@@ -666,7 +664,7 @@ pub fn Office.end_closing(edit self, closing: Closing, total: i128) {
   }
 
   proof if is_news {
-    inherited_is_owed(before, was, closing.branch.nodes, top)
+    inherited_is_owed(was.estate, before, closing.branch.nodes, top)
     heirs_give_total(was.estate, was.stage.now, closing.branch.nodes, top, was.posted())
     closing_keeps_balance(was.estate, was.stage.now, top, was.posted())
     board_is_ready(ended, was.stage.now)
@@ -679,21 +677,6 @@ pub fn Office.end_closing(edit self, closing: Closing, total: i128) {
 
   @past =
     proof_only(if is_news and next is some(division) { ended.beginning(division) } else { ended })
-}
-
-proof fn inherited_is_owed(directory: Directory, past: Past, nodes: [Size], top: Int) {
-  require is_directory_of(directory, past),
-    lists_open(past.stage.now, past.estate.is_closed, nodes, top)
-  claim nodes.sum(node => directory.inherited.get(node) else 0)
-    == nodes.sum(node => past.estate.owed.get(node) else 0)
-
-  prove every node in nodes { past.estate.is_open(node) }
-
-  sum_same(
-    nodes,
-    node => Int(directory.inherited.get(node) else 0),
-    node => past.estate.owed.get(node) else 0,
-  )
 }
 
 // Whether the node is from this tree's plan, or was opened in this tree.
@@ -789,8 +772,8 @@ pub fn Office.branch(self, top: Node) -> (List<Size>, i128) fails UnknownKey {
   (listing, inherited) = @stripes[directory_key].branch(directory_key, top)
   :desk_numbers(nodes) = listing else panic("an office has desks")
   proof inherited_is_owed(
+    @past.estate,
     (@stripes[directory_key].directory else never).value,
-    @past,
     nodes,
     top.number,
   )

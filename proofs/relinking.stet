@@ -1,8 +1,8 @@
-// The steps of `relink` in revising.stet, taken on the real stripes with no other thread's in
-// between.
+// The steps of `relink` and `attach` in revising.stet, taken on the real stripes with no other
+// thread's in between.
 
 import ../counter { Counter, RevisionNumber, Snapshot, Uplink }
-import ../directory { Move, lists }
+import ../directory { Move, Opening, lists }
 import ../outline { root }
 import ../tally {
   Node, Tree, are_linked, counter_at, has_counter, link_at, share_a_slot, stripe_count,
@@ -172,5 +172,50 @@ fn shift_all(
     invariant are_shifted(stripes, old stripes, past.keys, nodes[..at], move, amount)
 
     stripes[node.key % stripe_count].shift(node.key, move, amount)
+  }
+}
+
+// Gives a node that's opening its link and its counter, and leaves all the others as they were.
+pub fn attach_new(edit stripes: List<Tree>, opening: Opening, past: ProofOnly<Past>) {
+  spec was = old stripes
+  spec key = opening.node.key
+
+  proved require past.is_kept_in(stripes), past.has(opening.parent)
+  proved require key / stripe_count == stripes[key % stripe_count].counters.size
+  proved require every stripe in stripes { stripe.links.last_revision() < opening.number }
+  claim stripes.size == was.size and every at, stripe in stripes {
+    stripe.directory == was[at].directory
+      and stripe.board == was[at].board
+      and stripe.links.last_revision() <= opening.number
+      and stripe.counters.size == was[at].counters.size + Int(at == key % stripe_count)
+  }
+
+  claim are_linked(
+    stripes,
+    past.keys + [key],
+    past.tree.with_child(opening.parent.number),
+    past.keys.size + 1,
+  )
+  claim counter_at(stripes, key).uplink is some(to)
+    and to.made_by == opening.number
+    and counter_at(stripes, key) == Counter.new(opening.share, to)
+    and link_at(stripes, to)?.latest == Snapshot {}
+  claim every node, seat in past.seats {
+    counter_at(stripes, past.keys[node]) == seat.counter
+      and link_at(stripes, seat.counter.uplink) == link_at(was, seat.counter.uplink)
+  }
+
+  parent = opening.parent.key
+  opened = stripes[parent % stripe_count].open_link(parent, opening.number, Snapshot {})
+
+  // No later revision has opened a link here.
+  prove opened is not none
+  uplink = Uplink { parent, slot: opened else never, made_by: opening.number }
+  stripes[opening.node.key % stripe_count].add_counter(opening.node.key, opening.share, uplink)
+  prove every node, seat in past.seats {
+    has_counter(stripes, past.keys[node])
+      and counter_at(stripes, past.keys[node]) == seat.counter
+      and link_at(stripes, seat.counter.uplink) == link_at(was, seat.counter.uplink)
+      and not share_a_slot(seat.counter.uplink, uplink)
   }
 }

@@ -3,7 +3,9 @@
 
 import ../counter { Counter, Snapshot }
 import ../directory { Move, route_gives_new_totals }
-import ../outline { Outline, root, total_after_change, total_is_bounded }
+import ../outline {
+  Outline, root, total_after_change, total_after_growth, total_is_bounded, total_with_zeros,
+}
 
 // `latest` is the last snapshot that the parent took. The root's is never used.
 pub spec data Seat { counter: Counter, latest: Snapshot }
@@ -133,6 +135,33 @@ pub proof fn move_adds_up(
 
   route_gives_new_totals(move, tree, reported)
   route_gives_new_totals(move, tree, lags(seats))
+}
+
+// A node that opens has counted nothing, and so changes no total.
+pub proof fn opening_adds_up(
+  seats: [Seat],
+  tree: Outline,
+  reported: [Int],
+  parent: Int,
+  seat: Seat,
+) {
+  require add_up(seats, tree, reported), tree.has(parent)
+  require seat.counter.count() == 0, seat.counter.moved_in == 0, seat.latest.total == 0
+  claim add_up(seats + [seat], tree.with_child(parent), reported + [0])
+
+  (after, larger) = (seats + [seat], tree.with_child(parent))
+  unfold add_up(seats, tree, reported)
+  unfold add_up(after, larger, reported + [0])
+  prove lags(after) == lags(seats) + [0]
+  prove every top, each in after {
+    each.counter.count() + larger.total(lags(after), top) - lags(after)[top]
+      == larger.total(reported + [0], top)
+  } by {
+    total_with_zeros(larger, lags(seats), lags(after), top)
+    total_with_zeros(larger, reported, reported + [0], top)
+    total_after_growth(tree, larger, lags(seats), top)
+    total_after_growth(tree, larger, reported, top)
+  }
 }
 
 // Once every snapshot has been delivered, a quick total lacks no more than the shares.
