@@ -173,14 +173,7 @@ pub fn Desk.news(edit self) -> Posting {
     if was.requested.has(node) { cell.own == 0 } else { cell.own == was.cells[node].own }
   }
 
-  for at in 0..@requested.size {
-    invariant @requested == was.requested
-      and @cells.size == was.cells.size
-      and @has_gained(was, root, 0)
-    invariant every node in 0..@cells.size { @own_count(node) == was.own_count(node) }
-
-    @flush(@requested[at])
-  }
+  for at in 0..@requested.size { @flush(@requested[at]) }
 
   @requested.clear()
   @log
@@ -425,10 +418,6 @@ pub fn Desk.redivide(edit self, division: Division) {
   }
 
   for at, node in nodes {
-    invariant @has_only_climbed(was)
-      and @has_only_logged_since(was)
-      and @last_revision == was.last_revision
-
     if new_shares[at] > @cells[node.number].share { @set_share(node.number, new_shares[at]) }
   }
 

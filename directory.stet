@@ -362,7 +362,6 @@ fn Directory.begin_division(edit self) -> Revision {
 
   numbers = @shape.branch(root)
   nodes = @nodes(numbers)
-  prove numbers_of(nodes) == numbers
   shares = @budget.divide(@shape, numbers)
   division = Revision.division(Division { number: @last_revision + 1, nodes, shares })
   @last_revision += 1

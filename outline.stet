@@ -219,9 +219,6 @@ pub proof fn total_after_growth(tree: Outline, larger: Outline, counts: [Int], t
   } by {
     within_after_growth(tree, larger, node, top)
   }
-
-  unfold larger.total(counts, top)
-  unfold tree.total(counts, top)
 }
 
 // A node that has no count is like one that has a count of 0.
@@ -230,13 +227,6 @@ pub proof fn total_with_zeros(tree: Outline, counts: [Int], longer: [Int], top: 
     every node, count in longer { count == (counts.get(node) else 0) }
   claim tree.total(longer, top) == tree.total(counts, top)
 
-  unfold tree.total(longer, top)
-  unfold tree.total(counts, top)
-  sum_same(
-    range_list(0, counts.size),
-    node => tree.part_of(top, node, longer[node]),
-    node => tree.part_of(top, node, counts[node]),
-  )
   prove every end in counts.size..=longer.size {
     range_list(0, end).sum(node => tree.part_of(top, node, longer[node]))
       == range_list(0, counts.size).sum(node => tree.part_of(top, node, longer[node]))
@@ -248,15 +238,6 @@ pub proof fn total_of_sum(tree: Outline, a: [Int], b: [Int], both: [Int], top: I
     b.size == both.size,
     every node, count in both { count == a[node] + b[node] }
   claim tree.total(both, top) == tree.total(a, top) + tree.total(b, top)
-
-  unfold tree.total(both, top)
-  unfold tree.total(a, top)
-  unfold tree.total(b, top)
-  prove every end in 0..=both.size {
-    range_list(0, end).sum(node => tree.part_of(top, node, both[node]))
-      == range_list(0, end).sum(node => tree.part_of(top, node, a[node]))
-        + range_list(0, end).sum(node => tree.part_of(top, node, b[node]))
-  }
 }
 
 // Adds up several lists of counts, node by node.

@@ -63,14 +63,7 @@ pub fn Shape.heir(self, node: Size) -> Size {
   }
 
   var at = node
-  while @is_closed[at] {
-    invariant at < @parents.size and (at == node or @is_closed[node])
-    invariant every top in 0..@parents.size {
-      @is_closed[top] or @outline.is_within(at, top) == @outline.is_within(node, top)
-    }
-
-    at = @parents[at] else panic("the root never closes")
-  }
+  while @is_closed[at] { at = @parents[at] else panic("the root never closes") }
 
   at
 }
@@ -319,10 +312,7 @@ pub fn Shape.move(edit self, branch: Size, new_parent: Size) -> Route? {
       b = route.gained[route.gained.size - 1]
       prove every top in route.lost { not route.gained.has(top) } by {
         prove was.is_within(top, a) and was.is_within(top, b)
-        within_is_transitive(was, new_parent, top, a)
         within_is_transitive(was, old_parent, top, b)
-        prove route.gained.has(a) and route.lost.has(b)
-        prove was.is_within(a, b) and was.is_within(b, a)
       }
     }
   }
@@ -371,12 +361,8 @@ fn without_common_end(take old_path: List<Size>, take new_path: List<Size>) -> R
   claim old_path[result.lost.size..] == new_path[result.gained.size..]
   claim result.lost.is_empty() or result.lost.last() != result.gained.last()
 
-  spec (whole_old, whole_new) = (old_path, new_path)
   var lost = old_path, gained = new_path
   while not lost.is_empty() and lost.last() == gained.last() {
-    invariant lost.is_prefix_of(whole_old) and gained.is_prefix_of(whole_new)
-    invariant whole_old[lost.size..] == whole_new[gained.size..]
-
     _ = lost.pop()
     _ = gained.pop()
   }

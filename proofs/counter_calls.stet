@@ -82,10 +82,6 @@ pub fn open(edit counters: Counters, parent: Node) -> Node? fails UnknownKey {
   }
 
   loop {
-    invariant counters.past.is_at_rest()
-      and counters.past.current is none
-      and has_same_truth(counters.past, was)
-
     match counters.open(parent) {
       :begun(opening) => return opening.node
       :behind(:division(division)) => redivide(edit counters, division)

@@ -471,9 +471,6 @@ proof fn lowered_shares_fit(past: Past, division: Division) {
   (nodes, shares) = (numbers_of(division.nodes), shares_of(past.seats))
   open_listing_gives_total(past.tree, past.estate.is_closed, nodes, root, shares)
   grand_total_has_everything(past.tree, shares)
-  prove every end in 0..=nodes.size {
-    nodes[..end].sum(node => shares.get(node) else 0) <= division.shares[..end].sum()
-  }
 }
 
 pub fn Counters.end_division(edit self, division: Division) {

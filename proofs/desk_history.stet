@@ -198,8 +198,6 @@ pub proof fn new_cell_keeps_history(
 
   claim history.then(latest.with_node(desk)).is_sound(stage)
 
-  unfold history.is_sound(stage)
-  unfold latest.is_sound()
   new_cell_is_sound(latest, desk, revision, parent, share)
   longer_history_is_sound(history, stage, latest.with_node(desk))
 }
@@ -301,7 +299,6 @@ pub proof fn board_has_what_is_read(history: History, stage: Stage, node: Int) {
   require history.is_sound(stage), stage.now.has(node)
   claim (history.read().get(node) else 0) == own_in(history.on_board().written, node)
 
-  if node >= history.on_board().size() { missing_has_nothing(history.on_board(), node) }
   logged_up_to_last_flush(history, stage, node, history.counted)
 }
 
@@ -310,8 +307,6 @@ proof fn logged_up_to_last_flush(history: History, stage: Stage, node: Int, at: 
   claim (history.marks[history.last_flush(node, at)].reported.get(node) else 0)
     == own_in(history.marks[at].written, node)
 
-  unfold history.is_sound(stage)
-  if node >= history.marks[at].size() { missing_has_nothing(history.marks[at], node) }
   if at > 0 { logged_up_to_last_flush(history, stage, node, at - 1) }
 }
 

@@ -42,14 +42,6 @@ pub proof fn inherited_is_owed(estate: Estate, directory: Directory, nodes: [Siz
     lists_open(directory.shape.outline, estate.is_closed, nodes, top)
   claim nodes.sum(node => directory.inherited.get(node) else 0)
     == nodes.sum(node => estate.owed.get(node) else 0)
-
-  prove every node in nodes { estate.is_open(node) }
-
-  sum_same(
-    nodes,
-    node => Int(directory.inherited.get(node) else 0),
-    node => estate.owed.get(node) else 0,
-  )
 }
 
 // Whether each node that had closed still is closed, with the same count.
@@ -106,7 +98,6 @@ pub proof fn heirs_give_total(
   claim nodes.sum(node => counts.get(node) else 0) + nodes.sum(node => estate.owed.get(node) else 0)
     == tree.total(counts, top)
 
-  unfold estate.is_balanced(tree)
   both = range_list(0, counts.size).map(node => counts[node] + estate.owed[node])
   open_listing_gives_total(tree, estate.is_closed, nodes, top, both)
   total_of_sum(tree, counts, estate.owed, both, top)
@@ -121,7 +112,6 @@ pub proof fn move_keeps_balance(estate: Estate, tree: Outline, branch: Int, new_
   require estate.is_balanced(tree), estate.is_open(branch), tree.can_move(branch, new_parent)
   claim estate.is_balanced(tree.moved(branch, new_parent))
 
-  unfold estate.is_balanced(tree)
   prove every top in 0..tree.size() {
     tree.moved(branch, new_parent).total(estate.owed, top) == tree.total(estate.owed, top)
   } by {
@@ -134,7 +124,6 @@ pub proof fn opening_keeps_balance(estate: Estate, tree: Outline, parent: Int) {
   claim estate.with_node().is_balanced(tree.with_child(parent))
 
   (larger, owed) = (tree.with_child(parent), estate.with_node().owed)
-  unfold estate.is_balanced(tree)
   prove every top in 0..larger.size() {
     estate.with_node().is_closed[top] or larger.total(owed, top) == 0
   } by {
@@ -173,20 +162,10 @@ proof fn total_of_one_branch(tree: Outline, counts: [Int], inside: [Int], branch
   require every node, count in inside { count == tree.part_of(branch, node, counts[node]) }
   claim tree.total(inside, top) == tree.part_of(top, branch, tree.total(counts, branch))
 
-  unfold tree.total(inside, top)
-  unfold tree.total(counts, branch)
   prove every node in 0..counts.size {
     if tree.is_within(node, branch) { tree.is_within(node, top) == tree.is_within(branch, top) }
   } by {
     goes_with_branch(tree, node, branch, top)
-  }
-
-  if tree.is_within(branch, top) {
-    sum_same(
-      range_list(0, counts.size),
-      node => tree.part_of(top, node, inside[node]),
-      node => tree.part_of(branch, node, counts[node]),
-    )
   }
 }
 

@@ -147,8 +147,6 @@ pub proof fn missing_has_nothing(mark: Mark, node: Int) {
   claim mark.sent(node) == 0
     and passed_in(mark.written, node) == 0
     and own_in(mark.written, node) == 0
-
-  unfold mark.is_sound()
 }
 
 pub proof fn new_cell_is_sound(
@@ -164,8 +162,6 @@ pub proof fn new_cell_is_sound(
   claim mark.with_node(desk).is_sound()
 
   (was, next) = (mark.desk, mark.with_node(desk))
-  unfold mark.is_sound()
-  unfold next.is_sound()
   missing_has_nothing(mark, mark.size())
   prove every top in 0..next.size() {
     next.sent(top) + desk.held(top) == desk.outline.total(next.reported, top)

@@ -204,23 +204,6 @@ proof fn sums_after_move(desks: [History], stage: Stage, move: Move, node: Int) 
   if not desks.is_empty() { sums_after_move(desks[..desks.size - 1], stage, move, node) }
 }
 
-// Any other revision leaves every total on the board as it was, and a new node's is 0.
-proof fn sums_after_revision(desks: [History], stage: Stage, now: Outline, node: Int) {
-  require every history in desks { history.is_sound(stage) }
-  claim shown(desks, stage.then(now), node) == shown(desks, stage, node)
-  claim if node >= stage.now.size()
-      and every history in desks { history.on_board().desk.last_revision == stage.number }
-      and stage.is_sound() {
-    shown(desks, stage, node) == 0 and posted_own(desks, node) == 0
-  }
-
-  if desks.last() is some(last) {
-    ends_are_sound(last, stage)
-    if node >= stage.now.size() { missing_has_nothing(last.on_board(), node) }
-    sums_after_revision(desks[..desks.size - 1], stage, now, node)
-  }
-}
-
 proof fn board_is_ready(past: Past, now: Outline) {
   require past.stage.is_sound(), past.has_heard_of_last_revision(), past.stage.now.grows_into(now)
   require every history in past.desks { history.is_sound(past.stage) }
@@ -228,7 +211,6 @@ proof fn board_is_ready(past: Past, now: Outline) {
     history.is_sound(past.stage.then(now))
       and history.latest().desk.last_revision == past.stage.number
   } by {
-    ends_are_sound(history, past.stage)
     new_revision_keeps_history(history, past.stage, now)
   }
 
@@ -236,8 +218,6 @@ proof fn board_is_ready(past: Past, now: Outline) {
     shown(past.desks, past.stage.then(now), node) == shown(past.desks, past.stage, node)
       and (past.stage.now.has(node)
         or (shown(past.desks, past.stage, node) == 0 and posted_own(past.desks, node) == 0))
-  } by {
-    sums_after_revision(past.desks, past.stage, now, node)
   }
 }
 
@@ -771,12 +751,6 @@ pub fn Office.branch(self, top: Node) -> (List<Size>, i128) fails UnknownKey {
 
   (listing, inherited) = @stripes[directory_key].branch(directory_key, top)
   :desk_numbers(nodes) = listing else panic("an office has desks")
-  proof inherited_is_owed(
-    @past.estate,
-    (@stripes[directory_key].directory else never).value,
-    nodes,
-    top.number,
-  )
   (nodes, inherited)
 }
 

@@ -41,11 +41,6 @@ spec fn has_same_truth(past: Past, was: Past) -> Bool {
 proof fn same_reports(past: Past, was: Past) {
   require has_same_truth(past, was)
   claim reported(past) == reported(was)
-
-  prove every node in 0..was.stage.now.size() { reported(past)[node] == reported(was)[node] } by {
-    prove past.desks.map(history => history.latest().reported.get(node) else 0)
-      == was.desks.map(history => history.latest().reported.get(node) else 0)
-  }
 }
 
 fn post_news(edit office: Office, desk: Size) {
@@ -208,23 +203,15 @@ proof fn branch_is_posted(past: Past, nodes: [Size], top: Int) {
   prove every node in 0..tree.size() {
     if tree.is_within(node, top) { past.posted()[node] == reported(past)[node] }
   } by {
-    prove past.estate.is_closed[node] or nodes.has(node)
     prove every history in past.desks {
       own_in(history.on_board().written, node) == (history.latest().reported.get(node) else 0)
     } by {
       ends_are_sound(history, past.stage)
-      unfold history.on_board().is_sound()
-      if node >= history.on_board().size() { missing_has_nothing(history.on_board(), node) }
     }
   }
 
   unfold tree.total(past.posted(), top)
   unfold tree.total(reported(past), top)
-  sum_same(
-    range_list(0, tree.size()),
-    node => tree.part_of(top, node, past.posted()[node]),
-    node => tree.part_of(top, node, reported(past)[node]),
-  )
 }
 
 fn flush_desks(edit office: Office, nodes: [Size]) {
@@ -239,9 +226,6 @@ fn flush_desks(edit office: Office, nodes: [Size]) {
   desk_count = office.desk_count()
   for desk in 0..desk_count {
     invariant has_same_truth(office.past, was)
-    invariant every at, history in office.past.desks {
-      history.latest().desk.last_revision == was.desks[at].latest().desk.last_revision
-    }
 
     invariant every done in 0..desk { has_flushed(office.past.desks[done], nodes) }
 

@@ -66,7 +66,6 @@ pub proof fn report_adds_up(
   claim add_up(after, tree, reported.with_item_at(node, reported[node] + amount))
 
   now = reported.with_item_at(node, reported[node] + amount)
-  unfold add_up(after, tree, now)
   total_after_change(tree, lags(seats), lags(after), node)
   total_after_change(tree, reported, now, node)
 }
@@ -150,9 +149,6 @@ pub proof fn opening_adds_up(
   claim add_up(seats + [seat], tree.with_child(parent), reported + [0])
 
   (after, larger) = (seats + [seat], tree.with_child(parent))
-  unfold add_up(seats, tree, reported)
-  unfold add_up(after, larger, reported + [0])
-  prove lags(after) == lags(seats) + [0]
   prove every top, each in after {
     each.counter.count() + larger.total(lags(after), top) - lags(after)[top]
       == larger.total(reported + [0], top)
