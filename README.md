@@ -1,5 +1,5 @@
 # tally
-A tree of counters that many threads report to at once, such as the supplies that a city uses by room, clinic and district. Changes gather at each node, and only climb when they exceed that node's share of an error allowance, so the citywide total is seldom locked. You can read any node's total quickly or exactly, and move a branch while reports go on.
+A tree of counters that many threads report to at once, such as the supplies that a city uses by room, clinic and district. Changes gather at each node, and only climb when they exceed that node's share of an error allowance, so the citywide total is seldom locked. You can read any node's total quickly or exactly, and move, open and close branches while reports go on.
 
 Add it to a program with `stet add PATH/TO/THIS/FOLDER city/tally`. It needs no grants.
 
@@ -24,23 +24,39 @@ fn main() {
     Console.print("{tally.quick_total(Gloves, tally.root)}")  // From 7900 to 8100.
     tally.move(Gloves, clinic, south)
     Console.print("{tally.exact_total(Gloves, south)}")  // 8000
+
+    annex = tally.open(Gloves, clinic)
+    tally.report(Gloves, annex, 50)
+    Console.print("{tally.close(Gloves, clinic)}")  // 8050, which stays in the south.
+    tally.report(Gloves, annex, 1)  // The annex closed with its clinic, so this counts there too.
+    Console.print("{tally.exact_total(Gloves, south)}")  // 8051
   }
 }
 ```
 
-Put the `with` around the call that starts the threads. Any thread may report to any node. `threads` and `thread` are optional, but they make reports several times faster, and a wrong number only makes one slower. To count something else too, declare a second port, and start it from the same plan. demo/main.stet moves a clinic in the middle of reporting. Build it with `stet build demo/main.stet -o tmp/demo`.
+Put the `with` around the call that starts the threads. Any thread may report to any node. `threads` and `thread` are optional, but they make reports several times faster, and a wrong number only makes one slower. To count something else too, declare a second port, and start it from the same plan. Trees that are given the same openings and closings, in the same order, return equal nodes, so one room serves for both. demo/main.stet moves a clinic in the middle of reporting. Build it with `stet build demo/main.stet -o tmp/demo`.
 
 | Call | What it does | Its work grows with |
 |-|-|-|
 | `plan.add(parent)` | Plans a node, and returns it. | |
-| `plan.start(allowance, threads)` | Makes a tree with every count at 0. Its nodes are fixed from then on. | The tree's size, times `threads` |
+| `plan.start(allowance, threads)` | Makes a tree with every count at 0. | The tree's size, times `threads` |
 | `report(tree, node, amount, thread)` | Adds any Int, at any node. | How far the change climbs, which is usually not at all |
 | `quick_total(tree, node)` | Returns the branch's total, give or take the allowance. | |
-| `exact_total(tree, node)` | Returns the branch's total, with every report that finished before the call, and flushes the branch. | The branch's size, times `threads`, and at worst times the depth |
-| `move(tree, branch, new_parent)` | Moves a branch with its count. It fails with `BeneathItself` if the new parent is in the branch. | The depth, and `threads` |
+| `exact_total(tree, node)` | Returns the branch's total, with every report that finished before the call, and flushes the branch. | The branch's open nodes, times `threads`, and at worst times the depth |
+| `move(tree, branch, new_parent)` | Moves a branch with its count. It fails with `Closed` if either node is closed, or else with `BeneathItself` if the new parent is in the branch. | The depth, and `threads` |
+| `open(tree, parent)` | Adds a node to this tree alone, with a count of 0, and returns it. It fails with `Closed` if the parent is closed. | `threads` |
+| `close(tree, branch)` | Closes a whole branch for good, and returns its last exact total, which stays with its parent. It fails with `Closed` or `IsRoot`. | What an exact total's does |
+| `is_open(tree, node)` | Returns whether the node is open. | |
+| `children_of(tree, node)` | Lists the node's open children, in the order that they were planned or opened. | Their number |
 | `parent_of(tree, node)` | Returns the node's parent now, or none for the root. | |
 
-Totals are i128s. A report or a move that's still running may or may not be counted by a read. So an exact total that's read while others report or move isn't a snapshot, and may be one that the branch never had at any one time. No call holds two locks, or waits for another call to finish. Use a Node only with trees from its own plan, since in another it either panics or silently means some other node.
+A closed node's **heir** is the nearest open node above it. A late report to a closed node counts at its heir, and `parent_of` returns the heir. Both take a step for each closed node in between. A closed node's own totals are 0, it has no children, and no later node is ever taken for it.
+
+Totals are i128s. A report, a move, an opening or a closing that's still running may or may not be counted by a read. So an exact total that's read meanwhile isn't a snapshot, and may be one that the branch never had at any one time. A report that overlaps a closing may or may not be in the total that it returns, but the ancestors count it once. No call holds two locks, or waits for another call to finish.
+
+**With `threads`, a room's or a clinic's quick total can lag by its whole count.** Each thread keeps its own part of a node, and the only bound is the whole tree's allowance, which may be more than a small branch has used. Use `exact_total` for those.
+
+**Use a Node only with trees from its own plan, and an opened one only with trees that have opened it too.** That isn't always detected. In another tree it either panics or silently means some other node.
 
 ## Speed
 bench/city.stet has 10,000 rooms in 400 clinics and 20 districts, and an allowance of 1,000,000. Four threads make 100 million reports to any of the rooms, while they read totals and move clinics. On four cores:
@@ -70,10 +86,19 @@ bench/main.stet times each call, on 1,000 rooms with reports of 1. These are typ
 
 A tree of a million nodes peaks at about 270 MB with its plan, with four threads or with none. Each further thread adds 40 bytes a node.
 
+### What opening and closing cost
+The allowance stays what the tree was started with. It's divided again at the first opening or closing, and then whenever the tree has grown by about an eighth, or closed nodes have given back an eighth of it. The call that does so visits every open node, which takes about 40 ms for a million. Opening or closing 100,000 rooms one by one takes about 0.1 s in all, with four threads or with none, and 2.5 s with 251.
+
+bench/growth.stet opens the city above a node at a time, and then opens and closes 100,000 more rooms. Reports to it are as fast as to the planned city: 40 million take 0.3 s with their threads' numbers, and 1.2 s without.
+
+**A closed node's memory isn't freed or reused while its tree lasts,** since a late report may still name it. Each keeps about 220 bytes without `threads`. With them it's about 85 bytes, and 40 more for each thread. So a million closed rooms hold about 240 MB with four threads. Their shares of the allowance go to the open nodes, and exact reads don't visit them.
+
 ## How it works
-shares.stet divides the allowance, and directory.stet puts moves in order.
+shares.stet divides the allowance, and sets aside spare shares for the nodes that will open. Moves, openings, closings and new divisions of the allowance are all revisions. directory.stet puts those in order, and revising.stet lets any thread finish one.
 - **With `threads`,** each thread has a combining tree of its own (desk.stet). board.stet adds up what climbs in those, and posting.stet takes it there.
-- **Without,** each node has one counter. counter.stet explains how a change climbs without finished reports piling up behind a slow thread, and revising.stet how any thread can finish a move.
+- **Without,** each node has one counter. counter.stet explains how a change climbs without finished reports piling up behind a slow thread.
+
+A closing seals each node in the branch, so that it holds nothing back and takes no more reports. The directory then records the branch's total as inherited by its parent, and exact reads add that in.
 
 outline.stet, proved.stet and proofs/ are only there for the proofs, and add nothing to a program.
 
@@ -81,30 +106,36 @@ outline.stet, proved.stet and proofs/ are only there for the proofs, and add not
 The prover can't look at a tree through its locks. So the promises are proved of the real locked steps, taken on a real tree by the code in proofs/. Apart from that, proved.stet proves which steps the real calls take, and in what order, whatever other threads do. **That those two halves fit together is checked by reading and by tests, and isn't proved.** Every proof is about calls that return, and none says that a call ends or doesn't panic.
 
 **With `threads`, these are proved for any number of threads, however their steps interleave** (proofs/office.stet):
-- A quick total is within the allowance of the true total, even in the middle of a move. That counts each thread's reports up to some point, which includes every one that has finished.
-- An exact total counts every report to the branch that finished before it began, and none twice. The branch is as it was when the read listed it.
+- A quick total is within the allowance of the true total, even in the middle of a move, an opening, a closing or a division. That counts each thread's reports up to some point, which includes every one that has finished.
+- An exact total counts every report to the branch that finished before it began, and none twice, even if its node has closed since. The branch is as it was when the read listed it.
 - A move doesn't change the grand total, and the branch takes all of its count with it.
+- An opening or a closing changes no true total of a node that stays open. A closing closes just its branch, and returns the sum of that branch's reports. A closed node's totals are 0.
 
-**Without `threads`, the same three are proved only for calls that are made one after another** (proofs/counters.stet). That proof repeats the loops of climbing.stet and revising.stet, and a test compares it with the real calls. For calls that overlap, only these parts are proved:
+**Without `threads`, the same four are proved only for calls that are made one after another** (proofs/counters.stet). That proof repeats the loops of climbing.stet and revising.stet, and a test compares it with the real calls. For calls that overlap, only these parts are proved:
 - An exact read adds up each listed node's own reports once, and only a report changes those.
 - A move never shifts the root's total, and closing or opening a link changes no total.
+- A closing adds up each listed node's own reports once, as it seals them. A division raises no share until it has lowered the others.
 - A snapshot or a shift that comes twice, or late, has no effect, and a new link never takes the slot of an open one.
 
 **For both kinds of tree,** it's proved that:
-- A move is refused exactly when the new parent is in the branch, and that step then changes nothing. The tree never has a cycle.
-- Only `report` makes a report, and only `move` begins a move. Each does so at most once.
-- A branch is listed with each of its nodes once, and a move names just the ancestors that it loses and gains.
-- Each node is given the share that was worked out for it, and never holds back more. The shares, with the threads' parts and lags, fit in the allowance.
+- No open node is ever beneath a closed one, and the tree never has a cycle.
+- A move, an opening or a closing is refused as closed exactly when it names a closed node. Otherwise a move is refused exactly when the new parent is in the branch, and a closing exactly when it's of the root. The step that refuses changes nothing.
+- Only `report` makes a report, and only `move`, `open` and `close` begin those. Each does so at most once.
+- A late report is made at the node that the directory names as its heir. That it names the right one is only tested.
+- A branch is listed with each of its open nodes once, and a move names just the ancestors that it loses and gains.
+- Each node starts with the share that was worked out for it, and never holds back more than its share. The shares, with the spares and the threads' parts and lags, fit in the allowance. With `threads`, that they still fit as each thread takes on a new share is checked on every such step, rather than proved.
 
 **These are only tested:**
-- Without `threads`, that quick totals stay within the allowance while calls overlap, and that a move is finished correctly by several threads, or while changes are climbing.
-- That an exact read leaves its branch's quick totals exact, and what `parent_of` returns.
-- That shares go by the size of a branch, that a report goes to its own thread's lock, and that a report which fits takes no other. These only affect speed.
+- Without `threads`, that quick totals stay within the allowance while calls overlap, and that a move, an opening, a closing or a division is finished correctly by several threads, or while changes are climbing.
+- That an exact read leaves its branch's quick totals exact, and what `parent_of`, `is_open` and `children_of` return.
+- That trees from one plan open equal nodes.
+- That shares go by the size of a branch, that opened nodes get a fair part and closed ones give theirs back, that a report goes to its own thread's lock, and that a report which fits takes no other. These only affect speed.
 - That a thread which stops partway holds nobody up.
 
 The tests are these:
 - tally.tests compares generated trees and calls with a plain model, stops a reporter and a mover partway, and tries up to 300 thread numbers. It expects changes to climb just as often in any unit. Without `threads`, it also expects each quick total to be just what a plain combining tree's is.
+- opening.tests does the same for trees that grow and shrink, stops an opener and a closer partway, and expects changes to climb about as seldom in a city that grew as in a planned one.
 - races.tests runs three threads in many orders, on trees without `threads` and with 1, 2 and 6. It checks every node's quick total after each lock that's taken, and each exact total and refusal.
-- test/ has real threads report, move and read at once, and tries a million rooms and a tree that's 200,000 deep.
+- test/ has real threads report, move, open, close and read at once. It also tries a tree that's 200,000 deep, and a million rooms, both planned and opened and closed one by one.
 
 Indexes and sums are checked at run time. It would take about 2^64 of the largest reports to overflow a total.
