@@ -14,11 +14,14 @@ None.
 6. Opening or closing never changes the total of a node that stays open, and no report is lost or
    counted twice, even one to a closed node.
 7. No open node is ever beneath a closed one, however calls race.
-8. Rule 1 holds during openings and closings too, however many there are.
+8. Rule 1 holds during openings, closings and rebookings too, however many there are.
+9. A rebooking never changes the grand total, or that of any other node that has both of its nodes
+   in its branch, even for a read that overlaps it.
+10. A rebooking takes from the one node just what it gives to the other, and does so once.
 
 ## Other rules
 - A call that overlaps a read may be counted or not, and so may an opening or a closing. One that
-  returned before the read began is always counted.
+  returned before the read began is always counted. No read counts just one side of a rebooking.
 - One allowance covers the whole tree, in both directions. A total may be negative.
 - A change climbs when the node's gathered changes are more than its share, and not when they equal it.
 - Each node but the root gets a share in proportion to the square root of its branch's size, both
@@ -30,9 +33,14 @@ None.
 - Moving an open branch to the parent that it already has succeeds, and does nothing.
 - Moving the root is always refused, since every node is in its branch.
 - A move that's both beneath itself and of or to a closed node is refused as closed.
-- When a closing races with a move, an opening or another closing, the outcome is as if one came
-  first. A report that overlaps a closing may be in the total that it returns, or not.
-- A refused opening doesn't affect which node the next one returns, and nor does a move.
+- When a closing races with a move, an opening, a rebooking or another closing, the outcome is as if
+  one came first. A report that overlaps a closing may be in the total that it returns, or not.
+- A refused opening doesn't affect which node the next one returns, and nor does a move or a
+  rebooking.
+- A rebooked amount is never held back, however small. It shows in quick totals by the time the call
+  returns, and uses none of any node's share.
+- A rebooking that names a node from outside the tree is a caller's mistake, as in any other call,
+  even if its amount is 0.
 - A move carries the branch's whole past count to its new ancestors, and not only later reports.
 - With `threads`, the allowance is split equally among them. A thread's nodes share three quarters
   of its part. What climbs out of a node shows in its quick total once it's more than an eighth of
