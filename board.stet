@@ -6,6 +6,7 @@
 import ./desk { Entry, Posting, own_in, passed_in }
 import ./directory { Move, Node }
 import ./outline { root }
+import ./shape { Route }
 
 // `own` is the part of `total` that was reported at the node itself.
 pub data Sums { total: i128 = 0, own: i128 = 0 }
@@ -83,6 +84,12 @@ internal fn Board.begin_move(edit self, take move: Move) {
 
   shift(edit @sums, move, @total(move.branch))
   @last_move = move
+}
+
+// The desks needn't hear of a rebooking, since nothing that they hold or post has any part in it.
+pub fn Board.rebook(edit self, route: Route, amount: Int) {
+  for node in route.lost { @sums[node].total -= amount }
+  for node in route.gained { @sums[node].total += amount }
 }
 
 pub fn Board.add_node(edit self) {

@@ -36,8 +36,8 @@ pub type Counter {
   pub readonly snapshot: Snapshot = Snapshot {},
   // The part of the flow that came from children.
   pub readonly received: i128 = 0,
-  // What branches brought when they moved in, less what they took when they moved out. It's kept
-  // apart from the flow, and never climbs, so a move can't disturb the totals above it.
+  // What moves and rebookings have brought into this node's branch, less what they've taken out.
+  // It's kept apart from the flow, and never climbs, so neither can disturb the totals above it.
   pub readonly moved_in: i128 = 0,
   pub readonly uplink: Uplink?,
   pub readonly last_revision: RevisionNumber = 0,
@@ -142,7 +142,8 @@ fn Counter.take_snapshot(edit self, gathered: i128) {
 // The rest are steps of a revision. Several threads may make the same step, and a slow one may make
 // it long after that revision has ended, so each takes effect only the first time.
 
-// Accounts for a branch that this node gains or, if `amount` is negative, loses.
+// Accounts for a branch or a rebooked amount that this node gains or, if `amount` is negative,
+// loses.
 pub fn Counter.shift(edit self, move: RevisionNumber, amount: i128) {
   claim @count() == (old self).count() + if move > old @last_revision { amount } else { 0 }
   claim @last_revision == max(move, old @last_revision)

@@ -3,7 +3,7 @@
 
 import ./counter { RevisionNumber }
 import ./outline { Outline, root, total_after_move }
-import ./shape { Shape, has_parents_first, lists_open, lists_only_above }
+import ./shape { Route, Shape, has_parents_first, lists_open, lists_only_above }
 import ./shares { Allowance, Budget }
 import ./tally { deal_key, lock_count, stripe_count }
 
@@ -87,8 +87,17 @@ pub spec fn Division.is_of(self, tree: Outline, is_closed: [Bool], keys: [Size])
     and every node in @nodes { keys.get(node.number) == node.key }
 }
 
-// A change to the tree itself, which takes many steps. Any thread can make those.
-pub type Revision = move(Move) | opening(Opening) | closing(Closing) | division(Division)
+// All that a thread needs to finish a rebooking, on a tree without `threads`. The quick totals of
+// the `lost` nodes have to fall by the amount, and those of the `gained` ones to rise.
+pub data Rebooking { number: RevisionNumber, amount: Int, lost: List<Node>, gained: List<Node> }
+
+// A change to the tree, other than a report, which takes many steps. Any thread can make those.
+pub type Revision =
+  | move(Move)
+  | opening(Opening)
+  | closing(Closing)
+  | division(Division)
+  | rebooking(Rebooking)
 
 pub fn Revision.number(self) -> RevisionNumber {
   match self {
@@ -96,6 +105,7 @@ pub fn Revision.number(self) -> RevisionNumber {
     :opening(opening) => opening.number
     :closing(closing) => closing.number
     :division(division) => division.number
+    :rebooking(rebooking) => rebooking.number
   }
 }
 
@@ -103,6 +113,7 @@ pub fn Revision.number(self) -> RevisionNumber {
 pub type Turn = begun(Move) | behind(Revision) | already_there | refused | closed
 pub type OpeningTurn = begun(Opening) | behind(Revision) | closed
 pub type ClosingTurn = begun(Closing) | behind(Revision) | closed
+pub type RebookingTurn = begun(Rebooking) | behind(Revision) | done
 
 // `keys` has the key of each node's counter, and is shared with the plan until a node opens.
 // `shape` is as it will be after `current_revision`, unless that's a closing. Those take effect as
@@ -111,8 +122,9 @@ pub type Directory {
   pub readonly shape: Shape,
   pub readonly keys: Frozen<List<Size>>,
   pub readonly nodes_per_lock: [Size; lock_count],
-  // What each node has been left by the branches that closed directly beneath it. An exact read
-  // adds this up, so that it needn't visit them. It's only as long as closings have needed.
+  // What each node has been left by the branches that closed directly beneath it, so that an exact
+  // read needn't visit them, and what rebookings have given it or taken from it. It's only as long
+  // as those have needed.
   pub readonly inherited: List<i128> = [],
   pub readonly budget: Budget,
   pub readonly last_revision: RevisionNumber = 0,
@@ -132,13 +144,16 @@ pub type Directory {
   }
   claim every method { @budget.allowance == old @budget.allowance }
   claim every method except [begin_opening] { @nodes_per_lock == old @nodes_per_lock }
-  // Nothing but a new revision changes the tree, and nothing but its end lets another begin.
+  // Nothing but a new revision or a rebooking changes the tree, and nothing but a revision's end
+  // lets another begin.
   claim every method except [
     begin_move,
     begin_opening,
     begin_closing,
     end_closing,
     begin_division,
+    rebook,
+    begin_rebooking,
   ] {
     identical(self, Directory { ..old self, current_revision: @current_revision })
   }
@@ -367,6 +382,34 @@ fn Directory.begin_division(edit self) -> Revision {
   @last_revision += 1
   @current_revision = division
   division
+}
+
+// Takes an amount from one node and gives it to another, or to their heirs. An exact read sees both
+// sides or neither. Returns the nodes whose quick totals have to follow.
+internal fn Directory.rebook(edit self, from: Node, to: Node, amount: Int) -> Route {
+  proved require @has(from), @has(to), @current_revision is none
+
+  (giver, taker) = (@shape.heir(from.number), @shape.heir(to.number))
+  @inherited.grow_to(max(giver, taker) + 1, 0)
+  @inherited[giver] -= amount
+  @inherited[taker] += amount
+  @shape.route(giver, taker)
+}
+
+// Follows `rebook` under the same lock, if the quick totals are in counters.
+internal fn Directory.begin_rebooking(edit self, route: Route, amount: Int) -> Rebooking {
+  proved require @current_revision is none
+
+  @last_revision += 1
+  rebooking = Rebooking {
+    number: @last_revision,
+    amount,
+    lost: @nodes(route.lost),
+    gained: @nodes(route.gained),
+  }
+
+  @current_revision = Revision.rebooking(rebooking)
+  rebooking
 }
 
 // Each thread that helped with any other revision calls this, perhaps after the next one has begun.

@@ -112,6 +112,7 @@ internal fn Tree.revise_desk(edit self, _key: Int, revision: Revision) {
     :opening(opening) => desk.add_cell(opening.number, opening.parent.number, opening.share)
     :closing(closing) => desk.seal(closing.number, closing.branch.nodes)
     :division(division) => desk.redivide(division)
+    :rebooking(_) => panic("a tree with desks rebooks in one step")
   }
 }
 

@@ -111,6 +111,7 @@ pub fn finish_revision(revision: Revision) {
           :move(ours) => last tally.relink(_, done) returned _ and done == ours
           :opening(ours) => last tally.attach(_, done) returned _ and done == ours
           :division(ours) => last tally.redivide(_, done) returned _ and done == ours
+          :rebooking(ours) => last tally.shift_rebooked(_, done) returned _ and done == ours
           :closing(_) => false
         }
       }

@@ -20,6 +20,7 @@ internal fn finish_revision(tree: port Tree, revision: Revision) {
     :move(move) => relink(tree, move)
     :opening(opening) => attach(tree, opening)
     :division(division) => redivide(tree, division)
+    :rebooking(rebooking) => shift_rebooked(tree, rebooking)
   }
 
   tree.end_revision(directory_key, revision.number())
@@ -60,6 +61,13 @@ internal fn relink(tree: port Tree, move: Move) {
 
   slot = tree.open_link(move.new_parent.key, move.number, latest) else return
   tree.redirect(move.branch.key, Uplink { parent: move.new_parent.key, slot, made_by: move.number })
+}
+
+// Brings the counters into line with a rebooking. The two nodes' shared ancestors aren't touched.
+internal fn shift_rebooked(tree: port Tree, rebooking: Rebooking) {
+  Rebooking { number, amount, lost, gained } = rebooking
+  for node in lost { tree.shift(node.key, number, -i128(amount)) }
+  for node in gained { tree.shift(node.key, number, amount) }
 }
 
 // Gives a new node its link and its counter, unless a later revision shows that it has them.

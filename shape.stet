@@ -269,7 +269,8 @@ fn Shape.path_to_root(self, node: Size) -> List<Size> {
   path
 }
 
-// The ancestors that a branch loses and gains in a move. Those that it keeps are in neither list.
+// The ancestors that a branch loses and gains in a move, or an amount in a rebooking. Those that it
+// keeps are in neither list.
 pub data Route { lost: List<Size>, gained: List<Size> }
 
 // Whether `nodes` has just the ancestors that `from` doesn't share with `other`, once each. A node
@@ -277,6 +278,13 @@ pub data Route { lost: List<Size>, gained: List<Size> }
 pub spec fn lists_only_above(tree: Outline, nodes: [Size], from: Int, other: Int) -> Bool {
   nodes.all_distinct(node => node)
     and every top: Size { nodes.has(top) == tree.is_only_above(top, from, other) }
+}
+
+// Returns the nodes whose totals change when something goes from one node to another.
+pub fn Shape.route(self, from: Size, to: Size) -> Route {
+  require from < @parents.size, to < @parents.size
+
+  without_common_end(@path_to_root(from), @path_to_root(to))
 }
 
 // Puts `branch` beneath `new_parent`. Returns none, and changes nothing, if that's in the branch.

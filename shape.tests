@@ -28,6 +28,13 @@ fn route(branch: Size, new_parent: Size) -> Route? {
   shape.move(branch, new_parent)
 }
 
+test "a route has each of its two nodes and their ancestors, apart from those that they share" {
+  expect sample().route(5, 2) == Route { lost: [5, 3, 1], gained: [2] }
+  expect sample().route(5, 1) == Route { lost: [5, 3], gained: [] }
+  expect sample().route(root, 4) == Route { lost: [], gained: [4, 1] }
+  expect sample().route(3, 3) == Route { lost: [], gained: [] }
+}
+
 test "a branch takes its descendants along" {
   var shape = sample()
   _ = shape.move(3, 2)

@@ -227,7 +227,7 @@ fn Tree.check_listed(self, node: Node) {
 // A branch's nodes, as they're known to whatever keeps this tree's counts.
 internal type Listing = counter_keys(List<Size>) | desk_numbers(List<Size>)
 
-// Also returns what those nodes have inherited from closed ones.
+// Also returns what those nodes have inherited, from closed ones and by rebookings.
 internal fn Tree.branch(self, _key: Int, top: Node) -> (Listing, i128) fails UnknownKey {
   @check_listed(top)
   Branch { nodes, inherited } = take @the_directory().branch(top)
@@ -275,6 +275,27 @@ internal fn Tree.begin_closing(edit self, _key: Int, top: Node) -> ClosingTurn f
 
 internal fn Tree.end_closing(edit self, _key: Int, number: RevisionNumber, total: i128) {
   @the_directory().end_closing(number, total)
+}
+
+// The board shares the directory's lock, so with `threads` this one step is the whole rebooking.
+internal fn Tree.begin_rebooking(
+  edit self,
+  _key: Int,
+  from: Node,
+  to: Node,
+  amount: Int,
+) -> RebookingTurn fails UnknownKey {
+  @check_listed(from)
+  @check_listed(to)
+  if @the_directory().current_revision is some(earlier) { return :behind(earlier) }
+
+  route = @the_directory().rebook(from, to, amount)
+  if @board is none {
+    return :begun(@the_directory().begin_rebooking(route, amount))
+  }
+
+  @the_board().rebook(route, amount)
+  :done
 }
 
 internal fn Tree.current_revision(self, _key: Int) -> Revision? {

@@ -18,7 +18,8 @@ import ./board { Board }
 import ./counter { Counter, RevisionNumber, Notice, Snapshot, Uplink }
 import ./desk { Desk, Posting, for_cells }
 import ./directory {
-  Branch, Closing, ClosingTurn, Directory, Division, Move, Opening, OpeningTurn, Revision, Turn,
+  Branch, Closing, ClosingTurn, Directory, Division, Move, Opening, OpeningTurn, Rebooking,
+  RebookingTurn, Revision, Turn,
 }
 import ./links { Link, Links }
 import ./outline { Outline }
@@ -126,6 +127,22 @@ inline fn report_at(tree: port Tree, node: Node, amount: Int, thread: Size?) fai
   }
 
   if overflow is some(notice) { carry(tree, node.key, notice) }
+}
+
+// Takes `amount` off the node that it was booked to, and counts it as if it had been reported at
+// the node where it belongs. The grand total never changes, even for a read that overlaps this.
+//
+// A negative amount goes the other way, and nothing checks that `from` had that much. A closed node
+// stands for its heir.
+pub fn rebook(tree: port Tree, from: Node, to: Node, amount: Int) {
+  loop {
+    turn = tree.begin_rebooking(directory_key, from, to, amount) catch _ { panic(unknown_node) }
+    match turn {
+      :begun(ours) => return finish_revision(tree, :rebooking(ours))
+      :behind(earlier) => finish_revision(tree, earlier)
+      :done => return
+    }
+  }
 }
 
 // Returns the total of a node and everything beneath it, give or take the tree's allowance. A

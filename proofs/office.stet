@@ -53,6 +53,7 @@ spec fn Past.is_staged(self) -> Bool {
       and @stage.before.has(opening.parent.number)
       and @stage.now == @stage.before.with_child(opening.parent.number)
     :closing(_) | :division(_) => not @stage.is_at_move() and @stage.now == @stage.before
+    :rebooking(_) => false
   }
 }
 
@@ -550,6 +551,7 @@ spec fn revised(mark: Mark, desk: Desk, revision: Revision) -> Mark {
     :move(move) => mark.next(desk).with_move(move)
     :opening(_) => mark.with_node(desk)
     :closing(_) | :division(_) => mark.next(desk).with_report(0, 0)
+    :rebooking(_) => mark
   }
 }
 
@@ -573,6 +575,7 @@ proof fn revision_keeps_history(past: Past, history: History, desk: Desk, revisi
       history, past.stage, desk, opening.number, opening.parent.number, opening.share,
     )
     :closing(_) | :division(_) => step_keeps_history(history, past.stage, desk, 0, 0)
+    :rebooking(_) => {}
   }
 }
 
@@ -590,6 +593,7 @@ spec fn is_revised(desk: Desk, was: Desk, revision: Revision) -> Bool {
       ) and desk.sealed == was.sealed
       :closing(_) | :division(_) => desk.has_only_climbed(was)
         and every node: Size { desk.has_sealed(node) or not was.has_sealed(node) }
+      :rebooking(_) => false
     }
 }
 
