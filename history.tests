@@ -2,7 +2,7 @@
 
 import ./model { Model }
 
-pub type Change = report(Int, Int) | move(Int, Int) | open(Int) | close(Int)
+pub type Change = report(Int, Int) | move(Int, Int) | open(Int) | close(Int) | rebook(Int, Int, Int)
 
 // What a call returned. An opening gives its node's number, and a closing its total.
 pub type Outcome = done | opened(Int) | closed(i128) | beneath_itself | was_closed | is_root
@@ -79,6 +79,10 @@ fn revise(edit model: Model, change: Change) -> Outcome {
     }
     :close(0) => :is_root
     :close(branch) => :closed(model.close(branch))
+    :rebook(from, to, amount) => {
+      model.rebook(from, to, amount)
+      :done
+    }
   }
 }
 
@@ -121,4 +125,14 @@ test "a closing has to return the branch's total, and may leave out a report tha
   total = each(0, 2, 5, 7)
   history.end(close, :closed(total))
   expect history.allows(0, 7, 0, none) == (total >= 5) and not history.allows(1, 7, 0, none)
+}
+
+test "a rebooking is counted whole or not at all" {
+  var history = History.new(Model.new([none, 0, 0]))
+  rebooking = history.begin(:rebook(1, 2, 5))
+  expect [-5, 0, 5].map(total => history.allows(0, total, 0, none)) == [false, true, false]
+  expect [-5, 0, 5].map(total => history.allows(1, total, 0, none)) == [true, true, false]
+
+  history.end(rebooking, :done)
+  expect [0, 5, 10].map(total => history.allows(2, total, 0, none)) == [false, true, false]
 }

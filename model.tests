@@ -40,6 +40,11 @@ pub fn Model.report(edit self, node: Int, amount: i128) {
   ] += amount
 }
 
+pub fn Model.rebook(edit self, from: Int, to: Int, amount: i128) {
+  @report(from, -amount)
+  @report(to, amount)
+}
+
 // Returns the branch's last total.
 pub fn Model.close(edit self, branch: Int) -> i128 {
   total = @total(branch)

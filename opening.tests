@@ -5,7 +5,7 @@ import tasks
 import ./model { Model }
 import ./tally {
   Allowance, BeneathItself, Closed, IsRoot, close, is_open, Node, Plan, children_of, directory_key,
-  exact_total, move, open, parent_of, quick_total, report, root,
+  exact_total, move, open, parent_of, quick_total, rebook, report, root,
 }
 
 locked port Gloves = tally.Tree
@@ -150,7 +150,7 @@ test "an exact read doesn't visit closed nodes" {
   }
 }
 
-type NextCall = report | move | open | close
+type NextCall = report | move | open | close | rebook
 
 test "a closer that's stopped partway has its closing finished by the next call that meets it" {
   City { plan, north, south, a, room_1, .. } = city()
@@ -170,6 +170,7 @@ test "a closer that's stopped partway has its closing finished by the next call 
       :move => expect move(Gloves, room_1, south) fails Closed {}
       :open => expect open(Gloves, a) fails Closed {}
       :close => expect close(Gloves, room_1) fails Closed {}
+      :rebook => rebook(Gloves, room_1, north, 7)
     }
 
     expect not is_open(Gloves, room_1) and quick_total(Gloves, room_1) == 0
@@ -294,6 +295,8 @@ type Step =
   | move(u8, u8)
   | open(u8)
   | close(u8)
+  | rebook_small(u8, u8, i8)
+  | rebook_any(u8, u8, Int)
 
 // The model looks at every pair of nodes after each step, so more than these would be too slow.
 type Planned = List<u8> where it.size <= 24
@@ -327,6 +330,14 @@ fn step_in_both(edit nodes: List<Node>, edit model: Model, step: Step, thread: S
     :report_any(pick, amount) => {
       report(Gloves, nodes[pick % nodes.size], amount, thread)
       model.report(pick % nodes.size, amount)
+    }
+    :rebook_small(a, b, amount) =>
+      step_in_both(edit nodes, edit model, :rebook_any(a, b, amount), thread)
+    :rebook_any(a, b, amount) => {
+      grand_total = quick_total(Gloves, root)
+      rebook(Gloves, nodes[a % nodes.size], nodes[b % nodes.size], amount)
+      model.rebook(a % nodes.size, b % nodes.size, amount)
+      expect quick_total(Gloves, root) == grand_total
     }
     :read_exactly(pick) => {
       top = pick % nodes.size

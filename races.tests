@@ -52,6 +52,7 @@ type Step =
   | read_exactly(Place)
   | open(Place, Amount)
   | close(Place)
+  | rebook(Place, Place, Amount)
 
 type Steps = List<Step> where it.size <= 3
 
@@ -140,6 +141,11 @@ fn take_step(nodes: [Node], step: Step, thread: Size?) {
       }
 
       Calls.end(call, :closed(total))
+    }
+    :rebook(from, to, amount) => {
+      call = Calls.begin(:rebook(Int(from), Int(to), amount.value))
+      tally.rebook(Gloves, nodes[Int(from)], nodes[Int(to)], amount.value)
+      Calls.end(call, :done)
     }
     :read_exactly(place) => {
       since = Calls.tick()
@@ -304,4 +310,48 @@ test "a clinic closes while its room moves out, and the city's total never chang
 fn was_moved(branch: Node, to: Node) -> Bool {
   tally.move(Gloves, branch, to) catch tally.Closed {} { return false }
   true
+}
+
+// Rebookings to and from that path, and steps that clash with them.
+table Correction | step: Step {
+  across         | :rebook(:north_room, :south_room, :large)
+  back           | :rebook(:south_clinic, :north_room, :past_share)
+  upward         | :rebook(:north_room, :north, :minus_large)
+  large_report   | :report(:north_room, :large)
+  room_out       | :move(:north_room, :south_clinic)
+  clinic_out     | :move(:north_clinic, :south)
+  new_room       | :open(:north_clinic, :new_share)
+  close_clinic   | :close(:north_clinic)
+  close_south    | :close(:south)
+  read_north     | :read_exactly(:north)
+  read_city      | :read_exactly(:city)
+}
+
+test "rebookings on one path can overlap other calls" (threads: [[Correction; 3]; 3]) {
+  race(threads.map(corrections => corrections.map(correction => correction.step)), true)
+}
+
+test "a rebooking races with the closing of either of its nodes, or of both" {
+  top = each(Place.north_room, :north_clinic, :north)
+  down = Step.rebook(:north_clinic, :north_room, :large)
+  race(
+    [
+      [down, :rebook(:north_room, :south, :minus_large)],
+      [:close(top)],
+      [:read_exactly(:city), :read_exactly(:north)],
+    ],
+    true,
+  )
+}
+
+test "a rebooking is made once, however many threads help with it" {
+  across = Step.rebook(:north_room, :south_room, :large)
+  race(
+    [
+      [across, across],
+      [:read_exactly(:city), :move(:south_room, :north)],
+      [across, :read_exactly(:south)],
+    ],
+    true,
+  )
 }

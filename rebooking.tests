@@ -3,7 +3,9 @@
 import cores
 import sim
 import tasks
-import ./tally { Node, Plan, close, exact_total, move, open, quick_total, rebook, report, root }
+import ./tally {
+  Node, Plan, close, directory_key, exact_total, move, open, quick_total, rebook, report, root,
+}
 
 locked port Gloves = tally.Tree
 
@@ -125,6 +127,32 @@ test "a rebooked amount shows in quick totals at once, however small" {
     rebook(Gloves, room_1, room_3, 1)
     expect [room_1, north, root, south, room_3].map(node => quick_total(Gloves, node))
       == [-1, -1, 0, 1, 1]
+  }
+}
+
+type NextCall = exact_total | move | close | rebook
+
+test "a rebooker that's stopped partway has its rebooking finished by the next call that meets it" {
+  City { plan, north, south, a, room_1, room_2, room_3, .. } = city()
+  with Gloves = plan.start(100) {
+    :begun(rebooking) =
+      Gloves.begin_rebooking(directory_key, room_1, room_3, 500) else panic("nothing is in its way")
+    Gloves.shift(room_1.key, rebooking.number, -500)
+    expect quick_total(Gloves, root) == 0
+
+    match each(NextCall.all) {
+      :exact_total => expect totals([root]) == [0]
+      :move => move(Gloves, room_1, north)
+      :close => expect close(Gloves, a) == -500
+      :rebook => rebook(Gloves, room_1, room_2, 9)
+    }
+
+    expect [north, south, root].map(node => quick_total(Gloves, node)) == [-500, 500, 0]
+
+    // It changes nothing if it carries on later.
+    tally.finish_revision(Gloves, :rebooking(rebooking))
+    expect [north, south, root].map(node => quick_total(Gloves, node)) == [-500, 500, 0]
+    expect totals([north, south, root]) == [-500, 500, 0]
   }
 }
 
