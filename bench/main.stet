@@ -90,6 +90,10 @@ fn main() {
           panic("{e}")
         }
       })
+
+      time("rebook between two rooms", threads, 100_000, (t, i) => {
+        tally.rebook(Gloves, rooms[pick(t, 2 * i)], rooms[pick(t, 2 * i + 1)], 1)
+      })
     }
   }
 
