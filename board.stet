@@ -87,7 +87,14 @@ internal fn Board.begin_move(edit self, take move: Move) {
 }
 
 // The desks needn't hear of a rebooking, since nothing that they hold or post has any part in it.
-pub fn Board.rebook(edit self, route: Route, amount: Int) {
+internal fn Board.rebook(edit self, route: Route, amount: Int) {
+  proved require route.lost.all_distinct(node => node), route.gained.all_distinct(node => node)
+  claim self == Board { ..old self, sums: @sums }
+  claim every node, sums in @sums {
+    sums.total == (old @sums)[node].total + route.change_at(node, amount)
+      and sums.own == (old @sums)[node].own
+  }
+
   for node in route.lost { @sums[node].total -= amount }
   for node in route.gained { @sums[node].total += amount }
 }

@@ -2,7 +2,7 @@
 // time. Quick reads of counters never need it, and a report only does if it runs into a move.
 
 import ./counter { RevisionNumber }
-import ./outline { Outline, root, total_after_move }
+import ./outline { Outline, rebooked_at, root, total_after_move }
 import ./shape { Route, Shape, has_parents_first, lists_open, lists_only_above }
 import ./shares { Allowance, Budget }
 import ./tally { deal_key, lock_count, stripe_count }
@@ -388,6 +388,9 @@ fn Directory.begin_division(edit self) -> Revision {
 // sides or neither. Returns the nodes whose quick totals have to follow.
 internal fn Directory.rebook(edit self, from: Node, to: Node, amount: Int) -> Route {
   proved require @has(from), @has(to), @current_revision is none
+  claim @has_rebooked(old self, from.number, to.number, amount)
+  claim identical(self, Directory { ..old self, inherited: @inherited })
+  claim result.leads(@shape.outline, @heir(from.number), @heir(to.number))
 
   (giver, taker) = (@shape.heir(from.number), @shape.heir(to.number))
   @inherited.grow_to(max(giver, taker) + 1, 0)
@@ -396,9 +399,33 @@ internal fn Directory.rebook(edit self, from: Node, to: Node, amount: Int) -> Ro
   @shape.route(giver, taker)
 }
 
+pub spec fn Directory.heir(self, node: Int) -> Int {
+  require @shape.outline.has(node)
+
+  @shape.outline.heir(@shape.is_closed, node)
+}
+
+// Whether one node's heir has lost just this amount, the other's has gained it, and no others have
+// changed.
+pub spec fn Directory.has_rebooked(self, was: Directory, from: Int, to: Int, amount: Int) -> Bool {
+  tree = was.shape.outline
+  tree.has(from) and tree.has(to) and every node in 0..tree.size() {
+    (@inherited.get(node) else 0)
+      == (was.inherited.get(node) else 0) + rebooked_at(node, was.heir(from), was.heir(to), amount)
+  }
+}
+
 // Follows `rebook` under the same lock, if the quick totals are in counters.
 internal fn Directory.begin_rebooking(edit self, route: Route, amount: Int) -> Rebooking {
   proved require @current_revision is none
+  claim (result.number, result.amount) == (old @last_revision + 1, amount)
+  claim numbers_of(result.lost) == route.lost and numbers_of(result.gained) == route.gained
+  claim (every node in result.lost { @has(node) }) and every node in result.gained { @has(node) }
+  claim identical(self, Directory {
+    ..old self,
+    last_revision: result.number,
+    current_revision: Revision.rebooking(result),
+  })
 
   @last_revision += 1
   rebooking = Rebooking {

@@ -93,6 +93,15 @@ pub proof fn closed_reaches_down(tree: Outline, is_closed: [Bool], node: Int, to
   }
 }
 
+// The node itself if it's open, and otherwise the nearest open one above it.
+pub spec fn Outline.heir(self, is_closed: [Bool], node: Int) -> Int {
+  require @has(node)
+  decreases @ranks[node]
+  claim @has(result) and (result == root or is_closed.get(result) != true)
+
+  if node != root and is_closed.get(node) == true { @heir(is_closed, @parents[node]) } else { node }
+}
+
 // Adds up a branch. `counts` has a number for each node.
 pub spec fn Outline.total(self, counts: [Int], top: Int) -> Int {
   opaque
@@ -259,4 +268,14 @@ pub proof fn total_of_merged(tree: Outline, lists: [List<Int>], top: Int) {
   } else {
     unfold tree.total(merged, top)
   }
+}
+
+// How the total of `top` changes when an amount is taken from one node and given to another.
+pub spec fn Outline.change_by_rebooking(self, from: Int, to: Int, top: Int, amount: Int) -> Int {
+  @part_of(top, to, amount) - @part_of(top, from, amount)
+}
+
+// How that changes a node's own count.
+pub spec fn rebooked_at(node: Int, from: Int, to: Int, amount: Int) -> Int {
+  (if node == to { amount } else { 0 }) - (if node == from { amount } else { 0 })
 }

@@ -56,6 +56,7 @@ pub fn Shape.parent(self, node: Size) -> Size? { @parents[node] }
 pub fn Shape.heir(self, node: Size) -> Size {
   require node < @parents.size
   claim result < @parents.size and not @is_closed[result] and (result == node or @is_closed[node])
+  claim result == @outline.heir(@is_closed, node)
 
   // So a report counts in just the same open nodes' totals, whichever of the two it's made at.
   claim every top in 0..@parents.size {
@@ -280,11 +281,33 @@ pub spec fn lists_only_above(tree: Outline, nodes: [Size], from: Int, other: Int
     and every top: Size { nodes.has(top) == tree.is_only_above(top, from, other) }
 }
 
+pub spec fn Route.leads(self, tree: Outline, from: Int, to: Int) -> Bool {
+  lists_only_above(tree, @lost, from, to) and lists_only_above(tree, @gained, to, from)
+}
+
+// How a node's total changes when this amount goes along the route.
+pub spec fn Route.change_at(self, node: Size, amount: Int) -> Int {
+  (if @gained.has(node) { amount } else { 0 }) - (if @lost.has(node) { amount } else { 0 })
+}
+
 // Returns the nodes whose totals change when something goes from one node to another.
 pub fn Shape.route(self, from: Size, to: Size) -> Route {
   require from < @parents.size, to < @parents.size
+  claim result.leads(@outline, from, to)
 
-  without_common_end(@path_to_root(from), @path_to_root(to))
+  route = without_common_end(@path_to_root(from), @path_to_root(to))
+  prove route.lost.all(top => not route.gained.has(top)) by {
+    if not route.lost.is_empty() and not route.gained.is_empty() {
+      a = route.lost[route.lost.size - 1]
+      b = route.gained[route.gained.size - 1]
+      prove every top in route.lost { not route.gained.has(top) } by {
+        prove @outline.is_within(top, a) and @outline.is_within(top, b)
+        within_is_transitive(@outline, from, top, b)
+      }
+    }
+  }
+
+  route
 }
 
 // Puts `branch` beneath `new_parent`. Returns none, and changes nothing, if that's in the branch.
