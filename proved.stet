@@ -2,13 +2,14 @@
 // whatever other threads do meanwhile. Nothing imports this file, which is only here to be proved.
 
 import ./counter { Notice, Snapshot, Uplink }
-import ./directory { Closing, Division, Move, Opening, Revision }
+import ./directory { Closing, Division, Move, Opening, Rebooking, Revision }
 import ./tally { Node, Sealed, desk_key, directory_key }
 
 locked port Steps = tally.Tree
 
 pub type Call =
   | report(Node, Int, Size?)
+  | rebook(Node, Node, Int)
   | quick_total(Node)
   | exact_total(Node)
   | move(Node, Node)
@@ -39,6 +40,17 @@ spec fn is_from_directory(revision: Revision) -> Bool {
     or (last Steps.begin_opening returned :behind(earlier) and earlier == revision)
     or (last Steps.begin_closing returned :begun(ours) and revision == :closing(ours))
     or (last Steps.begin_closing returned :behind(earlier) and earlier == revision)
+    or (last Steps.begin_rebooking returned :begun(ours) and revision == :rebooking(ours))
+    or (last Steps.begin_rebooking returned :behind(earlier) and earlier == revision)
+}
+
+spec fn is_rebooking_from_directory(number: Int) -> Bool {
+  (last Steps.begin_rebooking returned :begun(ours) and ours.number == number)
+    or (last Steps.current_revision returned some(:rebooking(met)) and met.number == number)
+    or (last Steps.begin_move returned :behind(:rebooking(met)) and met.number == number)
+    or (last Steps.begin_opening returned :behind(:rebooking(met)) and met.number == number)
+    or (last Steps.begin_closing returned :behind(:rebooking(met)) and met.number == number)
+    or (last Steps.begin_rebooking returned :behind(:rebooking(met)) and met.number == number)
 }
 
 // On a tree with threads, every call keeps to the order that proofs/office.stet asks for.
@@ -133,16 +145,19 @@ pub fn changes_only_what_is_asked(call: Call) {
   claim before Steps.begin_move(_, _, _) { call is :move(_, _) }
   claim before Steps.begin_opening(_, _) { call is :open(_) }
   claim before Steps.begin_closing(_, _) { call is :close(_) }
+  claim before Steps.begin_rebooking(_, _, _, _) { call is :rebook(_, _, _) }
 
   // So it is with each other revision.
   claim before tally.attach(_, opening) { is_from_directory(:opening(opening)) }
   claim before tally.redivide(_, division) { is_from_directory(:division(division)) }
   claim before tally.finish_closing(_, closing) { is_from_directory(:closing(closing)) }
 
-  // A count is only shifted as part of a move that the directory has handed out.
+  // A count is only shifted as part of a move or a rebooking that the directory has handed out.
   claim before tally.relink(_, move) { is_from_directory(:move(move)) }
+  claim before tally.shift_rebooked(_, rebooking) { is_from_directory(:rebooking(rebooking)) }
   claim before Steps.shift(_, number, _) {
-    last Steps.close_link(_, closer, _) returned some(_) and closer == number
+    (last Steps.close_link(_, closer, _) returned some(_) and closer == number)
+      or is_rebooking_from_directory(number)
   }
 
   make(call)
@@ -240,6 +255,36 @@ pub fn move(branch: Node, new_parent: Node) fails tally.BeneathItself | tally.Cl
   }
 
   tally.move(Steps, branch, new_parent)
+}
+
+// A rebooking is made once, with the caller's nodes and amount, and seen to its end.
+pub fn rebook(from: Node, to: Node, amount: Int) {
+  claim before Steps.begin_rebooking(_, giver, taker, asked) {
+    (giver, taker, asked) == (from, to, amount)
+      and not Steps.begin_rebooking returned :begun(_)
+      and not Steps.begin_rebooking returned :done
+  }
+
+  claim last Steps.begin_rebooking returned :begun(_) or last Steps.begin_rebooking returned :done
+  claim after Steps.begin_rebooking returned :begun(ours) {
+    Steps.end_revision(directory_key, ours.number) called
+  }
+
+  tally.rebook(Steps, from, to, amount)
+}
+
+// Whoever helps with a rebooking shifts its amount at every node on its route, and at no other.
+pub fn shift_rebooked(rebooking: Rebooking) {
+  claim before Steps.shift(key, number, amount) {
+    number == rebooking.number
+      and ((amount == -rebooking.amount and rebooking.lost.any(node => node.key == key))
+        or (amount == rebooking.amount and rebooking.gained.any(node => node.key == key)))
+  }
+
+  claim every node in rebooking.lost { Steps.shift(node.key) called }
+  claim every node in rebooking.gained { Steps.shift(node.key) called }
+
+  tally.shift_rebooked(Steps, rebooking)
 }
 
 // An opening is refused just when the directory says so. Otherwise it's made once, and seen to its
@@ -480,6 +525,7 @@ pub fn post_all_news(desk_count: Size) {
 fn make(call: Call) {
   match call {
     :report(node, amount, thread) => tally.report(Steps, node, amount, thread)
+    :rebook(from, to, amount) => tally.rebook(Steps, from, to, amount)
     :quick_total(node) => _ = tally.quick_total(Steps, node)
     :exact_total(node) => _ = tally.exact_total(Steps, node)
     :move(branch, new_parent) => tally.move(Steps, branch, new_parent) catch _ {}

@@ -20,6 +20,7 @@ fn main() {
       Random.below(100),
       thread: if Random.below(2) == 0 { none } else { 0 },
     )
+    tally.rebook(Steps, node, tally.root, Random.below(100))
     tally.move(Steps, node, tally.root)
     _ = (tally.quick_total(Steps, node), tally.exact_total(Steps, node), tally.close(Steps, node))
     _ = (tally.is_open(Steps, node), tally.parent_of(Steps, node), tally.children_of(Steps, node))
