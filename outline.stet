@@ -242,6 +242,19 @@ pub proof fn total_with_zeros(tree: Outline, counts: [Int], longer: [Int], top: 
   }
 }
 
+pub proof fn total_with_child(tree: Outline, counts: [Int], parent: Int) {
+  spec larger = tree.with_child(parent)
+
+  require tree.has(parent), counts.size == tree.size()
+
+  claim every top in 0..larger.size() {
+    larger.total(counts + [0], top) == if tree.has(top) { tree.total(counts, top) } else { 0 }
+  } by {
+    total_with_zeros(larger, counts, counts + [0], top)
+    total_after_growth(tree, larger, counts, top)
+  }
+}
+
 pub proof fn total_of_sum(tree: Outline, a: [Int], b: [Int], both: [Int], top: Int) {
   require a.size == both.size,
     b.size == both.size,
@@ -278,4 +291,33 @@ pub spec fn Outline.change_by_rebooking(self, from: Int, to: Int, top: Int, amou
 // How that changes a node's own count.
 pub spec fn rebooked_at(node: Int, from: Int, to: Int, amount: Int) -> Int {
   (if node == to { amount } else { 0 }) - (if node == from { amount } else { 0 })
+}
+
+pub spec fn rebooked_counts(counts: [Int], from: Int, to: Int, amount: Int) -> List<Int> {
+  range_list(0, counts.size).map(node => counts[node] + rebooked_at(node, from, to, amount))
+}
+
+// The two nodes' ancestors follow them, so those that they share don't change.
+pub proof fn total_after_rebooking(tree: Outline, counts: [Int], from: Int, to: Int, amount: Int) {
+  require 0 <= from < counts.size, 0 <= to < counts.size
+  claim every top in 0..tree.size() {
+    tree.total(rebooked_counts(counts, from, to, amount), top)
+      == tree.total(counts, top) + tree.change_by_rebooking(from, to, top, amount)
+  }
+
+  between = counts.with_item_at(from, counts[from] - amount)
+  total_after_change(tree, counts, between, from)
+  total_after_change(tree, between, rebooked_counts(counts, from, to, amount), to)
+}
+
+// A node and its heir are in just the same open branches.
+pub proof fn heir_stands_in(tree: Outline, is_closed: [Bool], node: Int) {
+  require tree.has(node)
+  decreases tree.ranks[node]
+  claim every top in 0..tree.size() {
+    is_closed.get(top) == true
+      or tree.is_within(tree.heir(is_closed, node), top) == tree.is_within(node, top)
+  }
+
+  if node != root { heir_stands_in(tree, is_closed, tree.parents[node]) }
 }

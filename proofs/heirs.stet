@@ -1,26 +1,37 @@
 // An exact read doesn't visit closed nodes. This shows that what the open ones have inherited makes
-// up for that, in every open branch, however the tree has been moved, opened and closed.
+// up for that, in every open branch, however the tree has been moved, opened and closed. It also
+// has just what has been rebooked into that branch.
 
 import ../directory { Directory }
 import ../outline {
-  Outline, root, total_after_change, total_after_growth, total_after_move, total_of_sum,
-  total_with_zeros,
+  Outline, heir_stands_in, rebooked_counts, root, total_after_rebooking, total_after_change,
+  total_after_move, total_of_sum, total_with_child,
 }
 import ../shape { lists_open, open_listing_gives_total }
 
 // An open node is `owed` what it has inherited. A closed one owes the sum of its own reports, so
-// its entry is minus that.
-pub spec data Estate { is_closed: List<Bool>, owed: List<Int> }
+// its entry is minus that. `rebooked` has all that has been rebooked to each node, less all that
+// has been rebooked from it. A true total is made of that and the reports.
+pub spec data Estate { is_closed: List<Bool>, owed: List<Int>, rebooked: List<Int> }
 
 pub spec fn Estate.is_open(self, node: Int) -> Bool { @is_closed.get(node) == false }
 
-// Whether each open branch has inherited just the reports of the closed nodes that are in it.
+// Whether each open branch has inherited just the reports of the closed nodes that are in it, and
+// what has been rebooked there.
 pub spec fn Estate.is_balanced(self, tree: Outline) -> Bool {
   opaque
 
   @is_closed.size == tree.size()
     and @owed.size == tree.size()
-    and every top in 0..tree.size() { @is_closed[top] or tree.total(@owed, top) == 0 }
+    and @rebooked.size == tree.size()
+    and every top in 0..tree.size() {
+      @is_closed[top] or tree.total(@owed, top) == tree.total(@rebooked, top)
+    }
+}
+
+// The true total of an open branch. `counts` has the sum of the reports at each node.
+pub spec fn Estate.total(self, tree: Outline, counts: [Int], top: Int) -> Int {
+  tree.total(counts, top) + tree.total(@rebooked, top)
 }
 
 // Whether `counts` has what the closed nodes owe.
@@ -55,13 +66,44 @@ pub spec fn Estate.follows(self, earlier: Estate) -> Bool {
 
 pub spec fn Estate.new(tree: Outline) -> Estate {
   claim result.is_balanced(tree)
+  claim every top in 0..tree.size() { tree.total(result.rebooked, top) == 0 }
 
   nodes = range_list(0, tree.size())
-  Estate { is_closed: nodes.map(_ => false), owed: nodes.map(_ => 0) }
+  Estate { is_closed: nodes.map(_ => false), owed: nodes.map(_ => 0), rebooked: nodes.map(_ => 0) }
 }
 
 pub spec fn Estate.with_node(self) -> Estate {
-  Estate { is_closed: @is_closed + [false], owed: @owed + [0] }
+  Estate { is_closed: @is_closed + [false], owed: @owed + [0], rebooked: @rebooked + [0] }
+}
+
+// A closed node stands for its heir.
+pub spec fn Estate.rebooking(self, tree: Outline, from: Int, to: Int, amount: Int) -> Estate {
+  require tree.has(from), tree.has(to)
+
+  (giver, taker) = (tree.heir(@is_closed, from), tree.heir(@is_closed, to))
+  Estate {
+    ..self,
+    owed: rebooked_counts(@owed, giver, taker, amount),
+    rebooked: rebooked_counts(@rebooked, giver, taker, amount),
+  }
+}
+
+// Whether each open branch has lost just this amount if it has `from`, and gained just that if it
+// has `to`.
+pub spec fn Estate.has_rebooked(
+  self,
+  was: Estate,
+  tree: Outline,
+  from: Int,
+  to: Int,
+  amount: Int,
+) -> Bool {
+  every top in 0..tree.size() {
+    if was.is_open(top) {
+      tree.total(@rebooked, top)
+        == tree.total(was.rebooked, top) + tree.change_by_rebooking(from, to, top, amount)
+    }
+  }
 }
 
 // `counts` has the sum of the reports at each node.
@@ -77,8 +119,9 @@ pub spec fn Estate.closing(self, tree: Outline, top: Int, counts: [Int]) -> Esta
     owed: nodes.map(node => if tree.is_within(node, top) {
       -counts[node]
     } else {
-      @owed[node] + if node == tree.parents[top] { tree.total(counts, top) } else { 0 }
+      @owed[node] + if node == tree.parents[top] { @total(tree, counts, top) } else { 0 }
     }),
+    rebooked: @rebooked,
   }
 }
 
@@ -96,7 +139,7 @@ pub proof fn heirs_give_total(
     tree.size() <= 1 << 48
   require lists_open(tree, estate.is_closed, nodes, top)
   claim nodes.sum(node => counts.get(node) else 0) + nodes.sum(node => estate.owed.get(node) else 0)
-    == tree.total(counts, top)
+    == estate.total(tree, counts, top)
 
   both = range_list(0, counts.size).map(node => counts[node] + estate.owed[node])
   open_listing_gives_total(tree, estate.is_closed, nodes, top, both)
@@ -113,9 +156,12 @@ pub proof fn move_keeps_balance(estate: Estate, tree: Outline, branch: Int, new_
   claim estate.is_balanced(tree.moved(branch, new_parent))
 
   prove every top in 0..tree.size() {
-    tree.moved(branch, new_parent).total(estate.owed, top) == tree.total(estate.owed, top)
+    tree.moved(branch, new_parent).total(estate.owed, top) - tree.total(estate.owed, top)
+      == tree.moved(branch, new_parent).total(estate.rebooked, top)
+        - tree.total(estate.rebooked, top)
   } by {
     total_after_move(tree, estate.owed, branch, new_parent, top)
+    total_after_move(tree, estate.rebooked, branch, new_parent, top)
   }
 }
 
@@ -123,13 +169,33 @@ pub proof fn opening_keeps_balance(estate: Estate, tree: Outline, parent: Int) {
   require estate.is_balanced(tree), tree.has(parent)
   claim estate.with_node().is_balanced(tree.with_child(parent))
 
-  (larger, owed) = (tree.with_child(parent), estate.with_node().owed)
-  prove every top in 0..larger.size() {
-    estate.with_node().is_closed[top] or larger.total(owed, top) == 0
-  } by {
-    total_with_zeros(larger, estate.owed, owed, top)
-    total_after_growth(tree, larger, estate.owed, top)
+  total_with_child(tree, estate.owed, parent)
+  total_with_child(tree, estate.rebooked, parent)
+}
+
+pub proof fn rebooking_keeps_balance(
+  estate: Estate,
+  tree: Outline,
+  from: Int,
+  to: Int,
+  amount: Int,
+) {
+  spec after = estate.rebooking(tree, from, to, amount)
+  spec giver = tree.heir(estate.is_closed, from)
+  spec taker = tree.heir(estate.is_closed, to)
+
+  require estate.is_balanced(tree), tree.has(from), tree.has(to)
+
+  claim after.is_balanced(tree) and after.has_rebooked(estate, tree, from, to, amount)
+  claim every top in 0..tree.size() {
+    tree.total(after.rebooked, top)
+      == tree.total(estate.rebooked, top) + tree.change_by_rebooking(giver, taker, top, amount)
   }
+
+  total_after_rebooking(tree, estate.owed, giver, taker, amount)
+  total_after_rebooking(tree, estate.rebooked, giver, taker, amount)
+  heir_stands_in(tree, estate.is_closed, from)
+  heir_stands_in(tree, estate.is_closed, to)
 }
 
 pub proof fn closing_keeps_balance(estate: Estate, tree: Outline, branch: Int, counts: [Int]) {
@@ -149,7 +215,9 @@ pub proof fn closing_keeps_balance(estate: Estate, tree: Outline, branch: Int, c
   total_of_sum(tree, counts, estate.owed, both, branch)
   total_after_change(tree, left, after.owed, tree.parents[branch])
   prove every top in 0..tree.size() {
-    if not after.is_closed[top] { tree.total(after.owed, top) == 0 }
+    if not after.is_closed[top] {
+      tree.total(after.owed, top) == tree.total(estate.rebooked, top)
+    }
   } by {
     total_of_sum(tree, left, given, estate.owed, top)
     total_of_one_branch(tree, both, given, branch, top)

@@ -6,8 +6,11 @@
 
 import ../board { Board }
 import ../desk { Desk, Posting, own_in }
-import ../directory { Closing, ClosingTurn, Directory, Move, OpeningTurn, Revision, Turn }
-import ../outline { Outline, root, total_of_merged }
+import ../directory {
+  Closing, ClosingTurn, Directory, Move, OpeningTurn, RebookingTurn, Revision, Turn,
+  route_gives_new_totals,
+}
+import ../outline { Outline, root, total_of_merged, total_with_child }
 import ../shape { lists_open }
 import ../tally {
   Allowance, Node, Plan, Sealed, Tree, UnknownKey, desk_key, desks_have_their_own_stripes,
@@ -20,7 +23,7 @@ import ./desk_history {
 }
 import ./heirs {
   Estate, closing_keeps_balance, heirs_give_total, inherited_is_owed, move_keeps_balance,
-  opening_keeps_balance,
+  opening_keeps_balance, rebooking_keeps_balance,
 }
 import ./mark { Mark, Stage, missing_has_nothing, shown_is_close }
 
@@ -119,6 +122,7 @@ pub type Office { stripes: List<Tree>, pub readonly past: ProofOnly<Past> }
   claim @past.estate.is_balanced(@past.stage.now)
   claim @past.estate.is_closed.size == @past.stage.now.size()
     and @past.estate.owed.size == @past.stage.now.size()
+    and @past.estate.rebooked.size == @past.stage.now.size()
   claim every node, is_closed in @past.estate.is_closed {
     if is_closed {
       @past.is_done_with(node) and posted_own(@past.desks, node) == -@past.estate.owed[node]
@@ -168,7 +172,9 @@ spec fn is_board_of(board: Board, past: Past) -> Bool {
       board.entry_counts[desk] == history.on_board().written.size
     })
     and every node, sums in board.sums {
-      sums.total == shown(past.desks, past.stage, node) and sums.own == posted_own(past.desks, node)
+      sums.total
+          == shown(past.desks, past.stage, node) + past.stage.now.total(past.estate.rebooked, node)
+        and sums.own == posted_own(past.desks, node)
     }
 }
 
@@ -242,6 +248,7 @@ pub fn Office.start(plan: Plan, allowance: Allowance, threads: Size) -> Office {
   proved require threads > 0
   claim result.past.allowance == allowance and result.past.stage.now == plan.shape.outline
   claim result.past.current is none and result.past.estate.is_closed.all(is_closed => not is_closed)
+  claim result.past.estate.rebooked.all(count => count == 0)
   claim result.past.desks.size == min(threads, lock_count)
   claim every node: Node { result.has(node) == (plan.keys.get(node.number) == node.key) }
   claim every history in result.past.desks {
@@ -432,8 +439,43 @@ pub fn Office.begin_move(edit self, branch: Node, to: Node) -> Turn fails Unknow
       sums_after_move(was.desks, was.stage, move, node)
     }
 
+    proof route_gives_new_totals(move, was.stage.now, was.estate.rebooked)
     proof move_keeps_balance(was.estate, was.stage.now, branch.number, to.number)
     @past = proof_only(Past { ..was, stage: was.stage.after(move), current: Revision.move(move) })
+  }
+
+  turn
+}
+
+// A rebooking is made in this one step, unless a revision has to end first.
+pub fn Office.begin_rebooking(edit self, from: Node, to: Node, amount: Int) -> RebookingTurn
+    fails UnknownKey {
+  spec was = old @past
+  spec tree = was.stage.now
+
+  claim succeeds == ((old self).has(from) and (old self).has(to))
+  claim if succeeds {
+    match result {
+      :done => was.current is none
+        and @past
+          == Past { ..was, estate: was.estate.rebooking(tree, from.number, to.number, amount) }
+        and @past.estate.has_rebooked(was.estate, tree, from.number, to.number, amount)
+      :behind(earlier) => was.current == earlier and @past == was
+      :begun(_) => false
+    }
+  } else {
+    @past == was
+  }
+
+  // The grand total doesn't change, for an exact read or a quick one.
+  claim tree.total(@past.estate.rebooked, root) == tree.total(was.estate.rebooked, root)
+  claim @quick_grand_total() == (old self).quick_grand_total()
+
+  turn = @stripes[directory_key].begin_rebooking(directory_key, from, to, amount)
+  if turn is :done {
+    proof rebooking_keeps_balance(was.estate, tree, from.number, to.number, amount)
+    @past =
+      proof_only(Past { ..was, estate: was.estate.rebooking(tree, from.number, to.number, amount) })
   }
 
   turn
@@ -469,6 +511,7 @@ pub fn Office.begin_opening(edit self, parent: Node) -> OpeningTurn fails Unknow
   if turn is :begun(opening) {
     spec now = was.stage.now.with_child(parent.number)
     proof board_is_ready(was, now)
+    proof total_with_child(was.stage.now, was.estate.rebooked, parent.number)
     proof opening_keeps_balance(was.estate, was.stage.now, parent.number)
     @past = proof_only(
       Past {
@@ -619,7 +662,7 @@ pub spec fn Past.can_close(self, closing: Closing, total: Int) -> Bool {
 }
 
 // A closing changes no report and no parent, so each node that stays open keeps its total. Just the
-// branch closes, and `total` is the sum of all its reports.
+// branch closes, and `total` is the sum of all its reports and rebookings.
 pub fn Office.end_closing(edit self, closing: Closing, total: i128) {
   spec was = old @past
   spec top = closing.branch.nodes.first() else root
@@ -627,10 +670,11 @@ pub fn Office.end_closing(edit self, closing: Closing, total: i128) {
   proved require @past.has_ended(closing.number)
     or (@past.current == Revision.closing(closing) and @past.can_close(closing, total))
   claim @past.desks == was.desks and @past.stage.now == was.stage.now
+  claim @past.estate.rebooked == was.estate.rebooked
   claim if was.has_ended(closing.number) {
     @past == was
   } else {
-    total == was.stage.now.total(was.posted(), top)
+    total == was.estate.total(was.stage.now, was.posted(), top)
       and @past.has_ended(closing.number)
       and every node, is_closed in @past.estate.is_closed {
         is_closed == (was.estate.is_closed[node] or was.stage.now.is_within(node, top))
@@ -672,12 +716,13 @@ spec fn Office.quick_grand_total(self) -> Int? {
   @stripes.get(directory_key)?.board?.value.sums.get(root)?.total
 }
 
-// A quick total is within the allowance of the true total of the counted reports, at any time. The
-// outline keeps each closed node beneath its heir, so that includes their reports.
+// A quick total is within the allowance of the true total of the counted reports and all the
+// rebookings, at any time. The outline keeps each closed node beneath its heir, so that includes
+// theirs.
 pub fn Office.quick_total(self, node: Node) -> i128 {
   claim if @past.estate.is_open(node.number) {
     -@past.allowance
-      <= result - @past.stage.now.total(@past.counted(), node.number)
+      <= result - @past.estate.total(@past.stage.now, @past.counted(), node.number)
       <= @past.allowance
   } else {
     result == 0
@@ -775,7 +820,7 @@ pub proof fn read_is_posted(past: Past) {
 }
 
 // An exact read's last step gives the total of the branch as it was listed, closed nodes and all,
-// whatever has moved, opened or closed since.
+// whatever has moved, opened, closed or been rebooked since.
 pub fn Office.exact_total(
   self,
   nodes: [Size],
@@ -789,7 +834,7 @@ pub fn Office.exact_total(
   proved require listed.estate.is_closed.size == tree.size(), listed.estate.owed.size == tree.size()
   claim result
     == if listed.estate.is_open(top.number) {
-      tree.total(@past.read()[..tree.size()], top.number)
+      listed.estate.total(tree, @past.read()[..tree.size()], top.number)
     } else {
       0
     }

@@ -125,13 +125,15 @@ pub fn finish_revision(edit office: Office, revision: Revision) {
   office.end_revision(revision.number())
 }
 
-// A closing returns the sum of all the reports in the branch, and changes no report and no parent.
+// A closing returns the sum of all the reports and rebookings in the branch, and changes none of
+// those and no parent.
 pub fn finish_closing(edit office: Office, closing: Closing) -> i128 {
   spec was = old office.past
   spec top = closing.branch.nodes.first() else root
 
   proved require office.past.current == Revision.closing(closing)
-  claim result == was.stage.now.total(reported(was), top)
+  claim result == was.estate.total(was.stage.now, reported(was), top)
+  claim office.past.estate.rebooked == was.estate.rebooked
   claim office.past.stage.now == was.stage.now and reported(office.past) == reported(was)
   claim every node, is_closed in office.past.estate.is_closed {
     is_closed == (was.estate.is_closed[node] or was.stage.now.is_within(node, top))
@@ -154,14 +156,15 @@ pub fn finish_closing(edit office: Office, closing: Closing) -> i128 {
   total
 }
 
-// An exact total is the sum of all the reports in the branch, even those to nodes that have closed.
+// An exact total is the sum of all the reports and rebookings in the branch, even those to nodes
+// that have closed.
 pub fn exact_total(edit office: Office, top: Node) -> i128 fails UnknownKey {
   spec was = old office.past
 
   claim if succeeds {
     result
       == if was.estate.is_open(top.number) {
-        was.stage.now.total(reported(was), top.number)
+        was.estate.total(was.stage.now, reported(was), top.number)
       } else {
         0
       }

@@ -3,7 +3,13 @@ import ../tally { Plan }
 port Real = tally.Tree
 
 // A u8 picks a node or a desk, modulo the number of them.
-type Step = report(u8, u8, i8) | read_exactly(u8) | move(u8, u8) | open(u8) | close(u8)
+type Step =
+  | report(u8, u8, i8)
+  | read_exactly(u8)
+  | move(u8, u8)
+  | open(u8)
+  | close(u8)
+  | rebook(u8, u8, i8)
 
 // An Office copies its stripes for each quick total, so larger trees and longer runs are too slow.
 type Parents = List<u8> where it.size <= 16
@@ -34,6 +40,11 @@ fn step_in_both(edit office: Office, edit nodes: List<Node>, step: Step) {
       report(edit office, desk % desks, node, amount) catch Sealed {} {
         report(edit office, desk % desks, tally.parent_of(Real, node) else panic("no heir"), amount)
       }
+    }
+    :rebook(a, b, amount) => {
+      (from, to) = (nodes[a % nodes.size], nodes[b % nodes.size])
+      tally.rebook(Real, from, to, amount)
+      expect office.begin_rebooking(from, to, amount) is :done
     }
     :read_exactly(pick) => {
       top = nodes[pick % nodes.size]
