@@ -91,6 +91,11 @@ pub spec fn Division.is_of(self, tree: Outline, is_closed: [Bool], keys: [Size])
 // the `lost` nodes have to fall by the amount, and those of the `gained` ones to rise.
 pub data Rebooking { number: RevisionNumber, amount: Int, lost: List<Node>, gained: List<Node> }
 
+// How the rebooking changes a node's total.
+pub spec fn Rebooking.change_at(self, node: Int) -> Int {
+  (if lists(@gained, node) { @amount } else { 0 }) - (if lists(@lost, node) { @amount } else { 0 })
+}
+
 // A change to the tree, other than a report, which takes many steps. Any thread can make those.
 pub type Revision =
   | move(Move)

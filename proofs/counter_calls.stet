@@ -8,7 +8,7 @@ import ../outline { root }
 import ../tally { Node, UnknownKey }
 import ./counters { Counters, Number, Past }
 
-// Whether no report has been made, and nothing has moved, opened or closed.
+// Whether no report or rebooking has been made, and nothing has moved, opened or closed.
 spec fn has_same_truth(past: Past, was: Past) -> Bool {
   (past.allowance, past.tree, past.keys, past.reported)
       == (was.allowance, was.tree, was.keys, was.reported)
@@ -36,7 +36,7 @@ pub fn report(edit counters: Counters, node: Node, amount: Int) {
   }
 }
 
-// An exact total is the sum of all the reports in the branch.
+// An exact total is the sum of all the reports and rebookings in the branch.
 pub fn exact_total(edit counters: Counters, top: Node) -> i128 fails UnknownKey {
   spec was = old counters.past
 
@@ -91,14 +91,15 @@ pub fn open(edit counters: Counters, parent: Node) -> Node? fails UnknownKey {
   }
 }
 
-// A closing returns the sum of all the reports in the branch, and changes no report and no parent.
-// Returns none if it's refused.
+// A closing returns the sum of all the reports and rebookings in the branch, and changes none of
+// those and no parent. Returns none if it's refused.
 pub fn close(edit counters: Counters, top: Node) -> i128? fails UnknownKey {
   spec was = old counters.past
 
   proved require counters.past.is_at_rest(), counters.past.current is none
   claim counters.past.is_at_rest() and counters.past.current is none
   claim has_same_truth(counters.past, Past { ..was, estate: counters.past.estate })
+  claim counters.past.estate.rebooked == was.estate.rebooked
   claim succeeds == was.has(top)
   claim if succeeds { (result is not none) == was.estate.is_open(top.number) }
   claim if succeeds and result is some(total) {

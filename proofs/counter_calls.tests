@@ -3,7 +3,13 @@ import ../tally { Plan }
 port Real = tally.Tree
 
 // A u8 picks a node, modulo the number of them. Nodes share three locks, so slots get reused.
-type Step = report(u8, i8) | read_exactly(u8) | move(u8, u8) | open(u8) | close(u8)
+type Step =
+  | report(u8, i8)
+  | read_exactly(u8)
+  | move(u8, u8)
+  | open(u8)
+  | close(u8)
+  | rebook(u8, u8, i8)
 
 test "the proved calls do just what the real ones do" (
   parents: List<u8>,
@@ -36,6 +42,11 @@ fn step_in_both(edit proved: Counters, edit nodes: List<Node>, step: Step) {
       var node = nodes[pick % nodes.size]
       if not tally.is_open(Real, node) { node = tally.parent_of(Real, node) else panic("no heir") }
       report(edit proved, node, amount)
+    }
+    :rebook(a, b, amount) => {
+      (from, to) = (nodes[a % nodes.size], nodes[b % nodes.size])
+      tally.rebook(Real, from, to, amount)
+      proved.rebook(from, to, amount)
     }
     :read_exactly(pick) => {
       top = nodes[pick % nodes.size]

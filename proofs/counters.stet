@@ -1,9 +1,9 @@
 // A tree without `threads`. Counters holds the real stripes from `Plan.start`, and each of its
-// methods but `move` and `open` takes one real step. Each keeps the type's claims.
+// methods but `move`, `open` and `rebook` takes one real step. Each keeps the type's claims.
 
 import ../counter { Counter, Notice, Snapshot, Uplink }
 import ../directory {
-  Closing, ClosingTurn, Directory, Division, Opening, OpeningTurn, Revision, numbers_of,
+  Closing, ClosingTurn, Directory, Division, Opening, OpeningTurn, Revision, lists, numbers_of,
 }
 import ../outline { Outline, grand_total_has_everything, root }
 import ../shape { lists_open, open_listing_gives_total }
@@ -14,12 +14,12 @@ import ../tally {
 }
 import ./heirs {
   Estate, closing_keeps_balance, heirs_give_total, inherited_is_owed, move_keeps_balance,
-  opening_keeps_balance,
+  opening_keeps_balance, rebooking_keeps_balance,
 }
-import ./relinking { attach_new, relink }
+import ./relinking { attach_new, relink, shift_rebooked }
 import ./seats {
   lags, move_adds_up, Seat, add_up, after_delivery, count_is_close, delivery_adds_up,
-  new_seats_add_up, opening_adds_up, report_adds_up, shares_of,
+  new_seats_add_up, opening_adds_up, rebooking_adds_up, report_adds_up, shares_of,
 }
 
 // `reported` has the sum of the reports that have been made at each node. `spare` is the part of
@@ -55,7 +55,7 @@ pub spec fn Past.is_sound(self) -> Bool {
   @tree.size() <= 1 << 48
     and @seats.size == @tree.size()
     and @reported.size == @tree.size()
-    and add_up(@seats, @tree, @reported)
+    and add_up(@seats, @tree, @reported, @estate.rebooked)
     and shares_of(@seats).sum() <= @allowance
     and every node, seat in @seats {
       seat.counter.own_count() == @reported[node]
@@ -152,6 +152,7 @@ port Steps = Tree
 pub fn Counters.start(plan: Plan, allowance: Allowance) -> Counters {
   claim result.past.allowance == allowance and result.past.tree == plan.shape.outline
   claim result.past.keys == plan.keys and result.past.reported.all(count => count == 0)
+  claim result.past.estate.rebooked.all(count => count == 0)
   claim result.past.is_at_rest()
     and result.past.current is none
     and result.past.estate.is_closed.all(is_closed => not is_closed)
@@ -167,7 +168,7 @@ pub fn Counters.start(plan: Plan, allowance: Allowance) -> Counters {
 
   prove shares_of(seats) == divided and shares_of(seats).sum() <= allowance
   prove estate.agrees_with(reported) and every node in 0..seats.size { estate.is_open(node) }
-  proof new_seats_add_up(seats, plan.shape.outline, reported)
+  proof new_seats_add_up(seats, plan.shape.outline, reported, estate.rebooked)
   Counters {
     stripes,
     past: proof_only(
@@ -196,7 +197,9 @@ pub fn Counters.gather(edit self, key: Size, amount: Int, node: ProofOnly<Number
 
   notice = @stripes[key % stripe_count].gather(key, amount) catch _ { never }
   spec counter = counter_at(@stripes, key)
-  proof report_adds_up(was.seats, was.tree, was.reported, node.of, counter, amount)
+  proof report_adds_up(
+    was.seats, was.tree, was.reported, was.estate.rebooked, node.of, counter, amount,
+  )
   @past = proof_only(was.with_counter(node.of, counter).with_report(node.of, amount))
   notice
 }
@@ -211,7 +214,7 @@ pub fn Counters.flush(edit self, key: Size, node: ProofOnly<Number>) -> (i128, N
 
   flushed = @stripes[key % stripe_count].flush(key)
   spec counter = counter_at(@stripes, key)
-  proof report_adds_up(was.seats, was.tree, was.reported, node.of, counter, 0)
+  proof report_adds_up(was.seats, was.tree, was.reported, was.estate.rebooked, node.of, counter, 0)
   @past = proof_only(was.with_counter(node.of, counter))
   flushed
 }
@@ -229,7 +232,7 @@ pub fn Counters.settle(edit self, key: Size, version: Size, node: ProofOnly<Numb
 
   @stripes[key % stripe_count].settle(key, version)
   spec counter = counter_at(@stripes, key)
-  proof report_adds_up(was.seats, was.tree, was.reported, node.of, counter, 0)
+  proof report_adds_up(was.seats, was.tree, was.reported, was.estate.rebooked, node.of, counter, 0)
   @past = proof_only(was.with_counter(node.of, counter))
 }
 
@@ -258,7 +261,9 @@ pub fn Counters.receive(edit self, notice: Notice, child: ProofOnly<Number>) -> 
   key = notice.to.parent
   delivery = @stripes[key % stripe_count].receive(key, notice)
   spec counter = counter_at(@stripes, key)
-  proof delivery_adds_up(was.seats, was.tree, was.reported, child.of, notice.snapshot, counter)
+  proof delivery_adds_up(
+    was.seats, was.tree, was.reported, was.estate.rebooked, child.of, notice.snapshot, counter,
+  )
   @past = proof_only(
     Past { ..was, seats: after_delivery(was.seats, child.of, notice.snapshot, parent, counter) }
   )
@@ -310,13 +315,64 @@ pub fn Counters.move(edit self, branch: Node, new_parent: Node) -> Bool fails Un
   spec seats = range_list(0, tree.size())
     .map(node => Seat { ..was.seats[node], counter: counter_at(@stripes, was.keys[node]) })
   prove lags(seats) == lags(was.seats) and shares_of(seats) == shares_of(was.seats)
-  proof move_adds_up(was.seats, seats, was.tree, was.reported, move)
+  proof move_adds_up(was.seats, seats, was.tree, was.reported, was.estate.rebooked, move)
   proof move_keeps_balance(was.estate, was.tree, branch.number, new_parent.number)
   spec past = Past { ..was, tree, seats, last_revision: move.number }
   prove past.is_kept_in(@stripes)
   prove past.is_sound()
   @past = proof_only(past)
   true
+}
+
+// Takes all the steps of a rebooking, with no other thread's in between.
+pub fn Counters.rebook(edit self, from: Node, to: Node, amount: Int) fails UnknownKey {
+  spec was = old @past
+
+  proved require @past.is_at_rest(), @past.current is none
+  claim succeeds == (was.has(from) and was.has(to))
+  claim @past.is_at_rest() and @past.current is none
+  claim (@past.allowance, @past.tree, @past.keys, @past.reported)
+    == (was.allowance, was.tree, was.keys, was.reported)
+  claim if succeeds {
+    @past.estate == was.estate.rebooking(was.tree, from.number, to.number, amount)
+      and @past.estate.has_rebooked(was.estate, was.tree, from.number, to.number, amount)
+  } else {
+    @past == was
+  }
+
+  // The grand total doesn't change, for an exact read or a quick one.
+  claim @past.true_total(root) == was.true_total(root)
+  claim @past.seats[root].counter.count() == was.seats[root].counter.count()
+
+  turn = @stripes[directory_key].begin_rebooking(directory_key, from, to, amount)
+  :begun(rebooking) = turn else never
+  spec directory = (@stripes[directory_key].directory else never).value
+  spec giver = was.tree.heir(was.estate.is_closed, from.number)
+  spec taker = was.tree.heir(was.estate.is_closed, to.number)
+  prove every top in 0..was.tree.size() {
+    lists(rebooking.lost, top) == was.tree.is_only_above(top, giver, taker)
+      and lists(rebooking.gained, top) == was.tree.is_only_above(top, taker, giver)
+  } by {
+    prove lists(rebooking.lost, top) == numbers_of(rebooking.lost).has(top)
+    prove lists(rebooking.gained, top) == numbers_of(rebooking.gained).has(top)
+  }
+
+  shift_rebooked(edit @stripes, rebooking, proof_only(was))
+  prove @stripes[directory_key].directory?.value == directory
+  end_revision(edit @stripes[directory_key], rebooking.number)
+
+  spec estate = was.estate.rebooking(was.tree, from.number, to.number, amount)
+  spec seats = range_list(0, was.tree.size())
+    .map(node => Seat { ..was.seats[node], counter: counter_at(@stripes, was.keys[node]) })
+  prove lags(seats) == lags(was.seats) and shares_of(seats) == shares_of(was.seats)
+  proof rebooking_keeps_balance(was.estate, was.tree, from.number, to.number, amount)
+  proof rebooking_adds_up(
+    was.seats, seats, was.tree, was.reported, was.estate.rebooked, estate.rebooked,
+  )
+  spec past = Past { ..was, seats, estate, last_revision: rebooking.number }
+  prove past.is_kept_in(@stripes)
+  prove past.is_sound()
+  @past = proof_only(past)
 }
 
 fn end_revision(edit stripe: Tree, number: Size) {
@@ -381,7 +437,7 @@ pub fn Counters.open(edit self, parent: Node) -> OpeningTurn fails UnknownKey {
   end_revision(edit @stripes[directory_key], opening.number)
 
   spec seat = Seat { counter: counter_at(@stripes, opening.node.key), latest: Snapshot {} }
-  proof opening_adds_up(was.seats, was.tree, was.reported, parent.number, seat)
+  proof opening_adds_up(was.seats, was.tree, was.reported, was.estate.rebooked, parent.number, seat)
   proof opening_keeps_balance(was.estate, was.tree, parent.number)
   spec past = Past {
     ..begun,
@@ -427,7 +483,7 @@ pub fn Counters.lower_share(edit self, division: Division, at: Size) -> Notice? 
   key = division.nodes[at].key
   notice = @stripes[key % stripe_count].lower_share(key, division.number, division.shares[at])
   spec counter = counter_at(@stripes, key)
-  proof report_adds_up(was.seats, was.tree, was.reported, node, counter, 0)
+  proof report_adds_up(was.seats, was.tree, was.reported, was.estate.rebooked, node, counter, 0)
   prove shares_of(was.with_counter(node, counter).seats)
     == shares_of(was.seats).with_item_at(node, counter.share)
   @past = proof_only(was.with_counter(node, counter))
@@ -446,7 +502,7 @@ pub fn Counters.raise_share(edit self, division: Division, at: Size) {
   key = division.nodes[at].key
   @stripes[key % stripe_count].raise_share(key, division.number, division.shares[at])
   spec counter = counter_at(@stripes, key)
-  proof report_adds_up(was.seats, was.tree, was.reported, node, counter, 0)
+  proof report_adds_up(was.seats, was.tree, was.reported, was.estate.rebooked, node, counter, 0)
   prove numbers_of(division.nodes).has(node) and was.estate.is_open(node)
   prove every other, each in division.nodes { other == at or each.number != node } by {
     prove numbers_of(division.nodes)[other] == each.number
@@ -522,14 +578,15 @@ pub fn Counters.seal(
 
   sealed = @stripes[key % stripe_count].seal(key, number)
   spec counter = counter_at(@stripes, key)
-  proof report_adds_up(was.seats, was.tree, was.reported, node.of, counter, 0)
+  proof report_adds_up(was.seats, was.tree, was.reported, was.estate.rebooked, node.of, counter, 0)
   prove shares_of(was.with_counter(node.of, counter).seats)
     == shares_of(was.seats).with_item_at(node.of, 0)
   @past = proof_only(was.with_counter(node.of, counter))
   sealed
 }
 
-// Just the branch closes, and `total` is the sum of all its reports. A division may then begin.
+// Just the branch closes, and `total` is the sum of all its reports and rebookings. A division may
+// then begin.
 pub fn Counters.end_closing(edit self, closing: Closing, total: i128) -> Division? {
   spec was = old @past
   spec top = closing.branch.nodes.first() else root
@@ -541,7 +598,8 @@ pub fn Counters.end_closing(edit self, closing: Closing, total: i128) -> Divisio
 
   proved require total
     == closing.branch.nodes.sum(node => @past.reported.get(node) else 0) + closing.branch.inherited
-  claim total == was.tree.total(was.reported, top)
+  claim total == was.estate.total(was.tree, was.reported, top)
+  claim @past.estate.rebooked == was.estate.rebooked
   claim (@past.allowance, @past.tree, @past.keys, @past.reported, @past.seats)
     == (was.allowance, was.tree, was.keys, was.reported, was.seats)
   claim every node, is_closed in @past.estate.is_closed {
@@ -606,9 +664,10 @@ pub fn Counters.branch(self, top: Node) -> (List<Size>, List<Size>, i128) fails 
   (keys, nodes, inherited)
 }
 
-// The outline keeps each closed node beneath its heir, so an open branch's total has their reports.
+// The outline keeps each closed node beneath its heir, so an open branch's total has their reports
+// and rebookings.
 pub spec fn Past.true_total(self, top: Int) -> Int {
-  if @estate.is_open(top) { @tree.total(@reported, top) } else { 0 }
+  if @estate.is_open(top) { @estate.total(@tree, @reported, top) } else { 0 }
 }
 
 // Between calls, a quick total is within the allowance of the true one.
@@ -617,7 +676,7 @@ pub fn Counters.quick_total(self, node: Node) -> i128 {
   claim -@past.allowance <= result - @past.true_total(node.number) <= @past.allowance
   claim result == 0 or @past.estate.is_open(node.number)
 
-  proof count_is_close(@past.seats, @past.tree, @past.reported, node.number)
+  proof count_is_close(@past.seats, @past.tree, @past.reported, @past.estate.rebooked, node.number)
   read_quickly(@stripes, node)
 }
 

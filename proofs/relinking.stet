@@ -1,8 +1,8 @@
-// The steps of `relink` and `attach` in revising.stet, taken on the real stripes with no other
-// thread's in between.
+// The steps of `relink`, `shift_rebooked` and `attach` in revising.stet, taken on the real stripes
+// with no other thread's in between.
 
 import ../counter { Counter, RevisionNumber, Snapshot, Uplink }
-import ../directory { Move, Opening, lists }
+import ../directory { Move, Opening, Rebooking, lists }
 import ../outline { root }
 import ../tally {
   Node, Tree, are_linked, counter_at, has_counter, link_at, share_a_slot, stripe_count,
@@ -173,6 +173,30 @@ fn shift_all(
 
     stripes[node.key % stripe_count].shift(node.key, move, amount)
   }
+}
+
+// Shifts a rebooked amount at the counters on its route, and leaves everything else as it was.
+pub fn shift_rebooked(edit stripes: List<Tree>, rebooking: Rebooking, past: ProofOnly<Past>) {
+  spec was = old stripes
+
+  proved require past.is_kept_in(stripes), past.is_sound(), rebooking.number > past.last_revision
+  proved require every node in rebooking.lost {
+    past.has(node) and not lists(rebooking.gained, node.number)
+  }
+
+  proved require every node in rebooking.gained { past.has(node) }
+  claim has_same_directory(stripes, was)
+  claim every at, stripe in stripes { identical(stripe.links, was[at].links) }
+  claim every node, seat in past.seats {
+    counter = counter_at(stripes, past.keys[node])
+    is_shifted(counter, seat.counter, rebooking.change_at(node))
+      and counter.uplink == seat.counter.uplink
+      and counter.last_revision <= rebooking.number
+  }
+
+  Rebooking { number, amount, lost, gained } = rebooking
+  shift_all(edit stripes, lost, number, -i128(amount), past)
+  shift_all(edit stripes, gained, number, amount, past)
 }
 
 // Gives a node that's opening its link and its counter, and leaves all the others as they were.
