@@ -309,15 +309,3 @@ pub proof fn total_after_rebooking(tree: Outline, counts: [Int], from: Int, to: 
   total_after_change(tree, counts, between, from)
   total_after_change(tree, between, rebooked_counts(counts, from, to, amount), to)
 }
-
-// A node and its heir are in just the same open branches.
-pub proof fn heir_stands_in(tree: Outline, is_closed: [Bool], node: Int) {
-  require tree.has(node)
-  decreases tree.ranks[node]
-  claim every top in 0..tree.size() {
-    is_closed.get(top) == true
-      or tree.is_within(tree.heir(is_closed, node), top) == tree.is_within(node, top)
-  }
-
-  if node != root { heir_stands_in(tree, is_closed, tree.parents[node]) }
-}

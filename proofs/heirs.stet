@@ -4,8 +4,8 @@
 
 import ../directory { Directory }
 import ../outline {
-  Outline, heir_stands_in, rebooked_counts, root, total_after_rebooking, total_after_change,
-  total_after_move, total_of_sum, total_with_child,
+  Outline, rebooked_counts, root, total_after_rebooking, total_after_change, total_after_move,
+  total_of_sum, total_with_child,
 }
 import ../shape { lists_open, open_listing_gives_total }
 
@@ -144,11 +144,6 @@ pub proof fn heirs_give_total(
   both = range_list(0, counts.size).map(node => counts[node] + estate.owed[node])
   open_listing_gives_total(tree, estate.is_closed, nodes, top, both)
   total_of_sum(tree, counts, estate.owed, both, top)
-  prove every end in 0..=nodes.size {
-    nodes[..end].sum(node => both.get(node) else 0)
-      == nodes[..end].sum(node => counts.get(node) else 0)
-        + nodes[..end].sum(node => estate.owed.get(node) else 0)
-  }
 }
 
 pub proof fn move_keeps_balance(estate: Estate, tree: Outline, branch: Int, new_parent: Int) {
@@ -194,8 +189,6 @@ pub proof fn rebooking_keeps_balance(
 
   total_after_rebooking(tree, estate.owed, giver, taker, amount)
   total_after_rebooking(tree, estate.rebooked, giver, taker, amount)
-  heir_stands_in(tree, estate.is_closed, from)
-  heir_stands_in(tree, estate.is_closed, to)
 }
 
 pub proof fn closing_keeps_balance(estate: Estate, tree: Outline, branch: Int, counts: [Int]) {
