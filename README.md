@@ -1,5 +1,5 @@
 # tally
-A tree of counters that many threads report to at once, such as the supplies that a city uses by room, clinic and district. Changes gather at each node, and only climb when they exceed that node's share of an error allowance, so the citywide total is seldom locked. You can read any node's total quickly or exactly, and move, open and close branches while reports go on.
+A tree of counters that many threads report to at once, such as the supplies that a city uses by room, clinic and district. Changes gather at each node, and only climb when they exceed that node's share of an error allowance, so the citywide total is seldom locked. You can read any node's total quickly or exactly, rebook amounts, and move, open and close branches while reports go on.
 
 Add it to a program with `stet add PATH/TO/THIS/FOLDER city/tally`. It needs no grants.
 
@@ -30,6 +30,9 @@ fn main() {
     Console.print("{tally.close(Gloves, clinic)}")  // 8050, which stays in the south.
     tally.report(Gloves, annex, 1)  // The annex closed with its clinic, so this counts there too.
     Console.print("{tally.exact_total(Gloves, south)}")  // 8051
+
+    tally.rebook(Gloves, south, north, 40)  // These were booked to the wrong district.
+    Console.print("{tally.exact_total(Gloves, north)}")  // 40, and the city is still 8051.
   }
 }
 ```
@@ -41,6 +44,7 @@ Put the `with` around the call that starts the threads. Any thread may report to
 | `plan.add(parent)` | Plans a node, and returns it. | |
 | `plan.start(allowance, threads)` | Makes a tree with every count at 0. | The tree's size, times `threads` |
 | `report(tree, node, amount, thread)` | Adds any Int, at any node. | How far the change climbs, which is usually not at all |
+| `rebook(tree, from, to, amount)` | Takes any Int off `from`, and counts it as if it had been reported at `to`. It's never refused, even if `from` goes negative. | The depth |
 | `quick_total(tree, node)` | Returns the branch's total, give or take the allowance. | |
 | `exact_total(tree, node)` | Returns the branch's total, with every report that finished before the call, and flushes the branch. | The branch's open nodes, times `threads`, and at worst times the depth |
 | `move(tree, branch, new_parent)` | Moves a branch with its count. It fails with `Closed` if either node is closed, or else with `BeneathItself` if the new parent is in the branch. | The depth, and `threads` |
@@ -50,9 +54,11 @@ Put the `with` around the call that starts the threads. Any thread may report to
 | `children_of(tree, node)` | Lists the node's open children, in the order that they were planned or opened. | Their number |
 | `parent_of(tree, node)` | Returns the node's parent now, or none for the root. | |
 
-A closed node's **heir** is the nearest open node above it. A late report to a closed node counts at its heir, and `parent_of` returns the heir. Both take a step for each closed node in between. A closed node's own totals are 0, it has no children, and no later node is ever taken for it.
+A closed node's **heir** is the nearest open node above it. A late report to a closed node counts at its heir, a closed node stands for its heir on either side of a rebooking, and `parent_of` returns the heir. Each takes a step for each closed node in between. A closed node's own totals are 0, it has no children, and no later node is ever taken for it.
 
-Totals are i128s. A report, a move, an opening or a closing that's still running may or may not be counted by a read. So an exact total that's read meanwhile isn't a snapshot, and may be one that the branch never had at any one time. A report that overlaps a closing may or may not be in the total that it returns, but the ancestors count it once. No call holds two locks, or waits for another call to finish.
+Totals are i128s. A report, a rebooking, a move, an opening or a closing that's still running may or may not be counted by a read. So an exact total that's read meanwhile isn't a snapshot, and may be one that the branch never had at any one time. A report that overlaps a closing may or may not be in the total that it returns, but the ancestors count it once. No call holds two locks, or waits for another call to finish.
+
+**Use `rebook` to correct a report's place, and not two reports.** No read sees just one side of a rebooking, so the grand total never changes, and nor does that of any branch that has both nodes.
 
 **With `threads`, a room's or a clinic's quick total can lag by its whole count.** Each thread keeps its own part of a node, and the only bound is the whole tree's allowance, which may be more than a small branch has used. Use `exact_total` for those.
 
@@ -78,13 +84,14 @@ bench/main.stet times each call, on 1,000 rooms with reports of 1. These are typ
 | A report, with an allowance of 0 | 340 ns | 480 ns |
 | A quick total | 8 ns | 4 ns |
 | Moving a clinic | 3.5 µs | 1.5 µs |
+| Rebooking between two rooms | 0.3 µs | 2 µs |
 | An exact total of the city, on one thread, with 100 reports before it | 9 µs | 13 µs |
 
 **Choose an allowance of at least ten typical reports for each node.** It's divided among all the nodes, and a report that's larger than its node's share always climbs. With no allowance, one plain lock is faster.
 
 **Pass `threads` only if the reports will pass `thread`.** Those that don't all take the first thread's lock. Without `threads`, nodes are spread over `tally.lock_count` (251) locks, and `plan.add(parent, lock: n)` chooses one, which helps for a node that only one thread reports to.
 
-A tree of a million nodes peaks at about 270 MB with its plan, with four threads or with none. Each further thread adds 40 bytes a node.
+A tree of a million nodes peaks at about 270 MB with its plan, with four threads or with none. Each further thread adds 40 bytes a node. Rebookings add about 16 more, however many there are.
 
 ### What opening and closing cost
 The allowance stays what the tree was started with. It's divided again at the first opening or closing, and then whenever the tree has grown by about an eighth, or closed nodes have given back an eighth of it. The call that does so visits every open node, which takes about 40 ms for a million. Opening or closing 100,000 rooms one by one takes about 0.1 s in all, with four threads or with none, and 2.5 s with 251.
@@ -100,6 +107,8 @@ shares.stet divides the allowance, and sets aside spare shares for the nodes tha
 
 A closing seals each node in the branch, so that it holds nothing back and takes no more reports. The directory then records the branch's total as inherited by its parent, and exact reads add that in.
 
+A rebooking takes its amount from what one node has inherited and adds it to the other's, in one step at the directory. The quick totals then follow as they do in a move, up to but not including the two nodes' shared ancestors. With `threads` that's part of the same step, and without it's a revision.
+
 outline.stet, proved.stet and proofs/ are only there for the proofs, and add nothing to a program.
 
 ## What's proved, and what's tested
@@ -107,26 +116,28 @@ The prover can't look at a tree through its locks. So the promises are proved of
 
 **With `threads`, these are proved for any number of threads, however their steps interleave** (proofs/office.stet):
 - A quick total is within the allowance of the true total, even in the middle of a move, an opening, a closing or a division. That counts each thread's reports up to some point, which includes every one that has finished.
-- An exact total counts every report to the branch that finished before it began, and none twice, even if its node has closed since. The branch is as it was when the read listed it.
+- An exact total counts every report and rebooking in the branch that finished before it began, and none twice, even if its node has closed since. The branch is as it was when the read listed it.
 - A move doesn't change the grand total, and the branch takes all of its count with it.
-- An opening or a closing changes no true total of a node that stays open. A closing closes just its branch, and returns the sum of that branch's reports. A closed node's totals are 0.
+- An opening or a closing changes no true total of a node that stays open. A closing closes just its branch, and returns the sum of that branch's reports and rebookings. A closed node's totals are 0.
+- A rebooking doesn't change the grand total, quick or exact. Each open branch loses just the amount if it has the first node, and gains just that if it has the second. A closed node's side goes to its heir.
 
-**Without `threads`, the same four are proved only for calls that are made one after another** (proofs/counters.stet). That proof repeats the loops of climbing.stet and revising.stet, and a test compares it with the real calls. For calls that overlap, only these parts are proved:
+**Without `threads`, the same five are proved only for calls that are made one after another** (proofs/counters.stet). That proof repeats the loops of climbing.stet and revising.stet, and a test compares it with the real calls. For calls that overlap, only these parts are proved:
 - An exact read adds up each listed node's own reports once, and only a report changes those.
 - A move never shifts the root's total, and closing or opening a link changes no total.
 - A closing adds up each listed node's own reports once, as it seals them. A division raises no share until it has lowered the others.
+- A rebooking takes from one node just what it gives to the other, in one step, for exact reads. Whoever helps with it shifts its amount only at the nodes on its route, and misses none.
 - A snapshot or a shift that comes twice, or late, has no effect, and a new link never takes the slot of an open one.
 
 **For both kinds of tree,** it's proved that:
 - No open node is ever beneath a closed one, and the tree never has a cycle.
 - A move, an opening or a closing is refused as closed exactly when it names a closed node. Otherwise a move is refused exactly when the new parent is in the branch, and a closing exactly when it's of the root. The step that refuses changes nothing.
-- Only `report` makes a report, and only `move`, `open` and `close` begin those. Each does so at most once.
+- Only `report` makes a report, and only `rebook`, `move`, `open` and `close` begin those. Each does so at most once.
 - A late report is made at the node that the directory names as its heir. That it names the right one is only tested.
-- A branch is listed with each of its open nodes once, and a move names just the ancestors that it loses and gains.
+- A branch is listed with each of its open nodes once, and a move or a rebooking names just the ancestors that lose and gain by it.
 - Each node starts with the share that was worked out for it, and never holds back more than its share. The shares, with the spares and the threads' parts and lags, fit in the allowance. With `threads`, that they still fit as each thread takes on a new share is checked on every such step, rather than proved.
 
 **These are only tested:**
-- Without `threads`, that quick totals stay within the allowance while calls overlap, and that a move, an opening, a closing or a division is finished correctly by several threads, or while changes are climbing.
+- Without `threads`, that quick totals stay within the allowance while calls overlap, and that a rebooking, a move, an opening, a closing or a division is finished correctly by several threads, or while changes are climbing.
 - That an exact read leaves its branch's quick totals exact, and what `parent_of`, `is_open` and `children_of` return.
 - That trees from one plan open equal nodes.
 - That shares go by the size of a branch, that opened nodes get a fair part and closed ones give theirs back, that a report goes to its own thread's lock, and that a report which fits takes no other. These only affect speed.
@@ -134,8 +145,9 @@ The prover can't look at a tree through its locks. So the promises are proved of
 
 The tests are these:
 - tally.tests compares generated trees and calls with a plain model, stops a reporter and a mover partway, and tries up to 300 thread numbers. It expects changes to climb just as often in any unit. Without `threads`, it also expects each quick total to be just what a plain combining tree's is.
-- opening.tests does the same for trees that grow and shrink, stops an opener and a closer partway, and expects changes to climb about as seldom in a city that grew as in a planned one.
+- opening.tests does the same for trees that grow, shrink and have amounts rebooked, stops an opener and a closer partway, and expects changes to climb about as seldom in a city that grew as in a planned one.
+- rebooking.tests has worked examples of rebookings, and stops a rebooker partway.
 - races.tests runs three threads in many orders, on trees without `threads` and with 1, 2 and 6. It checks every node's quick total after each lock that's taken, and each exact total and refusal.
-- test/ has real threads report, move, open, close and read at once. It also tries a tree that's 200,000 deep, and a million rooms, both planned and opened and closed one by one.
+- test/ has real threads report, rebook, move, open, close and read at once. It also tries a tree that's 200,000 deep, and a million rooms, both planned and opened and closed one by one.
 
-Indexes and sums are checked at run time. It would take about 2^64 of the largest reports to overflow a total.
+Indexes and sums are checked at run time. It would take about 2^64 of the largest reports or rebookings to overflow a total.
