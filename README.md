@@ -112,32 +112,27 @@ A rebooking takes its amount from what one node has inherited and adds it to the
 outline.stet, proved.stet and proofs/ are only there for the proofs, and add nothing to a program.
 
 ## What's proved, and what's tested
-The prover can't look at a tree through its locks. So the promises are proved of the real locked steps, taken on a real tree by the code in proofs/. Apart from that, proved.stet proves which steps the real calls take, and in what order, whatever other threads do. **That those two halves fit together is checked by reading and by tests, and isn't proved.** Every proof is about calls that return, and none says that a call ends or doesn't panic.
+Each call is a series of short steps, and each step holds one lock. proofs/ proves what the real steps achieve if they're taken in the right order, and proved.stet proves the order in which the real calls take them. **That those two halves fit together is checked by reading and by tests, and isn't proved.** Nor is it proved that a call ends, or doesn't panic.
 
-**With `threads`, these are proved for any number of threads, however their steps interleave** (proofs/office.stet):
-- A quick total is within the allowance of the true total, even in the middle of a move, an opening, a closing or a division. That counts each thread's reports up to some point, which includes every one that has finished.
-- An exact total counts every report and rebooking in the branch that finished before it began, and none twice, even if its node has closed since. The branch is as it was when the read listed it.
-- A move doesn't change the grand total, and the branch takes all of its count with it.
-- An opening or a closing changes no true total of a node that stays open. A closing closes just its branch, and returns the sum of that branch's reports and rebookings. A closed node's totals are 0.
-- A rebooking doesn't change the grand total, quick or exact. Each open branch loses just the amount if it has the first node, and gains just that if it has the second. A closed node's side goes to its heir.
+**Five rules about totals are proved.** With `threads`, that's for any number of threads, however their calls overlap (proofs/office.stet). **Without `threads`, it's only for calls that are made one after another** (proofs/counters.stet), and that proof is of a copy of the calls' loops, which a test compares with the real ones.
+1. A quick total is within the allowance of the true total, which has every finished report. With `threads`, this relies on one check at run time, that each new share fits in its thread's part of the allowance.
+2. An exact total counts every report and rebooking in the branch that finished before it began, and none twice, even if its node has closed since. If the branch changes during the read, it's taken as it was at the start.
+3. A move doesn't change the grand total, and the branch takes all of its count with it.
+4. An opening or a closing changes no true total of a node that stays open. A closing closes just its branch, and returns that branch's total. A closed node's totals are 0.
+5. A rebooking doesn't change the grand total, quick or exact. Each open branch loses just the amount if it has the first node, and gains just that if it has the second. A closed node stands for its heir.
 
-**Without `threads`, the same five are proved only for calls that are made one after another** (proofs/counters.stet). That proof repeats the loops of climbing.stet and revising.stet, and a test compares it with the real calls. For calls that overlap, only these parts are proved:
-- An exact read adds up each listed node's own reports once, and only a report changes those.
-- A move never shifts the root's total, and closing or opening a link changes no total.
-- A closing adds up each listed node's own reports once, as it seals them. A division raises no share until it has lowered the others.
-- A rebooking takes from one node just what it gives to the other, in one step, for exact reads. Whoever helps with it shifts its amount only at the nodes on its route, and misses none.
-- A snapshot or a shift that comes twice, or late, has no effect, and a new link never takes the slot of an open one.
+**That a late report counts at the closed node's heir is only tested.** With `threads`, it's proved that the report is passed on and counted once, but not that it goes to the right node. Without, it isn't proved that it's counted at all.
 
-**For both kinds of tree,** it's proved that:
+**These are proved for both kinds of tree, even when calls overlap:**
 - No open node is ever beneath a closed one, and the tree never has a cycle.
-- A move, an opening or a closing is refused as closed exactly when it names a closed node. Otherwise a move is refused exactly when the new parent is in the branch, and a closing exactly when it's of the root. The step that refuses changes nothing.
-- Only `report` makes a report, and only `rebook`, `move`, `open` and `close` begin those. Each does so at most once.
-- A late report is made at the node that the directory names as its heir. That it names the right one is only tested.
-- A branch is listed with each of its open nodes once, and a move or a rebooking names just the ancestors that lose and gain by it.
-- Each node starts with the share that was worked out for it, and never holds back more than its share. The shares, with the spares and the threads' parts and lags, fit in the allowance. With `threads`, that they still fit as each thread takes on a new share is checked on every such step, rather than proved.
+- No call makes its report, rebooking, move, opening or closing twice, or begins one that its caller didn't ask for.
+- A move or a rebooking picks out just the ancestors that lose and gain by it.
+- No node holds back more than its share, and each division of the allowance hands out no more than there is.
+
+**Refusals are proved too.** A move, an opening or a closing is refused as closed exactly when it names a closed node. Otherwise a move is refused exactly when the new parent is in the branch, and a closing exactly when it's of the root. A refusal changes nothing. As with the five rules, a tree without `threads` has the whole proof only for calls that don't overlap.
 
 **These are only tested:**
-- Without `threads`, that quick totals stay within the allowance while calls overlap, and that a rebooking, a move, an opening, a closing or a division is finished correctly by several threads, or while changes are climbing.
+- Without `threads`, that the five rules and the refusals hold while calls overlap. For example, only tests show that a rebooking isn't lost, or a move wrongly refused, when another is under way. Some parts are proved, such as that an exact read adds up each node's own reports once, and that a change which climbs late or twice isn't counted again.
 - That an exact read leaves its branch's quick totals exact, and what `parent_of`, `is_open` and `children_of` return.
 - That trees from one plan open equal nodes.
 - That shares go by the size of a branch, that opened nodes get a fair part and closed ones give theirs back, that a report goes to its own thread's lock, and that a report which fits takes no other. These only affect speed.
