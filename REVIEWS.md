@@ -1,5 +1,30 @@
 # Reviews
 
+## 2027-01-09, of 0a3cf62
+**Two bugs were found, both of time and memory when many threads call at once.** No total was wrong.
+
+### Bugs
+Both were seen through the public calls, in a program made by `stet build`, on four cores. Each of their plans has North and South beneath the city, and all of its rooms in North, 25 to a clinic. The allowance is 100 for each room.
+
+1. **Opening 251 rooms takes 50 s and 6 GB if each is opened by its own thread.** Start a tree of a million rooms without `threads`, and run `cores.each(251, _ => { _ = tally.open(Gloves, south) })`.
+   - It should cost about what the same openings do in a loop, which is 0.25 s and 297 MB. README.md says that the one call which divides the allowance again visits every node, in about 40 ms, and that such a tree peaks at about 270 MB.
+   - It took 47 to 52 s and 6,358 MB. With 64 callers it took 6 to 8 s and 1,828 MB, with 16 it took 1.2 s and 662 MB, and with four, 0.4 s and 370 MB. With `threads: 4`, 251 callers took 2 s, but still 6,348 MB.
+   - The others needn't be opening anything. One opening, while 250 threads kept calling `parent_of`, took as much memory, and one of those calls took 52 s.
+   - It's 2.4 s and 654 MB for 100,000 rooms, and isn't noticed with 10,000.
+2. **One report can take 16 s while its district closes.** Start a tree of a million rooms with `threads: 64`. Have 64 threads each report 1 to a room every 10 ms, 100 times, with their numbers, and have one of them close North a tenth of the way through.
+   - The run should take about 2 s, as it does if North closes after the reports. README.md says that branches close "while reports go on", and that a late report only takes a step for each closed node in between.
+   - It took 17.6 s and 3,808 MB, against 2,744 MB, and one report took 16 s. With 251 threads and 100,000 rooms it took 16 s, against 1.4 s, and with 10,000 rooms one report still took 1.3 s. With four threads, or without `threads`, the slowest report that was timed took under 0.1 s.
+
+### What else was tried
+The last review checked answers, on at most twelve threads. This one looked at chosen orders of steps, many more threads, and use from another project.
+- A scratch copy was made to pause before each lock, often for hundreds of other steps. Two to eight callers made every kind of call, with reports sized to fill their node's share, on a million small trees, with and without `threads`. After each of the 650 million steps, every quick total was compared with a new model, as was each exact total and closing. None was wrong. Six slips that were put in on purpose were each caught within seconds.
+- 64 and 251 real threads opened, reported, rebooked, closed and read at once, and the totals were right.
+- Exact reads of a million rooms held up a quick total or a report for 20 ms at most. A tree that's 4,000 deep with 100,000 rooms was opened in, read, closed and given late reports in 1 s.
+- The README's example passes `stet release` in a new project, and `stet prove deps` passes there. Two copies of one started tree stay apart, and a caller that's past its deadline still gets right answers.
+
+### For the owner to decide
+**Without `threads`, moves can leave memory behind.** Moving each of 10,000 rooms through 251 different parents, which is 2.5 million moves, took the program to 170 MB. With four threads it took 13 MB. README.md gives no cost in memory for moves. Should it?
+
 ## 2027-01-09, of 4e8335b
 **No bug was found.**
 
