@@ -1,0 +1,104 @@
+// Opens rooms in a large city while many real threads call. Each run has to cost about what it does
+// when the same calls don't meet. It has a process of its own, so that it has its own peak memory.
+
+import cores
+import exec
+import tally { Node }
+import tasks
+import unix { Process }
+
+locked port Gloves = tally.Tree
+
+type Event = openings | opening_among_questions
+
+// `threads` is the number that the tree is started with, and `callers` the number that call it.
+table Case          | event: Event             | rooms: Size | threads: Size | callers: Size {
+  openings          | :openings                | 1_000_000   | 0             | 251
+  numbered_openings | :openings                | 1_000_000   | 4             | 251
+  questions         | :opening_among_questions | 1_000_000   | 0             | 251
+}
+
+// All of the rooms are in the north, 25 to a clinic.
+data City { north: Node, south: Node, rooms: List<Node> }
+
+fn check(is_right: Bool, problem: Str) {
+  if not is_right { panic("{problem}") }
+}
+
+fn open(parent: Node) -> Node {
+  tally.open(Gloves, parent) catch e { panic("{e}") }
+}
+
+fn open_rooms(city: City, case: Case, is_crowded: Bool) {
+  if is_crowded {
+    cores.each(case.callers, _ => { _ = open(city.south) })
+  } else {
+    for _ in 0..case.callers { _ = open(city.south) }
+  }
+
+  opened = tally.children_of(Gloves, city.south)
+  check(opened.size == case.callers and Set.of(opened).size == case.callers, "a room is missing")
+  for room in opened { tally.report(Gloves, room, 1) }
+  for top in [city.south, tally.root] {
+    check(tally.exact_total(Gloves, top) == case.callers, "the opened rooms' total is wrong")
+  }
+}
+
+fn open_among_questions(city: City, case: Case, is_crowded: Bool) {
+  cores.each(case.callers, caller => {
+    for turn in 0..20 {
+      if is_crowded and caller == 0 and turn == 5 {
+        _ = open(city.south)
+      } else {
+        check(tally.parent_of(Gloves, city.north) == tally.root, "the north has the wrong parent")
+      }
+
+      _ = tasks.sleep(10ms)
+    }
+  })
+
+  if not is_crowded { _ = open(city.south) }
+  check(tally.children_of(Gloves, city.south).size == 1, "the south should have one room")
+}
+
+fn run(case: Case, is_crowded: Bool) {
+  var plan = tally.Plan.new()
+  north = plan.add(tally.root)
+  south = plan.add(tally.root)
+  clinics = List.filled_by(case.rooms / 25, _ => plan.add(north))
+  city = City { north, south, rooms: List.filled_by(case.rooms, i => plan.add(clinics[i / 25])) }
+
+  with Gloves = plan.start(100 * case.rooms, case.threads) {
+    match case.event {
+      :openings => open_rooms(city, case, is_crowded)
+      :opening_among_questions => open_among_questions(city, case, is_crowded)
+    }
+  }
+}
+
+data Cost { time: Duration, peak_megabytes: Int }
+
+fn cost_of(case: Case, is_crowded: Bool) -> Cost {
+  :ok(program) = Process.program_path() else panic("this program can't find itself")
+  start = Clock.monotonic()
+  output = exec.output(exec.any_command([program, case.name, "{is_crowded}"]))
+  Cost {
+    time: Clock.monotonic() - start,
+    peak_megabytes: output.trim().to_int() else panic("a run prints its peak"),
+  }
+}
+
+fn main() {
+  if Env.args() is [name, is_crowded] {
+    run(Case.from_name(name) else panic("no such case"), is_crowded == "true")
+    :ok(_, _, peak) = Process.resource_usage() else panic("the peak can't be read")
+    return Console.print("{peak / 1_000_000}")
+  }
+
+  for case in Case.all {
+    (calm, crowded) = (cost_of(case, false), cost_of(case, true))
+    Console.print("{case.name}: {crowded}, against {calm}")
+    check(crowded.time <= calm.time * 3, "the crowd took too long")
+    check(crowded.peak_megabytes <= calm.peak_megabytes * 3 / 2, "the crowd took too much memory")
+  }
+}
