@@ -1,5 +1,5 @@
-// Opens rooms in a large city while many real threads call. Each run has to cost about what it does
-// when the same calls don't meet. It has a process of its own, so that it has its own peak memory.
+// Opens and closes nodes in a large city while many real threads call. Each run has to cost about
+// what it does when the same calls don't meet. It has its own process, to have its own peak memory.
 
 import cores
 import exec
@@ -9,13 +9,15 @@ import unix { Process }
 
 locked port Gloves = tally.Tree
 
-type Event = openings | opening_among_questions
+type Event = openings | opening_among_questions | closing_among_reports
 
 // `threads` is the number that the tree is started with, and `callers` the number that call it.
 table Case          | event: Event             | rooms: Size | threads: Size | callers: Size {
   openings          | :openings                | 1_000_000   | 0             | 251
   numbered_openings | :openings                | 1_000_000   | 4             | 251
   questions         | :opening_among_questions | 1_000_000   | 0             | 251
+  numbered_closing  | :closing_among_reports   | 100_000     | 251           | 251
+  closing           | :closing_among_reports   | 1_000_000   | 0             | 64
 }
 
 // All of the rooms are in the north, 25 to a clinic.
@@ -61,6 +63,27 @@ fn open_among_questions(city: City, case: Case, is_crowded: Bool) {
   check(tally.children_of(Gloves, city.south).size == 1, "the south should have one room")
 }
 
+fn close_north(city: City, at_least: Int) {
+  total = tally.close(Gloves, city.north) catch e { panic("{e}") }
+  check(total >= at_least, "the north's last total lacks a report")
+}
+
+fn close_among_reports(city: City, case: Case, is_crowded: Bool) {
+  cores.each(case.callers, caller => {
+    thread: Size? = if case.threads > 0 { caller } else { none }
+    for turn in 0..100 {
+      if is_crowded and caller == 0 and turn == 10 { close_north(city, at_least: 10) }
+      tally.report(Gloves, city.rooms[(caller * 100 + turn) * 7_919 % case.rooms], 1, thread)
+      _ = tasks.sleep(10ms)
+    }
+  })
+
+  reported = 100 * case.callers
+  if not is_crowded { close_north(city, at_least: reported) }
+  totals = [tally.root, city.north, city.south].map(top => tally.exact_total(Gloves, top))
+  check(totals == [reported, 0, 0], "a total is wrong after the closing")
+}
+
 fn run(case: Case, is_crowded: Bool) {
   var plan = tally.Plan.new()
   north = plan.add(tally.root)
@@ -72,6 +95,7 @@ fn run(case: Case, is_crowded: Bool) {
     match case.event {
       :openings => open_rooms(city, case, is_crowded)
       :opening_among_questions => open_among_questions(city, case, is_crowded)
+      :closing_among_reports => close_among_reports(city, case, is_crowded)
     }
   }
 }
