@@ -76,10 +76,14 @@ pub spec fn Branch.is_of(self, top: Int, shape: Shape, inherited: [i128]) -> Boo
 }
 
 // All that a thread needs to finish closing a branch. `keys` has the keys of its nodes.
-pub data Closing { number: RevisionNumber, branch: Branch, keys: List<Size> }
+pub data Closing { number: RevisionNumber, branch: Frozen<Branch>, keys: Frozen<List<Size>> }
 
 // A new share for each open node. Parents are listed before their children.
-pub data Division { number: RevisionNumber, nodes: List<Node>, shares: List<Allowance> }
+pub data Division {
+  number: RevisionNumber,
+  nodes: Frozen<List<Node>>,
+  shares: Frozen<List<Allowance>>,
+}
 
 pub spec fn Division.is_of(self, tree: Outline, is_closed: [Bool], keys: [Size]) -> Bool {
   lists_open(tree, is_closed, numbers_of(@nodes), root)
@@ -97,6 +101,7 @@ pub spec fn Rebooking.change_at(self, node: Int) -> Int {
 }
 
 // A change to the tree, other than a report, which takes many steps. Any thread can make those.
+// Each one that meets a revision gets a copy of it, so a list of a whole branch has to be Frozen.
 pub type Revision =
   | move(Move)
   | opening(Opening)
@@ -323,7 +328,8 @@ internal fn Directory.begin_closing(edit self, top: Node) -> ClosingTurn {
   if not @is_open(top) { return :closed }
 
   branch = @branch(top)
-  closing = Closing { number: @last_revision + 1, keys: @keys_of(branch.nodes), branch }
+  keys = Frozen.of(@keys_of(branch.nodes))
+  closing = Closing { number: @last_revision + 1, branch: Frozen.of(branch), keys }
   @last_revision += 1
   @current_revision = Revision.closing(closing)
   :begun(closing)
@@ -381,8 +387,8 @@ fn Directory.begin_division(edit self) -> Revision {
   claim @has_begun_division(old self) and @current_revision == result
 
   numbers = @shape.branch(root)
-  nodes = @nodes(numbers)
-  shares = @budget.divide(@shape, numbers)
+  nodes = Frozen.of(@nodes(numbers))
+  shares = Frozen.of(@budget.divide(@shape, numbers))
   division = Revision.division(Division { number: @last_revision + 1, nodes, shares })
   @last_revision += 1
   @current_revision = division
