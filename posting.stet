@@ -85,6 +85,16 @@ internal fn revise_desks(tree: port Tree, desk_count: Size, revision: Revision) 
   }
 }
 
+// Does the same, but shares the desks out with any other threads that are doing so.
+internal fn help_revise_desks(tree: port Tree, desk_count: Size, revision: Revision) {
+  round = Round { revision: revision.number(), job: :revising_desks, part_count: desk_count }
+  while tree.next_part(progress_key, round) is some(desk) {
+    tree.revise_desk(desk_key(desk), revision)
+    post_news(tree, desk)
+    tree.finish_part(progress_key, round, desk)
+  }
+}
+
 // Each method below is one step under one lock. These are a desk's, and are called with its key.
 
 fn Tree.the_desk(self) -> edit Desk { @desk else panic("the board counts the desks") }

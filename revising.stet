@@ -1,7 +1,8 @@
 // Revises the tree while reports go on, one lock at a time.
 //
 // A thread that finds a revision in its way doesn't wait for it, but makes the remaining steps
-// itself. So a caller that's slow, or is stopped partway, holds nobody up.
+// itself. So a caller that's slow, or is stopped partway, holds nobody up. The steps of a division
+// grow with the tree, so threads share those out, by progress.stet.
 
 part of tally
 
@@ -16,6 +17,7 @@ internal fn finish_revision(tree: port Tree, revision: Revision) {
       _ = finish_closing(tree, closing)
       return
     }
+    :division(_) if desk_count > 0 => help_revise_desks(tree, desk_count, revision)
     _ if desk_count > 0 => revise_desks(tree, desk_count, revision)
     :move(move) => relink(tree, move)
     :opening(opening) => attach(tree, opening)
@@ -95,11 +97,23 @@ internal fn seal(tree: port Tree, closing: Closing) -> i128 {
 // closed link means that another thread has made all of the steps.
 internal fn redivide(tree: port Tree, division: Division) {
   Division { number, nodes, shares } = division
-  for at, node in reverse nodes {
-    if tree.lower_share(node.key, number, shares[at]) is some(notice) {
-      if not try_to_carry(tree, node.key, notice) { return }
+  split = Split.new(nodes.size)
+  lowering = Round { revision: number, job: :lowering, part_count: split.count() }
+  while tree.next_part(progress_key, lowering) is some(part) {
+    (start, end) = split.bounds(part)
+    for at in reverse start..end {
+      if tree.lower_share(nodes[at].key, number, shares[at]) is some(notice) {
+        if not try_to_carry(tree, nodes[at].key, notice) { return }
+      }
     }
+
+    tree.finish_part(progress_key, lowering, part)
   }
 
-  for at, node in nodes { tree.raise_share(node.key, number, shares[at]) }
+  raising = Round { ..lowering, job: :raising }
+  while tree.next_part(progress_key, raising) is some(part) {
+    (start, end) = split.bounds(part)
+    for at in start..end { tree.raise_share(nodes[at].key, number, shares[at]) }
+    tree.finish_part(progress_key, raising, part)
+  }
 }

@@ -15,6 +15,9 @@ const root_key = stripe_count - 1
 // So does the directory, since listing a large branch takes a while.
 internal const directory_key = stripe_count - 2
 
+// And so does the progress of a large revision, which each of its helpers keeps asking for.
+internal const progress_key = stripe_count - 3
+
 // How many locks the other nodes are spread over. It's a prime, so that if every second node is
 // busy, or every tenth, those still use all of the locks.
 pub const lock_count = 251
@@ -32,6 +35,7 @@ pub port type Tree {
   internal readonly desk: Desk? = none,
   internal readonly directory: Box<Directory>? = none,
   internal readonly board: Box<Board>? = none,
+  progress: Progress = Progress.new(),
 }
   // Only a report changes what an exact read adds up.
   claim every method except [gather, add_counter, at, the_directory, the_desk, the_board] {
@@ -304,4 +308,14 @@ internal fn Tree.current_revision(self, _key: Int) -> Revision? {
 
 internal fn Tree.end_revision(edit self, _key: Int, number: RevisionNumber) {
   @the_directory().end_revision(number)
+}
+
+// These are called with the key of the progress.
+
+internal fn Tree.next_part(edit self, _key: Int, round: Round) -> Size? {
+  @progress.next_part(round)
+}
+
+internal fn Tree.finish_part(edit self, _key: Int, round: Round, part: Size) {
+  @progress.finish_part(round, part)
 }

@@ -23,6 +23,7 @@ import ./directory {
 }
 import ./links { Link, Links }
 import ./outline { Outline }
+import ./progress { Progress, Round, Split }
 import ./shape { Shape }
 import ./shares
 

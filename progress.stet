@@ -1,0 +1,89 @@
+// Deals out the work of a large revision among the threads that meet it, so that it's done about
+// once, however many they are.
+//
+// The work is in rounds, and each round is in parts. No thread waits for another's part, since that
+// one may have stopped. Once all have been dealt, the unfinished ones are dealt again, in turn. So
+// each round costs about one more part for each thread.
+
+import ./counter { RevisionNumber }
+
+// A revision's rounds come in this order, though none has them all.
+pub type Job = revising_desks | lowering | raising
+
+pub data Round { revision: RevisionNumber, job: Job, part_count: Size }
+
+pub fn Round.rank(self) -> Int { @revision * Job.all.size + Int(@job) }
+
+// How far the latest round has got. A thread only begins a round once those before it are done.
+pub type Progress {
+  pub readonly rank: Int = 0,
+  pub readonly dealt: Size = 0,
+  // The parts that have been dealt and not finished. The one that has waited longest is first.
+  unfinished: List<Size> = [],
+}
+  claim @unfinished.all_distinct(part => part) and every part in @unfinished { part < @dealt }
+
+pub fn Progress.new() -> Progress { Progress {} }
+
+pub spec fn Progress.has_finished(self, round: Round, part: Size) -> Bool {
+  round.rank() < @rank or (round.rank() == @rank and part < @dealt and not @unfinished.has(part))
+}
+
+// Returns a part for the caller to do, or none if the round is done.
+pub fn Progress.next_part(edit self, round: Round) -> Size? {
+  spec was = old self
+
+  claim @rank == max(was.rank, round.rank())
+  claim every part: Size { @has_finished(round, part) == was.has_finished(round, part) }
+  claim match result {
+    some(part) => not @has_finished(round, part)
+    none => every part in 0..round.part_count { @has_finished(round, part) }
+  }
+
+  // No part is dealt twice until each has been dealt once.
+  claim if result is some(part) and was.rank == @rank and was.dealt < round.part_count {
+    part == was.dealt and @dealt == part + 1
+  }
+
+  if round.rank() < @rank { return none }
+  if round.rank() > @rank { self = Progress { rank: round.rank() } }
+
+  if @dealt < round.part_count {
+    @unfinished.push(@dealt)
+    @dealt += 1
+  } else if not @unfinished.is_empty() {
+    @unfinished.push(@unfinished.remove(0))
+  }
+
+  @unfinished.last()
+}
+
+// Several threads may finish the same part, but only the first has any effect.
+pub fn Progress.finish_part(edit self, round: Round, part: Size) {
+  spec was = old self
+  spec is_news = round.rank() == was.rank and part < was.dealt and not was.has_finished(round, part)
+
+  claim is_news or self == was
+  claim @rank == was.rank and @dealt == was.dealt and every other: Size {
+    @has_finished(round, other) == (was.has_finished(round, other) or (is_news and other == part))
+  }
+
+  if round.rank() != @rank { return }
+  at = @unfinished.find(part) else return
+  _ = @unfinished.remove(at)
+}
+
+// Splits a list of nodes into parts. They're numbered from its end, since children are best visited
+// before their parents.
+pub data Split { size: Size, per_part: Size } where per_part > 0
+
+// Makes about as many parts as each has nodes, so that a part is cheap both to deal and to repeat.
+pub fn Split.new(size: Size) -> Split { Split { size, per_part: max(size.isqrt(), 1) } }
+
+pub fn Split.count(self) -> Size { @size.ceil_div(@per_part) }
+
+// Returns where a part starts and ends.
+pub fn Split.bounds(self, part: Size) -> (Size, Size) {
+  end = @size - part * @per_part
+  (max(end - @per_part, 0), end)
+}
