@@ -113,8 +113,10 @@ fn compare_costs(change: Change, is_stopped: Bool, calls: [Call], fill: Fill, th
   (calm, expected) = with Gloves = large.plan.start(allowance, threads) {
     fill_rooms(large, fill, threads)
     cost = cost_of(() => {
-      make_change(large, change, is_stopped)
+      // A caller that gets ahead of a closing may have the whole city's allowance divided.
+      if is_stopped { make_change(large, change, is_stopped) }
       for caller in 0..callers { make_call(large, calls, caller) }
+      if not is_stopped { make_change(large, change, is_stopped) }
     })
 
     (cost, totals(large))
@@ -131,7 +133,9 @@ fn compare_costs(change: Change, is_stopped: Bool, calls: [Call], fill: Fill, th
     })
 
     expect totals(large) == expected
-    expect crowded.steps <= 3 * calm.steps
+
+    // A caller's own small change may take each of the others a step too.
+    expect crowded.steps <= 3 * calm.steps + callers * callers
     expect crowded.bytes <= 3 * calm.bytes
   }
 }

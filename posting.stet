@@ -91,7 +91,21 @@ internal fn help_revise_desks(tree: port Tree, desk_count: Size, revision: Revis
   while tree.next_part(progress_key, round) is some(desk) {
     tree.revise_desk(desk_key(desk), revision)
     post_news(tree, desk)
-    tree.finish_part(progress_key, round, desk)
+    tree.finish_part(progress_key, round, desk, 0)
+  }
+}
+
+// Flushes sealed nodes at every desk, with any other threads that are doing so.
+internal fn help_flush_desks(tree: port Tree, desk_count: Size, closing: Closing) {
+  nodes = closing.branch.nodes[..]
+  split = Split.new(nodes.size)
+  round = Round { revision: closing.number, job: :flushing, part_count: split.count() * desk_count }
+  while tree.next_part(progress_key, round) is some(part) {
+    desk = part % desk_count
+    (start, end) = split.bounds(part / desk_count)
+    tree.request_flush(desk_key(desk), nodes[start..end])
+    post_news(tree, desk)
+    tree.finish_part(progress_key, round, part, 0)
   }
 }
 

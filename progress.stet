@@ -8,7 +8,7 @@
 import ./counter { RevisionNumber }
 
 // A revision's rounds come in this order, though none has them all.
-pub type Job = revising_desks | lowering | raising
+pub type Job = revising_desks | flushing | adding_up | lowering | raising
 
 pub data Round { revision: RevisionNumber, job: Job, part_count: Size }
 
@@ -20,6 +20,8 @@ pub type Progress {
   pub readonly dealt: Size = 0,
   // The parts that have been dealt and not finished. The one that has waited longest is first.
   unfinished: List<Size> = [],
+  // Adds up what the finished parts came to, in a round that has any use for that.
+  pub readonly sum: i128 = 0,
 }
   claim @unfinished.all_distinct(part => part) and every part in @unfinished { part < @dealt }
 
@@ -33,7 +35,7 @@ pub spec fn Progress.has_finished(self, round: Round, part: Size) -> Bool {
 pub fn Progress.next_part(edit self, round: Round) -> Size? {
   spec was = old self
 
-  claim @rank == max(was.rank, round.rank())
+  claim @rank == max(was.rank, round.rank()) and @sum == if @rank == was.rank { was.sum } else { 0 }
   claim every part: Size { @has_finished(round, part) == was.has_finished(round, part) }
   claim match result {
     some(part) => not @has_finished(round, part)
@@ -59,11 +61,11 @@ pub fn Progress.next_part(edit self, round: Round) -> Size? {
 }
 
 // Several threads may finish the same part, but only the first has any effect.
-pub fn Progress.finish_part(edit self, round: Round, part: Size) {
+pub fn Progress.finish_part(edit self, round: Round, part: Size, sum: i128) {
   spec was = old self
   spec is_news = round.rank() == was.rank and part < was.dealt and not was.has_finished(round, part)
 
-  claim is_news or self == was
+  claim if is_news { @sum == was.sum + sum } else { self == was }
   claim @rank == was.rank and @dealt == was.dealt and every other: Size {
     @has_finished(round, other) == (was.has_finished(round, other) or (is_news and other == part))
   }
@@ -71,6 +73,14 @@ pub fn Progress.finish_part(edit self, round: Round, part: Size) {
   if round.rank() != @rank { return }
   at = @unfinished.find(part) else return
   _ = @unfinished.remove(at)
+  @sum += sum
+}
+
+// Returns what a finished round's parts came to, or none if a later round has begun.
+pub fn Progress.sum_of(self, round: Round) -> i128? {
+  claim result == if round.rank() == @rank { some(@sum) } else { none }
+
+  if round.rank() == @rank { @sum } else { none }
 }
 
 // Splits a list of nodes into parts. They're numbered from its end, since children are best visited

@@ -9,14 +9,14 @@ test "each part is dealt once, and then the unfinished ones in turn" {
   var progress = Progress {}
   expect progress.deal(round, 3) == [0, 1, 2]
 
-  progress.finish_part(round, 1)
+  progress.finish_part(round, 1, 10)
   expect progress.deal(round, 3) == [0, 2, 0]
 
-  for part in [0, 0, 1] { progress.finish_part(round, part) }
+  for part in [0, 0, 1] { progress.finish_part(round, part, 200) }
   expect progress.deal(round, 2) == [2, 2]
 
-  progress.finish_part(round, 2)
-  expect progress.next_part(round) is none
+  progress.finish_part(round, 2, 3_000)
+  expect progress.next_part(round) is none and progress.sum_of(round) == 3_210
 }
 
 test "a thread that's still in an earlier round gets no part, and finishes none" {
@@ -25,8 +25,9 @@ test "a thread that's still in an earlier round gets no part, and finishes none"
   var progress = Progress {}
   expect progress.deal(earlier, 1) == [0] and progress.deal(round, 3) == [0, 1, 2]
 
-  progress.finish_part(earlier, 0)
+  progress.finish_part(earlier, 0, 10)
   expect progress.next_part(earlier) is none and progress.next_part(round) == 0
+  expect progress.sum_of(earlier) is none and progress.sum_of(round) == 0
 }
 
 test "a list's parts have each item once, and begin at its end" (size: u16) {

@@ -376,8 +376,8 @@ pub fn finish_closing(closing: Closing) -> i128 {
         and nodes == closing.branch.nodes
         and total == own + closing.branch.inherited)
       or (last Steps.desk_count returned 0
-        and last tally.seal(_, sealed) returned sum
-        and sealed == closing
+        and last tally.seal(_, number, keys) returned sum
+        and (number == closing.number and keys == closing.keys.value)
         and total == sum + closing.branch.inherited)
   }
 
@@ -402,7 +402,7 @@ pub fn seal(closing: Closing) -> i128 {
     tally.try_to_carry(from: key, first: held_back) called
   }
 
-  tally.seal(Steps, closing)
+  tally.seal(Steps, closing.number, closing.keys.value)
 }
 
 // Without threads, an exact read flushes each listed node once, and adds up their own reports.

@@ -1,8 +1,8 @@
 // Revises the tree while reports go on, one lock at a time.
 //
 // A thread that finds a revision in its way doesn't wait for it, but makes the remaining steps
-// itself. So a caller that's slow, or is stopped partway, holds nobody up. The steps of a division
-// grow with the tree, so threads share those out, by progress.stet.
+// itself. So a caller that's slow, or is stopped partway, holds nobody up. The steps of a closing
+// or a division grow with the tree, so threads share those out, by progress.stet.
 
 part of tally
 
@@ -13,10 +13,7 @@ fn finish_current_revision(tree: port Tree) {
 internal fn finish_revision(tree: port Tree, revision: Revision) {
   desk_count = tree.desk_count(directory_key)
   match revision {
-    :closing(closing) => {
-      _ = finish_closing(tree, closing)
-      return
-    }
+    :closing(closing) => return help_close(tree, desk_count, closing)
     :division(_) if desk_count > 0 => help_revise_desks(tree, desk_count, revision)
     _ if desk_count > 0 => revise_desks(tree, desk_count, revision)
     :move(move) => relink(tree, move)
@@ -28,19 +25,47 @@ internal fn finish_revision(tree: port Tree, revision: Revision) {
   tree.end_revision(directory_key, revision.number())
 }
 
-// Returns the branch's last total. Sealed nodes take no more reports, so all threads get the same.
+// Returns the branch's last total, for the closing's own caller. That takes every step itself,
+// since it needs the total even if helpers end the closing first. Sealed nodes take no more
+// reports, so they get the same one.
 internal fn finish_closing(tree: port Tree, closing: Closing) -> i128 {
   desk_count = tree.desk_count(directory_key)
   own_total = if desk_count > 0 {
     revise_desks(tree, desk_count, :closing(closing))
     flush_desks(tree, closing.branch.nodes)
   } else {
-    seal(tree, closing)
+    seal(tree, closing.number, closing.keys.value)
   }
 
   total = own_total + closing.branch.inherited
   tree.end_closing(directory_key, closing.number, total)
   total
+}
+
+// Ends another thread's closing, with any others that are doing so.
+internal fn help_close(tree: port Tree, desk_count: Size, closing: Closing) {
+  Closing { number, branch, keys } = closing
+  if desk_count > 0 {
+    help_revise_desks(tree, desk_count, :closing(closing))
+    help_flush_desks(tree, desk_count, closing)
+  }
+
+  split = Split.new(keys.size)
+  round = Round { revision: number, job: :adding_up, part_count: split.count() }
+  while tree.next_part(progress_key, round) is some(part) {
+    (start, end) = split.bounds(part)
+    sum = if desk_count > 0 {
+      tree.own_total(directory_key, branch.nodes[start..end])
+    } else {
+      seal(tree, number, keys[start..end])
+    }
+
+    tree.finish_part(progress_key, round, part, sum)
+  }
+
+  // If a later round has begun, the closing has ended.
+  own_total = tree.sum_of(progress_key, round) else return
+  tree.end_closing(directory_key, number, own_total + branch.inherited)
 }
 
 // Each early return here means that another thread has already made all of the steps, since only a
@@ -79,11 +104,11 @@ internal fn attach(tree: port Tree, opening: Opening) {
   tree.add_counter(node.key, share, Uplink { parent: parent.key, slot, made_by: number })
 }
 
-// Seals a branch's counters, and returns the sum of their own reports.
-internal fn seal(tree: port Tree, closing: Closing) -> i128 {
+// Seals some counters of a branch that's closing, and returns the sum of their own reports.
+internal fn seal(tree: port Tree, closing: RevisionNumber, keys: [Size]) -> i128 {
   var total: i128 = 0
-  for key in reverse closing.keys {
-    (own_total, held_back) = tree.seal(key, closing.number)
+  for key in reverse keys {
+    (own_total, held_back) = tree.seal(key, closing)
     total += own_total
 
     // A closed link means that a later move has begun, so another thread has carried this.
@@ -107,13 +132,13 @@ internal fn redivide(tree: port Tree, division: Division) {
       }
     }
 
-    tree.finish_part(progress_key, lowering, part)
+    tree.finish_part(progress_key, lowering, part, 0)
   }
 
   raising = Round { ..lowering, job: :raising }
   while tree.next_part(progress_key, raising) is some(part) {
     (start, end) = split.bounds(part)
     for at in start..end { tree.raise_share(nodes[at].key, number, shares[at]) }
-    tree.finish_part(progress_key, raising, part)
+    tree.finish_part(progress_key, raising, part, 0)
   }
 }
