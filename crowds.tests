@@ -9,7 +9,7 @@ locked port Gloves = tally.Tree
 
 const room_count = 1_000
 const allowance = 100 * room_count
-const callers = 16
+const callers = 32
 
 data City { plan: Plan, north: Node, south: Node, rooms: List<Node>, annexes: List<Node> }
 

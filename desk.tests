@@ -1,3 +1,5 @@
+import sim
+
 const clinic = 1
 const other_clinic = 2
 const room = 3
@@ -86,4 +88,19 @@ test "the shares and twice the slack fit in the allowance" (allowance: Allowance
 
   desk = Desk.new(shape, allowance)
   expect desk.cells.sum(cell => cell.share) + 2 * desk.slack <= allowance
+}
+
+test "many threads can take the same long news, and it's only copied once" {
+  var desk = new_desk()
+  for _ in 0..1_000 { desk.report(root, 6) }
+
+  first = sim.bytes_allocated(() => { _ = desk.news() })
+  others = sim.bytes_allocated(() => {
+    for _ in 0..10 {
+      desk.report(root, 6)
+      _ = desk.news()
+    }
+  })
+
+  expect others < first
 }

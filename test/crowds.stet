@@ -9,7 +9,7 @@ import unix { Process }
 
 locked port Gloves = tally.Tree
 
-type Event = openings | opening_among_questions | closing_among_reports
+type Event = openings | opening_among_questions | closing_among_reports | full_closing
 
 // `threads` is the number that the tree is started with, and `callers` the number that call it.
 table Case          | event: Event             | rooms: Size | threads: Size | callers: Size {
@@ -18,6 +18,7 @@ table Case          | event: Event             | rooms: Size | threads: Size | c
   questions         | :opening_among_questions | 1_000_000   | 0             | 251
   numbered_closing  | :closing_among_reports   | 100_000     | 251           | 251
   closing           | :closing_among_reports   | 1_000_000   | 0             | 64
+  full_closing      | :full_closing            | 1_000_000   | 1             | 251
 }
 
 // All of the rooms are in the north, 25 to a clinic.
@@ -68,7 +69,12 @@ fn close_north(city: City, at_least: Int) {
   check(total >= at_least, "the north's last total lacks a report")
 }
 
-fn close_among_reports(city: City, case: Case, is_crowded: Bool) {
+// `earlier` is what each room has had reported before the threads begin.
+fn close_among_reports(city: City, case: Case, is_crowded: Bool, earlier: Int) {
+  if earlier != 0 {
+    for room in city.rooms { tally.report(Gloves, room, earlier) }
+  }
+
   cores.each(case.callers, caller => {
     thread: Size? = if case.threads > 0 { caller } else { none }
     for turn in 0..100 {
@@ -78,7 +84,7 @@ fn close_among_reports(city: City, case: Case, is_crowded: Bool) {
     }
   })
 
-  reported = 100 * case.callers
+  reported = 100 * case.callers + earlier * case.rooms
   if not is_crowded { close_north(city, at_least: reported) }
   totals = [tally.root, city.north, city.south].map(top => tally.exact_total(Gloves, top))
   check(totals == [reported, 0, 0], "a total is wrong after the closing")
@@ -95,7 +101,8 @@ fn run(case: Case, is_crowded: Bool) {
     match case.event {
       :openings => open_rooms(city, case, is_crowded)
       :opening_among_questions => open_among_questions(city, case, is_crowded)
-      :closing_among_reports => close_among_reports(city, case, is_crowded)
+      :closing_among_reports => close_among_reports(city, case, is_crowded, earlier: 0)
+      :full_closing => close_among_reports(city, case, is_crowded, earlier: 1)
     }
   }
 }
