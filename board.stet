@@ -3,8 +3,8 @@
 // A move takes effect here as it begins, all at once. The desks learn of it one at a time, and
 // until one has, its changes climb the old way. So the board moves those too, as they're posted.
 
-import ./desk { Entry, Posting, own_in, passed_in }
 import ./directory { Move, Node }
+import ./logbook { Batch, Entry, Posting, own_in, passed_in }
 import ./outline { root }
 import ./shape { Route }
 
@@ -61,9 +61,14 @@ pub fn Board.post(edit self, desk: Size, posting: Posting) {
       and @has_added(was, posting.entries[count - posting.first..])
   }
 
-  if posting.end() <= @entry_counts[desk] { return }
-  for entry in posting.entries[@entry_counts[desk] - posting.first..] { @add(entry) }
-  @entry_counts[desk] = posting.end()
+  for batch in posting.frozen { @add_batch(desk, batch.value) }
+  @add_batch(desk, posting.rest)
+}
+
+fn Board.add_batch(edit self, desk: Size, batch: Batch) {
+  if batch.end() <= @entry_counts[desk] { return }
+  for entry in batch.entries[@entry_counts[desk] - batch.first..] { @add(entry) }
+  @entry_counts[desk] = batch.end()
 }
 
 pub spec fn Board.has_added(self, was: Board, entries: [Entry]) -> Bool {

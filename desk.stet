@@ -10,6 +10,7 @@
 
 import ./counter { RevisionNumber }
 import ./directory { Division }
+import ./logbook { Entry, Posting, own_in, passed_in }
 import ./outline { Outline, total_after_change }
 import ./shape { Shape, root }
 import ./shares { Allowance }
@@ -24,24 +25,6 @@ pub type Cell {
 }
   claim -@share <= @pending <= @share
 
-// A change to what the board has for a node. `after_revision` is the last one that the desk had
-// made.
-pub data Entry { node: Size, passed: i128, own: i128, after_revision: RevisionNumber }
-
-// A desk's entries are numbered from 0, and `first` is the number of the first of these.
-pub data Posting { first: Size = 0, entries: List<Entry> = [] }
-
-pub fn Posting.end(self) -> Size { @first + @entries.size }
-
-// What some entries add to a node's total, and to the sum of its own reports.
-pub spec fn passed_in(entries: [Entry], node: Int) -> Int {
-  entries.sum(entry => if entry.node == node { entry.passed } else { 0 })
-}
-
-pub spec fn own_in(entries: [Entry], node: Int) -> Int {
-  entries.sum(entry => if entry.node == node { entry.own } else { 0 })
-}
-
 pub type Desk {
   pub readonly cells: List<Cell>,
   // The root's is never used.
@@ -53,7 +36,7 @@ pub type Desk {
   pub readonly sealed: List<Bool> = [],
   // The nodes that exact reads are waiting to have flushed, in order.
   pub readonly requested: List<Size> = [],
-  pub readonly log: Posting = Posting {},
+  pub readonly log: Posting = Posting.new(),
   pub readonly last_revision: RevisionNumber = 0,
   // This desk's part of the tree's allowance.
   pub readonly allowance: ProofOnly<Allowance>,
@@ -150,7 +133,8 @@ pub fn Desk.new(shape: Shape, allowance: Allowance) -> Desk {
 pub spec fn Desk.is_new(self, tree: Outline, allowance: Int) -> Bool {
   @allowance == allowance
     and (@outline == tree and @follows_outline() and @last_revision == 0)
-    and (@log == Posting {} and @requested.is_empty() and @sealed.is_empty())
+    and (@log.first == 0 and @log.entries.is_empty())
+    and (@requested.is_empty() and @sealed.is_empty())
     and every cell in @cells { cell.pending == 0 and cell.unposted == 0 and cell.own == 0 }
 }
 
@@ -161,7 +145,7 @@ pub fn Desk.is_sealed(self, node: Size) -> Bool { @sealed.get(node) == true }
 pub spec fn Desk.has_sealed(self, node: Int) -> Bool { @sealed.get(node) == true }
 
 // Whether the caller has to post the news before it returns.
-pub fn Desk.has_news(self) -> Bool { not (@log.entries.is_empty() and @requested.is_empty()) }
+pub fn Desk.has_news(self) -> Bool { not (@log.is_empty() and @requested.is_empty()) }
 
 // Makes the flushes that were requested, and returns all that may not have reached the board.
 pub fn Desk.news(edit self) -> Posting {
@@ -176,7 +160,7 @@ pub fn Desk.news(edit self) -> Posting {
   for at in 0..@requested.size { @flush(@requested[at]) }
 
   @requested.clear()
-  @log
+  @log.share()
 }
 
 // Asks for nodes to be flushed, last one first, by whoever next takes the news. If the desk's
@@ -444,11 +428,7 @@ fn Desk.set_share(edit self, node: Size, share: Allowance) {
 pub fn Desk.settle(edit self, end: Size) {
   claim @is_settled_to(old self, end)
 
-  if end <= @log.first { return }
-
-  // The log keeps its buffer, as `requested` does. New ones of many sizes doubled the memory used.
-  @log.entries.remove_range(0, end - @log.first)
-  @log.first = end
+  @log.settle(end)
 }
 
 pub spec fn Desk.is_settled_to(self, was: Desk, end: Int) -> Bool {
@@ -461,5 +441,5 @@ pub spec fn Desk.is_settled_to(self, was: Desk, end: Int) -> Bool {
 fn Desk.write(edit self, node: Size, passed: i128, own: i128) {
   proved require node < @cells.size
 
-  @log.entries.push(Entry { node, passed, own, after_revision: @last_revision })
+  @log.push(Entry { node, passed, own, after_revision: @last_revision })
 }

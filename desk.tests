@@ -11,8 +11,10 @@ fn new_desk() -> Desk {
   Desk.new(shape, 40)
 }
 
+fn Posting.listed(self) -> List<Entry> { @frozen.flat_map(batch => batch.entries) + @rest.entries }
+
 // Returns how much has climbed out of each node that's in the log.
-fn Desk.passed(self) -> List<(Int, i128)> { @log.entries.map(entry => (entry.node, entry.passed)) }
+fn Desk.passed(self) -> List<(Int, i128)> { @log.listed().map(entry => (entry.node, entry.passed)) }
 
 test "a change climbs only as far as it has to" {
   sign = each(1, -1)
@@ -43,9 +45,9 @@ test "a flush logs a node's own reports apart from its children's" {
   desk.report(room, 3)
   desk.report(clinic, 4)
   desk.request_flush([root, clinic, other_clinic, room])
-  expect desk.has_news() and desk.news().entries.size == 3
+  expect desk.has_news() and desk.news().listed().size == 3
   expect desk.passed() == [(room, 3), (clinic, 7), (root, 7)]
-  expect desk.log.entries.map(entry => entry.own) == [3, 4, 0]
+  expect desk.log.listed().map(entry => entry.own) == [3, 4, 0]
 }
 
 test "a cell holds back its whole share, and logs its own reports when they outgrow an Int" {
@@ -57,7 +59,7 @@ test "a cell holds back its whole share, and logs its own reports when they outg
   expect not desk.has_news()
 
   desk.report(node, Int.max_value() - share + 1)
-  expect desk.log.entries.sum(entry => entry.own) == i128(1) << 63
+  expect desk.log.listed().sum(entry => entry.own) == i128(1) << 63
   expect desk.passed().has((root, i128(1) << 63))
 }
 

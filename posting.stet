@@ -51,7 +51,7 @@ inline fn try_to_report_at(tree: port Tree, desk: Size, node: Node, amount: Int)
 
 internal fn post_news(tree: port Tree, desk: Size) {
   log = tree.news(desk_key(desk))
-  if log.entries.is_empty() { return }
+  if log.is_empty() { return }
   tree.post(directory_key, desk, log)
   tree.settle_desk(desk_key(desk), log.end())
 }

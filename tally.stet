@@ -16,12 +16,13 @@ part stripe, climbing, revising, posting, proofs/stripes
 
 import ./board { Board }
 import ./counter { Counter, RevisionNumber, Notice, Snapshot, Uplink }
-import ./desk { Desk, Posting, for_cells }
+import ./desk { Desk, for_cells }
 import ./directory {
   Branch, Closing, ClosingTurn, Directory, Division, Move, Opening, OpeningTurn, Rebooking,
   RebookingTurn, Revision, Turn,
 }
 import ./links { Link, Links }
+import ./logbook { Posting }
 import ./outline { Outline }
 import ./progress { Progress, Round, Split }
 import ./shape { Shape }

@@ -2,8 +2,9 @@
 // news that it took long ago, so every mark after the counted one has to stay fit to be posted.
 
 import ../board { credit, left_behind }
-import ../desk { Desk, own_in, passed_in }
+import ../desk { Desk }
 import ../directory { Move }
+import ../logbook { own_in, passed_in }
 import ../outline { Outline }
 import ../shares { Allowance }
 import ./mark {

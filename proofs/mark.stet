@@ -1,9 +1,10 @@
 // One desk at one time, beside the reports that it has been given. This shows that its steps
 // account for every report, and that it keeps no more than its allowance from the board.
 
-import ../desk { Desk, Entry, own_in, passed_in, pending_in }
+import ../desk { Desk, pending_in }
 import ../directory { Move, route_gives_new_totals }
 import ../shares { Allowance }
+import ../logbook { Entry, own_in, passed_in }
 import ../outline {
   Outline, total_after_change, total_after_growth, total_is_bounded, total_with_zeros,
 }

@@ -5,11 +5,12 @@
 // lines are all that's asked of that sequence.
 
 import ../board { Board }
-import ../desk { Desk, Posting, own_in }
+import ../desk { Desk }
 import ../directory {
   Closing, ClosingTurn, Directory, Move, OpeningTurn, RebookingTurn, Revision, Turn,
   route_gives_new_totals,
 }
+import ../logbook { Posting, own_in }
 import ../outline { Outline, root, total_of_merged, total_with_child }
 import ../shape { lists_open }
 import ../tally {

@@ -3,8 +3,8 @@
 // and what a finished call has achieved. office_calls.tests checks that they give the real calls'
 // totals.
 
-import ../desk { own_in }
 import ../directory { Closing, Revision }
+import ../logbook { own_in }
 import ../outline { root }
 import ../shape { lists_open }
 import ../tally { Node, Sealed, UnknownKey }
@@ -62,7 +62,7 @@ fn post_news(edit office: Office, desk: Size) {
 
   log = office.news(desk)
   taken: ProofOnly<When> = proof_only(When { at: before.marks.size })
-  if log.entries.is_empty() { return office.skip_post(desk, taken) }
+  if log.is_empty() { return office.skip_post(desk, taken) }
   office.post(desk, log, taken)
   office.settle_desk(desk, log.end())
 }
