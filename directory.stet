@@ -137,6 +137,8 @@ pub type Directory {
   // as those have needed.
   pub readonly inherited: List<i128> = [],
   pub readonly budget: Budget,
+  // Whether the nodes' counts are in counters, and not at desks.
+  has_counters: Bool,
   pub readonly last_revision: RevisionNumber = 0,
   pub readonly current_revision: Revision? = none,
 }
@@ -174,10 +176,11 @@ pub fn Directory.new(
   take keys: Frozen<List<Size>>,
   nodes_per_lock: [Size; lock_count],
   allowance: Allowance,
+  has_counters: Bool,
 ) -> Directory {
   require keys.size == shape.size()
 
-  Directory { shape, keys, nodes_per_lock, budget: Budget.new(allowance) }
+  Directory { shape, keys, nodes_per_lock, budget: Budget.new(allowance), has_counters }
 }
 
 pub fn Directory.has(self, node: Node) -> Bool { @keys.get(node.number) == node.key }
@@ -202,6 +205,15 @@ pub fn Directory.branch(self, top: Node) -> Branch {
 
   nodes = @shape.branch(top.number)
   Branch { inherited: nodes.sum(node => @inherited.get(node) else 0), nodes }
+}
+
+// Puts a branch's leaves last, and those that share a lock together. Threads that revise different
+// parts of the list then seldom want the same lock. Parents stay ahead of their children.
+fn Directory.group_by_lock(self, edit nodes: List<Size>) {
+  claim is_permutation(old nodes, nodes) and nodes.first() == (old nodes).first()
+
+  if not @has_counters or nodes.size <= lock_count { return }
+  nodes[1..].sort_by_int(node => if @shape.is_leaf(node) { @keys[node] % stripe_count } else { -1 })
 }
 
 pub fn Directory.keys_of(self, take numbers: List<Size>) -> List<Size> {
@@ -327,7 +339,8 @@ internal fn Directory.begin_closing(edit self, top: Node) -> ClosingTurn {
   if @current_revision is some(earlier) { return :behind(earlier) }
   if not @is_open(top) { return :closed }
 
-  branch = @branch(top)
+  var branch = @branch(top)
+  @group_by_lock(edit branch.nodes)
   keys = Frozen.of(@keys_of(branch.nodes))
   closing = Closing { number: @last_revision + 1, branch: Frozen.of(branch), keys }
   @last_revision += 1
@@ -386,7 +399,8 @@ fn Directory.begin_division(edit self) -> Revision {
   proved require @current_revision is none
   claim @has_begun_division(old self) and @current_revision == result
 
-  numbers = @shape.branch(root)
+  var numbers = @shape.branch(root)
+  @group_by_lock(edit numbers)
   nodes = Frozen.of(@nodes(numbers))
   shares = Frozen.of(@budget.divide(@shape, numbers))
   division = Revision.division(Division { number: @last_revision + 1, nodes, shares })

@@ -150,6 +150,21 @@ test "an exact read doesn't visit closed nodes" {
   }
 }
 
+test "a large branch's counters are sealed a lock at a time, and children before their parents" {
+  var plan = Plan.new()
+  north = plan.add(root)
+  clinics = List.filled_by(3, _ => plan.add(north))
+  rooms = List.filled_by(900, i => plan.add(clinics[i % 3], lock: i % 5))
+  with Gloves = plan.start(100_000) {
+    for room in rooms { report(Gloves, room, 1) }
+    expect close(Gloves, north) == 900
+
+    keys = Gloves.seal.calls.map(call => call.args.key)
+    expect keys[..900].chunks_by(key => key % tally.stripe_count).size == 5
+    expect keys[900..] == [clinics[2], clinics[1], clinics[0], north].map(node => Int(node.key))
+  }
+}
+
 type NextCall = report | move | open | close | rebook
 
 test "a closer that's stopped partway has its closing finished by the next call that meets it" {

@@ -87,8 +87,13 @@ pub fn Progress.sum_of(self, round: Round) -> i128? {
 // before their parents.
 pub data Split { size: Size, per_part: Size } where per_part > 0
 
+// A desk's lock is held for a whole part. If that's long, a crowd that's waiting for it stalls.
+const most_per_part = 256
+
 // Makes about as many parts as each has nodes, so that a part is cheap both to deal and to repeat.
-pub fn Split.new(size: Size) -> Split { Split { size, per_part: max(size.isqrt(), 1) } }
+pub fn Split.new(size: Size) -> Split {
+  Split { size, per_part: size.isqrt().clamp(1, most_per_part) }
+}
 
 pub fn Split.count(self) -> Size { @size.ceil_div(@per_part) }
 

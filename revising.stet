@@ -50,7 +50,7 @@ internal fn help_close(tree: port Tree, desk_count: Size, closing: Closing) {
     help_flush_desks(tree, desk_count, closing)
   }
 
-  split = Split.new(keys.size)
+  split = if desk_count > 0 { Split.new(keys.size) } else { split_counters(keys.size) }
   round = Round { revision: number, job: :adding_up, part_count: split.count() }
   while tree.next_part(progress_key, round) is some(part) {
     (start, end) = split.bounds(part)
@@ -66,6 +66,11 @@ internal fn help_close(tree: port Tree, desk_count: Size, closing: Closing) {
   // If a later round has begun, the closing has ended.
   own_total = tree.sum_of(progress_key, round) else return
   tree.end_closing(directory_key, number, own_total + branch.inherited)
+}
+
+// The directory lists counters by their locks, so a part of a long list is about one lock's.
+fn split_counters(size: Size) -> Split {
+  Split { size, per_part: max(Split.new(size).per_part, size / lock_count) }
 }
 
 // Each early return here means that another thread has already made all of the steps, since only a
@@ -122,7 +127,7 @@ internal fn seal(tree: port Tree, closing: RevisionNumber, keys: [Size]) -> i128
 // closed link means that another thread has made all of the steps.
 internal fn redivide(tree: port Tree, division: Division) {
   Division { number, nodes, shares } = division
-  split = Split.new(nodes.size)
+  split = split_counters(nodes.size)
   lowering = Round { revision: number, job: :lowering, part_count: split.count() }
   while tree.next_part(progress_key, lowering) is some(part) {
     (start, end) = split.bounds(part)

@@ -52,6 +52,9 @@ pub fn Shape.size(self) -> Size { @parents.size }
 
 pub fn Shape.parent(self, node: Size) -> Size? { @parents[node] }
 
+// Whether an open node has no open children.
+pub fn Shape.is_leaf(self, node: Size) -> Bool { @kin[node].youngest_child == root }
+
 // Returns the node itself if it's open, and otherwise the nearest open one above it.
 pub fn Shape.heir(self, node: Size) -> Size {
   require node < @parents.size

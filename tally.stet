@@ -93,7 +93,7 @@ pub fn Plan.start(self, allowance: Allowance, threads: Size = 0) -> List<Tree> {
 
   for_nodes = if desk_count > 0 { for_cells(allowance / desk_count) } else { allowance }
   stripes[directory_key].directory =
-    Box.of(Directory.new(@shape, @keys, @nodes_per_lock, for_nodes))
+    Box.of(Directory.new(@shape, @keys, @nodes_per_lock, for_nodes, has_counters: desk_count == 0))
   stripes
 }
 
