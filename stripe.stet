@@ -98,7 +98,8 @@ fn make_counters(shape: Shape, keys: [Size], allowance: Allowance) -> List<Tree>
   stripes
 }
 
-// Gives each stripe just the room that it will need.
+// Gives each stripe the room that it will need, and some for openings. Each thread has its own
+// heap, so lists that many threads had grown would leave their old memory unused.
 fn empty_stripes(shape: Shape, keys: [Size]) -> List<Tree> {
   claim result.size == stripe_count
   claim every stripe in result { stripe.counters.is_empty() and stripe.is_unused() }
@@ -111,7 +112,7 @@ fn empty_stripes(shape: Shape, keys: [Size]) -> List<Tree> {
 
   List.filled_by(stripe_count, stripe => {
     var counters = List<Counter>()
-    counters.reserve(counter_counts[stripe])
+    counters.reserve(counter_counts[stripe] + counter_counts[stripe] / 8)
     Tree { counters, links: Links.new(link_counts[stripe]) }
   })
 }
