@@ -3,6 +3,7 @@
 import sim
 import tasks
 import ./model { Model }
+import ./progress { Round }
 import ./tally {
   Allowance, BeneathItself, Closed, IsRoot, close, is_open, Node, Plan, children_of, directory_key,
   exact_total, move, open, parent_of, quick_total, rebook, report, root,
@@ -190,6 +191,38 @@ test "a closer that's stopped partway has its closing finished by the next call 
 
     expect not is_open(Gloves, room_1) and quick_total(Gloves, room_1) == 0
     expect totals([a, north, root]) == [0, 500, 500]
+  }
+}
+
+// The first round of clinic A's closing, and of the division that follows it. Each has three nodes,
+// and four desks if there are any.
+table Stop         | threads: Size | round: Round {
+  sealing          | 0             | Round { revision: 1, job: :adding_up, part_count: 3 }
+  lowering         | 0             | Round { revision: 2, job: :lowering, part_count: 3 }
+  sealing_at_desk  | 4             | Round { revision: 1, job: :revising_desks, part_count: 4 }
+  dividing_at_desk | 4             | Round { revision: 2, job: :revising_desks, part_count: 4 }
+}
+
+test "helpers that are stopped with parts of a closing or a division hold nobody up" {
+  City { plan, north, south, a, room_1, room_2 } = city()
+  stop = each(Stop.all)
+  with Gloves = plan.start(1_000, stop.threads) {
+    for thread in 0..4 {
+      for node in [room_1, room_2, a, south] { report(Gloves, node, 1, thread) }
+    }
+
+    :begun(closing) = Gloves.begin_closing(directory_key, a) else panic("nothing is in its way")
+    if stop.round.revision > closing.number { expect tally.finish_closing(Gloves, closing) == 12 }
+    for _ in 0..each(1, 2, 9) {
+      expect Gloves.next_part(tally.progress_key, stop.round) is not none
+    }
+
+    report(Gloves, open(Gloves, north), 500, thread: 1)
+    expect not is_open(Gloves, a) and totals([north, south, root]) == [512, 4, 516]
+
+    // The closing's own caller still gets its total, if it carries on later.
+    expect tally.finish_closing(Gloves, closing) == 12
+    expect totals([north, south, root]) == [512, 4, 516]
   }
 }
 
