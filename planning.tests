@@ -1,0 +1,93 @@
+// Goes on adding to a plan after trees have started from it.
+
+import runtime
+import sim
+import tasks
+import ./tally { Node, Plan, exact_total, open, report, root }
+
+locked port Gloves = tally.Tree
+locked port Masks = tally.Tree
+locked port Gowns = tally.Tree
+
+// Each place in a call where a node can be named.
+type Use =
+  | report
+  | numbered_report
+  | rebook_from
+  | rebook_to
+  | quick_total
+  | exact_total
+  | move
+  | move_beneath
+  | open_beneath
+  | close
+  | is_open
+  | parent_of
+  | children_of
+
+fn use_node(use: Use, node: Node, other: Node) {
+  match use {
+    :report => report(Gloves, node, 7)
+    :numbered_report => report(Gloves, node, 7, thread: 1)
+    :rebook_from => tally.rebook(Gloves, node, other, 7)
+    :rebook_to => tally.rebook(Gloves, other, node, 7)
+    :quick_total => _ = tally.quick_total(Gloves, node)
+    :exact_total => _ = exact_total(Gloves, node)
+    :move => tally.move(Gloves, node, other)
+    :move_beneath => tally.move(Gloves, other, node)
+    :open_beneath => _ = open(Gloves, node)
+    :close => _ = tally.close(Gloves, node)
+    :is_open => _ = tally.is_open(Gloves, node)
+    :parent_of => _ = tally.parent_of(Gloves, node)
+    :children_of => _ = tally.children_of(Gloves, node)
+  }
+}
+
+// `other` is a node that the tree does have, for the calls that name two.
+fn expect_unknown(node: Node, other: Node) {
+  sim.allow_panics(Use.all.size)
+  for use in Use.all {
+    expect tasks.isolated(() => use_node(use, node, other)) fails tasks.StopReport { .. }
+    expect runtime.last_stop()?.message == "the node isn't in this tree"
+  }
+}
+
+type Timing = before_the_opening | after_the_opening | after_the_closing
+
+test "a room that's planned after a tree has started isn't taken for one that the tree opened" {
+  var plan = Plan.new()
+  north = plan.add(root)
+  south = plan.add(root)
+  timing = each(Timing.all)
+  with Gloves = plan.start(100, threads: each(0, 4)) {
+    early: Node? = if timing is :before_the_opening { plan.add(south) } else { none }
+    annex = open(Gloves, north)
+    if timing is :after_the_closing { _ = tally.close(Gloves, annex) }
+    room = early else plan.add(south)
+
+    expect room != annex
+    expect_unknown(room, other: south)
+    expect [north, south, root].all(top => exact_total(Gloves, top) == 0)
+    expect tally.is_open(Gloves, annex) == (timing is not :after_the_closing)
+  }
+}
+
+test "trees that start after the plan has grown have its new room, and open equal nodes" {
+  var plan = Plan.new()
+  north = plan.add(root)
+  south = plan.add(root)
+  threads = each(0, 4)
+  with Gloves = plan.start(100, threads) {
+    annex = open(Gloves, north)
+    room = plan.add(south)
+    with Masks = plan.start(100, threads), Gowns = plan.start(100, threads) {
+      report(Masks, room, 7)
+      report(Gloves, annex, 5)
+      expect [north, south].map(top => exact_total(Gloves, top)) == [5, 0]
+      expect [north, south].map(top => exact_total(Masks, top)) == [0, 7]
+
+      opened = open(Masks, north)
+      expect open(Gowns, north) == opened and opened != room
+    }
+  }
+}
