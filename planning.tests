@@ -91,3 +91,91 @@ test "trees that start after the plan has grown have its new room, and open equa
     }
   }
 }
+
+// What makes a node the one that it is. Plans and openings are both counted from 0.
+type Identity = planned(Int) | opened(plan_size: Int, openings_before: Int)
+
+// Every node that has been made, whether by the plan or by a tree.
+type Made { nodes: List<(Node, Identity)> = [(root, Identity.planned(0))] }
+
+fn Made.planned(self) -> List<Node> {
+  @nodes.filter_map(((node, identity)) => if identity is :planned(_) { node } else { none })
+}
+
+// A u8 picks a parent, modulo the number of planned nodes.
+data Addition { parent: u8, lock: u8? }
+
+fn Made.add(edit self, edit plan: Plan, addition: Addition) {
+  planned = @planned()
+  lock = addition.lock.map(pick => tally.Lock(pick % 8))
+  @nodes.push((plan.add(planned[addition.parent % planned.size], lock), :planned(planned.size)))
+}
+
+type Step = add(Addition) | open_in_gloves | open_and_close_in_gloves | open_in_masks
+type Additions = List<Addition> where it.size <= 3
+type Steps = List<Step> where it.size <= 8
+
+test "a tree knows just the nodes that were planned before it started, and those that it opened" (
+  before: Additions,
+  between: Additions,
+  are_gloves_first: Bool,
+  steps: Steps,
+) {
+  var plan = Plan.new(), made = Made {}
+  for addition in before { made.add(edit plan, addition) }
+  early = (copy plan, made.nodes.size)
+  for addition in between { made.add(edit plan, addition) }
+  late = (copy plan, made.nodes.size)
+
+  (gloves_plan, gloves_size) = if are_gloves_first { early } else { late }
+  (masks_plan, masks_size) = if are_gloves_first { late } else { early }
+  with Gloves = gloves_plan.start(100, threads: each(0, 2)), Masks = masks_plan.start(100) {
+    var in_gloves = 0, in_masks = 0
+    for step in steps {
+      match step {
+        :add(addition) => made.add(edit plan, addition)
+        :open_in_masks => {
+          made.nodes.push((open(Masks, root), :opened(masks_size, in_masks)))
+          in_masks += 1
+        }
+        :open_in_gloves | :open_and_close_in_gloves => {
+          node = open(Gloves, root)
+          if step is :open_and_close_in_gloves { _ = tally.close(Gloves, node) }
+          made.nodes.push((node, :opened(gloves_size, in_gloves)))
+          in_gloves += 1
+        }
+      }
+    }
+
+    var reported = 0
+    for (node, identity) in made.nodes {
+      for (other, others_identity) in made.nodes {
+        expect (node == other) == (identity == others_identity)
+      }
+
+      is_in_gloves = match identity {
+        :planned(number) => number < gloves_size
+        :opened(plan_size, number) => plan_size == gloves_size and number < in_gloves
+      }
+
+      if is_in_gloves {
+        report(Gloves, node, 1, thread: 1)
+        reported += 1
+      } else {
+        expect_unknown(node, other: root)
+      }
+
+      if identity is :opened(_, _) { expect_no_place_in(plan, node) }
+    }
+
+    expect exact_total(Gloves, root) == reported
+  }
+}
+
+fn expect_no_place_in(plan: Plan, opened: Node) {
+  sim.allow_panics(1)
+  expect tasks.isolated(() => {
+    var grown = copy plan
+    grown.add(opened)
+  }) fails tasks.StopReport { .. }
+}
