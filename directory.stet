@@ -7,10 +7,21 @@ import ./shape { Route, Shape, has_parents_first, lists_open, lists_only_above }
 import ./shares { Allowance, Budget }
 import ./tally { deal_key, lock_count, stripe_count }
 
-// A node's number in the shape, and the key of its counter.
-pub type Node { internal number: Size, internal key: Size }
+// A node's number in the shape, and the key of its counter. A plan that goes on growing gives out
+// the same ones as its trees' openings do, so `opened_after` tells those nodes apart. It's 0 for a
+// planned node, and otherwise the number of planned nodes in the tree that opened it.
+pub type Node { internal number: Size, internal key: Size, internal opened_after: Size = 0 }
 
 pub Node is Equal
+
+// Whether the node could be in a tree that started with this many.
+internal fn Node.suits(self, plan_size: Size) -> Bool {
+  @opened_after == opened_after(@number, plan_size)
+}
+
+fn opened_after(number: Size, plan_size: Size) -> Size {
+  if number < plan_size { 0 } else { plan_size }
+}
 
 // All that a thread needs to finish a move. `lost` and `gained` are the ancestors that the branch
 // loses and gains.
@@ -131,6 +142,7 @@ pub type RebookingTurn = begun(Rebooking) | behind(Revision) | done
 pub type Directory {
   pub readonly shape: Shape,
   pub readonly keys: Frozen<List<Size>>,
+  pub readonly plan_size: Size,
   pub readonly nodes_per_lock: [Size; lock_count],
   // What each node has been left by the branches that closed directly beneath it, so that an exact
   // read needn't visit them, and what rebookings have given it or taken from it. It's only as long
@@ -180,10 +192,19 @@ pub fn Directory.new(
 ) -> Directory {
   require keys.size == shape.size()
 
-  Directory { shape, keys, nodes_per_lock, budget: Budget.new(allowance), has_counters }
+  Directory {
+    plan_size: keys.size,
+    shape,
+    keys,
+    nodes_per_lock,
+    budget: Budget.new(allowance),
+    has_counters,
+  }
 }
 
-pub fn Directory.has(self, node: Node) -> Bool { @keys.get(node.number) == node.key }
+pub fn Directory.has(self, node: Node) -> Bool {
+  @keys.get(node.number) == node.key and node.suits(@plan_size)
+}
 
 pub fn Directory.is_open(self, node: Node) -> Bool { not @shape.is_closed[node.number] }
 
@@ -273,7 +294,7 @@ internal fn Directory.begin_move(edit self, branch: Node, new_parent: Node) -> T
   :begun(move)
 }
 
-// The new node depends only on how many came before it, so it's the same in each of a plan's trees.
+// The new node depends only on the plan and on how many have opened, so it's the same in each tree.
 internal fn Directory.begin_opening(edit self, parent: Node) -> OpeningTurn {
   spec was = old self
 
@@ -311,7 +332,7 @@ internal fn Directory.begin_opening(edit self, parent: Node) -> OpeningTurn {
   key = deal_key(edit @nodes_per_lock, number % lock_count)
   @keys.edit_value(keys => keys.push(key))
   @last_revision += 1
-  opening = Opening { number: @last_revision, node: Node { number, key }, parent, share }
+  opening = Opening { number: @last_revision, node: @node(number), parent, share }
   @current_revision = Revision.opening(opening)
   :begun(opening)
 }
@@ -471,6 +492,8 @@ pub fn Directory.end_revision(edit self, number: RevisionNumber) {
   if number == @last_revision { @current_revision = none }
 }
 
-fn Directory.node(self, number: Size) -> Node { Node { number, key: @keys[number] } }
+fn Directory.node(self, number: Size) -> Node {
+  Node { number, key: @keys[number], opened_after: opened_after(number, @plan_size) }
+}
 
 fn Directory.nodes(self, numbers: [Size]) -> List<Node> { numbers.map(number => @node(number)) }

@@ -32,7 +32,7 @@ fn make_desks(shape: Shape, allowance: Allowance, count: Size) -> List<Tree> {
     result[desk_key(desk)].desk is some(made) and made.allowance * count <= allowance
   }
 
-  var stripes = List.filled_by(stripe_count, _ => Tree {})
+  var stripes = List.filled_by(stripe_count, _ => Tree { plan_size: shape.size() })
   for desk in 0..count {
     stripes[desk_key(desk)].desk = Desk.new(shape, allowance / count)
   }
@@ -117,7 +117,7 @@ fn Tree.the_desk(self) -> edit Desk { @desk else panic("the board counts the des
 internal fn Tree.report_at_desk(edit self, _key: Int, node: Node, amount: Int) -> Bool
     fails UnknownKey | Sealed {
   edit desk = @desk else fail UnknownKey {}
-  if node.number >= desk.size() { fail UnknownKey {} }
+  if node.number >= desk.size() or not node.suits(@plan_size) { fail UnknownKey {} }
   if desk.is_sealed(node.number) { fail Sealed {} }
   desk.report(node.number, amount)
   desk.has_news()

@@ -140,7 +140,7 @@ pub fn finish_revision(revision: Revision) {
 
 // On either kind of tree, no call changes a count or a parent that its caller didn't ask it to.
 pub fn changes_only_what_is_asked(call: Call) {
-  claim before Steps.gather(_, _) { call is :report(_, _, _) }
+  claim before Steps.gather(_, _, _) { call is :report(_, _, _) }
   claim before Steps.report_at_desk(_, _, _) { call is :report(_, _, _) }
   claim before Steps.begin_move(_, _, _) { call is :move(_, _) }
   claim before Steps.begin_opening(_, _) { call is :open(_) }
@@ -426,7 +426,7 @@ spec fn is_next_to_try(key: Int, node: Node) -> Bool {
 
 // A report is made once, with the caller's amount, at the caller's node or else at its heir.
 pub fn report(node: Node, amount: Int, thread: Size?) {
-  claim before Steps.gather(key, change) {
+  claim before Steps.gather(key, _, change) {
     is_next_to_try(key, node)
       and change == amount
       and not Steps.report_at_desk returned _
@@ -457,7 +457,7 @@ pub fn report(node: Node, amount: Int, thread: Size?) {
   }
 
   claim Steps.gather returned _ or Steps.report_at_desk returned _
-  claim after Steps.gather(key, _) returned some(notice) {
+  claim after Steps.gather(key, _, _) returned some(notice) {
     tally.carry(from: key, first: notice) returned _
   }
 

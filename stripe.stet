@@ -30,6 +30,8 @@ internal data Sealed {}
 
 // Make a locked port from this type, and provide it with the list of stripes from `Plan.start`.
 pub port type Tree {
+  // How many nodes the plan had at the start. Each stripe knows, so a report needs no other lock.
+  internal readonly plan_size: Size,
   internal readonly counters: List<Counter> = [],
   internal readonly links: Links = Links.new(0),
   internal readonly desk: Desk? = none,
@@ -113,7 +115,7 @@ fn empty_stripes(shape: Shape, keys: [Size]) -> List<Tree> {
   List.filled_by(stripe_count, stripe => {
     var counters = List<Counter>()
     counters.reserve(counter_counts[stripe] + counter_counts[stripe] / 8)
-    Tree { counters, links: Links.new(link_counts[stripe]) }
+    Tree { plan_size: keys.size, counters, links: Links.new(link_counts[stripe]) }
   })
 }
 
@@ -124,26 +126,27 @@ fn Tree.the_directory(self) -> edit Directory {
 }
 
 // A panic under a lock would end the whole process, so a caller's mistake is a failure here.
-fn Tree.check(self, key: Int) {
-  if key / stripe_count >= @counters.size { fail UnknownKey {} }
+fn Tree.check(self, key: Int, node: Node) {
+  if key / stripe_count >= @counters.size or not node.suits(@plan_size) { fail UnknownKey {} }
 }
 
-internal fn Tree.gather(edit self, key: Int, amount: Int) -> Notice? fails UnknownKey | Sealed {
+internal fn Tree.gather(edit self, key: Int, node: Node, amount: Int) -> Notice?
+    fails UnknownKey | Sealed {
   claim @counters.size == old @counters.size and every at, counter in @counters {
     counter.own_count()
       == (old @counters)[at].own_count()
         + if succeeds and at == key / stripe_count { amount } else { 0 }
   }
 
-  @check(key)
+  @check(key, node)
   edit counter = @at(key)
   if counter.is_sealed() { fail Sealed {} }
   counter.gather(amount)
 }
 
 // Also returns whether the node is sealed.
-internal fn Tree.total(self, key: Int) -> (i128, Bool) fails UnknownKey {
-  @check(key)
+internal fn Tree.total(self, key: Int, node: Node) -> (i128, Bool) fails UnknownKey {
+  @check(key, node)
   counter = @at(key)
   (counter.total(), counter.is_sealed())
 }

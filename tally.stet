@@ -34,9 +34,10 @@ pub type Allowance = shares.Allowance
 // The number of one of a tree's locks.
 pub type Lock = Int where 0 <= it < lock_count
 
-// Refers to a node in any tree that's started from its plan or, if it was opened, that has had the
-// same openings. Nothing ties it to those, so in another tree it either causes a panic or means
-// some other node.
+// Refers to a node in any tree that started from its plan after it was added or, if it was opened,
+// that started from the same nodes and has had the same openings. A planned node is never equal to
+// an opened one. Nothing ties a node to its plan, so in a tree from another it either causes a
+// panic or means some other node.
 pub type Node = directory.Node
 
 // The top of every tree. Its total is the grand total.
@@ -69,6 +70,7 @@ pub fn Plan.new() -> Plan {
 // Adds a node beneath `parent`. Nodes are dealt out to the locks in turn, unless you choose one.
 // That has no effect on a tree that's started with `threads`.
 pub fn Plan.add(edit self, parent: Node, lock: Lock? = none) -> Node {
+  require parent.opened_after == 0, "the parent was opened, and isn't in the plan"
   require @keys.get(parent.number) == parent.key, "the parent is from another plan"
   claim result.number == old @keys.size and @keys == old @keys + [result.key]
   claim @shape.outline == (old @shape.outline).with_child(parent.number)
@@ -80,6 +82,7 @@ pub fn Plan.add(edit self, parent: Node, lock: Lock? = none) -> Node {
 }
 
 // Returns a new tree with every count at 0, to provide a port with. One plan can start many trees.
+// Nodes that are added to the plan afterward aren't in this one.
 //
 // If you pass the number of `threads` that will report, each gets its own part of every node's
 // count, and of the allowance. Their reports then don't get in each other's way.
@@ -123,7 +126,7 @@ fn report_late(tree: port Tree, node: Node, amount: Int, thread: Size?) {
 inline fn report_at(tree: port Tree, node: Node, amount: Int, thread: Size?) fails Sealed {
   if thread is some(own) and try_to_report_at(tree, own % lock_count, node, amount) { return }
 
-  overflow = tree.gather(node.key, amount) catch UnknownKey {} {
+  overflow = tree.gather(node.key, node, amount) catch UnknownKey {} {
     if try_to_report_at(tree, 0, node, amount) { return }
     panic(unknown_node)
   }
@@ -150,7 +153,7 @@ pub fn rebook(tree: port Tree, from: Node, to: Node, amount: Int) {
 // Returns the total of a node and everything beneath it, give or take the tree's allowance. A
 // closed node's is 0.
 pub fn quick_total(tree: port Tree, node: Node) -> i128 {
-  (total, is_sealed) = tree.total(node.key) catch _ {
+  (total, is_sealed) = tree.total(node.key, node) catch _ {
     return tree.posted_total(directory_key, node) catch _ { panic(unknown_node) }
   }
 
@@ -211,8 +214,8 @@ pub fn move(tree: port Tree, branch: Node, new_parent: Node) fails BeneathItself
   }
 }
 
-// Adds a node beneath `parent`, with a count of 0, and returns it. Trees from one plan that are
-// given the same openings and closings, in the same order, return equal nodes.
+// Adds a node beneath `parent`, with a count of 0, and returns it. Trees from one plan return equal
+// nodes if it didn't grow between their starts, and they get the same openings in the same order.
 pub fn open(tree: port Tree, parent: Node) -> Node fails Closed {
   loop {
     turn = tree.begin_opening(directory_key, parent) catch _ { panic(unknown_node) }

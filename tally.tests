@@ -155,7 +155,7 @@ test "a branch can't be moved beneath itself" {
 test "a reporter that's stopped after its first step holds nobody up" {
   City { plan, room, .. } = city()
   with Gloves = plan.start(40) {
-    expect Gloves.gather(room.key, 500) is not none
+    expect Gloves.gather(room.key, room, 500) is not none
 
     report(Gloves, room, 1)
     expect quick_total(Gloves, root) == 500 and exact_total(Gloves, root) == 501

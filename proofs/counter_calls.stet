@@ -31,7 +31,7 @@ pub fn report(edit counters: Counters, node: Node, amount: Int) {
     and counters.past.current == was.current
 
   number: ProofOnly<Number> = proof_only(Number { of: node.number })
-  if counters.gather(node.key, amount, number) is some(notice) {
+  if counters.gather(node, amount) is some(notice) {
     carry(edit counters, node.key, notice, number)
   }
 }

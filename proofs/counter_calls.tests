@@ -27,7 +27,7 @@ test "the proved calls do just what the real ones do" (
       step_in_both(edit proved, edit nodes, step)
       for node in nodes {
         stripe = proved.stripes[node.key % tally.stripe_count]
-        expect Real.total(node.key) == stripe.total(node.key)
+        expect Real.total(node.key, node) == stripe.total(node.key, node)
         expect Real.notice(node.key) is none and stripe.notice(node.key) is none
         expect node == tally.root or Real.attachment(node.key) == stripe.attachment(node.key)
       }

@@ -187,20 +187,18 @@ pub fn Counters.start(plan: Plan, allowance: Allowance) -> Counters {
   }
 }
 
-pub fn Counters.gather(edit self, key: Size, amount: Int, node: ProofOnly<Number>) -> Notice? {
+pub fn Counters.gather(edit self, node: Node, amount: Int) -> Notice? {
   spec was = old @past
+  spec at = node.number
 
-  proved require @past.keys.get(node.of) == key, @past.estate.is_open(node.of)
-  claim @past
-    == was.with_counter(node.of, @past.seats[node.of].counter).with_report(node.of, amount)
-  claim @past.seats[node.of].counter.owes(result)
+  proved require @past.has(node), @past.estate.is_open(at)
+  claim @past == was.with_counter(at, @past.seats[at].counter).with_report(at, amount)
+  claim @past.seats[at].counter.owes(result)
 
-  notice = @stripes[key % stripe_count].gather(key, amount) catch _ { never }
-  spec counter = counter_at(@stripes, key)
-  proof report_adds_up(
-    was.seats, was.tree, was.reported, was.estate.rebooked, node.of, counter, amount,
-  )
-  @past = proof_only(was.with_counter(node.of, counter).with_report(node.of, amount))
+  notice = @stripes[node.key % stripe_count].gather(node.key, node, amount) catch _ { never }
+  spec counter = counter_at(@stripes, node.key)
+  proof report_adds_up(was.seats, was.tree, was.reported, was.estate.rebooked, at, counter, amount)
+  @past = proof_only(was.with_counter(at, counter).with_report(at, amount))
   notice
 }
 
