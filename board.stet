@@ -52,6 +52,7 @@ pub fn Board.post(edit self, desk: Size, posting: Posting) {
   spec count = was.entry_counts[desk]
   spec end = posting.first + posting.entries.size
 
+  require posting.first <= @entry_counts[desk]
   claim @last_move == was.last_move
   claim if end <= count {
     identical(self, was)
@@ -61,11 +62,66 @@ pub fn Board.post(edit self, desk: Size, posting: Posting) {
       and @has_added(was, posting.entries[count - posting.first..])
   }
 
-  for batch in posting.frozen { @add_batch(desk, batch.value) }
+  if posting.end() <= @entry_counts[desk] { return }
+  for batch in posting.frozen {
+    invariant @has_posted_part(was, desk, posting)
+
+    spec before = self
+    @add_batch(desk, batch.value)
+    proof batch_extends_part(was, before, self, desk, posting, batch.value)
+  }
+
+  spec before = self
   @add_batch(desk, posting.rest)
+  proof batch_extends_part(was, before, self, desk, posting, posting.rest)
+}
+
+// Whether just the posting's next entries have been added, as far as the desk's count now says.
+spec fn Board.has_posted_part(self, was: Board, desk: Size, posting: Posting) -> Bool {
+  @entry_counts.get(desk) is some(end)
+    and was.entry_counts.get(desk) is some(start)
+    and posting.first <= start <= end <= posting.first + posting.entries.size
+    and @entry_counts == was.entry_counts.with_item_at(desk, end)
+    and @last_move == was.last_move
+    and @has_added(was, posting.entries[start - posting.first..end - posting.first])
+}
+
+spec fn Board.has_added_batch(self, was: Board, desk: Size, batch: Batch) -> Bool {
+  start = was.entry_counts.get(desk) else return false
+  if batch.first + batch.entries.size <= start { return identical(self, was) }
+
+  batch.first <= start
+    and @entry_counts.get(desk) is some(end)
+    and end == batch.first + batch.entries.size
+    and @entry_counts == was.entry_counts.with_item_at(desk, end)
+    and @last_move == was.last_move
+    and @has_added(was, batch.entries[start - batch.first..])
+}
+
+proof fn batch_extends_part(
+  was: Board,
+  before: Board,
+  after: Board,
+  desk: Size,
+  posting: Posting,
+  batch: Batch,
+) {
+  require before.has_posted_part(was, desk, posting), after.has_added_batch(before, desk, batch)
+  require batch.is_part_of(posting.first, posting.entries)
+  claim after.has_posted_part(was, desk, posting)
+
+  (start, middle, end) =
+    (was.entry_counts[desk], before.entry_counts[desk], after.entry_counts[desk])
+  if end > middle {
+    prove posting.entries[start - posting.first..end - posting.first]
+      == posting.entries[start - posting.first..middle - posting.first]
+        + batch.entries[middle - batch.first..]
+  }
 }
 
 fn Board.add_batch(edit self, desk: Size, batch: Batch) {
+  claim @has_added_batch(old self, desk, batch)
+
   if batch.end() <= @entry_counts[desk] { return }
   for entry in batch.entries[@entry_counts[desk] - batch.first..] { @add(entry) }
   @entry_counts[desk] = batch.end()

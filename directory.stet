@@ -156,6 +156,7 @@ pub type Directory {
 }
   claim if @current_revision is some(revision) { revision.number() == @last_revision }
   claim @keys.size == @shape.size() and @inherited.size <= @shape.size()
+  claim 0 < @plan_size <= @keys.size
   // A branch stays just as it was listed until its closing ends.
   claim if @current_revision is some(:closing(closing)) {
     closing.branch.nodes.first() is some(top) and closing.branch.is_of(top, @shape, @inherited)
@@ -165,8 +166,11 @@ pub type Directory {
   claim if @current_revision is some(:division(division)) {
     division.is_of(@shape.outline, @shape.is_closed, @keys.value)
       and division.shares.sum() + @budget.spares.sum() <= @budget.allowance
+      and every node in division.nodes { node.suits(@plan_size) }
   }
-  claim every method { @budget.allowance == old @budget.allowance }
+  claim every method {
+    @budget.allowance == old @budget.allowance and @plan_size == old @plan_size
+  }
   claim every method except [begin_opening] { @nodes_per_lock == old @nodes_per_lock }
   // Nothing but a new revision or a rebooking changes the tree, and nothing but a revision's end
   // lets another begin.
@@ -203,6 +207,9 @@ pub fn Directory.new(
 }
 
 pub fn Directory.has(self, node: Node) -> Bool {
+  // A node that was planned after the tree started is never one of its own, whatever has opened.
+  claim if node.opened_after == 0 and node.number >= @plan_size { not result }
+
   @keys.get(node.number) == node.key and node.suits(@plan_size)
 }
 
@@ -232,6 +239,8 @@ pub fn Directory.branch(self, top: Node) -> Branch {
 // parts of the list then seldom want the same lock. Parents stay ahead of their children.
 fn Directory.group_by_lock(self, edit nodes: List<Size>) {
   claim is_permutation(old nodes, nodes) and nodes.first() == (old nodes).first()
+  claim every node: Size { nodes.has(node) == (old nodes).has(node) }
+  claim nodes.all_distinct(node => node) == (old nodes).all_distinct(node => node)
 
   if not @has_counters or nodes.size <= lock_count { return }
   nodes[1..].sort_by_int(node => if @shape.is_leaf(node) { @keys[node] % stripe_count } else { -1 })
@@ -307,6 +316,7 @@ internal fn Directory.begin_opening(edit self, parent: Node) -> OpeningTurn {
     :begun(opening) => was.current_revision is none
       and (opening.parent, opening.number, opening.node.number)
         == (parent, was.last_revision + 1, was.shape.size())
+      and (opening.node.opened_after != 0 and @has(opening.node))
       and @current_revision == Revision.opening(opening)
       and (@keys == was.keys + [opening.node.key] and @inherited == was.inherited)
       and @shape.outline == was.shape.outline.with_child(parent.number)
@@ -423,6 +433,7 @@ fn Directory.begin_division(edit self) -> Revision {
   var numbers = @shape.branch(root)
   @group_by_lock(edit numbers)
   nodes = Frozen.of(@nodes(numbers))
+  prove numbers_of(nodes.value) == numbers
   shares = Frozen.of(@budget.divide(@shape, numbers))
   division = Revision.division(Division { number: @last_revision + 1, nodes, shares })
   @last_revision += 1

@@ -20,6 +20,7 @@ fn make_desks(shape: Shape, allowance: Allowance, count: Size) -> List<Tree> {
   require count > 0
   proved require count <= lock_count
   claim result.size == stripe_count and every stripe in result { stripe.counters.is_empty() }
+  claim every stripe in result { stripe.plan_size == shape.size() }
   claim every desk in 0..count {
     result[desk_key(desk)].desk is some(made) and made.is_new(shape.outline, allowance / count)
   }

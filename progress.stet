@@ -95,10 +95,26 @@ pub fn Split.new(size: Size) -> Split {
   Split { size, per_part: size.isqrt().clamp(1, most_per_part) }
 }
 
-pub fn Split.count(self) -> Size { @size.ceil_div(@per_part) }
+pub fn Split.count(self) -> Size {
+  // So the parts reach from the list's end to its start.
+  claim @start(-1) == @size and @start(result - 1) == 0
+
+  @size.ceil_div(@per_part)
+}
 
 // Returns where a part starts and ends.
 pub fn Split.bounds(self, part: Size) -> (Size, Size) {
+  claim result.0 == @start(part) and result.1 == @start(part - 1) and result.1 <= @size
+
   end = @size - part * @per_part
   (max(end - @per_part, 0), end)
+}
+
+// The parts lie end to end, so each node is in just one.
+pub spec fn Split.start(self, part: Int) -> Int { max(@size - (part + 1) * @per_part, 0) }
+
+pub spec fn Split.has(self, part: Int, at: Int) -> Bool { @start(part) <= at < @start(part - 1) }
+
+pub spec fn Split.is_part(self, part: Int, nodes: [Size], whole: [Size]) -> Bool {
+  @start(part) <= @start(part - 1) <= whole.size and nodes == whole[@start(part)..@start(part - 1)]
 }

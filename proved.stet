@@ -3,7 +3,8 @@
 
 import ./counter { Notice, Snapshot, Uplink }
 import ./directory { Closing, Division, Move, Opening, Rebooking, Revision }
-import ./tally { Node, Sealed, desk_key, directory_key }
+import ./progress { Job, Round, Split }
+import ./tally { Node, Sealed, desk_key, directory_key, progress_key }
 
 locked port Steps = tally.Tree
 
@@ -75,11 +76,19 @@ pub fn any_call(call: Call) {
 
   claim after Steps.report_at_desk(key, _, _) returned true { Steps.news(key) called }
 
-  // The claims on `revise_desks`, below, say that it reaches every desk and posts its news.
+  // There's one record of who has done which part.
+  claim before Steps.next_part(key, _) { key == progress_key }
+  claim before Steps.finish_part(key, _, _, _) { key == progress_key }
+  claim before Steps.sum_of(key, _) { key == progress_key }
+
+  // The claims on these two functions, below, say that every desk is reached and its news posted.
   claim before Steps.end_revision(_, number) {
     last Steps.desk_count returned count
       and (count == 0
         or (last tally.revise_desks(_, desks, told) returned _
+          and desks == count
+          and told.number() == number)
+        or (last tally.help_revise_desks(_, desks, told) returned _
           and desks == count
           and told.number() == number))
   }
@@ -107,6 +116,34 @@ pub fn revise_desks(desk_count: Size, revision: Revision) {
   tally.revise_desks(Steps, desk_count, revision)
 }
 
+// Whether this is the part that the caller was last dealt.
+spec fn was_dealt(round: Round, part: Size) -> Bool {
+  last Steps.next_part(_, asked) returned some(dealt) and asked == round and dealt == part
+}
+
+// Whether the caller has been told that all of a round's parts are finished.
+spec fn has_seen_end_of(round: Round) -> Bool {
+  any Steps.next_part(_, asked) returned none { asked == round }
+}
+
+// When threads share that out, a desk only counts as finished once one of them has done both for
+// it, and none returns until every desk has.
+pub fn help_revise_desks(desk_count: Size, revision: Revision) {
+  spec ours = Round { revision: revision.number(), job: :revising_desks, part_count: desk_count }
+
+  claim before Steps.finish_part(_, round, desk, _) {
+    round == ours
+      and was_dealt(round, desk)
+      and last Steps.revise_desk(key, told) returned _
+      and (key == desk_key(desk) and identical(told, revision))
+      and has_posted_all_news()
+  }
+
+  claim has_seen_end_of(ours)
+
+  tally.help_revise_desks(Steps, desk_count, revision)
+}
+
 // A revision is only ended once its steps have been made, at every desk or on the counters. Only a
 // closing's own last step ends one of those.
 pub fn finish_revision(revision: Revision) {
@@ -115,9 +152,12 @@ pub fn finish_revision(revision: Revision) {
       and revision is not :closing(_)
       and last Steps.desk_count returned count
       and if count > 0 {
-        last tally.revise_desks(_, desks, told) returned _
-          and desks == count
-          and identical(told, revision)
+        (last tally.revise_desks(_, desks, told) returned _
+            and desks == count
+            and identical(told, revision))
+          or (last tally.help_revise_desks(_, desks, told) returned _
+            and desks == count
+            and identical(told, revision))
       } else {
         match revision {
           :move(ours) => last tally.relink(_, done) returned _ and done == ours
@@ -130,7 +170,8 @@ pub fn finish_revision(revision: Revision) {
   }
 
   claim if revision is :closing(ours) {
-    tally.finish_closing(closing: ours) returned _
+    last Steps.desk_count returned count
+      and tally.help_close(desk_count: count, closing: ours) returned _
   } else {
     Steps.end_revision(directory_key, revision.number()) called
   }
@@ -151,6 +192,7 @@ pub fn changes_only_what_is_asked(call: Call) {
   claim before tally.attach(_, opening) { is_from_directory(:opening(opening)) }
   claim before tally.redivide(_, division) { is_from_directory(:division(division)) }
   claim before tally.finish_closing(_, closing) { is_from_directory(:closing(closing)) }
+  claim before tally.help_close(_, _, closing) { is_from_directory(:closing(closing)) }
 
   // A count is only shifted as part of a move or a rebooking that the directory has handed out.
   claim before tally.relink(_, move) { is_from_directory(:move(move)) }
@@ -325,21 +367,33 @@ pub fn attach(opening: Opening) {
 }
 
 // Without threads, no share is raised until each has been lowered, and its excess absorbed.
+// Threads share that out, so it's claimed of each part, and of the order of the two rounds.
 pub fn redivide(division: Division) {
+  spec split = tally.split_counters(division.nodes.size)
+  spec lowering = Round { revision: division.number, job: :lowering, part_count: split.count() }
+
   claim before Steps.raise_share(key, number, share) {
     number == division.number
       and any at, node in division.nodes { node.key == key and division.shares.get(at) == share }
   }
 
-  claim before Steps.raise_share(_, _, _) {
-    every at, node in division.nodes {
-      any Steps.lower_share(key, number, share) returned _ {
-        key == node.key and number == division.number and division.shares.get(at) == share
-      }
-    }
+  claim before Steps.raise_share(_, _, _) { has_seen_end_of(lowering) }
+  claim before Steps.next_part(_, round) {
+    round == lowering
+      or (round == Round { ..lowering, job: :raising } and has_seen_end_of(lowering))
   }
 
-  claim before Steps.raise_share(_, _, _) {
+  claim before Steps.finish_part(_, round, part, _) {
+    was_dealt(round, part)
+      and (round != lowering or every at, node in division.nodes {
+        not split.has(part, at)
+          or any Steps.lower_share(key, number, share) returned _ {
+            key == node.key and number == division.number and division.shares.get(at) == share
+          }
+      })
+  }
+
+  claim before Steps.finish_part(_, _, _, _) {
     after Steps.lower_share(key, _, _) returned some(notice) {
       tally.try_to_carry(from: key, first: notice) returned true
     }
@@ -392,17 +446,85 @@ pub fn finish_closing(closing: Closing) -> i128 {
   tally.finish_closing(Steps, closing)
 }
 
-// Without threads, a closing seals each of its nodes once, and adds up their own reports.
-pub fn seal(closing: Closing) -> i128 {
-  claim Steps.seal.calls.map(call => Int(call.args.key))
-    == closing.keys.reversed().map(key => Int(key))
+// Helpers end a closing with the sum of its parts and what the nodes had inherited. A part's sum is
+// that of its nodes' own reports, once those are sealed and, with threads, flushed at every desk.
+pub fn help_close(desk_count: Size, closing: Closing) {
+  spec size = closing.keys.size
+  spec split = if desk_count > 0 { Split.new(size) } else { tally.split_counters(size) }
+  spec adding_up = Round { revision: closing.number, job: :adding_up, part_count: split.count() }
+
+  claim before tally.help_flush_desks(_, desks, flushed) {
+    (desks == desk_count and flushed == closing)
+      and tally.help_revise_desks(desk_count: desks, revision: Revision.closing(closing)) returned _
+  }
+
+  claim before Steps.next_part(_, round) {
+    round.job != :adding_up or desk_count == 0 or tally.help_flush_desks returned _
+  }
+
+  claim before Steps.finish_part(_, round, part, sum) {
+    round.job != :adding_up
+      or (round == adding_up
+        and was_dealt(round, part)
+        and if desk_count > 0 {
+          last Steps.own_total(_, nodes) returned own
+            and (own == sum and split.is_part(part, nodes, closing.branch.nodes))
+        } else {
+          last tally.seal(_, number, keys) returned own
+            and (own == sum and number == closing.number)
+            and split.is_part(part, keys, closing.keys.value)
+        })
+  }
+
+  claim before Steps.sum_of(_, round) { round == adding_up and has_seen_end_of(round) }
+  claim before Steps.end_closing(key, number, total) {
+    (key == directory_key and number == closing.number)
+      and last Steps.sum_of returned some(sum)
+      and total == sum + closing.branch.inherited
+  }
+
+  claim Steps.end_closing called or last Steps.sum_of returned none
+
+  tally.help_close(Steps, desk_count, closing)
+}
+
+// Each part is some of the nodes at one desk, and only counts as finished once those are posted.
+pub fn help_flush_desks(desk_count: Size, closing: Closing) {
+  spec split = Split.new(closing.branch.nodes.size)
+
+  claim before Steps.next_part(_, round) {
+    (round.revision, round.job) == (closing.number, Job.flushing)
+      and round.part_count == split.count() * desk_count
+  }
+
+  claim before Steps.finish_part(_, round, part, _) {
+    desk_count > 0
+      and was_dealt(round, part)
+      and last Steps.request_flush(key, nodes) returned _
+      and key == desk_key(part % desk_count)
+      and split.is_part(part / desk_count, nodes, closing.branch.nodes)
+  }
+
+  claim before Steps.finish_part(_, _, _, _) {
+    (after Steps.request_flush(key, _) returned _ { Steps.news(key) called })
+      and has_posted_all_taken()
+  }
+
+  claim last Steps.next_part returned none
+
+  tally.help_flush_desks(Steps, desk_count, closing)
+}
+
+// Without threads, a closing seals each of these nodes once, and adds up their own reports.
+pub fn seal(closing: Size, keys: [Size]) -> i128 {
+  claim Steps.seal.calls.map(call => Int(call.args.key)) == keys.reversed().map(key => Int(key))
   claim result == Steps.seal.calls.sum(call => call.result?.0 else 0)
-  claim before Steps.seal(_, number) { number == closing.number }
+  claim before Steps.seal(_, number) { number == closing }
   claim after Steps.seal(key, _) returned (_, some(held_back)) {
     tally.try_to_carry(from: key, first: held_back) called
   }
 
-  tally.seal(Steps, closing.number, closing.keys.value)
+  tally.seal(Steps, closing, keys)
 }
 
 // Without threads, an exact read flushes each listed node once, and adds up their own reports.

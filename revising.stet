@@ -69,7 +69,7 @@ internal fn help_close(tree: port Tree, desk_count: Size, closing: Closing) {
 }
 
 // The directory lists counters by their locks, so a part of a long list is about one lock's.
-fn split_counters(size: Size) -> Split {
+internal fn split_counters(size: Size) -> Split {
   Split { size, per_part: max(Split.new(size).per_part, size / lock_count) }
 }
 

@@ -78,12 +78,13 @@ fn make_counters(shape: Shape, keys: [Size], allowance: Allowance) -> List<Tree>
 
   claim every at, stripe in result { stripe.counters.size == count_in(keys, at) }
   claim are_linked(result, keys, shape.outline, keys.size)
-  claim result.size == stripe_count and every stripe in result { stripe.is_unused() }
+  claim result.size == stripe_count and every stripe in result { stripe.is_unused(keys.size) }
 
   var stripes = empty_stripes(shape, keys)
   divided = shares.divide(allowance, shape)
   for node, share in divided {
-    invariant stripes.size == stripe_count and every stripe in stripes { stripe.is_unused() }
+    invariant stripes.size == stripe_count
+      and every stripe in stripes { stripe.is_unused(keys.size) }
     invariant every at, stripe in stripes { stripe.counters.size == count_in(keys[..node], at) }
     invariant every done in 0..node { is_new_counter(stripes, keys[done], divided[done]) }
     invariant are_linked(stripes, keys, shape.outline, node)
@@ -104,7 +105,7 @@ fn make_counters(shape: Shape, keys: [Size], allowance: Allowance) -> List<Tree>
 // heap, so lists that many threads had grown would leave their old memory unused.
 fn empty_stripes(shape: Shape, keys: [Size]) -> List<Tree> {
   claim result.size == stripe_count
-  claim every stripe in result { stripe.counters.is_empty() and stripe.is_unused() }
+  claim every stripe in result { stripe.counters.is_empty() and stripe.is_unused(keys.size) }
 
   var counter_counts = [Size(0); stripe_count], link_counts = [Size(0); stripe_count]
   for node, key in keys {

@@ -73,6 +73,7 @@ pub fn Plan.add(edit self, parent: Node, lock: Lock? = none) -> Node {
   require parent.opened_after == 0, "the parent was opened, and isn't in the plan"
   require @keys.get(parent.number) == parent.key, "the parent is from another plan"
   claim result.number == old @keys.size and @keys == old @keys + [result.key]
+  claim result.opened_after == 0
   claim @shape.outline == (old @shape.outline).with_child(parent.number)
 
   number = @shape.add(parent.number)

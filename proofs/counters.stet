@@ -29,6 +29,7 @@ pub spec data Past {
   allowance: Int,
   tree: Outline,
   keys: List<Size>,
+  plan_size: Size,
   reported: List<Int>,
   seats: List<Seat>,
   last_revision: Int,
@@ -99,7 +100,9 @@ pub spec fn Past.has_same_terms(self, was: Past) -> Bool {
   }
 }
 
-pub spec fn Past.has(self, node: Node) -> Bool { @keys.get(node.number) == node.key }
+pub spec fn Past.has(self, node: Node) -> Bool {
+  @keys.get(node.number) == node.key and node.suits(@plan_size)
+}
 
 // Whether no change is still climbing. That's so between one caller's calls.
 pub spec fn Past.is_at_rest(self) -> Bool {
@@ -125,6 +128,13 @@ pub type Counters { pub readonly stripes: List<Tree>, pub readonly past: ProofOn
   claim every stripe in @stripes {
     stripe.board is none and stripe.links.last_revision() <= @past.last_revision
   }
+  claim every stripe in @stripes { stripe.plan_size == @past.plan_size }
+  // No planned node ever joins the tree, so one that's planned after the start stays refused.
+  claim every method {
+    @past.plan_size == old @past.plan_size and every node: Node {
+      if node.opened_after == 0 { @past.has(node) == (old @past).has(node) }
+    }
+  }
   claim @stripes[directory_key].directory is some(directory)
     and is_directory_of(directory.value, @past)
     and every lock in 0..lock_count {
@@ -136,7 +146,7 @@ pub type Counters { pub readonly stripes: List<Tree>, pub readonly past: ProofOn
 
 spec fn is_directory_of(directory: Directory, past: Past) -> Bool {
   directory.shape.outline == past.tree
-    and directory.keys == past.keys
+    and (directory.keys == past.keys and directory.plan_size == past.plan_size)
     and directory.last_revision == past.last_revision
     and directory.current_revision == past.current
     and directory.budget.allowance == past.allowance
@@ -152,6 +162,7 @@ port Steps = Tree
 pub fn Counters.start(plan: Plan, allowance: Allowance) -> Counters {
   claim result.past.allowance == allowance and result.past.tree == plan.shape.outline
   claim result.past.keys == plan.keys and result.past.reported.all(count => count == 0)
+  claim result.past.plan_size == plan.keys.size
   claim result.past.estate.rebooked.all(count => count == 0)
   claim result.past.is_at_rest()
     and result.past.current is none
@@ -176,6 +187,7 @@ pub fn Counters.start(plan: Plan, allowance: Allowance) -> Counters {
         allowance,
         tree: plan.shape.outline,
         keys: plan.keys,
+        plan_size: plan.keys.size,
         reported,
         seats,
         last_revision: 0,
@@ -379,10 +391,12 @@ fn end_revision(edit stripe: Tree, number: Size) {
   claim stripe.counters == was.counters
     and identical(stripe.links, was.links)
     and stripe.board == was.board
+    and stripe.plan_size == was.plan_size
   claim was.directory is some(before)
     and stripe.directory is some(after)
     and after.value.shape.outline == before.value.shape.outline
     and after.value.keys == before.value.keys
+    and after.value.plan_size == before.value.plan_size
     and after.value.inherited == before.value.inherited
     and after.value.shape.is_closed == before.value.shape.is_closed
     and after.value.nodes_per_lock == before.value.nodes_per_lock
@@ -682,6 +696,7 @@ fn read_quickly(stripes: List<Tree>, node: Node) -> i128 {
   spec counter = counter_at(stripes, node.key)
 
   proved require has_counter(stripes, node.key)
+  proved require node.suits(stripes[node.key % stripe_count].plan_size)
   claim result
     == if counter.sealed_by != 0
         and stripes[directory_key].directory?.value.shape.is_closed.get(node.number) == true {

@@ -34,6 +34,7 @@ port Steps = Tree
 pub spec data Past {
   allowance: Int,
   part: Int,
+  plan_size: Size,
   stage: Stage,
   current: Revision?,
   estate: Estate,
@@ -118,6 +119,7 @@ pub spec fn Past.read(self) -> List<Int> {
 
 pub type Office { stripes: List<Tree>, pub readonly past: ProofOnly<Past> }
   claim @stripes.size == stripe_count and every stripe in @stripes { stripe.counters.is_empty() }
+  claim every stripe in @stripes { stripe.plan_size == @past.plan_size }
   claim 0 < @past.desks.size <= lock_count and @past.part * @past.desks.size <= @past.allowance
   claim @past.stage.is_sound() and @past.is_staged()
   claim @past.estate.is_balanced(@past.stage.now)
@@ -144,6 +146,12 @@ pub type Office { stripes: List<Tree>, pub readonly past: ProofOnly<Past> }
   claim every method except [begin_opening] {
     every node: Node { @has(node) == (old self).has(node) }
   }
+  // No planned node ever joins the tree, so one that's planned after the start stays refused.
+  claim every method {
+    every node: Node {
+      if node.opened_after == 0 { @has(node) == (old self).has(node) }
+    }
+  }
   claim every method { @past.estate.follows(old @past.estate) }
   claim every method {
     every desk, history in old @past.desks {
@@ -154,7 +162,7 @@ pub type Office { stripes: List<Tree>, pub readonly past: ProofOnly<Past> }
 
 spec fn is_directory_of(directory: Directory, past: Past) -> Bool {
   directory.shape.outline == past.stage.now
-    and directory.keys.size == past.stage.now.size()
+    and (directory.keys.size == past.stage.now.size() and directory.plan_size == past.plan_size)
     and directory.last_revision == past.stage.number
     and directory.current_revision == past.current
     and past.estate.is_kept_in(directory)
@@ -251,7 +259,10 @@ pub fn Office.start(plan: Plan, allowance: Allowance, threads: Size) -> Office {
   claim result.past.current is none and result.past.estate.is_closed.all(is_closed => not is_closed)
   claim result.past.estate.rebooked.all(count => count == 0)
   claim result.past.desks.size == min(threads, lock_count)
-  claim every node: Node { result.has(node) == (plan.keys.get(node.number) == node.key) }
+  claim every node: Node {
+    result.has(node) == (plan.keys.get(node.number) == node.key and node.opened_after == 0)
+  }
+
   claim every history in result.past.desks {
     history.marks.size == 1 and history.latest().reported.all(count => count == 0)
   }
@@ -271,6 +282,7 @@ pub fn Office.start(plan: Plan, allowance: Allowance, threads: Size) -> Office {
       Past {
         allowance,
         part: allowance / count,
+        plan_size: plan.keys.size,
         stage,
         current: none,
         estate: Estate.new(stage.now),
@@ -288,9 +300,10 @@ pub fn Office.report_at_desk(edit self, desk: Size, node: Node, amount: Int) -> 
 
   proved require desk < @past.desks.size
 
-  // So it's only refused for a node that's closed or closing, or isn't there yet.
-  claim (fails UnknownKey) == (node.number >= latest.size())
-  claim (fails Sealed) == latest.desk.has_sealed(node.number)
+  // So it's only refused for a node that's closed or closing, isn't there yet, or is another
+  // tree's.
+  claim (fails UnknownKey) == (node.number >= latest.size() or not node.suits(was.plan_size))
+  claim (fails Sealed) == (latest.desk.has_sealed(node.number) and node.suits(was.plan_size))
   claim if fails { @past == was }
   claim if succeeds {
     spec mark = @past.desks[desk].latest()
@@ -708,9 +721,10 @@ pub fn Office.end_closing(edit self, closing: Closing, total: i128) {
     proof_only(if is_news and next is some(division) { ended.beginning(division) } else { ended })
 }
 
-// Whether the node is from this tree's plan, or was opened in this tree.
+// Whether the node was in the plan when this tree started, or was opened in this tree.
 pub spec fn Office.has(self, node: Node) -> Bool {
   @stripes.get(directory_key)?.directory?.value.keys.get(node.number) == node.key
+    and node.suits(@past.plan_size)
 }
 
 spec fn Office.quick_grand_total(self) -> Int? {

@@ -73,7 +73,8 @@ pub fn report(edit office: Office, desk: Size, node: Node, amount: Int) fails Un
 
   proved require desk < office.past.desks.size
   claim if (old office.past).current is none {
-    succeeds == (old office.past).estate.is_open(node.number)
+    succeeds
+      == ((old office.past).estate.is_open(node.number) and node.suits(office.past.plan_size))
   }
 
   claim if succeeds {

@@ -21,6 +21,7 @@ spec fn has_same_directory(now: [Tree], was: [Tree]) -> Bool {
   now.size == was.size and every at, stripe in now {
     stripe.directory == was[at].directory
       and stripe.board == was[at].board
+      and stripe.plan_size == was[at].plan_size
       and stripe.counters.size == was[at].counters.size
   }
 }
@@ -210,6 +211,7 @@ pub fn attach_new(edit stripes: List<Tree>, opening: Opening, past: ProofOnly<Pa
   claim stripes.size == was.size and every at, stripe in stripes {
     stripe.directory == was[at].directory
       and stripe.board == was[at].board
+      and stripe.plan_size == was[at].plan_size
       and stripe.links.last_revision() <= opening.number
       and stripe.counters.size == was[at].counters.size + Int(at == key % stripe_count)
   }

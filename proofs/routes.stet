@@ -1,15 +1,19 @@
-// Some steps are only ever taken inside one function, so proved.stet's claims on that function
-// cover every call. Such a rule has to be about a whole program, so this one makes each of the
-// calls.
+// Some steps are only ever taken inside certain functions, so proved.stet's claims on those cover
+// every call. Such a rule has to be about a whole program, so this one makes each of the calls.
 
 import ../tally
 
 locked port Steps = tally.Tree
 
 claim before Steps.news(_) inside tally.post_news { true }
-claim before Steps.revise_desk(_, _) inside tally.revise_desks { true }
+claim before Steps.revise_desk(_, _) inside tally.revise_desks, tally.help_revise_desks { true }
 claim before Steps.end_revision(_, _) inside tally.finish_revision { true }
-claim before Steps.end_closing(_, _, _) inside tally.finish_closing { true }
+claim before Steps.end_closing(_, _, _) inside tally.finish_closing, tally.help_close { true }
+
+claim before Steps.finish_part(_, _, _, _) inside tally.help_revise_desks,
+  tally.help_flush_desks,
+  tally.help_close,
+  tally.redivide { true }
 
 fn main() {
   with Steps = tally.Plan.new().start(Random.below(100), threads: Random.below(5)) {
