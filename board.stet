@@ -64,6 +64,7 @@ pub fn Board.post(edit self, desk: Size, posting: Posting) {
 
   if posting.end() <= @entry_counts[desk] { return }
   for batch in posting.frozen {
+    // Each batch takes the count further along the posting's entries, or leaves it as it is.
     invariant @has_posted_part(was, desk, posting)
 
     spec before = self

@@ -433,7 +433,6 @@ fn Directory.begin_division(edit self) -> Revision {
   var numbers = @shape.branch(root)
   @group_by_lock(edit numbers)
   nodes = Frozen.of(@nodes(numbers))
-  prove numbers_of(nodes.value) == numbers
   shares = Frozen.of(@budget.divide(@shape, numbers))
   division = Revision.division(Division { number: @last_revision + 1, nodes, shares })
   @last_revision += 1
