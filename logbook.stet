@@ -94,7 +94,7 @@ pub fn Posting.settle(edit self, end: Size) {
     @rest.first = end
   }
 
-  @frozen.retain(batch => batch.end() > end)
+  if not @frozen.is_empty() { @frozen.retain(batch => batch.end() > end) }
   @entries = proof_only(@entries[end - @first..])
   @first = end
 }

@@ -115,7 +115,7 @@ fn empty_stripes(shape: Shape, keys: [Size]) -> List<Tree> {
 
   List.filled_by(stripe_count, stripe => {
     var counters = List<Counter>()
-    counters.reserve(counter_counts[stripe] + counter_counts[stripe] / 8)
+    counters.reserve(counter_counts[stripe] + counter_counts[stripe] / 64)
     Tree { plan_size: keys.size, counters, links: Links.new(link_counts[stripe]) }
   })
 }
