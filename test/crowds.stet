@@ -119,6 +119,20 @@ fn cost_of(case: Case, is_crowded: Bool) -> Cost {
   }
 }
 
+// The other scripts run meanwhile, and may take the cores during just one run of a pair. So a pair
+// whose times differ too much is tried again. Its memory and its totals have to be right every
+// time.
+fn compare_costs(case: Case) {
+  for _ in 0..3 {
+    (calm, crowded) = (cost_of(case, false), cost_of(case, true))
+    Console.print("{case.name}: {crowded}, against {calm}")
+    check(crowded.peak_megabytes <= calm.peak_megabytes * 3 / 2, "the crowd took too much memory")
+    if crowded.time <= calm.time * 3 { return }
+  }
+
+  panic("the crowd took too long")
+}
+
 fn main() {
   if Env.args() is [name, is_crowded] {
     run(Case.from_name(name) else panic("no such case"), is_crowded == "true")
@@ -126,10 +140,5 @@ fn main() {
     return Console.print("{peak / 1_000_000}")
   }
 
-  for case in Case.all {
-    (calm, crowded) = (cost_of(case, false), cost_of(case, true))
-    Console.print("{case.name}: {crowded}, against {calm}")
-    check(crowded.time <= calm.time * 3, "the crowd took too long")
-    check(crowded.peak_megabytes <= calm.peak_megabytes * 3 / 2, "the crowd took too much memory")
-  }
+  for case in Case.all { compare_costs(case) }
 }
