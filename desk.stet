@@ -147,11 +147,11 @@ pub spec fn Desk.has_sealed(self, node: Int) -> Bool { @sealed.get(node) == true
 // Whether the caller has to post the news before it returns.
 pub fn Desk.has_news(self) -> Bool { not (@log.is_empty() and @requested.is_empty()) }
 
-// Makes the flushes that were requested, and returns all that may not have reached the board.
-pub fn Desk.news(edit self) -> Posting {
+// Makes the flushes that were requested, and returns anything that may not have reached the board.
+pub fn Desk.news(edit self) -> Posting? {
   spec was = old self
 
-  claim result == @log and @requested.is_empty() and @has_gained(was, root, 0)
+  claim @log.is_news(result) and @requested.is_empty() and @has_gained(was, root, 0)
   claim every node in 0..@cells.size { @own_count(node) == was.own_count(node) }
   claim every node, cell in @cells {
     if was.requested.has(node) { cell.own == 0 } else { cell.own == was.cells[node].own }
@@ -160,7 +160,7 @@ pub fn Desk.news(edit self) -> Posting {
   for at in 0..@requested.size { @flush(@requested[at]) }
 
   @requested.clear()
-  @log.share()
+  if @log.is_empty() { none } else { @log.share() }
 }
 
 // Asks for nodes to be flushed, last one first, by whoever next takes the news. If the desk's

@@ -45,7 +45,7 @@ test "a flush logs a node's own reports apart from its children's" {
   desk.report(room, 3)
   desk.report(clinic, 4)
   desk.request_flush([root, clinic, other_clinic, room])
-  expect desk.has_news() and desk.news().listed().size == 3
+  expect desk.has_news() and desk.news()?.listed().size == 3
   expect desk.passed() == [(room, 3), (clinic, 7), (root, 7)]
   expect desk.log.listed().map(entry => entry.own) == [3, 4, 0]
 }

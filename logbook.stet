@@ -62,6 +62,11 @@ pub fn Posting.is_empty(self) -> Bool {
   @end() == @first
 }
 
+// Whether this is a copy of the log, or none if that's empty.
+pub spec fn Posting.is_news(self, news: Posting?) -> Bool {
+  if @entries.is_empty() { news is none } else { news == self }
+}
+
 pub fn Posting.push(edit self, entry: Entry) {
   claim @first == old @first and @entries == old @entries + [entry]
 

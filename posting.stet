@@ -51,8 +51,7 @@ inline fn try_to_report_at(tree: port Tree, desk: Size, node: Node, amount: Int)
 }
 
 internal fn post_news(tree: port Tree, desk: Size) {
-  log = tree.news(desk_key(desk))
-  if log.is_empty() { return }
+  log = tree.news(desk_key(desk)) else return
   tree.post(directory_key, desk, log)
   tree.settle_desk(desk_key(desk), log.end())
 }
@@ -124,7 +123,7 @@ internal fn Tree.report_at_desk(edit self, _key: Int, node: Node, amount: Int) -
   desk.has_news()
 }
 
-internal fn Tree.news(edit self, _key: Int) -> Posting { @the_desk().news() }
+internal fn Tree.news(edit self, _key: Int) -> Posting? { @the_desk().news() }
 
 internal fn Tree.request_flush(edit self, _key: Int, nodes: [Size]) {
   @the_desk().request_flush(nodes)

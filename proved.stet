@@ -27,9 +27,8 @@ spec fn has_posted_all_news() -> Bool {
 }
 
 spec fn has_posted_all_taken() -> Bool {
-  after Steps.news(key) returned log {
-    log.entries.is_empty()
-      or any Steps.post(_, desk, posted) returned _ { desk_key(desk) == key and posted == log }
+  after Steps.news(key) returned some(log) {
+    any Steps.post(_, desk, posted) returned _ { desk_key(desk) == key and posted == log }
   }
 }
 
@@ -61,7 +60,7 @@ pub fn any_call(call: Call) {
 
   claim before Steps.post(key, desk, log) {
     key == directory_key
-      and last Steps.news(from) returned news
+      and last Steps.news(from) returned some(news)
       and from == desk_key(desk)
       and news == log
   }

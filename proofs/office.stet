@@ -342,13 +342,13 @@ pub fn Office.request_flush(edit self, desk: Size, nodes: [Size]) {
   @past = proof_only(was.with_mark(desk, mark))
 }
 
-pub fn Office.news(edit self, desk: Size) -> Posting {
+pub fn Office.news(edit self, desk: Size) -> Posting? {
   spec was = old @past
   spec latest = was.desks[desk].latest()
 
   proved require desk < @past.desks.size
   claim @past.has_one_more_mark(was, desk)
-  claim result == @past.desks[desk].latest().desk.log
+  claim @past.desks[desk].latest().desk.log.is_news(result)
     and @past.desks[desk].latest().desk.requested.is_empty()
   claim every node: Size {
     if latest.is_requested(node) { @past.desks[desk].latest().unlogged(node) == 0 }

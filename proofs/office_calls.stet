@@ -60,9 +60,9 @@ fn post_news(edit office: Office, desk: Size) {
     if before.latest().is_requested(node) { office.past.desks[desk].on_board().unlogged(node) == 0 }
   }
 
-  log = office.news(desk)
+  news = office.news(desk)
   taken: ProofOnly<When> = proof_only(When { at: before.marks.size })
-  if log.is_empty() { return office.skip_post(desk, taken) }
+  log = news else return office.skip_post(desk, taken)
   office.post(desk, log, taken)
   office.settle_desk(desk, log.end())
 }
