@@ -18,6 +18,11 @@ None.
 9. A rebooking never changes the grand total, or that of any other node that has both of its nodes
    in its branch, even for a read that overlaps it.
 10. A rebooking takes from the one node just what it gives to the other, and does so once.
+11. The time and memory that an opening or a closing costs the whole program don't multiply with the
+    number of threads that call meanwhile. Each of those may only repeat a small part of the work,
+    and carry what climbs from that.
+12. A thread that stops partway through a call holds nobody up.
+13. A node that was planned after a tree started is never taken for one of that tree's nodes.
 
 ## Other rules
 - A call that overlaps a read may be counted or not, and so may an opening or a closing. One that
@@ -37,6 +42,7 @@ None.
   one came first. A report that overlaps a closing may be in the total that it returns, or not.
 - A refused opening doesn't affect which node the next one returns, and nor does a move or a
   rebooking.
+- A node that was opened in one tree is unknown to another if the plan grew between their starts.
 - A rebooked amount is never held back, however small. It shows in quick totals by the time the call
   returns, and uses none of any node's share.
 - A rebooking that names a node from outside the tree is a caller's mistake, as in any other call,
