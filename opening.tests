@@ -2,6 +2,7 @@
 
 import sim
 import tasks
+import ./city { City, Gloves, city, totals }
 import ./model { Model }
 import ./progress { Round }
 import ./tally {
@@ -9,66 +10,50 @@ import ./tally {
   exact_total, move, open, parent_of, quick_total, rebook, report, root,
 }
 
-locked port Gloves = tally.Tree
 locked port Masks = tally.Tree
 
-data City { plan: Plan, north: Node, south: Node, a: Node, room_1: Node, room_2: Node }
-
-// Clinic A is in the north, and has both rooms.
-fn city() -> City {
-  var plan = Plan.new()
-  north = plan.add(root)
-  south = plan.add(root)
-  a = plan.add(north)
-  room_1 = plan.add(a)
-  room_2 = plan.add(a)
-  City { plan, north, south, a, room_1, room_2 }
-}
-
-fn totals(nodes: [Node]) -> List<i128> { nodes.map(node => exact_total(Gloves, node)) }
-
 test "an opened clinic counts and moves like a planned one" {
-  City { plan, north, south, a, room_1, .. } = city()
+  City { plan, north, south, clinic, room, .. } = city(rooms: 2)
   with Gloves = plan.start(100, threads: each(0, 4)) {
-    report(Gloves, room_1, 30, thread: 1)
-    b = open(Gloves, south)
-    room_3 = open(Gloves, b)
-    expect totals([b]) == [0]
+    report(Gloves, room, 30, thread: 1)
+    opened = open(Gloves, south)
+    room_3 = open(Gloves, opened)
+    expect totals([opened]) == [0]
 
     report(Gloves, room_3, 500, thread: 2)
-    expect totals([room_3, b, south, root]) == [500, 500, 500, 530]
+    expect totals([room_3, opened, south, root]) == [500, 500, 500, 530]
 
-    move(Gloves, b, north)
-    expect totals([north, south]) == [530, 0] and children_of(Gloves, north) == [a, b]
+    move(Gloves, opened, north)
+    expect totals([north, south]) == [530, 0] and children_of(Gloves, north) == [clinic, opened]
     expect move(Gloves, north, room_3) fails BeneathItself {}
 
-    for to in [south, north] { move(Gloves, a, to) }
-    expect children_of(Gloves, north) == [a, b]
+    for to in [south, north] { move(Gloves, clinic, to) }
+    expect children_of(Gloves, north) == [clinic, opened]
   }
 }
 
 test "a closed branch leaves its count to its heir, which takes its late reports" {
-  City { plan, north, south, a, room_1, room_2 } = city()
+  City { plan, north, south, clinic, room, room_2, .. } = city(rooms: 2)
   with Gloves = plan.start(100, threads: each(0, 4)) {
-    for thread, (node, amount) in [(room_1, 30), (room_2, 12), (a, 5), (north, 7)] {
+    for thread, (node, amount) in [(room, 30), (room_2, 12), (clinic, 5), (north, 7)] {
       report(Gloves, node, amount, thread)
     }
 
-    expect close(Gloves, room_1) == 30
-    expect not is_open(Gloves, room_1) and quick_total(Gloves, room_1) == 0
-    expect children_of(Gloves, a) == [room_2]
-    expect totals([room_1, a, north, root]) == [0, 47, 54, 54]
+    expect close(Gloves, room) == 30
+    expect not is_open(Gloves, room) and quick_total(Gloves, room) == 0
+    expect children_of(Gloves, clinic) == [room_2]
+    expect totals([room, clinic, north, root]) == [0, 47, 54, 54]
 
-    room_3 = open(Gloves, a)
-    report(Gloves, room_1, 4, thread: 3)
-    expect totals([room_1, room_3, a, root]) == [0, 0, 51, 58]
+    room_3 = open(Gloves, clinic)
+    report(Gloves, room, 4, thread: 3)
+    expect totals([room, room_3, clinic, root]) == [0, 0, 51, 58]
 
     // When an heir closes, its own heir takes over.
-    move(Gloves, a, south)
-    expect close(Gloves, a) == 51
+    move(Gloves, clinic, south)
+    expect close(Gloves, clinic) == 51
     expect not is_open(Gloves, room_2) and not is_open(Gloves, room_3)
-    expect children_of(Gloves, south).is_empty() and parent_of(Gloves, room_1) == south
-    report(Gloves, room_1, 10)
+    expect children_of(Gloves, south).is_empty() and parent_of(Gloves, room) == south
+    report(Gloves, room, 10)
     expect totals([south, north, root]) == [61, 7, 68]
 
     move(Gloves, south, north)
@@ -76,15 +61,15 @@ test "a closed branch leaves its count to its heir, which takes its late reports
     expect totals([south, north, root]) == [60, 67, 67]
 
     // Refusals change nothing.
-    for node in [a, room_2] { expect close(Gloves, node) fails Closed {} }
+    for node in [clinic, room_2] { expect close(Gloves, node) fails Closed {} }
     expect open(Gloves, room_2) fails Closed {}
     for (branch, to) in [
       (room_2, north),
-      (north, a),
-      (a, room_1),
-      (room_2, a),
-      (a, south),
-      (root, a),
+      (north, clinic),
+      (clinic, room),
+      (room_2, clinic),
+      (clinic, south),
+      (root, clinic),
     ] {
       expect move(Gloves, branch, to) fails Closed {}
     }
@@ -118,16 +103,16 @@ test "a thousand rooms open and close, and the city's quick total stays within t
 }
 
 test "trees from one plan open equal nodes, and leave the plan and its other trees alone" {
-  City { plan, south, a, room_1, room_2, .. } = city()
+  City { plan, south, clinic, room, room_2, .. } = city(rooms: 2)
   threads = each(0, 4)
   with Gloves = plan.start(100, threads), Masks = plan.start(100, threads: each(0, 4)) {
-    first = open(Gloves, a)
-    _ = close(Gloves, room_1)
+    first = open(Gloves, clinic)
+    _ = close(Gloves, room)
     second = open(Gloves, south)
 
-    expect open(Masks, a) == first
-    _ = close(Masks, room_1)
-    expect open(Masks, room_1) fails Closed {}
+    expect open(Masks, clinic) == first
+    _ = close(Masks, room)
+    expect open(Masks, room) fails Closed {}
     move(Masks, room_2, first)
     expect open(Masks, south) == second
 
@@ -137,15 +122,15 @@ test "trees from one plan open equal nodes, and leave the plan and its other tre
   }
 
   with Gloves = plan.start(100, threads) {
-    expect children_of(Gloves, a) == [room_1, room_2] and children_of(Gloves, south).is_empty()
+    expect children_of(Gloves, clinic) == [room, room_2] and children_of(Gloves, south).is_empty()
   }
 }
 
 test "an exact read doesn't visit closed nodes" {
-  City { plan, north, a, room_1, .. } = city()
+  City { plan, north, clinic, room, .. } = city(rooms: 2)
   with Gloves = plan.start(100) {
-    report(Gloves, room_1, 30)
-    _ = close(Gloves, a)
+    report(Gloves, room, 30)
+    _ = close(Gloves, clinic)
     before = Gloves.flush.calls.size
     expect totals([north]) == [30] and Gloves.flush.calls.size == before + 1
   }
@@ -169,33 +154,34 @@ test "a large branch's counters are sealed a lock at a time, and children before
 type NextCall = report | move | open | close | rebook
 
 test "a closer that's stopped partway has its closing finished by the next call that meets it" {
-  City { plan, north, south, a, room_1, .. } = city()
+  City { plan, north, south, clinic, room, .. } = city(rooms: 2)
   threads = each(0, 4)
   with Gloves = plan.start(100, threads) {
-    report(Gloves, room_1, 500, thread: 2)
-    :begun(closing) = Gloves.begin_closing(directory_key, a) else panic("nothing is in its way")
+    report(Gloves, room, 500, thread: 2)
+    :begun(closing) =
+      Gloves.begin_closing(directory_key, clinic) else panic("nothing is in its way")
     if threads > 0 {
       Gloves.revise_desk(tally.desk_key(0), :closing(closing))
     } else {
-      _ = Gloves.seal(room_1.key, closing.number)
+      _ = Gloves.seal(room.key, closing.number)
     }
 
-    expect is_open(Gloves, room_1) and quick_total(Gloves, room_1) == 500
+    expect is_open(Gloves, room) and quick_total(Gloves, room) == 500
     match each(NextCall.all) {
-      :report => report(Gloves, room_1, 0, thread: 0)
-      :move => expect move(Gloves, room_1, south) fails Closed {}
-      :open => expect open(Gloves, a) fails Closed {}
-      :close => expect close(Gloves, room_1) fails Closed {}
-      :rebook => rebook(Gloves, room_1, north, 7)
+      :report => report(Gloves, room, 0, thread: 0)
+      :move => expect move(Gloves, room, south) fails Closed {}
+      :open => expect open(Gloves, clinic) fails Closed {}
+      :close => expect close(Gloves, room) fails Closed {}
+      :rebook => rebook(Gloves, room, north, 7)
     }
 
-    expect not is_open(Gloves, room_1) and quick_total(Gloves, room_1) == 0
-    expect totals([a, north, root]) == [0, 500, 500]
+    expect not is_open(Gloves, room) and quick_total(Gloves, room) == 0
+    expect totals([clinic, north, root]) == [0, 500, 500]
   }
 }
 
-// The first round of clinic A's closing, and of the division that follows it. Each has three nodes,
-// and four desks if there are any.
+// The first round of the clinic's closing, and of the division that follows it. Each has three
+// nodes, and four desks if there are any.
 table Stop         | threads: Size | round: Round {
   sealing          | 0             | Round { revision: 1, job: :adding_up, part_count: 3 }
   lowering         | 0             | Round { revision: 2, job: :lowering, part_count: 3 }
@@ -204,21 +190,22 @@ table Stop         | threads: Size | round: Round {
 }
 
 test "helpers that are stopped with parts of a closing or a division hold nobody up" {
-  City { plan, north, south, a, room_1, room_2 } = city()
+  City { plan, north, south, clinic, room, room_2, .. } = city(rooms: 2)
   stop = each(Stop.all)
   with Gloves = plan.start(1_000, stop.threads) {
     for thread in 0..4 {
-      for node in [room_1, room_2, a, south] { report(Gloves, node, 1, thread) }
+      for node in [room, room_2, clinic, south] { report(Gloves, node, 1, thread) }
     }
 
-    :begun(closing) = Gloves.begin_closing(directory_key, a) else panic("nothing is in its way")
+    :begun(closing) =
+      Gloves.begin_closing(directory_key, clinic) else panic("nothing is in its way")
     if stop.round.revision > closing.number { expect tally.finish_closing(Gloves, closing) == 12 }
     for _ in 0..each(1, 2, 9) {
       expect Gloves.next_part(tally.progress_key, stop.round) is not none
     }
 
     report(Gloves, open(Gloves, north), 500, thread: 1)
-    expect not is_open(Gloves, a) and totals([north, south, root]) == [512, 4, 516]
+    expect not is_open(Gloves, clinic) and totals([north, south, root]) == [512, 4, 516]
 
     // The closing's own caller still gets its total, if it carries on later.
     expect tally.finish_closing(Gloves, closing) == 12

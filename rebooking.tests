@@ -3,75 +3,49 @@
 import cores
 import sim
 import tasks
+import ./city { City, Gloves, city, totals }
 import ./tally {
   Node, Plan, close, directory_key, exact_total, move, open, quick_total, rebook, report, root,
 }
 
-locked port Gloves = tally.Tree
-
-data City {
-  plan: Plan,
-  north: Node,
-  south: Node,
-  a: Node,
-  b: Node,
-  room_1: Node,
-  room_2: Node,
-  room_3: Node,
-}
-
-// Clinic A is in the north, with rooms 1 and 2. Clinic B is in the south, with room 3.
-fn city() -> City {
-  var plan = Plan.new()
-  north = plan.add(root)
-  south = plan.add(root)
-  a = plan.add(north)
-  room_1 = plan.add(a)
-  room_2 = plan.add(a)
-  b = plan.add(south)
-  room_3 = plan.add(b)
-  City { plan, north, south, a, b, room_1, room_2, room_3 }
-}
-
-fn totals(nodes: [Node]) -> List<i128> { nodes.map(node => exact_total(Gloves, node)) }
-
 test "an amount goes from one room to another, and their ancestors' totals follow" {
-  City { plan, north, south, a, b, room_1, room_2, room_3 } = city()
+  City { plan, north, south, clinic, south_clinic, room, room_2, room_3 } = city(rooms: 3)
   with Gloves = plan.start(100, threads: each(0, 4)) {
-    report(Gloves, room_1, 30, thread: 1)
-    rebook(Gloves, room_1, room_2, 12)
-    expect totals([room_1, room_2, a, north, root]) == [18, 12, 30, 30, 30]
+    report(Gloves, room, 30, thread: 1)
+    rebook(Gloves, room, room_2, 12)
+    expect totals([room, room_2, clinic, north, root]) == [18, 12, 30, 30, 30]
 
     rebook(Gloves, room_2, room_3, 10)
-    expect totals([room_2, a, north, room_3, b, south, root]) == [2, 20, 20, 10, 10, 10, 30]
+    expect totals([room_2, clinic, north, room_3, south_clinic, south, root])
+      == [2, 20, 20, 10, 10, 10, 30]
   }
 }
 
 test "one node may be above the other, or be the other" {
-  City { plan, north, south, a, b, room_1, room_3, .. } = city()
+  City { plan, north, south, clinic, south_clinic, room, room_3, .. } = city(rooms: 3)
   with Gloves = plan.start(100, threads: each(0, 4)) {
-    report(Gloves, room_1, 500, thread: 1)
-    rebook(Gloves, room_1, north, 200)
-    expect totals([room_1, a, north, root]) == [300, 300, 500, 500]
+    report(Gloves, room, 500, thread: 1)
+    rebook(Gloves, room, north, 200)
+    expect totals([room, clinic, north, root]) == [300, 300, 500, 500]
 
-    for (from, to, amount) in [(root, room_3, 50), (a, a, 7), (room_1, room_3, 0)] {
+    for (from, to, amount) in [(root, room_3, 50), (clinic, clinic, 7), (room, room_3, 0)] {
       rebook(Gloves, from, to, amount)
-      expect totals([room_1, a, north, root]) == [300, 300, 500, 500]
-      expect totals([room_3, b, south]) == [50, 50, 50]
+      expect totals([room, clinic, north, root]) == [300, 300, 500, 500]
+      expect totals([room_3, south_clinic, south]) == [50, 50, 50]
     }
   }
 }
 
 test "any amount can be rebooked, whatever the first node had" {
-  City { plan, north, south, room_1, room_3, .. } = city()
+  City { plan, north, south, room, room_3, .. } = city(rooms: 3)
   with Gloves = plan.start(100, threads: each(0, 4)) {
-    rebook(Gloves, room_1, room_3, 5)
+    rebook(Gloves, room, room_3, 5)
     expect totals([north, south, root]) == [-5, 5, 0]
 
-    rebook(Gloves, room_1, room_3, -8)
+    rebook(Gloves, room, room_3, -8)
     expect totals([north, south]) == [3, -3]
 
-    rebook(Gloves, room_1, room_3, Int.min_value())
+    rebook(Gloves, room, room_3, Int.min_value())
     huge: i128 = 9_223_372_036_854_775_811
     expect [north, south, root].map(node => quick_total(Gloves, node)) == [huge, -huge, 0]
     expect totals([north, south, root]) == [huge, -huge, 0]
@@ -79,41 +53,42 @@ test "any amount can be rebooked, whatever the first node had" {
 }
 
 test "a rebooked amount moves and closes with the node that it went to" {
-  City { plan, north, south, a, b, room_1, room_3, .. } = city()
+  City { plan, north, south, clinic, south_clinic, room, room_3, .. } = city(rooms: 3)
   with Gloves = plan.start(100, threads: each(0, 4)) {
-    report(Gloves, room_1, 30, thread: 1)
-    rebook(Gloves, room_1, room_3, 20)
-    move(Gloves, b, north)
+    report(Gloves, room, 30, thread: 1)
+    rebook(Gloves, room, room_3, 20)
+    move(Gloves, south_clinic, north)
     expect totals([north, south]) == [30, 0]
 
-    expect close(Gloves, room_3) == 20 and close(Gloves, a) == 10
-    expect totals([b, north, root]) == [20, 30, 30]
+    expect close(Gloves, room_3) == 20 and close(Gloves, clinic) == 10
+    expect totals([south_clinic, north, root]) == [20, 30, 30]
   }
 }
 
 test "a closed node stands for its heir, on either side" {
-  City { plan, north, south, a, b, room_1, room_2, .. } = city()
+  City { plan, north, south, clinic, south_clinic, room, room_2, .. } = city(rooms: 3)
   with Gloves = plan.start(100, threads: each(0, 4)) {
-    report(Gloves, room_1, 30, thread: 1)
-    _ = close(Gloves, a)
-    room_4 = open(Gloves, b)
-    rebook(Gloves, room_1, room_4, 12)
-    expect totals([room_1, north, room_4, b, south]) == [0, 18, 12, 12, 12]
+    report(Gloves, room, 30, thread: 1)
+    _ = close(Gloves, clinic)
+    room_4 = open(Gloves, south_clinic)
+    rebook(Gloves, room, room_4, 12)
+    expect totals([room, north, room_4, south_clinic, south]) == [0, 18, 12, 12, 12]
 
-    for (from, amount) in [(room_4, 5), (room_1, 9)] {
+    for (from, amount) in [(room_4, 5), (room, 9)] {
       rebook(Gloves, from, room_2, amount)
-      expect totals([room_1, room_2, north, room_4, b, south, root]) == [0, 0, 23, 7, 7, 7, 30]
+      expect totals([room, room_2, north, room_4, south_clinic, south, root])
+        == [0, 0, 23, 7, 7, 7, 30]
     }
   }
 }
 
 test "four threads report and rebook at once" {
-  City { plan, north, south, room_1, room_3, .. } = city()
+  City { plan, north, south, room, room_3, .. } = city(rooms: 3)
   with Gloves = plan.start(100, threads: each(0, 4)) {
     cores.each(4, thread => {
       for _ in 0..1_000 {
-        report(Gloves, room_1, 3, thread)
-        rebook(Gloves, room_1, room_3, 2)
+        report(Gloves, room, 3, thread)
+        rebook(Gloves, room, room_3, 2)
       }
     })
 
@@ -122,10 +97,10 @@ test "four threads report and rebook at once" {
 }
 
 test "a rebooked amount shows in quick totals at once, however small" {
-  City { plan, north, south, room_1, room_3, .. } = city()
+  City { plan, north, south, room, room_3, .. } = city(rooms: 3)
   with Gloves = plan.start(1_000_000, threads: each(0, 4)) {
-    rebook(Gloves, room_1, room_3, 1)
-    expect [room_1, north, root, south, room_3].map(node => quick_total(Gloves, node))
+    rebook(Gloves, room, room_3, 1)
+    expect [room, north, root, south, room_3].map(node => quick_total(Gloves, node))
       == [-1, -1, 0, 1, 1]
   }
 }
@@ -133,18 +108,18 @@ test "a rebooked amount shows in quick totals at once, however small" {
 type NextCall = exact_total | move | close | rebook
 
 test "a rebooker that's stopped partway has its rebooking finished by the next call that meets it" {
-  City { plan, north, south, a, room_1, room_2, room_3, .. } = city()
+  City { plan, north, south, clinic, room, room_2, room_3, .. } = city(rooms: 3)
   with Gloves = plan.start(100) {
     :begun(rebooking) =
-      Gloves.begin_rebooking(directory_key, room_1, room_3, 500) else panic("nothing is in its way")
-    Gloves.shift(room_1.key, rebooking.number, -500)
+      Gloves.begin_rebooking(directory_key, room, room_3, 500) else panic("nothing is in its way")
+    Gloves.shift(room.key, rebooking.number, -500)
     expect quick_total(Gloves, root) == 0
 
     match each(NextCall.all) {
       :exact_total => expect totals([root]) == [0]
-      :move => move(Gloves, room_1, north)
-      :close => expect close(Gloves, a) == -500
-      :rebook => rebook(Gloves, room_1, room_2, 9)
+      :move => move(Gloves, room, north)
+      :close => expect close(Gloves, clinic) == -500
+      :rebook => rebook(Gloves, room, room_2, 9)
     }
 
     expect [north, south, root].map(node => quick_total(Gloves, node)) == [-500, 500, 0]

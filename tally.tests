@@ -1,23 +1,11 @@
 import random
 import sim
 import tasks
+import ./city { City, Gloves, city }
 import ./model { Model }
 import ./plain { PlainTree }
 
-locked port Gloves = Tree
 locked port Masks = Tree
-
-data City { plan: Plan, north: Node, south: Node, clinic: Node, room: Node }
-
-// The room is in the clinic, which is in the north. An allowance of 40 gives each node 10.
-fn city() -> City {
-  var plan = Plan.new()
-  north = plan.add(root)
-  south = plan.add(root)
-  clinic = plan.add(north)
-  room = plan.add(clinic)
-  City { plan, north, south, clinic, room }
-}
 
 test "a change climbs only as far as it has to" {
   City { plan, north, clinic, room, .. } = city()
@@ -75,7 +63,7 @@ test "there can be more threads than locks" {
 }
 
 test "a move and an exact read reach every thread" {
-  City { plan, north, south, clinic, room } = city()
+  City { plan, north, south, clinic, room, .. } = city()
   threads = each(1, 5, 64, lock_count, 300)
   with Gloves = plan.start(40 * threads, threads) {
     for to in [south, north, south] {
@@ -93,7 +81,7 @@ test "a move and an exact read reach every thread" {
 }
 
 test "a quick total stays within the allowance while all threads fill every node together" {
-  City { plan, north, south, clinic, room } = city()
+  City { plan, north, south, clinic, room, .. } = city()
   threads = each(0, 1, 5, lock_count, 300)
   reporters = max(threads, 1)
   sign = each(1, -1)
@@ -109,7 +97,7 @@ test "a quick total stays within the allowance while all threads fill every node
 }
 
 test "an exact read flushes its branch, and leaves the others alone" {
-  City { plan, north, south, clinic, room } = city()
+  City { plan, north, south, clinic, room, .. } = city()
   with Gloves = plan.start(40) {
     for node in [south, clinic, room] { report(Gloves, node, 3) }
     expect quick_total(Gloves, north) == 0
@@ -121,7 +109,7 @@ test "an exact read flushes its branch, and leaves the others alone" {
 }
 
 test "a clinic takes its count to its new district, including what it's holding back" {
-  City { plan, north, south, clinic, room } = city()
+  City { plan, north, south, clinic, room, .. } = city()
   with Gloves = plan.start(40) {
     report(Gloves, room, 500)
     report(Gloves, room, 7)
@@ -173,7 +161,7 @@ test "a thread that's stopped before it posts holds nobody up" {
 }
 
 test "a mover that's stopped before the threads have heard of its move holds nobody up" {
-  City { plan, north, south, clinic, room } = city()
+  City { plan, north, south, clinic, room, .. } = city()
   with Gloves = plan.start(40, threads: 2) {
     report(Gloves, room, 500, thread: 0)
     expect Gloves.begin_move(directory_key, clinic, south) is :begun(_)
@@ -189,7 +177,7 @@ test "a mover that's stopped before the threads have heard of its move holds nob
 type NextCall = report | exact_total | parent_of | move
 
 test "a mover that's stopped partway has its move finished by the next call that meets it" {
-  City { plan, north, south, clinic, room } = city()
+  City { plan, north, south, clinic, room, .. } = city()
   with Gloves = plan.start(40) {
     report(Gloves, room, 500)
     expect Gloves.begin_move(directory_key, clinic, south) is :begun(_)
