@@ -1,7 +1,5 @@
 // Opens and closes nodes, one call at a time.
 
-import sim
-import tasks
 import ./city { City, Gloves, city, totals }
 import ./model { Model }
 import ./progress { Round }
@@ -210,23 +208,6 @@ test "helpers that are stopped with parts of a closing or a division hold nobody
     // The closing's own caller still gets its total, if it carries on later.
     expect tally.finish_closing(Gloves, closing) == 12
     expect totals([north, south, root]) == [512, 4, 516]
-  }
-}
-
-test "a node that isn't in the tree stops only the caller who opens, closes or looks at it" {
-  var plan = Plan.new()
-  with Gloves = plan.start(0, threads: each(0, 4)) {
-    unknown = plan.add(root)
-    sim.allow_panics(1)
-    call = each(0..4)
-    expect tasks.isolated(() => match call {
-      0 => _ = open(Gloves, unknown)
-      1 => _ = close(Gloves, unknown)
-      2 => _ = is_open(Gloves, unknown)
-      else => _ = children_of(Gloves, unknown)
-    }) fails tasks.StopReport { .. }
-
-    expect close(Gloves, open(Gloves, root)) == 0
   }
 }
 

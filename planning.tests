@@ -15,6 +15,7 @@ type Use =
   | numbered_report
   | rebook_from
   | rebook_to
+  | rebook_from_and_to
   | quick_total
   | exact_total
   | move
@@ -25,12 +26,13 @@ type Use =
   | parent_of
   | children_of
 
-fn use_node(use: Use, node: Node, other: Node) {
+fn use_node(use: Use, node: Node, other: Node, amount: Int) {
   match use {
-    :report => report(Gloves, node, 7)
-    :numbered_report => report(Gloves, node, 7, thread: 1)
-    :rebook_from => tally.rebook(Gloves, node, other, 7)
-    :rebook_to => tally.rebook(Gloves, other, node, 7)
+    :report => report(Gloves, node, amount)
+    :numbered_report => report(Gloves, node, amount, thread: 1)
+    :rebook_from => tally.rebook(Gloves, node, other, amount)
+    :rebook_to => tally.rebook(Gloves, other, node, amount)
+    :rebook_from_and_to => tally.rebook(Gloves, node, node, amount)
     :quick_total => _ = tally.quick_total(Gloves, node)
     :exact_total => _ = exact_total(Gloves, node)
     :move => tally.move(Gloves, node, other)
@@ -44,11 +46,24 @@ fn use_node(use: Use, node: Node, other: Node) {
 }
 
 // `other` is a node that the tree does have, for the calls that name two.
-fn expect_unknown(node: Node, other: Node) {
+fn expect_unknown(node: Node, other: Node, amount: Int = 7) {
   sim.allow_panics(Use.all.size)
   for use in Use.all {
-    expect tasks.isolated(() => use_node(use, node, other)) fails tasks.StopReport { .. }
+    expect tasks.isolated(() => use_node(use, node, other, amount)) fails tasks.StopReport { .. }
     expect runtime.last_stop()?.message == "the node isn't in this tree"
+  }
+}
+
+test "a node that isn't in the tree stops only its caller, even if the amount is 0" {
+  var plan = Plan.new()
+  known = if each(true, false) { plan.add(root) } else { root }
+  with Gloves = plan.start(0, threads: each(0, 2, 4)) {
+    expect_unknown(plan.add(root), other: known, amount: each(0, 5))
+
+    report(Gloves, known, 5)
+    annex = open(Gloves, root)
+    tally.rebook(Gloves, known, annex, 2)
+    expect tally.close(Gloves, annex) == 2 and exact_total(Gloves, root) == 5
   }
 }
 

@@ -1,12 +1,8 @@
 // Rebooks amounts that were reported at the wrong place.
 
 import cores
-import sim
-import tasks
 import ./city { City, Gloves, city, totals }
-import ./tally {
-  Node, Plan, close, directory_key, exact_total, move, open, quick_total, rebook, report, root,
-}
+import ./tally { close, directory_key, exact_total, move, open, quick_total, rebook, report, root }
 
 test "an amount goes from one room to another, and their ancestors' totals follow" {
   City { plan, north, south, clinic, south_clinic, room, room_2, room_3 } = city(rooms: 3)
@@ -128,20 +124,5 @@ test "a rebooker that's stopped partway has its rebooking finished by the next c
     tally.finish_revision(Gloves, :rebooking(rebooking))
     expect [north, south, root].map(node => quick_total(Gloves, node)) == [-500, 500, 0]
     expect totals([north, south, root]) == [-500, 500, 0]
-  }
-}
-
-test "a node that isn't in the tree stops only the caller who rebooks with it" {
-  var plan = Plan.new()
-  known = plan.add(root)
-  with Gloves = plan.start(0, threads: each(0, 4)) {
-    unknown = plan.add(root)
-    (from, to) = each((known, unknown), (unknown, known), (unknown, unknown))
-    amount = each(0, 5)
-    sim.allow_panics(1)
-    expect tasks.isolated(() => rebook(Gloves, from, to, amount)) fails tasks.StopReport { .. }
-
-    rebook(Gloves, root, known, 2)
-    expect totals([known, root]) == [2, 0]
   }
 }

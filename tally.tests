@@ -1,6 +1,4 @@
 import random
-import sim
-import tasks
 import ./city { City, Gloves, city }
 import ./model { Model }
 import ./plain { PlainTree }
@@ -192,28 +190,6 @@ test "a mover that's stopped partway has its move finished by the next call that
     }
 
     expect [north, south, root].map(node => quick_total(Gloves, node)) == [0, 500, 500]
-  }
-}
-
-test "a node that isn't in the tree stops only its caller" {
-  var plan = Plan.new()
-  known = plan.add(root)
-  with Gloves = plan.start(0, threads: each(0, 2)) {
-    unknown = plan.add(root)
-    sim.allow_panics(1)
-    call = each(0..7)
-    expect tasks.isolated(() => match call {
-      0 => report(Gloves, unknown, 1)
-      1 => _ = quick_total(Gloves, unknown)
-      2 => _ = exact_total(Gloves, unknown)
-      3 => _ = parent_of(Gloves, unknown)
-      4 => move(Gloves, unknown, known)
-      5 => report(Gloves, unknown, 1, thread: 1)
-      else => move(Gloves, known, unknown)
-    }) fails tasks.StopReport { .. }
-
-    report(Gloves, known, 5)
-    expect exact_total(Gloves, root) == 5
   }
 }
 
