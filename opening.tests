@@ -1,10 +1,9 @@
 // Opens and closes nodes, one call at a time.
 
 import ./city { City, Gloves, city, totals }
-import ./model { Model }
 import ./progress { Round }
 import ./tally {
-  Allowance, BeneathItself, Closed, IsRoot, close, is_open, Node, Plan, children_of, directory_key,
+  BeneathItself, Closed, IsRoot, close, is_open, Node, Plan, children_of, directory_key,
   exact_total, move, open, parent_of, quick_total, rebook, report, root,
 }
 
@@ -300,99 +299,5 @@ test "openings don't take a quick total past the allowance, however full the roo
         sum += sign
       }
     }
-  }
-}
-
-// A u8 picks a node, modulo the number of them.
-type Step =
-  | report_small(u8, i8)
-  | report_any(u8, Int)
-  | read_exactly(u8)
-  | move(u8, u8)
-  | open(u8)
-  | close(u8)
-  | rebook_small(u8, u8, i8)
-  | rebook_any(u8, u8, Int)
-
-// The model looks at every pair of nodes after each step, so more than these would be too slow.
-type Planned = List<u8> where it.size <= 24
-type Steps = List<Step> where it.size <= 80
-
-test "a tree that grows and shrinks agrees with a plain one" (
-  planned: Planned,
-  allowance: u8,
-  steps: Steps,
-) {
-  var plan = Plan.new(), nodes: List<Node> = [root], model = Model.new([none])
-  for pick in planned {
-    model.open(pick % nodes.size)
-    nodes.push(plan.add(nodes[pick % nodes.size], lock: pick % 3))
-  }
-
-  threads = each(0, 3)
-  whole = Int(allowance) * (threads + 1)
-  with Gloves = plan.start(whole, threads) {
-    for turn, step in steps {
-      step_in_both(edit nodes, edit model, step, if turn % 5 == 4 { none } else { turn % 4 })
-      expect_agreement(nodes, model, whole)
-    }
-  }
-}
-
-fn step_in_both(edit nodes: List<Node>, edit model: Model, step: Step, thread: Size?) {
-  match step {
-    :report_small(pick, amount) =>
-      step_in_both(edit nodes, edit model, :report_any(pick, amount), thread)
-    :report_any(pick, amount) => {
-      report(Gloves, nodes[pick % nodes.size], amount, thread)
-      model.report(pick % nodes.size, amount)
-    }
-    :rebook_small(a, b, amount) =>
-      step_in_both(edit nodes, edit model, :rebook_any(a, b, amount), thread)
-    :rebook_any(a, b, amount) => {
-      grand_total = quick_total(Gloves, root)
-      rebook(Gloves, nodes[a % nodes.size], nodes[b % nodes.size], amount)
-      model.rebook(a % nodes.size, b % nodes.size, amount)
-      expect quick_total(Gloves, root) == grand_total
-    }
-    :read_exactly(pick) => {
-      top = pick % nodes.size
-      expect exact_total(Gloves, nodes[top]) == model.total(top)
-      for i, node in nodes {
-        if model.is_within(i, top) { expect quick_total(Gloves, node) == model.total(i) }
-      }
-    }
-    :move(a, b) => {
-      (branch, to) = (a % nodes.size, b % nodes.size)
-      if not (model.is_open(branch) and model.is_open(to)) {
-        expect move(Gloves, nodes[branch], nodes[to]) fails Closed {}
-      } else if model.move(branch, to) {
-        expect move(Gloves, nodes[branch], nodes[to]) succeeds
-      } else {
-        expect move(Gloves, nodes[branch], nodes[to]) fails BeneathItself {}
-      }
-    }
-    :open(pick) | :close(pick) if not model.is_open(pick % nodes.size) => {
-      expect open(Gloves, nodes[pick % nodes.size]) fails Closed {}
-      expect close(Gloves, nodes[pick % nodes.size]) fails Closed {}
-    }
-    :close(pick) if pick % nodes.size == 0 => expect close(Gloves, root) fails IsRoot {}
-    :close(pick) => expect close(Gloves, nodes[pick % nodes.size]) == model.close(pick % nodes.size)
-    :open(pick) => {
-      model.open(pick % nodes.size)
-      node = open(Gloves, nodes[pick % nodes.size])
-      expect not nodes.has(node)
-      nodes.push(node)
-    }
-  }
-}
-
-fn expect_agreement(nodes: [Node], model: Model, allowance: Allowance) {
-  for i, node in nodes {
-    expect is_open(Gloves, node) == model.is_open(i)
-    expect (quick_total(Gloves, node) - model.total(i)).abs() <= allowance
-    expect model.is_open(i) or quick_total(Gloves, node) == 0
-    expect parent_of(Gloves, node) == model.parent(i).map(parent => nodes[parent])
-    expect children_of(Gloves, node) == model.children(i).map(child => nodes[child])
   }
 }

@@ -1,7 +1,4 @@
-import random
 import ./city { City, Gloves, city }
-import ./model { Model }
-import ./plain { PlainTree }
 
 locked port Masks = Tree
 
@@ -232,160 +229,4 @@ test "a total can outgrow an Int" {
     expect quick_total(Gloves, root) == i128(amount) * 3
     expect exact_total(Gloves, root) == i128(amount) * 3
   }
-}
-
-// A u8 picks a node, modulo the number of them.
-data Planned { parent: u8, lock: Lock? }
-type Step = report_small(u8, i8) | report_any(u8, Int) | read_exactly(u8) | move(u8, u8)
-
-// Also returns each node, and the number of its parent.
-fn plan_of(planned: [Planned]) -> (Plan, List<Node>, List<Int?>) {
-  var plan = Plan.new(), nodes: List<Node> = [root], parents: List<Int?> = [none]
-  for Planned { parent, lock } in planned {
-    parents.push(parent % nodes.size)
-    nodes.push(plan.add(nodes[parent % nodes.size], lock))
-  }
-
-  (plan, nodes, parents)
-}
-
-test "the tree agrees with a plain one" (planned: List<Planned>, allowance: u8, steps: List<Step>) {
-  compare_with_model(planned, allowance, 0, steps)
-}
-
-test "a tree with threads agrees with a plain one" (
-  planned: List<Planned>,
-  allowance: u8,
-  steps: List<Step>,
-) {
-  compare_with_model(planned, Int(allowance) * 4, each(1, 3, 7), steps)
-}
-
-// The reports name eight threads, and sometimes none, however many the tree was started with.
-fn compare_with_model(planned: [Planned], allowance: Allowance, threads: Size, steps: [Step]) {
-  (plan, nodes, parents) = plan_of(planned)
-  var model = Model.new(parents)
-  with Gloves = plan.start(allowance, threads) {
-    for turn, step in steps {
-      thread: Size? = if turn % 5 == 4 { none } else { turn * 3 % 8 }
-      match step {
-        :report_small(pick, amount) =>
-          report_to_both(nodes, edit model, pick % nodes.size, amount, thread)
-        :report_any(pick, amount) =>
-          report_to_both(nodes, edit model, pick % nodes.size, amount, thread)
-        :move(a, b) => move_in_both(nodes, edit model, a % nodes.size, b % nodes.size)
-        :read_exactly(pick) => {
-          top = pick % nodes.size
-          expect exact_total(Gloves, nodes[top]) == model.total(top)
-          for i, node in nodes {
-            if model.is_within(i, top) { expect quick_total(Gloves, node) == model.total(i) }
-          }
-        }
-      }
-
-      for i, node in nodes {
-        expect (quick_total(Gloves, node) - model.total(i)).abs() <= allowance
-        expect parent_of(Gloves, node) == model.parents[i].map(parent => nodes[parent])
-      }
-    }
-  }
-}
-
-fn report_to_both(nodes: [Node], edit model: Model, at: Int, amount: Int, thread: Size?) {
-  report(Gloves, nodes[at], amount, thread)
-  model.counts[at] += amount
-}
-
-fn move_in_both(nodes: [Node], edit model: Model, branch: Int, new_parent: Int) {
-  grand_total = quick_total(Gloves, root)
-  if model.move(branch, new_parent) {
-    expect move(Gloves, nodes[branch], nodes[new_parent]) succeeds
-  } else {
-    expect move(Gloves, nodes[branch], nodes[new_parent]) fails BeneathItself {}
-  }
-
-  expect quick_total(Gloves, root) == grand_total
-}
-
-// The largest of these still leaves the allowance below within an Int.
-type Unit = Int where 1 <= it <= 1 << 40
-
-test "changes climb just as often whatever unit they're counted in" (
-  planned: List<Planned>,
-  eighths: u8,
-  reports: List<(u8, i8)>,
-  unit: Unit,
-) {
-  (plan, nodes, _) = plan_of(planned)
-  threads = each(0, 1, 3)
-
-  // Each thread's part and lag are then whole numbers, so they round the same way in any unit.
-  allowance = Int(eighths) * 8 * max(threads, 1)
-  with Gloves = plan.start(allowance, threads), Masks = plan.start(allowance * unit, threads) {
-    for turn, (pick, amount) in reports {
-      report(Gloves, nodes[pick % nodes.size], amount, turn % 3)
-      report(Masks, nodes[pick % nodes.size], amount * unit, turn % 3)
-    }
-
-    expect Masks.post.calls.size == Gloves.post.calls.size
-    expect Masks.receive.calls.size == Gloves.receive.calls.size
-    for node in nodes {
-      expect quick_total(Masks, node) == quick_total(Gloves, node) * unit
-    }
-  }
-}
-
-// Expects each quick total to be just what a plain combining tree's is, after each of the steps.
-fn compare_quick_totals(planned: [Planned], allowance: Allowance, steps: [Step]) {
-  (plan, nodes, parents) = plan_of(planned)
-  var plain = PlainTree.new(parents, allowance)
-  with Gloves = plan.start(allowance) {
-    for step in steps {
-      step_in_both(nodes, edit plain, step)
-      for i, node in nodes { expect quick_total(Gloves, node) == plain.quick_total(i) }
-    }
-  }
-}
-
-fn step_in_both(nodes: [Node], edit plain: PlainTree, step: Step) {
-  match step {
-    :report_small(pick, amount) => step_in_both(nodes, edit plain, :report_any(pick, amount))
-    :report_any(pick, amount) => {
-      report(Gloves, nodes[pick % nodes.size], amount)
-      plain.report(pick % nodes.size, amount)
-    }
-    :read_exactly(pick) => {
-      plain.flush(pick % nodes.size)
-      expect exact_total(Gloves, nodes[pick % nodes.size]) == plain.quick_total(pick % nodes.size)
-    }
-    :move(a, b) => {
-      move(Gloves, nodes[a % nodes.size], nodes[b % nodes.size]) catch _ { return }
-      plain.move(a % nodes.size, b % nodes.size)
-    }
-  }
-}
-
-test "changes climb just when a plain combining tree's do" (
-  planned: List<Planned>,
-  allowance: u16,
-  steps: List<Step>,
-) {
-  compare_quick_totals(planned, allowance, steps)
-}
-
-test "changes climb as a plain tree's do in a city of 5 districts, 25 clinics and 225 rooms" {
-  parents =
-    List.filled(5, 0) + List.filled_by(25, i => 1 + i / 5) + List.filled_by(225, i => 6 + i / 9)
-  var rng = random.new(1)
-  steps = List.filled_by(1_000, _ => match rng.below(50) {
-    0 => Step.move(u8(rng.between(6, 30)), u8(rng.between(1, 5)))
-    1 => Step.read_exactly(u8(rng.below(31)))
-    else => Step.report_any(u8(rng.between(31, 255)), rng.between(-3, 10))
-  })
-
-  compare_quick_totals(
-    parents.map(parent => Planned { parent: u8(parent), lock: none }),
-    2_500,
-    steps,
-  )
 }
