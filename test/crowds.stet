@@ -6,6 +6,7 @@ import exec
 import tally { Node }
 import tasks
 import unix { Process }
+import ./checks { check }
 
 locked port Gloves = tally.Tree
 
@@ -23,10 +24,6 @@ table Case          | event: Event             | rooms: Size | threads: Size | c
 
 // All of the rooms are in the north, 25 to a clinic.
 data City { north: Node, south: Node, rooms: List<Node> }
-
-fn check(is_right: Bool, problem: Str) {
-  if not is_right { panic("{problem}") }
-}
 
 fn open(parent: Node) -> Node {
   tally.open(Gloves, parent) catch e { panic("{e}") }

@@ -1,12 +1,9 @@
 // Tries a very wide tree and a very deep one, both planned and opened.
 
 import tally { Node }
+import ./checks { check }
 
 locked port Gloves = tally.Tree
-
-fn check(is_right: Bool, problem: Str) {
-  if not is_right { panic("{problem}") }
-}
 
 fn try_a_million_rooms(threads: Size) {
   var plan = tally.Plan.new()

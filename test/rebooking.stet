@@ -4,6 +4,7 @@
 import cores
 import random
 import tally { Node }
+import ./checks { Counts, check, check_final_totals }
 
 locked port Gloves = tally.Tree
 
@@ -11,22 +12,18 @@ const threads = 4
 const rounds = 30_000
 const supplies = 1_000_000
 
-fn check(is_right: Bool, problem: Str) {
-  if not is_right { panic("{problem}") }
-}
-
 // Returns what this thread's rebookings have added to each node.
-fn work(thread: Size, region: Node, nodes: [Node]) -> List<Int> {
-  var rng = random.new(u64(thread)), counts = List.filled(nodes.size, 0)
+fn work(thread: Size, region: Node, nodes: [Node]) -> Counts {
+  var rng = random.new(u64(thread)), counts = Map<Node, Int>()
   for _ in 0..rounds {
-    (from, to) = (rng.below(nodes.size), rng.below(nodes.size))
+    (from, to) = (nodes[rng.below(nodes.size)], nodes[rng.below(nodes.size)])
     amount = rng.between(-100_000, 100_000)
-    counts[from] -= amount
-    counts[to] += amount
+    counts.get_or_insert(from, 0) -= amount
+    counts.get_or_insert(to, 0) += amount
     if rng.below(8) == 0 {
-      rebook_by_way_of_an_annex(nodes[from], nodes[to], amount)
+      rebook_by_way_of_an_annex(from, to, amount)
     } else {
-      tally.rebook(Gloves, nodes[from], nodes[to], amount)
+      tally.rebook(Gloves, from, to, amount)
     }
 
     top = if rng.below(2) == 0 { tally.root } else { region }
@@ -35,8 +32,8 @@ fn work(thread: Size, region: Node, nodes: [Node]) -> List<Int> {
       0 => check(tally.exact_total(Gloves, top) == supplies, "a rebooking changed an exact total")
       1 => tally.move(
         Gloves,
-        nodes[from],
-        if from == to { region } else { nodes[to] },
+        from,
+        if from == to { region } else { to },
       ) catch tally.BeneathItself {} {}
       else => {}
     }
@@ -51,22 +48,6 @@ fn rebook_by_way_of_an_annex(from: Node, to: Node, amount: Int) {
   check(tally.close(Gloves, annex) == -amount, "an annex's last total is wrong")
 }
 
-fn check_final_totals(nodes: [Node], counts: [List<Int>]) {
-  var expected = Map<Node, Int>()
-  for i, node in nodes {
-    var at: Node? = node
-    while at is some(ancestor) and nodes.has(ancestor) {
-      expected.get_or_insert(ancestor, 0) += counts.sum(each => each[i])
-      at = tally.parent_of(Gloves, ancestor)
-    }
-  }
-
-  for node, total in expected {
-    check(tally.quick_total(Gloves, node) == total, "a quick total is wrong")
-    check(tally.exact_total(Gloves, node) == total, "an exact total is wrong")
-  }
-}
-
 fn main() {
   var plan = tally.Plan.new()
   region = plan.add(tally.root)
@@ -76,7 +57,9 @@ fn main() {
     with Gloves = plan.start(100, numbered_threads) {
       tally.report(Gloves, region, supplies)
       numbers = List.filled_by(threads, i => i)
-      check_final_totals(nodes, cores.map(numbers, number => work(number, region, nodes)))
+      var counts = cores.map(numbers, number => work(number, region, nodes))
+      counts.push(Map.of_pairs([(region, supplies)]))
+      check_final_totals(Gloves, nodes + [region], counts, slack: 0)
     }
   }
 }
