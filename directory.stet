@@ -2,7 +2,7 @@
 // time. Quick reads of counters never need it, and a report only does if it runs into a move.
 
 import ./counter { RevisionNumber }
-import ./outline { Outline, rebooked_at, root, total_after_move }
+import ./outline { Outline, max_nodes, rebooked_at, root, total_after_move }
 import ./shape { Route, Shape, has_parents_first, lists_open, lists_only_above }
 import ./shares { Allowance, Budget }
 import ./tally { deal_key, lock_count, stripe_count }
@@ -58,7 +58,7 @@ pub spec fn Move.change_at(self, node: Int, amount: Int) -> Int {
 
 // Shifting a branch's total along a move's route gives every node its total in the new tree.
 pub proof fn route_gives_new_totals(move: Move, tree: Outline, counts: [Int]) {
-  require move.suits(tree), counts.size == tree.size(), tree.size() <= 1 << 48
+  require move.suits(tree), counts.size == tree.size(), tree.size() <= max_nodes
   claim every top in 0..tree.size() {
     tree.moved(move.branch.number, move.new_parent.number).total(counts, top)
       == tree.total(counts, top) + move.change_at(top, tree.total(counts, move.branch.number))

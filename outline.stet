@@ -3,6 +3,10 @@
 // Nodes are numbered from 0.
 pub const root = 0
 
+// No list in a running program is longer than this, so no real tree is larger. A proof's lists have
+// no limit, so it has to say this of a tree before it takes a node's number for a Size.
+pub const max_nodes = 1 << 48
+
 // The root's entry in `parents` is never used. A node's rank is above its parent's, so following
 // parents from any node leads to the root.
 pub spec type Outline { pub readonly parents: List<Int>, pub readonly ranks: List<Int> }

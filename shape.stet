@@ -4,7 +4,9 @@
 
 part proofs/shape
 
-import ./outline { Outline, closed_reaches_down, is_closed_downward, within_is_transitive }
+import ./outline {
+  Outline, closed_reaches_down, is_closed_downward, max_nodes, within_is_transitive,
+}
 
 pub const root = outline.root
 
@@ -88,13 +90,7 @@ pub fn Shape.add(edit self, parent: Size) -> Size {
   node
 }
 
-// Whether `nodes` has each node of a branch once, and no others.
-pub spec fn lists_branch(tree: Outline, nodes: [Size], top: Int) -> Bool {
-  nodes.all_distinct(node => node)
-    and every node: Size { nodes.has(node) == tree.is_within(node, top) }
-}
-
-// Whether it has just the open ones.
+// Whether `nodes` has each open node of a branch once, and no others.
 pub spec fn lists_open(tree: Outline, is_closed: [Bool], nodes: [Size], top: Int) -> Bool {
   nodes.all_distinct(node => node) and every node: Size {
     nodes.has(node) == (tree.is_within(node, top) and is_closed.get(node) == false)
@@ -111,22 +107,9 @@ pub proof fn open_listing_gives_total(
 ) {
   require lists_open(tree, is_closed, nodes, top),
     counts.size == tree.size(),
-    tree.size() <= 1 << 48
+    tree.size() <= max_nodes
   require is_closed.size == tree.size(),
     every node, count in counts { count == 0 or not is_closed[node] }
-  claim nodes.sum(node => counts.get(node) else 0) == tree.total(counts, top)
-
-  sum_by_members(nodes, counts)
-  sum_same(
-    range_list(0, counts.size),
-    node => if is_among(nodes, node) { counts[node] } else { 0 },
-    node => tree.part_of(top, node, counts[node]),
-  )
-}
-
-// Adding up a whole branch's list gives its total.
-pub proof fn listing_gives_total(tree: Outline, nodes: [Size], top: Int, counts: [Int]) {
-  require lists_branch(tree, nodes, top), counts.size == tree.size(), tree.size() <= 1 << 48
   claim nodes.sum(node => counts.get(node) else 0) == tree.total(counts, top)
 
   sum_by_members(nodes, counts)
@@ -251,8 +234,7 @@ inline fn Shape.add_children(self, parent: Size, edit nodes: List<Size>) {
 // Returns `node`, its parent, and so on up to the root.
 fn Shape.path_to_root(self, node: Size) -> List<Size> {
   require node < @parents.size
-  claim every other: Size { result.has(other) == @outline.is_within(node, other) }
-  claim leads_up(@outline, result)
+  claim is_path_to_root(@outline, result, node)
 
   var path: List<Size> = [node], at = node
   while @parents[at] is some(parent) {
@@ -298,7 +280,16 @@ pub fn Shape.route(self, from: Size, to: Size) -> Route {
   require from < @parents.size, to < @parents.size
   claim result.leads(@outline, from, to)
 
-  route = without_common_end(@path_to_root(from), @path_to_root(to))
+  @route_onto(from, to, @path_to_root(to))
+}
+
+// Does the same for a caller that already has the path up from `to`.
+fn Shape.route_onto(self, from: Size, to: Size, take above_to: List<Size>) -> Route {
+  require from < @parents.size, to < @parents.size
+  proved require is_path_to_root(@outline, above_to, to)
+  claim result.leads(@outline, from, to)
+
+  route = without_common_end(@path_to_root(from), above_to)
   prove route.lost.all(top => not route.gained.has(top)) by {
     if not route.lost.is_empty() and not route.gained.is_empty() {
       a = route.lost[route.lost.size - 1]
@@ -339,18 +330,7 @@ pub fn Shape.move(edit self, branch: Size, new_parent: Size) -> Route? {
   if above_new.has(branch) { return none }
 
   old_parent = @parents[branch] else panic("the root is on every path")
-  route = without_common_end(@path_to_root(old_parent), above_new)
-  prove route.lost.all(top => not route.gained.has(top)) by {
-    if not route.lost.is_empty() and not route.gained.is_empty() {
-      a = route.lost[route.lost.size - 1]
-      b = route.gained[route.gained.size - 1]
-      prove every top in route.lost { not route.gained.has(top) } by {
-        prove was.is_within(top, a) and was.is_within(top, b)
-        within_is_transitive(was, old_parent, top, b)
-      }
-    }
-  }
-
+  route = @route_onto(old_parent, new_parent, above_new)
   disown(edit @kin, old_parent, branch)
   prove are_chained(@kin, @arrivals.parents.with_item_at(branch, -1), @arrivals.times)
   adopt(edit @kin, new_parent, branch)

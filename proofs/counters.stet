@@ -5,7 +5,7 @@ import ../counter { Counter, Notice, Snapshot, Uplink }
 import ../directory {
   Closing, ClosingTurn, Directory, Division, Opening, OpeningTurn, Revision, lists, numbers_of,
 }
-import ../outline { Outline, grand_total_has_everything, root }
+import ../outline { Outline, grand_total_has_everything, max_nodes, root }
 import ../shape { lists_open, open_listing_gives_total }
 import ../shares
 import ../tally {
@@ -53,7 +53,7 @@ pub spec fn Past.is_kept_in(self, stripes: [Tree]) -> Bool {
 }
 
 pub spec fn Past.is_sound(self) -> Bool {
-  @tree.size() <= 1 << 48
+  @tree.size() <= max_nodes
     and @seats.size == @tree.size()
     and @reported.size == @tree.size()
     and add_up(@seats, @tree, @reported, @estate.rebooked)
@@ -529,7 +529,7 @@ proof fn lowered_shares_fit(past: Past, division: Division) {
   require division.is_of(past.tree, past.estate.is_closed, past.keys), past.has_lowered(division, 0)
   require past.seats.size == past.tree.size(),
     past.estate.is_closed.size == past.tree.size(),
-    past.tree.size() <= 1 << 48
+    past.tree.size() <= max_nodes
   require every node, seat in past.seats {
     seat.counter.share == 0 or not past.estate.is_closed[node]
   }

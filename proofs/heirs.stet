@@ -4,8 +4,8 @@
 
 import ../directory { Directory }
 import ../outline {
-  Outline, rebooked_counts, root, total_after_rebooking, total_after_change, total_after_move,
-  total_of_sum, total_with_child,
+  Outline, max_nodes, rebooked_counts, root, total_after_change, total_after_move,
+  total_after_rebooking, total_of_sum, total_with_child,
 }
 import ../shape { lists_open, open_listing_gives_total }
 
@@ -136,7 +136,7 @@ pub proof fn heirs_give_total(
   require estate.is_balanced(tree),
     estate.agrees_with(counts),
     estate.is_open(top),
-    tree.size() <= 1 << 48
+    tree.size() <= max_nodes
   require lists_open(tree, estate.is_closed, nodes, top)
   claim nodes.sum(node => counts.get(node) else 0) + nodes.sum(node => estate.owed.get(node) else 0)
     == estate.total(tree, counts, top)

@@ -6,7 +6,7 @@ import ../directory { Move, route_gives_new_totals }
 import ../shares { Allowance }
 import ../logbook { Entry, own_in, passed_in }
 import ../outline {
-  Outline, total_after_change, total_after_growth, total_is_bounded, total_with_zeros,
+  Outline, max_nodes, total_after_change, total_after_growth, total_is_bounded, total_with_zeros,
 }
 
 // The tree as the directory has it, and as it was before the last revision that began. `number` is
@@ -16,7 +16,7 @@ pub spec data Stage { before: Outline, now: Outline, number: Int, move: Move? }
 pub spec fn Stage.is_at_move(self) -> Bool { @move?.number == @number }
 
 pub spec fn Stage.is_sound(self) -> Bool {
-  @now.size() <= 1 << 48
+  @now.size() <= max_nodes
     and @before.size() <= @now.size()
     and (@is_at_move() or @before.grows_into(@now))
     and if @move is some(move) {

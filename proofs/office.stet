@@ -26,7 +26,7 @@ import ./heirs {
   Estate, closing_keeps_balance, heirs_give_total, inherited_is_owed, move_keeps_balance,
   opening_keeps_balance, rebooking_keeps_balance,
 }
-import ./mark { Mark, Stage, missing_has_nothing, shown_is_close }
+import ./mark { Mark, Stage, shown_is_close }
 
 port Steps = Tree
 

@@ -5,11 +5,10 @@
 
 import ../directory { Closing, Revision }
 import ../logbook { own_in }
-import ../outline { root }
+import ../outline { max_nodes, root }
 import ../shape { lists_open }
 import ../tally { Node, Sealed, UnknownKey }
 import ./desk_history { History, ends_are_sound }
-import ./mark { missing_has_nothing }
 import ./office { Office, Past, When, read_is_posted }
 
 // The sum of all the reports that have been made at each node.
@@ -193,7 +192,7 @@ proof fn branch_is_posted(past: Past, nodes: [Size], top: Int) {
 
   require lists_open(tree, past.estate.is_closed, nodes, top),
     past.estate.is_closed.size == tree.size(),
-    tree.size() <= 1 << 48
+    tree.size() <= max_nodes
   require every history in past.desks {
     history.is_sound(past.stage) and has_flushed(history, nodes)
   }

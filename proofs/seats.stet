@@ -3,7 +3,9 @@
 
 import ../counter { Counter, Snapshot }
 import ../directory { Move, route_gives_new_totals }
-import ../outline { Outline, root, total_after_change, total_is_bounded, total_with_child }
+import ../outline {
+  Outline, max_nodes, root, total_after_change, total_is_bounded, total_with_child,
+}
 
 // `latest` is the last snapshot that the parent took. The root's is never used.
 pub spec data Seat { counter: Counter, latest: Snapshot }
@@ -134,7 +136,7 @@ pub proof fn move_adds_up(
   require add_up(seats, tree, reported, rebooked),
     move.suits(tree),
     seats.size == tree.size(),
-    tree.size() <= 1 << 48
+    tree.size() <= max_nodes
   require after.size == seats.size, lags(after) == lags(seats)
   require every node, seat in after {
     seat.counter.count() == seats[node].counter.count() + move.change_at(node, amount)

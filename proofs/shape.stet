@@ -81,6 +81,10 @@ spec fn leads_up(tree: Outline, path: [Size]) -> Bool {
   }
 }
 
+spec fn is_path_to_root(tree: Outline, path: [Size], node: Int) -> Bool {
+  leads_up(tree, path) and every other: Size { path.has(other) == tree.is_within(node, other) }
+}
+
 spec fn is_among(nodes: [Size], node: Int) -> Bool {
   any each in nodes { each == node }
 }
