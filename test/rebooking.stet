@@ -52,6 +52,7 @@ fn main() {
   var plan = tally.Plan.new()
   region = plan.add(tally.root)
   nodes = List.filled_by(6, _ => plan.add(region))
+  with_region = nodes + [region]
 
   for numbered_threads in [0, threads] {
     with Gloves = plan.start(100, numbered_threads) {
@@ -59,7 +60,7 @@ fn main() {
       numbers = List.filled_by(threads, i => i)
       var counts = cores.map(numbers, number => work(number, region, nodes))
       counts.push(Map.of_pairs([(region, supplies)]))
-      check_final_totals(Gloves, nodes + [region], counts, slack: 0)
+      check_final_totals(Gloves, with_region, counts, slack: 0)
     }
   }
 }
