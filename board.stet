@@ -4,7 +4,7 @@
 // until one has, its changes climb the old way. So the board moves those too, as they're posted.
 
 import ./directory { Move, Node }
-import ./logbook { Batch, Entry, Posting, own_in, passed_in }
+import ./logbook { Batch, Entry, Logbook, own_in, passed_in }
 import ./outline { root }
 import ./shape { Route }
 
@@ -46,45 +46,45 @@ pub fn Board.total(self, node: Node) -> i128 { @sums[node.number].total }
 // The sum of the reports that were made at these nodes themselves.
 pub fn Board.own_total(self, nodes: [Size]) -> i128 { nodes.sum(node => @sums[node].own) }
 
-// Adds the entries that are new, so it does no harm if a posting comes twice, or late.
-pub fn Board.post(edit self, desk: Size, posting: Posting) {
+// Adds the entries that are new, so it does no harm if a log comes twice, or late.
+pub fn Board.post(edit self, desk: Size, log: Logbook) {
   spec was = old self
   spec count = was.entry_counts[desk]
-  spec end = posting.first + posting.entries.size
+  spec end = log.first + log.entries.size
 
-  require posting.first <= @entry_counts[desk]
+  require log.first <= @entry_counts[desk]
   claim @last_move == was.last_move
   claim if end <= count {
     identical(self, was)
   } else {
     @entry_counts[desk] == end
       and @entry_counts == was.entry_counts.with_item_at(desk, @entry_counts[desk])
-      and @has_added(was, posting.entries[count - posting.first..])
+      and @has_added(was, log.entries[count - log.first..])
   }
 
-  if posting.end() <= @entry_counts[desk] { return }
-  for batch in posting.frozen {
-    // Each batch takes the count further along the posting's entries, or leaves it as it is.
-    invariant @has_posted_part(was, desk, posting)
+  if log.end() <= @entry_counts[desk] { return }
+  for batch in log.frozen {
+    // Each batch takes the count further along the log's entries, or leaves it as it is.
+    invariant @has_posted_part(was, desk, log)
 
     spec before = self
     @add_batch(desk, batch.value)
-    proof batch_extends_part(was, before, self, desk, posting, batch.value)
+    proof batch_extends_part(was, before, self, desk, log, batch.value)
   }
 
   spec before = self
-  @add_batch(desk, posting.rest)
-  proof batch_extends_part(was, before, self, desk, posting, posting.rest)
+  @add_batch(desk, log.rest)
+  proof batch_extends_part(was, before, self, desk, log, log.rest)
 }
 
-// Whether just the posting's next entries have been added, as far as the desk's count now says.
-spec fn Board.has_posted_part(self, was: Board, desk: Size, posting: Posting) -> Bool {
+// Whether just the log's next entries have been added, as far as the desk's count now says.
+spec fn Board.has_posted_part(self, was: Board, desk: Size, log: Logbook) -> Bool {
   @entry_counts.get(desk) is some(end)
     and was.entry_counts.get(desk) is some(start)
-    and posting.first <= start <= end <= posting.first + posting.entries.size
+    and log.first <= start <= end <= log.first + log.entries.size
     and @entry_counts == was.entry_counts.with_item_at(desk, end)
     and @last_move == was.last_move
-    and @has_added(was, posting.entries[start - posting.first..end - posting.first])
+    and @has_added(was, log.entries[start - log.first..end - log.first])
 }
 
 spec fn Board.has_added_batch(self, was: Board, desk: Size, batch: Batch) -> Bool {
@@ -104,19 +104,18 @@ proof fn batch_extends_part(
   before: Board,
   after: Board,
   desk: Size,
-  posting: Posting,
+  log: Logbook,
   batch: Batch,
 ) {
-  require before.has_posted_part(was, desk, posting), after.has_added_batch(before, desk, batch)
-  require batch.is_part_of(posting.first, posting.entries)
-  claim after.has_posted_part(was, desk, posting)
+  require before.has_posted_part(was, desk, log), after.has_added_batch(before, desk, batch)
+  require batch.is_part_of(log.first, log.entries)
+  claim after.has_posted_part(was, desk, log)
 
   (start, middle, end) =
     (was.entry_counts[desk], before.entry_counts[desk], after.entry_counts[desk])
   if end > middle {
-    prove posting.entries[start - posting.first..end - posting.first]
-      == posting.entries[start - posting.first..middle - posting.first]
-        + batch.entries[middle - batch.first..]
+    prove log.entries[start - log.first..end - log.first]
+      == log.entries[start - log.first..middle - log.first] + batch.entries[middle - batch.first..]
   }
 }
 

@@ -14,8 +14,8 @@ fn climb(district: Node, amount: Int, after_revision: Size) -> List<Entry> {
 }
 
 // Returns a log that has had these entries, and has dropped those before `first`.
-fn log_of(entries: [Entry], first: Size = 0) -> Posting {
-  var log = Posting.new()
+fn log_of(entries: [Entry], first: Size = 0) -> Logbook {
+  var log = Logbook.new()
   for entry in entries { log.push(entry) }
   log.settle(first)
   log
@@ -23,7 +23,7 @@ fn log_of(entries: [Entry], first: Size = 0) -> Posting {
 
 fn Board.totals(self) -> List<i128> { [city, north, south, clinic].map(node => @total(node)) }
 
-test "each entry is added once, however the postings overlap" {
+test "each entry is added once, however the posted logs overlap" {
   entries = climb(north, 5, 0) + climb(north, 7, 0)
   var board = Board.new(4, 1)
   for (first, end) in [(0, 3), (0, 6), (3, 6), (0, 3)] {
@@ -54,8 +54,8 @@ test "a move takes along what a desk posts before it has heard of the move" {
 type Step = write(u8) | take_copy | post(u8) | post_and_settle(u8)
 
 test "copies of a long log can be posted and settled in any order" (steps: List<Step>) {
-  var board = Board.new(1, 1), log = Posting.new(), written = 0, posted = 0
-  var copies: List<Posting> = [log.share()]
+  var board = Board.new(1, 1), log = Logbook.new(), written = 0, posted = 0
+  var copies: List<Logbook> = [log.share()]
   for step in steps {
     match step {
       :write(count) => for _ in 0..count {

@@ -38,7 +38,7 @@ pub type Counter {
   pub readonly received: i128 = 0,
   // What moves and rebookings have brought into this node's branch, less what they've taken out.
   // It's kept apart from the flow, and never climbs, so neither can disturb the totals above it.
-  pub readonly moved_in: i128 = 0,
+  pub readonly shifted: i128 = 0,
   pub readonly uplink: Uplink?,
   pub readonly last_revision: RevisionNumber = 0,
 }
@@ -54,7 +54,7 @@ pub type Counter {
   claim every method except [redirect] { @uplink == old @uplink }
 
 // What `total` and `own_total` return, in arithmetic that can't overflow.
-pub spec fn Counter.count(self) -> Int { @snapshot.total + @pending + @moved_in }
+pub spec fn Counter.count(self) -> Int { @snapshot.total + @pending + @shifted }
 pub spec fn Counter.own_count(self) -> Int { @snapshot.total + @pending - @received }
 
 // A node that has a parent owes it a snapshot, until that has been settled.
@@ -76,7 +76,7 @@ pub fn Counter.new(share: Allowance, uplink: Uplink?) -> Counter { Counter { sha
 pub fn Counter.total(self) -> i128 {
   claim result == @count()
 
-  @flow() + @moved_in
+  @flow() + @shifted
 }
 
 // The sum of the reports that were made at this node itself.
@@ -144,14 +144,14 @@ fn Counter.take_snapshot(edit self, gathered: i128) {
 
 // Accounts for a branch or a rebooked amount that this node gains or, if `amount` is negative,
 // loses.
-pub fn Counter.shift(edit self, move: RevisionNumber, amount: i128) {
-  claim @count() == (old self).count() + if move > old @last_revision { amount } else { 0 }
-  claim @last_revision == max(move, old @last_revision)
-  claim self == Counter { ..old self, moved_in: @moved_in, last_revision: @last_revision }
+pub fn Counter.shift(edit self, revision: RevisionNumber, amount: i128) {
+  claim @count() == (old self).count() + if revision > old @last_revision { amount } else { 0 }
+  claim @last_revision == max(revision, old @last_revision)
+  claim self == Counter { ..old self, shifted: @shifted, last_revision: @last_revision }
 
-  if move <= @last_revision { return }
-  @last_revision = move
-  @moved_in += amount
+  if revision <= @last_revision { return }
+  @last_revision = revision
+  @shifted += amount
 }
 
 // Sends this node's snapshots to its new parent from now on.

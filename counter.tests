@@ -38,19 +38,19 @@ test "even a small change has to help, until the latest snapshot is settled" {
   expect child.gather(1) is none and child.total() == 34
 }
 
-test "a step of a move does nothing when it's repeated, or comes after a later move's" {
+test "a shift or a redirect does nothing when it's repeated, or comes after a later revision's" {
   var node = new_child()
-  for move in [1, 2] {
-    node.shift(move, 100)
-    node.redirect(Uplink { parent: move, slot: 0, made_by: move })
+  for revision in [1, 2] {
+    node.shift(revision, 100)
+    node.redirect(Uplink { parent: revision, slot: 0, made_by: revision })
   }
 
   expect node.total() == 200 and node.own_total() == 0 and node.uplink?.parent == 2
 
   before = copy node
-  move = each(1, 2)
-  node.shift(move, 7)
-  node.redirect(Uplink { parent: 7, slot: 7, made_by: move })
+  revision = each(1, 2)
+  node.shift(revision, 7)
+  node.redirect(Uplink { parent: 7, slot: 7, made_by: revision })
   expect node == before
 }
 

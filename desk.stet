@@ -10,7 +10,7 @@
 
 import ./counter { RevisionNumber }
 import ./directory { Division }
-import ./logbook { Entry, Posting, own_in, passed_in }
+import ./logbook { Entry, Logbook, own_in, passed_in }
 import ./outline { Outline, total_after_change }
 import ./shape { Shape, root }
 import ./shares { Allowance }
@@ -36,7 +36,7 @@ pub type Desk {
   pub readonly sealed: List<Bool> = [],
   // The nodes that exact reads are waiting to have flushed, in order.
   pub readonly requested: List<Size> = [],
-  pub readonly log: Posting = Posting.new(),
+  pub readonly log: Logbook = Logbook.new(),
   pub readonly last_revision: RevisionNumber = 0,
   // This desk's part of the tree's allowance.
   pub readonly allowance: ProofOnly<Allowance>,
@@ -148,7 +148,7 @@ pub spec fn Desk.has_sealed(self, node: Int) -> Bool { @sealed.get(node) == true
 pub fn Desk.has_news(self) -> Bool { not (@log.is_empty() and @requested.is_empty()) }
 
 // Makes the flushes that were requested, and returns anything that may not have reached the board.
-pub fn Desk.news(edit self) -> Posting? {
+pub fn Desk.news(edit self) -> Logbook? {
   spec was = old self
 
   claim @log.is_news(result) and @requested.is_empty() and @has_gained(was, root, 0)

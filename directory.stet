@@ -1,5 +1,6 @@
 // The one record of where each node is. It puts revisions in order, and lets one go ahead at a
-// time. Quick reads of counters never need it, and a report only does if it runs into a move.
+// time. A report only needs it if it runs into a move, or if its node is closed or closing. A quick
+// read of a counter only does in the second case.
 
 import ./counter { RevisionNumber }
 import ./outline { Outline, max_nodes, rebooked_at, root, total_after_move }
@@ -78,12 +79,12 @@ pub spec fn numbers_of(nodes: [Node]) -> List<Size> { nodes.map(node => node.num
 // All that a thread needs to finish opening a node.
 pub data Opening { number: RevisionNumber, node: Node, parent: Node, share: Allowance }
 
-// A branch's open nodes, with parents before their children, and what they've inherited.
-pub data Branch { nodes: List<Size>, inherited: i128 }
+// A branch's open nodes, with parents before their children, and the sum of their adjustments.
+pub data Branch { nodes: List<Size>, adjustment: i128 }
 
-pub spec fn Branch.is_of(self, top: Int, shape: Shape, inherited: [i128]) -> Bool {
+pub spec fn Branch.is_of(self, top: Int, shape: Shape, adjustments: [i128]) -> Bool {
   lists_open(shape.outline, shape.is_closed, @nodes, top)
-    and @inherited == @nodes.sum(node => inherited.get(node) else 0)
+    and @adjustment == @nodes.sum(node => adjustments.get(node) else 0)
 }
 
 // All that a thread needs to finish closing a branch. `keys` has the keys of its nodes.
@@ -131,7 +132,7 @@ pub fn Revision.number(self) -> RevisionNumber {
 }
 
 // The answers to requests. One that's `behind` a revision has to be made again after it.
-pub type Turn = begun(Move) | behind(Revision) | already_there | refused | closed
+pub type MoveTurn = begun(Move) | behind(Revision) | already_there | refused | closed
 pub type OpeningTurn = begun(Opening) | behind(Revision) | closed
 pub type ClosingTurn = begun(Closing) | behind(Revision) | closed
 pub type RebookingTurn = begun(Rebooking) | behind(Revision) | done
@@ -144,10 +145,10 @@ pub type Directory {
   pub readonly keys: Frozen<List<Size>>,
   pub readonly plan_size: Size,
   pub readonly nodes_per_lock: [Size; lock_count],
-  // What each node has been left by the branches that closed directly beneath it, so that an exact
-  // read needn't visit them, and what rebookings have given it or taken from it. It's only as long
-  // as those have needed.
-  pub readonly inherited: List<i128> = [],
+  // What counts at each node besides its own reports. That's what it was left by the branches that
+  // closed directly beneath it, so that an exact read needn't visit them, and what rebookings have
+  // given it or taken from it. The list is only as long as those have needed.
+  pub readonly adjustments: List<i128> = [],
   pub readonly budget: Budget,
   // Whether the nodes' counts are in counters, and not at desks.
   has_counters: Bool,
@@ -155,11 +156,11 @@ pub type Directory {
   pub readonly current_revision: Revision? = none,
 }
   claim if @current_revision is some(revision) { revision.number() == @last_revision }
-  claim @keys.size == @shape.size() and @inherited.size <= @shape.size()
+  claim @keys.size == @shape.size() and @adjustments.size <= @shape.size()
   claim 0 < @plan_size <= @keys.size
   // A branch stays just as it was listed until its closing ends.
   claim if @current_revision is some(:closing(closing)) {
-    closing.branch.nodes.first() is some(top) and closing.branch.is_of(top, @shape, @inherited)
+    closing.branch.nodes.first() is some(top) and closing.branch.is_of(top, @shape, @adjustments)
   }
   // A division gives a share to each open node. Those, and the shares of the nodes that open before
   // the next division, fit in the allowance.
@@ -227,12 +228,12 @@ pub fn Directory.children(self, node: Node) -> List<Node> {
 
 // A closed node's branch is empty.
 pub fn Directory.branch(self, top: Node) -> Branch {
-  claim result.is_of(top.number, @shape, @inherited)
+  claim result.is_of(top.number, @shape, @adjustments)
     and (if @is_open(top) { result.nodes.first() == top.number } else { result.nodes.is_empty() })
     and has_parents_first(@shape.outline, result.nodes)
 
   nodes = @shape.branch(top.number)
-  Branch { inherited: nodes.sum(node => @inherited.get(node) else 0), nodes }
+  Branch { adjustment: nodes.sum(node => @adjustments.get(node) else 0), nodes }
 }
 
 // Puts a branch's leaves last, and those that share a lock together. Threads that revise different
@@ -254,7 +255,7 @@ pub fn Directory.keys_of(self, take numbers: List<Size>) -> List<Size> {
   nodes
 }
 
-internal fn Directory.begin_move(edit self, branch: Node, new_parent: Node) -> Turn {
+internal fn Directory.begin_move(edit self, branch: Node, new_parent: Node) -> MoveTurn {
   spec was = (old self).shape.outline
 
   proved require @has(branch), @has(new_parent)
@@ -262,7 +263,7 @@ internal fn Directory.begin_move(edit self, branch: Node, new_parent: Node) -> T
     == (old @current_revision is none
       and not ((old self).is_open(branch) and (old self).is_open(new_parent)))
   claim @shape.is_closed == old @shape.is_closed
-    and @inherited == old @inherited
+    and @adjustments == old @adjustments
     and @budget == old @budget
   claim match result {
     :behind(earlier) => old @current_revision == earlier
@@ -318,7 +319,7 @@ internal fn Directory.begin_opening(edit self, parent: Node) -> OpeningTurn {
         == (parent, was.last_revision + 1, was.shape.size())
       and (opening.node.opened_after != 0 and @has(opening.node))
       and @current_revision == Revision.opening(opening)
-      and (@keys == was.keys + [opening.node.key] and @inherited == was.inherited)
+      and (@keys == was.keys + [opening.node.key] and @adjustments == was.adjustments)
       and @shape.outline == was.shape.outline.with_child(parent.number)
       and @shape.is_closed == was.shape.is_closed + [false]
       and opening.share + @budget.spares.sum() == was.budget.spares.sum()
@@ -400,8 +401,8 @@ pub fn Directory.end_closing(edit self, number: RevisionNumber, total: i128) {
   top = closing.branch.nodes[0]
   heir = @shape.parent(top) else panic("the root never closes")
   @shape.close(top)
-  @inherited.grow_to(heir + 1, 0)
-  @inherited[heir] += total
+  @adjustments.grow_to(heir + 1, 0)
+  @adjustments[heir] += total
   is_due = @budget.give_back(closing.branch.nodes)
   @current_revision = none
   if is_due { _ = @begin_division() }
@@ -415,15 +416,15 @@ pub spec fn Directory.has_closed(self, was: Directory, top: Int, total: Int) -> 
     and not was.shape.is_closed[top]
     and every node in 0..tree.size() {
       @shape.is_closed[node] == (was.shape.is_closed[node] or tree.is_within(node, top))
-        and (@inherited.get(node) else 0)
-          == (was.inherited.get(node) else 0) + if node == tree.parents[top] { total } else { 0 }
+        and (@adjustments.get(node) else 0)
+          == (was.adjustments.get(node) else 0) + if node == tree.parents[top] { total } else { 0 }
     }
 }
 
 pub spec fn Directory.has_begun_division(self, was: Directory) -> Bool {
   was.current_revision is none
     and (@current_revision is some(:division(_)) and @last_revision == was.last_revision + 1)
-    and (identical(@shape, was.shape) and @keys == was.keys and @inherited == was.inherited)
+    and (identical(@shape, was.shape) and @keys == was.keys and @adjustments == was.adjustments)
 }
 
 fn Directory.begin_division(edit self) -> Revision {
@@ -445,13 +446,13 @@ fn Directory.begin_division(edit self) -> Revision {
 internal fn Directory.rebook(edit self, from: Node, to: Node, amount: Int) -> Route {
   proved require @has(from), @has(to), @current_revision is none
   claim @has_rebooked(old self, from.number, to.number, amount)
-  claim identical(self, Directory { ..old self, inherited: @inherited })
+  claim identical(self, Directory { ..old self, adjustments: @adjustments })
   claim result.leads(@shape.outline, @heir(from.number), @heir(to.number))
 
   (giver, taker) = (@shape.heir(from.number), @shape.heir(to.number))
-  @inherited.grow_to(max(giver, taker) + 1, 0)
-  @inherited[giver] -= amount
-  @inherited[taker] += amount
+  @adjustments.grow_to(max(giver, taker) + 1, 0)
+  @adjustments[giver] -= amount
+  @adjustments[taker] += amount
   @shape.route(giver, taker)
 }
 
@@ -466,8 +467,9 @@ pub spec fn Directory.heir(self, node: Int) -> Int {
 pub spec fn Directory.has_rebooked(self, was: Directory, from: Int, to: Int, amount: Int) -> Bool {
   tree = was.shape.outline
   tree.has(from) and tree.has(to) and every node in 0..tree.size() {
-    (@inherited.get(node) else 0)
-      == (was.inherited.get(node) else 0) + rebooked_at(node, was.heir(from), was.heir(to), amount)
+    (@adjustments.get(node) else 0)
+      == (was.adjustments.get(node) else 0)
+        + rebooked_at(node, was.heir(from), was.heir(to), amount)
   }
 }
 

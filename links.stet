@@ -8,14 +8,14 @@ import ./counter { RevisionNumber, Notice, Snapshot, Uplink }
 // A link is closed when its child moves away.
 pub data Link { latest: Snapshot, made_by: RevisionNumber, is_open: Bool = true }
 
-// The slot of a link that a move opened or closed.
-data Touched { slot: Size, move: RevisionNumber }
+// A link's slot, and the revision that opened or closed it. Moves do both, and openings the first.
+data Touched { slot: Size, revision: RevisionNumber }
 
 pub type Links {
   pub readonly slots: List<Link> = [],
   // Oldest first.
   closed: Deque<Touched> = Deque(),
-  last_opened: Touched = Touched { slot: 0, move: 0 },
+  last_opened: Touched = Touched { slot: 0, revision: 0 },
 }
   // The slots that are waiting to be used again are closed ones, and none is listed twice.
   claim every waiting in @closed.items() {
@@ -24,7 +24,7 @@ pub type Links {
   claim @closed.items().all_distinct(waiting => waiting.slot)
 
 // The last revision that opened a link here.
-pub spec fn Links.last_revision(self) -> Int { @last_opened.move }
+pub spec fn Links.last_revision(self) -> Int { @last_opened.revision }
 
 // Whether snapshots that are sent by this uplink will be taken.
 pub spec fn Links.is_open(self, uplink: Uplink) -> Bool {
@@ -93,7 +93,7 @@ pub fn Links.close(edit self, move: RevisionNumber, uplink: Uplink) -> Snapshot?
   if link.made_by != uplink.made_by { return none }
   if link.is_open {
     link.is_open = false
-    @closed.push_back(Touched { slot: uplink.slot, move })
+    @closed.push_back(Touched { slot: uplink.slot, revision: move })
   }
 
   link.latest
@@ -101,17 +101,17 @@ pub fn Links.close(edit self, move: RevisionNumber, uplink: Uplink) -> Snapshot?
 
 // Starts taking the snapshots that a new child makes after `latest`, and returns the link's slot.
 // Returns none if a later revision has opened a link here.
-pub fn Links.open(edit self, move: RevisionNumber, latest: Snapshot) -> Size? {
-  claim (result is none) == (move < (old self).last_revision())
-  claim @last_revision() == max(move, (old self).last_revision())
-  claim if move > (old self).last_revision() {
-    result is some(slot) and @slots.get(slot) == Link { latest, made_by: move }
+pub fn Links.open(edit self, revision: RevisionNumber, latest: Snapshot) -> Size? {
+  claim (result is none) == (revision < (old self).last_revision())
+  claim @last_revision() == max(revision, (old self).last_revision())
+  claim if revision > (old self).last_revision() {
+    result is some(slot) and @slots.get(slot) == Link { latest, made_by: revision }
   } else {
     identical(self, old self)
   }
 
   // It never takes over a link that's in use.
-  claim if move > (old self).last_revision() and result is some(slot) {
+  claim if revision > (old self).last_revision() and result is some(slot) {
     (old @slots).get(slot)?.is_open != true
   }
 
@@ -119,23 +119,23 @@ pub fn Links.open(edit self, move: RevisionNumber, latest: Snapshot) -> Size? {
     if link.is_open { @slots.get(slot) == link }
   }
 
-  if move > @last_opened.move {
-    slot = @free_slot(move)
-    @slots[slot] = Link { latest, made_by: move }
-    @last_opened = Touched { slot, move }
+  if revision > @last_opened.revision {
+    slot = @free_slot(revision)
+    @slots[slot] = Link { latest, made_by: revision }
+    @last_opened = Touched { slot, revision }
   }
 
-  if move == @last_opened.move { @last_opened.slot } else { none }
+  if revision == @last_opened.revision { @last_opened.slot } else { none }
 }
 
 // A move never reuses the slot that it closed itself. A helper would take that for the work of a
 // later move, and end this one too soon.
-fn Links.free_slot(edit self, move: RevisionNumber) -> Size {
+fn Links.free_slot(edit self, revision: RevisionNumber) -> Size {
   claim result < @slots.size and not (result < old @slots.size and (old @slots)[result].is_open)
   claim every waiting in @closed.items() { waiting.slot != result }
   claim (old @slots).is_prefix_of(@slots)
 
-  if @closed.first() is some(oldest) and oldest.move < move {
+  if @closed.first() is some(oldest) and oldest.revision < revision {
     _ = @closed.pop_front()
     return oldest.slot
   }

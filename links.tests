@@ -32,12 +32,12 @@ test "a closed slot is reused once, and not by the move that closed it" {
   var links = one_link().0
   to = one_link().1
   for _ in 0..2 { _ = links.close(1, to) }
-  expect [1, 2, 3].map(move => links.open(move, Snapshot {})) == [1, to.slot, 2]
+  expect [1, 2, 3].map(revision => links.open(revision, Snapshot {})) == [1, to.slot, 2]
 }
 
-test "opening a link does nothing when it's repeated, or comes after a later move's" {
+test "opening a link does nothing when it's repeated, or comes after a later revision's" {
   var links = Links.new(0)
-  for move in [1, 2] { _ = links.open(move, first) }
+  for revision in [1, 2] { _ = links.open(revision, first) }
 
   before = copy links
   expect links.open(1, second) is none and links.open(2, second) == 1

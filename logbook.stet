@@ -23,9 +23,9 @@ pub data Batch { first: Size = 0, entries: List<Entry> = [] }
 
 pub fn Batch.end(self) -> Size { @first + @entries.size }
 
-// A log, or a copy of one. It has the entries from number `first` on, which are in the `frozen`
-// batches and then the `rest`. A frozen batch may begin with earlier ones.
-pub type Posting {
+// Has the entries from number `first` on, which are in the `frozen` batches and then the `rest`. A
+// frozen batch may begin with earlier ones.
+pub type Logbook {
   pub readonly first: Size = 0,
   pub readonly frozen: List<Frozen<Batch>> = [],
   pub readonly rest: Batch = Batch {},
@@ -44,30 +44,30 @@ pub spec fn Batch.is_part_of(self, first: Int, entries: [Entry]) -> Bool {
 // Up to this many entries are cheaper to copy than to share.
 const most_to_copy = 32
 
-pub fn Posting.new() -> Posting {
+pub fn Logbook.new() -> Logbook {
   claim result.first == 0 and result.entries.is_empty()
 
-  Posting {}
+  Logbook {}
 }
 
-pub fn Posting.end(self) -> Size {
+pub fn Logbook.end(self) -> Size {
   claim result == @first + @entries.size
 
   @rest.end()
 }
 
-pub fn Posting.is_empty(self) -> Bool {
+pub fn Logbook.is_empty(self) -> Bool {
   claim result == @entries.is_empty()
 
   @end() == @first
 }
 
 // Whether this is a copy of the log, or none if that's empty.
-pub spec fn Posting.is_news(self, news: Posting?) -> Bool {
+pub spec fn Logbook.is_news(self, news: Logbook?) -> Bool {
   if @entries.is_empty() { news is none } else { news == self }
 }
 
-pub fn Posting.push(edit self, entry: Entry) {
+pub fn Logbook.push(edit self, entry: Entry) {
   claim @first == old @first and @entries == old @entries + [entry]
 
   @rest.entries.push(entry)
@@ -75,7 +75,7 @@ pub fn Posting.push(edit self, entry: Entry) {
 }
 
 // Returns a copy, which costs little however many entries it has.
-pub fn Posting.share(edit self) -> Posting {
+pub fn Logbook.share(edit self) -> Logbook {
   claim result == self and @first == old @first and @entries == old @entries
 
   if @rest.entries.size > most_to_copy {
@@ -89,7 +89,7 @@ pub fn Posting.share(edit self) -> Posting {
 }
 
 // Drops the entries that are numbered below `end`.
-pub fn Posting.settle(edit self, end: Size) {
+pub fn Logbook.settle(edit self, end: Size) {
   claim @first == max(end, old @first) and @first - old @first <= old @entries.size
   claim @entries == (old @entries)[@first - old @first..]
 

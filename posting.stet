@@ -123,7 +123,7 @@ internal fn Tree.report_at_desk(edit self, _key: Int, node: Node, amount: Int) -
   desk.has_news()
 }
 
-internal fn Tree.news(edit self, _key: Int) -> Posting? { @the_desk().news() }
+internal fn Tree.news(edit self, _key: Int) -> Logbook? { @the_desk().news() }
 
 internal fn Tree.request_flush(edit self, _key: Int, nodes: [Size]) {
   @the_desk().request_flush(nodes)
@@ -156,6 +156,6 @@ internal fn Tree.posted_total(self, _key: Int, node: Node) -> i128 fails Unknown
 
 internal fn Tree.own_total(self, _key: Int, nodes: [Size]) -> i128 { @the_board().own_total(nodes) }
 
-internal fn Tree.post(edit self, _key: Int, desk: Size, log: Posting) {
+internal fn Tree.post(edit self, _key: Int, desk: Size, log: Logbook) {
   @the_board().post(desk, log)
 }

@@ -240,11 +240,11 @@ pub fn relink(move: Move) {
   }
 
   claim before Steps.shift(key, number, amount) {
-    last Steps.attachment returned (_, moved_in)
+    last Steps.attachment returned (_, shifted)
       and last Steps.close_link returned some(latest)
       and number == move.number
-      and ((amount == -(latest.total + moved_in) and move.lost.any(node => node.key == key))
-        or (amount == latest.total + moved_in and move.gained.any(node => node.key == key)))
+      and ((amount == -(latest.total + shifted) and move.lost.any(node => node.key == key))
+        or (amount == latest.total + shifted and move.gained.any(node => node.key == key)))
   }
 
   // The old parent's change has to be absorbed first, and it's looked for once the link is closed.
@@ -420,18 +420,18 @@ pub fn close(branch: Node) -> i128 fails tally.Closed | tally.IsRoot {
   tally.close(Steps, branch)
 }
 
-// A closing ends once every node is sealed, with the sum of their own reports and what they had
-// inherited. With threads, those reports are flushed after every desk has sealed them.
+// A closing ends once every node is sealed, with the sum of their own reports and their
+// adjustments. With threads, those reports are flushed after every desk has sealed them.
 pub fn finish_closing(closing: Closing) -> i128 {
   claim Steps.end_closing(directory_key, closing.number, result) called
   claim before Steps.end_closing(_, _, total) {
     (last tally.flush_desks(_, nodes) returned own
         and nodes == closing.branch.nodes
-        and total == own + closing.branch.inherited)
+        and total == own + closing.branch.adjustment)
       or (last Steps.desk_count returned 0
         and last tally.seal(_, number, keys) returned sum
         and (number == closing.number and keys == closing.keys.value)
-        and total == sum + closing.branch.inherited)
+        and total == sum + closing.branch.adjustment)
   }
 
   claim before tally.flush_desks(_, _) {
@@ -445,7 +445,7 @@ pub fn finish_closing(closing: Closing) -> i128 {
   tally.finish_closing(Steps, closing)
 }
 
-// Helpers end a closing with the sum of its parts and what the nodes had inherited. A part's sum is
+// Helpers end a closing with the sum of its parts and the nodes' adjustments. A part's sum is
 // that of its nodes' own reports, once those are sealed and, with threads, flushed at every desk.
 pub fn help_close(desk_count: Size, closing: Closing) {
   spec size = closing.keys.size
@@ -479,7 +479,7 @@ pub fn help_close(desk_count: Size, closing: Closing) {
   claim before Steps.end_closing(key, number, total) {
     (key == directory_key and number == closing.number)
       and last Steps.sum_of returned some(sum)
-      and total == sum + closing.branch.inherited
+      and total == sum + closing.branch.adjustment
   }
 
   claim Steps.end_closing called or last Steps.sum_of returned none
@@ -615,7 +615,7 @@ pub fn flush_desks(nodes: [Size]) -> i128 {
   tally.flush_desks(Steps, nodes)
 }
 
-// An exact read adds up the nodes that were listed, and what they had inherited by then.
+// An exact read adds up the nodes that were listed, and their adjustments at that time.
 pub fn exact_total(top: Node) -> i128 {
   claim before Steps.branch(_, listed) { listed == top and Steps.branch never called }
 
@@ -625,13 +625,13 @@ pub fn exact_total(top: Node) -> i128 {
       and listing == keys
   }
 
-  claim last Steps.branch returned (listing, inherited) and match listing {
+  claim last Steps.branch returned (listing, adjustment) and match listing {
     :desk_numbers(nodes) => last tally.flush_desks(_, added) returned total
       and added == nodes
-      and result == inherited + total
+      and result == adjustment + total
     :counter_keys(keys) => last tally.flush_counters(_, added) returned total
       and added == keys
-      and result == inherited + total
+      and result == adjustment + total
   }
 
   tally.exact_total(Steps, top)

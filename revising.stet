@@ -37,7 +37,7 @@ internal fn finish_closing(tree: port Tree, closing: Closing) -> i128 {
     seal(tree, closing.number, closing.keys.value)
   }
 
-  total = own_total + closing.branch.inherited
+  total = own_total + closing.branch.adjustment
   tree.end_closing(directory_key, closing.number, total)
   total
 }
@@ -65,7 +65,7 @@ internal fn help_close(tree: port Tree, desk_count: Size, closing: Closing) {
 
   // If a later round has begun, the closing has ended.
   own_total = tree.sum_of(progress_key, round) else return
-  tree.end_closing(directory_key, number, own_total + branch.inherited)
+  tree.end_closing(directory_key, number, own_total + branch.adjustment)
 }
 
 // The directory lists counters by their locks, so a part of a long list is about one lock's.
@@ -76,7 +76,7 @@ internal fn split_counters(size: Size) -> Split {
 // Each early return here means that another thread has already made all of the steps, since only a
 // later move can reuse the old slot, open another link, or close one above the old parent.
 internal fn relink(tree: port Tree, move: Move) {
-  (old_uplink, moved_in) = tree.attachment(move.branch.key)
+  (old_uplink, shifted) = tree.attachment(move.branch.key)
   if old_uplink.made_by >= move.number { return }
   latest = tree.close_link(old_uplink.parent, move.number, old_uplink) else return
 
@@ -87,7 +87,7 @@ internal fn relink(tree: port Tree, move: Move) {
   }
 
   // Whatever the branch is still holding back goes with it, and climbs by the new link.
-  amount = latest.total + moved_in
+  amount = latest.total + shifted
   for node in move.lost { tree.shift(node.key, move.number, -amount) }
   for node in move.gained { tree.shift(node.key, move.number, amount) }
 

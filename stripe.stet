@@ -169,10 +169,10 @@ internal fn Tree.flush(edit self, key: Int) -> (i128, Notice?) {
 
 internal fn Tree.notice(self, key: Int) -> Notice? { @at(key).notice() }
 
-// Returns the uplink of a branch that's moving, and what earlier moves have added to its total.
+// Returns the uplink of a branch that's moving, and what has been shifted into its total.
 internal fn Tree.attachment(self, key: Int) -> (Uplink, i128) {
   counter = @at(key)
-  (counter.uplink else panic("the root never moves"), counter.moved_in)
+  (counter.uplink else panic("the root never moves"), counter.shifted)
 }
 
 internal fn Tree.close_link(
@@ -184,12 +184,17 @@ internal fn Tree.close_link(
   @links.close(move, uplink)
 }
 
-internal fn Tree.shift(edit self, key: Int, move: RevisionNumber, amount: i128) {
-  @at(key).shift(move, amount)
+internal fn Tree.shift(edit self, key: Int, revision: RevisionNumber, amount: i128) {
+  @at(key).shift(revision, amount)
 }
 
-internal fn Tree.open_link(edit self, _key: Int, move: RevisionNumber, latest: Snapshot) -> Size? {
-  @links.open(move, latest)
+internal fn Tree.open_link(
+  edit self,
+  _key: Int,
+  revision: RevisionNumber,
+  latest: Snapshot,
+) -> Size? {
+  @links.open(revision, latest)
 }
 
 internal fn Tree.redirect(edit self, key: Int, uplink: Uplink) { @at(key).redirect(uplink) }
@@ -236,15 +241,15 @@ fn Tree.check_listed(self, node: Node) {
 // A branch's nodes, as they're known to whatever keeps this tree's counts.
 internal type Listing = counter_keys(List<Size>) | desk_numbers(List<Size>)
 
-// Also returns what those nodes have inherited, from closed ones and by rebookings.
+// Also returns the sum of those nodes' adjustments.
 internal fn Tree.branch(self, _key: Int, top: Node) -> (Listing, i128) fails UnknownKey {
   @check_listed(top)
-  Branch { nodes, inherited } = take @the_directory().branch(top)
+  Branch { nodes, adjustment } = take @the_directory().branch(top)
   if @board is none {
-    return (:counter_keys(@the_directory().keys_of(nodes)), inherited)
+    return (:counter_keys(@the_directory().keys_of(nodes)), adjustment)
   }
 
-  (:desk_numbers(nodes), inherited)
+  (:desk_numbers(nodes), adjustment)
 }
 
 internal fn Tree.is_open(self, _key: Int, node: Node) -> Bool fails UnknownKey {
@@ -262,7 +267,8 @@ internal fn Tree.children(self, _key: Int, node: Node) -> List<Node> fails Unkno
   @the_directory().children(node)
 }
 
-internal fn Tree.begin_move(edit self, _key: Int, branch: Node, to: Node) -> Turn fails UnknownKey {
+internal fn Tree.begin_move(edit self, _key: Int, branch: Node, to: Node) -> MoveTurn
+    fails UnknownKey {
   @check_listed(branch)
   @check_listed(to)
   turn = @the_directory().begin_move(branch, to)

@@ -15,14 +15,14 @@ pub module
 part stripe, climbing, revising, posting, proofs/stripes
 
 import ./board { Board }
-import ./counter { Counter, RevisionNumber, Notice, Snapshot, Uplink }
+import ./counter { Counter, Notice, RevisionNumber, Snapshot, Uplink }
 import ./desk { Desk, for_cells }
 import ./directory {
-  Branch, Closing, ClosingTurn, Directory, Division, Move, Opening, OpeningTurn, Rebooking,
-  RebookingTurn, Revision, Turn,
+  Branch, Closing, ClosingTurn, Directory, Division, Move, MoveTurn, Opening, OpeningTurn,
+  Rebooking, RebookingTurn, Revision,
 }
 import ./links { Link, Links }
-import ./logbook { Posting }
+import ./logbook { Logbook }
 import ./outline { Outline }
 import ./progress { Progress, Round, Split }
 import ./shape { Shape }
@@ -165,13 +165,13 @@ pub fn quick_total(tree: port Tree, node: Node) -> i128 {
 // before this call. It also flushes the branch, so quick totals in it are exact until the next
 // change. A closed node's total is 0.
 pub fn exact_total(tree: port Tree, node: Node) -> i128 {
-  (listing, inherited) = tree.branch(directory_key, node) catch _ { panic(unknown_node) }
+  (listing, adjustment) = tree.branch(directory_key, node) catch _ { panic(unknown_node) }
 
   // The list may reflect a revision that's under way. Later quick reads have to agree with this
   // one.
   finish_current_revision(tree)
 
-  inherited + match listing {
+  adjustment + match listing {
     :counter_keys(keys) => flush_counters(tree, keys)
     :desk_numbers(nodes) => flush_desks(tree, nodes)
   }

@@ -45,7 +45,7 @@ pub fn exact_total(edit counters: Counters, top: Node) -> i128 fails UnknownKey 
   claim if succeeds { result == was.true_total(top.number) }
   claim counters.past.is_at_rest() and has_only_climbed(counters.past, was)
 
-  (keys, nodes, inherited) = counters.branch(top)
+  (keys, nodes, adjustment) = counters.branch(top)
   var total: i128 = 0
   for at, key in reverse keys {
     invariant counters.past.is_at_rest() and has_only_climbed(counters.past, was)
@@ -57,7 +57,7 @@ pub fn exact_total(edit counters: Counters, top: Node) -> i128 fails UnknownKey 
     if held_back is some(notice) { carry(edit counters, key, notice, number) }
   }
 
-  inherited + total
+  adjustment + total
 }
 
 // An opening adds a node that has no reports, and changes nothing else. Returns none if it's
@@ -128,7 +128,7 @@ pub fn close(edit counters: Counters, top: Node) -> i128? fails UnknownKey {
     if held_back is some(notice) { carry(edit counters, key, notice, number) }
   }
 
-  total = own_total + closing.branch.inherited
+  total = own_total + closing.branch.adjustment
   if counters.end_closing(closing, total) is some(division) { redivide(edit counters, division) }
   total
 }

@@ -1,10 +1,8 @@
 // A tree without `threads`. Counters holds the real stripes from `Plan.start`, and each of its
 // methods but `move`, `open` and `rebook` takes one real step. Each keeps the type's claims.
 
-import ../counter { Counter, Notice, Snapshot, Uplink }
-import ../directory {
-  Closing, ClosingTurn, Directory, Division, Opening, OpeningTurn, Revision, lists, numbers_of,
-}
+import ../counter { Counter, Notice, Snapshot }
+import ../directory { Closing, Directory, Division, OpeningTurn, Revision, lists, numbers_of }
 import ../outline { Outline, grand_total_has_everything, max_nodes, root }
 import ../shape { lists_open, open_listing_gives_total }
 import ../shares
@@ -13,12 +11,12 @@ import ../tally {
   has_counter, link_at, lock_count, stripe_count,
 }
 import ./heirs {
-  Estate, closing_keeps_balance, heirs_give_total, inherited_is_owed, move_keeps_balance,
+  Estate, adjustments_are_owed, closing_keeps_balance, heirs_give_total, move_keeps_balance,
   opening_keeps_balance, rebooking_keeps_balance,
 }
-import ./relinking { attach_new, relink, shift_rebooked }
+import ./relinking { attach, relink, shift_rebooked }
 import ./seats {
-  lags, move_adds_up, Seat, add_up, after_delivery, count_is_close, delivery_adds_up,
+  Seat, add_up, after_delivery, count_is_close, delivery_adds_up, lags, move_adds_up,
   new_seats_add_up, opening_adds_up, rebooking_adds_up, report_adds_up, shares_of,
 }
 
@@ -397,7 +395,7 @@ fn end_revision(edit stripe: Tree, number: Size) {
     and after.value.shape.outline == before.value.shape.outline
     and after.value.keys == before.value.keys
     and after.value.plan_size == before.value.plan_size
-    and after.value.inherited == before.value.inherited
+    and after.value.adjustments == before.value.adjustments
     and after.value.shape.is_closed == before.value.shape.is_closed
     and after.value.nodes_per_lock == before.value.nodes_per_lock
     and after.value.budget == before.value.budget
@@ -444,7 +442,7 @@ pub fn Counters.open(edit self, parent: Node) -> OpeningTurn fails UnknownKey {
     return turn
   }
 
-  attach_new(edit @stripes, opening, proof_only(was))
+  attach(edit @stripes, opening, proof_only(was))
   prove @stripes[directory_key].directory?.value == directory
   end_revision(edit @stripes[directory_key], opening.number)
 
@@ -609,7 +607,7 @@ pub fn Counters.end_closing(edit self, closing: Closing, total: i128) -> Divisio
   }
 
   proved require total
-    == closing.branch.nodes.sum(node => @past.reported.get(node) else 0) + closing.branch.inherited
+    == closing.branch.nodes.sum(node => @past.reported.get(node) else 0) + closing.branch.adjustment
   claim total == was.estate.total(was.tree, was.reported, top)
   claim @past.estate.rebooked == was.estate.rebooked
   claim (@past.allowance, @past.tree, @past.keys, @past.reported, @past.seats)
@@ -624,7 +622,7 @@ pub fn Counters.end_closing(edit self, closing: Closing, total: i128) -> Divisio
     @past.current is none
   }
 
-  proof inherited_is_owed(
+  proof adjustments_are_owed(
     was.estate,
     (@stripes[directory_key].directory else never).value,
     closing.branch.nodes,
@@ -652,28 +650,28 @@ pub fn Counters.end_closing(edit self, closing: Closing, total: i128) -> Divisio
   if next is some(:division(division)) { division } else { none }
 }
 
-// Returns the keys of a branch's open nodes, their numbers, and what they have inherited.
+// Returns the keys of a branch's open nodes, their numbers, and the sum of their adjustments.
 pub fn Counters.branch(self, top: Node) -> (List<Size>, List<Size>, i128) fails UnknownKey {
   claim succeeds == @past.has(top)
   claim if succeeds {
-    (keys, nodes, inherited) = result
+    (keys, nodes, adjustment) = result
     lists_open(@past.tree, @past.estate.is_closed, nodes, top.number)
       and keys.size == nodes.size
       and (every at, node in nodes { @past.keys.get(node) == keys[at] })
-      and nodes.sum(node => @past.reported.get(node) else 0) + inherited
+      and nodes.sum(node => @past.reported.get(node) else 0) + adjustment
         == @past.true_total(top.number)
   }
 
-  (listing, inherited) = @stripes[directory_key].branch(directory_key, top)
+  (listing, adjustment) = @stripes[directory_key].branch(directory_key, top)
   :counter_keys(keys) = listing else never
   directory = (@stripes[directory_key].directory else never).value
   nodes = directory.branch(top).nodes
-  proof inherited_is_owed(@past.estate, directory, nodes, top.number)
+  proof adjustments_are_owed(@past.estate, directory, nodes, top.number)
   proof if @past.estate.is_open(top.number) {
     heirs_give_total(@past.estate, @past.tree, nodes, top.number, @past.reported)
   }
 
-  (keys, nodes, inherited)
+  (keys, nodes, adjustment)
 }
 
 // The outline keeps each closed node beneath its heir, so an open branch's total has their reports

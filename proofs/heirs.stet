@@ -1,6 +1,6 @@
-// An exact read doesn't visit closed nodes. This shows that what the open ones have inherited makes
-// up for that, in every open branch, however the tree has been moved, opened and closed. It also
-// has just what has been rebooked into that branch.
+// An exact read doesn't visit closed nodes. This shows that the open ones' adjustments make up for
+// that, in every open branch, however the tree has been moved, opened and closed. They also have
+// just what has been rebooked into that branch.
 
 import ../directory { Directory }
 import ../outline {
@@ -9,15 +9,15 @@ import ../outline {
 }
 import ../shape { lists_open, open_listing_gives_total }
 
-// An open node is `owed` what it has inherited. A closed one owes the sum of its own reports, so
-// its entry is minus that. `rebooked` has all that has been rebooked to each node, less all that
-// has been rebooked from it. A true total is made of that and the reports.
+// An open node is `owed` its adjustment. A closed one owes the sum of its own reports, so its entry
+// is minus that. `rebooked` has all that has been rebooked to each node, less all that has been
+// rebooked from it. A true total is made of that and the reports.
 pub spec data Estate { is_closed: List<Bool>, owed: List<Int>, rebooked: List<Int> }
 
 pub spec fn Estate.is_open(self, node: Int) -> Bool { @is_closed.get(node) == false }
 
-// Whether each open branch has inherited just the reports of the closed nodes that are in it, and
-// what has been rebooked there.
+// Whether each open branch's adjustments are just the reports of the closed nodes that are in it,
+// and what has been rebooked there.
 pub spec fn Estate.is_balanced(self, tree: Outline) -> Bool {
   opaque
 
@@ -44,14 +44,14 @@ pub spec fn Estate.agrees_with(self, counts: [Int]) -> Bool {
 // Whether the directory has these nodes closed, and has what the open ones are owed.
 pub spec fn Estate.is_kept_in(self, directory: Directory) -> Bool {
   directory.shape.is_closed == @is_closed and every node, is_closed in @is_closed {
-    is_closed or @owed.get(node) == (directory.inherited.get(node) else 0)
+    is_closed or @owed.get(node) == (directory.adjustments.get(node) else 0)
   }
 }
 
-pub proof fn inherited_is_owed(estate: Estate, directory: Directory, nodes: [Size], top: Int) {
+pub proof fn adjustments_are_owed(estate: Estate, directory: Directory, nodes: [Size], top: Int) {
   require estate.is_kept_in(directory),
     lists_open(directory.shape.outline, estate.is_closed, nodes, top)
-  claim nodes.sum(node => directory.inherited.get(node) else 0)
+  claim nodes.sum(node => directory.adjustments.get(node) else 0)
     == nodes.sum(node => estate.owed.get(node) else 0)
 }
 
@@ -125,7 +125,7 @@ pub spec fn Estate.closing(self, tree: Outline, top: Int, counts: [Int]) -> Esta
   }
 }
 
-// An open branch's listed reports, and what those nodes have inherited, add up to its total.
+// An open branch's listed reports, and those nodes' adjustments, add up to its total.
 pub proof fn heirs_give_total(
   estate: Estate,
   tree: Outline,

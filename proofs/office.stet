@@ -7,23 +7,23 @@
 import ../board { Board }
 import ../desk { Desk }
 import ../directory {
-  Closing, ClosingTurn, Directory, Move, OpeningTurn, RebookingTurn, Revision, Turn,
+  Closing, ClosingTurn, Directory, Move, MoveTurn, OpeningTurn, RebookingTurn, Revision,
   route_gives_new_totals,
 }
-import ../logbook { Posting, own_in }
+import ../logbook { Logbook, own_in }
 import ../outline { Outline, root, total_of_merged, total_with_child }
 import ../shape { lists_open }
 import ../tally {
-  Allowance, Node, Plan, Sealed, Tree, UnknownKey, desk_key, desks_have_their_own_stripes,
-  directory_key, lock_count, stripe_count,
+  Allowance, Node, Plan, Sealed, Tree, UnknownKey, desk_key, directory_key, lock_count,
+  stripe_count,
 }
 import ./desk_history {
-  done_is_final, new_cell_keeps_history, new_revision_keeps_history, History,
-  board_has_what_is_read, ends_are_sound, new_history_is_sound, new_move_keeps_history,
-  posting_keeps_history, relink_keeps_history, settling_keeps_history, step_keeps_history,
+  History, board_has_what_is_read, done_is_final, ends_are_sound, new_cell_keeps_history,
+  new_history_is_sound, new_move_keeps_history, new_revision_keeps_history, posting_keeps_history,
+  relink_keeps_history, settling_keeps_history, step_keeps_history,
 }
 import ./heirs {
-  Estate, closing_keeps_balance, heirs_give_total, inherited_is_owed, move_keeps_balance,
+  Estate, adjustments_are_owed, closing_keeps_balance, heirs_give_total, move_keeps_balance,
   opening_keeps_balance, rebooking_keeps_balance,
 }
 import ./mark { Mark, Stage, shown_is_close }
@@ -342,7 +342,7 @@ pub fn Office.request_flush(edit self, desk: Size, nodes: [Size]) {
   @past = proof_only(was.with_mark(desk, mark))
 }
 
-pub fn Office.news(edit self, desk: Size) -> Posting? {
+pub fn Office.news(edit self, desk: Size) -> Logbook? {
   spec was = old @past
   spec latest = was.desks[desk].latest()
 
@@ -368,7 +368,7 @@ pub fn Office.news(edit self, desk: Size) -> Posting? {
 pub spec data When { at: Int }
 
 // The log can be any that the desk has had, however old.
-pub fn Office.post(edit self, desk: Size, log: Posting, taken: ProofOnly<When>) {
+pub fn Office.post(edit self, desk: Size, log: Logbook, taken: ProofOnly<When>) {
   spec was = old @past
 
   proved require desk < @past.desks.size, @past.desks[desk].marks.get(taken.at)?.desk.log == log
@@ -412,7 +412,7 @@ pub fn Office.settle_desk(edit self, desk: Size, end: Size) {
   @past = proof_only(was.with_mark(desk, mark))
 }
 
-pub fn Office.begin_move(edit self, branch: Node, to: Node) -> Turn fails UnknownKey {
+pub fn Office.begin_move(edit self, branch: Node, to: Node) -> MoveTurn fails UnknownKey {
   spec was = old @past
 
   claim if succeeds and result is :begun(move) {
@@ -666,13 +666,13 @@ pub fn Office.end_revision(edit self, number: Size) {
   @past = proof_only(if number == was.stage.number { Past { ..was, current: none } } else { was })
 }
 
-// Whether the board has all of a closing branch's reports, and this is their sum with what those
-// nodes have inherited.
+// Whether the board has all of a closing branch's reports, and this is their sum with those nodes'
+// adjustments.
 pub spec fn Past.can_close(self, closing: Closing, total: Int) -> Bool {
   @has_heard_of_last_revision()
     and (every node in closing.branch.nodes { @is_done_with(node) })
     and total
-      == closing.branch.nodes.sum(node => @posted().get(node) else 0) + closing.branch.inherited
+      == closing.branch.nodes.sum(node => @posted().get(node) else 0) + closing.branch.adjustment
 }
 
 // A closing changes no report and no parent, so each node that stays open keeps its total. Just the
@@ -706,7 +706,7 @@ pub fn Office.end_closing(edit self, closing: Closing, total: i128) {
   }
 
   proof if is_news {
-    inherited_is_owed(was.estate, before, closing.branch.nodes, top)
+    adjustments_are_owed(was.estate, before, closing.branch.nodes, top)
     heirs_give_total(was.estate, was.stage.now, closing.branch.nodes, top, was.posted())
     closing_keeps_balance(was.estate, was.stage.now, top, was.posted())
     board_is_ready(ended, was.stage.now)
@@ -801,10 +801,10 @@ pub fn Office.desk_count(self) -> Size {
   @stripes[directory_key].desk_count(directory_key)
 }
 
-// Whether these are a branch's open nodes, and what they have inherited.
-pub spec fn Past.lists(self, top: Int, nodes: [Size], inherited: Int) -> Bool {
+// Whether these are a branch's open nodes, and the sum of their adjustments.
+pub spec fn Past.lists(self, top: Int, nodes: [Size], adjustment: Int) -> Bool {
   lists_open(@stage.now, @estate.is_closed, nodes, top)
-    and inherited == nodes.sum(node => @estate.owed.get(node) else 0)
+    and adjustment == nodes.sum(node => @estate.owed.get(node) else 0)
     and @estate.is_balanced(@stage.now)
     and (@estate.is_open(top) or nodes.is_empty())
 }
@@ -813,9 +813,9 @@ pub fn Office.branch(self, top: Node) -> (List<Size>, i128) fails UnknownKey {
   claim succeeds == @has(top)
   claim if succeeds { @past.lists(top.number, result.0, result.1) }
 
-  (listing, inherited) = @stripes[directory_key].branch(directory_key, top)
+  (listing, adjustment) = @stripes[directory_key].branch(directory_key, top)
   :desk_numbers(nodes) = listing else panic("an office has desks")
-  (nodes, inherited)
+  (nodes, adjustment)
 }
 
 // What an exact read counts at each node is just what the board has.
@@ -839,13 +839,13 @@ pub proof fn read_is_posted(past: Past) {
 pub fn Office.exact_total(
   self,
   nodes: [Size],
-  inherited: i128,
+  adjustment: i128,
   top: Node,
   listed: ProofOnly<Past>,
 ) -> i128 {
   spec tree = listed.stage.now
 
-  proved require listed.lists(top.number, nodes, inherited), @past.estate.follows(listed.estate)
+  proved require listed.lists(top.number, nodes, adjustment), @past.estate.follows(listed.estate)
   proved require listed.estate.is_closed.size == tree.size(), listed.estate.owed.size == tree.size()
   claim result
     == if listed.estate.is_open(top.number) {
@@ -861,7 +861,7 @@ pub fn Office.exact_total(
   }
 
   prove every node in nodes { counts.get(node) == @past.posted().get(node) }
-  inherited + @own_total(nodes)
+  adjustment + @own_total(nodes)
 }
 
 pub fn Office.own_total(self, nodes: [Size]) -> i128 {

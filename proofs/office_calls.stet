@@ -150,7 +150,7 @@ pub fn finish_closing(edit office: Office, closing: Closing) -> i128 {
 
   flush_desks(edit office, closing.branch.nodes)
   proof same_reports(office.past, sealed)
-  total = office.own_total(closing.branch.nodes) + closing.branch.inherited
+  total = office.own_total(closing.branch.nodes) + closing.branch.adjustment
   proof branch_is_posted(office.past, closing.branch.nodes, top)
   office.end_closing(closing, total)
   total
@@ -170,12 +170,12 @@ pub fn exact_total(edit office: Office, top: Node) -> i128 fails UnknownKey {
       }
   }
 
-  (nodes, inherited) = office.branch(top)
+  (nodes, adjustment) = office.branch(top)
   flush_desks(edit office, nodes)
   proof same_reports(office.past, was)
   proof branch_is_posted(office.past, nodes, top.number)
   proof read_is_posted(office.past)
-  office.exact_total(nodes, inherited, top, proof_only(was))
+  office.exact_total(nodes, adjustment, top, proof_only(was))
 }
 
 // Whether the board has all the reports that this desk has taken for these nodes.

@@ -11,7 +11,7 @@ import ./counters { Past }
 
 // Whether a counter differs by no more than this shift, and its uplink.
 spec fn is_shifted(now: Counter, was: Counter, amount: Int) -> Bool {
-  now.moved_in == was.moved_in + amount
+  now.shifted == was.shifted + amount
     and (now.share, now.pending, now.received) == (was.share, was.pending, was.received)
     and (now.snapshot, now.settled_version, now.sealed_by)
       == (was.snapshot, was.settled_version, was.sealed_by)
@@ -48,14 +48,14 @@ pub fn relink(edit stripes: List<Tree>, move: Move, past: ProofOnly<Past>) {
     is_shifted(
       counter,
       seat.counter,
-      move.change_at(node, branch.latest.total + branch.counter.moved_in),
+      move.change_at(node, branch.latest.total + branch.counter.shifted),
     )
       and counter.last_revision <= move.number
       and (counter.uplink?.made_by else 0) <= move.number
       and (node == root or link_at(stripes, counter.uplink)?.latest == seat.latest)
   }
 
-  (old_uplink, moved_in) = stripes[move.branch.key % stripe_count].attachment(move.branch.key)
+  (old_uplink, shifted) = stripes[move.branch.key % stripe_count].attachment(move.branch.key)
 
   // This step and those like it show that the real function's early returns aren't taken.
   prove old_uplink.made_by < move.number
@@ -76,7 +76,7 @@ pub fn relink(edit stripes: List<Tree>, move: Move, past: ProofOnly<Past>) {
         or link_at(stripes, seat.counter.uplink) == link_at(old stripes, seat.counter.uplink))
   }
 
-  amount = latest.total + moved_in
+  amount = latest.total + shifted
   shift_all(edit stripes, move.lost, move.number, -amount, past)
   shift_all(edit stripes, move.gained, move.number, amount, past)
   prove every node, seat in past.seats {
@@ -91,11 +91,16 @@ pub fn relink(edit stripes: List<Tree>, move: Move, past: ProofOnly<Past>) {
       or link_at(stripes, seat.counter.uplink) == link_at(old stripes, seat.counter.uplink)
   }
 
-  attach(edit stripes, move, latest, past)
+  link_to_new_parent(edit stripes, move, latest, past)
 }
 
 // Opens a link at the new parent, and has the branch use it.
-fn attach(edit stripes: List<Tree>, move: Move, latest: Snapshot, past: ProofOnly<Past>) {
+fn link_to_new_parent(
+  edit stripes: List<Tree>,
+  move: Move,
+  latest: Snapshot,
+  past: ProofOnly<Past>,
+) {
   spec was = old stripes
 
   proved require past.keys.all_distinct(key => key),
@@ -126,19 +131,19 @@ fn attach(edit stripes: List<Tree>, move: Move, latest: Snapshot, past: ProofOnl
   new_parent = move.new_parent.key
   opened = stripes[new_parent % stripe_count].open_link(new_parent, move.number, latest)
 
-  // No later move has opened a link here.
+  // No later revision has opened a link here.
   prove opened is not none
   uplink = Uplink { parent: new_parent, slot: opened else never, made_by: move.number }
   stripes[move.branch.key % stripe_count].redirect(move.branch.key, uplink)
 }
 
-// Whether the counters of these nodes have taken a move's shift, and nothing else has changed.
+// Whether the counters of these nodes have taken a revision's shift, and nothing else has changed.
 spec fn are_shifted(
   now: [Tree],
   was: [Tree],
   keys: [Size],
   nodes: [Node],
-  move: RevisionNumber,
+  revision: RevisionNumber,
   amount: Int,
 ) -> Bool {
   has_same_directory(now, was)
@@ -146,10 +151,10 @@ spec fn are_shifted(
     and every node, key in keys {
       has_counter(was, key) and has_counter(now, key) and {
         (after, before) = (counter_at(now, key), counter_at(was, key))
-        if lists(nodes, node) and before.last_revision < move {
+        if lists(nodes, node) and before.last_revision < revision {
           is_shifted(after, before, amount)
             and after.uplink == before.uplink
-            and after.last_revision == move
+            and after.last_revision == revision
         } else {
           after == before
         }
@@ -160,19 +165,19 @@ spec fn are_shifted(
 fn shift_all(
   edit stripes: List<Tree>,
   nodes: [Node],
-  move: RevisionNumber,
+  revision: RevisionNumber,
   amount: i128,
   past: ProofOnly<Past>,
 ) {
   proved require past.keys.all_distinct(key => key),
     every key in past.keys { has_counter(stripes, key) }
   proved require every node in nodes { past.has(node) }
-  claim are_shifted(stripes, old stripes, past.keys, nodes, move, amount)
+  claim are_shifted(stripes, old stripes, past.keys, nodes, revision, amount)
 
   for at, node in nodes {
-    invariant are_shifted(stripes, old stripes, past.keys, nodes[..at], move, amount)
+    invariant are_shifted(stripes, old stripes, past.keys, nodes[..at], revision, amount)
 
-    stripes[node.key % stripe_count].shift(node.key, move, amount)
+    stripes[node.key % stripe_count].shift(node.key, revision, amount)
   }
 }
 
@@ -201,7 +206,7 @@ pub fn shift_rebooked(edit stripes: List<Tree>, rebooking: Rebooking, past: Proo
 }
 
 // Gives a node that's opening its link and its counter, and leaves all the others as they were.
-pub fn attach_new(edit stripes: List<Tree>, opening: Opening, past: ProofOnly<Past>) {
+pub fn attach(edit stripes: List<Tree>, opening: Opening, past: ProofOnly<Past>) {
   spec was = old stripes
   spec key = opening.node.key
 

@@ -45,7 +45,7 @@ pub proof fn new_seats_add_up(seats: [Seat], tree: Outline, reported: [Int], reb
     every count in reported { count == 0 }
   require rebooked == reported
   require every seat in seats {
-    seat.counter.count() == 0 and seat.counter.moved_in == 0 and seat.latest.total == 0
+    seat.counter.count() == 0 and seat.counter.shifted == 0 and seat.latest.total == 0
   }
 
   claim add_up(seats, tree, reported, rebooked)
@@ -69,7 +69,7 @@ pub proof fn report_adds_up(
   require add_up(seats, tree, reported, rebooked),
     0 <= node < seats.size,
     reported.size == seats.size
-  require counter.count() == was.count() + amount, counter.moved_in == was.moved_in
+  require counter.count() == was.count() + amount, counter.shifted == was.shifted
 
   claim add_up(after, tree, reported.with_item_at(node, reported[node] + amount), rebooked)
 
@@ -110,7 +110,7 @@ pub proof fn delivery_adds_up(
     seats.size == tree.size(),
     root < child < seats.size
   require counter.count() == was.count() + latest.total - seats[child].latest.total,
-    counter.moved_in == was.moved_in
+    counter.shifted == was.shifted
 
   claim add_up(after, tree, reported, rebooked)
 
@@ -131,7 +131,7 @@ pub proof fn move_adds_up(
   move: Move,
 ) {
   spec branch = seats[move.branch.number]
-  spec amount = branch.latest.total + branch.counter.moved_in
+  spec amount = branch.latest.total + branch.counter.shifted
 
   require add_up(seats, tree, reported, rebooked),
     move.suits(tree),
@@ -159,7 +159,7 @@ pub proof fn opening_adds_up(
   seat: Seat,
 ) {
   require add_up(seats, tree, reported, rebooked), tree.has(parent)
-  require seat.counter.count() == 0, seat.counter.moved_in == 0, seat.latest.total == 0
+  require seat.counter.count() == 0, seat.counter.shifted == 0, seat.latest.total == 0
   claim add_up(seats + [seat], tree.with_child(parent), reported + [0], rebooked + [0])
 
   prove lags(seats + [seat]) == lags(seats) + [0]
