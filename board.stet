@@ -3,9 +3,10 @@
 // A move takes effect here as it begins, all at once. The desks learn of it one at a time, and
 // until one has, its changes climb the old way. So the board moves those too, as they're posted.
 
-import ./directory { Move, Node }
 import ./logbook { Batch, Entry, Logbook, own_in, passed_in }
+import ./node { Node }
 import ./outline { root }
+import ./revision { Move }
 import ./shape { Route }
 
 // `own` is the part of `total` that was reported at the node itself.

@@ -9,13 +9,10 @@
 // whoever adds to the node has to help carry the snapshot before returning. That's what keeps
 // finished reports from piling up behind a slow thread, and taking a total past the allowance.
 
+import ./revision { RevisionNumber }
 import ./shares { Allowance }
 
 pub data Snapshot { version: Size = 0, total: i128 = 0 }
-
-// Revisions of the tree, such as moves, are numbered from 1, in the order that they're made. 0
-// stands for the start of the tree.
-pub type RevisionNumber = Size
 
 // Where a node's snapshots go: the parent's key, and a position among its stripe's links. A slot
 // may be used again, so `made_by` says which link is meant.

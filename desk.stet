@@ -8,10 +8,9 @@
 // spoken for, so whoever reports here has to help post them before returning. That's what keeps
 // finished reports from piling up behind a slow thread.
 
-import ./counter { RevisionNumber }
-import ./directory { Division }
 import ./logbook { Entry, Logbook, own_in, passed_in }
 import ./outline { Outline, total_after_change }
+import ./revision { Division, RevisionNumber }
 import ./shape { Shape, root }
 import ./shares { Allowance }
 

@@ -2,134 +2,14 @@
 // time. A report only needs it if it runs into a move, or if its node is closed or closing. A quick
 // read of a counter only does in the second case.
 
-import ./counter { RevisionNumber }
-import ./outline { Outline, max_nodes, rebooked_at, root, total_after_move }
-import ./shape { Route, Shape, has_parents_first, lists_open, lists_only_above }
+import ./node { Node }
+import ./outline { rebooked_at, root }
+import ./revision {
+  Branch, Closing, Division, Move, Opening, Rebooking, Revision, RevisionNumber, numbers_of,
+}
+import ./shape { Route, Shape, has_parents_first }
 import ./shares { Allowance, Budget }
 import ./tally { deal_key, lock_count, stripe_count }
-
-// A node's number in the shape, and the key of its counter. A plan that goes on growing gives out
-// the same ones as its trees' openings do, so `opened_after` tells those nodes apart. It's 0 for a
-// planned node, and otherwise the number of planned nodes in the tree that opened it.
-pub type Node { internal number: Size, internal key: Size, internal opened_after: Size = 0 }
-
-pub Node is Equal
-
-// Whether the node could be in a tree that started with this many.
-internal fn Node.suits(self, plan_size: Size) -> Bool {
-  @opened_after == opened_after(@number, plan_size)
-}
-
-fn opened_after(number: Size, plan_size: Size) -> Size {
-  if number < plan_size { 0 } else { plan_size }
-}
-
-// All that a thread needs to finish a move. `lost` and `gained` are the ancestors that the branch
-// loses and gains.
-pub data Move {
-  number: RevisionNumber,
-  branch: Node,
-  new_parent: Node,
-  lost: List<Node>,
-  gained: List<Node>,
-}
-
-// Whether this move changes `tree`, and names the right ancestors for it.
-pub spec fn Move.suits(self, tree: Outline) -> Bool {
-  (branch, new_parent) = (@branch.number, @new_parent.number)
-  tree.can_move(branch, new_parent)
-    and tree.parents[branch] != new_parent
-    and lists_only_above(tree, numbers_of(@lost), tree.parents[branch], new_parent)
-    and lists_only_above(tree, numbers_of(@gained), new_parent, tree.parents[branch])
-}
-
-// Whether neither list has the root, and no node is listed twice.
-pub spec fn Move.is_well_formed(self) -> Bool {
-  numbers_of(@lost).all_distinct(node => node)
-    and numbers_of(@gained).all_distinct(node => node)
-    and not lists(@lost, root)
-    and not lists(@gained, root)
-    and every node in @lost { not lists(@gained, node.number) }
-}
-
-// How the move changes a node's total, if the branch's is `amount`.
-pub spec fn Move.change_at(self, node: Int, amount: Int) -> Int {
-  (if lists(@gained, node) { amount } else { 0 }) - (if lists(@lost, node) { amount } else { 0 })
-}
-
-// Shifting a branch's total along a move's route gives every node its total in the new tree.
-pub proof fn route_gives_new_totals(move: Move, tree: Outline, counts: [Int]) {
-  require move.suits(tree), counts.size == tree.size(), tree.size() <= max_nodes
-  claim every top in 0..tree.size() {
-    tree.moved(move.branch.number, move.new_parent.number).total(counts, top)
-      == tree.total(counts, top) + move.change_at(top, tree.total(counts, move.branch.number))
-  } by {
-    total_after_move(tree, counts, move.branch.number, move.new_parent.number, top)
-    prove lists(move.lost, top) == numbers_of(move.lost).has(top)
-    prove lists(move.gained, top) == numbers_of(move.gained).has(top)
-  }
-}
-
-pub spec fn lists(nodes: [Node], number: Int) -> Bool {
-  any node in nodes { node.number == number }
-}
-
-pub spec fn numbers_of(nodes: [Node]) -> List<Size> { nodes.map(node => node.number) }
-
-// All that a thread needs to finish opening a node.
-pub data Opening { number: RevisionNumber, node: Node, parent: Node, share: Allowance }
-
-// A branch's open nodes, with parents before their children, and the sum of their adjustments.
-pub data Branch { nodes: List<Size>, adjustment: i128 }
-
-pub spec fn Branch.is_of(self, top: Int, shape: Shape, adjustments: [i128]) -> Bool {
-  lists_open(shape.outline, shape.is_closed, @nodes, top)
-    and @adjustment == @nodes.sum(node => adjustments.get(node) else 0)
-}
-
-// All that a thread needs to finish closing a branch. `keys` has the keys of its nodes.
-pub data Closing { number: RevisionNumber, branch: Frozen<Branch>, keys: Frozen<List<Size>> }
-
-// A new share for each open node. Parents are listed before their children.
-pub data Division {
-  number: RevisionNumber,
-  nodes: Frozen<List<Node>>,
-  shares: Frozen<List<Allowance>>,
-}
-
-pub spec fn Division.is_of(self, tree: Outline, is_closed: [Bool], keys: [Size]) -> Bool {
-  lists_open(tree, is_closed, numbers_of(@nodes), root)
-    and @shares.size == @nodes.size
-    and every node in @nodes { keys.get(node.number) == node.key }
-}
-
-// All that a thread needs to finish a rebooking, on a tree without `threads`. The quick totals of
-// the `lost` nodes have to fall by the amount, and those of the `gained` ones to rise.
-pub data Rebooking { number: RevisionNumber, amount: Int, lost: List<Node>, gained: List<Node> }
-
-// How the rebooking changes a node's total.
-pub spec fn Rebooking.change_at(self, node: Int) -> Int {
-  (if lists(@gained, node) { @amount } else { 0 }) - (if lists(@lost, node) { @amount } else { 0 })
-}
-
-// A change to the tree, other than a report, which takes many steps. Any thread can make those.
-// Each one that meets a revision gets a copy of it, so a list of a whole branch has to be Frozen.
-pub type Revision =
-  | move(Move)
-  | opening(Opening)
-  | closing(Closing)
-  | division(Division)
-  | rebooking(Rebooking)
-
-pub fn Revision.number(self) -> RevisionNumber {
-  match self {
-    :move(move) => move.number
-    :opening(opening) => opening.number
-    :closing(closing) => closing.number
-    :division(division) => division.number
-    :rebooking(rebooking) => rebooking.number
-  }
-}
 
 // The answers to requests. One that's `behind` a revision has to be made again after it.
 pub type MoveTurn = begun(Move) | behind(Revision) | already_there | refused | closed
@@ -504,8 +384,6 @@ pub fn Directory.end_revision(edit self, number: RevisionNumber) {
   if number == @last_revision { @current_revision = none }
 }
 
-fn Directory.node(self, number: Size) -> Node {
-  Node { number, key: @keys[number], opened_after: opened_after(number, @plan_size) }
-}
+fn Directory.node(self, number: Size) -> Node { Node.new(number, @keys[number], @plan_size) }
 
 fn Directory.nodes(self, numbers: [Size]) -> List<Node> { numbers.map(number => @node(number)) }

@@ -3,7 +3,8 @@
 // One table serves all the parents under a lock. So a notice alone says where its link is, and the
 // processor can fetch that and the parent's counter together.
 
-import ./counter { RevisionNumber, Notice, Snapshot, Uplink }
+import ./counter { Notice, Snapshot, Uplink }
+import ./revision { RevisionNumber }
 
 // A link is closed when its child moves away.
 pub data Link { latest: Snapshot, made_by: RevisionNumber, is_open: Bool = true }

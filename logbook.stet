@@ -3,7 +3,7 @@
 // Any number of threads may be posting a desk's log at once, and each needs all of it, since the
 // others may stop. So a long run of entries is frozen, and their copies share it.
 
-import ./counter { RevisionNumber }
+import ./revision { RevisionNumber }
 
 // A change to what the board has for a node. `after_revision` is the last one that the desk had
 // made.

@@ -5,7 +5,7 @@
 // one may have stopped. Once all have been dealt, the unfinished ones are dealt again, in turn. So
 // each round costs about one more part for each thread.
 
-import ./counter { RevisionNumber }
+import ./revision { RevisionNumber }
 
 // A revision's rounds come in this order, though none has them all.
 pub type Job = revising_desks | flushing | adding_up | lowering | raising

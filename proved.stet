@@ -2,8 +2,8 @@
 // whatever other threads do meanwhile. Nothing imports this file, which is only here to be proved.
 
 import ./counter { Notice, Snapshot, Uplink }
-import ./directory { Closing, Division, Move, Opening, Rebooking, Revision }
 import ./progress { Job, Round, Split }
+import ./revision { Closing, Division, Move, Opening, Rebooking, Revision }
 import ./tally { Node, Sealed, desk_key, directory_key, progress_key }
 
 locked port Steps = tally.Tree

@@ -15,16 +15,15 @@ pub module
 part stripe, climbing, revising, posting, proofs/stripes
 
 import ./board { Board }
-import ./counter { Counter, Notice, RevisionNumber, Snapshot, Uplink }
+import ./counter { Counter, Notice, Snapshot, Uplink }
 import ./desk { Desk, for_cells }
-import ./directory {
-  Branch, Closing, ClosingTurn, Directory, Division, Move, MoveTurn, Opening, OpeningTurn,
-  Rebooking, RebookingTurn, Revision,
-}
+import ./directory { ClosingTurn, Directory, MoveTurn, OpeningTurn, RebookingTurn }
 import ./links { Link, Links }
 import ./logbook { Logbook }
+import ./node
 import ./outline { Outline }
 import ./progress { Progress, Round, Split }
+import ./revision { Branch, Closing, Division, Move, Opening, Rebooking, Revision, RevisionNumber }
 import ./shape { Shape }
 import ./shares
 
@@ -38,7 +37,7 @@ pub type Lock = Int where 0 <= it < lock_count
 // that started from the same nodes and has had the same openings. A planned node is never equal to
 // an opened one. Nothing ties a node to its plan, so in a tree from another it either causes a
 // panic or means some other node.
-pub type Node = directory.Node
+pub type Node = node.Node
 
 // The top of every tree. Its total is the grand total.
 pub const root: Node = Node { number: shape.root, key: root_key }

@@ -3,8 +3,8 @@
 // the real calls do.
 
 import ../counter { Notice }
-import ../directory { Division, Revision }
 import ../outline { root }
+import ../revision { Division, Revision }
 import ../tally { Node, UnknownKey }
 import ./counters { Counters, Number, Past }
 

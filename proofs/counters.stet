@@ -2,8 +2,9 @@
 // methods but `move`, `open` and `rebook` takes one real step. Each keeps the type's claims.
 
 import ../counter { Counter, Notice, Snapshot }
-import ../directory { Closing, Directory, Division, OpeningTurn, Revision, lists, numbers_of }
+import ../directory { Directory, OpeningTurn }
 import ../outline { Outline, grand_total_has_everything, max_nodes, root }
+import ../revision { Closing, Division, Revision, lists, numbers_of }
 import ../shape { lists_open, open_listing_gives_total }
 import ../shares
 import ../tally {

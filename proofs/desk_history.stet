@@ -3,9 +3,9 @@
 
 import ../board { credit, left_behind }
 import ../desk { Desk }
-import ../directory { Move }
 import ../logbook { own_in, passed_in }
 import ../outline { Outline }
+import ../revision { Move }
 import ../shares { Allowance }
 import ./mark {
   Mark, Stage, first_mark_is_sound, missing_has_nothing, new_cell_is_sound, relink_is_sound,

@@ -2,12 +2,12 @@
 // account for every report, and that it keeps no more than its allowance from the board.
 
 import ../desk { Desk, pending_in }
-import ../directory { Move, route_gives_new_totals }
-import ../shares { Allowance }
 import ../logbook { Entry, own_in, passed_in }
 import ../outline {
   Outline, max_nodes, total_after_change, total_after_growth, total_is_bounded, total_with_zeros,
 }
+import ../revision { Move, route_gives_new_totals }
+import ../shares { Allowance }
 
 // The tree as the directory has it, and as it was before the last revision that began. `number` is
 // that revision's, and `move` is the last one that was a move.

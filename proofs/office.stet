@@ -6,12 +6,10 @@
 
 import ../board { Board }
 import ../desk { Desk }
-import ../directory {
-  Closing, ClosingTurn, Directory, Move, MoveTurn, OpeningTurn, RebookingTurn, Revision,
-  route_gives_new_totals,
-}
+import ../directory { ClosingTurn, Directory, MoveTurn, OpeningTurn, RebookingTurn }
 import ../logbook { Logbook, own_in }
 import ../outline { Outline, root, total_of_merged, total_with_child }
+import ../revision { Closing, Move, Revision, route_gives_new_totals }
 import ../shape { lists_open }
 import ../tally {
   Allowance, Node, Plan, Sealed, Tree, UnknownKey, desk_key, directory_key, lock_count,

@@ -3,9 +3,9 @@
 // and what a finished call has achieved. office_calls.tests checks that they give the real calls'
 // totals.
 
-import ../directory { Closing, Revision }
 import ../logbook { own_in }
 import ../outline { max_nodes, root }
+import ../revision { Closing, Revision }
 import ../shape { lists_open }
 import ../tally { Node, Sealed, UnknownKey }
 import ./desk_history { History, ends_are_sound }

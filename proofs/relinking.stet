@@ -1,9 +1,9 @@
 // The steps of `relink`, `shift_rebooked` and `attach` in revising.stet, taken on the real stripes
 // with no other thread's in between.
 
-import ../counter { Counter, RevisionNumber, Snapshot, Uplink }
-import ../directory { Move, Opening, Rebooking, lists }
+import ../counter { Counter, Snapshot, Uplink }
 import ../outline { root }
+import ../revision { Move, Opening, Rebooking, RevisionNumber, lists }
 import ../tally {
   Node, Tree, are_linked, counter_at, has_counter, link_at, share_a_slot, stripe_count,
 }

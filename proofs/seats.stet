@@ -2,10 +2,10 @@
 // that their steps account for every report. counters.stet ties that list to the real stripes.
 
 import ../counter { Counter, Snapshot }
-import ../directory { Move, route_gives_new_totals }
 import ../outline {
   Outline, max_nodes, root, total_after_change, total_is_bounded, total_with_child,
 }
+import ../revision { Move, route_gives_new_totals }
 
 // `latest` is the last snapshot that the parent took. The root's is never used.
 pub spec data Seat { counter: Counter, latest: Snapshot }
