@@ -12,7 +12,8 @@
 
 pub module
 
-part stripe, climbing, revising, posting, proofs/stripes
+part stripe, revising, with_counters, with_desks, proofs/stripes
+part steps/board, steps/counters, steps/desks, steps/directory, steps/progress
 
 import ./board { Board }
 import ./counter { Counter, Notice, Snapshot, Uplink }

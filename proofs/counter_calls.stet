@@ -1,6 +1,6 @@
-// One caller at a time, on a tree without `threads`. These take the steps that climbing.stet and
-// revising.stet do, and counter_calls.tests checks that they leave every total and uplink just as
-// the real calls do.
+// One caller at a time, on a tree without `threads`. These take the steps that with_counters.stet
+// does, and counter_calls.tests checks that they leave every total and uplink just as the real
+// calls do.
 
 import ../counter { Notice }
 import ../outline { root }

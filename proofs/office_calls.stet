@@ -1,4 +1,4 @@
-// One caller at a time, on a tree with `threads`. These take the steps that posting.stet does,
+// One caller at a time, on a tree with `threads`. These take the steps that with_desks.stet does,
 // apart from flushing a branch in parts. They show that its order meets all that an Office asks,
 // and what a finished call has achieved. office_calls.tests checks that they give the real calls'
 // totals.

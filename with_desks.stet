@@ -108,54 +108,3 @@ internal fn help_flush_desks(tree: port Tree, desk_count: Size, closing: Closing
     tree.finish_part(progress_key, round, part, 0)
   }
 }
-
-// Each method below is one step under one lock. These are a desk's, and are called with its key.
-
-fn Tree.the_desk(self) -> edit Desk { @desk else panic("the board counts the desks") }
-
-// Returns whether the log has to be posted.
-internal fn Tree.report_at_desk(edit self, _key: Int, node: Node, amount: Int) -> Bool
-    fails UnknownKey | Sealed {
-  edit desk = @desk else fail UnknownKey {}
-  if node.number >= desk.size() or not node.suits(@plan_size) { fail UnknownKey {} }
-  if desk.is_sealed(node.number) { fail Sealed {} }
-  desk.report(node.number, amount)
-  desk.has_news()
-}
-
-internal fn Tree.news(edit self, _key: Int) -> Logbook? { @the_desk().news() }
-
-internal fn Tree.request_flush(edit self, _key: Int, nodes: [Size]) {
-  @the_desk().request_flush(nodes)
-}
-
-internal fn Tree.revise_desk(edit self, _key: Int, revision: Revision) {
-  edit desk = @the_desk()
-  match revision {
-    :move(move) => desk.relink(move.number, move.branch.number, move.new_parent.number)
-    :opening(opening) => desk.add_cell(opening.number, opening.parent.number, opening.share)
-    :closing(closing) => desk.seal(closing.number, closing.branch.nodes)
-    :division(division) => desk.redivide(division)
-    :rebooking(_) => panic("a tree with desks rebooks in one step")
-  }
-}
-
-internal fn Tree.settle_desk(edit self, _key: Int, end: Size) { @the_desk().settle(end) }
-
-// These are the board's, and are called with the directory's key.
-
-fn Tree.the_board(self) -> edit Board { (@board else panic("a tree with desks has a board")).value }
-
-internal fn Tree.desk_count(self, _key: Int) -> Size { @board?.value.desk_count() else 0 }
-
-internal fn Tree.posted_total(self, _key: Int, node: Node) -> i128 fails UnknownKey {
-  @check_listed(node)
-  board = @board else fail UnknownKey {}
-  if @the_directory().is_open(node) { board.value.total(node) } else { 0 }
-}
-
-internal fn Tree.own_total(self, _key: Int, nodes: [Size]) -> i128 { @the_board().own_total(nodes) }
-
-internal fn Tree.post(edit self, _key: Int, desk: Size, log: Logbook) {
-  @the_board().post(desk, log)
-}

@@ -1,0 +1,94 @@
+// The directory's steps, which are called with `directory_key`.
+
+part of tally
+
+fn Tree.the_directory(self) -> edit Directory {
+  (@directory else panic("the stripes are as Plan.start made them")).value
+}
+
+fn Tree.check_listed(self, node: Node) {
+  if not @the_directory().has(node) { fail UnknownKey {} }
+}
+
+// A branch's nodes, as they're known to whatever keeps this tree's counts.
+internal type Listing = counter_keys(List<Size>) | desk_numbers(List<Size>)
+
+// Also returns the sum of those nodes' adjustments.
+internal fn Tree.branch(self, _key: Int, top: Node) -> (Listing, i128) fails UnknownKey {
+  @check_listed(top)
+  Branch { nodes, adjustment } = take @the_directory().branch(top)
+  if @board is none {
+    return (:counter_keys(@the_directory().keys_of(nodes)), adjustment)
+  }
+
+  (:desk_numbers(nodes), adjustment)
+}
+
+internal fn Tree.is_open(self, _key: Int, node: Node) -> Bool fails UnknownKey {
+  @check_listed(node)
+  @the_directory().is_open(node)
+}
+
+internal fn Tree.parent(self, _key: Int, node: Node) -> Node? fails UnknownKey {
+  @check_listed(node)
+  @the_directory().parent(node)
+}
+
+internal fn Tree.children(self, _key: Int, node: Node) -> List<Node> fails UnknownKey {
+  @check_listed(node)
+  @the_directory().children(node)
+}
+
+internal fn Tree.begin_move(edit self, _key: Int, branch: Node, to: Node) -> MoveTurn
+    fails UnknownKey {
+  @check_listed(branch)
+  @check_listed(to)
+  turn = @the_directory().begin_move(branch, to)
+  if turn is :begun(move) and @board is not none { @the_board().begin_move(move) }
+  turn
+}
+
+internal fn Tree.begin_opening(edit self, _key: Int, parent: Node) -> OpeningTurn fails UnknownKey {
+  @check_listed(parent)
+  turn = @the_directory().begin_opening(parent)
+  if turn is :begun(_) and @board is not none { @the_board().add_node() }
+  turn
+}
+
+internal fn Tree.begin_closing(edit self, _key: Int, top: Node) -> ClosingTurn fails UnknownKey {
+  @check_listed(top)
+  @the_directory().begin_closing(top)
+}
+
+internal fn Tree.end_closing(edit self, _key: Int, number: RevisionNumber, total: i128) {
+  @the_directory().end_closing(number, total)
+}
+
+// The board shares the directory's lock, so with `threads` this one step is the whole rebooking.
+internal fn Tree.begin_rebooking(
+  edit self,
+  _key: Int,
+  from: Node,
+  to: Node,
+  amount: Int,
+) -> RebookingTurn fails UnknownKey {
+  @check_listed(from)
+  @check_listed(to)
+  if @the_directory().current_revision is some(earlier) { return :behind(earlier) }
+
+  route = @the_directory().rebook(from, to, amount)
+  if @board is none {
+    return :begun(@the_directory().begin_rebooking(route, amount))
+  }
+
+  @the_board().rebook(route, amount)
+  :done
+}
+
+internal fn Tree.current_revision(self, _key: Int) -> Revision? {
+  @the_directory().current_revision
+}
+
+internal fn Tree.end_revision(edit self, _key: Int, number: RevisionNumber) {
+  @the_directory().end_revision(number)
+}
