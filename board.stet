@@ -40,8 +40,6 @@ pub fn Board.new(nodes: Size, desks: Size) -> Board {
   Board { sums: List.filled(nodes, Sums {}), entry_counts: List.filled(desks, Size(0)) }
 }
 
-pub fn Board.desk_count(self) -> Size { @entry_counts.size }
-
 pub fn Board.total(self, node: Node) -> i128 { @sums[node.number].total }
 
 // The sum of the reports that were made at these nodes themselves.

@@ -2,6 +2,7 @@
 // time. A report only needs it if it runs into a move, or if its node is closed or closing. A quick
 // read of a counter only does in the second case.
 
+import ./kind { Kind }
 import ./node { Node }
 import ./outline { rebooked_at, root }
 import ./revision {
@@ -30,8 +31,7 @@ pub type Directory {
   // given it or taken from it. The list is only as long as those have needed.
   pub readonly adjustments: List<i128> = [],
   pub readonly budget: Budget,
-  // Whether the nodes' counts are in counters, and not at desks.
-  has_counters: Bool,
+  kind: Kind,
   pub readonly last_revision: RevisionNumber = 0,
   pub readonly current_revision: Revision? = none,
 }
@@ -73,7 +73,7 @@ pub fn Directory.new(
   take keys: Frozen<List<Size>>,
   nodes_per_lock: [Size; lock_count],
   allowance: Allowance,
-  has_counters: Bool,
+  kind: Kind,
 ) -> Directory {
   require keys.size == shape.size()
 
@@ -83,7 +83,7 @@ pub fn Directory.new(
     keys,
     nodes_per_lock,
     budget: Budget.new(allowance),
-    has_counters,
+    kind,
   }
 }
 
@@ -116,14 +116,15 @@ pub fn Directory.branch(self, top: Node) -> Branch {
   Branch { adjustment: nodes.sum(node => @adjustments.get(node) else 0), nodes }
 }
 
-// Puts a branch's leaves last, and those that share a lock together. Threads that revise different
-// parts of the list then seldom want the same lock. Parents stay ahead of their children.
+// On a tree with counters, puts a branch's leaves last, and those that share a lock together.
+// Threads that revise different parts of the list then seldom want the same lock. Parents stay
+// ahead of their children.
 fn Directory.group_by_lock(self, edit nodes: List<Size>) {
   claim is_permutation(old nodes, nodes) and nodes.first() == (old nodes).first()
   claim every node: Size { nodes.has(node) == (old nodes).has(node) }
   claim nodes.all_distinct(node => node) == (old nodes).all_distinct(node => node)
 
-  if not @has_counters or nodes.size <= lock_count { return }
+  if @kind is :desks(_) or nodes.size <= lock_count { return }
   nodes[1..].sort_by_int(node => if @shape.is_leaf(node) { @keys[node] % stripe_count } else { -1 })
 }
 

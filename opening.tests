@@ -180,7 +180,7 @@ test "a closer that's stopped partway has its closing finished by the next call 
 // The first round of the clinic's closing, and of the division that follows it. Each has three
 // nodes, and four desks if there are any.
 table Stop         | threads: Size | round: Round {
-  sealing          | 0             | Round { revision: 1, job: :adding_up, part_count: 3 }
+  sealing          | 0             | Round { revision: 1, job: :sealing, part_count: 3 }
   lowering         | 0             | Round { revision: 2, job: :lowering, part_count: 3 }
   sealing_at_desk  | 4             | Round { revision: 1, job: :revising_desks, part_count: 4 }
   dividing_at_desk | 4             | Round { revision: 2, job: :revising_desks, part_count: 4 }

@@ -7,8 +7,9 @@
 
 import ./revision { RevisionNumber }
 
-// A revision's rounds come in this order, though none has them all.
-pub type Job = revising_desks | flushing | adding_up | lowering | raising
+// A revision's rounds come in this order. With desks, a closing has the first three, and a division
+// the first. With counters, a closing has `sealing`, and a division the last two.
+pub type Job = revising_desks | flushing | adding_up | sealing | lowering | raising
 
 pub data Round { revision: RevisionNumber, job: Job, part_count: Size }
 

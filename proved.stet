@@ -2,9 +2,10 @@
 // whatever other threads do meanwhile. Nothing imports this file, which is only here to be proved.
 
 import ./counter { Notice, Snapshot, Uplink }
+import ./kind { Kind }
 import ./progress { Job, Round, Split }
 import ./revision { Closing, Division, Move, Opening, Rebooking, Revision }
-import ./tally { Node, Sealed, desk_key, directory_key, progress_key }
+import ./tally { HasDesks, Node, Sealed, desk_key, directory_key, progress_key }
 
 locked port Steps = tally.Tree
 
@@ -55,8 +56,7 @@ spec fn is_rebooking_from_directory(number: Int) -> Bool {
 
 // On a tree with threads, every call keeps to the order that proofs/office.stet asks for.
 pub fn any_call(call: Call) {
-  // Any other stripe would answer 0, and every desk would then be skipped.
-  claim before Steps.desk_count(key) { key == directory_key }
+  claim before Steps.which_kind(key) { key == directory_key }
 
   claim before Steps.post(key, desk, log) {
     key == directory_key
@@ -82,14 +82,15 @@ pub fn any_call(call: Call) {
 
   // The claims on these two functions, below, say that every desk is reached and its news posted.
   claim before Steps.end_revision(_, number) {
-    last Steps.desk_count returned count
-      and (count == 0
-        or (last tally.revise_desks(_, desks, told) returned _
+    last Steps.which_kind returned kind and match kind {
+      :counters => true
+      :desks(count) => (last tally.revise_desks(_, desks, told) returned _
           and desks == count
           and told.number() == number)
         or (last tally.help_revise_desks(_, desks, told) returned _
           and desks == count
-          and told.number() == number))
+          and told.number() == number)
+    }
   }
 
   make(call)
@@ -149,8 +150,8 @@ pub fn finish_revision(revision: Revision) {
   claim before Steps.end_revision(_, number) {
     number == revision.number()
       and revision is not :closing(_)
-      and last Steps.desk_count returned count
-      and if count > 0 {
+      and last Steps.which_kind returned kind
+      and if kind is :desks(count) {
         (last tally.revise_desks(_, desks, told) returned _
             and desks == count
             and identical(told, revision))
@@ -169,8 +170,7 @@ pub fn finish_revision(revision: Revision) {
   }
 
   claim if revision is :closing(ours) {
-    last Steps.desk_count returned count
-      and tally.help_close(desk_count: count, closing: ours) returned _
+    last Steps.which_kind returned kind and tally.help_close(kind: kind, closing: ours) returned _
   } else {
     Steps.end_revision(directory_key, revision.number()) called
   }
@@ -425,17 +425,18 @@ pub fn close(branch: Node) -> i128 fails tally.Closed | tally.IsRoot {
 pub fn finish_closing(closing: Closing) -> i128 {
   claim Steps.end_closing(directory_key, closing.number, result) called
   claim before Steps.end_closing(_, _, total) {
-    (last tally.flush_desks(_, nodes) returned own
-        and nodes == closing.branch.nodes
-        and total == own + closing.branch.adjustment)
-      or (last Steps.desk_count returned 0
-        and last tally.seal(_, number, keys) returned sum
+    last Steps.which_kind returned kind and match kind {
+      :counters => last tally.seal(_, number, keys) returned sum
         and (number == closing.number and keys == closing.keys.value)
-        and total == sum + closing.branch.adjustment)
+        and total == sum + closing.branch.adjustment
+      :desks(count) => last tally.flush_desks(_, desks, nodes) returned own
+        and (desks == count and nodes == closing.branch.nodes)
+        and total == own + closing.branch.adjustment
+    }
   }
 
-  claim before tally.flush_desks(_, _) {
-    last Steps.desk_count returned count and every desk in 0..count {
+  claim before tally.flush_desks(_, _, _) {
+    last Steps.which_kind returned :desks(count) and every desk in 0..count {
       any Steps.revise_desk(key, told) returned _ {
         key == desk_key(desk) and told == :closing(closing)
       }
@@ -445,11 +446,44 @@ pub fn finish_closing(closing: Closing) -> i128 {
   tally.finish_closing(Steps, closing)
 }
 
-// Helpers end a closing with the sum of its parts and the nodes' adjustments. A part's sum is
-// that of its nodes' own reports, once those are sealed and, with threads, flushed at every desk.
-pub fn help_close(desk_count: Size, closing: Closing) {
-  spec size = closing.keys.size
-  spec split = if desk_count > 0 { Split.new(size) } else { tally.split_counters(size) }
+// Helpers end a closing with the sum of its parts and the nodes' adjustments.
+pub fn help_close(kind: Kind, closing: Closing) {
+  claim before Steps.end_closing(key, number, total) {
+    (key == directory_key and number == closing.number) and match kind {
+      :counters => last tally.help_seal(_, sealed) returned some(sum)
+        and (sealed == closing and total == sum + closing.branch.adjustment)
+      :desks(count) => last tally.help_seal_desks(_, desks, sealed) returned some(sum)
+        and (desks == count and sealed == closing and total == sum + closing.branch.adjustment)
+    }
+  }
+
+  claim Steps.end_closing called or last Steps.sum_of returned none
+
+  tally.help_close(Steps, kind, closing)
+}
+
+// Without threads, a part's sum is that of its nodes' own reports, as those are sealed.
+pub fn help_seal(closing: Closing) -> i128? {
+  spec split = tally.split_counters(closing.keys.size)
+  spec sealing = Round { revision: closing.number, job: :sealing, part_count: split.count() }
+
+  claim before Steps.finish_part(_, round, part, sum) {
+    round == sealing
+      and was_dealt(round, part)
+      and last tally.seal(_, number, keys) returned own
+      and (own == sum and number == closing.number)
+      and split.is_part(part, keys, closing.keys.value)
+  }
+
+  claim before Steps.sum_of(_, round) { round == sealing and has_seen_end_of(round) }
+  claim last Steps.sum_of returned sum and result == sum
+
+  tally.help_seal(Steps, closing)
+}
+
+// With threads, those reports are only added up once they're sealed and flushed at every desk.
+pub fn help_seal_desks(desk_count: Size, closing: Closing) -> i128? {
+  spec split = Split.new(closing.branch.nodes.size)
   spec adding_up = Round { revision: closing.number, job: :adding_up, part_count: split.count() }
 
   claim before tally.help_flush_desks(_, desks, flushed) {
@@ -458,33 +492,21 @@ pub fn help_close(desk_count: Size, closing: Closing) {
   }
 
   claim before Steps.next_part(_, round) {
-    round.job != :adding_up or desk_count == 0 or tally.help_flush_desks returned _
+    round.job != :adding_up or tally.help_flush_desks returned _
   }
 
   claim before Steps.finish_part(_, round, part, sum) {
     round.job != :adding_up
       or (round == adding_up
         and was_dealt(round, part)
-        and if desk_count > 0 {
-          last Steps.own_total(_, nodes) returned own
-            and (own == sum and split.is_part(part, nodes, closing.branch.nodes))
-        } else {
-          last tally.seal(_, number, keys) returned own
-            and (own == sum and number == closing.number)
-            and split.is_part(part, keys, closing.keys.value)
-        })
+        and last Steps.own_total(_, nodes) returned own
+        and (own == sum and split.is_part(part, nodes, closing.branch.nodes)))
   }
 
   claim before Steps.sum_of(_, round) { round == adding_up and has_seen_end_of(round) }
-  claim before Steps.end_closing(key, number, total) {
-    (key == directory_key and number == closing.number)
-      and last Steps.sum_of returned some(sum)
-      and total == sum + closing.branch.adjustment
-  }
+  claim last Steps.sum_of returned sum and result == sum
 
-  claim Steps.end_closing called or last Steps.sum_of returned none
-
-  tally.help_close(Steps, desk_count, closing)
+  tally.help_seal_desks(Steps, desk_count, closing)
 }
 
 // Each part is some of the nodes at one desk, and only counts as finished once those are posted.
@@ -592,11 +614,11 @@ pub fn report(node: Node, amount: Int, thread: Size?) {
 
 // Every desk is made to flush every node that was listed, and that's posted before they're added
 // up.
-pub fn flush_desks(nodes: [Size]) -> i128 {
+pub fn flush_desks(desk_count: Size, nodes: [Size]) -> i128 {
   claim last Steps.own_total(_, added) returned total and added == nodes and result == total
 
   claim before Steps.own_total(_, _) {
-    last Steps.desk_count returned count and every desk in 0..count {
+    every desk in 0..desk_count {
       every node in nodes {
         any Steps.request_flush(key, part) returned _ { key == desk_key(desk) and part.has(node) }
       }
@@ -604,35 +626,34 @@ pub fn flush_desks(nodes: [Size]) -> i128 {
   }
 
   claim before Steps.own_total(_, _) {
-    last Steps.desk_count returned count
-      and after Steps.request_flush(_, _) returned _ {
-        tally.post_all_news(desk_count: count) returned _
-      }
+    after Steps.request_flush(_, _) returned _ {
+      tally.post_all_news(desk_count: desk_count) returned _
+    }
   }
 
   claim before Steps.own_total(_, _) { has_posted_all_taken() }
 
-  tally.flush_desks(Steps, nodes)
+  tally.flush_desks(Steps, desk_count, nodes)
 }
 
 // An exact read adds up the nodes that were listed, and their adjustments at that time.
 pub fn exact_total(top: Node) -> i128 {
-  claim before Steps.branch(_, listed) { listed == top and Steps.branch never called }
+  claim before Steps.branch_keys(_, listed) { listed == top and Steps.branch_keys never called }
+  claim before Steps.branch(_, listed) {
+    listed == top and Steps.branch never called and Steps.branch_keys failed HasDesks(_)
+  }
 
   claim before tally.flush_counters(_, keys) {
-    last Steps.branch(_, listed) returned (:counter_keys(listing), _)
-      and listed == top
-      and listing == keys
+    last Steps.branch_keys(_, listed) returned (listing, _) and listed == top and listing == keys
   }
 
-  claim last Steps.branch returned (listing, adjustment) and match listing {
-    :desk_numbers(nodes) => last tally.flush_desks(_, added) returned total
-      and added == nodes
-      and result == adjustment + total
-    :counter_keys(keys) => last tally.flush_counters(_, added) returned total
-      and added == keys
-      and result == adjustment + total
-  }
+  claim (last Steps.branch_keys returned (keys, adjustment)
+      and last tally.flush_counters(_, added) returned total
+      and (added == keys and result == adjustment + total))
+    or (last Steps.branch returned branch
+      and last tally.flush_desks(_, desks, added) returned total
+      and Steps.branch_keys failed HasDesks { count: desks }
+      and (added == branch.nodes and result == branch.adjustment + total))
 
   tally.exact_total(Steps, top)
 }

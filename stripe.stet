@@ -22,15 +22,26 @@ internal const progress_key = stripe_count - 3
 // busy, or every tenth, those still use all of the locks.
 pub const lock_count = 251
 
-// This stripe has nothing for the node or the thread that the caller named.
-internal data UnknownKey {}
+// The caller named a node that isn't in this tree. A panic under a lock would end the whole
+// process, so a step fails with this, and the call then panics.
+internal data UnknownNode {}
+
+// The step was for counters, and this is the other kind of tree. Asking for the kind takes a lock,
+// which is most of what a report or a small read costs. So for speed, those calls try the step for
+// counters without asking, and go to the desks if it fails with this.
+internal data HasDesks { count: DeskCount }
+
+// The step was for a desk, and this stripe has none. The tree has counters, or fewer threads.
+internal data NoSuchDesk {}
 
 // The node has closed, or is closing, and takes no more reports.
 internal data Sealed {}
 
 // Make a locked port from this type, and provide it with the list of stripes from `Plan.start`.
 pub port type Tree {
-  // How many nodes the plan had at the start. Each stripe knows, so a report needs no other lock.
+  // Each stripe knows the tree's kind, and how many nodes its plan had at the start, so that a
+  // report needs no other lock.
+  internal readonly kind: Kind,
   internal readonly plan_size: Size,
   internal readonly counters: List<Counter> = [],
   internal readonly links: Links = Links.new(0),

@@ -19,6 +19,7 @@ import ./board { Board }
 import ./counter { Counter, Notice, Snapshot, Uplink }
 import ./desk { Desk, for_cells }
 import ./directory { ClosingTurn, Directory, MoveTurn, OpeningTurn, RebookingTurn }
+import ./kind { DeskCount, Kind }
 import ./links { Link, Links }
 import ./logbook { Logbook }
 import ./node
@@ -88,16 +89,19 @@ pub fn Plan.add(edit self, parent: Node, lock: Lock? = none) -> Node {
 // If you pass the number of `threads` that will report, each gets its own part of every node's
 // count, and of the allowance. Their reports then don't get in each other's way.
 pub fn Plan.start(self, allowance: Allowance, threads: Size = 0) -> List<Tree> {
-  desk_count = min(threads, lock_count)
-  var stripes = if desk_count > 0 {
-    make_desks(@shape, allowance, desk_count)
-  } else {
-    make_counters(@shape, @keys.value, allowance)
+  kind: Kind = if threads == 0 { :counters } else { :desks(min(threads, lock_count)) }
+  var stripes = match kind {
+    :counters => make_counters(@shape, @keys.value, allowance)
+    :desks(count) => make_desks(@shape, allowance, count)
   }
 
-  for_nodes = if desk_count > 0 { for_cells(allowance / desk_count) } else { allowance }
+  for_nodes = match kind {
+    :counters => allowance
+    :desks(count) => for_cells(allowance / count)
+  }
+
   stripes[directory_key].directory =
-    Box.of(Directory.new(@shape, @keys, @nodes_per_lock, for_nodes, has_counters: desk_count == 0))
+    Box.of(Directory.new(@shape, @keys, @nodes_per_lock, for_nodes, kind))
   stripes
 }
 
@@ -124,15 +128,14 @@ fn report_late(tree: port Tree, node: Node, amount: Int, thread: Size?) {
   }
 }
 
+// For speed, this guesses the tree's kind from `thread`, and doesn't ask. A wrong guess changes
+// nothing, and a tree with desks then takes the report at its first.
 inline fn report_at(tree: port Tree, node: Node, amount: Int, thread: Size?) fails Sealed {
-  if thread is some(own) and try_to_report_at(tree, own % lock_count, node, amount) { return }
+  if thread is some(own) and try_to_report_at_desk(tree, own % lock_count, node, amount) { return }
 
-  overflow = tree.gather(node.key, node, amount) catch UnknownKey {} {
-    if try_to_report_at(tree, 0, node, amount) { return }
-    panic(unknown_node)
+  report_at_counter(tree, node, amount) catch HasDesks(_) {
+    if not try_to_report_at_desk(tree, 0, node, amount) { panic(unknown_node) }
   }
-
-  if overflow is some(notice) { carry(tree, node.key, notice) }
 }
 
 // Takes `amount` off the node that it was booked to, and counts it as if it had been reported at
@@ -154,26 +157,17 @@ pub fn rebook(tree: port Tree, from: Node, to: Node, amount: Int) {
 // Returns the total of a node and everything beneath it, give or take the tree's allowance. A
 // closed node's is 0.
 pub fn quick_total(tree: port Tree, node: Node) -> i128 {
-  (total, is_sealed) = tree.total(node.key, node) catch _ {
-    return tree.posted_total(directory_key, node) catch _ { panic(unknown_node) }
-  }
-
-  if is_sealed and not is_open(tree, node) { 0 } else { total }
+  // For speed, this doesn't ask for the tree's kind.
+  quick_total_of_counter(tree, node) catch HasDesks(_) { quick_total_on_board(tree, node) }
 }
 
 // Returns the total of a node and everything beneath it, including every report that finished
 // before this call. It also flushes the branch, so quick totals in it are exact until the next
 // change. A closed node's total is 0.
 pub fn exact_total(tree: port Tree, node: Node) -> i128 {
-  (listing, adjustment) = tree.branch(directory_key, node) catch _ { panic(unknown_node) }
-
-  // The list may reflect a revision that's under way. Later quick reads have to agree with this
-  // one.
-  finish_current_revision(tree)
-
-  adjustment + match listing {
-    :counter_keys(keys) => flush_counters(tree, keys)
-    :desk_numbers(nodes) => flush_desks(tree, nodes)
+  // For speed, this doesn't ask for the tree's kind.
+  exact_total_of_counters(tree, node) catch HasDesks { count } {
+    exact_total_at_desks(tree, count, node)
   }
 }
 

@@ -16,11 +16,13 @@ internal proof fn desks_have_their_own_stripes(a: Size, b: Size) {
   claim desk_key(a) != desk_key(b)
 }
 
-fn make_desks(shape: Shape, allowance: Allowance, count: Size) -> List<Tree> {
-  require count > 0
+fn make_desks(shape: Shape, allowance: Allowance, count: DeskCount) -> List<Tree> {
   proved require count <= lock_count
   claim result.size == stripe_count and every stripe in result { stripe.counters.is_empty() }
-  claim every stripe in result { stripe.plan_size == shape.size() }
+  claim every stripe in result {
+    stripe.kind == :desks(count) and stripe.plan_size == shape.size()
+  }
+
   claim every desk in 0..count {
     result[desk_key(desk)].desk is some(made) and made.is_new(shape.outline, allowance / count)
   }
@@ -33,7 +35,8 @@ fn make_desks(shape: Shape, allowance: Allowance, count: Size) -> List<Tree> {
     result[desk_key(desk)].desk is some(made) and made.allowance * count <= allowance
   }
 
-  var stripes = List.filled_by(stripe_count, _ => Tree { plan_size: shape.size() })
+  var stripes =
+    List.filled_by(stripe_count, _ => Tree { kind: :desks(count), plan_size: shape.size() })
   for desk in 0..count {
     stripes[desk_key(desk)].desk = Desk.new(shape, allowance / count)
   }
@@ -42,10 +45,14 @@ fn make_desks(shape: Shape, allowance: Allowance, count: Size) -> List<Tree> {
   stripes
 }
 
-// Returns false, and does nothing, if the tree has no such desk or no such node.
-inline fn try_to_report_at(tree: port Tree, desk: Size, node: Node, amount: Int) -> Bool
+// Returns false, and does nothing, if there's no such desk, or it doesn't have the node.
+inline fn try_to_report_at_desk(tree: port Tree, desk: Size, node: Node, amount: Int) -> Bool
     fails Sealed {
-  has_news = tree.report_at_desk(desk_key(desk), node, amount) catch UnknownKey {} { return false }
+  has_news = tree.report_at_desk(desk_key(desk), node, amount) catch NoSuchDesk {}
+      | UnknownNode {} {
+    return false
+  }
+
   if has_news { post_news(tree, desk) }
   true
 }
@@ -60,12 +67,24 @@ internal fn post_all_news(tree: port Tree, desk_count: Size) {
   for desk in 0..desk_count { post_news(tree, desk) }
 }
 
+inline fn quick_total_on_board(tree: port Tree, node: Node) -> i128 {
+  tree.posted_total(directory_key, node) catch _ { panic(unknown_node) }
+}
+
+fn exact_total_at_desks(tree: port Tree, desk_count: Size, top: Node) -> i128 {
+  Branch { nodes, adjustment } = tree.branch(directory_key, top) catch _ { panic(unknown_node) }
+
+  // The list may reflect a revision that's under way. Later quick reads have to agree with this
+  // one.
+  finish_current_revision(tree)
+  adjustment + flush_desks(tree, desk_count, nodes)
+}
+
 // A large branch is flushed in parts, so that the log stays small, and the desk's thread can go on.
 const nodes_per_flush = 1024
 
 // Flushes a branch, whose parents are listed before their children, and returns its total.
-internal fn flush_desks(tree: port Tree, nodes: [Size]) -> i128 {
-  desk_count = tree.desk_count(directory_key)
+internal fn flush_desks(tree: port Tree, desk_count: Size, nodes: [Size]) -> i128 {
   var end = nodes.size
   while end > 0 {
     start = max(end - nodes_per_flush, 0)
@@ -93,6 +112,29 @@ internal fn help_revise_desks(tree: port Tree, desk_count: Size, revision: Revis
     post_news(tree, desk)
     tree.finish_part(progress_key, round, desk, 0)
   }
+}
+
+// Seals a closing's nodes at every desk, and returns the sum of their own reports.
+internal fn seal_desks(tree: port Tree, desk_count: Size, closing: Closing) -> i128 {
+  revise_desks(tree, desk_count, :closing(closing))
+  flush_desks(tree, desk_count, closing.branch.nodes)
+}
+
+// Does the same with any other threads that are doing so. Returns none if a later round has begun.
+internal fn help_seal_desks(tree: port Tree, desk_count: Size, closing: Closing) -> i128? {
+  help_revise_desks(tree, desk_count, :closing(closing))
+  help_flush_desks(tree, desk_count, closing)
+
+  nodes = closing.branch.nodes[..]
+  split = Split.new(nodes.size)
+  round = Round { revision: closing.number, job: :adding_up, part_count: split.count() }
+  while tree.next_part(progress_key, round) is some(part) {
+    (start, end) = split.bounds(part)
+    sum = tree.own_total(directory_key, nodes[start..end])
+    tree.finish_part(progress_key, round, part, sum)
+  }
+
+  tree.sum_of(progress_key, round)
 }
 
 // Flushes sealed nodes at every desk, with any other threads that are doing so.

@@ -5,7 +5,7 @@
 import ../counter { Notice }
 import ../outline { root }
 import ../revision { Division, Revision }
-import ../tally { Node, UnknownKey }
+import ../tally { Node, UnknownNode }
 import ./counters { Counters, Number, Past }
 
 // Whether no report or rebooking has been made, and nothing has moved, opened or closed.
@@ -37,7 +37,7 @@ pub fn report(edit counters: Counters, node: Node, amount: Int) {
 }
 
 // An exact total is the sum of all the reports and rebookings in the branch.
-pub fn exact_total(edit counters: Counters, top: Node) -> i128 fails UnknownKey {
+pub fn exact_total(edit counters: Counters, top: Node) -> i128 fails UnknownNode {
   spec was = old counters.past
 
   proved require counters.past.is_at_rest()
@@ -62,7 +62,7 @@ pub fn exact_total(edit counters: Counters, top: Node) -> i128 fails UnknownKey 
 
 // An opening adds a node that has no reports, and changes nothing else. Returns none if it's
 // refused.
-pub fn open(edit counters: Counters, parent: Node) -> Node? fails UnknownKey {
+pub fn open(edit counters: Counters, parent: Node) -> Node? fails UnknownNode {
   spec was = old counters.past
 
   proved require counters.past.is_at_rest(), counters.past.current is none
@@ -93,7 +93,7 @@ pub fn open(edit counters: Counters, parent: Node) -> Node? fails UnknownKey {
 
 // A closing returns the sum of all the reports and rebookings in the branch, and changes none of
 // those and no parent. Returns none if it's refused.
-pub fn close(edit counters: Counters, top: Node) -> i128? fails UnknownKey {
+pub fn close(edit counters: Counters, top: Node) -> i128? fails UnknownNode {
   spec was = old counters.past
 
   proved require counters.past.is_at_rest(), counters.past.current is none

@@ -8,8 +8,8 @@ import ../revision { Closing, Division, Revision, lists, numbers_of }
 import ../shape { lists_open, open_listing_gives_total }
 import ../shares
 import ../tally {
-  Allowance, Delivery, Node, Plan, Tree, UnknownKey, are_linked, counter_at, directory_key,
-  has_counter, link_at, lock_count, stripe_count,
+  Allowance, Delivery, HasDesks, Node, Plan, Tree, UnknownNode, are_linked, counter_at,
+  directory_key, has_counter, link_at, lock_count, stripe_count,
 }
 import ./heirs {
   Estate, adjustments_are_owed, closing_keeps_balance, heirs_give_total, move_keeps_balance,
@@ -125,7 +125,7 @@ pub type Counters { pub readonly stripes: List<Tree>, pub readonly past: ProofOn
   claim @past.is_sound()
   claim @past.is_in_order()
   claim every stripe in @stripes {
-    stripe.board is none and stripe.links.last_revision() <= @past.last_revision
+    stripe.kind is :counters and stripe.links.last_revision() <= @past.last_revision
   }
   claim every stripe in @stripes { stripe.plan_size == @past.plan_size }
   // No planned node ever joins the tree, so one that's planned after the start stays refused.
@@ -280,7 +280,7 @@ pub fn Counters.receive(edit self, notice: Notice, child: ProofOnly<Number>) -> 
 }
 
 // Takes all the steps of a move, with no other thread's in between. Returns false if it's refused.
-pub fn Counters.move(edit self, branch: Node, new_parent: Node) -> Bool fails UnknownKey {
+pub fn Counters.move(edit self, branch: Node, new_parent: Node) -> Bool fails UnknownNode {
   spec was = old @past
 
   proved require @past.is_at_rest(), @past.current is none
@@ -334,7 +334,7 @@ pub fn Counters.move(edit self, branch: Node, new_parent: Node) -> Bool fails Un
 }
 
 // Takes all the steps of a rebooking, with no other thread's in between.
-pub fn Counters.rebook(edit self, from: Node, to: Node, amount: Int) fails UnknownKey {
+pub fn Counters.rebook(edit self, from: Node, to: Node, amount: Int) fails UnknownNode {
   spec was = old @past
 
   proved require @past.is_at_rest(), @past.current is none
@@ -389,7 +389,7 @@ fn end_revision(edit stripe: Tree, number: Size) {
 
   claim stripe.counters == was.counters
     and identical(stripe.links, was.links)
-    and stripe.board == was.board
+    and stripe.kind == was.kind
     and stripe.plan_size == was.plan_size
   claim was.directory is some(before)
     and stripe.directory is some(after)
@@ -407,7 +407,7 @@ fn end_revision(edit stripe: Tree, number: Size) {
 }
 
 // Takes all the steps of an opening, unless it's refused or has to wait for a division.
-pub fn Counters.open(edit self, parent: Node) -> OpeningTurn fails UnknownKey {
+pub fn Counters.open(edit self, parent: Node) -> OpeningTurn fails UnknownNode {
   spec was = old @past
 
   proved require @past.is_at_rest(), @past.current is none
@@ -549,7 +549,7 @@ pub fn Counters.end_division(edit self, division: Division) {
   @past = proof_only(Past { ..@past, current: none })
 }
 
-pub fn Counters.begin_closing(edit self, top: Node) -> Closing? fails UnknownKey {
+pub fn Counters.begin_closing(edit self, top: Node) -> Closing? fails UnknownNode {
   spec was = old @past
 
   proved require @past.current is none
@@ -652,7 +652,7 @@ pub fn Counters.end_closing(edit self, closing: Closing, total: i128) -> Divisio
 }
 
 // Returns the keys of a branch's open nodes, their numbers, and the sum of their adjustments.
-pub fn Counters.branch(self, top: Node) -> (List<Size>, List<Size>, i128) fails UnknownKey {
+pub fn Counters.branch(self, top: Node) -> (List<Size>, List<Size>, i128) fails UnknownNode {
   claim succeeds == @past.has(top)
   claim if succeeds {
     (keys, nodes, adjustment) = result
@@ -663,8 +663,10 @@ pub fn Counters.branch(self, top: Node) -> (List<Size>, List<Size>, i128) fails 
         == @past.true_total(top.number)
   }
 
-  (listing, adjustment) = @stripes[directory_key].branch(directory_key, top)
-  :counter_keys(keys) = listing else never
+  (keys, adjustment) = @stripes[directory_key].branch_keys(directory_key, top) catch HasDesks(_) {
+    never
+  }
+
   directory = (@stripes[directory_key].directory else never).value
   nodes = directory.branch(top).nodes
   proof adjustments_are_owed(@past.estate, directory, nodes, top.number)

@@ -9,10 +9,10 @@ import ../desk { Desk }
 import ../directory { ClosingTurn, Directory, MoveTurn, OpeningTurn, RebookingTurn }
 import ../logbook { Logbook, own_in }
 import ../outline { Outline, root, total_of_merged, total_with_child }
-import ../revision { Closing, Move, Revision, route_gives_new_totals }
+import ../revision { Branch, Closing, Move, Revision, route_gives_new_totals }
 import ../shape { lists_open }
 import ../tally {
-  Allowance, Node, Plan, Sealed, Tree, UnknownKey, desk_key, directory_key, lock_count,
+  Allowance, NoSuchDesk, Node, Plan, Sealed, Tree, UnknownNode, desk_key, directory_key, lock_count,
   stripe_count,
 }
 import ./desk_history {
@@ -118,6 +118,7 @@ pub spec fn Past.read(self) -> List<Int> {
 pub type Office { stripes: List<Tree>, pub readonly past: ProofOnly<Past> }
   claim @stripes.size == stripe_count and every stripe in @stripes { stripe.counters.is_empty() }
   claim every stripe in @stripes { stripe.plan_size == @past.plan_size }
+  claim every stripe in @stripes { stripe.kind is :desks(count) and count == @past.desks.size }
   claim 0 < @past.desks.size <= lock_count and @past.part * @past.desks.size <= @past.allowance
   claim @past.stage.is_sound() and @past.is_staged()
   claim @past.estate.is_balanced(@past.stage.now)
@@ -292,7 +293,7 @@ pub fn Office.start(plan: Plan, allowance: Allowance, threads: Size) -> Office {
 
 // Returns whether there's news to post.
 pub fn Office.report_at_desk(edit self, desk: Size, node: Node, amount: Int) -> Bool
-    fails UnknownKey | Sealed {
+    fails UnknownNode | Sealed {
   spec was = old @past
   spec latest = was.desks[desk].latest()
 
@@ -300,7 +301,7 @@ pub fn Office.report_at_desk(edit self, desk: Size, node: Node, amount: Int) -> 
 
   // So it's only refused for a node that's closed or closing, isn't there yet, or is another
   // tree's.
-  claim (fails UnknownKey) == (node.number >= latest.size() or not node.suits(was.plan_size))
+  claim (fails UnknownNode) == (node.number >= latest.size() or not node.suits(was.plan_size))
   claim (fails Sealed) == (latest.desk.has_sealed(node.number) and node.suits(was.plan_size))
   claim if fails { @past == was }
   claim if succeeds {
@@ -314,7 +315,14 @@ pub fn Office.report_at_desk(edit self, desk: Size, node: Node, amount: Int) -> 
   }
 
   proof ends_are_sound(was.desks[desk], was.stage)
-  has_news = @stripes[desk_key(desk)].report_at_desk(desk_key(desk), node, amount)
+  has_news = @stripes[desk_key(desk)].report_at_desk(
+    desk_key(desk),
+    node,
+    amount,
+  ) catch NoSuchDesk {} {
+    never
+  }
+
   spec after = @stripes[desk_key(desk)].desk else never
   spec mark = latest.next(after).with_report(node.number, amount)
   proof step_keeps_history(was.desks[desk], was.stage, after, node.number, amount)
@@ -410,7 +418,7 @@ pub fn Office.settle_desk(edit self, desk: Size, end: Size) {
   @past = proof_only(was.with_mark(desk, mark))
 }
 
-pub fn Office.begin_move(edit self, branch: Node, to: Node) -> MoveTurn fails UnknownKey {
+pub fn Office.begin_move(edit self, branch: Node, to: Node) -> MoveTurn fails UnknownNode {
   spec was = old @past
 
   claim if succeeds and result is :begun(move) {
@@ -461,7 +469,7 @@ pub fn Office.begin_move(edit self, branch: Node, to: Node) -> MoveTurn fails Un
 
 // A rebooking is made in this one step, unless a revision has to end first.
 pub fn Office.begin_rebooking(edit self, from: Node, to: Node, amount: Int) -> RebookingTurn
-    fails UnknownKey {
+    fails UnknownNode {
   spec was = old @past
   spec tree = was.stage.now
 
@@ -494,7 +502,7 @@ pub fn Office.begin_rebooking(edit self, from: Node, to: Node, amount: Int) -> R
 }
 
 // An opening adds one node, with no reports, or else begins a division that has to come first.
-pub fn Office.begin_opening(edit self, parent: Node) -> OpeningTurn fails UnknownKey {
+pub fn Office.begin_opening(edit self, parent: Node) -> OpeningTurn fails UnknownNode {
   spec was = old @past
 
   claim succeeds == (old self).has(parent)
@@ -546,7 +554,7 @@ pub spec fn Past.beginning(self, revision: Revision) -> Past {
   Past { ..self, stage: @stage.then(@stage.now), current: revision }
 }
 
-pub fn Office.begin_closing(edit self, top: Node) -> ClosingTurn fails UnknownKey {
+pub fn Office.begin_closing(edit self, top: Node) -> ClosingTurn fails UnknownNode {
   spec was = old @past
 
   claim succeeds == (old self).has(top)
@@ -796,7 +804,8 @@ pub fn Office.current_revision(self) -> Revision? {
 pub fn Office.desk_count(self) -> Size {
   claim result == @past.desks.size
 
-  @stripes[directory_key].desk_count(directory_key)
+  :desks(count) = @stripes[directory_key].which_kind(directory_key) else never
+  count
 }
 
 // Whether these are a branch's open nodes, and the sum of their adjustments.
@@ -807,12 +816,11 @@ pub spec fn Past.lists(self, top: Int, nodes: [Size], adjustment: Int) -> Bool {
     and (@estate.is_open(top) or nodes.is_empty())
 }
 
-pub fn Office.branch(self, top: Node) -> (List<Size>, i128) fails UnknownKey {
+pub fn Office.branch(self, top: Node) -> (List<Size>, i128) fails UnknownNode {
   claim succeeds == @has(top)
   claim if succeeds { @past.lists(top.number, result.0, result.1) }
 
-  (listing, adjustment) = @stripes[directory_key].branch(directory_key, top)
-  :desk_numbers(nodes) = listing else panic("an office has desks")
+  Branch { nodes, adjustment } = @stripes[directory_key].branch(directory_key, top)
   (nodes, adjustment)
 }
 

@@ -7,7 +7,7 @@ import ../logbook { own_in }
 import ../outline { max_nodes, root }
 import ../revision { Closing, Revision }
 import ../shape { lists_open }
-import ../tally { Node, Sealed, UnknownKey }
+import ../tally { Node, Sealed, UnknownNode }
 import ./desk_history { History, ends_are_sound }
 import ./office { Office, Past, When, read_is_posted }
 
@@ -67,7 +67,7 @@ fn post_news(edit office: Office, desk: Size) {
 }
 
 // By the time a report returns, quick totals count it, and all that came before it at its desk.
-pub fn report(edit office: Office, desk: Size, node: Node, amount: Int) fails UnknownKey | Sealed {
+pub fn report(edit office: Office, desk: Size, node: Node, amount: Int) fails UnknownNode | Sealed {
   spec counts = (old office.past).desks[desk].latest().reported
 
   proved require desk < office.past.desks.size
@@ -158,7 +158,7 @@ pub fn finish_closing(edit office: Office, closing: Closing) -> i128 {
 
 // An exact total is the sum of all the reports and rebookings in the branch, even those to nodes
 // that have closed.
-pub fn exact_total(edit office: Office, top: Node) -> i128 fails UnknownKey {
+pub fn exact_total(edit office: Office, top: Node) -> i128 fails UnknownNode {
   spec was = old office.past
 
   claim if succeeds {

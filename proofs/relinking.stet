@@ -1,5 +1,5 @@
-// The steps of `relink`, `shift_rebooked` and `attach` in revising.stet, taken on the real stripes
-// with no other thread's in between.
+// The steps of `relink`, `shift_rebooked` and `attach` in with_counters.stet, taken on the real
+// stripes with no other thread's in between.
 
 import ../counter { Counter, Snapshot, Uplink }
 import ../outline { root }
@@ -20,7 +20,7 @@ spec fn is_shifted(now: Counter, was: Counter, amount: Int) -> Bool {
 spec fn has_same_directory(now: [Tree], was: [Tree]) -> Bool {
   now.size == was.size and every at, stripe in now {
     stripe.directory == was[at].directory
-      and stripe.board == was[at].board
+      and stripe.kind == was[at].kind
       and stripe.plan_size == was[at].plan_size
       and stripe.counters.size == was[at].counters.size
   }
@@ -215,7 +215,7 @@ pub fn attach(edit stripes: List<Tree>, opening: Opening, past: ProofOnly<Past>)
   proved require every stripe in stripes { stripe.links.last_revision() < opening.number }
   claim stripes.size == was.size and every at, stripe in stripes {
     stripe.directory == was[at].directory
-      and stripe.board == was[at].board
+      and stripe.kind == was[at].kind
       and stripe.plan_size == was[at].plan_size
       and stripe.links.last_revision() <= opening.number
       and stripe.counters.size == was[at].counters.size + Int(at == key % stripe_count)

@@ -12,7 +12,8 @@ claim before Steps.end_closing(_, _, _) inside tally.finish_closing, tally.help_
 
 claim before Steps.finish_part(_, _, _, _) inside tally.help_revise_desks,
   tally.help_flush_desks,
-  tally.help_close,
+  tally.help_seal,
+  tally.help_seal_desks,
   tally.redivide { true }
 
 fn main() {

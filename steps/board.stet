@@ -4,12 +4,9 @@ part of tally
 
 fn Tree.the_board(self) -> edit Board { (@board else panic("a tree with desks has a board")).value }
 
-internal fn Tree.desk_count(self, _key: Int) -> Size { @board?.value.desk_count() else 0 }
-
-internal fn Tree.posted_total(self, _key: Int, node: Node) -> i128 fails UnknownKey {
+internal fn Tree.posted_total(self, _key: Int, node: Node) -> i128 fails UnknownNode {
   @check_listed(node)
-  board = @board else fail UnknownKey {}
-  if @the_directory().is_open(node) { board.value.total(node) } else { 0 }
+  if @the_directory().is_open(node) { @the_board().total(node) } else { 0 }
 }
 
 internal fn Tree.own_total(self, _key: Int, nodes: [Size]) -> i128 { @the_board().own_total(nodes) }

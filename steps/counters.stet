@@ -7,13 +7,16 @@ internal type Delivery = absorbed | passed_on(Notice) | link_closed
 
 fn Tree.at(self, key: Int) -> edit Counter { @counters[key / stripe_count] }
 
-// A panic under a lock would end the whole process, so a caller's mistake is a failure here.
 fn Tree.check(self, key: Int, node: Node) {
-  if key / stripe_count >= @counters.size or not node.suits(@plan_size) { fail UnknownKey {} }
+  if key / stripe_count < @counters.size and node.suits(@plan_size) { return }
+  match @kind {
+    :counters => fail UnknownNode {}
+    :desks(count) => fail HasDesks { count }
+  }
 }
 
 internal fn Tree.gather(edit self, key: Int, node: Node, amount: Int) -> Notice?
-    fails UnknownKey | Sealed {
+    fails UnknownNode | HasDesks | Sealed {
   claim @counters.size == old @counters.size and every at, counter in @counters {
     counter.own_count()
       == (old @counters)[at].own_count()
@@ -27,7 +30,7 @@ internal fn Tree.gather(edit self, key: Int, node: Node, amount: Int) -> Notice?
 }
 
 // Also returns whether the node is sealed.
-internal fn Tree.total(self, key: Int, node: Node) -> (i128, Bool) fails UnknownKey {
+internal fn Tree.total(self, key: Int, node: Node) -> (i128, Bool) fails UnknownNode | HasDesks {
   @check(key, node)
   counter = @at(key)
   (counter.total(), counter.is_sealed())

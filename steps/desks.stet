@@ -2,13 +2,13 @@
 
 part of tally
 
-fn Tree.the_desk(self) -> edit Desk { @desk else panic("the board counts the desks") }
+fn Tree.the_desk(self) -> edit Desk { @desk else panic("the tree's kind counts its desks") }
 
 // Returns whether the log has to be posted.
 internal fn Tree.report_at_desk(edit self, _key: Int, node: Node, amount: Int) -> Bool
-    fails UnknownKey | Sealed {
-  edit desk = @desk else fail UnknownKey {}
-  if node.number >= desk.size() or not node.suits(@plan_size) { fail UnknownKey {} }
+    fails NoSuchDesk | UnknownNode | Sealed {
+  edit desk = @desk else fail NoSuchDesk {}
+  if node.number >= desk.size() or not node.suits(@plan_size) { fail UnknownNode {} }
   if desk.is_sealed(node.number) { fail Sealed {} }
   desk.report(node.number, amount)
   desk.has_news()

@@ -7,55 +7,57 @@ fn Tree.the_directory(self) -> edit Directory {
 }
 
 fn Tree.check_listed(self, node: Node) {
-  if not @the_directory().has(node) { fail UnknownKey {} }
+  if not @the_directory().has(node) { fail UnknownNode {} }
 }
 
-// A branch's nodes, as they're known to whatever keeps this tree's counts.
-internal type Listing = counter_keys(List<Size>) | desk_numbers(List<Size>)
+internal fn Tree.which_kind(self, _key: Int) -> Kind { @kind }
 
-// Also returns the sum of those nodes' adjustments.
-internal fn Tree.branch(self, _key: Int, top: Node) -> (Listing, i128) fails UnknownKey {
+internal fn Tree.branch(self, _key: Int, top: Node) -> Branch fails UnknownNode {
   @check_listed(top)
-  Branch { nodes, adjustment } = take @the_directory().branch(top)
-  if @board is none {
-    return (:counter_keys(@the_directory().keys_of(nodes)), adjustment)
-  }
-
-  (:desk_numbers(nodes), adjustment)
+  @the_directory().branch(top)
 }
 
-internal fn Tree.is_open(self, _key: Int, node: Node) -> Bool fails UnknownKey {
+// Returns the keys of a branch's counters, and the sum of its adjustments.
+internal fn Tree.branch_keys(self, _key: Int, top: Node) -> (List<Size>, i128)
+    fails UnknownNode | HasDesks {
+  if @kind is :desks(count) { fail HasDesks { count } }
+  Branch { nodes, adjustment } = take @branch(directory_key, top)
+  (@the_directory().keys_of(nodes), adjustment)
+}
+
+internal fn Tree.is_open(self, _key: Int, node: Node) -> Bool fails UnknownNode {
   @check_listed(node)
   @the_directory().is_open(node)
 }
 
-internal fn Tree.parent(self, _key: Int, node: Node) -> Node? fails UnknownKey {
+internal fn Tree.parent(self, _key: Int, node: Node) -> Node? fails UnknownNode {
   @check_listed(node)
   @the_directory().parent(node)
 }
 
-internal fn Tree.children(self, _key: Int, node: Node) -> List<Node> fails UnknownKey {
+internal fn Tree.children(self, _key: Int, node: Node) -> List<Node> fails UnknownNode {
   @check_listed(node)
   @the_directory().children(node)
 }
 
 internal fn Tree.begin_move(edit self, _key: Int, branch: Node, to: Node) -> MoveTurn
-    fails UnknownKey {
+    fails UnknownNode {
   @check_listed(branch)
   @check_listed(to)
   turn = @the_directory().begin_move(branch, to)
-  if turn is :begun(move) and @board is not none { @the_board().begin_move(move) }
+  if turn is :begun(move) and @kind is :desks(_) { @the_board().begin_move(move) }
   turn
 }
 
-internal fn Tree.begin_opening(edit self, _key: Int, parent: Node) -> OpeningTurn fails UnknownKey {
+internal fn Tree.begin_opening(edit self, _key: Int, parent: Node) -> OpeningTurn
+    fails UnknownNode {
   @check_listed(parent)
   turn = @the_directory().begin_opening(parent)
-  if turn is :begun(_) and @board is not none { @the_board().add_node() }
+  if turn is :begun(_) and @kind is :desks(_) { @the_board().add_node() }
   turn
 }
 
-internal fn Tree.begin_closing(edit self, _key: Int, top: Node) -> ClosingTurn fails UnknownKey {
+internal fn Tree.begin_closing(edit self, _key: Int, top: Node) -> ClosingTurn fails UnknownNode {
   @check_listed(top)
   @the_directory().begin_closing(top)
 }
@@ -71,18 +73,19 @@ internal fn Tree.begin_rebooking(
   from: Node,
   to: Node,
   amount: Int,
-) -> RebookingTurn fails UnknownKey {
+) -> RebookingTurn fails UnknownNode {
   @check_listed(from)
   @check_listed(to)
   if @the_directory().current_revision is some(earlier) { return :behind(earlier) }
 
   route = @the_directory().rebook(from, to, amount)
-  if @board is none {
-    return :begun(@the_directory().begin_rebooking(route, amount))
+  match @kind {
+    :counters => :begun(@the_directory().begin_rebooking(route, amount))
+    :desks(_) => {
+      @the_board().rebook(route, amount)
+      :done
+    }
   }
-
-  @the_board().rebook(route, amount)
-  :done
 }
 
 internal fn Tree.current_revision(self, _key: Int) -> Revision? {
