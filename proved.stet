@@ -5,7 +5,7 @@ import ./counter { Notice, Snapshot, Uplink }
 import ./kind { Kind }
 import ./progress { Job, Round, Split }
 import ./revision { Closing, Division, Move, Opening, Rebooking, Revision }
-import ./tally { HasDesks, Node, Sealed, desk_key, directory_key, progress_key }
+import ./tally { Node, Sealed, desk_key, directory_key, progress_key }
 
 locked port Steps = tally.Tree
 
@@ -638,22 +638,22 @@ pub fn flush_desks(desk_count: Size, nodes: [Size]) -> i128 {
 
 // An exact read adds up the nodes that were listed, and their adjustments at that time.
 pub fn exact_total(top: Node) -> i128 {
-  claim before Steps.branch_keys(_, listed) { listed == top and Steps.branch_keys never called }
-  claim before Steps.branch(_, listed) {
-    listed == top and Steps.branch never called and Steps.branch_keys failed HasDesks(_)
-  }
+  claim before Steps.branch(_, listed) { listed == top and Steps.branch never called }
 
   claim before tally.flush_counters(_, keys) {
-    last Steps.branch_keys(_, listed) returned (listing, _) and listed == top and listing == keys
+    last Steps.branch(_, listed) returned (:counters, listing, _)
+      and listed == top
+      and listing == keys
   }
 
-  claim (last Steps.branch_keys returned (keys, adjustment)
-      and last tally.flush_counters(_, added) returned total
-      and (added == keys and result == adjustment + total))
-    or (last Steps.branch returned branch
-      and last tally.flush_desks(_, desks, added) returned total
-      and Steps.branch_keys failed HasDesks { count: desks }
-      and (added == branch.nodes and result == branch.adjustment + total))
+  claim last Steps.branch returned (kind, listing, adjustment) and match kind {
+    :desks(count) => last tally.flush_desks(_, desks, added) returned total
+      and (desks == count and added == listing)
+      and result == adjustment + total
+    :counters => last tally.flush_counters(_, added) returned total
+      and added == listing
+      and result == adjustment + total
+  }
 
   tally.exact_total(Steps, top)
 }

@@ -133,7 +133,7 @@ fn report_late(tree: port Tree, node: Node, amount: Int, thread: Size?) {
 inline fn report_at(tree: port Tree, node: Node, amount: Int, thread: Size?) fails Sealed {
   if thread is some(own) and try_to_report_at_desk(tree, own % lock_count, node, amount) { return }
 
-  report_at_counter(tree, node, amount) catch HasDesks(_) {
+  report_at_counter(tree, node, amount) catch HasDesks {} {
     if not try_to_report_at_desk(tree, 0, node, amount) { panic(unknown_node) }
   }
 }
@@ -158,16 +158,22 @@ pub fn rebook(tree: port Tree, from: Node, to: Node, amount: Int) {
 // closed node's is 0.
 pub fn quick_total(tree: port Tree, node: Node) -> i128 {
   // For speed, this doesn't ask for the tree's kind.
-  quick_total_of_counter(tree, node) catch HasDesks(_) { quick_total_on_board(tree, node) }
+  quick_total_of_counter(tree, node) catch HasDesks {} { quick_total_on_board(tree, node) }
 }
 
 // Returns the total of a node and everything beneath it, including every report that finished
 // before this call. It also flushes the branch, so quick totals in it are exact until the next
 // change. A closed node's total is 0.
 pub fn exact_total(tree: port Tree, node: Node) -> i128 {
-  // For speed, this doesn't ask for the tree's kind.
-  exact_total_of_counters(tree, node) catch HasDesks { count } {
-    exact_total_at_desks(tree, count, node)
+  (kind, listed, adjustment) = tree.branch(directory_key, node) catch _ { panic(unknown_node) }
+
+  // The list may reflect a revision that's under way. Later quick reads have to agree with this
+  // one.
+  finish_current_revision(tree)
+
+  adjustment + match kind {
+    :counters => flush_counters(tree, listed)
+    :desks(count) => flush_desks(tree, count, listed)
   }
 }
 

@@ -95,17 +95,6 @@ inline fn quick_total_of_counter(tree: port Tree, node: Node) -> i128 fails HasD
   if is_sealed and not is_open(tree, node) { 0 } else { total }
 }
 
-fn exact_total_of_counters(tree: port Tree, top: Node) -> i128 fails HasDesks {
-  (keys, adjustment) = tree.branch_keys(directory_key, top) catch UnknownNode {} {
-    panic(unknown_node)
-  }
-
-  // The list may reflect a revision that's under way. Later quick reads have to agree with this
-  // one.
-  finish_current_revision(tree)
-  adjustment + flush_counters(tree, keys)
-}
-
 // Flushes a branch, whose parents are listed before their children, and returns its total.
 internal fn flush_counters(tree: port Tree, keys: [Size]) -> i128 {
   // This adds up each node's own reports, since a flushed change could still be on its way up.

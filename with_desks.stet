@@ -71,15 +71,6 @@ inline fn quick_total_on_board(tree: port Tree, node: Node) -> i128 {
   tree.posted_total(directory_key, node) catch _ { panic(unknown_node) }
 }
 
-fn exact_total_at_desks(tree: port Tree, desk_count: Size, top: Node) -> i128 {
-  Branch { nodes, adjustment } = tree.branch(directory_key, top) catch _ { panic(unknown_node) }
-
-  // The list may reflect a revision that's under way. Later quick reads have to agree with this
-  // one.
-  finish_current_revision(tree)
-  adjustment + flush_desks(tree, desk_count, nodes)
-}
-
 // A large branch is flushed in parts, so that the log stays small, and the desk's thread can go on.
 const nodes_per_flush = 1024
 

@@ -8,8 +8,8 @@ import ../revision { Closing, Division, Revision, lists, numbers_of }
 import ../shape { lists_open, open_listing_gives_total }
 import ../shares
 import ../tally {
-  Allowance, Delivery, HasDesks, Node, Plan, Tree, UnknownNode, are_linked, counter_at,
-  directory_key, has_counter, link_at, lock_count, stripe_count,
+  Allowance, Delivery, Node, Plan, Tree, UnknownNode, are_linked, counter_at, directory_key,
+  has_counter, link_at, lock_count, stripe_count,
 }
 import ./heirs {
   Estate, adjustments_are_owed, closing_keeps_balance, heirs_give_total, move_keeps_balance,
@@ -663,10 +663,7 @@ pub fn Counters.branch(self, top: Node) -> (List<Size>, List<Size>, i128) fails 
         == @past.true_total(top.number)
   }
 
-  (keys, adjustment) = @stripes[directory_key].branch_keys(directory_key, top) catch HasDesks(_) {
-    never
-  }
-
+  (_, keys, adjustment) = @stripes[directory_key].branch(directory_key, top)
   directory = (@stripes[directory_key].directory else never).value
   nodes = directory.branch(top).nodes
   proof adjustments_are_owed(@past.estate, directory, nodes, top.number)

@@ -9,7 +9,7 @@ import ../desk { Desk }
 import ../directory { ClosingTurn, Directory, MoveTurn, OpeningTurn, RebookingTurn }
 import ../logbook { Logbook, own_in }
 import ../outline { Outline, root, total_of_merged, total_with_child }
-import ../revision { Branch, Closing, Move, Revision, route_gives_new_totals }
+import ../revision { Closing, Move, Revision, route_gives_new_totals }
 import ../shape { lists_open }
 import ../tally {
   Allowance, NoSuchDesk, Node, Plan, Sealed, Tree, UnknownNode, desk_key, directory_key, lock_count,
@@ -820,7 +820,7 @@ pub fn Office.branch(self, top: Node) -> (List<Size>, i128) fails UnknownNode {
   claim succeeds == @has(top)
   claim if succeeds { @past.lists(top.number, result.0, result.1) }
 
-  Branch { nodes, adjustment } = @stripes[directory_key].branch(directory_key, top)
+  (_, nodes, adjustment) = @stripes[directory_key].branch(directory_key, top)
   (nodes, adjustment)
 }
 

@@ -11,7 +11,7 @@ fn Tree.check(self, key: Int, node: Node) {
   if key / stripe_count < @counters.size and node.suits(@plan_size) { return }
   match @kind {
     :counters => fail UnknownNode {}
-    :desks(count) => fail HasDesks { count }
+    :desks(_) => fail HasDesks {}
   }
 }
 

@@ -12,17 +12,15 @@ fn Tree.check_listed(self, node: Node) {
 
 internal fn Tree.which_kind(self, _key: Int) -> Kind { @kind }
 
-internal fn Tree.branch(self, _key: Int, top: Node) -> Branch fails UnknownNode {
+// Lists a branch as the tree's kind knows its nodes, which is by their counters' keys or by their
+// numbers at the desks. Also returns that kind, to save a lock, and the sum of their adjustments.
+internal fn Tree.branch(self, _key: Int, top: Node) -> (Kind, List<Size>, i128) fails UnknownNode {
   @check_listed(top)
-  @the_directory().branch(top)
-}
-
-// Returns the keys of a branch's counters, and the sum of its adjustments.
-internal fn Tree.branch_keys(self, _key: Int, top: Node) -> (List<Size>, i128)
-    fails UnknownNode | HasDesks {
-  if @kind is :desks(count) { fail HasDesks { count } }
-  Branch { nodes, adjustment } = take @branch(directory_key, top)
-  (@the_directory().keys_of(nodes), adjustment)
+  Branch { nodes, adjustment } = take @the_directory().branch(top)
+  match @kind {
+    :counters => (@kind, @the_directory().keys_of(nodes), adjustment)
+    :desks(_) => (@kind, nodes, adjustment)
+  }
 }
 
 internal fn Tree.is_open(self, _key: Int, node: Node) -> Bool fails UnknownNode {
