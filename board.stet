@@ -62,13 +62,18 @@ pub fn Board.post(edit self, desk: Size, log: Logbook) {
   }
 
   if log.end() <= @entry_counts[desk] { return }
-  for batch in log.frozen {
+  for run in log.frozen {
     // Each batch takes the count further along the log's entries, or leaves it as it is.
     invariant @has_posted_part(was, desk, log)
 
-    spec before = self
-    @add_batch(desk, batch.value)
-    proof batch_extends_part(was, before, self, desk, log, batch.value)
+    if run.end <= @entry_counts[desk] { continue }
+    for batch in run.batches {
+      invariant @has_posted_part(was, desk, log)
+
+      spec before = self
+      @add_batch(desk, batch)
+      proof batch_extends_part(was, before, self, desk, log, batch)
+    }
   }
 
   spec before = self

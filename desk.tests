@@ -11,7 +11,9 @@ fn new_desk() -> Desk {
   Desk.new(shape, 40)
 }
 
-fn Logbook.listed(self) -> List<Entry> { @frozen.flat_map(batch => batch.entries) + @rest.entries }
+fn Logbook.listed(self) -> List<Entry> {
+  @frozen.flat_map(run => run.batches).flat_map(batch => batch.entries) + @rest.entries
+}
 
 // Returns how much has climbed out of each node that's in the log.
 fn Desk.passed(self) -> List<(Int, i128)> { @log.listed().map(entry => (entry.node, entry.passed)) }

@@ -23,17 +23,26 @@ pub data Batch { first: Size = 0, entries: List<Entry> = [] }
 
 pub fn Batch.end(self) -> Size { @first + @entries.size }
 
-// Has the entries from number `first` on, which are in the `frozen` batches and then the `rest`. A
-// frozen batch may begin with earlier ones.
+// Entries that were frozen together, up to number `end`. They're in small batches, since freezing
+// each run as one large block nearly doubled the memory of bench/city.stet. They have one pointer
+// among them, so that a crowd's copies of a long log stay cheap.
+pub data Run { batches: List<Batch>, end: Size }
+
+const batch_size = 32
+
+// Has the entries from number `first` on, which are in the `frozen` runs and then the `rest`. A
+// frozen run may begin with earlier ones.
 pub type Logbook {
   pub readonly first: Size = 0,
-  pub readonly frozen: List<Frozen<Batch>> = [],
+  pub readonly frozen: List<Frozen<Run>> = [],
   pub readonly rest: Batch = Batch {},
   pub readonly entries: ProofOnly<List<Entry>> = proof_only([]),
 }
   claim @rest.first + @rest.entries.size == @first + @entries.size
   claim @rest.is_part_of(@first, @entries)
-  claim every batch in @frozen { batch.is_part_of(@first, @entries) }
+  claim every run in @frozen {
+    every batch in run.batches { batch.is_part_of(@first, @entries) }
+  }
 
 // Whether the batch agrees with these entries, from number `first` on, and doesn't go beyond them.
 pub spec fn Batch.is_part_of(self, first: Int, entries: [Entry]) -> Bool {
@@ -80,12 +89,27 @@ pub fn Logbook.share(edit self) -> Logbook {
 
   if @rest.entries.size > most_to_copy {
     // The rest keeps its buffer. New ones of many sizes doubled the memory used.
-    @frozen.push(Frozen.of(copy @rest))
+    @frozen.push(Frozen.of(@rest.to_run()))
     @rest.first = @rest.end()
     @rest.entries.clear()
   }
 
   self
+}
+
+fn Batch.to_run(self) -> Run {
+  claim every batch in result.batches {
+    batch.first >= @first and batch.is_part_of(@first, @entries)
+  }
+
+  var batches = List<Batch>()
+  batches.reserve(@entries.size.ceil_div(batch_size))
+  for start in 0..@entries.size by batch_size {
+    entries = copy @entries[start..min(start + batch_size, @entries.size)]
+    batches.push(Batch { first: @first + start, entries })
+  }
+
+  Run { batches, end: @end() }
 }
 
 // Drops the entries that are numbered below `end`.
@@ -99,7 +123,7 @@ pub fn Logbook.settle(edit self, end: Size) {
     @rest.first = end
   }
 
-  if not @frozen.is_empty() { @frozen.retain(batch => batch.end() > end) }
+  if not @frozen.is_empty() { @frozen.retain(run => run.end > end) }
   @entries = proof_only(@entries[end - @first..])
   @first = end
 }
