@@ -3,7 +3,10 @@
 
 import ./counter { Notice, Snapshot, Uplink }
 import ./kind { Kind }
-import ./progress { Job, Round, Split }
+import ./progress { Round }
+import ./proofs/rounds {
+  Sweep, adding_up_of, flushing_of, lowering_of, raising_of, sealing_of, telling_of,
+}
 import ./revision { Closing, Division, Move, Opening, Rebooking, Revision }
 import ./tally { Node, Sealed, desk_key, directory_key, progress_key }
 
@@ -121,25 +124,28 @@ spec fn was_dealt(round: Round, part: Size) -> Bool {
   last Steps.next_part(_, asked) returned some(dealt) and asked == round and dealt == part
 }
 
-// Whether the caller has been told that all of a round's parts are finished.
-spec fn has_seen_end_of(round: Round) -> Bool {
-  any Steps.next_part(_, asked) returned none { asked == round }
+// Whether the caller has been told that all of a round's parts are finished. proofs/rounds.stet
+// shows that the round has then reached everything, since each thread keeps to the claims here.
+spec fn has_seen_end_of(sweep: Sweep) -> Bool {
+  any Steps.next_part(_, asked) returned none { sweep.is_for(asked) }
 }
 
 // When threads share that out, a desk only counts as finished once one of them has done both for
 // it, and none returns until every desk has.
 pub fn help_revise_desks(desk_count: Size, revision: Revision) {
-  spec ours = Round { revision: revision.number(), job: :revising_desks, part_count: desk_count }
+  spec telling = telling_of(revision, desk_count)
 
-  claim before Steps.finish_part(_, round, desk, _) {
-    round == ours
-      and was_dealt(round, desk)
+  claim before Steps.next_part(_, round) { telling.is_for(round) }
+  claim before Steps.finish_part(_, round, part, _) {
+    telling.is_for(round)
+      and was_dealt(round, part)
       and last Steps.revise_desk(key, told) returned _
-      and (key == desk_key(desk) and identical(told, revision))
+      and (key == desk_key(part) and identical(told, revision))
+      and (every desk in 0..desk_count { not telling.covers(part, desk, 0) or desk == part })
       and has_posted_all_news()
   }
 
-  claim has_seen_end_of(ours)
+  claim has_seen_end_of(telling)
 
   tally.help_revise_desks(Steps, desk_count, revision)
 }
@@ -366,10 +372,10 @@ pub fn attach(opening: Opening) {
 }
 
 // Without threads, no share is raised until each has been lowered, and its excess absorbed.
-// Threads share that out, so it's claimed of each part, and of the order of the two rounds.
+// Threads share that out, so this is one thread's side of it, and proofs/rounds.stet joins those.
 pub fn redivide(division: Division) {
-  spec split = tally.split_counters(division.nodes.size)
-  spec lowering = Round { revision: division.number, job: :lowering, part_count: split.count() }
+  spec lowering = lowering_of(division)
+  spec raising = raising_of(division)
 
   claim before Steps.raise_share(key, number, share) {
     number == division.number
@@ -378,18 +384,26 @@ pub fn redivide(division: Division) {
 
   claim before Steps.raise_share(_, _, _) { has_seen_end_of(lowering) }
   claim before Steps.next_part(_, round) {
-    round == lowering
-      or (round == Round { ..lowering, job: :raising } and has_seen_end_of(lowering))
+    lowering.is_for(round) or (raising.is_for(round) and has_seen_end_of(lowering))
   }
 
   claim before Steps.finish_part(_, round, part, _) {
     was_dealt(round, part)
-      and (round != lowering or every at, node in division.nodes {
-        not split.has(part, at)
+      and (not lowering.is_for(round) or every at, node in division.nodes {
+        not lowering.covers(part, 0, at)
           or any Steps.lower_share(key, number, share) returned _ {
             key == node.key and number == division.number and division.shares.get(at) == share
           }
       })
+  }
+
+  claim before Steps.finish_part(_, round, part, _) {
+    not raising.is_for(round) or every at, node in division.nodes {
+      not raising.covers(part, 0, at)
+        or any Steps.raise_share(key, number, share) returned _ {
+          key == node.key and number == division.number and division.shares.get(at) == share
+        }
+    }
   }
 
   claim before Steps.finish_part(_, _, _, _) {
@@ -397,6 +411,9 @@ pub fn redivide(division: Division) {
       tally.try_to_carry(from: key, first: notice) returned true
     }
   }
+
+  // It only stops short at the sign that another thread has finished the division.
+  claim has_seen_end_of(raising) or last Steps.receive returned :link_closed
 
   tally.redivide(Steps, division)
 }
@@ -464,18 +481,18 @@ pub fn help_close(kind: Kind, closing: Closing) {
 
 // Without threads, a part's sum is that of its nodes' own reports, as those are sealed.
 pub fn help_seal(closing: Closing) -> i128? {
-  spec split = tally.split_counters(closing.keys.size)
-  spec sealing = Round { revision: closing.number, job: :sealing, part_count: split.count() }
+  spec sealing = sealing_of(closing)
 
+  claim before Steps.next_part(_, round) { sealing.is_for(round) }
   claim before Steps.finish_part(_, round, part, sum) {
-    round == sealing
+    sealing.is_for(round)
       and was_dealt(round, part)
       and last tally.seal(_, number, keys) returned own
       and (own == sum and number == closing.number)
-      and split.is_part(part, keys, closing.keys.value)
+      and sealing.is_part(part, 0, keys, closing.keys.value)
   }
 
-  claim before Steps.sum_of(_, round) { round == sealing and has_seen_end_of(round) }
+  claim before Steps.sum_of(_, round) { sealing.is_for(round) and has_seen_end_of(sealing) }
   claim last Steps.sum_of returned sum and result == sum
 
   tally.help_seal(Steps, closing)
@@ -483,8 +500,7 @@ pub fn help_seal(closing: Closing) -> i128? {
 
 // With threads, those reports are only added up once they're sealed and flushed at every desk.
 pub fn help_seal_desks(desk_count: Size, closing: Closing) -> i128? {
-  spec split = Split.new(closing.branch.nodes.size)
-  spec adding_up = Round { revision: closing.number, job: :adding_up, part_count: split.count() }
+  spec adding_up = adding_up_of(closing)
 
   claim before tally.help_flush_desks(_, desks, flushed) {
     (desks == desk_count and flushed == closing)
@@ -492,18 +508,18 @@ pub fn help_seal_desks(desk_count: Size, closing: Closing) -> i128? {
   }
 
   claim before Steps.next_part(_, round) {
-    round.job != :adding_up or tally.help_flush_desks returned _
+    round.job != :adding_up or (adding_up.is_for(round) and tally.help_flush_desks returned _)
   }
 
   claim before Steps.finish_part(_, round, part, sum) {
     round.job != :adding_up
-      or (round == adding_up
+      or (adding_up.is_for(round)
         and was_dealt(round, part)
         and last Steps.own_total(_, nodes) returned own
-        and (own == sum and split.is_part(part, nodes, closing.branch.nodes)))
+        and (own == sum and adding_up.is_part(part, 0, nodes, closing.branch.nodes)))
   }
 
-  claim before Steps.sum_of(_, round) { round == adding_up and has_seen_end_of(round) }
+  claim before Steps.sum_of(_, round) { adding_up.is_for(round) and has_seen_end_of(adding_up) }
   claim last Steps.sum_of returned sum and result == sum
 
   tally.help_seal_desks(Steps, desk_count, closing)
@@ -511,19 +527,15 @@ pub fn help_seal_desks(desk_count: Size, closing: Closing) -> i128? {
 
 // Each part is some of the nodes at one desk, and only counts as finished once those are posted.
 pub fn help_flush_desks(desk_count: Size, closing: Closing) {
-  spec split = Split.new(closing.branch.nodes.size)
+  spec flushing = flushing_of(closing, desk_count)
 
-  claim before Steps.next_part(_, round) {
-    (round.revision, round.job) == (closing.number, Job.flushing)
-      and round.part_count == split.count() * desk_count
-  }
-
+  claim before Steps.next_part(_, round) { flushing.is_for(round) }
   claim before Steps.finish_part(_, round, part, _) {
     desk_count > 0
       and was_dealt(round, part)
       and last Steps.request_flush(key, nodes) returned _
       and key == desk_key(part % desk_count)
-      and split.is_part(part / desk_count, nodes, closing.branch.nodes)
+      and flushing.is_part(part, part % desk_count, nodes, closing.branch.nodes)
   }
 
   claim before Steps.finish_part(_, _, _, _) {
@@ -531,7 +543,7 @@ pub fn help_flush_desks(desk_count: Size, closing: Closing) {
       and has_posted_all_taken()
   }
 
-  claim last Steps.next_part returned none
+  claim last Steps.next_part returned none and has_seen_end_of(flushing)
 
   tally.help_flush_desks(Steps, desk_count, closing)
 }

@@ -49,7 +49,7 @@ pub port type Tree {
   internal readonly desk: Desk? = none,
   internal readonly directory: Box<Directory>? = none,
   internal readonly board: Box<Board>? = none,
-  progress: Progress = Progress.new(),
+  internal readonly progress: Progress = Progress.new(),
 }
   // Only a report changes what an exact read adds up.
   claim every method except [gather, add_counter, at, the_directory, the_desk, the_board] {

@@ -23,6 +23,7 @@ fn make_desks(shape: Shape, allowance: Allowance, count: DeskCount) -> List<Tree
     stripe.kind == :desks(count) and stripe.plan_size == shape.size()
   }
 
+  claim result[progress_key].progress == Progress.new()
   claim every desk in 0..count {
     result[desk_key(desk)].desk is some(made) and made.is_new(shape.outline, allowance / count)
   }

@@ -68,10 +68,11 @@ internal spec fn is_new_counter(stripes: [Tree], key: Int, share: Allowance) -> 
     }
 }
 
-// Whether a stripe of this plan has nothing but counters and links, and no revision has opened one.
+// Whether a stripe of this plan has nothing but counters and links, and no revision has touched it.
 spec fn Tree.is_unused(self, plan_size: Int) -> Bool {
   (@kind is :counters and @plan_size == plan_size)
     and @desk is none
     and @board is none
     and @links.last_revision() == 0
+    and @progress == Progress.new()
 }
