@@ -68,8 +68,6 @@ pub fn Board.post(edit self, desk: Size, log: Logbook) {
 
     if run.end <= @entry_counts[desk] { continue }
     for batch in run.batches {
-      invariant @has_posted_part(was, desk, log)
-
       spec before = self
       @add_batch(desk, batch)
       proof batch_extends_part(was, before, self, desk, log, batch)

@@ -292,10 +292,8 @@ fn Shape.route_onto(self, from: Size, to: Size, take above_to: List<Size>) -> Ro
   route = without_common_end(@path_to_root(from), above_to)
   prove route.lost.all(top => not route.gained.has(top)) by {
     if not route.lost.is_empty() and not route.gained.is_empty() {
-      a = route.lost[route.lost.size - 1]
       b = route.gained[route.gained.size - 1]
       prove every top in route.lost { not route.gained.has(top) } by {
-        prove @outline.is_within(top, a) and @outline.is_within(top, b)
         within_is_transitive(@outline, from, top, b)
       }
     }

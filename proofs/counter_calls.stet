@@ -118,6 +118,8 @@ pub fn close(edit counters: Counters, top: Node) -> i128? fails UnknownNode {
     invariant counters.past.is_at_rest() and has_same_truth(counters.past, was)
     invariant counters.past.current == Revision.closing(closing)
     invariant own_total == nodes[at..].sum(node => was.reported.get(node) else 0)
+
+    // The closing may only end once every node is sealed.
     invariant every done in at..nodes.size {
       counters.past.seats.get(nodes[done]) is some(seat) and seat.counter.sealed_by != 0
     }

@@ -634,10 +634,6 @@ pub fn Counters.end_closing(edit self, closing: Closing, total: i128) -> Divisio
   spec directory = (@stripes[directory_key].directory else never).value
   proof heirs_give_total(was.estate, was.tree, closing.branch.nodes, top, was.reported)
   proof closing_keeps_balance(was.estate, was.tree, top, was.reported)
-  prove every node in 0..was.tree.size() {
-    (was.tree.is_within(node, top) and not was.estate.is_closed[node])
-      == closing.branch.nodes.has(node)
-  }
 
   @past = proof_only(
     Past {

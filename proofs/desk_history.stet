@@ -105,6 +105,7 @@ pub proof fn new_history_is_sound(desk: Desk, stage: Stage) {
   require desk.is_new(stage.now, desk.allowance), stage.move is none, stage.number == 0
   claim History.new(desk).is_sound(stage)
 
+  // A new history has just the one mark.
   first_mark_is_sound(desk)
 }
 

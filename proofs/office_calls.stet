@@ -228,8 +228,6 @@ fn flush_desks(edit office: Office, nodes: [Size]) {
 
   desk_count = office.desk_count()
   for desk in 0..desk_count {
-    invariant has_same_truth(office.past, was)
-
     invariant every done in 0..desk { has_flushed(office.past.desks[done], nodes) }
 
     flush(edit office, desk, nodes)
