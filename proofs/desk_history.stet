@@ -60,7 +60,8 @@ pub spec fn keeps_own_reports(before: Mark, after: Mark) -> Bool {
 spec fn precedes(earlier: Mark, later: Mark) -> Bool {
   earlier.written.is_prefix_of(later.written)
     and earlier.desk.last_revision <= later.desk.last_revision
-    and (earlier.desk.last_revision < later.desk.last_revision or earlier.shifted == later.shifted)
+    and (earlier.desk.last_revision < later.desk.last_revision
+      or earlier.moved_in == later.moved_in)
     and stays_sealed(earlier, later)
 }
 

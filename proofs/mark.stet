@@ -51,7 +51,7 @@ pub spec data Mark {
   // Every entry that it had logged.
   written: List<Entry>,
   // What the moves that it had made add to each node's total.
-  shifted: List<Int>,
+  moved_in: List<Int>,
 }
 
 pub spec fn Mark.size(self) -> Int { @desk.cells.size }
@@ -65,7 +65,7 @@ pub spec fn Mark.unlogged(self, node: Int) -> Int { @desk.cells.get(node)?.own e
 
 // What has left the cells for a node's total, in the tree as the desk has it.
 pub spec fn Mark.sent(self, node: Int) -> Int {
-  passed_in(@written, node) + (@shifted.get(node) else 0)
+  passed_in(@written, node) + (@moved_in.get(node) else 0)
 }
 
 // Whether every report is accounted for, in the cells or in what has been sent.
@@ -74,7 +74,7 @@ pub spec fn Mark.is_sound(self) -> Bool {
 
   @desk.follows_outline()
     and @reported.size == @size()
-    and @shifted.size == @size()
+    and @moved_in.size == @size()
     and @desk.log.first <= @written.size
     and @written[@desk.log.first..] == @desk.log.entries
     and (every entry in @written {
@@ -109,7 +109,7 @@ pub spec fn Mark.shown(self, stage: Stage, node: Int) -> Int {
 
 pub spec fn Mark.first(desk: Desk) -> Mark {
   zeros = range_list(0, desk.cells.size).map(_ => 0)
-  Mark { desk, reported: zeros, written: [], shifted: zeros }
+  Mark { desk, reported: zeros, written: [], moved_in: zeros }
 }
 
 // The mark after a step that left the desk like this.
@@ -132,13 +132,14 @@ pub spec fn Mark.with_report(self, node: Int, amount: Int) -> Mark {
 
 pub spec fn Mark.with_move(self, move: Move) -> Mark {
   amount = @sent(move.branch.number)
-  shifted = range_list(0, @shifted.size).map(node => @shifted[node] + move.change_at(node, amount))
-  Mark { ..self, shifted }
+  moved_in =
+    range_list(0, @moved_in.size).map(node => @moved_in[node] + move.change_at(node, amount))
+  Mark { ..self, moved_in }
 }
 
 // The mark after the desk has made a new node's cell.
 pub spec fn Mark.with_node(self, desk: Desk) -> Mark {
-  Mark { ..self, desk, reported: @reported + [0], shifted: @shifted + [0] }
+  Mark { ..self, desk, reported: @reported + [0], moved_in: @moved_in + [0] }
 }
 
 // Nothing has been sent for a node that the desk doesn't have yet.
